@@ -1,0 +1,100 @@
+// A table of two-bit results, without the names of its rows and columns.
+import ./packed { Genotype, lanes }
+
+// The words in one vector.
+pub const vector_words = 4
+
+// The results in one vector. Both sides of a grid are padded to a multiple of this with missing
+// results, so that vector loops have no edges to handle.
+pub const block = vector_words * lanes
+
+pub type Grid {
+  pub readonly rows: Size,
+  pub readonly columns: Size,
+  pub readonly stride: Size,  // the words from one row to the next
+  words: List<u64>,
+}
+
+// Makes a grid in which every result is missing.
+pub fn Grid.new(rows: Size, columns: Size) -> Grid {
+  stride = columns.round_up(block) / lanes
+  Grid { rows, columns, stride, words: List.filled(rows.round_up(block) * stride, u64(0)) }
+}
+
+pub fn Grid.at(self, row: Size, column: Size) -> Genotype {
+  require row < @rows, column < @columns
+
+  packed.at(@words[row * @stride + column / lanes], column % lanes)
+}
+
+pub fn Grid.set(edit self, row: Size, column: Size, genotype: Genotype) {
+  require row < @rows, column < @columns
+
+  edit word = @words[row * @stride + column / lanes]
+  word = packed.replaced(word, column % lanes, genotype)
+}
+
+pub fn Grid.transposed(self) -> Grid {
+  var out = Grid(@columns, @rows)
+  if out.words.is_empty() { return out }
+
+  stride = out.stride
+  out.words.parallel_chunks(block * stride, (start, edit rows) => {
+    transpose_block_column(@words, @stride, start / stride / lanes, edit rows, stride)
+  })
+
+  out
+}
+
+// Four squares of 32 by 32 results, side by side, with one vector to a row.
+type Tile = [[u64; vector_words]; lanes]
+
+// Turns the `block` columns that begin at `first_word` of each row into the rows of `out`.
+simd fn transpose_block_column(
+  words: [u64],
+  stride: Size,
+  first_word: Size,
+  edit out: [u64],
+  out_stride: Size,
+) {
+  for band in 0..out_stride {
+    var tile: Tile = [[0; vector_words]; lanes]
+    for row in 0..lanes {
+      start = (band * lanes + row) * stride + first_word
+      vector = words[start..start + vector_words]
+      for square in 0..vector_words { tile[row][square] = vector[square] }
+    }
+
+    transpose_squares(edit tile)
+    for square in 0..vector_words {
+      for row in 0..lanes {
+        out[(square * lanes + row) * out_stride + band] = tile[row][square]
+      }
+    }
+  }
+}
+
+// Swaps each square's upper right and lower left quarters, then does the same inside every quarter,
+// and so on down to single results.
+inline fn transpose_squares(edit tile: Tile) {
+  swap_quarters(edit tile, 16, 0x0000_0000_ffff_ffff)
+  swap_quarters(edit tile, 8, 0x0000_ffff_0000_ffff)
+  swap_quarters(edit tile, 4, 0x00ff_00ff_00ff_00ff)
+  swap_quarters(edit tile, 2, 0x0f0f_0f0f_0f0f_0f0f)
+  swap_quarters(edit tile, 1, 0x3333_3333_3333_3333)
+}
+
+// `side` is the side of a quarter, and `left` has the bits of the quarters on the left.
+inline fn swap_quarters(edit tile: Tile, side: Int, left: u64) {
+  require 1 <= side <= 16
+
+  for upper in 0..lanes {
+    if (upper & side) == 0 {
+      for square in 0..vector_words {
+        difference = ((tile[upper][square] >> (2 * side)) ^ tile[upper + side][square]) & left
+        tile[upper + side][square] ^= difference
+        tile[upper][square] ^= difference <<% (2 * side)
+      }
+    }
+  }
+}
