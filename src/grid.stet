@@ -21,6 +21,29 @@ pub fn Grid.new(rows: Size, columns: Size) -> Grid {
   Grid { rows, columns, stride, words: List.filled(rows.round_up(block) * stride, u64(0)) }
 }
 
+// Makes a grid by calling `fill` on each row, on all cores. It has to leave the padding alone.
+pub fn Grid.filled_by<E>(
+  rows: Size,
+  columns: Size,
+  fill: pure fn(Size, edit [u64]) fails E,
+) -> Grid {
+  var out = Grid(rows, columns)
+  stride = out.stride
+  if stride == 0 { return out }
+
+  out.words[..rows * stride].parallel_chunks(
+    stride,
+    (start, edit row) => fill(start / stride, edit row),
+  )
+  out
+}
+
+pub fn Grid.row(self, row: Size) -> [u64] {
+  require row < @rows
+
+  @words[row * @stride..(row + 1) * @stride]
+}
+
 pub fn Grid.at(self, row: Size, column: Size) -> Genotype {
   require row < @rows, column < @columns
 

@@ -13,6 +13,9 @@ pub table Genotype | copies: Int? {
 pub const lanes = 32
 pub type Lane = Int where 0 <= it < lanes
 
+// The low bit of every lane.
+pub const low_bits: u64 = 0x5555_5555_5555_5555
+
 pub fn at(word: u64, lane: Lane) -> Genotype {
   match (word >> (2 * lane)) & 3 {
     0 => :missing

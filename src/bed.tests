@@ -1,0 +1,54 @@
+import ./helpers { random_grid }
+
+type Side = Int where 0 <= it <= 140
+
+fn encoded(results: Results) -> List<u8> {
+  var bytes = List<u8>()
+  encode(results, piece => bytes.extend(piece))
+  bytes
+}
+
+// Six animals at three markers, worked out by hand from the format's description.
+const sample: [u8; 9] = [0x6c, 0x1b, 0x01, 0xdc, 0x0f, 0xe7, 0x0f, 0x6b, 0x01]
+
+test "each code is read as the format defines it" {
+  results = decode(sample, 6, 3)
+  expect results.layout == :by_marker
+  expected: [[Int?; 6]; 3] = [
+    [2, 0, none, 0, 0, 0],
+    [0, none, 1, 0, 0, 0],
+    [0, 1, 1, none, none, 2],
+  ]
+  for marker in 0..3 {
+    for animal in 0..6 {
+      expect results.grid.at(marker, animal).copies == expected[marker][animal]
+    }
+  }
+}
+
+test "a file that doesn't match its descriptions is refused" {
+  expect decode(sample[..each(0..3)], 0, 0) fails :not_bed
+  expect decode([0x6c, 0x1b, 2], 0, 0) fails :not_bed
+  expect decode([0x6c, 0x1c, 1], 0, 0) fails :not_bed
+  expect decode(sample, 6, 4) fails :wrong_size(11, 9)
+  expect decode(sample, 6, 2) fails :wrong_size(7, 9)
+  expect decode(sample, 5, 3) fails :extra_results(:by_marker, 0)
+}
+
+test "a file reads back as it was written" (
+  animals: Side,
+  markers: Side,
+  layout: Layout,
+  seed: u64,
+) {
+  results =
+    Results { layout: :by_animal, grid: random_grid(animals, markers, seed) }.arranged(layout)
+  expect decode(encoded(results), animals, markers) == results
+}
+
+test "a damaged file is refused, or else survives two transpositions" (position: u8, byte: u8) {
+  var bytes = copy sample[..]
+  bytes[Int(position) % bytes.size] = byte
+  results = decode(bytes, 6, 3) catch _ { return }
+  expect encoded(decode(encoded(results.transposed()), 6, 3).transposed()) == bytes
+}
