@@ -3,11 +3,11 @@
 // One animal's result at one marker. The cases are in the order of their two-bit codes: the low bit
 // says that the animal carries the counted variant, and the high bit that it carries the other one.
 // So a word of zeros holds no results, and unused lanes never look like counts.
-pub table Genotype | copies: Int? {
-  missing          | none
-  two              | 2
-  zero             | 0
-  one              | 1
+pub table Genotype | copies: Int? | symbol: Ascii {
+  missing          | none         | '-'
+  two              | 2            | '2'
+  zero             | 0            | '0'
+  one              | 1            | '1'
 }
 
 pub const lanes = 32
