@@ -6,9 +6,24 @@ import ./storage { Failure }
 // Transposes and merges genotype tables. A TABLE is a PLINK .bed file, with its .bim and .fam
 // beside it.
 type Command =
+  // turn a table by animal into one by marker, or back
+  | transpose(table: cli.File, TransposeOptions)
   | show(table: cli.File)  // print a table as text
 
+data TransposeOptions {
+  out: cli.File,  // the folder to create
+}
+
 Command is cli.Cli
+TransposeOptions is cli.Cli { out as "--out FOLDER" }
+
+fn transpose(table: cli.File, options: TransposeOptions) {
+  files = storage.read_files(table)
+  results = storage.parse(table, files).results.transposed()
+  storage.save_folder(options.out, (edit folder) => {
+    storage.add_table(edit folder, results, files.bim, files.fam)
+  })
+}
 
 fn show(table: cli.File) {
   loaded = storage.load(table)
@@ -19,6 +34,7 @@ fn show(table: cli.File) {
 
 fn run(command: Command) {
   match command {
+    :transpose(table, options) => transpose(table, options)
     :show(table) => show(table)
   }
 }

@@ -1,5 +1,8 @@
 // These tests run the real main on a simulated machine.
-import server/scenarios { CommandResult, remove_file, run_command, start_command, write_file }
+import server/scenarios {
+  CommandResult, check_all_or_nothing, check_concurrent, read_file, read_file_bytes, remove_file,
+  run_command, start_command, write_file,
+}
 import ./helpers { plain_bed }
 
 const by_animal: u8 = 0
@@ -59,5 +62,42 @@ test "a reader that goes away ends the tool with 141" with scenarios {
     process = start_command("show north.bed")
     process.close_output()
     expect process.wait_for_exit(1m) == 141
+  })
+}
+
+test "transposing twice restores every file" with scenarios {
+  with_tool(() => {
+    expect run_command("transpose north.bed --out once") == CommandResult {}
+    expect read_file_bytes("once/table.bed") == plain_bed(by_marker, ["21", "01", "-2"])
+
+    expect run_command("transpose once/table.bed --out twice") == CommandResult {}
+    extension = each("bed", "bim", "fam")
+    expect read_file_bytes("twice/table.{extension}") == read_file_bytes("north.{extension}")
+  })
+}
+
+test "an output never replaces anything" with scenarios {
+  with_tool(() => {
+    write_file("kept/table.bed", "precious")
+    out = each("kept", "north.bim")
+    expect run_command("transpose north.bed --out {out}")
+      == refusal(3, "can't create {out}: it already exists")
+    expect read_file("kept/table.bed") == "precious"
+    expect read_file("north.bim") == north_bim
+  })
+}
+
+test "whatever fails, a transposed table is whole or absent" with scenarios {
+  with_tool(() => check_all_or_nothing("transpose north.bed --out new", reads: [
+    "show new/table.bed",
+  ]))
+}
+
+test "two runs with the same output act as if one ran after the other" with scenarios {
+  with_tool(() => {
+    write_table("south", north_bim, north_fam, plain_bed(by_marker, ["00", "11", "22"]))
+    check_concurrent("transpose north.bed --out new", "transpose south.bed --out new", reads: [
+      "show new/table.bed",
+    ])
   })
 }

@@ -1,6 +1,10 @@
-// Reading tables from the disk.
+// Reading tables from the disk, and saving a folder of output.
 import cli
+import error
+import file_trees { TreeWriter }
 import io
+import system
+import ./bed
 import ./dataset { Dataset, Files }
 
 pub data Failure { kind: Kind, message: Text }
@@ -12,24 +16,38 @@ pub table Kind  | exit_code: u8 {
 }
 
 // Reads a .bed file, and the .bim and .fam beside it.
-pub fn read_files(bed: cli.File) -> Files {
-  if not bed.text().ends_with(".bed") {
-    fail Failure { kind: :unreadable, message: "{bed.text()}: expected a table's .bed file" }
+pub fn read_files(table: cli.File) -> Files {
+  if not table.text().ends_with(".bed") {
+    fail Failure { kind: :unreadable, message: "{table.text()}: expected a table's .bed file" }
   }
 
-  bim = bed.setting().with_extension("bim") else panic("the path ends in a name")
-  fam = bed.setting().with_extension("fam") else panic("the path ends in a name")
-  (Files { bed: io.read(bed.path()), bim: io.read("{bim}"), fam: io.read("{fam}") }) catch e {
+  bim = table.setting().with_extension("bim") else panic("the path ends in a name")
+  fam = table.setting().with_extension("fam") else panic("the path ends in a name")
+  (Files { bed: io.read(table.path()), bim: io.read("{bim}"), fam: io.read("{fam}") }) catch e {
     fail Failure { kind: :unreadable, message: "{e.unquoted()}" }
   }
 }
 
-pub fn parse(bed: cli.File, files: Files) -> Dataset {
+pub fn parse(table: cli.File, files: Files) -> Dataset {
   dataset.parse(files) catch e {
-    fail Failure { kind: :invalid_table, message: "{table_name(bed)}.{e.extension}: {e.message}" }
+    fail Failure { kind: :invalid_table, message: "{table_name(table)}.{e.extension}: {e.message}" }
   }
 }
 
-pub fn load(bed: cli.File) -> Dataset { parse(bed, read_files(bed)) }
+pub fn load(table: cli.File) -> Dataset { parse(table, read_files(table)) }
 
-pub fn table_name(bed: cli.File) -> Str { bed.text().trim_suffix(".bed") }
+pub fn table_name(table: cli.File) -> Str { table.text().trim_suffix(".bed") }
+
+// Makes a new folder, which appears whole or not at all. It never replaces anything.
+pub fn save_folder(folder: cli.File, fill: fn(edit TreeWriter) fails error.Error) {
+  options = system.TreeOptions { max_total_bytes: Size.largest(), mode: 0o666 }
+  file_trees.save_tree_with(folder.path(), options, fill) catch e {
+    fail Failure { kind: :unwritable, message: "can't create {folder.text()}: {e.text()}" }
+  }
+}
+
+pub fn add_table(edit folder: TreeWriter, results: bed.Results, bim: [u8], fam: [u8]) {
+  folder.add_file("table.bed", add => bed.encode(results, add))
+  folder.add_file("table.bim", add => add(bim))
+  folder.add_file("table.fam", add => add(fam))
+}
