@@ -1,0 +1,22 @@
+fn variants(text: Str) -> Variants {
+  (counted, other) = text.cut('/')
+  Variants.parse(counted, other else panic("a test's variants have a slash"))
+}
+
+fn compared(reference: Str, described: Str, same_strand: Bool = false) -> Comparison {
+  compare(variants(reference), variants(described), same_strand)
+}
+
+expect compared("A/G", each("A/G", "a/g", "0/G", "A/.")) == :same
+expect compared("A/G", each("G/A", "g/a", "0/A", "G/0")) == :opposite
+expect compared("A/G", each("A/C", "G/C", "T/C", "C/T", "0/C"), each(false, true)) == :different
+expect compared("A/B", "B/A") == :opposite
+expect compared("AT/A", "A/AT") == :opposite
+
+expect compared("A/T", "A/T") == :same
+expect compared("A/T", each("T/A", "0/A")) == :opposite_or_other_strand
+expect compared("G/C", "C/G") == :opposite_or_other_strand
+expect compared("0/G", "G/0") == :opposite_or_other_strand
+expect compared("A/T", "T/A", same_strand: true) == :opposite
+
+expect not variants(each("0/0", "A/a", "./0")).is_clear()
