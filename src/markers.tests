@@ -1,0 +1,35 @@
+import ./records
+
+fn lined_up(bims: [Text]) -> Lineup {
+  line_up(bims.map(bim => records.parse_markers(bim)), same_strand: false)
+}
+
+fn mismatch_of(first: Str, second: Str) -> Mismatch? {
+  lined_up([first, second]).mismatched.first()?.mismatch
+}
+
+test "markers are matched by name, and sorted by place" {
+  lineup = lined_up([
+    "X x 0 5 A G\n10 ten 0 7 A G\n2 late 0 90 A G\nscaffold1 loose 0 1 A G",
+    "chr2 late 0 95 G A\n2 early 0 10 C T\n0 nowhere 0 0 C T",
+  ])
+  expect lineup.merged.map(each => each.marker.name)
+    == ["nowhere", "early", "late", "ten", "x", "loose"]
+  expect lineup.merged[2].sources == [
+    Source { table: 0, row: 2, is_reversed: false },
+    Source { table: 1, row: 0, is_reversed: true },
+  ]
+}
+
+test "a later table supplies a variant or a place that the first leaves out" {
+  merged = lined_up(["0 m 0 0 0 G", "3 m 0 40 G A"]).merged[0]
+  expect merged.marker == records.parse_markers("3 m 0 40 G A")[0]
+  expect merged.sources.map(source => source.is_reversed) == [true, false]
+}
+
+expect mismatch_of("1 m 0 1 A G", "1 m 0 1 A C") == :different_variants
+expect mismatch_of("1 m 0 1 0 G", "1 m 0 1 0 A") == :different_variants
+expect mismatch_of("1 m 0 1 A T", "1 m 0 1 T A") == :unknown_strand
+expect mismatch_of("1 m 0 1 A G", "1 m 0 1 0 0") == :unclear_variants
+expect mismatch_of("1 m 0 1 A G", "2 m 0 1 A G") == :different_chromosomes
+expect mismatch_of("27 m 0 1 A G", each("X m 0 1 A G", "chrX m 0 2 A G", "OARX m 0 1 A G")) is none
