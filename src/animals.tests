@@ -1,0 +1,27 @@
+import ./records
+
+fn roster_of(fams: [Text], ignore_flock: Bool = false) -> Roster {
+  Roster.of(fams.map(fam => records.parse_animals(fam)), ignore_flock)
+}
+
+const north = "hill 12 0 0 1 -9\nhill 13 0 0 2 -9"
+const south = "vale 12 0 0 1 -9\nhill 13 0 0 2 -9\nvale 12 0 0 1 -9"
+
+test "an animal is known by its flock and its tag" {
+  roster = roster_of([north, south])
+  expect roster.positions == [[0, 1], [2, 1, 2]]
+  expect roster.find("vale", "12") == 2
+  expect roster.find("vale", "13") is none
+}
+
+test "or by its tag alone" {
+  roster = roster_of([north, south], ignore_flock: true)
+  expect roster.positions == [[0, 1], [0, 1, 0]]
+  expect roster.find("vale", "13") == 1
+}
+
+test "tables fill each other's gaps, and what they dispute is unknown" {
+  lamb = roster_of(["hill lamb ram 0 1 NA", "hill lamb tup ewe 1 0"]).animals[0]
+  expect lamb.recorded(:sire) == ["ram", "tup"]
+  expect lamb.record() == records.parse_animals("hill lamb 0 ewe 1 0")[0]
+}
