@@ -33,6 +33,42 @@ pub fn replaced(word: u64, lane: Lane, genotype: Genotype) -> u64 {
   (word & ~(u64(3) << (2 * lane))) | (u64(Int(genotype)) << (2 * lane))
 }
 
+// Some of a word's lanes, as a word that has the low bit of each of them and no other.
+pub type LaneSet = u64
+
+pub fn has(set: LaneSet, lane: Lane) -> Bool { ((set >> (2 * lane)) & 1) == 1 }
+
+pub fn with_results(word: u64) -> LaneSet {
+  claim every lane in 0..lanes { has(result, lane) == (at(word, lane) is not :missing) }
+
+  (word | (word >> 1)) & low_bits
+}
+
+pub fn without(word: u64, set: LaneSet) -> u64 {
+  claim every lane in 0..lanes {
+    at(result, lane) == if has(set, lane) { :missing } else { at(word, lane) }
+  }
+
+  low = set & low_bits
+  word & ~(low | (low << 1))
+}
+
+// Counts the other variant instead.
+pub fn reversed(word: u64) -> u64 {
+  claim every lane in 0..lanes {
+    (at(result, lane) is :missing) == (at(word, lane) is :missing)
+  }
+
+  claim every lane in 0..lanes {
+    if at(word, lane).copies is some(copies) { at(result, lane).copies == 2 - copies }
+  }
+
+  ((word & low_bits) << 1) | ((word >> 1) & low_bits)
+}
+
 expect at(0b11_10_01_00, each(0, 4, 31)) == :missing
 expect [1, 2, 3].map(lane => at(0b11_10_01_00, lane).copies) == [2, 0, 1]
 expect replaced(u64.max_value(), 31, :zero) == 0xbfff_ffff_ffff_ffff
+expect reversed(0b11_10_01_00) == 0b11_01_10_00
+expect with_results(0b11_10_01_00) == 0b01_01_01_00
+expect without(0b11_10_01_00, 0b01_00_01_01) == 0b00_10_00_00
