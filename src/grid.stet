@@ -1,4 +1,5 @@
 // A table of two-bit results, without the names of its rows and columns.
+import parallel
 import ./packed { Genotype, lanes }
 
 // The words in one vector.
@@ -38,7 +39,8 @@ pub fn Grid.filled_by<E>(
   out
 }
 
-pub fn Grid.row(self, row: Size) -> [u64] {
+// An edit has to leave the padding alone.
+pub fn Grid.row(self, row: Size) -> edit [u64] {
   require row < @rows
 
   @words[row * @stride..(row + 1) * @stride]
@@ -55,6 +57,22 @@ pub fn Grid.set(edit self, row: Size, column: Size, genotype: Genotype) {
 
   edit word = @words[row * @stride + column / lanes]
   word = packed.replaced(word, column % lanes, genotype)
+}
+
+// Replaces each strip of `block` rows by the grid that `make` returns for its first row, on all
+// cores. Returns what else each call returned.
+pub fn Grid.fill_strips<T: Owned>(edit self, make: pure fn(Size) -> (Grid, T)) -> List<T> {
+  (rows, columns, stride) = (@rows, @columns, @stride)
+  bounds = List.filled_by(rows.ceil_div(block) + 1, index => index * block * stride)
+  parallel.map_parts(edit @words, bounds, (index, edit words) => {
+    (strip, extra) = make(index * block)
+    if strip.rows != min(block, rows - index * block) or strip.columns != columns {
+      panic("a strip has the shape of the rows that it replaces")
+    }
+
+    words.copy_from(strip.words)
+    extra
+  })
 }
 
 pub fn Grid.transposed(self) -> Grid {

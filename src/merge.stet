@@ -1,0 +1,138 @@
+// Merging the tables' results into one grid.
+//
+// Tables order both their markers and their animals differently, and only whole rows can be moved
+// quickly. So for each strip of 128 merged markers, we pick and recode a table's rows by marker,
+// transpose them so that each animal is one vector, pool that with the animal's other vectors, and
+// transpose back. Strips are independent, and small enough to stay in the cache.
+import ./animals { Roster }
+import ./grid { Grid, block, vector_words }
+import ./markers { MergedMarker, Source }
+import ./packed { LaneSet, lanes }
+import ./pooling { Pool }
+
+// The markers at which an animal's results conflict, among the 32 from `first_marker`.
+pub data Conflicts { animal: Size, first_marker: Size, markers: LaneSet }
+
+pub data Merged {
+  results: Grid,               // by marker
+  conflicts: List<Conflicts>,  // in the order of their animals, and then of their markers
+}
+
+// `tables` has each table's results, by marker.
+pub fn merge(tables: [Grid], markers: [MergedMarker], roster: Roster) -> Merged {
+  var results = Grid(markers.size, roster.animals.size)
+  strips = results.fill_strips(first => {
+    merge_strip(tables, markers[first..].first_items(block), first, roster)
+  })
+
+  var conflicts = List<Conflicts>()
+  for found in take strips { conflicts.append(found) }
+  conflicts.sort_by_int(each => each.animal)
+  Merged { results, conflicts }
+}
+
+fn merge_strip(
+  tables: [Grid],
+  markers: [MergedMarker],
+  first_marker: Size,
+  roster: Roster,
+) -> (Grid, List<Conflicts>) {
+  var pools = List.filled(roster.animals.size, AnimalPools {})
+  for layer in layers(markers) {
+    pool_layer(
+      edit pools,
+      layer.results(tables[layer.table]).transposed(),
+      roster.positions[layer.table],
+    )
+  }
+
+  (pooled_results(pools, markers.size).transposed(), find_conflicts(pools, first_marker))
+}
+
+// For each marker of a strip, at most one row of a table. A table only needs a second layer if it
+// lists a marker twice.
+data Layer { table: Size, sources: List<Source?> }
+
+fn layers(markers: [MergedMarker]) -> List<Layer> {
+  var by_depth = Map<(Size, Int), Layer>()
+  for offset, marker in markers {
+    var depth = 0
+    for i, source in marker.sources {
+      depth = if i > 0 and marker.sources[i - 1].table == source.table { depth + 1 } else { 0 }
+      edit layer = by_depth.get_or_insert_by((source.table, depth), () => Layer {
+        table: source.table,
+        sources: List<Source?>.filled(markers.size, none),
+      })
+
+      layer.sources[offset] = source
+    }
+  }
+
+  by_depth.values()
+}
+
+fn Layer.results(self, table: Grid) -> Grid {
+  Grid.filled_by(@sources.size, table.columns, (offset, edit row) => {
+    source = @sources[offset] else return
+    row.copy_from(table.row(source.row))
+    if source.is_reversed { reverse_coding(edit row) }
+  })
+}
+
+simd fn reverse_coding(edit row: [u64]) {
+  for edit word in row { word = packed.reversed(word) }
+}
+
+type Vector = [u64; vector_words]
+
+// One animal's pools for a strip, with each field of theirs as a vector.
+data AnimalPools {
+  seen: Vector = [0; vector_words],
+  repeated: Vector = [0; vector_words],
+  conflicts: Vector = [0; vector_words],
+}
+
+inline fn AnimalPools.get(self, word: Size) -> Pool {
+  Pool { seen: @seen[word], repeated: @repeated[word], conflicts: @conflicts[word] }
+}
+
+simd fn pool_layer(edit pools: [AnimalPools], by_animal: Grid, positions: [Size]) {
+  for row, position in positions {
+    words = by_animal.row(row)[..vector_words]
+    edit animal = pools[position]
+    for word in 0..vector_words {
+      pool = animal.get(word).adding(words[word])
+      animal.seen[word] = pool.seen
+      animal.repeated[word] = pool.repeated
+      animal.conflicts[word] = pool.conflicts
+    }
+  }
+}
+
+// By animal.
+simd fn pooled_results(pools: [AnimalPools], markers: Size) -> Grid {
+  var results = Grid(pools.size, markers)
+  for position, animal in pools {
+    edit row = results.row(position)[..vector_words]
+    for word in 0..vector_words { row[word] = animal.get(word).results() }
+  }
+
+  results
+}
+
+fn find_conflicts(pools: [AnimalPools], first_marker: Size) -> List<Conflicts> {
+  var found = List<Conflicts>()
+  for position, animal in pools {
+    for word, markers in animal.conflicts {
+      if markers != 0 {
+        found.push(Conflicts {
+          animal: position,
+          first_marker: first_marker + word * lanes,
+          markers,
+        })
+      }
+    }
+  }
+
+  found
+}

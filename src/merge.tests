@@ -1,0 +1,81 @@
+import random
+import ./helpers { random_grid }
+import ./markers
+import ./records
+
+type Count = Int where 0 <= it <= 150
+
+data Lab { markers: List<records.Marker>, animals: List<records.Animal>, results: Grid }
+
+// Names are drawn from a small range, so they repeat within a table as well as between tables.
+fn random_lab(marker_count: Size, animal_count: Size, seed: u64) -> Lab {
+  var rng = random.new(seed), bim = "", fam = ""
+  for _ in 0..marker_count {
+    number = rng.below(2 * marker_count)
+    bim.add("1 m{number} 0 {number} {if rng.below(2) == 0 { "A G" } else { "G A" }}\n")
+  }
+
+  for _ in 0..animal_count { fam.add("hill a{rng.below(2 * animal_count)} 0 0 0 -9\n") }
+  Lab {
+    markers: records.parse_markers(bim),
+    animals: records.parse_animals(fam),
+    results: random_grid(marker_count, animal_count, seed),
+  }
+}
+
+// The plain version: the copies of A that the tables give for each marker and animal.
+fn copies_of_a(labs: [Lab]) -> Map<(Text, Text), List<Int>> {
+  var given = Map<(Text, Text), List<Int>>()
+  for lab in labs {
+    for row, marker in lab.markers {
+      for column, animal in lab.animals {
+        copies = lab.results.at(row, column).copies else continue
+        given.get_or_insert((marker.name, animal.tag), [])
+          .push(if marker.counted == "A" { copies } else { 2 - copies })
+      }
+    }
+  }
+
+  given
+}
+
+fn check_merge(labs: [Lab]) {
+  lineup = markers.line_up(labs.map(lab => lab.markers), same_strand: false)
+  expect lineup.mismatched.is_empty()
+  roster = Roster.of(labs.map(lab => lab.animals), ignore_flock: false)
+  merged = merge(labs.map(lab => lab.results), lineup.merged, roster)
+
+  given = copies_of_a(labs)
+  var expected = Grid(lineup.merged.size, roster.animals.size), conflicts = List<(Int, Int)>()
+  for column, animal in roster.animals {
+    for row, each in lineup.merged {
+      all = given.get((each.marker.name, animal.tag)) else continue
+      if all.any(copies => copies != all[0]) {
+        conflicts.push((column, row))
+      } else {
+        copies = if each.marker.counted == "A" { all[0] } else { 2 - all[0] }
+        expected.set(row, column, [packed.Genotype.zero, :one, :two][copies])
+      }
+    }
+  }
+
+  var listed = List<(Int, Int)>()
+  for found in merged.conflicts {
+    for lane in 0..lanes {
+      if packed.has(found.markers, lane) { listed.push((found.animal, found.first_marker + lane)) }
+    }
+  }
+
+  expect merged.results == expected
+  expect listed == conflicts
+}
+
+test "merging agrees with the plain version" (shapes: [(Count, Count); 3], seed: u64) {
+  check_merge(List.filled_by(3, i => random_lab(shapes[i].0, shapes[i].1, seed +% u64(i))))
+}
+
+test "with several strips of markers, and several blocks of animals" {
+  check_merge([random_lab(300, 20, 1), random_lab(20, 400, 2), random_lab(140, 140, 3)])
+}
+
+test "with nothing to merge" { check_merge([random_lab(each(0, 3), each(0, 3), 1)]) }
