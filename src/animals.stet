@@ -9,7 +9,14 @@ pub table Field | unknown: Str {
   phenotype     | "-9"
 }
 
-pub type MergedAnimal { pub readonly flock: Text, pub readonly tag: Text, lines: List<Animal> }
+// One line of one table's .fam.
+pub data Line { table: Size, row: Size, animal: Animal }
+
+pub type MergedAnimal {
+  pub readonly flock: Text,
+  pub readonly tag: Text,
+  pub readonly lines: List<Line>,
+}
 
 pub type Roster {
   pub readonly animals: List<MergedAnimal> = [],  // in the order that they first appear
@@ -21,9 +28,9 @@ pub type Roster {
 // `tables` has each table's animals.
 pub fn Roster.of(tables: [List<Animal>], ignore_flock: Bool) -> Roster {
   var roster = Roster { ignore_flock }
-  for animals in tables {
+  for table, animals in tables {
     var positions = List<Size>()
-    for animal in animals { positions.push(roster.add(animal)) }
+    for row, animal in animals { positions.push(roster.add(Line { table, row, animal })) }
     roster.positions.push(positions)
   }
 
@@ -36,15 +43,16 @@ fn Roster.key(self, flock: Str, tag: Str) -> (Text, Text) {
   (if @ignore_flock { "" } else { flock }, tag)
 }
 
-fn Roster.add(edit self, animal: Animal) -> Size {
+fn Roster.add(edit self, line: Line) -> Size {
+  animal = line.animal
   if @find(animal.flock, animal.tag) is some(position) {
-    @animals[position].lines.push(animal)
+    @animals[position].lines.push(line)
     return position
   }
 
   position = @animals.size
   @by_key[@key(animal.flock, animal.tag)] = position
-  @animals.push(MergedAnimal { flock: animal.flock, tag: animal.tag, lines: [animal] })
+  @animals.push(MergedAnimal { flock: animal.flock, tag: animal.tag, lines: [line] })
   position
 }
 
@@ -53,10 +61,10 @@ pub fn MergedAnimal.recorded(self, field: Field) -> List<Text> {
   var values = List<Text>()
   for line in @lines {
     value = match field {
-      :sire => line.sire
-      :dam => line.dam
-      :sex => line.sex
-      :phenotype => line.phenotype
+      :sire => line.animal.sire
+      :dam => line.animal.dam
+      :sex => line.animal.sex
+      :phenotype => line.animal.phenotype
     }
 
     if value != field.unknown and value is not "-9" | "NA" | "." { values.push_unique(value) }

@@ -1,21 +1,48 @@
 import cli
 import io
 import system
+import ./flock
+import ./reports { Report }
 import ./storage { Failure }
 
 // Transposes and merges genotype tables. A TABLE is a PLINK .bed file, with its .bim and .fam
 // beside it.
 type Command =
+  | merge(tables: Tables, MergeOptions)  // merge tables into one, and check it
   // turn a table by animal into one by marker, or back
   | transpose(table: cli.File, TransposeOptions)
   | show(table: cli.File)  // print a table as text
+
+type Tables = List<cli.File> where it.size > 0
+
+data MergeOptions {
+  out: cli.File,       // the folder to create
+  by_animal: Bool,     // arrange the merged table by animal, and not by marker
+  same_strand: Bool,   // all tables read the same DNA strand, so A/T against T/A is reversed
+  ignore_flock: Bool,  // match animals and parents by their tags alone
+}
 
 data TransposeOptions {
   out: cli.File,  // the folder to create
 }
 
 Command is cli.Cli
+MergeOptions is cli.Cli { out as "--out FOLDER" }
 TransposeOptions is cli.Cli { out as "--out FOLDER" }
+
+fn merge(tables: [cli.File], options: MergeOptions) {
+  inputs = storage.load_all(tables)
+  rules = flock.Rules { same_strand: options.same_strand, ignore_flock: options.ignore_flock }
+  merged = flock.build(inputs, rules, if options.by_animal { :by_animal } else { :by_marker })
+  storage.save_folder(options.out, (edit folder) => {
+    storage.add_table(edit folder, merged.results, merged.bim(), merged.fam())
+    for report in Report.all {
+      folder.add_file("{report.name}.csv", add => reports.write(report, inputs, merged, add))
+    }
+  })
+
+  print(add => add(reports.summary(merged)))
+}
 
 fn transpose(table: cli.File, options: TransposeOptions) {
   files = storage.read_files(table)
@@ -27,13 +54,18 @@ fn transpose(table: cli.File, options: TransposeOptions) {
 
 fn show(table: cli.File) {
   loaded = storage.load(table)
-  io.with_stdout(add => loaded.show(add)) catch e {
+  print(add => loaded.show(add))
+}
+
+fn print(fill: fn(fn([u8]) fails io.Error) fails io.Error) {
+  io.with_stdout(fill) catch e {
     fail Failure { kind: :unwritable, message: "the output is incomplete: {e.text()}" }
   }
 }
 
 fn run(command: Command) {
   match command {
+    :merge(tables, options) => merge(tables, options)
     :transpose(table, options) => transpose(table, options)
     :show(table) => show(table)
   }

@@ -101,3 +101,75 @@ test "two runs with the same output act as if one ran after the other" with scen
     ])
   })
 }
+
+// Returns a report's rows, without its header.
+fn report(path: Str) -> List<Text> {
+  text = read_file(path) else panic("the report was saved")
+  text.lines()[1..].map(line => "{line}")
+}
+
+// It has north's ewe and a lamb, with m2 reversed and other variants at m3.
+fn write_south() {
+  write_table(
+    "south",
+    "1 m2 0 200 T C\n2 m3 0 50 A G\n1 m1 0 100 A G\n",
+    "hill lamb ram ewe 1 -9\nhill ewe 0 0 1 -9\n",
+    plain_bed(by_marker, ["21", "00", "12"]),
+  )
+}
+
+test "a merge recodes, pools and lists" with scenarios {
+  with_tool(() => {
+    write_south()
+    expect run_command("merge north.bed south.bed --out all --by-animal").stdout == """
+      Animals: 3
+      Markers kept: 2
+      Markers dropped: 1
+      Markers reversed: 1
+      Conflicting results: 1
+      Disputed records: 1
+
+      """
+    expect read_file_bytes("all/table.bed") == plain_bed(by_animal, ["20", "-1", "10"])
+    expect read_file("all/table.bim") == "1\tm1\t0\t100\tA\tG\n1\tm2\t0\t200\tC\tT\n"
+    expect read_file("all/table.fam")
+      == "hill ram 0 0 1 -9\nhill ewe 0 0 0 -9\nhill lamb ram ewe 1 -9\n"
+    expect report("all/conflicts.csv") == ["hill,ewe,m1,A,1 in north | 2 in south"]
+    expect report("all/disputed.csv") == ["hill,ewe,sex,2 | 1"]
+    expect report("all/dropped.csv")
+      == ["m3,different variants,A/C at 2:50 in north | A/G at 2:50 in south"]
+    expect report("all/reversed.csv") == ["m2,south,T,C"]
+  })
+}
+
+test "A/T against T/A is only reversed with --same-strand" with scenarios {
+  with_tool(() => {
+    write_table("a", "1 m 0 1 A T", "hill ram 0 0 1 -9", plain_bed(by_marker, ["2"]))
+    write_table("b", "1 m 0 1 T A", "hill ewe 0 0 2 -9", plain_bed(by_marker, ["2"]))
+    expect run_command("merge a.bed b.bed --out unsure").exit_code == 0
+    expect read_file_bytes("unsure/table.bed") == plain_bed(by_marker, [])
+    expect report("unsure/dropped.csv")
+      == ["m,reversed or on the other strand,A/T at 1:1 in a | T/A at 1:1 in b"]
+
+    expect run_command("merge a.bed b.bed --out sure --same-strand").exit_code == 0
+    expect read_file_bytes("sure/table.bed") == plain_bed(by_marker, ["20"])
+  })
+}
+
+test "markers and animals without names aren't merged" with scenarios {
+  with_tool(() => {
+    write_table("a", "1 . 0 1 A G", "hill ram 0 0 1 -9", plain_bed(by_marker, ["2"]))
+    write_table("b", "1 m 0 1 A G", "hill 0 0 0 1 -9", plain_bed(by_marker, ["2"]))
+    expect run_command("merge a.bed --out all")
+      == refusal(1, "a.bim: marker 1 has no name to merge by")
+    expect run_command("merge b.bed --out all")
+      == refusal(1, "b.fam: animal 1 has no tag to merge by")
+  })
+}
+
+test "whatever fails, a merge's folder is whole or absent" with scenarios {
+  with_tool(() => {
+    write_south()
+    check_all_or_nothing("merge north.bed south.bed --out all", reads: ["show all/table.bed"])
+  })
+}

@@ -41,6 +41,12 @@ pub fn parse_animals(fam: [u8]) -> List<Animal> {
   })
 }
 
+pub fn Marker.line(self) -> Text {
+  "{@chromosome}\t{@name}\t{@distance}\t{@position}\t{@counted}\t{@other}\n"
+}
+
+pub fn Animal.line(self) -> Text { "{@flock} {@tag} {@sire} {@dam} {@sex} {@phenotype}\n" }
+
 fn parse_lines<T: Owned>(file: [u8], parse: fn([Str]) -> T fails Problem) -> List<T> {
   var records = List<T>()
   for index, line in (file.strip_prefix("\u{feff}") else file).lines() {

@@ -6,6 +6,7 @@ import io
 import system
 import ./bed
 import ./dataset { Dataset, Files }
+import ./flock { Inputs }
 
 pub data Failure { kind: Kind, message: Text }
 
@@ -29,14 +30,29 @@ pub fn read_files(table: cli.File) -> Files {
 }
 
 pub fn parse(table: cli.File, files: Files) -> Dataset {
-  dataset.parse(files) catch e {
-    fail Failure { kind: :invalid_table, message: "{table_name(table)}.{e.extension}: {e.message}" }
-  }
+  dataset.parse(files) catch e { fail invalid_table(table, e) }
 }
 
 pub fn load(table: cli.File) -> Dataset { parse(table, read_files(table)) }
 
-pub fn table_name(table: cli.File) -> Str { table.text().trim_suffix(".bed") }
+pub fn load_all(tables: [cli.File]) -> Inputs {
+  var inputs = Inputs()
+  for table in tables {
+    loaded = load(table)
+    inputs.add(table_name(table), loaded) catch e { fail invalid_table(table, e) }
+  }
+
+  inputs
+}
+
+fn invalid_table(table: cli.File, invalid: dataset.Invalid) -> Failure {
+  Failure {
+    kind: :invalid_table,
+    message: "{table_name(table)}.{invalid.extension}: {invalid.message}",
+  }
+}
+
+fn table_name(table: cli.File) -> Str { table.text().trim_suffix(".bed") }
 
 // Makes a new folder, which appears whole or not at all. It never replaces anything.
 pub fn save_folder(folder: cli.File, fill: fn(edit TreeWriter) fails error.Error) {

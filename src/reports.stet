@@ -1,0 +1,115 @@
+// The lists that a merge saves beside its table, as CSV.
+import csv
+import ./animals { Field, MergedAnimal }
+import ./flock { Flock, Inputs }
+import ./markers { MergedMarker }
+import ./packed
+import ./records { Marker }
+
+pub table Report | header: Str {
+  conflicts      | "flock,animal,marker,counted,copies"
+  disputed       | "flock,animal,field,values"
+  dropped        | "marker,reason,detail"
+  reversed       | "marker,table,counted_there,counted_now"
+}
+
+const piece_bytes = 1 << 16
+
+// Passes the report to `add` a piece at a time, since a list of conflicts can be very long.
+pub fn write<E>(report: Report, inputs: Inputs, flock: Flock, add: fn([u8]) fails E) {
+  var writer = csv.Writer.for_people(',', line_ending: :lf)
+  add("{report.header}\n")
+  each_row(report, inputs, flock, cells => {
+    writer.write_row(cells)
+    if writer.pending_bytes() >= piece_bytes { add(writer.take_text()) }
+  })
+
+  add(writer.take_text())
+}
+
+fn each_row<E>(report: Report, inputs: Inputs, flock: Flock, row: fn([Text]) fails E) {
+  match report {
+    :conflicts => list_conflicts(inputs, flock, row)
+    :disputed => list_disputed(flock, row)
+    :dropped => list_dropped(inputs, flock, row)
+    :reversed => list_reversed(inputs, flock, row)
+  }
+}
+
+fn list_conflicts<E>(inputs: Inputs, flock: Flock, row: fn([Text]) fails E) {
+  for found in flock.conflicts {
+    animal = flock.roster.animals[found.animal]
+    for lane in 0..packed.lanes {
+      if not packed.has(found.markers, lane) { continue }
+      merged = flock.lineup.merged[found.first_marker + lane]
+      copies = given_copies(inputs, animal, merged)
+      row([animal.flock, animal.tag, merged.marker.name, merged.marker.counted, copies])
+    }
+  }
+}
+
+// What each table says, in the merged table's coding.
+fn given_copies(inputs: Inputs, animal: MergedAnimal, marker: MergedMarker) -> Text {
+  var given = ""
+  for source in marker.sources {
+    for line in animal.lines {
+      if line.table != source.table { continue }
+      copies = inputs.results[source.table].at(source.row, line.row).copies else continue
+      if not given.is_empty() { given.add(" | ") }
+      given.add(
+        "{if source.is_reversed { 2 - copies } else { copies }} in {inputs.names[source.table]}"
+      )
+    }
+  }
+
+  given
+}
+
+fn list_disputed<E>(flock: Flock, row: fn([Text]) fails E) {
+  for animal in flock.roster.animals {
+    for field in Field.all {
+      values = animal.recorded(field)
+      if values.size > 1 {
+        row([animal.flock, animal.tag, field.name, values.join(" | ")])
+      }
+    }
+  }
+}
+
+fn list_dropped<E>(inputs: Inputs, flock: Flock, row: fn([Text]) fails E) {
+  for each in flock.lineup.mismatched {
+    described =
+      each.descriptions.map(found => "{describe(found.marker)} in {inputs.names[found.table]}")
+    row([each.name, each.mismatch.message, described.join(" | ")])
+  }
+}
+
+fn describe(marker: Marker) -> Text {
+  "{marker.counted}/{marker.other} at {marker.chromosome}:{marker.position}"
+}
+
+fn list_reversed<E>(inputs: Inputs, flock: Flock, row: fn([Text]) fails E) {
+  for merged in flock.lineup.merged {
+    for source in merged.sources {
+      if not source.is_reversed { continue }
+      marker = merged.marker
+      row([marker.name, inputs.names[source.table], marker.other, marker.counted])
+    }
+  }
+}
+
+pub fn summary(flock: Flock) -> Text {
+  reversed = flock.lineup.merged.count(each => each.sources.any(source => source.is_reversed))
+  conflicts = flock.conflicts.sum(found => found.markers.count_ones())
+  disputed =
+    flock.roster.animals.sum(animal => Field.all.count(field => animal.recorded(field).size > 1))
+  """
+    Animals: {flock.roster.animals.size}
+    Markers kept: {flock.lineup.merged.size}
+    Markers dropped: {flock.lineup.mismatched.size}
+    Markers reversed: {reversed}
+    Conflicting results: {conflicts}
+    Disputed records: {disputed}
+
+    """
+}
