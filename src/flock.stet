@@ -3,11 +3,12 @@ import ./animals { Roster }
 import ./bed
 import ./dataset { Dataset }
 import ./grid { Grid }
-import ./markers { Lineup }
+import ./markers { Lineup, MergedMarker }
 import ./merge { Conflicts }
+import ./quality { Flaw, MarkerLimits, Tally }
 import ./records { Animal, Marker }
 
-pub data Rules { same_strand: Bool, ignore_flock: Bool }
+pub data Rules { same_strand: Bool, ignore_flock: Bool, markers: MarkerLimits }
 
 // The laboratories' tables. Each list has an item for each of them.
 pub type Inputs {
@@ -37,21 +38,39 @@ pub fn Inputs.add(edit self, name: Str, take table: Dataset) {
   @animals.push(animals)
 }
 
-pub data Flock { lineup: Lineup, roster: Roster, results: bed.Results, conflicts: List<Conflicts> }
+pub data Flock {
+  lineup: Lineup,
+  roster: Roster,
+  tallies: List<Tally>,        // for each of the lineup's merged markers
+  flaws: List<Flaw?>,          // the same
+  conflicts: List<Conflicts>,  // including those at markers with a flaw
+  results: bed.Results,        // only at markers without one
+}
 
 pub fn build(inputs: Inputs, rules: Rules, layout: bed.Layout) -> Flock {
   lineup = markers.line_up(inputs.markers, rules.same_strand)
   roster = Roster.of(inputs.animals, rules.ignore_flock)
-  merge.Merged { results, conflicts } = merge.merge(inputs.results, lineup.merged, roster)
-  Flock {
-    lineup,
-    roster,
-    results: bed.Results { layout: :by_marker, grid: results }.arranged(layout),
-    conflicts,
-  }
+  merge.Merged { results, tallies, conflicts } = merge.merge(inputs.results, lineup.merged, roster)
+
+  flaws = tallies.map(tally => quality.marker_flaw(tally, rules.markers))
+  var reliable = results
+  reliable.retain_rows(row => flaws[row] is none)
+
+  arranged = bed.Results { layout: :by_marker, grid: reliable }.arranged(layout)
+  Flock { lineup, roster, tallies, flaws, conflicts, results: arranged }
 }
 
-pub fn Flock.bim(self) -> Text { @lineup.merged.map(each => each.marker.line()).join("") }
+// The markers of the merged table.
+pub fn Flock.kept(self) -> List<read MergedMarker> {
+  var kept = List<read MergedMarker>()
+  for row, marker in @lineup.merged {
+    if @flaws[row] is none { kept.push(marker) }
+  }
+
+  kept
+}
+
+pub fn Flock.bim(self) -> Text { @kept().map(each => each.marker.line()).join("") }
 
 pub fn Flock.fam(self) -> Text {
   @roster.animals.map(animal => animal.record().line()).join("")

@@ -75,6 +75,20 @@ pub fn Grid.fill_strips<T: Owned>(edit self, make: pure fn(Size) -> (Grid, T)) -
   })
 }
 
+// Removes the other rows, and closes the gaps.
+pub fn Grid.retain_rows(edit self, keep: fn(Size) -> Bool) {
+  var kept: Size = 0
+  for row in 0..@rows {
+    if not keep(row) { continue }
+    if kept != row { @words.copy_items(row * @stride, kept * @stride, @stride) }
+    kept += 1
+  }
+
+  @rows = kept
+  @words.truncate(kept.round_up(block) * @stride)
+  @words[kept * @stride..].fill(0)
+}
+
 pub fn Grid.transposed(self) -> Grid {
   var out = Grid(@columns, @rows)
   if out.words.is_empty() { return out }

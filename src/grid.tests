@@ -28,3 +28,15 @@ test "transposing moves each result, and twice restores it" (rows: Side, columns
   expect results.transposed() == plain_transposed(results)
   expect results.transposed().transposed() == results
 }
+
+test "dropping rows keeps the others in order" (rows: Side, every_nth: u8, seed: u64) {
+  original = random_grid(rows, 40, seed)
+  step = Int(every_nth) + 1
+  var expected = Grid(rows.ceil_div(step), 40), results = copy original
+  for row in 0..expected.rows {
+    for column in 0..40 { expected.set(row, column, original.at(row * step, column)) }
+  }
+
+  results.retain_rows(row => row % step == 0)
+  expect results == expected
+}

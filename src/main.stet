@@ -2,6 +2,7 @@ import cli
 import io
 import system
 import ./flock
+import ./quality { Percent }
 import ./reports { Report }
 import ./storage { Failure }
 
@@ -16,9 +17,11 @@ type Command =
 type Tables = List<cli.File> where it.size > 0
 
 data MergeOptions {
-  out: cli.File,       // the folder to create
-  by_animal: Bool,     // arrange the merged table by animal, and not by marker
-  same_strand: Bool,   // all tables read the same DNA strand, so A/T against T/A is reversed
+  out: cli.File,  // the folder to create
+  by_animal: Bool,  // arrange the merged table by animal, and not by marker
+  max_missing: Percent = 10,  // drop a marker if more of the animals tested have no result
+  max_conflicts: Percent = 10,  // or if more of those with several results have a conflict
+  same_strand: Bool,  // all tables read the same DNA strand, so A/T against T/A is reversed
   ignore_flock: Bool,  // match animals and parents by their tags alone
 }
 
@@ -27,13 +30,27 @@ data TransposeOptions {
 }
 
 Command is cli.Cli
-MergeOptions is cli.Cli { out as "--out FOLDER" }
+
+MergeOptions is cli.Cli {
+  out as "--out FOLDER",
+  max_missing as "--max-missing PERCENT",
+  max_conflicts as "--max-conflicts PERCENT"
+}
+
 TransposeOptions is cli.Cli { out as "--out FOLDER" }
+
+fn MergeOptions.rules(self) -> flock.Rules {
+  flock.Rules {
+    same_strand: @same_strand,
+    ignore_flock: @ignore_flock,
+    markers: quality.MarkerLimits { max_missing: @max_missing, max_conflicts: @max_conflicts },
+  }
+}
 
 fn merge(tables: [cli.File], options: MergeOptions) {
   inputs = storage.load_all(tables)
-  rules = flock.Rules { same_strand: options.same_strand, ignore_flock: options.ignore_flock }
-  merged = flock.build(inputs, rules, if options.by_animal { :by_animal } else { :by_marker })
+  merged =
+    flock.build(inputs, options.rules(), if options.by_animal { :by_animal } else { :by_marker })
   storage.save_folder(options.out, (edit folder) => {
     storage.add_table(edit folder, merged.results, merged.bim(), merged.fam())
     for report in Report.all {

@@ -121,15 +121,16 @@ fn write_south() {
 test "a merge recodes, pools and lists" with scenarios {
   with_tool(() => {
     write_south()
-    expect run_command("merge north.bed south.bed --out all --by-animal").stdout == """
-      Animals: 3
-      Markers kept: 2
-      Markers dropped: 1
-      Markers reversed: 1
-      Conflicting results: 1
-      Disputed records: 1
+    expect run_command("merge north.bed south.bed --out all --by-animal --max-missing 50").stdout
+      == """
+        Animals: 3
+        Markers kept: 2
+        Markers dropped: 1
+        Markers reversed: 1
+        Conflicting results: 1
+        Disputed records: 1
 
-      """
+        """
     expect read_file_bytes("all/table.bed") == plain_bed(by_animal, ["20", "-1", "10"])
     expect read_file("all/table.bim") == "1\tm1\t0\t100\tA\tG\n1\tm2\t0\t200\tC\tT\n"
     expect read_file("all/table.fam")
@@ -171,5 +172,37 @@ test "whatever fails, a merge's folder is whole or absent" with scenarios {
   with_tool(() => {
     write_south()
     check_all_or_nothing("merge north.bed south.bed --out all", reads: ["show all/table.bed"])
+  })
+}
+
+fn flock_of(count: Int) -> Text { List.filled_by(count, i => "hill a{i} 0 0 0 -9\n").join("") }
+
+test "unreliable markers are dropped, but not for being on only one laboratory's chip"
+    with scenarios {
+  with_tool(() => {
+    ones = "1".repeat(20)
+    write_table(
+      "a",
+      "1 gappy 0 1 A G\n1 disputed 0 2 A G\n1 only_here 0 3 A G\n",
+      flock_of(20),
+      plain_bed(by_marker, ["---" + ones[3..], "000" + ones[3..], "--" + ones[2..]]),
+    )
+    write_table("b", "1 disputed 0 2 A G\n", flock_of(40), plain_bed(by_marker, [ones + ones]))
+
+    expect run_command("merge a.bed b.bed --out all").exit_code == 0
+    expect report("all/dropped.csv") == [
+      "gappy,too many missing,3 of 20 tested",
+      "disputed,too many conflicts,3 of 20 with several results",
+    ]
+    expect report("all/conflicts.csv").size == 3
+    expect read_file("all/table.bim") == "1\tonly_here\t0\t3\tA\tG\n"
+    expect read_file_bytes("all/table.bed")
+      == plain_bed(by_marker, ["--" + ones[2..] + "-".repeat(20)])
+
+    expect run_command(
+      "merge a.bed b.bed --out lax --max-missing 15 --max-conflicts 15.00"
+    ).exit_code == 0
+    expect report("lax/dropped.csv") == []
+    expect run_command("merge a.bed --out bad --max-missing 100.01").exit_code == 2
   })
 }

@@ -5,16 +5,19 @@
 // transpose them so that each animal is one vector, pool that with the animal's other vectors, and
 // transpose back. Strips are independent, and small enough to stay in the cache.
 import ./animals { Roster }
+import ./counting { LaneCounter }
 import ./grid { Grid, block, vector_words }
 import ./markers { MergedMarker, Source }
 import ./packed { LaneSet, lanes }
 import ./pooling { Pool }
+import ./quality { Tally }
 
 // The markers at which an animal's results conflict, among the 32 from `first_marker`.
 pub data Conflicts { animal: Size, first_marker: Size, markers: LaneSet }
 
 pub data Merged {
   results: Grid,               // by marker
+  tallies: List<Tally>,        // for each marker
   conflicts: List<Conflicts>,  // in the order of their animals, and then of their markers
 }
 
@@ -25,10 +28,14 @@ pub fn merge(tables: [Grid], markers: [MergedMarker], roster: Roster) -> Merged 
     merge_strip(tables, markers[first..].first_items(block), first, roster)
   })
 
-  var conflicts = List<Conflicts>()
-  for found in take strips { conflicts.append(found) }
-  conflicts.sort_by_int(each => each.animal)
-  Merged { results, conflicts }
+  var merged = Merged { results, tallies: [], conflicts: [] }
+  for (tallies, conflicts) in take strips {
+    merged.tallies.append(tallies)
+    merged.conflicts.append(conflicts)
+  }
+
+  merged.conflicts.sort_by_int(each => each.animal)
+  merged
 }
 
 fn merge_strip(
@@ -36,17 +43,15 @@ fn merge_strip(
   markers: [MergedMarker],
   first_marker: Size,
   roster: Roster,
-) -> (Grid, List<Conflicts>) {
+) -> (Grid, (List<Tally>, List<Conflicts>)) {
   var pools = List.filled(roster.animals.size, AnimalPools {})
   for layer in layers(markers) {
-    pool_layer(
-      edit pools,
-      layer.results(tables[layer.table]).transposed(),
-      roster.positions[layer.table],
-    )
+    by_animal = layer.results(tables[layer.table]).transposed()
+    pool_layer(edit pools, by_animal, layer.tested(), roster.positions[layer.table])
   }
 
-  (pooled_results(pools, markers.size).transposed(), find_conflicts(pools, first_marker))
+  findings = (tally(pools, markers.size), find_conflicts(pools, first_marker))
+  (pooled_results(pools, markers.size).transposed(), findings)
 }
 
 // For each marker of a strip, at most one row of a table. A table only needs a second layer if it
@@ -79,6 +84,16 @@ fn Layer.results(self, table: Grid) -> Grid {
   })
 }
 
+// The markers that it has a row for.
+fn Layer.tested(self) -> Vector {
+  var tested: Vector = [0; vector_words]
+  for offset, source in @sources {
+    if source is not none { tested[offset / lanes] |= u64(1) << (2 * (offset % lanes)) }
+  }
+
+  tested
+}
+
 simd fn reverse_coding(edit row: [u64]) {
   for edit word in row { word = packed.reversed(word) }
 }
@@ -90,13 +105,14 @@ data AnimalPools {
   seen: Vector = [0; vector_words],
   repeated: Vector = [0; vector_words],
   conflicts: Vector = [0; vector_words],
+  tested: Vector = [0; vector_words],  // the markers of the tables that the animal is in
 }
 
 inline fn AnimalPools.get(self, word: Size) -> Pool {
   Pool { seen: @seen[word], repeated: @repeated[word], conflicts: @conflicts[word] }
 }
 
-simd fn pool_layer(edit pools: [AnimalPools], by_animal: Grid, positions: [Size]) {
+simd fn pool_layer(edit pools: [AnimalPools], by_animal: Grid, tested: Vector, positions: [Size]) {
   for row, position in positions {
     words = by_animal.row(row)[..vector_words]
     edit animal = pools[position]
@@ -105,6 +121,7 @@ simd fn pool_layer(edit pools: [AnimalPools], by_animal: Grid, positions: [Size]
       animal.seen[word] = pool.seen
       animal.repeated[word] = pool.repeated
       animal.conflicts[word] = pool.conflicts
+      animal.tested[word] |= tested[word]
     }
   }
 }
@@ -135,4 +152,27 @@ fn find_conflicts(pools: [AnimalPools], first_marker: Size) -> List<Conflicts> {
   }
 
   found
+}
+
+simd fn tally(pools: [AnimalPools], markers: Size) -> List<Tally> {
+  var tested = LaneCounter()
+  var missing = LaneCounter()
+  var repeated = LaneCounter()
+  var conflicts = LaneCounter()
+  for batch in pools.chunks(counting.max_batch) {
+    tested.add(batch.size, (i, word) => batch[i].tested[word])
+    missing.add(
+      batch.size,
+      (i, word) => batch[i].tested[word] & ~packed.with_results(batch[i].get(word).results()),
+    )
+    repeated.add(batch.size, (i, word) => batch[i].repeated[word])
+    conflicts.add(batch.size, (i, word) => batch[i].conflicts[word])
+  }
+
+  List.filled_by(markers, offset => Tally {
+    tested: tested.counts[offset],
+    missing: missing.counts[offset],
+    repeated: repeated.counts[offset],
+    conflicts: conflicts.counts[offset],
+  })
 }

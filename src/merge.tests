@@ -39,6 +39,24 @@ fn copies_of_a(labs: [Lab]) -> Map<(Text, Text), List<Int>> {
   given
 }
 
+fn plain_tally(labs: [Lab], name: Str, given: Map<(Text, Text), List<Int>>) -> Tally {
+  var tags = Set<Text>()
+  for lab in labs {
+    if lab.markers.any(marker => marker.name == name) {
+      tags.extend(lab.animals.map(animal => animal.tag))
+    }
+  }
+
+  results = tags.filter_map(tag => given.get((name, tag)).map(all => copy all))
+  conflicts = results.count(all => all.min() != all.max())
+  Tally {
+    tested: tags.size,
+    missing: tags.size - results.size + conflicts,
+    repeated: results.count(all => all.size > 1),
+    conflicts,
+  }
+}
+
 fn check_merge(labs: [Lab]) {
   lineup = markers.line_up(labs.map(lab => lab.markers), same_strand: false)
   expect lineup.mismatched.is_empty()
@@ -68,6 +86,7 @@ fn check_merge(labs: [Lab]) {
 
   expect merged.results == expected
   expect listed == conflicts
+  expect merged.tallies == lineup.merged.map(each => plain_tally(labs, each.marker.name, given))
 }
 
 test "merging agrees with the plain version" (shapes: [(Count, Count); 3], seed: u64) {

@@ -82,6 +82,16 @@ fn list_dropped<E>(inputs: Inputs, flock: Flock, row: fn([Text]) fails E) {
       each.descriptions.map(found => "{describe(found.marker)} in {inputs.names[found.table]}")
     row([each.name, each.mismatch.message, described.join(" | ")])
   }
+
+  for index, tally in flock.tallies {
+    flaw = flock.flaws[index] else continue
+    detail = match flaw {
+      :often_conflicting => "{tally.conflicts} of {tally.repeated} with several results"
+      :often_missing => "{tally.missing} of {tally.tested} tested"
+    }
+
+    row([flock.lineup.merged[index].marker.name, flaw.message, detail])
+  }
 }
 
 fn describe(marker: Marker) -> Text {
@@ -89,7 +99,7 @@ fn describe(marker: Marker) -> Text {
 }
 
 fn list_reversed<E>(inputs: Inputs, flock: Flock, row: fn([Text]) fails E) {
-  for merged in flock.lineup.merged {
+  for merged in flock.kept() {
     for source in merged.sources {
       if not source.is_reversed { continue }
       marker = merged.marker
@@ -99,14 +109,16 @@ fn list_reversed<E>(inputs: Inputs, flock: Flock, row: fn([Text]) fails E) {
 }
 
 pub fn summary(flock: Flock) -> Text {
-  reversed = flock.lineup.merged.count(each => each.sources.any(source => source.is_reversed))
+  kept = flock.kept()
+  dropped = flock.lineup.mismatched.size + flock.flaws.count(flaw => flaw is not none)
+  reversed = kept.count(each => each.sources.any(source => source.is_reversed))
   conflicts = flock.conflicts.sum(found => found.markers.count_ones())
   disputed =
     flock.roster.animals.sum(animal => Field.all.count(field => animal.recorded(field).size > 1))
   """
     Animals: {flock.roster.animals.size}
-    Markers kept: {flock.lineup.merged.size}
-    Markers dropped: {flock.lineup.mismatched.size}
+    Markers kept: {kept.size}
+    Markers dropped: {dropped}
     Markers reversed: {reversed}
     Conflicting results: {conflicts}
     Disputed records: {disputed}
