@@ -5,10 +5,16 @@ import ./dataset { Dataset }
 import ./grid { Grid }
 import ./markers { Lineup, MergedMarker }
 import ./merge { Conflicts }
-import ./quality { Flaw, MarkerLimits, Tally }
+import ./parents
+import ./quality { Flaw, MarkerLimits, Percent, Tally }
 import ./records { Animal, Marker }
 
-pub data Rules { same_strand: Bool, ignore_flock: Bool, markers: MarkerLimits }
+pub data Rules {
+  same_strand: Bool,
+  ignore_flock: Bool,
+  markers: MarkerLimits,
+  max_parent_conflicts: Percent,
+}
 
 // The laboratories' tables. Each list has an item for each of them.
 pub type Inputs {
@@ -44,7 +50,8 @@ pub data Flock {
   tallies: List<Tally>,        // for each of the lineup's merged markers
   flaws: List<Flaw?>,          // the same
   conflicts: List<Conflicts>,  // including those at markers with a flaw
-  results: bed.Results,        // only at markers without one
+  parents: List<parents.Check>,
+  results: bed.Results,  // only at markers with no flaw
 }
 
 pub fn build(inputs: Inputs, rules: Rules, layout: bed.Layout) -> Flock {
@@ -53,11 +60,18 @@ pub fn build(inputs: Inputs, rules: Rules, layout: bed.Layout) -> Flock {
   merge.Merged { results, tallies, conflicts } = merge.merge(inputs.results, lineup.merged, roster)
 
   flaws = tallies.map(tally => quality.marker_flaw(tally, rules.markers))
+  var inherited = List<Size>()
+  for row, marker in lineup.merged {
+    if flaws[row] is none and marker.chromosome.comes_from_both_parents() { inherited.push(row) }
+  }
+
+  checks = parents.check_all(results, inherited, roster, rules.max_parent_conflicts)
+
   var reliable = results
   reliable.retain_rows(row => flaws[row] is none)
 
   arranged = bed.Results { layout: :by_marker, grid: reliable }.arranged(layout)
-  Flock { lineup, roster, tallies, flaws, conflicts, results: arranged }
+  Flock { lineup, roster, tallies, flaws, conflicts, parents: checks, results: arranged }
 }
 
 // The markers of the merged table.

@@ -21,6 +21,7 @@ data MergeOptions {
   by_animal: Bool,  // arrange the merged table by animal, and not by marker
   max_missing: Percent = 10,  // drop a marker if more of the animals tested have no result
   max_conflicts: Percent = 10,  // or if more of those with several results have a conflict
+  max_parent_conflicts: Percent = 1,  // report a lamb that conflicts with a parent more often
   same_strand: Bool,  // all tables read the same DNA strand, so A/T against T/A is reversed
   ignore_flock: Bool,  // match animals and parents by their tags alone
 }
@@ -35,6 +36,8 @@ MergeOptions is cli.Cli {
   out as "--out FOLDER",
   max_missing as "--max-missing PERCENT",
   max_conflicts as "--max-conflicts PERCENT"
+
+  max_parent_conflicts as "--max-parent-conflicts PERCENT"
 }
 
 TransposeOptions is cli.Cli { out as "--out FOLDER" }
@@ -44,6 +47,7 @@ fn MergeOptions.rules(self) -> flock.Rules {
     same_strand: @same_strand,
     ignore_flock: @ignore_flock,
     markers: quality.MarkerLimits { max_missing: @max_missing, max_conflicts: @max_conflicts },
+    max_parent_conflicts: @max_parent_conflicts,
   }
 }
 

@@ -129,6 +129,9 @@ test "a merge recodes, pools and lists" with scenarios {
         Markers reversed: 1
         Conflicting results: 1
         Disputed records: 1
+        Parents consistent: 0
+        Parents that couldn't be checked: 2
+        Parents mismatched: 0
 
         """
     expect read_file_bytes("all/table.bed") == plain_bed(by_animal, ["20", "-1", "10"])
@@ -204,5 +207,36 @@ test "unreliable markers are dropped, but not for being on only one laboratory's
     ).exit_code == 0
     expect report("lax/dropped.csv") == []
     expect run_command("merge a.bed --out bad --max-missing 100.01").exit_code == 2
+  })
+}
+
+test "a lamb is checked against parents that another laboratory tested" with scenarios {
+  with_tool(() => {
+    // Only the first 60 markers count. The rest are on X, Y and MT, or get dropped.
+    places = List<Text>.filled(60, "1") + ["X", "28", "MT", "1"]
+    bim = List.filled_by(64, i => "{places[i]} m{i} 0 {i} A G\n").join("")
+    write_table(
+      "old",
+      bim.replace("A G", "G A"),
+      "hill ram 0 0 1 -9\nhill ewe 0 0 2 -9\n",
+      plain_bed(by_animal, ["0".repeat(60) + "2222", "22" + "1".repeat(58) + "222-"]),
+    )
+    write_table("young", bim, "vale lamb ram ewe 1 -9\n", plain_bed(by_animal, ["2".repeat(64)]))
+
+    run = run_command("merge old.bed young.bed --out all --ignore-flock")
+    expect run.exit_code == 0
+    expect run.stdout.ends_with(
+      "mismatched: 1\n  vale lamb conflicts with dam ewe at 2 of 60 markers\n"
+    )
+    expect report("all/parents.csv")
+      == ["vale,lamb,dam,ewe,60,2,mismatch", "vale,lamb,sire,ram,60,0,consistent"]
+
+    lax = run_command(
+      "merge old.bed young.bed --out lax --ignore-flock --max-parent-conflicts 3.34"
+    )
+    expect lax.stdout.ends_with("mismatched: 0\n")
+
+    expect run_command("merge old.bed young.bed --out apart").exit_code == 0
+    expect report("apart/parents.csv")[0] == "vale,lamb,sire,ram,0,0,parent not in the tables"
   })
 }

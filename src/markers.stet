@@ -44,6 +44,11 @@ fn Chromosome.parse(text: Str) -> Chromosome {
   :named(name)
 }
 
+// A ram lamb has no X from his sire or Y from his dam, and mitochondria only come from the dam.
+pub fn Chromosome.comes_from_both_parents(self) -> Bool {
+  not [Special.x, :y, :mt].any(special => self == :numbered(special.number))
+}
+
 // PLINK needs each chromosome's markers to be together.
 fn MergedMarker.sort_key(self) -> (Int, Text, Int) {
   match @chromosome {

@@ -4,7 +4,7 @@ pub type Hundredths = Decimal(2)
 pub type Percent = Hundredths where 0 <= it <= 100
 
 // Whether `part` is more than `limit` of `whole`, with no rounding.
-fn exceeds(part: Size, whole: Size, limit: Percent) -> Bool {
+pub fn exceeds(part: Size, whole: Size, limit: Percent) -> Bool {
   i128(part) * 10_000 > i128(whole) * limit.units
 }
 

@@ -10,6 +10,7 @@ pub table Report | header: Str {
   conflicts      | "flock,animal,marker,counted,copies"
   disputed       | "flock,animal,field,values"
   dropped        | "marker,reason,detail"
+  parents        | "flock,lamb,role,parent,compared,conflicts,verdict"
   reversed       | "marker,table,counted_there,counted_now"
 }
 
@@ -32,6 +33,7 @@ fn each_row<E>(report: Report, inputs: Inputs, flock: Flock, row: fn([Text]) fai
     :conflicts => list_conflicts(inputs, flock, row)
     :disputed => list_disputed(flock, row)
     :dropped => list_dropped(inputs, flock, row)
+    :parents => list_parents(flock, row)
     :reversed => list_reversed(inputs, flock, row)
   }
 }
@@ -98,6 +100,22 @@ fn describe(marker: Marker) -> Text {
   "{marker.counted}/{marker.other} at {marker.chromosome}:{marker.position}"
 }
 
+fn list_parents<E>(flock: Flock, row: fn([Text]) fails E) {
+  for check in flock.parents {
+    lamb = flock.roster.animals[check.lamb]
+    (compared, conflicts) = ("{check.evidence.compared}", "{check.evidence.conflicts}")
+    row([
+      lamb.flock,
+      lamb.tag,
+      check.role.name,
+      check.parent,
+      compared,
+      conflicts,
+      check.verdict.message,
+    ])
+  }
+}
+
 fn list_reversed<E>(inputs: Inputs, flock: Flock, row: fn([Text]) fails E) {
   for merged in flock.kept() {
     for source in merged.sources {
@@ -115,13 +133,26 @@ pub fn summary(flock: Flock) -> Text {
   conflicts = flock.conflicts.sum(found => found.markers.count_ones())
   disputed =
     flock.roster.animals.sum(animal => Field.all.count(field => animal.recorded(field).size > 1))
-  """
+  mismatches = flock.parents.filter(check => check.verdict is :mismatch)
+  consistent = flock.parents.count(check => check.verdict is :consistent)
+  var text = """
     Animals: {flock.roster.animals.size}
     Markers kept: {kept.size}
     Markers dropped: {dropped}
     Markers reversed: {reversed}
     Conflicting results: {conflicts}
     Disputed records: {disputed}
+    Parents consistent: {consistent}
+    Parents that couldn't be checked: {flock.parents.size - consistent - mismatches.size}
+    Parents mismatched: {mismatches.size}
 
     """
+
+  for check in mismatches {
+    lamb = flock.roster.animals[check.lamb]
+    text.add("  {lamb.flock} {lamb.tag} conflicts with {check.role.name} {check.parent}")
+    text.add(" at {check.evidence.conflicts} of {check.evidence.compared} markers\n")
+  }
+
+  text
 }
