@@ -1,6 +1,7 @@
 // Counting how many vectors of lane sets have each lane, without transposing them.
-import ./grid { block, vector_words }
+import ./grid { block }
 import ./packed { LaneSet, lanes }
+import ./tiles { vector_words }
 
 // A batch is counted in bytes.
 pub const max_batch = 255

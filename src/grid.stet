@@ -1,9 +1,7 @@
 // A table of two-bit results, without the names of its rows and columns.
 import parallel
 import ./packed { Genotype, lanes }
-
-// The words in one vector.
-pub const vector_words = 4
+import ./tiles { Tile, vector_words }
 
 // The results in one vector. Both sides of a grid are padded to a multiple of this with missing
 // results, so that vector loops have no edges to handle.
@@ -64,6 +62,8 @@ pub fn Grid.set(edit self, row: Size, column: Size, genotype: Genotype) {
 pub fn Grid.fill_strips<T: Owned>(edit self, make: pure fn(Size) -> (Grid, T)) -> List<T> {
   (rows, columns, stride) = (@rows, @columns, @stride)
   bounds = List.filled_by(rows.ceil_div(block) + 1, index => index * block * stride)
+
+  // allow(slow-guard): it tests one bound for each strip
   parallel.map_parts(edit @words, bounds, (index, edit words) => {
     (strip, extra) = make(index * block)
     if strip.rows != min(block, rows - index * block) or strip.columns != columns {
@@ -101,9 +101,6 @@ pub fn Grid.transposed(self) -> Grid {
   out
 }
 
-// Four squares of 32 by 32 results, side by side, with one vector to a row.
-type Tile = [[u64; vector_words]; lanes]
-
 // Turns the `block` columns that begin at `first_word` of each row into the rows of `out`.
 simd fn transpose_block_column(
   words: [u64],
@@ -120,35 +117,10 @@ simd fn transpose_block_column(
       for square in 0..vector_words { tile[row][square] = vector[square] }
     }
 
-    transpose_squares(edit tile)
+    tile = tiles.transposed_squares(tile)
     for square in 0..vector_words {
       for row in 0..lanes {
         out[(square * lanes + row) * out_stride + band] = tile[row][square]
-      }
-    }
-  }
-}
-
-// Swaps each square's upper right and lower left quarters, then does the same inside every quarter,
-// and so on down to single results.
-inline fn transpose_squares(edit tile: Tile) {
-  swap_quarters(edit tile, 16, 0x0000_0000_ffff_ffff)
-  swap_quarters(edit tile, 8, 0x0000_ffff_0000_ffff)
-  swap_quarters(edit tile, 4, 0x00ff_00ff_00ff_00ff)
-  swap_quarters(edit tile, 2, 0x0f0f_0f0f_0f0f_0f0f)
-  swap_quarters(edit tile, 1, 0x3333_3333_3333_3333)
-}
-
-// `side` is the side of a quarter, and `left` has the bits of the quarters on the left.
-inline fn swap_quarters(edit tile: Tile, side: Int, left: u64) {
-  require 1 <= side <= 16
-
-  for upper in 0..lanes {
-    if (upper & side) == 0 {
-      for square in 0..vector_words {
-        difference = ((tile[upper][square] >> (2 * side)) ^ tile[upper + side][square]) & left
-        tile[upper + side][square] ^= difference
-        tile[upper][square] ^= difference <<% (2 * side)
       }
     }
   }

@@ -3,14 +3,15 @@
 // Tables order both their markers and their animals differently, and only whole rows can be moved
 // quickly. So for each strip of 128 merged markers, we pick and recode a table's rows by marker,
 // transpose them so that each animal is one vector, pool that with the animal's other vectors, and
-// transpose back. Strips are independent, and small enough to stay in the cache.
+// transpose back. Strips are independent, so they run on all cores and need little extra memory.
 import ./animals { Roster }
 import ./counting { LaneCounter }
-import ./grid { Grid, block, vector_words }
+import ./grid { Grid, block }
 import ./markers { MergedMarker, Source }
 import ./packed { LaneSet, lanes }
 import ./pooling { Pool }
 import ./quality { Tally }
+import ./tiles { vector_words }
 
 // The markers at which an animal's results conflict, among the 32 from `first_marker`.
 pub data Conflicts { animal: Size, first_marker: Size, markers: LaneSet }
