@@ -13,11 +13,13 @@ pub type Grid {
   pub readonly stride: Size,  // the words from one row to the next
   words: List<u64>,
 }
+  claim @stride == @columns.ceil_div(block) * vector_words
+  claim @words.size == @rows.ceil_div(block) * block * @stride
 
 // Makes a grid in which every result is missing.
 pub fn Grid.new(rows: Size, columns: Size) -> Grid {
-  stride = columns.round_up(block) / lanes
-  Grid { rows, columns, stride, words: List.filled(rows.round_up(block) * stride, u64(0)) }
+  stride = columns.ceil_div(block) * vector_words
+  Grid { rows, columns, stride, words: List.filled(rows.ceil_div(block) * block * stride, u64(0)) }
 }
 
 // Makes a grid by calling `fill` on each row, on all cores. It has to leave the padding alone.
@@ -85,20 +87,52 @@ pub fn Grid.retain_rows(edit self, keep: fn(Size) -> Bool) {
   }
 
   @rows = kept
-  @words.truncate(kept.round_up(block) * @stride)
+  @words.truncate(kept.ceil_div(block) * block * @stride)
   @words[kept * @stride..].fill(0)
 }
 
 pub fn Grid.transposed(self) -> Grid {
+  claim result.rows == @columns and result.columns == @rows
+  claim every row in 0..@rows {
+    every column in 0..@columns { result.at(column, row) == @at(row, column) }
+  } by {
+    index_splits(column, row / lanes, result.stride)
+  }
+
   var out = Grid(@columns, @rows)
   if out.words.is_empty() { return out }
 
   stride = out.stride
   out.words.parallel_chunks(block * stride, (start, edit rows) => {
+    invariant every i in 0..start {
+      is_column_word(out.words[i], @words, @stride, i / stride, i % stride)
+    }
+
     transpose_block_column(@words, @stride, start / stride / lanes, edit rows, stride)
   })
 
   out
+}
+
+pub proof fn transposing_twice_restores(grid: Grid, row: Size, column: Size) {
+  require row < grid.rows, column < grid.columns
+
+  claim if grid.transposed() returns once {
+    if once.transposed() returns twice {
+      twice.rows == grid.rows
+        and twice.columns == grid.columns
+        and twice.at(row, column) == grid.at(row, column)
+    }
+  }
+}
+
+// Whether `word` has a column's results, for one band of 32 rows.
+spec fn is_column_word(word: u64, words: [u64], stride: Int, column: Int, band: Int) -> Bool {
+  opaque
+  column >= 0 and every lane in 0..lanes {
+    words.get((band * lanes + lane) * stride + column / lanes) is some(source)
+      and packed.at(word, lane) == packed.at(source, column % lanes)
+  }
 }
 
 // Turns the `block` columns that begin at `first_word` of each row into the rows of `out`.
@@ -109,19 +143,69 @@ simd fn transpose_block_column(
   edit out: [u64],
   out_stride: Size,
 ) {
+  require out_stride > 0, out.size == block * out_stride
+
+  claim every i in 0..out.size {
+    is_column_word(out[i], words, stride, first_word * lanes + i / out_stride, i % out_stride)
+  }
+
   for band in 0..out_stride {
-    var tile: Tile = [[0; vector_words]; lanes]
-    for row in 0..lanes {
-      start = (band * lanes + row) * stride + first_word
-      vector = words[start..start + vector_words]
-      for square in 0..vector_words { tile[row][square] = vector[square] }
+    invariant every i in 0..out.size {
+      if i % out_stride < band {
+        is_column_word(out[i], words, stride, first_word * lanes + i / out_stride, i % out_stride)
+      }
     }
 
-    tile = tiles.transposed_squares(tile)
-    for square in 0..vector_words {
-      for row in 0..lanes {
-        out[(square * lanes + row) * out_stride + band] = tile[row][square]
+    store_band(edit out, out_stride, band, transposed_band(words, stride, first_word, band))
+  }
+}
+
+inline fn transposed_band(words: [u64], stride: Size, first_word: Size, band: Size) -> Tile {
+  claim every column in 0..block {
+    is_column_word(
+      result[column % lanes][column / lanes],
+      words,
+      stride,
+      first_word * lanes + column,
+      band,
+    )
+  }
+
+  var tile: Tile = [[0; vector_words]; lanes]
+  for row in 0..lanes {
+    invariant every done in 0..row {
+      every square in 0..vector_words {
+        words.get((band * lanes + done) * stride + first_word + square) == tile[done][square]
       }
+    }
+
+    start = (band * lanes + row) * stride + first_word
+    vector = words[start..start + vector_words]
+    for square in 0..vector_words { tile[row][square] = vector[square] }
+  }
+
+  turned = tiles.transposed_squares(tile)
+  prove every column in 0..block {
+    every row in 0..lanes {
+      tiles.cell(turned, column / lanes, column % lanes, row)
+        == tiles.cell(tile, column / lanes, row, column % lanes)
+    }
+  }
+
+  turned
+}
+
+inline fn store_band(edit out: [u64], stride: Size, band: Size, tile: Tile) {
+  require band < stride, out.size == block * stride
+
+  claim every i in 0..out.size {
+    out[i]
+      == if i % stride == band { tile[i / stride % lanes][i / stride / lanes] } else { old out[i] }
+  }
+
+  for square in 0..vector_words {
+    for row in 0..lanes {
+      out[(square * lanes + row) * stride + band] = tile[row][square]
     }
   }
 }
