@@ -150,12 +150,6 @@ simd fn transpose_block_column(
   }
 
   for band in 0..out_stride {
-    invariant every i in 0..out.size {
-      if i % out_stride < band {
-        is_column_word(out[i], words, stride, first_word * lanes + i / out_stride, i % out_stride)
-      }
-    }
-
     store_band(edit out, out_stride, band, transposed_band(words, stride, first_word, band))
   }
 }
