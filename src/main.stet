@@ -1,6 +1,7 @@
 import cli
 import io
 import system
+import ./bed
 import ./flock
 import ./quality { Percent }
 import ./reports { Report }
@@ -35,8 +36,7 @@ Command is cli.Cli
 MergeOptions is cli.Cli {
   out as "--out FOLDER",
   max_missing as "--max-missing PERCENT",
-  max_conflicts as "--max-conflicts PERCENT"
-
+  max_conflicts as "--max-conflicts PERCENT",
   max_parent_conflicts as "--max-parent-conflicts PERCENT"
 }
 
@@ -53,8 +53,8 @@ fn MergeOptions.rules(self) -> flock.Rules {
 
 fn merge(tables: [cli.File], options: MergeOptions) {
   inputs = storage.load_all(tables)
-  merged =
-    flock.build(inputs, options.rules(), if options.by_animal { :by_animal } else { :by_marker })
+  layout: bed.Layout = if options.by_animal { :by_animal } else { :by_marker }
+  merged = flock.build(inputs, options.rules(), layout)
   storage.save_folder(options.out, (edit folder) => {
     storage.add_table(edit folder, merged.results, merged.bim(), merged.fam())
     for report in Report.all {
