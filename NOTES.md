@@ -23,3 +23,41 @@
 6. A lamb is reported when it conflicts too often with a recorded parent, and never because of
    results that it could have inherited, or that are missing.
 7. My files are never overwritten, and I never get half of an output.
+
+## Other rules
+
+Reading
+- A .bed whose size doesn't match its .bim and .fam, or whose unused bits aren't zero, is refused.
+- A .bim or .fam is UTF-8 with six fields to a line, and positions are digits. Blank lines are skipped.
+- `merge` refuses a marker named `.`, and an animal tagged `0` or `.`. The other commands take them.
+- `show` prints `-` for a missing result, and each marker's counted variant after its name.
+
+Markers
+- The merged table has every table's markers, matched by name and sorted by chromosome and position.
+- Results count copies of the .bim's first variant. The first table that names both sets the coding.
+- Variants are compared ignoring case, and `0` or `.` is an unnamed one, which fits any.
+- A marker is dropped if a description names no variant or one twice, if the variants differ, or if
+  the chromosomes do. Strands are never flipped, so A/G against T/C is dropped.
+- A/T against A/T is taken as the same coding, since nothing shows that it isn't.
+- If no table names both variants, they have to name the same one. If it changes sides, the marker
+  is dropped unless `--same-strand` is given.
+- Positions may differ, and the first table that names a chromosome sets the place.
+- Chromosomes are a sheep's: 27 to 30 are X, Y, XY and MT. A prefix of `chr` or `OAR` is ignored.
+- An animal only counts as tested for a marker if one table has both. A conflict counts as missing.
+- Conflicts are listed even at markers that are then dropped as unreliable.
+
+Animals
+- Animals stay in the order that they first appear, and none is dropped.
+- An animal or a marker that one table lists twice is merged just as if two tables had it.
+- One table's missing result doesn't conflict with another's count, and there's no majority vote.
+- A sire, dam, sex or phenotype that tables dispute is unknown in the merged .fam. `-9`, `NA` and `.`
+  mean unknown, and so does `0` except as a phenotype.
+
+Parents
+- A parent is looked for in the lamb's flock. If tables name different parents, all are checked.
+- Each parent is checked alone, on the kept markers that aren't on X, Y or MT.
+- A parent within the limit is only called consistent if at least 50 markers were compared.
+- A mismatch is only reported. It changes neither the results nor the recorded parent.
+
+Lists
+- A cell that a spreadsheet could run as a formula gets a `'` before it.
