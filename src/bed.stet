@@ -27,7 +27,46 @@ pub fn Problem.message(self) -> Text {
 }
 
 const magic: [u8; 2] = [0x6c, 0x1b]
-const header_size = 3
+pub const header_size = 3
+
+pub data Shape { layout: Layout, rows: Size, columns: Size }
+
+// Checks a file's first bytes and its size against its .bim and .fam.
+pub fn Shape.of(header: [u8], size: Size, animals: Size, markers: Size) -> Shape {
+  if header.size < header_size or not header.starts_with(magic) { fail Problem.not_bed }
+  layout = Layout.all.first_where(each => each.mode == header[2]) else fail Problem.not_bed
+  by_marker = Shape { layout: :by_marker, rows: markers, columns: animals }
+  shape = if layout is :by_marker { by_marker } else { by_marker.transposed() }
+
+  expected = shape.offset(shape.rows)
+  if size != expected { fail Problem.wrong_size(expected, size) }
+  shape
+}
+
+pub fn Shape.row_size(self) -> Size { @columns.ceil_div(4) }
+
+// Where a row begins in the file.
+pub fn Shape.offset(self, row: Size) -> Size { header_size + row * @row_size() }
+
+pub fn Shape.header(self) -> [u8; header_size] { [magic[0], magic[1], @layout.mode] }
+
+pub fn Shape.transposed(self) -> Shape {
+  layout: Layout = match @layout {
+    :by_animal => :by_marker
+    :by_marker => :by_animal
+  }
+
+  Shape { layout, rows: @columns, columns: @rows }
+}
+
+pub fn Shape.has_unused_bits(self) -> Bool { @columns % 4 != 0 }
+
+// Extra bits mean that a line is missing from the .bim or .fam, so the names may all be shifted.
+pub fn Shape.check_last_byte(self, row: Size, byte: u8) {
+  if @has_unused_bits() and (byte >> (2 * (@columns % 4))) != 0 {
+    fail Problem.extra_results(@layout, row)
+  }
+}
 
 pub fn Results.transposed(self) -> Results {
   layout: Layout = match @layout {
@@ -43,23 +82,11 @@ pub fn Results.arranged(take self, layout: Layout) -> Results {
 }
 
 pub fn decode(bytes: [u8], animals: Size, markers: Size) -> Results {
-  if bytes.size < header_size or not bytes.starts_with(magic) { fail Problem.not_bed }
-  layout = Layout.all.first_where(each => each.mode == bytes[2]) else fail Problem.not_bed
-  (rows, columns) = if layout is :by_animal { (animals, markers) } else { (markers, animals) }
-
-  row_size = columns.ceil_div(4)
-  expected = header_size + rows * row_size
-  if bytes.size != expected { fail Problem.wrong_size(expected, bytes.size) }
-
+  shape = Shape.of(bytes, bytes.size, animals, markers)
+  Shape { layout, rows, columns } = shape
   grid = Grid.filled_by(rows, columns, (row, edit words) => {
-    start = header_size + row * row_size
-    row_bytes = bytes[start..start + row_size]
-
-    // Such bits mean that a line is missing from the .bim or .fam, so the names may all be shifted.
-    if columns % 4 != 0 and (row_bytes[row_size - 1] >> (2 * (columns % 4))) != 0 {
-      fail Problem.extra_results(layout, row)
-    }
-
+    row_bytes = bytes[shape.offset(row)..shape.offset(row + 1)]
+    shape.check_last_byte(row, row_bytes[row_bytes.size - 1])
     decode_row(row_bytes, columns, edit words)
   })
 

@@ -8,9 +8,14 @@ pub data Dataset { markers: List<Marker>, animals: List<Animal>, results: bed.Re
 
 pub data Invalid { extension: Text, message: Text }
 
+pub fn parse_names(bim: [u8], fam: [u8]) -> (List<Marker>, List<Animal>) {
+  markers = records.parse_markers(bim) catch e { fail invalid_line("bim", e) }
+  animals = records.parse_animals(fam) catch e { fail invalid_line("fam", e) }
+  (markers, animals)
+}
+
 pub fn parse(files: Files) -> Dataset {
-  markers = records.parse_markers(files.bim) catch e { fail invalid_line("bim", e) }
-  animals = records.parse_animals(files.fam) catch e { fail invalid_line("fam", e) }
+  (markers, animals) = parse_names(files.bim, files.fam)
   results = bed.decode(files.bed, animals.size, markers.size) catch problem {
     fail Invalid { extension: "bed", message: problem.message() }
   }

@@ -4,6 +4,7 @@ import system
 import ./bed
 import ./flock
 import ./quality { Percent }
+import ./transposing
 import ./reports { Report }
 import ./storage { Failure }
 
@@ -66,11 +67,14 @@ fn merge(tables: [cli.File], options: MergeOptions) {
 }
 
 fn transpose(table: cli.File, options: TransposeOptions) {
-  files = storage.read_files(table)
-  results = storage.parse(table, files).results.transposed()
-  storage.save_folder(options.out, (edit folder) => {
-    storage.add_table(edit folder, results, files.bim, files.fam)
-  })
+  input = storage.open(table)
+  transposing.relay_rows(input.bed, write: () => storage.save_folder(options.out, (edit folder) => {
+    folder.add_file("table.bim", add => add(input.bim))
+    folder.add_file("table.fam", add => add(input.fam))
+    storage.add_relayed_bed(edit folder, input.bed.shape.transposed())
+  })) catch io.Error(e) {
+    fail storage.unreadable(e)
+  }
 }
 
 fn show(table: cli.File) {

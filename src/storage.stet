@@ -5,8 +5,10 @@ import file_trees { TreeWriter }
 import io
 import system
 import ./bed
+import ./bed_file { BedFile }
 import ./dataset { Dataset, Files }
 import ./flock { Inputs }
+import ./relay
 
 pub data Failure { kind: Kind, message: Text }
 
@@ -16,24 +18,48 @@ pub table Kind  | exit_code: u8 {
   unwritable    | 3
 }
 
-// Reads a .bed file, and the .bim and .fam beside it.
-pub fn read_files(table: cli.File) -> Files {
+fn beside(table: cli.File) -> (Path, Path) {
   if not table.text().ends_with(".bed") {
     fail Failure { kind: :unreadable, message: "{table.text()}: expected a table's .bed file" }
   }
 
   bim = table.setting().with_extension("bim") else panic("the path ends in a name")
   fam = table.setting().with_extension("fam") else panic("the path ends in a name")
-  (Files { bed: io.read(table.path()), bim: io.read("{bim}"), fam: io.read("{fam}") }) catch e {
-    fail Failure { kind: :unreadable, message: "{e.unquoted()}" }
+  ("{bim}", "{fam}")
+}
+
+// A table whose results are still on the disk.
+pub data Opened { bed: BedFile, bim: List<u8>, fam: List<u8> }
+
+pub fn open(table: cli.File) -> Opened {
+  (bim_path, fam_path) = beside(table)
+  {
+    contents = bed_file.Contents.of(table.path())
+    (bim, fam) = (io.read(bim_path), io.read(fam_path))
+    (markers, animals) = dataset.parse_names(bim, fam)
+    Opened { bed: BedFile.checked(contents, animals.size, markers.size), bim, fam }
+  } catch e {
+    fail match e {
+      io.Error(error) => unreadable(error)
+      dataset.Invalid(invalid) => invalid_table(table, invalid)
+      bed.Problem(problem) =>
+        invalid_table(table, dataset.Invalid { extension: "bed", message: problem.message() })
+    }
   }
 }
 
-pub fn parse(table: cli.File, files: Files) -> Dataset {
-  dataset.parse(files) catch e { fail invalid_table(table, e) }
+pub fn unreadable(error: io.Error) -> Failure {
+  Failure { kind: :unreadable, message: "{error.unquoted()}" }
 }
 
-pub fn load(table: cli.File) -> Dataset { parse(table, read_files(table)) }
+pub fn load(table: cli.File) -> Dataset {
+  (bim, fam) = beside(table)
+  files = (Files { bed: io.read(table.path()), bim: io.read(bim), fam: io.read(fam) }) catch e {
+    fail unreadable(e)
+  }
+
+  dataset.parse(files) catch e { fail invalid_table(table, e) }
+}
 
 pub fn load_all(tables: [cli.File]) -> Inputs {
   var inputs = Inputs()
@@ -55,9 +81,9 @@ fn invalid_table(table: cli.File, invalid: dataset.Invalid) -> Failure {
 fn table_name(table: cli.File) -> Str { table.text().trim_suffix(".bed") }
 
 // Makes a new folder, which appears whole or not at all. It never replaces anything.
-pub fn save_folder(folder: cli.File, fill: fn(edit TreeWriter) fails error.Error) {
+pub fn save_folder<E>(folder: cli.File, fill: fn(edit TreeWriter) fails E | error.Error) {
   options = system.TreeOptions { max_total_bytes: Size.largest(), mode: 0o666 }
-  file_trees.save_tree_with(folder.path(), options, fill) catch e {
+  file_trees.save_tree_with(folder.path(), options, fill) catch error.Error(e) {
     fail Failure { kind: :unwritable, message: "can't create {folder.text()}: {e.text()}" }
   }
 }
@@ -66,4 +92,11 @@ pub fn add_table(edit folder: TreeWriter, results: bed.Results, bim: [u8], fam: 
   folder.add_file("table.bed", add => bed.encode(results, add))
   folder.add_file("table.bim", add => add(bim))
   folder.add_file("table.fam", add => add(fam))
+}
+
+pub fn add_relayed_bed(edit folder: TreeWriter, shape: bed.Shape) {
+  folder.add_file("table.bed", add => {
+    add(shape.header())
+    relay.write_pieces(add)
+  })
 }

@@ -1,0 +1,63 @@
+// Reading rows of a .bed file as they're needed, so that it needn't fit in memory.
+import io
+import ./bed { Shape }
+
+// A pipe can only be read once, so it's held in memory.
+pub type Contents = on_disk(Path, io.Stat) | in_memory(List<u8>)
+
+pub fn Contents.of(path: Path) -> Contents {
+  if io.stat(path)?.kind is some(:file) {
+    :on_disk(path, io.open(path).stat())
+  } else {
+    :in_memory(io.read(path))
+  }
+}
+
+fn Contents.size(self) -> Size {
+  match self {
+    :on_disk(_, stat) => stat.size
+    :in_memory(bytes) => bytes.size
+  }
+}
+
+// Fills each `size` bytes of `out` from the place that `offset_of` gives for its number. It opens
+// the file afresh, because cores that share an open file slow each other down.
+fn Contents.read_runs(self, edit out: [u8], size: Size, offset_of: fn(Size) -> Size) {
+  if out.is_empty() { return }
+  match self {
+    :in_memory(bytes) => for i in 0..out.size / size {
+      out.chunk(i, size).copy_from(bytes[offset_of(i)..][..size])
+    }
+    :on_disk(path, stat) => {
+      file = io.open(path)
+      for i in 0..out.size / size {
+        if file.read_at(offset_of(i), edit out.chunk(i, size)) != size { fail file.error(:changed) }
+      }
+
+      if file.stat() != stat { fail file.error(:changed) }
+    }
+  }
+}
+
+// A file whose header, size and unused bits have been checked.
+pub type BedFile { pub readonly shape: Shape, contents: Contents }
+
+pub fn BedFile.checked(take contents: Contents, animals: Size, markers: Size) -> BedFile {
+  var header = List.filled(min(bed.header_size, contents.size()), u8(0))
+  contents.read_runs(edit header, header.size, _ => 0)
+  shape = Shape.of(header, contents.size(), animals, markers)
+
+  if shape.has_unused_bits() {
+    var last_bytes = List.filled(shape.rows, u8(0))
+    contents.read_runs(edit last_bytes, 1, row => shape.offset(row + 1) - 1)
+    for row, byte in last_bytes { shape.check_last_byte(row, byte) }
+  }
+
+  BedFile { shape, contents }
+}
+
+// Fills `out` with `size` bytes from each row from `first_row` on, beginning at its byte `skipped`.
+pub fn BedFile.read_block(self, edit out: [u8], first_row: Size, skipped: Size, size: Size) {
+  run_size = if size == @shape.row_size() { out.size } else { size }
+  @contents.read_runs(edit out, run_size, i => @shape.offset(first_row + i) + skipped)
+}
