@@ -37,9 +37,9 @@ pub fn run<E: Copy>(
 ) {
   makers = maker_count()
   Relay.begin(count, makers + 2)
-  cores.each(1 + makers, core => {
-    (if core == 0 { write() } else { make() }) catch Stopped(_) {}
-  })
+  cores.each(1 + makers, core => if core == 0 { write() } else { make() }) catch Stopped(_) {
+    panic("a core only stops after another has failed")
+  }
 }
 
 pub fn Pieces.begin(edit self, count: Size, buffers: Size) {

@@ -7,6 +7,7 @@ import system
 import ./bed
 import ./bed_file { BedFile }
 import ./dataset { Dataset, Files }
+import ./early_sync
 import ./flock { Inputs }
 import ./relay
 
@@ -83,7 +84,9 @@ fn table_name(table: cli.File) -> Str { table.text().trim_suffix(".bed") }
 // Makes a new folder, which appears whole or not at all. It never replaces anything.
 pub fn save_folder<E>(folder: cli.File, fill: fn(edit TreeWriter) fails E | error.Error) {
   options = system.TreeOptions { max_total_bytes: Size.largest(), mode: 0o666 }
-  file_trees.save_tree_with(folder.path(), options, fill) catch error.Error(e) {
+  file_trees.save_tree_with(folder.path(), options, (edit tree) => {
+    early_sync.during(folder.setting(), () => fill(edit tree))
+  }) catch error.Error(e) {
     fail Failure { kind: :unwritable, message: "can't create {folder.text()}: {e.text()}" }
   }
 }
