@@ -1,6 +1,5 @@
 // PLINK's .bed file: three bytes of header, and then each row's results, four to a byte, beginning
 // with the low bits. A row's unused bits are zero.
-import ./grid { Grid }
 import ./packed
 
 // What a row is.
@@ -8,8 +7,6 @@ pub table Layout | mode: u8 | row_name: Str {
   by_animal      | 0        | "animal"
   by_marker      | 1        | "marker"
 }
-
-pub data Results { layout: Layout, grid: Grid }
 
 pub type Problem =
   | not_bed
@@ -28,6 +25,8 @@ pub fn Problem.message(self) -> Text {
 
 const magic: [u8; 2] = [0x6c, 0x1b]
 pub const header_size = 3
+
+pub fn Layout.header(self) -> [u8; header_size] { [magic[0], magic[1], @mode] }
 
 pub data Shape { layout: Layout, rows: Size, columns: Size }
 
@@ -48,8 +47,6 @@ pub fn Shape.row_size(self) -> Size { @columns.ceil_div(4) }
 // Where a row begins in the file.
 pub fn Shape.offset(self, row: Size) -> Size { header_size + row * @row_size() }
 
-pub fn Shape.header(self) -> [u8; header_size] { [magic[0], magic[1], @layout.mode] }
-
 pub fn Shape.transposed(self) -> Shape {
   layout: Layout = match @layout {
     :by_animal => :by_marker
@@ -68,41 +65,9 @@ pub fn Shape.check_last_byte(self, row: Size, byte: u8) {
   }
 }
 
-pub fn Results.transposed(self) -> Results {
-  layout: Layout = match @layout {
-    :by_animal => :by_marker
-    :by_marker => :by_animal
-  }
-
-  Results { layout, grid: @grid.transposed() }
-}
-
-pub fn Results.arranged(take self, layout: Layout) -> Results {
-  if @layout == layout { self } else { @transposed() }
-}
-
-pub fn decode(bytes: [u8], animals: Size, markers: Size) -> Results {
-  shape = Shape.of(bytes, bytes.size, animals, markers)
-  Shape { layout, rows, columns } = shape
-  grid = Grid.filled_by(rows, columns, (row, edit words) => {
-    row_bytes = bytes[shape.offset(row)..shape.offset(row + 1)]
-    shape.check_last_byte(row, row_bytes[row_bytes.size - 1])
-    decode_row(row_bytes, columns, edit words)
-  })
-
-  Results { layout, grid }
-}
-
-// Passes the file's bytes to `add`, a piece at a time.
-pub fn encode<E>(results: Results, add: fn([u8]) fails E) {
-  add(concat([magic, [results.layout.mode]]))
-
-  columns = results.grid.columns
-  var bytes = List.filled(8 * results.grid.stride, u8(0))
-  for row in 0..results.grid.rows {
-    encode_row(results.grid.row(row), columns, edit bytes)
-    add(bytes[..columns.ceil_div(4)])
-  }
+// One of a row's results.
+pub fn genotype(row: [u8], column: Size) -> packed.Genotype {
+  packed.at(from_file(row[column / 4]), column % 4)
 }
 
 // What PLINK's manual says that each two-bit code means.
@@ -115,7 +80,7 @@ spec fn meaning(code: u64) -> packed.Genotype {
   }
 }
 
-fn from_file(codes: u64) -> u64 {
+pub fn from_file(codes: u64) -> u64 {
   claim every lane in 0..32 {
     packed.at(result, lane) == meaning((codes >> (2 * lane)) & 3)
   }
@@ -123,31 +88,8 @@ fn from_file(codes: u64) -> u64 {
   codes ^ packed.low_bits
 }
 
-fn to_file(word: u64) -> u64 {
+pub fn to_file(word: u64) -> u64 {
   claim every lane in 0..32 { meaning((result >> (2 * lane)) & 3) == packed.at(word, lane) }
 
   word ^ packed.low_bits
-}
-
-// The bits of a row's last word that hold results, if it isn't full.
-fn used_bits(columns: Size) -> u64 { (u64(1) << (2 * (columns % packed.lanes))) - 1 }
-
-simd fn decode_row(bytes: [u8], columns: Size, edit words: [u64]) {
-  require bytes.size == columns.ceil_div(4), columns <= words.size * packed.lanes
-
-  full = columns / packed.lanes
-  for i in 0..full { words[i] = from_file(bytes.load_le64(8 * i)) }
-  if columns % packed.lanes != 0 {
-    words[full] = from_file(bytes[8 * full..].load_le64_padded()) & used_bits(columns)
-  }
-}
-
-simd fn encode_row(words: [u64], columns: Size, edit bytes: [u8]) {
-  require bytes.size == 8 * words.size, columns <= words.size * packed.lanes
-
-  full = columns / packed.lanes
-  for i in 0..full { bytes.store_le64(8 * i, to_file(words[i])) }
-  if columns % packed.lanes != 0 {
-    bytes.store_le64(8 * full, to_file(words[full]) & used_bits(columns))
-  }
 }

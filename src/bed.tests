@@ -1,11 +1,10 @@
+import ./bed_file { BedFile }
 import ./helpers { random_grid }
 
 type Side = Int where 0 <= it <= 140
 
-fn encoded(results: Results) -> List<u8> {
-  var bytes = List<u8>()
-  encode(results, piece => bytes.extend(piece))
-  bytes
+fn decode(bytes: [u8], animals: Size, markers: Size) -> BedFile {
+  BedFile.checked(:in_memory(bytes), animals, markers)
 }
 
 // Six animals at three markers, worked out by hand from the format's description.
@@ -13,7 +12,7 @@ const sample: [u8; 9] = [0x6c, 0x1b, 0x01, 0xdc, 0x0f, 0xe7, 0x0f, 0x6b, 0x01]
 
 test "each code is read as the format defines it" {
   results = decode(sample, 6, 3)
-  expect results.layout == :by_marker
+  expect results.shape.layout == :by_marker
   expected: [[Int?; 6]; 3] = [
     [2, 0, none, 0, 0, 0],
     [0, none, 1, 0, 0, 0],
@@ -21,7 +20,7 @@ test "each code is read as the format defines it" {
   ]
   for marker in 0..3 {
     for animal in 0..6 {
-      expect results.grid.at(marker, animal).copies == expected[marker][animal]
+      expect genotype(results.row(marker), animal).copies == expected[marker][animal]
     }
   }
 }
@@ -41,14 +40,12 @@ test "a file reads back as it was written" (
   layout: Layout,
   seed: u64,
 ) {
-  results =
-    Results { layout: :by_animal, grid: random_grid(animals, markers, seed) }.arranged(layout)
-  expect decode(encoded(results), animals, markers) == results
-}
-
-test "a damaged file is refused, or else survives two transpositions" (position: u8, byte: u8) {
-  var bytes = copy sample[..]
-  bytes[Int(position) % bytes.size] = byte
-  results = decode(bytes, 6, 3) catch _ { return }
-  expect encoded(decode(encoded(results.transposed()), 6, 3).transposed()) == bytes
+  written = random_grid(markers, animals, seed)
+  results = decode(written.bed(layout), animals, markers)
+  for marker in 0..markers {
+    for animal in 0..animals {
+      (row, column) = if layout is :by_marker { (marker, animal) } else { (animal, marker) }
+      expect genotype(results.row(row), column) == written.at(marker, animal)
+    }
+  }
 }

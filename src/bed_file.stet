@@ -56,6 +56,31 @@ pub fn BedFile.checked(take contents: Contents, animals: Size, markers: Size) ->
   BedFile { shape, contents }
 }
 
+// Takes the bytes of a file that this program has just made.
+pub fn BedFile.of(shape: Shape, take bytes: List<u8>) -> BedFile {
+  require bytes.size == shape.offset(shape.rows)
+
+  BedFile { shape, contents: :in_memory(bytes) }
+}
+
+pub fn BedFile.in_memory(take self) -> BedFile {
+  if @contents is :in_memory(_) { return self }
+  var bytes = List.filled(@contents.size(), u8(0))
+  @contents.read_runs(edit bytes, bytes.size, _ => 0)
+  BedFile.of(@shape, bytes)
+}
+
+pub fn BedFile.row(self, row: Size) -> [u8] {
+  :in_memory(bytes) = @contents else panic("the file has been read into memory")
+  bytes[@shape.offset(row)..@shape.offset(row + 1)]
+}
+
+pub fn BedFile.read_rows(self, edit out: [u8], rows: [Size]) {
+  require out.size == rows.size * @shape.row_size()
+
+  @contents.read_runs(edit out, @shape.row_size(), i => @shape.offset(rows[i]))
+}
+
 // Fills `out` with `size` bytes from each row from `first_row` on, beginning at its byte `skipped`.
 pub fn BedFile.read_block(self, edit out: [u8], first_row: Size, skipped: Size, size: Size) {
   run_size = if size == @shape.row_size() { out.size } else { size }

@@ -1,43 +1,49 @@
 // Counting how many vectors of lane sets have each lane, without transposing them.
-import ./grid { block }
 import ./packed { LaneSet, lanes }
-import ./tiles { vector_words }
+import ./squares { Vector, side, vector_words, zeros }
 
-// A batch is counted in bytes.
-pub const max_batch = 255
+// Vectors are added up in nibbles, and those sums in bytes.
+const per_nibble = 15
+const per_byte = 255
 
-pub type LaneCounter { pub readonly counts: [Size; block] }
+// `set` gives each word of each of the vectors.
+pub inline fn count_lanes(vectors: Size, set: fn(Size, Size) -> LaneSet) -> [Size; side] {
+  var counts: [Size; side] = [0; side]
+  for batch in 0..vectors by per_byte {
+    // A byte has four lanes, so each of those has its own sums.
+    var sums = [zeros; 4]
+    for first in batch..min(batch + per_byte, vectors) by per_nibble {
+      var even = zeros, odd = zeros
+      for vector in first..min(first + per_nibble, vectors) {
+        for word in 0..vector_words {
+          members = set(vector, word)
+          even[word] +%= members & 0x1111_1111_1111_1111
+          odd[word] +%= (members >> 2) & 0x1111_1111_1111_1111
+        }
+      }
 
-pub fn LaneCounter.new() -> LaneCounter { LaneCounter { counts: [0; block] } }
-
-// `set` gives each word of each of the batch's vectors.
-pub inline fn LaneCounter.add(edit self, batch_size: Size, set: fn(Size, Size) -> LaneSet) {
-  require batch_size <= max_batch
-
-  // A byte has four lanes, so each of those has its own sums, with a byte to count in.
-  var sums = [[u64(0); vector_words]; 4]
-  for vector in 0..batch_size {
-    for lane in 0..4 {
       for word in 0..vector_words {
-        sums[lane][word] +%= (set(vector, word) >> (2 * lane)) & 0x0101_0101_0101_0101
+        sums[0][word] +%= even[word] & 0x0f0f_0f0f_0f0f_0f0f
+        sums[1][word] +%= odd[word] & 0x0f0f_0f0f_0f0f_0f0f
+        sums[2][word] +%= (even[word] >> 4) & 0x0f0f_0f0f_0f0f_0f0f
+        sums[3][word] +%= (odd[word] >> 4) & 0x0f0f_0f0f_0f0f_0f0f
+      }
+    }
+
+    for word in 0..vector_words {
+      for lane in 0..lanes {
+        counts[word * lanes + lane] += Int((sums[lane % 4][word] >> (8 * (lane / 4))) & 0xff)
       }
     }
   }
 
-  for word in 0..vector_words {
-    for lane in 0..lanes {
-      @counts[word * lanes + lane] += Int((sums[lane % 4][word] >> (8 * (lane / 4))) & 0xff)
-    }
-  }
+  counts
 }
 
 test "full batches don't carry into the next lane" {
-  var counter = LaneCounter()
-  for _ in 0..2 {
-    counter.add(max_batch, (_, word) => if word == 1 { 0b01_00_01 } else { 0 })
-  }
-
-  for lane, count in counter.counts {
-    expect count == if lane is 32 | 34 { 510 } else { 0 }
+  vectors = each(0, 15, 16, 255, 256, 510)
+  counts = count_lanes(vectors, (_, word) => if word == 1 { 0b01_00_01 } else { 0 })
+  for lane, count in counts {
+    expect count == if lane is 32 | 34 { vectors } else { 0 }
   }
 }

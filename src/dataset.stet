@@ -1,22 +1,16 @@
 // One laboratory's table: its results, with the markers and animals that they belong to.
 import ./bed
+import ./bed_file { BedFile, Contents }
 import ./records { Animal, Marker }
 
-pub data Files { bed: List<u8>, bim: List<u8>, fam: List<u8> }
-
-pub data Dataset { markers: List<Marker>, animals: List<Animal>, results: bed.Results }
+pub data Dataset { markers: List<Marker>, animals: List<Animal>, results: BedFile }
 
 pub data Invalid { extension: Text, message: Text }
 
-pub fn parse_names(bim: [u8], fam: [u8]) -> (List<Marker>, List<Animal>) {
+pub fn parse(take contents: Contents, bim: [u8], fam: [u8]) -> Dataset {
   markers = records.parse_markers(bim) catch e { fail invalid_line("bim", e) }
   animals = records.parse_animals(fam) catch e { fail invalid_line("fam", e) }
-  (markers, animals)
-}
-
-pub fn parse(files: Files) -> Dataset {
-  (markers, animals) = parse_names(files.bim, files.fam)
-  results = bed.decode(files.bed, animals.size, markers.size) catch problem {
+  results = BedFile.checked(contents, animals.size, markers.size) catch bed.Problem(problem) {
     fail Invalid { extension: "bed", message: problem.message() }
   }
 
@@ -31,13 +25,13 @@ fn invalid_line(extension: Str, line: records.BadLine) -> Invalid {
 pub fn Dataset.show<E>(self, add: fn([u8]) fails E) {
   markers = @markers.map(marker => "{marker.name}:{marker.counted}")
   animals = @animals.map(animal => "{animal.flock}:{animal.tag}")
-  (rows, columns) = if @results.layout is :by_animal {
+  (rows, columns) = if @results.shape.layout is :by_animal {
     (animals, markers)
   } else {
     (markers, animals)
   }
 
-  add(@results.layout.row_name)
+  add(@results.shape.layout.row_name)
   for name in columns { add("\t{name}") }
   add("\n")
 
@@ -45,7 +39,7 @@ pub fn Dataset.show<E>(self, add: fn([u8]) fails E) {
     var line = copy name
     for column in 0..columns.size {
       line.push('\t')
-      line.push(@results.grid.at(row, column).symbol)
+      line.push(bed.genotype(@results.row(row), column).symbol)
     }
 
     line.push('\n')

@@ -1,12 +1,12 @@
 // The whole of a merge, from the laboratories' tables to all that's reported about them.
 import ./animals { Roster }
-import ./bed
+import ./bed_file { BedFile }
+import ./by_marker
 import ./dataset { Dataset }
-import ./grid { Grid }
 import ./markers { Lineup, MergedMarker }
-import ./merge { Conflicts }
-import ./parents
-import ./quality { Flaw, MarkerLimits, Percent, Tally }
+import ./merge { Findings }
+import ./parents { Pedigree }
+import ./quality { MarkerLimits, Percent }
 import ./records { Animal, Marker }
 
 pub data Rules {
@@ -18,8 +18,8 @@ pub data Rules {
 
 // The laboratories' tables. Each list has an item for each of them.
 pub type Inputs {
-  pub readonly names: List<Text> = [],
-  pub readonly results: List<Grid> = [],  // by marker
+  names: List<Text> = [],
+  files: List<BedFile> = [],
   markers: List<List<Marker>> = [],
   animals: List<List<Animal>> = [],
 }
@@ -39,46 +39,66 @@ pub fn Inputs.add(edit self, name: Str, take table: Dataset) {
 
   Dataset { markers, animals, results } = take table
   @names.push(name)
-  @results.push(results.arranged(:by_marker).grid)
+  @files.push(results)
   @markers.push(markers)
   @animals.push(animals)
 }
 
-pub data Flock {
+// Tables that have been lined up, and are ready to merge.
+pub type Plan {
+  names: List<Text>,
+  tables: List<by_marker.Results>,
   lineup: Lineup,
-  roster: Roster,
-  tallies: List<Tally>,        // for each of the lineup's merged markers
-  flaws: List<Flaw?>,          // the same
-  conflicts: List<Conflicts>,  // including those at markers with a flaw
-  parents: List<parents.Check>,
-  results: bed.Results,  // only at markers with no flaw
+  pub readonly roster: Roster,
+  pedigree: Pedigree,
+  rules: Rules,
 }
 
-pub fn build(inputs: Inputs, rules: Rules, layout: bed.Layout) -> Flock {
+pub fn Plan.new(take inputs: Inputs, rules: Rules) -> Plan {
   lineup = markers.line_up(inputs.markers, rules.same_strand)
   roster = Roster.of(inputs.animals, rules.ignore_flock)
-  merge.Merged { results, tallies, conflicts } = merge.merge(inputs.results, lineup.merged, roster)
-
-  flaws = tallies.map(tally => quality.marker_flaw(tally, rules.markers))
-  var inherited = List<Size>()
-  for row, marker in lineup.merged {
-    if flaws[row] is none and marker.chromosome.comes_from_both_parents() { inherited.push(row) }
+  pedigree = Pedigree.of(roster)
+  Plan {
+    tables: by_marker.load(take inputs.files),
+    names: take inputs.names,
+    lineup,
+    roster,
+    pedigree,
+    rules,
   }
+}
 
-  checks = parents.check_all(results, inherited, roster, rules.max_parent_conflicts)
+pub fn Plan.job(self) -> merge.Job {
+  merge.Job {
+    tables: @tables,
+    markers: @lineup.merged,
+    roster: @roster,
+    limits: @rules.markers,
+    trios: @pedigree.trios,
+  }
+}
 
-  var reliable = results
-  reliable.retain_rows(row => flaws[row] is none)
+// All that's reported about a merge.
+pub data Flock {
+  names: [Text],  // of the tables
+  lineup: read Lineup,
+  roster: read Roster,
+  findings: Findings,
+  parents: List<parents.Check>,
+}
 
-  arranged = bed.Results { layout: :by_marker, grid: reliable }.arranged(layout)
-  Flock { lineup, roster, tallies, flaws, conflicts, parents: checks, results: arranged }
+// Waits for the plan's job to end.
+pub fn Plan.outcome(self) -> Flock {
+  findings = @job().findings()
+  checks = @pedigree.judged(findings.counts, @rules.max_parent_conflicts)
+  Flock { names: @names, lineup: @lineup, roster: @roster, findings, parents: checks }
 }
 
 // The markers of the merged table.
 pub fn Flock.kept(self) -> List<read MergedMarker> {
   var kept = List<read MergedMarker>()
   for row, marker in @lineup.merged {
-    if @flaws[row] is none { kept.push(marker) }
+    if @findings.flaws[row] is none { kept.push(marker) }
   }
 
   kept

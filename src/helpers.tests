@@ -1,7 +1,40 @@
 // What several modules' tests share.
 import random
-import ./grid { Grid }
+import ./bed { Layout }
 import ./packed { Genotype }
+
+// The plain version of a table, with no packing.
+pub data Grid { rows: Size, columns: Size, cells: List<Genotype> }
+
+pub fn Grid.new(rows: Size, columns: Size) -> Grid {
+  Grid { rows, columns, cells: List.filled(rows * columns, Genotype.missing) }
+}
+
+pub fn Grid.at(self, row: Size, column: Size) -> Genotype { @cells[row * @columns + column] }
+
+pub fn Grid.set(edit self, row: Size, column: Size, genotype: Genotype) {
+  @cells[row * @columns + column] = genotype
+}
+
+pub fn Grid.transposed(self) -> Grid {
+  var out = Grid(@columns, @rows)
+  for row in 0..@rows {
+    for column in 0..@columns { out.set(column, row, @at(row, column)) }
+  }
+
+  out
+}
+
+// The .bed file of a grid whose rows are markers.
+pub fn Grid.bed(self, layout: Layout) -> List<u8> {
+  arranged = if layout is :by_marker { copy self } else { @transposed() }
+  var rows = List<Text>.filled(arranged.rows, "")
+  for row, edit symbols in rows {
+    for column in 0..arranged.columns { symbols.push(arranged.at(row, column).symbol) }
+  }
+
+  plain_bed(layout.mode, rows)
+}
 
 pub fn random_grid(rows: Size, columns: Size, seed: u64) -> Grid {
   var rng = random.new(seed), results = Grid(rows, columns)

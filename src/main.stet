@@ -2,7 +2,10 @@ import cli
 import io
 import system
 import ./bed
+import ./bed_file { BedFile }
+import ./dataset { Dataset }
 import ./flock
+import ./relay
 import ./quality { Percent }
 import ./transposing
 import ./reports { Report }
@@ -53,32 +56,67 @@ fn MergeOptions.rules(self) -> flock.Rules {
 }
 
 fn merge(tables: [cli.File], options: MergeOptions) {
-  inputs = storage.load_all(tables)
-  layout: bed.Layout = if options.by_animal { :by_animal } else { :by_marker }
-  merged = flock.build(inputs, options.rules(), layout)
-  storage.save_folder(options.out, (edit folder) => {
-    storage.add_table(edit folder, merged.results, merged.bim(), merged.fam())
+  plan = flock.Plan(storage.open_all(tables), options.rules())
+  job = plan.job()
+  if not options.by_animal {
+    relay.run(
+      job.strip_count(),
+      () => save_merged(options.out, :by_marker, () => plan.outcome()),
+      () => job.make_pieces(),
+    )
+    return
+  }
+
+  // An animal's row needs every strip, so the merged table is held in memory and then transposed.
+  bytes = relay.gather(job.strip_count(), bed.Layout.by_marker.header(), () => job.make_pieces())
+  merged = plan.outcome() catch relay.Stopped(_) { panic("the cores have all finished") }
+  shape = bed.Shape {
+    layout: :by_marker,
+    rows: merged.kept().size,
+    columns: plan.roster.animals.size,
+  }
+
+  transposing.relay_rows(
+    BedFile.of(shape, bytes),
+    write: () => save_merged(options.out, :by_animal, () => merged),
+  )
+}
+
+// Saves the rows that are being relayed, and then what `outcome` says about them.
+fn save_merged(
+  out: cli.File,
+  layout: bed.Layout,
+  outcome: fn() -> flock.Flock fails relay.Stopped,
+) {
+  var summary = ""
+  storage.save_folder(out, (edit folder) => {
+    storage.add_relayed_bed(edit folder, layout)
+    merged = outcome()
+    folder.add_file("table.bim", add => add(merged.bim()))
+    folder.add_file("table.fam", add => add(merged.fam()))
     for report in Report.all {
-      folder.add_file("{report.name}.csv", add => reports.write(report, inputs, merged, add))
+      folder.add_file("{report.name}.csv", add => reports.write(report, merged, add))
     }
+
+    summary = reports.summary(merged)
   })
 
-  print(add => add(reports.summary(merged)))
+  print(add => add(summary))
 }
 
 fn transpose(table: cli.File, options: TransposeOptions) {
   input = storage.open(table)
-  transposing.relay_rows(input.bed, write: () => storage.save_folder(options.out, (edit folder) => {
+  results = input.table.results
+  transposing.relay_rows(results, write: () => storage.save_folder(options.out, (edit folder) => {
     folder.add_file("table.bim", add => add(input.bim))
     folder.add_file("table.fam", add => add(input.fam))
-    storage.add_relayed_bed(edit folder, input.bed.shape.transposed())
-  })) catch io.Error(e) {
-    fail storage.unreadable(e)
-  }
+    storage.add_relayed_bed(edit folder, results.shape.transposed().layout)
+  }))
 }
 
 fn show(table: cli.File) {
-  loaded = storage.load(table)
+  opened = storage.open(table)
+  loaded = Dataset { ..opened.table, results: opened.table.results.in_memory() }
   print(add => loaded.show(add))
 }
 
@@ -93,6 +131,8 @@ fn run(command: Command) {
     :merge(tables, options) => merge(tables, options)
     :transpose(table, options) => transpose(table, options)
     :show(table) => show(table)
+  } catch io.Error(e) {
+    fail storage.unreadable(e)
   }
 }
 

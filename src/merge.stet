@@ -1,179 +1,207 @@
-// Merging the tables' results into one grid.
+// Merging the tables' results, and relaying the rows of the merged table.
 //
 // Tables order both their markers and their animals differently, and only whole rows can be moved
-// quickly. So for each strip of 128 merged markers, we pick and recode a table's rows by marker,
-// transpose them so that each animal is one vector, pool that with the animal's other vectors, and
-// transpose back. Strips are independent, so they run on all cores and need little extra memory.
+// quickly. So for each strip of 256 merged markers, we pick a table's rows by marker, transpose
+// them so that each animal is one vector, pool that with the animal's other vectors, compare it
+// with its parents', and transpose back. Strips are independent, so each core takes one at a time.
 import ./animals { Roster }
-import ./counting { LaneCounter }
-import ./grid { Grid, block }
-import ./markers { MergedMarker, Source }
-import ./packed { LaneSet, lanes }
-import ./pooling { Pool }
-import ./quality { Tally }
-import ./tiles { vector_words }
+import ./by_marker { Picked, Results, Scratch }
+import ./markers { MergedMarker }
+import ./packed { Genotype, LaneSet, lanes }
+import ./parents { Counts, Trio }
+import ./quality { Flaw, MarkerLimits, Tally }
+import ./relay { Piece, Relay }
+import ./squares { side, zeros }
+import ./strips { Coding, Strip }
+
+pub data Job {
+  tables: [Results],
+  markers: [MergedMarker],
+  roster: read Roster,
+  limits: MarkerLimits,
+  trios: [Trio],
+}
 
 // The markers at which an animal's results conflict, among the 32 from `first_marker`.
-pub data Conflicts { animal: Size, first_marker: Size, markers: LaneSet }
-
-pub data Merged {
-  results: Grid,               // by marker
-  tallies: List<Tally>,        // for each marker
-  conflicts: List<Conflicts>,  // in the order of their animals, and then of their markers
-}
-
-// `tables` has each table's results, by marker.
-pub fn merge(tables: [Grid], markers: [MergedMarker], roster: Roster) -> Merged {
-  var results = Grid(markers.size, roster.animals.size)
-  strips = results.fill_strips(first => {
-    merge_strip(tables, markers[first..].first_items(block), first, roster)
-  })
-
-  var merged = Merged { results, tallies: [], conflicts: [] }
-  for (tallies, conflicts) in take strips {
-    merged.tallies.append(tallies)
-    merged.conflicts.append(conflicts)
-  }
-
-  merged.conflicts.sort_by_int(each => each.animal)
-  merged
-}
-
-fn merge_strip(
-  tables: [Grid],
-  markers: [MergedMarker],
+pub data Conflicts {
+  animal: Size,
   first_marker: Size,
-  roster: Roster,
-) -> (Grid, (List<Tally>, List<Conflicts>)) {
-  var pools = List.filled(roster.animals.size, AnimalPools {})
-  for layer in layers(markers) {
-    by_animal = layer.results(tables[layer.table]).transposed()
-    pool_layer(edit pools, by_animal, layer.tested(), roster.positions[layer.table])
+  markers: LaneSet,
+  given_at: Size,  // where their results begin in `Findings.given`
+}
+
+pub data Findings {
+  tallies: List<Tally> = [],        // for each marker
+  flaws: List<Flaw?> = [],          // the same
+  conflicts: List<Conflicts> = [],  // in the order of their animals, and then of their markers
+
+  // For each conflict, and each of the marker's sources, the result of each of the animal's lines
+  // in that table, in the merged coding.
+  given: List<Genotype> = [],
+
+  counts: List<Counts> = [],  // for each trio
+}
+
+fn Findings.append(edit self, take later: Findings) {
+  for found in later.conflicts {
+    @conflicts.push(Conflicts { ..found, given_at: @given.size + found.given_at })
   }
 
-  findings = (tally(pools, markers.size), find_conflicts(pools, first_marker))
-  (pooled_results(pools, markers.size).transposed(), findings)
+  @tallies.extend(later.tallies)
+  @flaws.extend(later.flaws)
+  @given.extend(later.given)
+}
+
+// What the cores have found, which each hands in once it has no more strips to do.
+type Handed { strips: Map<Size, Findings> = Map(), counts: List<List<Counts>> = [] }
+
+pub locked port Found = Handed { hand_in, take_all }
+default Found = Handed {}
+
+fn Handed.hand_in(edit self, take done: List<(Size, Findings)>, take counts: List<Counts>) {
+  for (number, findings) in take done { @strips[number] = findings }
+  @counts.push(counts)
+  relay.progress.wake_all()
+}
+
+fn Handed.take_all(edit self, count: Size) -> Handed? {
+  if @strips.size == count { replace(edit self, Handed {}) } else { none }
+}
+
+pub fn Job.strip_count(self) -> Size { @markers.size.ceil_div(side) }
+
+// Waits until every strip has been merged. Call it once, after taking all the rows.
+pub fn Job.findings(self) -> Findings {
+  var handed = relay.wait_for(() => Found.take_all(@strip_count()))
+  var findings = Findings { counts: List.filled(@trios.size, Counts {}) }
+  for number in 0..@strip_count() {
+    findings.append(handed.strips.swap_remove(number) else panic("each strip is handed in once"))
+  }
+
+  for counts in handed.counts {
+    for index, more in counts { findings.counts[index].add(more) }
+  }
+
+  findings.conflicts.sort_by_int(each => each.animal)
+  findings
+}
+
+// Makes a piece with each strip's reliable markers, until there are none left to start.
+pub fn Job.make_pieces(self) {
+  var strip = Strip(), done = List<(Size, Findings)>(), counts = List<Counts>()
+  while take relay.next_piece() is some(piece) {
+    var filled = piece
+    first = filled.number * side
+    markers = @markers[first..].first_items(side)
+    findings = @pool(first, edit strip, edit filled.bytes)
+
+    var kept = List<Size>(), inherited = zeros
+    for lane, marker in markers {
+      if findings.flaws[lane] is not none { continue }
+      kept.push(lane)
+      if marker.chromosome.comes_from_both_parents() { squares.add(edit inherited, lane) }
+    }
+
+    filled.resize(kept.size * @roster.animals.size.ceil_div(4))
+    strip.store_by_marker(kept, edit filled.bytes)
+    done.push((filled.number, findings))
+    Relay.finish(filled)
+
+    counts.grow_to(@trios.size, Counts {})
+    parents.compare_trios(strip.results, inherited, @trios, edit counts)
+  }
+
+  if not done.is_empty() { Found.hand_in(done, counts) }
 }
 
 // For each marker of a strip, at most one row of a table. A table only needs a second layer if it
 // lists a marker twice.
-data Layer { table: Size, sources: List<Source?> }
+data Layer { table: Size, coding: Coding, picked: Picked }
 
-fn layers(markers: [MergedMarker]) -> List<Layer> {
-  var by_depth = Map<(Size, Int), Layer>()
-  for offset, marker in markers {
+// Pools the strip that begins at the marker `first`. It reads rows into `bytes`.
+fn Job.pool(self, first: Size, edit strip: Strip, edit bytes: List<u8>) -> Findings {
+  markers = @markers[first..].first_items(side)
+  var scratch = Scratch { bytes: bytes.take() }
+  layers = @pick_layers(markers, edit scratch)
+
+  var square = List.filled(side, zeros)
+  strip.begin(@roster.animals.size)
+  for layer in layers {
+    strip.begin_layer(layer.coding)
+    positions = @roster.positions[layer.table][..]
+    for start in 0..positions.size by side {
+      @tables[layer.table].load_square(layer.picked, scratch, start, edit square)
+      strip.add(square, positions[start..].first_items(side))
+    }
+  }
+
+  tallies = strip.finish(markers.size)
+  var findings = Findings {
+    flaws: tallies.map(tally => quality.marker_flaw(tally, @limits)),
+    tallies,
+  }
+
+  for overlap in strip.overlaps {
+    for word, conflicts in overlap.conflicts {
+      if conflicts == 0 { continue }
+      findings.conflicts.push(Conflicts {
+        animal: overlap.animal,
+        first_marker: first + word * lanes,
+        markers: conflicts,
+        given_at: findings.given.size,
+      })
+
+      packed.for_each(conflicts, lane => {
+        @add_given(edit findings.given, layers, scratch, word * lanes + lane, overlap.animal)
+      })
+    }
+  }
+
+  bytes = take scratch.bytes
+  findings
+}
+
+// They come in the order of each marker's sources.
+fn Job.pick_layers(self, markers: [MergedMarker], edit scratch: Scratch) -> List<Layer> {
+  var by_depth = Map<(Size, Int), (Coding, List<Size?>)>()
+  for lane, marker in markers {
     var depth = 0
     for i, source in marker.sources {
       depth = if i > 0 and marker.sources[i - 1].table == source.table { depth + 1 } else { 0 }
-      edit layer = by_depth.get_or_insert_by((source.table, depth), () => Layer {
-        table: source.table,
-        sources: List<Source?>.filled(markers.size, none),
+      edit layer = by_depth.get_or_insert_by((source.table, depth), () => {
+        (Coding {}, List<Size?>.filled(markers.size, none))
       })
 
-      layer.sources[offset] = source
+      squares.add(edit layer.0.tested, lane)
+      if source.is_reversed { squares.add(edit layer.0.reversed, lane) }
+      layer.1[lane] = source.row
     }
   }
 
-  by_depth.values()
-}
-
-fn Layer.results(self, table: Grid) -> Grid {
-  Grid.filled_by(@sources.size, table.columns, (offset, edit row) => {
-    source = @sources[offset] else return
-    row.copy_from(table.row(source.row))
-    if source.is_reversed { reverse_coding(edit row) }
-  })
-}
-
-// The markers that it has a row for.
-fn Layer.tested(self) -> Vector {
-  var tested: Vector = [0; vector_words]
-  for offset, source in @sources {
-    if source is not none { tested[offset / lanes] |= u64(1) << (2 * (offset % lanes)) }
+  var layers = List<Layer>()
+  for (table, _), (coding, rows) in by_depth {
+    layers.push(Layer { table, coding, picked: @tables[table].pick(rows, edit scratch) })
   }
 
-  tested
+  layers.sort_by_int(layer => layer.table)
+  layers
 }
 
-simd fn reverse_coding(edit row: [u64]) {
-  for edit word in row { word = packed.reversed(word) }
-}
-
-type Vector = [u64; vector_words]
-
-// One animal's pools for a strip, with each field of theirs as a vector.
-data AnimalPools {
-  seen: Vector = [0; vector_words],
-  repeated: Vector = [0; vector_words],
-  conflicts: Vector = [0; vector_words],
-  tested: Vector = [0; vector_words],  // the markers of the tables that the animal is in
-}
-
-inline fn AnimalPools.get(self, word: Size) -> Pool {
-  Pool { seen: @seen[word], repeated: @repeated[word], conflicts: @conflicts[word] }
-}
-
-simd fn pool_layer(edit pools: [AnimalPools], by_animal: Grid, tested: Vector, positions: [Size]) {
-  for row, position in positions {
-    words = by_animal.row(row)[..vector_words]
-    edit animal = pools[position]
-    for word in 0..vector_words {
-      pool = animal.get(word).adding(words[word])
-      animal.seen[word] = pool.seen
-      animal.repeated[word] = pool.repeated
-      animal.conflicts[word] = pool.conflicts
-      animal.tested[word] |= tested[word]
+fn Job.add_given(
+  self,
+  edit given: List<Genotype>,
+  layers: [Layer],
+  scratch: Scratch,
+  lane: Size,
+  animal: Size,
+) {
+  for layer in layers {
+    if not squares.has(layer.coding.tested, lane) { continue }
+    reversed: LaneSet = if squares.has(layer.coding.reversed, lane) { 1 } else { 0 }
+    for line in @roster.animals[animal].lines {
+      if line.table != layer.table { continue }
+      code = @tables[layer.table].code(layer.picked, scratch, lane, line.row)
+      given.push(packed.at(strips.recoded(code, 1, reversed), 0))
     }
   }
-}
-
-// By animal.
-simd fn pooled_results(pools: [AnimalPools], markers: Size) -> Grid {
-  var results = Grid(pools.size, markers)
-  for position, animal in pools {
-    edit row = results.row(position)[..vector_words]
-    for word in 0..vector_words { row[word] = animal.get(word).results() }
-  }
-
-  results
-}
-
-fn find_conflicts(pools: [AnimalPools], first_marker: Size) -> List<Conflicts> {
-  var found = List<Conflicts>()
-  for position, animal in pools {
-    for word, markers in animal.conflicts {
-      if markers != 0 {
-        found.push(Conflicts {
-          animal: position,
-          first_marker: first_marker + word * lanes,
-          markers,
-        })
-      }
-    }
-  }
-
-  found
-}
-
-simd fn tally(pools: [AnimalPools], markers: Size) -> List<Tally> {
-  var tested = LaneCounter()
-  var missing = LaneCounter()
-  var repeated = LaneCounter()
-  var conflicts = LaneCounter()
-  for batch in pools.chunks(counting.max_batch) {
-    tested.add(batch.size, (i, word) => batch[i].tested[word])
-    missing.add(
-      batch.size,
-      (i, word) => batch[i].tested[word] & ~packed.with_results(batch[i].get(word).results()),
-    )
-    repeated.add(batch.size, (i, word) => batch[i].repeated[word])
-    conflicts.add(batch.size, (i, word) => batch[i].conflicts[word])
-  }
-
-  List.filled_by(markers, offset => Tally {
-    tested: tested.counts[offset],
-    missing: missing.counts[offset],
-    repeated: repeated.counts[offset],
-    conflicts: conflicts.counts[offset],
-  })
 }

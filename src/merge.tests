@@ -1,11 +1,18 @@
 import random
-import ./helpers { random_grid }
+import ./bed { Layout }
+import ./bed_file { BedFile }
+import ./helpers { Grid, random_grid }
 import ./markers
 import ./records
 
 type Count = Int where 0 <= it <= 150
 
-data Lab { markers: List<records.Marker>, animals: List<records.Animal>, results: Grid }
+data Lab {
+  markers: List<records.Marker>,
+  animals: List<records.Animal>,
+  results: Grid,
+  layout: Layout,
+}
 
 // Names are drawn from a small range, so they repeat within a table as well as between tables.
 fn random_lab(marker_count: Size, animal_count: Size, seed: u64) -> Lab {
@@ -20,6 +27,7 @@ fn random_lab(marker_count: Size, animal_count: Size, seed: u64) -> Lab {
     markers: records.parse_markers(bim),
     animals: records.parse_animals(fam),
     results: random_grid(marker_count, animal_count, seed),
+    layout: Layout.all[rng.below(2)],
   }
 }
 
@@ -57,19 +65,33 @@ fn plain_tally(labs: [Lab], name: Str, given: Map<(Text, Text), List<Int>>) -> T
   }
 }
 
-fn check_merge(labs: [Lab]) {
+fn check_merge(labs: [Lab], max_missing: quality.Percent = 100) {
   lineup = markers.line_up(labs.map(lab => lab.markers), same_strand: false)
   expect lineup.mismatched.is_empty()
   roster = Roster.of(labs.map(lab => lab.animals), ignore_flock: false)
-  merged = merge(labs.map(lab => lab.results), lineup.merged, roster)
+  tables = by_marker.load(labs.map(lab => {
+    BedFile.checked(:in_memory(lab.results.bed(lab.layout)), lab.animals.size, lab.markers.size)
+  }))
+
+  limits = MarkerLimits { max_missing, max_conflicts: 100 }
+  job = Job { tables, markers: lineup.merged, roster, limits, trios: [] }
+  rows = relay.gather(job.strip_count(), Layout.by_marker.header(), () => job.make_pieces())
+  merged = job.findings()
 
   given = copies_of_a(labs)
-  var expected = Grid(lineup.merged.size, roster.animals.size), conflicts = List<(Int, Int)>()
+  var expected = Grid(lineup.merged.size, roster.animals.size)
+  var conflicts = List<(Int, Int, List<Int>)>()
   for column, animal in roster.animals {
     for row, each in lineup.merged {
       all = given.get((each.marker.name, animal.tag)) else continue
       if all.any(copies => copies != all[0]) {
-        conflicts.push((column, row))
+        conflicts.push(
+          (
+            column,
+            row,
+            all.map(copies => if each.marker.counted == "A" { copies } else { 2 - copies }),
+          )
+        )
       } else {
         copies = if each.marker.counted == "A" { all[0] } else { 2 - all[0] }
         expected.set(row, column, [packed.Genotype.zero, :one, :two][copies])
@@ -77,16 +99,32 @@ fn check_merge(labs: [Lab]) {
     }
   }
 
-  var listed = List<(Int, Int)>()
+  var listed = List<(Int, Int, List<Int>)>()
   for found in merged.conflicts {
+    var at = found.given_at
     for lane in 0..lanes {
-      if packed.has(found.markers, lane) { listed.push((found.animal, found.first_marker + lane)) }
+      if not packed.has(found.markers, lane) { continue }
+      lines = roster.animals[found.animal].lines[..]
+      count = lineup.merged[found.first_marker + lane].sources.sum(
+        source => lines.count(line => line.table == source.table)
+      )
+      copies = merged.given[at..at + count].filter_map(result => result.copies)
+      listed.push((found.animal, found.first_marker + lane, copies))
+      at += count
     }
   }
 
-  expect merged.results == expected
+  tallies = lineup.merged.map(each => plain_tally(labs, each.marker.name, given))
+  var reliable = Grid(0, expected.columns)
+  for row, tally in tallies {
+    if quality.marker_flaw(tally, limits) is not none { continue }
+    reliable.rows += 1
+    reliable.cells.extend(expected.cells.chunk(row, expected.columns))
+  }
+
+  expect rows == reliable.bed(:by_marker)
   expect listed == conflicts
-  expect merged.tallies == lineup.merged.map(each => plain_tally(labs, each.marker.name, given))
+  expect merged.tallies == tallies
 }
 
 test "merging agrees with the plain version" (shapes: [(Count, Count); 3], seed: u64) {
@@ -95,6 +133,19 @@ test "merging agrees with the plain version" (shapes: [(Count, Count); 3], seed:
 
 test "with several strips of markers, and several blocks of animals" {
   check_merge([random_lab(300, 20, 1), random_lab(20, 400, 2), random_lab(140, 140, 3)])
+}
+
+test "dropping markers keeps the others in order" (
+  markers: Count,
+  limit: quality.Percent,
+  seed: u64,
+) {
+  check_merge([random_lab(3 * markers, 12, seed)], limit)
+}
+
+test "with more strips than cores, whatever order they run in" {
+  labs = [random_lab(1500, 2, 1), random_lab(300, 2, 2)]
+  simulate(() => check_merge(labs, 50))
 }
 
 test "with nothing to merge" { check_merge([random_lab(each(0, 3), each(0, 3), 1)]) }

@@ -38,6 +38,14 @@ pub type LaneSet = u64
 
 pub fn has(set: LaneSet, lane: Lane) -> Bool { ((set >> (2 * lane)) & 1) == 1 }
 
+pub fn for_each<E>(set: LaneSet, visit: fn(Lane) fails E) {
+  var left = set
+  while left != 0 {
+    visit(left.trailing_zeros() / 2)
+    left &= left - 1
+  }
+}
+
 pub fn with_results(word: u64) -> LaneSet {
   claim every lane in 0..lanes { has(result, lane) == (at(word, lane) is not :missing) }
 

@@ -1,9 +1,8 @@
 // Checking recorded parents against their lambs.
-import parallel
 import ./animals { Field, Roster }
-import ./grid { Grid }
 import ./packed { LaneSet, at, has, lanes }
 import ./quality { Percent }
+import ./squares { Vector, vector_words }
 
 // In the order that they're reported.
 pub table Verdict | message: Str {
@@ -22,31 +21,70 @@ pub data Check { lamb: Size, role: Field, parent: Text, evidence: Evidence, verd
 // With fewer markers, a ram that isn't the sire could well have no conflicts.
 const min_compared = 50
 
-// Checks every parent that any table records. `results` is by marker, and only `rows` are compared.
-pub fn check_all(results: Grid, rows: [Size], roster: Roster, limit: Percent) -> List<Check> {
-  var checks = List<Check>(), pairs = List<Pair>()
+// A lamb and two of its recorded parents, which are compared with it together. One may fill both.
+pub data Trio { lamb: u32, parents: [u32; 2] }
+
+// The evidence about a trio: the markers compared and the conflicts, for each parent in turn.
+pub data Counts { totals: [u32; 4] = [0; 4] }
+
+pub fn Counts.add(edit self, more: Counts) {
+  for i in 0..4 { @totals[i] += more.totals[i] }
+}
+
+// Every parent that any table records, before any results have been compared.
+pub type Pedigree {
+  checks: List<Check>,
+  pub readonly trios: List<Trio>,
+  checks_of_trios: List<(Size, Size?)>,
+}
+
+pub fn Pedigree.of(roster: Roster) -> Pedigree {
+  var pedigree = Pedigree { checks: [], trios: [], checks_of_trios: [] }
   for lamb, animal in roster.animals {
     for role in [Field.sire, :dam] {
       for tag in animal.recorded(role) {
         parent = roster.find(animal.flock, tag)
-        if parent is some(found) and found != lamb {
-          pairs.push(Pair { lamb, parent: found, check: checks.size })
-        }
+        if parent is some(found) and found != lamb { pedigree.add_pair(u32(lamb), u32(found)) }
 
         verdict: Verdict = if parent == lamb { :own_parent } else { :untested }
-        checks.push(Check { lamb, role, parent: tag, evidence: Evidence {}, verdict })
+        pedigree.checks.push(Check { lamb, role, parent: tag, evidence: Evidence {}, verdict })
       }
     }
   }
 
-  for index, evidence in compare_pairs(results, rows, pairs) {
-    edit check = checks[pairs[index].check]
-    check.evidence = evidence
-    check.verdict = judge(evidence, limit)
+  pedigree
+}
+
+// Makes room in a trio for the check that's about to be added.
+fn Pedigree.add_pair(edit self, lamb: u32, parent: u32) {
+  last = @trios.size - 1
+  if last >= 0 and @trios[last].lamb == lamb and @checks_of_trios[last].1 is none {
+    @trios[last].parents[1] = parent
+    @checks_of_trios[last].1 = @checks.size
+  } else {
+    @trios.push(Trio { lamb, parents: [parent, parent] })
+    @checks_of_trios.push((@checks.size, none))
+  }
+}
+
+// Gives a verdict on every parent, from each trio's counts.
+pub fn Pedigree.judged(self, counts: [Counts], limit: Percent) -> List<Check> {
+  var checks = copy @checks
+  for index, (first, second) in @checks_of_trios {
+    totals = counts[index].totals
+    checks[first].settle(Evidence { compared: totals[0], conflicts: totals[1] }, limit)
+    if second is some(check) {
+      checks[check].settle(Evidence { compared: totals[2], conflicts: totals[3] }, limit)
+    }
   }
 
   checks.sort_by_int(check => Int(check.verdict))
   checks
+}
+
+fn Check.settle(edit self, evidence: Evidence, limit: Percent) {
+  @evidence = evidence
+  @verdict = judge(evidence, limit)
 }
 
 fn judge(evidence: Evidence, limit: Percent) -> Verdict {
@@ -65,54 +103,37 @@ fn judge(evidence: Evidence, limit: Percent) -> Verdict {
   }
 }
 
-data Pair { lamb: Size, parent: Size, check: Size }
+// How many trios ahead to fetch parents into the cache.
+const lookahead = 16
 
-// Markers are turned to be by animal this many at a time, to avoid a second copy of the table.
-const strip_markers = 1024
-const parallel_parts = 8
+// Adds each trio's evidence from the `inherited` lanes of a strip, which has a vector for each
+// animal.
+pub simd fn compare_trios(
+  results: [Vector],
+  inherited: Vector,
+  trios: [Trio],
+  edit counts: [Counts],
+) {
+  require counts.size == trios.size
 
-fn compare_pairs(results: Grid, rows: [Size], pairs: [Pair]) -> List<Evidence> {
-  if pairs.is_empty() { return [] }
+  for index, trio in trios {
+    if index + lookahead < trios.size {
+      for parent in trios[index + lookahead].parents { results.prefetch(parent) }
+    }
 
-  parallel.fold(
-    rows.size.ceil_div(strip_markers),
-    parallel_parts,
-    List.filled(pairs.size, Evidence {}),
-    (edit totals, strip) => {
-      picked = rows[strip * strip_markers..].first_items(strip_markers)
-      by_marker = Grid.filled_by(picked.size, results.columns, (offset, edit row) => {
-        row.copy_from(results.row(picked[offset]))
-      })
+    // The four counts share a word, so that the vector's words are only added up once.
+    (own, first, second) = (results[trio.lamb], results[trio.parents[0]], results[trio.parents[1]])
+    var sum: u64 = 0
+    for word in 0..vector_words {
+      lamb = packed.without(own[word], ~inherited[word])
+      sum +%= u64(comparable(lamb, first[word]).count_ones())
+        | (u64(conflicting(lamb, first[word]).count_ones()) << 16)
+        | (u64(comparable(lamb, second[word]).count_ones()) << 32)
+        | (u64(conflicting(lamb, second[word]).count_ones()) << 48)
+    }
 
-      add_evidence(edit totals, by_marker.transposed(), pairs)
-    },
-    (edit totals, take later) => {
-      for index, evidence in later { totals[index].add(evidence) }
-    },
-  )
-}
-
-fn Evidence.add(edit self, more: Evidence) {
-  @compared += more.compared
-  @conflicts += more.conflicts
-}
-
-simd fn add_evidence(edit totals: [Evidence], by_animal: Grid, pairs: [Pair]) {
-  for index, pair in pairs {
-    totals[index].add(compare_rows(by_animal.row(pair.lamb), by_animal.row(pair.parent)))
+    for i in 0..4 { counts[index].totals[i] += u32((sum >> (16 * i)) & 0xffff) }
   }
-}
-
-inline fn compare_rows(lamb: [u64], parent: [u64]) -> Evidence {
-  require lamb.size == parent.size
-
-  var compared = 0, conflicts = 0
-  for i in 0..lamb.size {
-    compared += comparable(lamb[i], parent[i]).count_ones()
-    conflicts += conflicting(lamb[i], parent[i]).count_ones()
-  }
-
-  Evidence { compared, conflicts }
 }
 
 fn comparable(lamb: u64, parent: u64) -> LaneSet {

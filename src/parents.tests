@@ -1,4 +1,5 @@
-import ./helpers { random_grid }
+import ./helpers { Grid, random_grid }
+import ./squares { side, zeros }
 import ./records
 
 type MarkerCount = Int where 0 <= it <= 2500
@@ -18,16 +19,33 @@ fn plain_evidence(results: Grid, rows: [Size], lamb: Size, parent: Size) -> Evid
 fn check_against_plain(markers: Size, seed: u64) {
   results = random_grid(markers, 3, seed)
   rows: List<Size> = List.filled_by(markers, row => Size(row)).filter(row => row % 7 != 3)
-  pairs = [Pair { lamb: 2, parent: 0, check: 0 }, Pair { lamb: 2, parent: 1, check: 1 }]
-  expect compare_pairs(results, rows, pairs)
-    == pairs.map(pair => plain_evidence(results, rows, pair.lamb, pair.parent))
+  trios = [Trio { lamb: 2, parents: [0, 1] }]
+  var counts = [Counts {}]
+  for first in 0..markers by side {
+    var strip = [zeros; 3], inherited = zeros
+    for lane in 0..min(side, markers - first) {
+      if (first + lane) % 7 != 3 { squares.add(edit inherited, lane) }
+      for animal in 0..3 {
+        edit word = strip[animal][lane / lanes]
+        word = packed.replaced(word, lane % lanes, results.at(first + lane, animal))
+      }
+    }
+
+    compare_trios(strip, inherited, trios, edit counts)
+  }
+
+  for parent in 0..2 {
+    totals = counts[0].totals[2 * parent..]
+    expect Evidence { compared: totals[0], conflicts: totals[1] }
+      == plain_evidence(results, rows, 2, parent)
+  }
 }
 
 test "comparing agrees with the plain version" (markers: MarkerCount, seed: u64) {
   check_against_plain(markers, seed)
 }
 
-test "with more strips than parts" { check_against_plain(12_000, 1) }
+test "with many strips" { check_against_plain(12_000, 1) }
 
 test "every recorded parent gets a verdict" {
   roster = Roster.of(
@@ -37,9 +55,20 @@ test "every recorded parent gets a verdict" {
     ],
     ignore_flock: false,
   )
-  expect check_all(Grid(0, 2), [], roster, 1)
+  expect Pedigree.of(roster)
+      .judged([Counts {}], 1)
       .map(check => (check.role, check.parent, check.verdict))
     == [(:dam, "lamb", :own_parent), (:sire, "ram", :too_few), (:sire, "stranger", :untested)]
+}
+
+test "a lamb with three recorded parents has the evidence about each" {
+  fam = "hill ram 0 0 1 -9\nhill tup 0 0 1 -9\nhill ewe 0 0 2 -9\nhill lamb ram ewe 1 -9\nhill lamb tup 0 1 -9"
+  pedigree = Pedigree.of(Roster.of([records.parse_animals(fam)], ignore_flock: false))
+  expect pedigree.trios == [Trio { lamb: 3, parents: [0, 1] }, Trio { lamb: 3, parents: [2, 2] }]
+  counts = [Counts { totals: [60, 0, 70, 9] }, Counts { totals: [80, 0, 80, 0] }]
+  expect pedigree.judged(counts, 1)
+      .map(check => (check.parent, check.evidence.compared, check.verdict))
+    == [("tup", 70, :mismatch), ("ram", 60, :consistent), ("ewe", 80, :consistent)]
 }
 
 expect judge(Evidence { compared: 200, conflicts: 2 }, 1) == :consistent

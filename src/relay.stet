@@ -19,9 +19,20 @@ pub type Pieces {
   spare: List<List<u8>> = [],
   started: Size = 0,
   made: Map<Size, List<u8>> = Map(),
+  kept: List<u8> = [],
 }
 
-pub locked port Relay = Pieces { begin, size, is_all_started, start, finish, collect, recycle }
+pub locked port Relay = Pieces {
+  begin,
+  size,
+  is_all_started,
+  start,
+  finish,
+  collect,
+  recycle,
+  swap_kept,
+}
+
 default Relay = Pieces {}
 
 // More than this couldn't keep the writer any busier.
@@ -40,6 +51,21 @@ pub fn run<E: Copy>(
   cores.each(1 + makers, core => if core == 0 { write() } else { make() }) catch Stopped(_) {
     panic("a core only stops after another has failed")
   }
+}
+
+// Runs `make` as `run` does, and returns `start` followed by the pieces.
+pub fn gather<E: Copy>(
+  count: Size,
+  start: [u8],
+  make: concurrent fn() fails E | Stopped,
+) -> List<u8> {
+  run(count, () => {
+    var all = copy start
+    write_pieces(piece => all.extend(piece))
+    _ = Relay.swap_kept(all)
+  }, make)
+
+  Relay.swap_kept([])
 }
 
 pub fn Pieces.begin(edit self, count: Size, buffers: Size) {
@@ -68,6 +94,20 @@ pub fn Pieces.collect(edit self, number: Size) -> List<u8>? { @made.swap_remove(
 pub fn Pieces.recycle(edit self, take bytes: List<u8>) {
   @spare.push(bytes)
   progress.wake_all()
+}
+
+pub fn Pieces.swap_kept(edit self, take bytes: List<u8>) -> List<u8> { replace(edit @kept, bytes) }
+
+// Waits for a piece to make, or returns none once they've all been started.
+pub fn next_piece() -> Piece? {
+  var piece: Piece? = none
+  is_ready = progress.wait_until(() => {
+    piece = Relay.start(Relay.size())
+    piece is not none or Relay.is_all_started()
+  })
+
+  if not is_ready { fail Stopped {} }
+  piece
 }
 
 // Waits until `pick` has something.

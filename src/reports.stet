@@ -1,7 +1,7 @@
 // The lists that a merge saves beside its table, as CSV.
 import csv
 import ./animals { Field, MergedAnimal }
-import ./flock { Flock, Inputs }
+import ./flock { Flock }
 import ./markers { MergedMarker }
 import ./packed
 import ./records { Marker }
@@ -17,10 +17,10 @@ pub table Report | header: Str {
 const piece_bytes = 1 << 16
 
 // Passes the report to `add` a piece at a time, since a list of conflicts can be very long.
-pub fn write<E>(report: Report, inputs: Inputs, flock: Flock, add: fn([u8]) fails E) {
+pub fn write<E>(report: Report, flock: Flock, add: fn([u8]) fails E) {
   var writer = csv.Writer.for_people(',', line_ending: :lf)
   add("{report.header}\n")
-  each_row(report, inputs, flock, cells => {
+  each_row(report, flock, cells => {
     writer.write_row(cells)
     if writer.pending_bytes() >= piece_bytes { add(writer.take_text()) }
   })
@@ -28,39 +28,38 @@ pub fn write<E>(report: Report, inputs: Inputs, flock: Flock, add: fn([u8]) fail
   add(writer.take_text())
 }
 
-fn each_row<E>(report: Report, inputs: Inputs, flock: Flock, row: fn([Text]) fails E) {
+fn each_row<E>(report: Report, flock: Flock, row: fn([Text]) fails E) {
   match report {
-    :conflicts => list_conflicts(inputs, flock, row)
+    :conflicts => list_conflicts(flock, row)
     :disputed => list_disputed(flock, row)
-    :dropped => list_dropped(inputs, flock, row)
+    :dropped => list_dropped(flock, row)
     :parents => list_parents(flock, row)
-    :reversed => list_reversed(inputs, flock, row)
+    :reversed => list_reversed(flock, row)
   }
 }
 
-fn list_conflicts<E>(inputs: Inputs, flock: Flock, row: fn([Text]) fails E) {
-  for found in flock.conflicts {
+fn list_conflicts<E>(flock: Flock, row: fn([Text]) fails E) {
+  for found in flock.findings.conflicts {
     animal = flock.roster.animals[found.animal]
-    for lane in 0..packed.lanes {
-      if not packed.has(found.markers, lane) { continue }
+    var at = found.given_at
+    packed.for_each(found.markers, lane => {
       merged = flock.lineup.merged[found.first_marker + lane]
-      copies = given_copies(inputs, animal, merged)
+      copies = given_copies(flock, animal, merged, edit at)
       row([animal.flock, animal.tag, merged.marker.name, merged.marker.counted, copies])
-    }
+    })
   }
 }
 
 // What each table says, in the merged table's coding.
-fn given_copies(inputs: Inputs, animal: MergedAnimal, marker: MergedMarker) -> Text {
+fn given_copies(flock: Flock, animal: MergedAnimal, marker: MergedMarker, edit at: Size) -> Text {
   var given = ""
   for source in marker.sources {
     for line in animal.lines {
       if line.table != source.table { continue }
-      copies = inputs.results[source.table].at(source.row, line.row).copies else continue
+      at += 1
+      copies = flock.findings.given[at - 1].copies else continue
       if not given.is_empty() { given.add(" | ") }
-      given.add(
-        "{if source.is_reversed { 2 - copies } else { copies }} in {inputs.names[source.table]}"
-      )
+      given.add("{copies} in {flock.names[source.table]}")
     }
   }
 
@@ -78,15 +77,15 @@ fn list_disputed<E>(flock: Flock, row: fn([Text]) fails E) {
   }
 }
 
-fn list_dropped<E>(inputs: Inputs, flock: Flock, row: fn([Text]) fails E) {
+fn list_dropped<E>(flock: Flock, row: fn([Text]) fails E) {
   for each in flock.lineup.mismatched {
     described =
-      each.descriptions.map(found => "{describe(found.marker)} in {inputs.names[found.table]}")
+      each.descriptions.map(found => "{describe(found.marker)} in {flock.names[found.table]}")
     row([each.name, each.mismatch.message, described.join(" | ")])
   }
 
-  for index, tally in flock.tallies {
-    flaw = flock.flaws[index] else continue
+  for index, tally in flock.findings.tallies {
+    flaw = flock.findings.flaws[index] else continue
     detail = match flaw {
       :often_conflicting => "{tally.conflicts} of {tally.repeated} with several results"
       :often_missing => "{tally.missing} of {tally.tested} tested"
@@ -116,21 +115,21 @@ fn list_parents<E>(flock: Flock, row: fn([Text]) fails E) {
   }
 }
 
-fn list_reversed<E>(inputs: Inputs, flock: Flock, row: fn([Text]) fails E) {
+fn list_reversed<E>(flock: Flock, row: fn([Text]) fails E) {
   for merged in flock.kept() {
     for source in merged.sources {
       if not source.is_reversed { continue }
       marker = merged.marker
-      row([marker.name, inputs.names[source.table], marker.other, marker.counted])
+      row([marker.name, flock.names[source.table], marker.other, marker.counted])
     }
   }
 }
 
 pub fn summary(flock: Flock) -> Text {
   kept = flock.kept()
-  dropped = flock.lineup.mismatched.size + flock.flaws.count(flaw => flaw is not none)
+  dropped = flock.lineup.mismatched.size + flock.findings.flaws.count(flaw => flaw is not none)
   reversed = kept.count(each => each.sources.any(source => source.is_reversed))
-  conflicts = flock.conflicts.sum(found => found.markers.count_ones())
+  conflicts = flock.findings.conflicts.sum(found => found.markers.count_ones())
   disputed =
     flock.roster.animals.sum(animal => Field.all.count(field => animal.recorded(field).size > 1))
   mismatches = flock.parents.filter(check => check.verdict is :mismatch)

@@ -11,6 +11,11 @@ pub const side = vector_words * lanes
 pub type Vector = [u64; vector_words]
 pub const zeros: Vector = [0; vector_words]
 
+// Whether a vector of lane sets has a lane.
+pub fn has(sets: Vector, lane: Size) -> Bool { packed.has(sets[lane / lanes], lane % lanes) }
+
+pub fn add(edit sets: Vector, lane: Size) { sets[lane / lanes] |= u64(1) << (2 * (lane % lanes)) }
+
 // Copies a vector from each of the rows that begin `stride` bytes apart. A row that ends sooner is
 // followed by whatever comes next, so `bytes` needs room for that after its last.
 pub simd fn load(edit vectors: [Vector], bytes: [u8], stride: Size) {
@@ -18,6 +23,53 @@ pub simd fn load(edit vectors: [Vector], bytes: [u8], stride: Size) {
     bytes.prefetch(i * stride + 2 * vector_bytes)
     row = bytes[i * stride..i * stride + vector_bytes]
     for word in 0..vector_words { vectors[i][word] = row.load_le64(8 * word) }
+  }
+}
+
+// Does the same for the rows that have these numbers, and fetches those of `ahead` into the cache.
+pub simd fn load_picked(
+  edit vectors: [Vector],
+  bytes: [u8],
+  stride: Size,
+  rows: [Size],
+  ahead: [u8],
+) {
+  require vectors.size == rows.size
+
+  for i, number in rows {
+    ahead.prefetch(number * stride)
+    row = bytes[number * stride..number * stride + vector_bytes]
+    for word in 0..vector_words { vectors[i][word] = row.load_le64(8 * word) }
+  }
+}
+
+// Stores the start of each vector as a row. It also overwrites up to a vector after the last one.
+pub simd fn store_rows(vectors: [Vector], edit bytes: [u8], row_size: Size) {
+  for i, vector in vectors {
+    store(vector, edit bytes[i * row_size..i * row_size + vector_bytes])
+  }
+}
+
+// Stores as much as fits of each of the picked vectors, `skipped` bytes into the next row.
+pub simd fn store_picked(
+  vectors: [Vector],
+  picked: [Size],
+  edit bytes: [u8],
+  row_size: Size,
+  skipped: Size,
+) {
+  if skipped + vector_bytes > row_size {
+    for row, i in picked {
+      store_start(vectors[i], edit bytes.chunk(row, row_size)[skipped..])
+    }
+
+    return
+  }
+
+  for row, i in picked {
+    at = row * row_size + skipped
+    bytes.prefetch(at + 2 * vector_bytes)
+    store(vectors[i], edit bytes[at..at + vector_bytes])
   }
 }
 

@@ -5,8 +5,8 @@ import file_trees { TreeWriter }
 import io
 import system
 import ./bed
-import ./bed_file { BedFile }
-import ./dataset { Dataset, Files }
+import ./bed_file
+import ./dataset { Dataset }
 import ./early_sync
 import ./flock { Inputs }
 import ./relay
@@ -30,21 +30,18 @@ fn beside(table: cli.File) -> (Path, Path) {
 }
 
 // A table whose results are still on the disk.
-pub data Opened { bed: BedFile, bim: List<u8>, fam: List<u8> }
+pub data Opened { table: Dataset, bim: List<u8>, fam: List<u8> }
 
 pub fn open(table: cli.File) -> Opened {
   (bim_path, fam_path) = beside(table)
   {
     contents = bed_file.Contents.of(table.path())
     (bim, fam) = (io.read(bim_path), io.read(fam_path))
-    (markers, animals) = dataset.parse_names(bim, fam)
-    Opened { bed: BedFile.checked(contents, animals.size, markers.size), bim, fam }
+    Opened { table: dataset.parse(contents, bim, fam), bim, fam }
   } catch e {
     fail match e {
       io.Error(error) => unreadable(error)
       dataset.Invalid(invalid) => invalid_table(table, invalid)
-      bed.Problem(problem) =>
-        invalid_table(table, dataset.Invalid { extension: "bed", message: problem.message() })
     }
   }
 }
@@ -53,20 +50,11 @@ pub fn unreadable(error: io.Error) -> Failure {
   Failure { kind: :unreadable, message: "{error.unquoted()}" }
 }
 
-pub fn load(table: cli.File) -> Dataset {
-  (bim, fam) = beside(table)
-  files = (Files { bed: io.read(table.path()), bim: io.read(bim), fam: io.read(fam) }) catch e {
-    fail unreadable(e)
-  }
-
-  dataset.parse(files) catch e { fail invalid_table(table, e) }
-}
-
-pub fn load_all(tables: [cli.File]) -> Inputs {
+pub fn open_all(tables: [cli.File]) -> Inputs {
   var inputs = Inputs()
   for table in tables {
-    loaded = load(table)
-    inputs.add(table_name(table), loaded) catch e { fail invalid_table(table, e) }
+    opened = open(table)
+    inputs.add(table_name(table), take opened.table) catch e { fail invalid_table(table, e) }
   }
 
   inputs
@@ -91,15 +79,9 @@ pub fn save_folder<E>(folder: cli.File, fill: fn(edit TreeWriter) fails E | erro
   }
 }
 
-pub fn add_table(edit folder: TreeWriter, results: bed.Results, bim: [u8], fam: [u8]) {
-  folder.add_file("table.bed", add => bed.encode(results, add))
-  folder.add_file("table.bim", add => add(bim))
-  folder.add_file("table.fam", add => add(fam))
-}
-
-pub fn add_relayed_bed(edit folder: TreeWriter, shape: bed.Shape) {
+pub fn add_relayed_bed(edit folder: TreeWriter, layout: bed.Layout) {
   folder.add_file("table.bed", add => {
-    add(shape.header())
+    add(layout.header())
     relay.write_pieces(add)
   })
 }

@@ -1,32 +1,13 @@
-import random
 import system { FakeDisk }
 import ./bed_file { Contents }
-import ./helpers { plain_bed }
+import ./helpers { plain_bed, random_grid }
 
 type Side = Int where 0 <= it <= 300
-
-fn random_rows(rows: Size, columns: Size, seed: u64) -> List<Text> {
-  var rng = random.new(seed), table = List<Text>.filled(rows, "")
-  for edit row in table {
-    for _ in 0..columns { row.add(["0", "1", "2", "-"][rng.below(4)]) }
-  }
-
-  table
-}
-
-fn plain_transposed(rows: [Text], columns: Size) -> List<Text> {
-  var turned = List<Text>.filled(columns, "")
-  for row in rows {
-    for column in 0..columns { turned[column].add(row[column..column + 1]) }
-  }
-
-  turned
-}
 
 fn check_file(path: Path, animals: Size, markers: Size, max_width: Size, expected: [u8]) {
   input = BedFile.checked(Contents.of(path), animals, markers)
   relay_rows(input, max_width, () => {
-    var bytes = copy input.shape.transposed().header()[..]
+    var bytes = copy input.shape.transposed().layout.header()[..]
     relay.write_pieces(piece => bytes.extend(piece))
     expect bytes == expected
   })
@@ -34,8 +15,8 @@ fn check_file(path: Path, animals: Size, markers: Size, max_width: Size, expecte
 
 // Transposing either way gives the plain version's bytes, so doing it twice restores them.
 fn check_both_ways(animals: Size, markers: Size, max_width: Size, seed: u64) {
-  rows = random_rows(animals, markers, seed)
-  (by_animal, by_marker) = (plain_bed(0, rows), plain_bed(1, plain_transposed(rows, markers)))
+  results = random_grid(markers, animals, seed)
+  (by_animal, by_marker) = (results.bed(:by_animal), results.bed(:by_marker))
   io.save("by_animal", by_animal)
   io.save("by_marker", by_marker)
   check_file("by_animal", animals, markers, max_width, by_marker)
@@ -57,9 +38,9 @@ test "with so many bands that their squares are used again" {
 }
 
 test "whatever order the cores run in" {
-  rows = random_rows(3, 2000, 1)
-  input = BedFile.checked(:in_memory(plain_bed(0, rows)), 3, 2000)
-  expected = plain_bed(1, plain_transposed(rows, 2000))
+  results = random_grid(2000, 3, 1)
+  input = BedFile.checked(:in_memory(results.bed(:by_animal)), 3, 2000)
+  expected = results.bed(:by_marker)
   simulate(() => relay_rows(input, 1, () => {
     var bytes = List<u8>()
     relay.write_pieces(piece => bytes.extend(piece))
@@ -75,4 +56,17 @@ test "a file that changes after it was checked isn't used" {
     reason: :changed,
     ..,
   }
+}
+
+test "a damaged file is refused, or else survives two transpositions" (position: u8, byte: u8) {
+  var bytes = plain_bed(1, ["20-000", "0-1000", "011--2"])
+  bytes[Int(position) % bytes.size] = byte
+  input = BedFile.checked(:in_memory(bytes), 6, 3) catch bed.Problem(_) { return }
+  relay_rows(input, write: () => {
+    var turned = copy input.shape.transposed().layout.header()[..]
+    relay.write_pieces(piece => turned.extend(piece))
+    io.save("once", turned)
+  })
+
+  check_file("once", 6, 3, band_squares, bytes)
 }
