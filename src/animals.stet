@@ -44,6 +44,8 @@ fn Roster.key(self, flock: Str, tag: Str) -> (Text, Text) {
 }
 
 fn Roster.add(edit self, line: Line) -> Size {
+  from line
+
   animal = line.animal
   if @find(animal.flock, animal.tag) is some(position) {
     @animals[position].lines.push(line)
@@ -57,8 +59,8 @@ fn Roster.add(edit self, line: Line) -> Size {
 }
 
 // The different values that the tables give.
-pub fn MergedAnimal.recorded(self, field: Field) -> List<Text> {
-  var values = List<Text>()
+pub fn MergedAnimal.recorded(self, field: Field) -> List<Str> {
+  var values = List<Str>()
   for line in @lines {
     value = match field {
       :sire => line.animal.sire
@@ -85,6 +87,6 @@ pub fn MergedAnimal.record(self) -> Animal {
   }
 }
 
-fn MergedAnimal.agreed(self, field: Field) -> Text {
+fn MergedAnimal.agreed(self, field: Field) -> Str {
   if @recorded(field) is [value] { value } else { field.unknown }
 }

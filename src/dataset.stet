@@ -1,4 +1,5 @@
 // One laboratory's table: its results, with the markers and animals that they belong to.
+import parallel
 import ./bed
 import ./bed_file { BedFile, Contents }
 import ./records { Animal, Marker }
@@ -7,9 +8,31 @@ pub data Dataset { markers: List<Marker>, animals: List<Animal>, results: BedFil
 
 pub data Invalid { extension: Text, message: Text }
 
-pub fn parse(take contents: Contents, bim: [u8], fam: [u8]) -> Dataset {
-  markers = records.parse_markers(bim) catch e { fail invalid_line("bim", e) }
-  animals = records.parse_animals(fam) catch e { fail invalid_line("fam", e) }
+// A table's .bim and .fam.
+pub data Names { bim: List<u8>, fam: List<u8> }
+
+// What's in them. If either has a bad line, that's `invalid`.
+pub data Parsed { markers: List<Marker> = [], animals: List<Animal> = [], invalid: Invalid? = none }
+
+pub fn Names.parse(self) -> Parsed {
+  var markers = List<Marker>(), animals = List<Animal>()
+  _ = parallel.both_complete(
+    () => {
+      markers = records.parse_markers(@bim) catch e { fail invalid_line("bim", e) }
+    },
+    () => {
+      animals = records.parse_animals(@fam) catch e { fail invalid_line("fam", e) }
+    },
+  ) catch invalid {
+    return Parsed { invalid }
+  }
+
+  Parsed { markers, animals }
+}
+
+pub fn Dataset.checked(take parsed: Parsed, take contents: Contents) -> Dataset {
+  Parsed { markers, animals, invalid } = take parsed
+  if invalid is some(problem) { fail problem }
   results = BedFile.checked(contents, animals.size, markers.size) catch bed.Problem(problem) {
     fail Invalid { extension: "bed", message: problem.message() }
   }

@@ -3,7 +3,6 @@ import io
 import system
 import ./bed
 import ./bed_file { BedFile }
-import ./dataset { Dataset }
 import ./flock
 import ./relay
 import ./quality { Percent }
@@ -55,8 +54,8 @@ fn MergeOptions.rules(self) -> flock.Rules {
   }
 }
 
-fn merge(tables: [cli.File], options: MergeOptions) {
-  plan = flock.Plan(storage.open_all(tables), options.rules())
+fn merge(take inputs: flock.Inputs, options: MergeOptions) {
+  plan = flock.Plan(inputs, options.rules())
   job = plan.job()
   if not options.by_animal {
     relay.run(
@@ -105,18 +104,19 @@ fn save_merged(
 }
 
 fn transpose(table: cli.File, options: TransposeOptions) {
-  input = storage.open(table)
-  results = input.table.results
+  (contents, names) = storage.open(table)
+  results = storage.check(table, names.parse(), contents).results
   transposing.relay_rows(results, write: () => storage.save_folder(options.out, (edit folder) => {
-    folder.add_file("table.bim", add => add(input.bim))
-    folder.add_file("table.fam", add => add(input.fam))
+    folder.add_file("table.bim", add => add(names.bim))
+    folder.add_file("table.fam", add => add(names.fam))
     storage.add_relayed_bed(edit folder, results.shape.transposed().layout)
   }))
 }
 
 fn show(table: cli.File) {
-  opened = storage.open(table)
-  loaded = Dataset { ..opened.table, results: opened.table.results.in_memory() }
+  (contents, names) = storage.open(table)
+  var loaded = storage.check(table, names.parse(), contents)
+  loaded.results = loaded.results.in_memory()
   print(add => loaded.show(add))
 }
 
@@ -128,7 +128,7 @@ fn print(fill: fn(fn([u8]) fails io.Error) fails io.Error) {
 
 fn run(command: Command) {
   match command {
-    :merge(tables, options) => merge(tables, options)
+    :merge(tables, options) => storage.with_inputs(tables, (take inputs) => merge(inputs, options))
     :transpose(table, options) => transpose(table, options)
     :show(table) => show(table)
   } catch io.Error(e) {

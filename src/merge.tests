@@ -7,6 +7,8 @@ import ./records
 
 type Count = Int where 0 <= it <= 150
 
+data LabFiles { bim: Text, fam: Text, results: Grid, layout: Layout }
+
 data Lab {
   markers: List<records.Marker>,
   animals: List<records.Animal>,
@@ -15,7 +17,7 @@ data Lab {
 }
 
 // Names are drawn from a small range, so they repeat within a table as well as between tables.
-fn random_lab(marker_count: Size, animal_count: Size, seed: u64) -> Lab {
+fn random_lab(marker_count: Size, animal_count: Size, seed: u64) -> LabFiles {
   var rng = random.new(seed), bim = "", fam = ""
   for _ in 0..marker_count {
     number = rng.below(2 * marker_count)
@@ -23,11 +25,16 @@ fn random_lab(marker_count: Size, animal_count: Size, seed: u64) -> Lab {
   }
 
   for _ in 0..animal_count { fam.add("hill a{rng.below(2 * animal_count)} 0 0 0 -9\n") }
+  results = random_grid(marker_count, animal_count, seed)
+  LabFiles { bim, fam, results, layout: Layout.all[rng.below(2)] }
+}
+
+fn LabFiles.parsed(self) -> Lab {
   Lab {
-    markers: records.parse_markers(bim),
-    animals: records.parse_animals(fam),
-    results: random_grid(marker_count, animal_count, seed),
-    layout: Layout.all[rng.below(2)],
+    markers: records.parse_markers(@bim),
+    animals: records.parse_animals(@fam),
+    results: @results,
+    layout: @layout,
   }
 }
 
@@ -65,7 +72,8 @@ fn plain_tally(labs: [Lab], name: Str, given: Map<(Text, Text), List<Int>>) -> T
   }
 }
 
-fn check_merge(labs: [Lab], max_missing: quality.Percent = 100) {
+fn check_merge(files: [LabFiles], max_missing: quality.Percent = 100) {
+  labs = files.map(each => each.parsed())
   lineup = markers.line_up(labs.map(lab => lab.markers), same_strand: false)
   expect lineup.mismatched.is_empty()
   roster = Roster.of(labs.map(lab => lab.animals), ignore_flock: false)

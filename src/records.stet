@@ -1,15 +1,16 @@
 // PLINK's .bim and .fam files, which have a line of six fields for each marker and each animal.
+import masks
 
 pub data Marker {
-  chromosome: Text,
-  name: Text,
-  distance: Text,  // in centimorgans
-  position: Int,   // in base pairs
-  counted: Text,   // the variant whose copies the results count
-  other: Text,
+  chromosome: Str,
+  name: Str,
+  distance: Str,  // in centimorgans
+  position: Int,  // in base pairs
+  counted: Str,   // the variant whose copies the results count
+  other: Str,
 }
 
-pub data Animal { flock: Text, tag: Text, sire: Text, dam: Text, sex: Text, phenotype: Text }
+pub data Animal { flock: Str, tag: Str, sire: Str, dam: Str, sex: Str, phenotype: Str }
 
 pub table Problem | message: Str {
   not_text        | "it isn't UTF-8 text"
@@ -20,25 +21,30 @@ pub table Problem | message: Str {
 pub data BadLine { number: Int, problem: Problem }
 
 pub fn parse_markers(bim: [u8]) -> List<Marker> {
-  parse_lines(bim, fields => Marker {
-    chromosome: fields[0],
-    name: fields[1],
-    distance: fields[2],
-    position: fields[3].parse_digits(10) else fail Problem.bad_position,
-    counted: fields[4],
-    other: fields[5],
-  })
+  var markers = List<Marker>(), lines = Lines(bim)
+  markers.reserve(lines.most())
+  while lines.next() is some(fields) {
+    markers.push(Marker {
+      chromosome: fields[0],
+      name: fields[1],
+      distance: fields[2],
+      position: fields[3].parse_digits(10) else fail lines.bad(:bad_position),
+      counted: fields[4],
+      other: fields[5],
+    })
+  }
+
+  markers
 }
 
 pub fn parse_animals(fam: [u8]) -> List<Animal> {
-  parse_lines(fam, fields => Animal {
-    flock: fields[0],
-    tag: fields[1],
-    sire: fields[2],
-    dam: fields[3],
-    sex: fields[4],
-    phenotype: fields[5],
-  })
+  var animals = List<Animal>(), lines = Lines(fam)
+  animals.reserve(lines.most())
+  while lines.next() is some([flock, tag, sire, dam, sex, phenotype]) {
+    animals.push(Animal { flock, tag, sire, dam, sex, phenotype })
+  }
+
+  animals
 }
 
 pub fn Marker.line(self) -> Text {
@@ -47,25 +53,90 @@ pub fn Marker.line(self) -> Text {
 
 pub fn Animal.line(self) -> Text { "{@flock} {@tag} {@sire} {@dam} {@sex} {@phenotype}\n" }
 
-fn parse_lines<T: Owned>(file: [u8], parse: fn([Str]) -> T fails Problem) -> List<T> {
-  var records = List<T>()
-  for index, line in (file.strip_prefix("\u{feff}") else file).lines() {
-    if line.trim().is_empty() { continue }
-    record = parse(six_fields(line)) catch problem { fail BadLine { number: index + 1, problem } }
-    records.push(record)
-  }
+type Fields = [Str; 6]
 
-  records
+type Lines {
+  bytes: [u8],
+  text: Str,  // the same, or nothing if they aren't all UTF-8
+  at: Size = 0,
+  number: Size = 0,  // of the line before `at`
 }
 
-fn six_fields(line: [u8]) -> List<Str> {
+fn Lines.new(file: [u8]) -> Lines {
+  bytes = file.strip_prefix("\u{feff}") else file
+  Lines { bytes, text: bytes.utf8() else "" }
+}
+
+// A line has six fields and their separators, so blank ones needn't be given room.
+fn Lines.most(self) -> Size { min(count_line_ends(@bytes), @bytes.size / 12) + 1 }
+
+simd fn count_line_ends(bytes: [u8]) -> Size {
+  var count: Size = 0
+  for byte in bytes { count += Int(byte == '\n') }
+  count
+}
+
+fn Lines.bad(self, problem: Problem) -> BadLine { BadLine { number: @number, problem } }
+
+// Returns the fields of the next line that isn't blank.
+inline fn Lines.next(edit self) -> Fields? {
+  while @at < @bytes.size {
+    @number += 1
+    if usual_line(@text, @at) is some((fields, size)) {
+      @at += size
+      return fields
+    }
+
+    (line, _) = @bytes[@at..].cut('\n')
+    @at += line.size + 1
+    if line.trim().is_empty() { continue }
+    return six_fields(line) catch problem { fail @bad(problem) }
+  }
+
+  none
+}
+
+// Splits the line at `at` without a loop over its bytes, if it's six fields of printable ASCII that
+// end within 64 bytes. Also returns its size.
+inline fn usual_line(text: Str, at: Size) -> (Fields, Size)? {
+  if at + 64 > text.size { return none }
+  (ends, blanks, printable) = classify(text.bytes[at..at + 64])
+  if ends == 0 { return none }
+  size = ends.trailing_zeros()
+  inside = (u64(1) << size) - 1
+  if (inside & ~(blanks | printable)) != 0 { return none }
+
+  letters = printable & inside
+  var starts = letters & ~(letters << 1), stops = ~letters & (letters << 1)
+  if starts.count_ones() != 6 { return none }
+
+  var fields: Fields = [""; 6]
+  for i in 0..6 {
+    fields[i] = text[at + starts.trailing_zeros()..at + stops.trailing_zeros()]
+    (starts, stops) = (masks.clear_first_set_bit(starts), masks.clear_first_set_bit(stops))
+  }
+
+  (fields, size + 1)
+}
+
+simd fn classify(bytes: [u8]) -> (u64, u64, u64) {
+  require bytes.size == 64
+
+  (
+    masks.bitmask_x64(i => bytes[i] == '\n'),
+    masks.bitmask_x64(i => (bytes[i] == ' ') | (bytes[i] == '\t') | (bytes[i] == '\r')),
+    masks.bitmask_x64(i => bytes[i] -% '!' <= '~' - '!'),
+  )
+}
+
+fn six_fields(line: [u8]) -> Fields {
   text = line.utf8() else fail Problem.not_text
   fields = text.words().list()
-  if fields.size != 6 { fail Problem.not_six_fields }
+  [a, b, c, d, e, f] = fields else fail Problem.not_six_fields
 
   // Names are printed, so they mustn't be able to control a terminal.
   if fields.any(has_control_character) { fail Problem.not_text }
-  fields
+  [a, b, c, d, e, f]
 }
 
 fn has_control_character(field: Str) -> Bool {

@@ -3,10 +3,11 @@ import cli
 import error
 import file_trees { TreeWriter }
 import io
+import parallel
 import system
 import ./bed
-import ./bed_file
-import ./dataset { Dataset }
+import ./bed_file { Contents }
+import ./dataset { Dataset, Names, Parsed }
 import ./early_sync
 import ./flock { Inputs }
 import ./relay
@@ -29,16 +30,16 @@ fn beside(table: cli.File) -> (Path, Path) {
   ("{bim}", "{fam}")
 }
 
-// A table whose results are still on the disk.
-pub data Opened { table: Dataset, bim: List<u8>, fam: List<u8> }
+// Reads a table's .bim and .fam, and leaves its results on the disk.
+pub fn open(table: cli.File) -> (Contents, Names) {
+  (bim, fam) = beside(table)
+  (Contents.of(table.path()), Names { bim: io.read(bim), fam: io.read(fam) }) catch e {
+    fail unreadable(e)
+  }
+}
 
-pub fn open(table: cli.File) -> Opened {
-  (bim_path, fam_path) = beside(table)
-  {
-    contents = bed_file.Contents.of(table.path())
-    (bim, fam) = (io.read(bim_path), io.read(fam_path))
-    Opened { table: dataset.parse(contents, bim, fam), bim, fam }
-  } catch e {
+pub fn check(table: cli.File, take parsed: Parsed, take contents: Contents) -> Dataset {
+  Dataset.checked(parsed, contents) catch e {
     fail match e {
       io.Error(error) => unreadable(error)
       dataset.Invalid(invalid) => invalid_table(table, invalid)
@@ -46,18 +47,33 @@ pub fn open(table: cli.File) -> Opened {
   }
 }
 
-pub fn unreadable(error: io.Error) -> Failure {
-  Failure { kind: :unreadable, message: "{error.unquoted()}" }
-}
-
-pub fn open_all(tables: [cli.File]) -> Inputs {
-  var inputs = Inputs()
+// Passes `use` the tables, or else fails for the first that can't be read or merged.
+pub fn with_inputs<E>(tables: [cli.File], use: fn(take Inputs) fails E) {
+  var beds = List<Contents>(), names = List<Names>(), failure: Failure? = none
   for table in tables {
-    opened = open(table)
-    inputs.add(table_name(table), take opened.table) catch e { fail invalid_table(table, e) }
+    (contents, more) = open(table) catch e {
+      failure = e
+      break
+    }
+
+    beds.push(contents)
+    names.push(more)
   }
 
-  inputs
+  var inputs = Inputs()
+  beds.reverse()
+  for index, parsed in take parallel.map(names, each => each.parse()) {
+    table = tables[index]
+    checked = check(table, parsed, beds.pop() else panic("each table has its results"))
+    inputs.add(table_name(table), checked) catch e { fail invalid_table(table, e) }
+  }
+
+  if failure is some(first) { fail first }
+  use(inputs)
+}
+
+pub fn unreadable(error: io.Error) -> Failure {
+  Failure { kind: :unreadable, message: "{error.unquoted()}" }
 }
 
 fn invalid_table(table: cli.File, invalid: dataset.Invalid) -> Failure {

@@ -1,0 +1,56 @@
+import sim
+
+// The plain version.
+fn plain_fields(file: [u8]) -> List<List<Str>> {
+  var found = List<List<Str>>()
+  for index, line in (file.strip_prefix("\u{feff}") else file).lines() {
+    if line.trim().is_empty() { continue }
+    text = line.utf8() else fail BadLine { number: index + 1, problem: :not_text }
+    fields = text.words().list()
+    if fields.size != 6 { fail BadLine { number: index + 1, problem: :not_six_fields } }
+    if fields.any(has_control_character) { fail BadLine { number: index + 1, problem: :not_text } }
+    found.push(fields)
+  }
+
+  found
+}
+
+fn check_against_plain(file: [u8]) {
+  expected = plain_fields(file) catch bad {
+    expect parse_animals(file) fails BadLine { .. }
+    _ = parse_animals(file) catch found { expect found == bad }
+    return
+  }
+
+  animals = parse_animals(file)
+  expect animals.size == expected.size
+  for i, animal in animals {
+    expect [animal.flock, animal.tag, animal.sire, animal.dam, animal.sex, animal.phenotype][..]
+      == expected[i]
+  }
+}
+
+test "parsing agrees with the plain version" (lines: u8) {
+  var file: Text = sim.one_of(["", "\u{feff}"])
+  for _ in 0..lines % 20 {
+    for _ in 0..if Sim.below(20) == 0 { Sim.below(8) } else { 6 } {
+      file.add(if Sim.below(30) == 0 { "Skål" } else { "~x!".repeat(1 + Sim.below(5)) })
+      file.add(sim.one_of([" ", "\t", " \t"]))
+    }
+
+    file.add(sim.one_of(["\n", "\r\n", "\n\n", "\n "]))
+  }
+
+  check_against_plain(file)
+}
+
+test "whatever byte is in a line, and wherever the line ends" {
+  first = "{"h".repeat(each(1, 44, 45, 46))} lamb ram ewe 1 -9\n"
+  for byte in 0..256 {
+    for at in [0, first.size - 6, first.size - 4, first.size - 2, first.size - 1] {
+      var file = concat([first, "a b c d e f\n".repeat(6), "a b c d e f"])
+      file[at] = u8(byte)
+      check_against_plain(file)
+    }
+  }
+}
