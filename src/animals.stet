@@ -10,24 +10,27 @@ pub table Field | unknown: Str {
 }
 
 // One line of one table's .fam.
-pub data Line { table: Size, row: Size, animal: Animal }
+pub data Line { table: Size, row: Size, animal: read Animal }
 
 pub type MergedAnimal {
-  pub readonly flock: Text,
-  pub readonly tag: Text,
+  pub readonly flock: Str,
+  pub readonly tag: Str,
   pub readonly lines: List<Line>,
 }
 
 pub type Roster {
   pub readonly animals: List<MergedAnimal> = [],  // in the order that they first appear
   pub readonly positions: List<List<Size>> = [],  // where each table's animals are among those
-  by_key: Map<(Text, Text), Size> = Map(),
+  by_key: Map<(Str, Str), Size> = Map(),
   ignore_flock: Bool,
 }
 
 // `tables` has each table's animals.
 pub fn Roster.of(tables: [List<Animal>], ignore_flock: Bool) -> Roster {
   var roster = Roster { ignore_flock }
+  most = tables.sum(animals => animals.size)
+  roster.animals.reserve(most)
+  roster.by_key.reserve(most)
   for table, animals in tables {
     var positions = List<Size>()
     for row, animal in animals { positions.push(roster.add(Line { table, row, animal })) }
@@ -39,40 +42,61 @@ pub fn Roster.of(tables: [List<Animal>], ignore_flock: Bool) -> Roster {
 
 pub fn Roster.find(self, flock: Str, tag: Str) -> Size? { @by_key.get(@key(flock, tag)) }
 
-fn Roster.key(self, flock: Str, tag: Str) -> (Text, Text) {
+fn Roster.key(self, flock: Str, tag: Str) -> (Str, Str) {
   (if @ignore_flock { "" } else { flock }, tag)
 }
 
 fn Roster.add(edit self, line: Line) -> Size {
   from line
 
-  animal = line.animal
-  if @find(animal.flock, animal.tag) is some(position) {
+  Animal { flock, tag, .. } = line.animal
+  position = @by_key.get_or_insert(@key(flock, tag), @animals.size)
+  if position == @animals.size {
+    @animals.push(MergedAnimal { flock, tag, lines: [line] })
+  } else {
     @animals[position].lines.push(line)
-    return position
   }
 
-  position = @animals.size
-  @by_key[@key(animal.flock, animal.tag)] = position
-  @animals.push(MergedAnimal { flock: animal.flock, tag: animal.tag, lines: [line] })
   position
+}
+
+fn Line.value(self, field: Field) -> Str? {
+  value = match field {
+    :sire => @animal.sire
+    :dam => @animal.dam
+    :sex => @animal.sex
+    :phenotype => @animal.phenotype
+  }
+
+  if value != field.unknown and value is not "-9" | "NA" | "." { value } else { none }
 }
 
 // The different values that the tables give.
 pub fn MergedAnimal.recorded(self, field: Field) -> List<Str> {
   var values = List<Str>()
   for line in @lines {
-    value = match field {
-      :sire => line.animal.sire
-      :dam => line.animal.dam
-      :sex => line.animal.sex
-      :phenotype => line.animal.phenotype
-    }
-
-    if value != field.unknown and value is not "-9" | "NA" | "." { values.push_unique(value) }
+    if line.value(field) is some(value) { values.push_unique(value) }
   }
 
   values
+}
+
+pub type Record = unknown | agreed(Str) | disputed
+
+// Whether `recorded` would have no values, one or several, without the cost of a list.
+pub fn MergedAnimal.record_of(self, field: Field) -> Record {
+  var record: Record = :unknown
+  for line in @lines {
+    value = line.value(field) else continue
+    if record is :agreed(earlier) and earlier != value { return :disputed }
+    record = :agreed(value)
+  }
+
+  record
+}
+
+pub fn MergedAnimal.is_disputed(self, field: Field) -> Bool {
+  @lines.size > 1 and @record_of(field) is :disputed
 }
 
 // The animal's line in the merged .fam. Like a result, a field is unknown if the tables disagree.
@@ -88,5 +112,5 @@ pub fn MergedAnimal.record(self) -> Animal {
 }
 
 fn MergedAnimal.agreed(self, field: Field) -> Str {
-  if @recorded(field) is [value] { value } else { field.unknown }
+  if @record_of(field) is :agreed(value) { value } else { field.unknown }
 }

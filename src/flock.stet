@@ -84,13 +84,13 @@ pub data Flock {
   lineup: read Lineup,
   roster: read Roster,
   findings: Findings,
-  parents: List<parents.Check>,
+  parents: parents.Checks,
 }
 
 // Waits for the plan's job to end.
 pub fn Plan.outcome(self) -> Flock {
-  findings = @job().findings()
-  checks = @pedigree.judged(findings.counts, @rules.max_parent_conflicts)
+  var findings = @job().findings()
+  checks = @pedigree.judged(findings.counts.take(), @rules.max_parent_conflicts)
   Flock { names: @names, lineup: @lineup, roster: @roster, findings, parents: checks }
 }
 
@@ -104,7 +104,7 @@ pub fn Flock.kept(self) -> List<read MergedMarker> {
   kept
 }
 
-pub fn Flock.bim(self) -> Text { @kept().map(each => each.marker.line()).join("") }
+pub fn Flock.bim(self) -> Text { @kept().map(each => each.marker().line()).join("") }
 
 pub fn Flock.fam(self) -> Text {
   @roster.animals.map(animal => animal.record().line()).join("")

@@ -1,14 +1,24 @@
 // Lining up the markers of several tables by name.
+import parallel
 import ./records { Marker }
 import ./variants { Variants }
 
 // One line of one table's .bim.
-pub data Description { table: Size, row: Size, marker: Marker }
+pub data Description { table: Size, row: Size, marker: read Marker }
 
 // Where some of a merged marker's results come from.
 pub data Source { table: Size, row: Size, is_reversed: Bool }
 
-pub data MergedMarker { marker: Marker, chromosome: Chromosome, sources: List<Source> }
+pub data MergedMarker {
+  placed: read Marker,     // the description that gives its place
+  reference: read Marker,  // and the one that gives its coding
+  chromosome: Chromosome,
+  sources: List<Source>,
+}
+
+pub fn MergedMarker.marker(self) -> Marker {
+  Marker { ..@placed, counted: @reference.counted, other: @reference.other }
+}
 
 // Why a marker's descriptions can't be merged.
 pub table Mismatch      | message: Str {
@@ -18,7 +28,7 @@ pub table Mismatch      | message: Str {
   different_chromosomes | "different chromosomes"
 }
 
-pub data Mismatched { name: Text, mismatch: Mismatch, descriptions: List<Description> }
+pub data Mismatched { name: Str, mismatch: Mismatch, descriptions: List<Description> }
 
 pub data Lineup { merged: List<MergedMarker>, mismatched: List<Mismatched> }
 
@@ -33,6 +43,8 @@ table Special | number: Int {
 }
 
 fn Chromosome.parse(text: Str) -> Chromosome {
+  if text.parse_digits(10) is some(number) and number > 0 { return :numbered(number) }
+
   lower = text.lower_ascii()
   name = lower.trim_prefix("chr").trim_prefix("oar")
   if name == "0" or name == "." { return :unplaced }
@@ -49,36 +61,70 @@ pub fn Chromosome.comes_from_both_parents(self) -> Bool {
   not [Special.x, :y, :mt].any(special => self == :numbered(special.number))
 }
 
-// PLINK needs each chromosome's markers to be together.
-fn MergedMarker.sort_key(self) -> (Int, Text, Int) {
-  match @chromosome {
-    :unplaced => (0, "", @marker.position)
-    :numbered(number) => (number, "", @marker.position)
-    :named(name) => (Int.max_value(), name, @marker.position)
+// PLINK needs each chromosome's markers to be together. Those that only have names come last.
+fn Chromosome.rank(self) -> Int {
+  match self {
+    :unplaced => 0
+    :numbered(number) => number
+    :named(_) => Int.max_value()
   }
+}
+
+fn sort_by_place(edit markers: [MergedMarker]) {
+  markers.sort_by_int(each => each.placed.position)
+  markers.sort_by_int(each => each.chromosome.rank())
+  first_named = markers.partition_point(each => each.chromosome.rank() < Int.max_value())
+  markers[first_named..].sort_by(each => if each.chromosome is :named(name) {
+    name[..]
+  } else {
+    ""
+  })
 }
 
 // `tables` has each table's markers. The merged ones come in the order of their places.
 pub fn line_up(tables: [List<Marker>], same_strand: Bool) -> Lineup {
-  var by_name = Map<Text, List<Description>>()
-  for table, markers in tables {
-    for row, marker in markers {
-      by_name.get_or_insert(marker.name, []).push(Description { table, row, marker })
+  groups = group_by_name(tables)
+  outcomes = parallel.map(groups, descriptions => {
+    Outcome.merged(reconcile(descriptions, same_strand)) catch mismatch {
+      Outcome.refused(mismatch)
     }
-  }
+  })
 
   var lineup = Lineup { merged: [], mismatched: [] }
-  for name, descriptions in by_name {
-    merged = reconcile(descriptions, same_strand) catch mismatch {
-      lineup.mismatched.push(Mismatched { name, mismatch, descriptions })
-      continue
+  lineup.merged.reserve(groups.size)
+  for index, outcome in take outcomes {
+    match take outcome {
+      :merged(marker) => lineup.merged.push(marker)
+      :refused(mismatch) => {
+        descriptions = groups[index]
+        lineup.mismatched.push(Mismatched {
+          name: descriptions[0].marker.name,
+          mismatch,
+          descriptions,
+        })
+      }
     }
-
-    lineup.merged.push(merged)
   }
 
-  lineup.merged.sort_by(merged => merged.sort_key())
+  sort_by_place(edit lineup.merged)
   lineup
+}
+
+type Outcome = merged(MergedMarker) | refused(Mismatch)
+
+// The descriptions that have each name, in the order that the names first appear.
+fn group_by_name(tables: [List<Marker>]) -> List<List<Description>> {
+  var by_name = Map<Str, Size>(), groups = List<List<Description>>()
+  by_name.reserve(tables.map(markers => markers.size).max() else 0)
+  for table, markers in tables {
+    for row, marker in markers {
+      group = by_name.get_or_insert(marker.name, groups.size)
+      if group == groups.size { groups.push([]) }
+      groups[group].push(Description { table, row, marker })
+    }
+  }
+
+  groups
 }
 
 fn Description.variants(self) -> Variants { Variants.parse(@marker.counted, @marker.other) }
@@ -111,11 +157,5 @@ fn reconcile(descriptions: [Description], same_strand: Bool) -> MergedMarker {
     fail Mismatch.different_chromosomes
   }
 
-  marker = Marker {
-    ..placed.marker,
-    counted: reference.marker.counted,
-    other: reference.marker.other,
-  }
-
-  MergedMarker { marker, chromosome, sources }
+  MergedMarker { placed: placed.marker, reference: reference.marker, chromosome, sources }
 }

@@ -1,4 +1,5 @@
 // Checking recorded parents against their lambs.
+import parallel
 import ./animals { Field, Roster }
 import ./packed { LaneSet, at, has, lanes }
 import ./quality { Percent }
@@ -16,7 +17,7 @@ pub table Verdict | message: Str {
 // The markers at which both animals have results, and those at which the results conflict.
 pub data Evidence { compared: Size = 0, conflicts: Size = 0 }
 
-pub data Check { lamb: Size, role: Field, parent: Text, evidence: Evidence, verdict: Verdict }
+pub data Check { lamb: Size, role: Field, parent: Str, evidence: Evidence, verdict: Verdict }
 
 // With fewer markers, a ram that isn't the sire could well have no conflicts.
 const min_compared = 50
@@ -31,60 +32,100 @@ pub fn Counts.add(edit self, more: Counts) {
   for i in 0..4 { @totals[i] += more.totals[i] }
 }
 
-// Every parent that any table records, before any results have been compared.
-pub type Pedigree {
-  checks: List<Check>,
-  pub readonly trios: List<Trio>,
-  checks_of_trios: List<(Size, Size?)>,
-}
+// Where a recorded parent is: among the roster's animals at first, and then in one of the trios.
+type Found = nowhere | itself | animal(u32) | in_trio(u32, u8)
+
+data Recorded { lamb: u32, role: Field, parent: Str, found: Found }
+
+// Every parent that any table records.
+pub type Pedigree { recorded: List<Recorded>, pub readonly trios: List<Trio> }
+
+// Parents are looked up on all cores, for this many lambs at a time.
+const batch_size = 4096
 
 pub fn Pedigree.of(roster: Roster) -> Pedigree {
-  var pedigree = Pedigree { checks: [], trios: [], checks_of_trios: [] }
-  for lamb, animal in roster.animals {
-    for role in [Field.sire, :dam] {
-      for tag in animal.recorded(role) {
-        parent = roster.find(animal.flock, tag)
-        if parent is some(found) and found != lamb { pedigree.add_pair(u32(lamb), u32(found)) }
+  batches = parallel.filled_by(roster.animals.size.ceil_div(batch_size), batch => {
+    look_up(roster, batch * batch_size, min((batch + 1) * batch_size, roster.animals.size))
+  })
 
-        verdict: Verdict = if parent == lamb { :own_parent } else { :untested }
-        pedigree.checks.push(Check { lamb, role, parent: tag, evidence: Evidence {}, verdict })
+  var recorded = batches.flatten(), trios = List<Trio>(), has_room = false
+  for edit each in recorded {
+    :animal(parent) = each.found else continue
+    if has_room and trios[trios.size - 1].lamb == each.lamb {
+      trios[trios.size - 1].parents[1] = parent
+      has_room = false
+    } else {
+      trios.push(Trio { lamb: each.lamb, parents: [parent, parent] })
+      has_room = true
+    }
+
+    each.found = :in_trio(u32(trios.size - 1), if has_room { 0 } else { 1 })
+  }
+
+  Pedigree { recorded, trios }
+}
+
+fn look_up(roster: Roster, first_lamb: Size, end: Size) -> List<Recorded> {
+  var recorded = List<Recorded>()
+  recorded.reserve(2 * (end - first_lamb))
+  for lamb in first_lamb..end {
+    animal = roster.animals[lamb]
+    for role in [Field.sire, :dam] {
+      match animal.record_of(role) {
+        :unknown => {}
+        :agreed(tag) => recorded.push(Recorded.of(roster, lamb, role, tag))
+        :disputed => for tag in animal.recorded(role) {
+          recorded.push(Recorded.of(roster, lamb, role, tag))
+        }
       }
     }
   }
 
-  pedigree
+  recorded
 }
 
-// Makes room in a trio for the check that's about to be added.
-fn Pedigree.add_pair(edit self, lamb: u32, parent: u32) {
-  last = @trios.size - 1
-  if last >= 0 and @trios[last].lamb == lamb and @checks_of_trios[last].1 is none {
-    @trios[last].parents[1] = parent
-    @checks_of_trios[last].1 = @checks.size
-  } else {
-    @trios.push(Trio { lamb, parents: [parent, parent] })
-    @checks_of_trios.push((@checks.size, none))
+fn Recorded.of(roster: Roster, lamb: Size, role: Field, parent: Str) -> Recorded {
+  found: Found = match roster.find(roster.animals[lamb].flock, parent) {
+    none => :nowhere
+    some(position) => if position == lamb { :itself } else { :animal(u32(position)) }
   }
+
+  Recorded { lamb: u32(lamb), role, parent, found }
 }
 
-// Gives a verdict on every parent, from each trio's counts.
-pub fn Pedigree.judged(self, counts: [Counts], limit: Percent) -> List<Check> {
-  var checks = copy @checks
-  for index, (first, second) in @checks_of_trios {
-    totals = counts[index].totals
-    checks[first].settle(Evidence { compared: totals[0], conflicts: totals[1] }, limit)
-    if second is some(check) {
-      checks[check].settle(Evidence { compared: totals[2], conflicts: totals[3] }, limit)
-    }
-  }
+// A check of every recorded parent, in the order of their verdicts.
+pub type Checks {
+  recorded: [Recorded],
+  counts: List<Counts>,  // for each trio
+  limit: Percent,
+  by_verdict: List<List<Size>>,
+}
 
-  checks.sort_by_int(check => Int(check.verdict))
+pub fn Pedigree.judged(self, take counts: List<Counts>, limit: Percent) -> Checks {
+  var checks = Checks { recorded: @recorded, counts, limit, by_verdict: [] }
+  var by_verdict = List<List<Size>>.filled(Verdict.all.size, [])
+  for index in 0..@recorded.size { by_verdict[Int(checks.check(index).verdict)].push(index) }
+  checks.by_verdict = by_verdict
   checks
 }
 
-fn Check.settle(edit self, evidence: Evidence, limit: Percent) {
-  @evidence = evidence
-  @verdict = judge(evidence, limit)
+pub fn Checks.count(self, verdict: Verdict) -> Size { @by_verdict[Int(verdict)].size }
+
+// One of the checks that have this verdict.
+pub fn Checks.at(self, verdict: Verdict, index: Size) -> Check {
+  @check(@by_verdict[Int(verdict)][index])
+}
+
+inline fn Checks.check(self, index: Size) -> Check {
+  Recorded { lamb, role, parent, found } = @recorded[index]
+  :in_trio(trio, slot) = found else {
+    verdict: Verdict = if found is :itself { :own_parent } else { :untested }
+    return Check { lamb, role, parent, evidence: Evidence {}, verdict }
+  }
+
+  totals = @counts[trio].totals
+  evidence = Evidence { compared: totals[2 * slot], conflicts: totals[2 * slot + 1] }
+  Check { lamb, role, parent, evidence, verdict: judge(evidence, @limit) }
 }
 
 fn judge(evidence: Evidence, limit: Percent) -> Verdict {

@@ -47,6 +47,15 @@ test "comparing agrees with the plain version" (markers: MarkerCount, seed: u64)
 
 test "with many strips" { check_against_plain(12_000, 1) }
 
+fn Checks.list(self) -> List<Check> {
+  var checks = List<Check>()
+  for verdict in Verdict.all {
+    for index in 0..@count(verdict) { checks.push(@at(verdict, index)) }
+  }
+
+  checks
+}
+
 test "every recorded parent gets a verdict" {
   roster = Roster.of(
     [
@@ -57,6 +66,7 @@ test "every recorded parent gets a verdict" {
   )
   expect Pedigree.of(roster)
       .judged([Counts {}], 1)
+      .list()
       .map(check => (check.role, check.parent, check.verdict))
     == [(:dam, "lamb", :own_parent), (:sire, "ram", :too_few), (:sire, "stranger", :untested)]
 }
@@ -67,6 +77,7 @@ test "a lamb with three recorded parents has the evidence about each" {
   expect pedigree.trios == [Trio { lamb: 3, parents: [0, 1] }, Trio { lamb: 3, parents: [2, 2] }]
   counts = [Counts { totals: [60, 0, 70, 9] }, Counts { totals: [80, 0, 80, 0] }]
   expect pedigree.judged(counts, 1)
+      .list()
       .map(check => (check.parent, check.evidence.compared, check.verdict))
     == [("tup", 70, :mismatch), ("ram", 60, :consistent), ("ewe", 80, :consistent)]
 }

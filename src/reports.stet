@@ -4,6 +4,7 @@ import ./animals { Field, MergedAnimal }
 import ./flock { Flock }
 import ./markers { MergedMarker }
 import ./packed
+import ./parents
 import ./records { Marker }
 
 pub table Report | header: Str {
@@ -45,7 +46,7 @@ fn list_conflicts<E>(flock: Flock, row: fn([Text]) fails E) {
     packed.for_each(found.markers, lane => {
       merged = flock.lineup.merged[found.first_marker + lane]
       copies = given_copies(flock, animal, merged, edit at)
-      row([animal.flock, animal.tag, merged.marker.name, merged.marker.counted, copies])
+      row([animal.flock, animal.tag, merged.marker().name, merged.marker().counted, copies])
     })
   }
 }
@@ -69,8 +70,8 @@ fn given_copies(flock: Flock, animal: MergedAnimal, marker: MergedMarker, edit a
 fn list_disputed<E>(flock: Flock, row: fn([Text]) fails E) {
   for animal in flock.roster.animals {
     for field in Field.all {
-      values = animal.recorded(field)
-      if values.size > 1 {
+      if animal.is_disputed(field) {
+        values = animal.recorded(field).map(value => "{value}")
         row([animal.flock, animal.tag, field.name, values.join(" | ")])
       }
     }
@@ -91,7 +92,7 @@ fn list_dropped<E>(flock: Flock, row: fn([Text]) fails E) {
       :often_missing => "{tally.missing} of {tally.tested} tested"
     }
 
-    row([flock.lineup.merged[index].marker.name, flaw.message, detail])
+    row([flock.lineup.merged[index].marker().name, flaw.message, detail])
   }
 }
 
@@ -100,18 +101,21 @@ fn describe(marker: Marker) -> Text {
 }
 
 fn list_parents<E>(flock: Flock, row: fn([Text]) fails E) {
-  for check in flock.parents {
-    lamb = flock.roster.animals[check.lamb]
-    (compared, conflicts) = ("{check.evidence.compared}", "{check.evidence.conflicts}")
-    row([
-      lamb.flock,
-      lamb.tag,
-      check.role.name,
-      check.parent,
-      compared,
-      conflicts,
-      check.verdict.message,
-    ])
+  for verdict in parents.Verdict.all {
+    for index in 0..flock.parents.count(verdict) {
+      check = flock.parents.at(verdict, index)
+      lamb = flock.roster.animals[check.lamb]
+      (compared, conflicts) = ("{check.evidence.compared}", "{check.evidence.conflicts}")
+      row([
+        lamb.flock,
+        lamb.tag,
+        check.role.name,
+        check.parent,
+        compared,
+        conflicts,
+        check.verdict.message,
+      ])
+    }
   }
 }
 
@@ -119,7 +123,7 @@ fn list_reversed<E>(flock: Flock, row: fn([Text]) fails E) {
   for merged in flock.kept() {
     for source in merged.sources {
       if not source.is_reversed { continue }
-      marker = merged.marker
+      marker = merged.marker()
       row([marker.name, flock.names[source.table], marker.other, marker.counted])
     }
   }
@@ -130,10 +134,11 @@ pub fn summary(flock: Flock) -> Text {
   dropped = flock.lineup.mismatched.size + flock.findings.flaws.count(flaw => flaw is not none)
   reversed = kept.count(each => each.sources.any(source => source.is_reversed))
   conflicts = flock.findings.conflicts.sum(found => found.markers.count_ones())
-  disputed =
-    flock.roster.animals.sum(animal => Field.all.count(field => animal.recorded(field).size > 1))
-  mismatches = flock.parents.filter(check => check.verdict is :mismatch)
-  consistent = flock.parents.count(check => check.verdict is :consistent)
+  disputed = flock.roster.animals.sum(animal => Field.all.count(field => animal.is_disputed(field)))
+  mismatches = flock.parents.count(:mismatch)
+  consistent = flock.parents.count(:consistent)
+  unchecked =
+    parents.Verdict.all.sum(verdict => flock.parents.count(verdict)) - consistent - mismatches
   var text = """
     Animals: {flock.roster.animals.size}
     Markers kept: {kept.size}
@@ -142,12 +147,13 @@ pub fn summary(flock: Flock) -> Text {
     Conflicting results: {conflicts}
     Disputed records: {disputed}
     Parents consistent: {consistent}
-    Parents that couldn't be checked: {flock.parents.size - consistent - mismatches.size}
-    Parents mismatched: {mismatches.size}
+    Parents that couldn't be checked: {unchecked}
+    Parents mismatched: {mismatches}
 
     """
 
-  for check in mismatches {
+  for index in 0..mismatches {
+    check = flock.parents.at(:mismatch, index)
     lamb = flock.roster.animals[check.lamb]
     text.add("  {lamb.flock} {lamb.tag} conflicts with {check.role.name} {check.parent}")
     text.add(" at {check.evidence.conflicts} of {check.evidence.compared} markers\n")

@@ -2,7 +2,10 @@
 // part in this, since a flock can really have the opposite frequencies to another's.
 
 // A variant is none if the description leaves it out, as PLINK does for one that no animal had.
-pub data Variants { counted: Text?, other: Text? }
+pub data Variants { counted: Variant?, other: Variant? }
+
+// In capitals. Nearly all are one letter, which needs no memory of its own.
+pub type Variant = letter(u8) | longer(Text)
 
 pub table Comparison {
   same
@@ -15,8 +18,12 @@ pub fn Variants.parse(counted: Str, other: Str) -> Variants {
   Variants { counted: parse_variant(counted), other: parse_variant(other) }
 }
 
-fn parse_variant(text: Str) -> Text? {
-  if text == "0" or text == "." { none } else { text.upper_ascii() }
+fn parse_variant(text: Str) -> Variant? {
+  match text.bytes {
+    ['0'] | ['.'] => none
+    [letter] => :letter(letter.upper_ascii())
+    else => :longer(text.upper_ascii())
+  }
 }
 
 // Whether it names a variant, and not the same one twice.
@@ -66,32 +73,34 @@ pub fn compare(reference: Variants, described: Variants, same_strand: Bool) -> C
   }
 }
 
-fn fits(described: Text?, reference: Text?) -> Bool { described is none or described == reference }
+fn fits(described: Variant?, reference: Variant?) -> Bool {
+  described is none or described == reference
+}
 
 // On the other strand, A/T reads as T/A, and C/G as G/C.
 fn Variants.tells_strands_apart(self) -> Bool {
   counted = @counted else return false
   other = @other else return false
-  not (counted == "A" and other == "T"
-    or counted == "T" and other == "A"
-    or counted == "C" and other == "G"
-    or counted == "G" and other == "C")
+  not (counted == :letter('A') and other == :letter('T')
+    or counted == :letter('T') and other == :letter('A')
+    or counted == :letter('C') and other == :letter('G')
+    or counted == :letter('G') and other == :letter('C'))
 }
 
 spec fn on_other_strand(variants: Variants) -> Variants {
   Variants { counted: paired_base(variants.counted), other: paired_base(variants.other) }
 }
 
-spec fn paired_base(variant: Text?) -> Text? {
+spec fn paired_base(variant: Variant?) -> Variant? {
   base = try variant
-  if base == "A" {
-    "T"
-  } else if base == "T" {
-    "A"
-  } else if base == "C" {
-    "G"
-  } else if base == "G" {
-    "C"
+  if base == :letter('A') {
+    :letter('T')
+  } else if base == :letter('T') {
+    :letter('A')
+  } else if base == :letter('C') {
+    :letter('G')
+  } else if base == :letter('G') {
+    :letter('C')
   } else {
     base
   }
