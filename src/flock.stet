@@ -103,9 +103,3 @@ pub fn Flock.kept(self) -> List<read MergedMarker> {
 
   kept
 }
-
-pub fn Flock.bim(self) -> Text { @kept().map(each => each.marker().line()).join("") }
-
-pub fn Flock.fam(self) -> Text {
-  @roster.animals.map(animal => animal.record().line()).join("")
-}

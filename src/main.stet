@@ -91,8 +91,8 @@ fn save_merged(
   storage.save_folder(out, (edit folder) => {
     storage.add_relayed_bed(edit folder, layout)
     merged = outcome()
-    folder.add_file("table.bim", add => add(merged.bim()))
-    folder.add_file("table.fam", add => add(merged.fam()))
+    folder.add_file("table.bim", add => reports.write_bim(merged, add))
+    folder.add_file("table.fam", add => reports.write_fam(merged, add))
     for report in Report.all {
       folder.add_file("{report.name}.csv", add => reports.write(report, merged, add))
     }

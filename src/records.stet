@@ -47,11 +47,13 @@ pub fn parse_animals(fam: [u8]) -> List<Animal> {
   animals
 }
 
-pub fn Marker.line(self) -> Text {
-  "{@chromosome}\t{@name}\t{@distance}\t{@position}\t{@counted}\t{@other}\n"
+pub fn Marker.add_line(self, edit bim: Text) {
+  bim.add("{@chromosome}\t{@name}\t{@distance}\t{@position}\t{@counted}\t{@other}\n")
 }
 
-pub fn Animal.line(self) -> Text { "{@flock} {@tag} {@sire} {@dam} {@sex} {@phenotype}\n" }
+pub fn Animal.add_line(self, edit fam: Text) {
+  fam.add("{@flock} {@tag} {@sire} {@dam} {@sex} {@phenotype}\n")
+}
 
 type Fields = [Str; 6]
 

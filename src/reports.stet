@@ -1,11 +1,12 @@
-// The lists that a merge saves beside its table, as CSV.
-import csv
+// The text that a merge saves beside its results: the .bim and .fam, and lists as CSV.
 import ./animals { Field, MergedAnimal }
 import ./flock { Flock }
-import ./markers { MergedMarker }
+import ./markers { MergedMarker, Mismatched }
+import ./merge { Conflicts }
 import ./packed
-import ./parents
+import ./parents { Check, Verdict }
 import ./records { Marker }
+import ./sheet { Sheet, write_items }
 
 pub table Report | header: Str {
   conflicts      | "flock,animal,marker,counted,copies"
@@ -15,117 +16,137 @@ pub table Report | header: Str {
   reversed       | "marker,table,counted_there,counted_now"
 }
 
-const piece_bytes = 1 << 16
+pub fn write_bim<E>(flock: Flock, add: fn([u8]) fails E) {
+  kept = flock.kept()
+  write_items(kept.size, add, (i, edit sheet) => kept[i].marker().add_line(edit sheet.text))
+}
+
+pub fn write_fam<E>(flock: Flock, add: fn([u8]) fails E) {
+  animals = flock.roster.animals[..]
+  write_items(animals.size, add, (i, edit sheet) => animals[i].record().add_line(edit sheet.text))
+}
 
 // Passes the report to `add` a piece at a time, since a list of conflicts can be very long.
 pub fn write<E>(report: Report, flock: Flock, add: fn([u8]) fails E) {
-  var writer = csv.Writer.for_people(',', line_ending: :lf)
   add("{report.header}\n")
-  each_row(report, flock, cells => {
-    writer.write_row(cells)
-    if writer.pending_bytes() >= piece_bytes { add(writer.take_text()) }
+  match report {
+    :conflicts => {
+      conflicts = flock.findings.conflicts[..]
+      write_items(
+        conflicts.size,
+        add,
+        (i, edit sheet) => list_conflicts(flock, conflicts[i], edit sheet),
+      )
+    }
+    :disputed => {
+      animals = flock.roster.animals[..]
+      write_items(animals.size, add, (i, edit sheet) => list_disputed(animals[i], edit sheet))
+    }
+    :dropped => {
+      mismatched = flock.lineup.mismatched[..]
+      write_items(
+        mismatched.size,
+        add,
+        (i, edit sheet) => list_mismatched(flock, mismatched[i], edit sheet),
+      )
+      write_items(flock.lineup.merged.size, add, (i, edit sheet) => list_flaw(flock, i, edit sheet))
+    }
+    :parents => for verdict in Verdict.all {
+      write_items(flock.parents.count(verdict), add, (i, edit sheet) => {
+        list_parent(flock, flock.parents.at(verdict, i), edit sheet)
+      })
+    }
+    :reversed => {
+      kept = flock.kept()
+      write_items(kept.size, add, (i, edit sheet) => list_reversed(flock, kept[i], edit sheet))
+    }
+  }
+}
+
+fn list_conflicts(flock: Flock, found: Conflicts, edit sheet: Sheet) {
+  animal = flock.roster.animals[found.animal]
+  var at = found.given_at, copies = replace(edit sheet.spare, "")
+  packed.for_each(found.markers, lane => {
+    merged = flock.lineup.merged[found.first_marker + lane]
+    describe_given(flock, animal, merged, edit at, edit copies)
+    marker = merged.marker()
+    sheet.add_row([animal.flock, animal.tag, marker.name, marker.counted, copies])
   })
 
-  add(writer.take_text())
+  sheet.spare = copies
 }
 
-fn each_row<E>(report: Report, flock: Flock, row: fn([Text]) fails E) {
-  match report {
-    :conflicts => list_conflicts(flock, row)
-    :disputed => list_disputed(flock, row)
-    :dropped => list_dropped(flock, row)
-    :parents => list_parents(flock, row)
-    :reversed => list_reversed(flock, row)
-  }
-}
-
-fn list_conflicts<E>(flock: Flock, row: fn([Text]) fails E) {
-  for found in flock.findings.conflicts {
-    animal = flock.roster.animals[found.animal]
-    var at = found.given_at
-    packed.for_each(found.markers, lane => {
-      merged = flock.lineup.merged[found.first_marker + lane]
-      copies = given_copies(flock, animal, merged, edit at)
-      row([animal.flock, animal.tag, merged.marker().name, merged.marker().counted, copies])
-    })
-  }
-}
-
-// What each table says, in the merged table's coding.
-fn given_copies(flock: Flock, animal: MergedAnimal, marker: MergedMarker, edit at: Size) -> Text {
-  var given = ""
+// Sets `text` to what each table says, in the merged table's coding, and moves `at` past that.
+fn describe_given(
+  flock: Flock,
+  animal: MergedAnimal,
+  marker: MergedMarker,
+  edit at: Size,
+  edit text: Text,
+) {
+  text.clear()
   for source in marker.sources {
     for line in animal.lines {
       if line.table != source.table { continue }
+      given = flock.findings.given[at]
       at += 1
-      copies = flock.findings.given[at - 1].copies else continue
-      if not given.is_empty() { given.add(" | ") }
-      given.add("{copies} in {flock.names[source.table]}")
-    }
-  }
-
-  given
-}
-
-fn list_disputed<E>(flock: Flock, row: fn([Text]) fails E) {
-  for animal in flock.roster.animals {
-    for field in Field.all {
-      if animal.is_disputed(field) {
-        values = animal.recorded(field).map(value => "{value}")
-        row([animal.flock, animal.tag, field.name, values.join(" | ")])
-      }
+      if given is :missing { continue }
+      if not text.is_empty() { text.add(" | ") }
+      text.push(given.symbol)
+      text.add(" in {flock.names[source.table]}")
     }
   }
 }
 
-fn list_dropped<E>(flock: Flock, row: fn([Text]) fails E) {
-  for each in flock.lineup.mismatched {
-    described =
-      each.descriptions.map(found => "{describe(found.marker)} in {flock.names[found.table]}")
-    row([each.name, each.mismatch.message, described.join(" | ")])
+fn list_disputed(animal: MergedAnimal, edit sheet: Sheet) {
+  for field in Field.all {
+    if not animal.is_disputed(field) { continue }
+    values = animal.recorded(field).map(value => "{value}").join(" | ")
+    sheet.add_row([animal.flock, animal.tag, field.name, values])
   }
+}
 
-  for index, tally in flock.findings.tallies {
-    flaw = flock.findings.flaws[index] else continue
-    detail = match flaw {
-      :often_conflicting => "{tally.conflicts} of {tally.repeated} with several results"
-      :often_missing => "{tally.missing} of {tally.tested} tested"
-    }
-
-    row([flock.lineup.merged[index].marker().name, flaw.message, detail])
-  }
+fn list_mismatched(flock: Flock, marker: Mismatched, edit sheet: Sheet) {
+  described = marker.descriptions
+    .map(found => "{describe(found.marker)} in {flock.names[found.table]}")
+    .join(" | ")
+  sheet.add_row([marker.name, marker.mismatch.message, described])
 }
 
 fn describe(marker: Marker) -> Text {
   "{marker.counted}/{marker.other} at {marker.chromosome}:{marker.position}"
 }
 
-fn list_parents<E>(flock: Flock, row: fn([Text]) fails E) {
-  for verdict in parents.Verdict.all {
-    for index in 0..flock.parents.count(verdict) {
-      check = flock.parents.at(verdict, index)
-      lamb = flock.roster.animals[check.lamb]
-      (compared, conflicts) = ("{check.evidence.compared}", "{check.evidence.conflicts}")
-      row([
-        lamb.flock,
-        lamb.tag,
-        check.role.name,
-        check.parent,
-        compared,
-        conflicts,
-        check.verdict.message,
-      ])
-    }
+fn list_flaw(flock: Flock, marker: Size, edit sheet: Sheet) {
+  flaw = flock.findings.flaws[marker] else return
+  tally = flock.findings.tallies[marker]
+  detail = match flaw {
+    :often_conflicting => "{tally.conflicts} of {tally.repeated} with several results"
+    :often_missing => "{tally.missing} of {tally.tested} tested"
   }
+
+  sheet.add_row([flock.lineup.merged[marker].marker().name, flaw.message, detail])
 }
 
-fn list_reversed<E>(flock: Flock, row: fn([Text]) fails E) {
-  for merged in flock.kept() {
-    for source in merged.sources {
-      if not source.is_reversed { continue }
-      marker = merged.marker()
-      row([marker.name, flock.names[source.table], marker.other, marker.counted])
-    }
+fn list_parent(flock: Flock, check: Check, edit sheet: Sheet) {
+  lamb = flock.roster.animals[check.lamb]
+  (compared, conflicts) = ("{check.evidence.compared}", "{check.evidence.conflicts}")
+  sheet.add_row([
+    lamb.flock,
+    lamb.tag,
+    check.role.name,
+    check.parent,
+    compared,
+    conflicts,
+    check.verdict.message,
+  ])
+}
+
+fn list_reversed(flock: Flock, merged: MergedMarker, edit sheet: Sheet) {
+  for source in merged.sources {
+    if not source.is_reversed { continue }
+    marker = merged.marker()
+    sheet.add_row([marker.name, flock.names[source.table], marker.other, marker.counted])
   }
 }
 
@@ -137,8 +158,7 @@ pub fn summary(flock: Flock) -> Text {
   disputed = flock.roster.animals.sum(animal => Field.all.count(field => animal.is_disputed(field)))
   mismatches = flock.parents.count(:mismatch)
   consistent = flock.parents.count(:consistent)
-  unchecked =
-    parents.Verdict.all.sum(verdict => flock.parents.count(verdict)) - consistent - mismatches
+  unchecked = Verdict.all.sum(verdict => flock.parents.count(verdict)) - consistent - mismatches
   var text = """
     Animals: {flock.roster.animals.size}
     Markers kept: {kept.size}
