@@ -3,7 +3,7 @@ import cores
 import ./bed_file { BedFile }
 import ./squares { Vector, side, vector_bytes }
 
-pub type Results = in_file(BedFile) | transposed(List<Slab>)
+pub type Results = in_file(BedFile) | transposed(slabs: List<Slab>, places: List<Size>)
 
 // The results of up to 256 animals, with a row for each marker, and room to read a vector after it.
 pub data Slab { row_size: Size, bytes: List<u8> }
@@ -12,7 +12,8 @@ pub data Slab { row_size: Size, bytes: List<u8> }
 const min_row_size = 1024
 
 // Every marker is spread over the whole of a file that's by animal, so that's held in memory.
-pub fn load(take files: List<BedFile>) -> List<Results> {
+// `places` gives each table's markers new numbers, so that those used together lie together.
+pub fn load(take files: List<BedFile>, places: [List<Size>]) -> List<Results> {
   var jobs = List<(Size, Size)>()
   for table, file in files {
     if file.shape.layout is :by_animal {
@@ -20,16 +21,18 @@ pub fn load(take files: List<BedFile>) -> List<Results> {
     }
   }
 
-  var slabs = cores.map(jobs, ((table, first)) => read_slab(files[table], first))
+  var slabs = cores.map(jobs, ((table, first)) => read_slab(files[table], first, places[table]))
   slabs.reverse()
 
   var loaded = List<Results>()
-  for file in take files {
+  for table, file in take files {
     loaded.push(
       if file.shape.layout is :by_animal {
-        :transposed(List.filled_by(file.shape.rows.ceil_div(side), _ => {
-          slabs.pop() else panic("each job made a slab")
-        }))
+        count = file.shape.rows.ceil_div(side)
+        :transposed(
+          List.filled_by(count, _ => slabs.pop() else panic("each job made a slab")),
+          places[table],
+        )
       } else if file.shape.row_size() < min_row_size {
         :in_file(file.in_memory())
       } else {
@@ -41,7 +44,7 @@ pub fn load(take files: List<BedFile>) -> List<Results> {
   loaded
 }
 
-fn read_slab(file: BedFile, first_animal: Size) -> Slab {
+fn read_slab(file: BedFile, first_animal: Size, places: [Size]) -> Slab {
   (animals, markers) = (min(side, file.shape.rows - first_animal), file.shape.columns)
   stride = file.shape.row_size()
   var rows = List.filled(animals * stride + vector_bytes, u8(0))
@@ -52,12 +55,12 @@ fn read_slab(file: BedFile, first_animal: Size) -> Slab {
   var square = List.filled(side, squares.zeros)
   for first in 0..markers by side {
     squares.load(edit square[..animals], rows[first / 4..], stride)
-    squares.transpose(edit square)
-    squares.store_rows(
-      square[..min(side, markers - first)],
-      edit bytes[first * row_size..],
-      row_size,
-    )
+    targets = places[first..].first_items(side)
+    squares.transpose_while(edit square, row => {
+      if targets.get(row) is some(target) { bytes.prefetch(target * row_size) }
+    })
+
+    squares.store_rows(square[..targets.size], edit bytes, row_size, targets)
   }
 
   Slab { row_size, bytes }
@@ -71,7 +74,10 @@ pub data Scratch { bytes: List<u8>, used: Size = 0 }
 pub type Picked { start: Size = 0, rows: List<Size> }
 
 pub fn Results.pick(self, rows: [Size?], edit scratch: Scratch) -> Picked {
-  :in_file(file) = self else return Picked { rows: rows.map(row => row else 0) }
+  file = match self {
+    :in_file(file) => file
+    :transposed(_, places) => return Picked { rows: rows.map(row => places[row else 0]) }
+  }
 
   var picked = Picked { start: scratch.used, rows: [] }, wanted = List<Size>()
   for row in rows {
@@ -89,31 +95,36 @@ pub fn Results.pick(self, rows: [Size?], edit scratch: Scratch) -> Picked {
 fn Results.block(self, picked: Picked, scratch: Scratch, first: Size) -> ([u8], Size) {
   match self {
     :in_file(file) => (scratch.bytes[picked.start + first / 4..], file.shape.row_size())
-    :transposed(slabs) => (slabs[first / side].bytes[..], slabs[first / side].row_size)
+    :transposed(slabs, _) => (slabs[first / side].bytes[..], slabs[first / side].row_size)
   }
 }
 
 // Gives each of the 256 animals from `first` a vector, with the file's codes for the picked rows.
 // Any rows past the table's last animal, and any lanes that have no row, hold nothing of use.
-pub fn Results.load_square(
+pub inline fn Results.load_square(
   self,
   picked: Picked,
   scratch: Scratch,
   first: Size,
   edit square: [Vector],
+  prefetch: fn(Size),
 ) {
   (bytes, stride) = @block(picked, scratch, first)
   ahead = match self {
-    :in_file(_) => bytes[min(2 * vector_bytes, bytes.size)..]
-    :transposed(slabs) => slabs[min(first / side + 1, slabs.size - 1)].bytes[..]
+    :in_file(_) => bytes[min(2 * vector_bytes - 1, bytes.size)..]
+    :transposed(slabs, _) => slabs[min(first / side + 1, slabs.size - 1)].bytes[..]
   }
 
-  squares.load_picked(edit square[..picked.rows.size], bytes, stride, picked.rows, ahead)
-  squares.transpose(edit square)
+  squares.load_picked(edit square[..picked.rows.size], bytes, stride, picked.rows)
+  rows = picked.rows[..]
+  squares.transpose_while(edit square, row => {
+    if rows.get(row) is some(number) { ahead.prefetch(number * stride) }
+    prefetch(row)
+  })
 }
 
-// A word that has the file's code for one result in its first lane.
-pub fn Results.code(self, picked: Picked, scratch: Scratch, lane: Size, animal: Size) -> u64 {
+// The byte that has one result's code, in its lane `animal % 4`.
+pub inline fn Results.byte(self, picked: Picked, scratch: Scratch, lane: Size, animal: Size) -> u8 {
   (bytes, stride) = @block(picked, scratch, animal - animal % side)
-  u64(bytes[picked.rows[lane] * stride + animal % side / 4] >> (2 * (animal % 4)))
+  bytes[picked.rows[lane] * stride + animal % side / 4]
 }

@@ -8,7 +8,7 @@ const per_byte = 255
 
 // `set` gives each word of each of the vectors.
 pub inline fn count_lanes(vectors: Size, set: fn(Size, Size) -> LaneSet) -> [Size; side] {
-  var counts: [Size; side] = [0; side]
+  var counts = [zeros; lanes]
   for batch in 0..vectors by per_byte {
     // A byte has four lanes, so each of those has its own sums.
     var sums = [zeros; 4]
@@ -30,14 +30,16 @@ pub inline fn count_lanes(vectors: Size, set: fn(Size, Size) -> LaneSet) -> [Siz
       }
     }
 
-    for word in 0..vector_words {
-      for lane in 0..lanes {
-        counts[word * lanes + lane] += Int((sums[lane % 4][word] >> (8 * (lane / 4))) & 0xff)
+    for lane in 0..lanes {
+      for word in 0..vector_words {
+        counts[lane][word] +%= (sums[lane % 4][word] >> (8 * (lane / 4))) & 0xff
       }
     }
   }
 
-  counts
+  var in_order: [Size; side] = [0; side]
+  for lane in 0..side { in_order[lane] = Size(counts[lane % lanes][lane / lanes]) }
+  in_order
 }
 
 test "full batches don't carry into the next lane" {

@@ -59,7 +59,7 @@ pub fn Plan.new(take inputs: Inputs, rules: Rules) -> Plan {
   roster = Roster.of(inputs.animals, rules.ignore_flock)
   pedigree = Pedigree.of(roster)
   Plan {
-    tables: by_marker.load(take inputs.files),
+    tables: by_marker.load(take inputs.files, lineup.places(inputs.markers)),
     names: take inputs.names,
     lineup,
     roster,

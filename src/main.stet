@@ -1,4 +1,5 @@
 import cli
+import cores
 import io
 import system
 import ./bed
@@ -137,6 +138,7 @@ fn run(command: Command) {
 }
 
 fn main() -> u8 {
+  cores.use_huge_pages()
   command = cli.read<Command>("flockmerge") catch e { return cli.report(e) }
   run(command) catch failure {
     return io.report(failure.kind.exit_code, "flockmerge: {system.unquoted_line(failure.message)}")

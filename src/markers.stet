@@ -110,6 +110,27 @@ pub fn line_up(tables: [List<Marker>], same_strand: Bool) -> Lineup {
   lineup
 }
 
+// Numbers each table's markers in the order that the merged ones use them, with any others last.
+pub fn Lineup.places(self, tables: [List<Marker>]) -> List<List<Size>> {
+  var places = tables.map(markers => List<Size>.filled(markers.size, 0))
+  var counts = List<Size>.filled(tables.size, 0)
+  for marker in @merged {
+    for source in marker.sources {
+      places[source.table][source.row] = counts[source.table]
+      counts[source.table] += 1
+    }
+  }
+
+  for marker in @mismatched {
+    for each in marker.descriptions {
+      places[each.table][each.row] = counts[each.table]
+      counts[each.table] += 1
+    }
+  }
+
+  places
+}
+
 type Outcome = merged(MergedMarker) | refused(Mismatch)
 
 // The descriptions that have each name, in the order that the names first appear.

@@ -130,8 +130,12 @@ fn Job.pool(self, first: Size, edit strip: Strip, edit bytes: List<u8>) -> Findi
     strip.begin_layer(layer.coding)
     positions = @roster.positions[layer.table][..]
     for start in 0..positions.size by side {
-      @tables[layer.table].load_square(layer.picked, scratch, start, edit square)
-      strip.add(square, positions[start..].first_items(side))
+      animals = positions[start..].first_items(side)
+      @tables[layer.table].load_square(layer.picked, scratch, start, edit square, row => {
+        if animals.get(row) is some(animal) { strip.results.prefetch(animal) }
+      })
+
+      strip.add(square, animals)
     }
   }
 
@@ -141,6 +145,7 @@ fn Job.pool(self, first: Size, edit strip: Strip, edit bytes: List<u8>) -> Findi
     tallies,
   }
 
+  var cells = List<Cell>()
   for overlap in strip.overlaps {
     for word, conflicts in overlap.conflicts {
       if conflicts == 0 { continue }
@@ -148,13 +153,32 @@ fn Job.pool(self, first: Size, edit strip: Strip, edit bytes: List<u8>) -> Findi
         animal: overlap.animal,
         first_marker: first + word * lanes,
         markers: conflicts,
-        given_at: findings.given.size,
+        given_at: cells.size,
       })
 
-      packed.for_each(conflicts, lane => {
-        @add_given(edit findings.given, layers, scratch, word * lanes + lane, overlap.animal)
-      })
+      packed.for_each(
+        conflicts,
+        lane => @add_cells(edit cells, layers, word * lanes + lane, overlap.animal),
+      )
     }
+  }
+
+  // In a loop of their own, these reads can all wait for memory at once.
+  codes = cells.map(cell => {
+    layer = layers[cell.layer]
+    @tables[layer.table].byte(layer.picked, scratch, cell.lane, cell.row)
+  })
+
+  for i, cell in cells {
+    reversed = if squares.has(layers[cell.layer].coding.reversed, cell.lane) {
+      packed.low_bits
+    } else {
+      0
+    }
+
+    findings.given.push(
+      packed.at(strips.recoded(codes[i], packed.low_bits, reversed), cell.row % 4)
+    )
   }
 
   bytes = take scratch.bytes
@@ -187,21 +211,14 @@ fn Job.pick_layers(self, markers: [MergedMarker], edit scratch: Scratch) -> List
   layers
 }
 
-fn Job.add_given(
-  self,
-  edit given: List<Genotype>,
-  layers: [Layer],
-  scratch: Scratch,
-  lane: Size,
-  animal: Size,
-) {
-  for layer in layers {
+// One result in one layer.
+data Cell { layer: Size, lane: Size, row: Size }
+
+fn Job.add_cells(self, edit cells: List<Cell>, layers: [Layer], lane: Size, animal: Size) {
+  for index, layer in layers {
     if not squares.has(layer.coding.tested, lane) { continue }
-    reversed: LaneSet = if squares.has(layer.coding.reversed, lane) { 1 } else { 0 }
     for line in @roster.animals[animal].lines {
-      if line.table != layer.table { continue }
-      code = @tables[layer.table].code(layer.picked, scratch, lane, line.row)
-      given.push(packed.at(strips.recoded(code, 1, reversed), 0))
+      if line.table == layer.table { cells.push(Cell { layer: index, lane, row: line.row }) }
     }
   }
 }

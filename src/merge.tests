@@ -77,10 +77,11 @@ fn check_merge(files: [LabFiles], max_missing: quality.Percent = 100) {
   lineup = markers.line_up(labs.map(lab => lab.markers), same_strand: false)
   expect lineup.mismatched.is_empty()
   roster = Roster.of(labs.map(lab => lab.animals), ignore_flock: false)
-  tables = by_marker.load(labs.map(lab => {
+  beds = labs.map(lab => {
     BedFile.checked(:in_memory(lab.results.bed(lab.layout)), lab.animals.size, lab.markers.size)
-  }))
+  })
 
+  tables = by_marker.load(beds, lineup.places(labs.map(lab => lab.markers)))
   limits = MarkerLimits { max_missing, max_conflicts: 100 }
   job = Job { tables, markers: lineup.merged, roster, limits, trios: [] }
   rows = relay.gather(job.strip_count(), Layout.by_marker.header(), () => job.make_pieces())

@@ -28,8 +28,9 @@ pub data Trio { lamb: u32, parents: [u32; 2] }
 // The evidence about a trio: the markers compared and the conflicts, for each parent in turn.
 pub data Counts { totals: [u32; 4] = [0; 4] }
 
-pub fn Counts.add(edit self, more: Counts) {
-  for i in 0..4 { @totals[i] += more.totals[i] }
+pub inline fn Counts.add(edit self, more: Counts) {
+  [a, b, c, d] = @totals
+  @totals = [a + more.totals[0], b + more.totals[1], c + more.totals[2], d + more.totals[3]]
 }
 
 // Where a recorded parent is: among the roster's animals at first, and then in one of the trios.
@@ -145,7 +146,7 @@ fn judge(evidence: Evidence, limit: Percent) -> Verdict {
 }
 
 // How many trios ahead to fetch parents into the cache.
-const lookahead = 16
+const lookahead = 32
 
 // Adds each trio's evidence from the `inherited` lanes of a strip, which has a vector for each
 // animal.
@@ -159,7 +160,10 @@ pub simd fn compare_trios(
 
   for index, trio in trios {
     if index + lookahead < trios.size {
-      for parent in trios[index + lookahead].parents { results.prefetch(parent) }
+      later = trios[index + lookahead]
+      results.prefetch(later.lamb)
+      results.prefetch(later.parents[0])
+      results.prefetch(later.parents[1])
     }
 
     // The four counts share a word, so that the vector's words are only added up once.
@@ -173,7 +177,14 @@ pub simd fn compare_trios(
         | (u64(conflicting(lamb, second[word]).count_ones()) << 48)
     }
 
-    for i in 0..4 { counts[index].totals[i] += u32((sum >> (16 * i)) & 0xffff) }
+    counts[index].add(Counts {
+      totals: [
+        u32(sum & 0xffff),
+        u32((sum >> 16) & 0xffff),
+        u32((sum >> 32) & 0xffff),
+        u32(sum >> 48),
+      ],
+    })
   }
 }
 

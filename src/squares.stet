@@ -26,27 +26,26 @@ pub simd fn load(edit vectors: [Vector], bytes: [u8], stride: Size) {
   }
 }
 
-// Does the same for the rows that have these numbers, and fetches those of `ahead` into the cache.
-pub simd fn load_picked(
-  edit vectors: [Vector],
-  bytes: [u8],
-  stride: Size,
-  rows: [Size],
-  ahead: [u8],
-) {
+// Does the same for the rows that have these numbers.
+pub simd fn load_picked(edit vectors: [Vector], bytes: [u8], stride: Size, rows: [Size]) {
   require vectors.size == rows.size
 
   for i, number in rows {
-    ahead.prefetch(number * stride)
     row = bytes[number * stride..number * stride + vector_bytes]
     for word in 0..vector_words { vectors[i][word] = row.load_le64(8 * word) }
   }
 }
 
-// Stores the start of each vector as a row. It also overwrites up to a vector after the last one.
-pub simd fn store_rows(vectors: [Vector], edit bytes: [u8], row_size: Size) {
-  for i, vector in vectors {
-    store(vector, edit bytes[i * row_size..i * row_size + vector_bytes])
+// Stores the start of each vector as the row that has its number.
+pub simd fn store_rows(vectors: [Vector], edit bytes: [u8], row_size: Size, rows: [Size]) {
+  require vectors.size == rows.size
+
+  for i, row in rows {
+    if row_size == vector_bytes {
+      store(vectors[i], edit bytes.chunk(row, vector_bytes))
+    } else {
+      store_start(vectors[i], edit bytes.chunk(row, row_size))
+    }
   }
 }
 
@@ -68,7 +67,6 @@ pub simd fn store_picked(
 
   for row, i in picked {
     at = row * row_size + skipped
-    bytes.prefetch(at + 2 * vector_bytes)
     store(vectors[i], edit bytes[at..at + vector_bytes])
   }
 }
@@ -91,11 +89,22 @@ pub fn store_start(vector: Vector, edit bytes: [u8]) {
 // Swaps the square's upper right and lower left quarters, and does the same inside every quarter,
 // and so on down to single results. The swaps can be made in any order, so each group of rows gets
 // four of them while it's in registers.
-pub simd fn transpose(edit square: [Vector]) {
+pub fn transpose(edit square: [Vector]) {
+  transpose_while(edit square, _ => {})
+}
+
+// Also calls `prefetch` for each row's number, a few at a time, so that memory isn't left idle.
+pub inline fn transpose_while(edit square: [Vector], prefetch: fn(Size)) {
   require square.size == side
 
-  for first in 0..side by group_rows { swap_near_rows(edit square[first..first + group_rows]) }
-  for first in 0..group_rows { swap_far_rows(edit square, first) }
+  for step in 0..2 * group_rows {
+    for row in 8 * step..8 * step + 8 { prefetch(row) }
+    if step < group_rows {
+      swap_near_rows(edit square.chunk(step, group_rows))
+    } else {
+      swap_far_rows(edit square, step - group_rows)
+    }
+  }
 }
 
 const group_rows = 16

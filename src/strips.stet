@@ -144,7 +144,14 @@ pub fn Strip.store_by_marker(self, lanes: [Size], edit out: [u8]) {
     results = @results[first..].first_items(side)
     to_file(results, edit square[..results.size])
     square[results.size..].fill(zeros)  // These become the rows' unused bits.
-    squares.transpose(edit square)
+    (next, kept) = (@results[..], lanes.size)
+    squares.transpose_while(edit square, row => {
+      next.prefetch(first + side + row)
+      if row < kept {
+        out.prefetch(row * row_size + first / 4 + squares.vector_bytes - 1)
+      }
+    })
+
     squares.store_picked(square, lanes, edit out, row_size, first / 4)
   }
 }
