@@ -1,4 +1,5 @@
 // The whole of a merge, from the laboratories' tables to all that's reported about them.
+import parallel
 import ./animals { Roster }
 import ./bed_file { BedFile }
 import ./by_marker
@@ -55,17 +56,21 @@ pub type Plan {
 }
 
 pub fn Plan.new(take inputs: Inputs, rules: Rules) -> Plan {
-  lineup = markers.line_up(inputs.markers, rules.same_strand)
-  roster = Roster.of(inputs.animals, rules.ignore_flock)
-  pedigree = Pedigree.of(roster)
-  Plan {
-    tables: by_marker.load(take inputs.files, lineup.places(inputs.markers)),
-    names: take inputs.names,
-    lineup,
-    roster,
-    pedigree,
-    rules,
-  }
+  var lineup = Lineup { merged: [], mismatched: [] }, places = List<List<Size>>()
+  var roster = Roster.of([], rules.ignore_flock), pedigree = Pedigree.of(roster)
+  _ = parallel.both_complete(
+    () => {
+      lineup = markers.line_up(inputs.markers, rules.same_strand)
+      places = lineup.places(inputs.markers)
+    },
+    () => {
+      roster = Roster.of(inputs.animals, rules.ignore_flock)
+      pedigree = Pedigree.of(roster)
+    },
+  )
+
+  tables = by_marker.load(take inputs.files, places)
+  Plan { names: take inputs.names, tables, lineup, roster, pedigree, rules }
 }
 
 pub fn Plan.job(self) -> merge.Job {

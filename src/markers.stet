@@ -9,16 +9,7 @@ pub data Description { table: Size, row: Size, marker: read Marker }
 // Where some of a merged marker's results come from.
 pub data Source { table: Size, row: Size, is_reversed: Bool }
 
-pub data MergedMarker {
-  placed: read Marker,     // the description that gives its place
-  reference: read Marker,  // and the one that gives its coding
-  chromosome: Chromosome,
-  sources: List<Source>,
-}
-
-pub fn MergedMarker.marker(self) -> Marker {
-  Marker { ..@placed, counted: @reference.counted, other: @reference.other }
-}
+pub data MergedMarker { marker: Marker, chromosome: Chromosome, sources: List<Source> }
 
 // Why a marker's descriptions can't be merged.
 pub table Mismatch      | message: Str {
@@ -70,43 +61,106 @@ fn Chromosome.rank(self) -> Int {
   }
 }
 
-fn sort_by_place(edit markers: [MergedMarker]) {
-  markers.sort_by_int(each => each.placed.position)
-  markers.sort_by_int(each => each.chromosome.rank())
-  first_named = markers.partition_point(each => each.chromosome.rank() < Int.max_value())
-  markers[first_named..].sort_by(each => if each.chromosome is :named(name) {
-    name[..]
-  } else {
-    ""
-  })
-}
+// The descriptions that have one name, as a range of a list, and the place that they give.
+data Group { start: Size, end: Size, rank: Int = 0, position: Int = 0 }
+
+// Groups are reconciled on all cores, this many at a time.
+const batch_size = 1024
 
 // `tables` has each table's markers. The merged ones come in the order of their places.
 pub fn line_up(tables: [List<Marker>], same_strand: Bool) -> Lineup {
-  groups = group_by_name(tables)
-  outcomes = parallel.map(groups, descriptions => {
-    Outcome.merged(reconcile(descriptions, same_strand)) catch mismatch {
-      Outcome.refused(mismatch)
-    }
+  (descriptions, unsorted) = group_by_name(tables)
+  groups = sorted_by_place(unsorted, descriptions)
+  batches = parallel.filled_by(groups.size.ceil_div(batch_size), batch => {
+    reconcile_all(groups[batch * batch_size..].first_items(batch_size), descriptions, same_strand)
   })
 
   var lineup = Lineup { merged: [], mismatched: [] }
   lineup.merged.reserve(groups.size)
-  for index, outcome in take outcomes {
-    match take outcome {
-      :merged(marker) => lineup.merged.push(marker)
-      :refused(mismatch) => {
-        descriptions = groups[index]
-        lineup.mismatched.push(Mismatched {
-          name: descriptions[0].marker.name,
-          mismatch,
-          descriptions,
-        })
-      }
+  for batch in take batches {
+    lineup.merged.append(take batch.merged)
+    lineup.mismatched.append(take batch.mismatched)
+  }
+
+  lineup.mismatched.sort_by(each => (each.descriptions[0].table, each.descriptions[0].row))
+  lineup
+}
+
+// The groups come in the order that their names first appear.
+fn group_by_name(tables: [List<Marker>]) -> (List<Description>, List<Group>) {
+  var by_name = Map<Str, u32>(), numbers = List<u32>(), groups = List<Group>()
+  by_name.reserve(tables.map(markers => markers.size).max() else 0)
+  for markers in tables {
+    for marker in markers {
+      numbers.push(by_name.get_or_insert(marker.name, u32(by_name.size)))
     }
   }
 
-  sort_by_place(edit lineup.merged)
+  var sizes = List<Size>.filled(by_name.size, 0), total: Size = 0
+  for number in numbers { sizes[number] += 1 }
+  for size in sizes {
+    groups.push(Group { start: total, end: total })
+    total += size
+  }
+
+  any_table = tables.first_where(markers => not markers.is_empty()) else return ([], [])
+  var descriptions = List.filled(total, Description { table: 0, row: 0, marker: any_table[0] })
+  var next = 0
+  for table, markers in tables {
+    for row, marker in markers {
+      edit group = groups[numbers[next]]
+      descriptions[group.end] = Description { table, row, marker }
+      group.end += 1
+      next += 1
+    }
+  }
+
+  (descriptions, groups)
+}
+
+fn sorted_by_place(take groups: List<Group>, descriptions: [Description]) -> List<Group> {
+  var sorted = groups
+  sorted.parallel_each((_, edit group) => {
+    placed = first_placed(descriptions[group.start..group.end])
+    (group.rank, group.position) = (placed.chromosome().rank(), placed.marker.position)
+  })
+
+  sorted.sort_by_int(group => group.position)
+  sorted.sort_by_int(group => group.rank)
+  first_named = sorted.partition_point(group => group.rank < Int.max_value())
+  sorted[first_named..].sort_by(group => {
+    if first_placed(descriptions[group.start..group.end]).chromosome() is :named(name) {
+      name
+    } else {
+      ""
+    }
+  })
+
+  sorted
+}
+
+fn reconcile_all(groups: [Group], all: [Description], same_strand: Bool) -> Lineup {
+  // These lines are scattered through the tables. Reading them first lets the waits overlap.
+  var lines = List<Str>()
+  for group in groups {
+    for each in all[group.start..group.end] { lines.push(each.marker.counted) }
+  }
+
+  for line in lines { line.bytes.prefetch(0) }
+
+  var lineup = Lineup { merged: [], mismatched: [] }
+  lineup.merged.reserve(groups.size)
+  for group in groups {
+    descriptions = all[group.start..group.end]
+    merged = reconcile(descriptions, same_strand) catch mismatch {
+      name = descriptions[0].marker.name
+      lineup.mismatched.push(Mismatched { name, mismatch, descriptions: copy descriptions })
+      continue
+    }
+
+    lineup.merged.push(merged)
+  }
+
   lineup
 }
 
@@ -131,26 +185,13 @@ pub fn Lineup.places(self, tables: [List<Marker>]) -> List<List<Size>> {
   places
 }
 
-type Outcome = merged(MergedMarker) | refused(Mismatch)
-
-// The descriptions that have each name, in the order that the names first appear.
-fn group_by_name(tables: [List<Marker>]) -> List<List<Description>> {
-  var by_name = Map<Str, Size>(), groups = List<List<Description>>()
-  by_name.reserve(tables.map(markers => markers.size).max() else 0)
-  for table, markers in tables {
-    for row, marker in markers {
-      group = by_name.get_or_insert(marker.name, groups.size)
-      if group == groups.size { groups.push([]) }
-      groups[group].push(Description { table, row, marker })
-    }
-  }
-
-  groups
-}
-
 fn Description.variants(self) -> Variants { Variants.parse(@marker.counted, @marker.other) }
 
 fn Description.chromosome(self) -> Chromosome { Chromosome.parse(@marker.chromosome) }
+
+fn first_placed(descriptions: [Description]) -> Description {
+  descriptions.first_where(each => each.chromosome() is not :unplaced) else descriptions[0]
+}
 
 // The first description that names both variants sets the coding, and the first that names a
 // chromosome sets the place. Positions may differ, as they do between versions of the genome.
@@ -170,7 +211,7 @@ fn reconcile(descriptions: [Description], same_strand: Bool) -> MergedMarker {
     Source { table: each.table, row: each.row, is_reversed }
   })
 
-  placed = descriptions.first_where(each => each.chromosome() is not :unplaced) else descriptions[0]
+  placed = first_placed(descriptions)
   chromosome = placed.chromosome()
   if descriptions.any(
     each => each.chromosome() is not :unplaced and each.chromosome() != chromosome
@@ -178,5 +219,11 @@ fn reconcile(descriptions: [Description], same_strand: Bool) -> MergedMarker {
     fail Mismatch.different_chromosomes
   }
 
-  MergedMarker { placed: placed.marker, reference: reference.marker, chromosome, sources }
+  marker = Marker {
+    ..placed.marker,
+    counted: reference.marker.counted,
+    other: reference.marker.other,
+  }
+
+  MergedMarker { marker, chromosome, sources }
 }

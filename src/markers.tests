@@ -13,7 +13,7 @@ test "markers are matched by name, and sorted by place" {
     "X x 0 5 A G\n10 ten 0 7 A G\n2 late 0 90 A G\nscaffold1 loose 0 1 A G",
     "chr2 late 0 95 G A\n2 early 0 10 C T\n0 nowhere 0 0 C T",
   ])
-  expect lineup.merged.map(each => each.marker().name)
+  expect lineup.merged.map(each => each.marker.name)
     == ["nowhere", "early", "late", "ten", "x", "loose"]
   expect lineup.merged[2].sources == [
     Source { table: 0, row: 2, is_reversed: false },
@@ -23,7 +23,7 @@ test "markers are matched by name, and sorted by place" {
 
 test "a later table supplies a variant or a place that the first leaves out" {
   merged = lined_up(["0 m 0 0 0 G", "3 m 0 40 G A"]).merged[0]
-  expect merged.marker() == records.parse_markers("3 m 0 40 G A")[0]
+  expect merged.marker == records.parse_markers("3 m 0 40 G A")[0]
   expect merged.sources.map(source => source.is_reversed) == [true, false]
 }
 

@@ -4,6 +4,7 @@
 // quickly. So for each strip of 256 merged markers, we pick a table's rows by marker, transpose
 // them so that each animal is one vector, pool that with the animal's other vectors, compare it
 // with its parents', and transpose back. Strips are independent, so each core takes one at a time.
+import parallel
 import ./animals { Roster }
 import ./by_marker { Picked, Results, Scratch }
 import ./markers { MergedMarker }
@@ -29,6 +30,8 @@ pub data Conflicts {
   markers: LaneSet,
   given_at: Size,  // where their results begin in `Findings.given`
 }
+
+pub fn Conflicts.first(self) -> Size { @first_marker + @markers.trailing_zeros() / 2 }
 
 pub data Findings {
   tallies: List<Tally> = [],        // for each marker
@@ -82,7 +85,7 @@ pub fn Job.findings(self) -> Findings {
     for index, more in counts { findings.counts[index].add(more) }
   }
 
-  findings.conflicts.sort_by_int(each => each.animal)
+  parallel.sort_by_int(edit findings.conflicts, each => each.animal)
   findings
 }
 

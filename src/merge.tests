@@ -92,17 +92,17 @@ fn check_merge(files: [LabFiles], max_missing: quality.Percent = 100) {
   var conflicts = List<(Int, Int, List<Int>)>()
   for column, animal in roster.animals {
     for row, each in lineup.merged {
-      all = given.get((each.marker().name, animal.tag)) else continue
+      all = given.get((each.marker.name, animal.tag)) else continue
       if all.any(copies => copies != all[0]) {
         conflicts.push(
           (
             column,
             row,
-            all.map(copies => if each.marker().counted == "A" { copies } else { 2 - copies }),
+            all.map(copies => if each.marker.counted == "A" { copies } else { 2 - copies }),
           )
         )
       } else {
-        copies = if each.marker().counted == "A" { all[0] } else { 2 - all[0] }
+        copies = if each.marker.counted == "A" { all[0] } else { 2 - all[0] }
         expected.set(row, column, [packed.Genotype.zero, :one, :two][copies])
       }
     }
@@ -123,7 +123,7 @@ fn check_merge(files: [LabFiles], max_missing: quality.Percent = 100) {
     }
   }
 
-  tallies = lineup.merged.map(each => plain_tally(labs, each.marker().name, given))
+  tallies = lineup.merged.map(each => plain_tally(labs, each.marker.name, given))
   var reliable = Grid(0, expected.columns)
   for row, tally in tallies {
     if quality.marker_flaw(tally, limits) is not none { continue }

@@ -18,7 +18,7 @@ pub table Report | header: Str {
 
 pub fn write_bim<E>(flock: Flock, add: fn([u8]) fails E) {
   kept = flock.kept()
-  write_items(kept.size, add, (i, edit sheet) => kept[i].marker().add_line(edit sheet.text))
+  write_items(kept.size, add, (i, edit sheet) => kept[i].marker.add_line(edit sheet.text))
 }
 
 pub fn write_fam<E>(flock: Flock, add: fn([u8]) fails E) {
@@ -32,11 +32,10 @@ pub fn write<E>(report: Report, flock: Flock, add: fn([u8]) fails E) {
   match report {
     :conflicts => {
       conflicts = flock.findings.conflicts[..]
-      write_items(
-        conflicts.size,
-        add,
-        (i, edit sheet) => list_conflicts(flock, conflicts[i], edit sheet),
-      )
+      write_items(conflicts.size, add, (i, edit sheet) => {
+        prefetch_conflicts(flock, i)
+        list_conflicts(flock, conflicts[i], edit sheet)
+      })
     }
     :disputed => {
       animals = flock.roster.animals[..]
@@ -63,13 +62,29 @@ pub fn write<E>(report: Report, flock: Flock, add: fn([u8]) fails E) {
   }
 }
 
+// An animal's conflicts are scattered among the markers, so this fetches what later ones will need:
+// first the marker, and then what that points to.
+fn prefetch_conflicts(flock: Flock, index: Size) {
+  (conflicts, markers) = (flock.findings.conflicts[..], flock.lineup.merged[..])
+  if conflicts.get(index + 12) is some(found) {
+    markers.prefetch(found.first())
+    flock.findings.given.prefetch(found.given_at)
+  }
+
+  if conflicts.get(index + 6) is some(found) {
+    markers[found.first()].marker.name.bytes.prefetch(0)
+    markers[found.first()].marker.counted.bytes.prefetch(0)
+    markers[found.first()].sources.prefetch(0)
+  }
+}
+
 fn list_conflicts(flock: Flock, found: Conflicts, edit sheet: Sheet) {
   animal = flock.roster.animals[found.animal]
   var at = found.given_at, copies = replace(edit sheet.spare, "")
   packed.for_each(found.markers, lane => {
     merged = flock.lineup.merged[found.first_marker + lane]
     describe_given(flock, animal, merged, edit at, edit copies)
-    marker = merged.marker()
+    marker = merged.marker
     sheet.add_row([animal.flock, animal.tag, marker.name, marker.counted, copies])
   })
 
@@ -125,7 +140,7 @@ fn list_flaw(flock: Flock, marker: Size, edit sheet: Sheet) {
     :often_missing => "{tally.missing} of {tally.tested} tested"
   }
 
-  sheet.add_row([flock.lineup.merged[marker].marker().name, flaw.message, detail])
+  sheet.add_row([flock.lineup.merged[marker].marker.name, flaw.message, detail])
 }
 
 fn list_parent(flock: Flock, check: Check, edit sheet: Sheet) {
@@ -145,7 +160,7 @@ fn list_parent(flock: Flock, check: Check, edit sheet: Sheet) {
 fn list_reversed(flock: Flock, merged: MergedMarker, edit sheet: Sheet) {
   for source in merged.sources {
     if not source.is_reversed { continue }
-    marker = merged.marker()
+    marker = merged.marker
     sheet.add_row([marker.name, flock.names[source.table], marker.other, marker.counted])
   }
 }
