@@ -5,8 +5,17 @@ import ./squares { Vector, side, vector_bytes }
 
 pub type Results = in_file(BedFile) | transposed(slabs: List<Slab>, places: List<Size>)
 
-// The results of up to 256 animals, with a row for each marker, and room to read a vector after it.
-pub data Slab { row_size: Size, bytes: List<u8> }
+// Some animals' results, in a block for each 256 of them. A block has a row for each marker, and
+// the last has room to read a vector after it.
+pub data Slab { animals: Size, markers: Size, bytes: List<u8> }
+
+// Larger lists come straight from the system, with nothing to clear and little waste.
+const slab_animals = 4 * side
+
+fn Slab.row_size(self, first: Size) -> Size { min(side, @animals - first).ceil_div(4) }
+
+// The bytes from the start of the block that begins with the animal `first`.
+fn Slab.block(self, first: Size) -> edit [u8] { @bytes[first / 4 * @markers..] }
 
 // A shorter row isn't worth a call to read it.
 const min_row_size = 1024
@@ -17,7 +26,7 @@ pub fn load(take files: List<BedFile>, places: [List<Size>]) -> List<Results> {
   var jobs = List<(Size, Size)>()
   for table, file in files {
     if file.shape.layout is :by_animal {
-      for first in 0..file.shape.rows by side { jobs.push((table, first)) }
+      for first in 0..file.shape.rows by slab_animals { jobs.push((table, first)) }
     }
   }
 
@@ -28,7 +37,7 @@ pub fn load(take files: List<BedFile>, places: [List<Size>]) -> List<Results> {
   for table, file in take files {
     loaded.push(
       if file.shape.layout is :by_animal {
-        count = file.shape.rows.ceil_div(side)
+        count = file.shape.rows.ceil_div(slab_animals)
         :transposed(
           List.filled_by(count, _ => slabs.pop() else panic("each job made a slab")),
           places[table],
@@ -45,25 +54,40 @@ pub fn load(take files: List<BedFile>, places: [List<Size>]) -> List<Results> {
 }
 
 fn read_slab(file: BedFile, first_animal: Size, places: [Size]) -> Slab {
-  (animals, markers) = (min(side, file.shape.rows - first_animal), file.shape.columns)
+  (animals, markers) = (min(slab_animals, file.shape.rows - first_animal), file.shape.columns)
+  bytes = List.filled(markers * animals.ceil_div(4) + vector_bytes, u8(0))
+  var slab = Slab { animals, markers, bytes }
+
   stride = file.shape.row_size()
-  var rows = List.filled(animals * stride + vector_bytes, u8(0))
-  file.read_block(edit rows[..animals * stride], first_animal, 0, stride)
-
-  row_size = animals.ceil_div(4)
-  var bytes = List.filled(markers * row_size + vector_bytes, u8(0))
-  var square = List.filled(side, squares.zeros)
-  for first in 0..markers by side {
-    squares.load(edit square[..animals], rows[first / 4..], stride)
-    targets = places[first..].first_items(side)
-    squares.transpose_while(edit square, row => {
-      if targets.get(row) is some(target) { bytes.prefetch(target * row_size) }
-    })
-
-    squares.store_rows(square[..targets.size], edit bytes, row_size, targets)
+  var rows = List.filled(min(side, animals) * stride + vector_bytes, u8(0))
+  for first in 0..animals by side {
+    count = min(side, animals - first)
+    file.read_block(edit rows[..count * stride], first_animal + first, 0, stride)
+    row_size = slab.row_size(first)
+    transpose_block(rows, count, stride, places, edit slab.block(first), row_size)
   }
 
-  Slab { row_size, bytes }
+  slab
+}
+
+fn transpose_block(
+  rows: [u8],
+  count: Size,
+  stride: Size,
+  places: [Size],
+  edit block: [u8],
+  row_size: Size,
+) {
+  var square = List.filled(side, squares.zeros)
+  for first in 0..places.size by side {
+    squares.load(edit square[..count], rows[first / 4..], stride)
+    targets = places[first..].first_items(side)
+    squares.transpose_while(edit square, row => {
+      if targets.get(row) is some(target) { block.prefetch(target * row_size) }
+    })
+
+    squares.store_rows(square[..targets.size], edit block, row_size, targets)
+  }
 }
 
 // Room for the rows that are read from files.
@@ -95,7 +119,10 @@ pub fn Results.pick(self, rows: [Size?], edit scratch: Scratch) -> Picked {
 fn Results.block(self, picked: Picked, scratch: Scratch, first: Size) -> ([u8], Size) {
   match self {
     :in_file(file) => (scratch.bytes[picked.start + first / 4..], file.shape.row_size())
-    :transposed(slabs, _) => (slabs[first / side].bytes[..], slabs[first / side].row_size)
+    :transposed(slabs, _) => {
+      slab = slabs[first / slab_animals]
+      (slab.block(first % slab_animals), slab.row_size(first % slab_animals))
+    }
   }
 }
 
@@ -112,7 +139,11 @@ pub inline fn Results.load_square(
   (bytes, stride) = @block(picked, scratch, first)
   ahead = match self {
     :in_file(_) => bytes[min(2 * vector_bytes - 1, bytes.size)..]
-    :transposed(slabs, _) => slabs[min(first / side + 1, slabs.size - 1)].bytes[..]
+    :transposed(slabs, _) => {
+      next = first + side
+      has_next = slabs.get(next / slab_animals) is some(slab) and next % slab_animals < slab.animals
+      if has_next { @block(picked, scratch, next).0 } else { bytes }
+    }
   }
 
   squares.load_picked(edit square[..picked.rows.size], bytes, stride, picked.rows)

@@ -89,6 +89,7 @@ pub data Flock {
   lineup: read Lineup,
   roster: read Roster,
   findings: Findings,
+  kept: List<read MergedMarker>,  // the markers of the merged table
   parents: parents.Checks,
 }
 
@@ -96,15 +97,10 @@ pub data Flock {
 pub fn Plan.outcome(self) -> Flock {
   var findings = @job().findings()
   checks = @pedigree.judged(findings.counts.take(), @rules.max_parent_conflicts)
-  Flock { names: @names, lineup: @lineup, roster: @roster, findings, parents: checks }
-}
-
-// The markers of the merged table.
-pub fn Flock.kept(self) -> List<read MergedMarker> {
   var kept = List<read MergedMarker>()
   for row, marker in @lineup.merged {
-    if @findings.flaws[row] is none { kept.push(marker) }
+    if findings.flaws[row] is none { kept.push(marker) }
   }
 
-  kept
+  Flock { names: @names, lineup: @lineup, roster: @roster, findings, kept, parents: checks }
 }

@@ -72,7 +72,7 @@ fn merge(take inputs: flock.Inputs, options: MergeOptions) {
   merged = plan.outcome() catch relay.Stopped(_) { panic("the cores have all finished") }
   shape = bed.Shape {
     layout: :by_marker,
-    rows: merged.kept().size,
+    rows: merged.kept.size,
     columns: plan.roster.animals.size,
   }
 

@@ -77,6 +77,7 @@ pub fn Job.strip_count(self) -> Size { @markers.size.ceil_div(side) }
 pub fn Job.findings(self) -> Findings {
   var handed = relay.wait_for(() => Found.take_all(@strip_count()))
   var findings = Findings { counts: List.filled(@trios.size, Counts {}) }
+  findings.conflicts.reserve(handed.strips.map((_, strip) => strip.conflicts.size).sum())
   for number in 0..@strip_count() {
     findings.append(handed.strips.swap_remove(number) else panic("each strip is handed in once"))
   }

@@ -157,4 +157,8 @@ test "with more strips than cores, whatever order they run in" {
   simulate(() => check_merge(labs, 50))
 }
 
+test "with more animals than one slab holds" {
+  check_merge([LabFiles { ..random_lab(3, 1300, 1), layout: :by_animal }, random_lab(3, 1024, 2)])
+}
+
 test "with nothing to merge" { check_merge([random_lab(each(0, 3), each(0, 3), 1)]) }

@@ -17,7 +17,7 @@ pub table Report | header: Str {
 }
 
 pub fn write_bim<E>(flock: Flock, add: fn([u8]) fails E) {
-  kept = flock.kept()
+  kept = flock.kept[..]
   write_items(kept.size, add, (i, edit sheet) => kept[i].marker.add_line(edit sheet.text))
 }
 
@@ -56,7 +56,7 @@ pub fn write<E>(report: Report, flock: Flock, add: fn([u8]) fails E) {
       })
     }
     :reversed => {
-      kept = flock.kept()
+      kept = flock.kept[..]
       write_items(kept.size, add, (i, edit sheet) => list_reversed(flock, kept[i], edit sheet))
     }
   }
@@ -166,7 +166,7 @@ fn list_reversed(flock: Flock, merged: MergedMarker, edit sheet: Sheet) {
 }
 
 pub fn summary(flock: Flock) -> Text {
-  kept = flock.kept()
+  kept = flock.kept[..]
   dropped = flock.lineup.mismatched.size + flock.findings.flaws.count(flaw => flaw is not none)
   reversed = kept.count(each => each.sources.any(source => source.is_reversed))
   conflicts = flock.findings.conflicts.sum(found => found.markers.count_ones())
