@@ -59,10 +59,8 @@ pub fn Shape.transposed(self) -> Shape {
 pub fn Shape.has_unused_bits(self) -> Bool { @columns % 4 != 0 }
 
 // Extra bits mean that a line is missing from the .bim or .fam, so the names may all be shifted.
-pub fn Shape.check_last_byte(self, row: Size, byte: u8) {
-  if @has_unused_bits() and (byte >> (2 * (@columns % 4))) != 0 {
-    fail Problem.extra_results(@layout, row)
-  }
+pub fn Shape.has_extra_results(self, last_byte: u8) -> Bool {
+  @has_unused_bits() and (last_byte >> (2 * (@columns % 4))) != 0
 }
 
 // One of a row's results.

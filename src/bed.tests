@@ -34,6 +34,23 @@ test "a file that doesn't match its descriptions is refused" {
   expect decode(sample, 5, 3) fails :extra_results(:by_marker, 0)
 }
 
+test "the first row with extra results is named, whether rows are short or long" {
+  (animals, markers, bad) =
+    each((5, 5000, [2047, 2048]), (5, 5000, [4998, 4999]), (4097, 3, [1, 2]))
+  shape = Shape { layout: :by_marker, rows: markers, columns: animals }
+  var bytes = concat([shape.layout.header(), List.filled(markers * shape.row_size(), u8(0))])
+  expect decode(bytes, animals, markers).shape == shape
+
+  for row in bad { bytes[shape.offset(row + 1) - 1] = 0b100 }
+  first = bad[0]
+  _ = decode(bytes, animals, markers) catch Problem(problem) {
+    expect problem == :extra_results(:by_marker, first)
+    return
+  }
+
+  expect false
+}
+
 test "a file reads back as it was written" (
   animals: Side,
   markers: Side,

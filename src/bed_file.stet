@@ -1,4 +1,5 @@
 // Reading rows of a .bed file as they're needed, so that it needn't fit in memory.
+import cores
 import io
 import ./bed { Shape }
 
@@ -47,13 +48,59 @@ pub fn BedFile.checked(take contents: Contents, animals: Size, markers: Size) ->
   contents.read_runs(edit header, header.size, _ => 0)
   shape = Shape.of(header, contents.size(), animals, markers)
 
-  if shape.has_unused_bits() {
-    var last_bytes = List.filled(shape.rows, u8(0))
-    contents.read_runs(edit last_bytes, 1, row => shape.offset(row + 1) - 1)
-    for row, byte in last_bytes { shape.check_last_byte(row, byte) }
+  if contents is :on_disk(path, stat) and stat.size >= large_file {
+    warm_up(io.open(path), stat.size)
   }
 
-  BedFile { shape, contents }
+  file = BedFile { shape, contents }
+  if shape.has_unused_bits() {
+    batches = List.filled_by(shape.rows.ceil_div(checked_rows), batch => batch * checked_rows)
+    for found in cores.map(batches, first => file.find_extra_results(first)) {
+      if found is some(row) { fail bed.Problem.extra_results(shape.layout, row) }
+    }
+  }
+
+  file
+}
+
+// A shorter row isn't worth a call to read it.
+const min_row_size = 1024
+
+pub fn BedFile.has_short_rows(self) -> Bool { @shape.row_size() < min_row_size }
+
+// Each core checks this many rows at a time.
+const checked_rows = 2048
+
+fn BedFile.find_extra_results(self, first: Size) -> Size? {
+  rows = min(checked_rows, @shape.rows - first)
+  size = if @has_short_rows() { @shape.row_size() } else { 1 }
+  var ends = List.filled(rows * size, u8(0))
+  @read_block(edit ends, first, @shape.row_size() - size, size)
+  for i in 0..rows {
+    if @shape.has_extra_results(ends[(i + 1) * size - 1]) { return first + i }
+  }
+
+  none
+}
+
+const large_file = 8 << 20
+const probes = 16
+
+// Slower than the system's cache, and quicker than a disk.
+const cached_read = 15us
+
+// Rows are read out of order, which is very slow on a disk. So if the system hasn't cached the
+// file, this reads it through once in order.
+fn warm_up(file: io.File, size: Size) {
+  var slow = 0, byte = [u8(0)]
+  for probe in 1..=probes {
+    start = Clock.monotonic()
+    _ = file.read_at(size / probes * probe - 1, edit byte)
+    if Clock.monotonic() - start > cached_read { slow += 1 }
+    if slow == 2 {
+      return file.read_with(_ => {})
+    }
+  }
 }
 
 // Takes the bytes of a file that this program has just made.

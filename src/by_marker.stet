@@ -17,9 +17,6 @@ fn Slab.row_size(self, first: Size) -> Size { min(side, @animals - first).ceil_d
 // The bytes from the start of the block that begins with the animal `first`.
 fn Slab.block(self, first: Size) -> edit [u8] { @bytes[first / 4 * @markers..] }
 
-// A shorter row isn't worth a call to read it.
-const min_row_size = 1024
-
 // Every marker is spread over the whole of a file that's by animal, so that's held in memory.
 // `places` gives each table's markers new numbers, so that those used together lie together.
 pub fn load(take files: List<BedFile>, places: [List<Size>]) -> List<Results> {
@@ -42,7 +39,7 @@ pub fn load(take files: List<BedFile>, places: [List<Size>]) -> List<Results> {
           List.filled_by(count, _ => slabs.pop() else panic("each job made a slab")),
           places[table],
         )
-      } else if file.shape.row_size() < min_row_size {
+      } else if file.has_short_rows() {
         :in_file(file.in_memory())
       } else {
         :in_file(file)
