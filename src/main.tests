@@ -102,6 +102,19 @@ test "two runs with the same output act as if one ran after the other" with scen
   })
 }
 
+test "of several bad tables, the first is the one that's named" with scenarios {
+  with_tool(() => {
+    write_table("extra", north_bim, north_fam, plain_bed(by_animal, ["20-", "1120"]))
+    write_table("short", "1 m1\n", "hill\n", [])
+    expect run_command("merge north.bed extra.bed short.bed absent.bed --out all")
+      == refusal(1, "extra.bed: animal 2 has more results than the .bim and .fam call for")
+    expect run_command("merge short.bed extra.bed --out all")
+      == refusal(1, "short.bim: line 1: expected six fields")
+    expect run_command("merge absent.bed short.bed --out all")
+      == refusal(2, "absent.bed: no such file or folder")
+  })
+}
+
 // Returns a report's rows, without its header.
 fn report(path: Str) -> List<Text> {
   text = read_file(path) else panic("the report was saved")

@@ -25,6 +25,18 @@ printf 'marker\thill:ram\thill:ewe\nm1:A\t2\t-\n' > expected
 expect_exit 0 "$PROGRAM" show north.bed
 diff expected out
 
+# A pipe can't be read out of order, or twice.
+cp north.bim piped.bim
+cp north.fam piped.fam
+mkfifo piped.bed
+for command in merge transpose; do
+  timeout 60 sh -c 'cat north.bed > piped.bed' &
+  expect_exit 0 "$PROGRAM" $command piped.bed --out "piped-$command"
+  wait
+  expect_exit 0 "$PROGRAM" $command north.bed --out "north-$command"
+  diff -r "north-$command" "piped-$command"
+done
+
 expect_exit 2 "$PROGRAM" show missing.bed
 expect_text err 'no such file or folder'
 
