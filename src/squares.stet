@@ -1,6 +1,5 @@
 // Transposing squares of 256 by 256 results, with one vector to a row.
-import hint
-import ./packed { lanes }
+import ./packed { Genotype, Lane, lanes }
 
 pub const vector_words = 8
 pub const vector_bytes = 8 * vector_words
@@ -86,10 +85,23 @@ pub fn store_start(vector: Vector, edit bytes: [u8]) {
   bytes.copy_from(whole[..bytes.size])
 }
 
+pub type Index = Int where 0 <= it < side
+
+// One of a vector's results.
+pub spec fn cell(vector: Vector, column: Index) -> Genotype {
+  packed.at(vector[column / lanes], column % lanes)
+}
+
 // Swaps the square's upper right and lower left quarters, and does the same inside every quarter,
 // and so on down to single results. The swaps can be made in any order, so each group of rows gets
 // four of them while it's in registers.
 pub fn transpose(edit square: [Vector]) {
+  require square.size == side
+
+  claim every row in 0..side {
+    every column in 0..side { cell(square[row], column) == cell(old square[column], row) }
+  }
+
   transpose_while(edit square, _ => {})
 }
 
@@ -97,52 +109,120 @@ pub fn transpose(edit square: [Vector]) {
 pub inline fn transpose_while(edit square: [Vector], prefetch: fn(Size)) {
   require square.size == side
 
-  for step in 0..2 * group_rows {
-    for row in 8 * step..8 * step + 8 { prefetch(row) }
-    if step < group_rows {
-      swap_near_rows(edit square.chunk(step, group_rows))
-    } else {
-      swap_far_rows(edit square, step - group_rows)
+  claim every row in 0..side {
+    every column in 0..side { cell(square[row], column) == cell(old square[column], row) }
+  }
+
+  for group in 0..group_rows {
+    invariant every row in 0..group * group_rows {
+      every column in 0..side {
+        cell(square[row], column) == cell(old square[near(row, column)], near(column, row))
+      }
     }
+
+    invariant every row in group * group_rows..side { square[row] == old square[row] }
+
+    for row in 8 * group..8 * group + 8 { prefetch(row) }
+    swap_near_rows(edit square, group * group_rows)
+  }
+
+  for first in 0..group_rows {
+    invariant every row in 0..side {
+      every column in 0..side {
+        cell(square[row], column)
+          == if row % group_rows < first {
+            cell(old square[column], row)
+          } else {
+            cell(old square[near(row, column)], near(column, row))
+          }
+      }
+    }
+
+    for row in 8 * first..8 * first + 8 { prefetch(side / 2 + row) }
+    swap_far_rows(edit square, first)
   }
 }
 
 const group_rows = 16
+type Member = Int where 0 <= it < group_rows
+type Word = Int where 0 <= it < vector_words
 type Group = [Vector; group_rows]
 
-simd fn swap_near_rows(edit rows: [Vector]) {
-  require rows.size == group_rows
+// The index in the same group as `index`, that has the place of `other` in its own.
+spec fn near(index: Index, other: Index) -> Index {
+  index / group_rows * group_rows + other % group_rows
+}
 
-  hint.no_inline()
+// Works on sixteen rows together, from `first`.
+simd fn swap_near_rows(edit square: [Vector], first: Size) {
+  require square.size == side, first < side, first % group_rows == 0
+
+  claim every row in first..first + group_rows {
+    every column in 0..side {
+      cell(square[row], column) == cell(old square[near(row, column)], near(column, row))
+    }
+  }
+
+  claim every row in 0..side {
+    if row < first or row >= first + group_rows { square[row] == old square[row] }
+  }
+
   var group: Group = [zeros; group_rows]
-  for row in 0..group_rows {
-    for word in 0..vector_words { group[row][word] = rows[row][word] }
-  }
-
-  swapped = swap_lanes(swap_lanes(swap_lanes(swap_lanes(group, 8, 8), 4, 4), 2, 2), 1, 1)
-  for row in 0..group_rows {
-    for word in 0..vector_words { rows[row][word] = swapped[row][word] }
-  }
+  for row in 0..group_rows { group[row] = square[first + row] }
+  swapped = near_swaps(group)
+  for row in 0..group_rows { square[first + row] = swapped[row] }
 }
 
 // Works on every sixteenth row, from `first`.
-simd fn swap_far_rows(edit square: [Vector], first: Size) {
-  require square.size == side, first < group_rows
+simd fn swap_far_rows(edit square: [Vector], first: Member) {
+  require square.size == side
 
-  hint.no_inline()
+  claim every row in 0..side {
+    every column in 0..side {
+      cell(square[row], column)
+        == if row % group_rows == first {
+          cell(old square[near(column, row)], near(row, column))
+        } else {
+          cell(old square[row], column)
+        }
+    }
+  }
+
   var group: Group = [zeros; group_rows]
-  for row in 0..group_rows {
-    for word in 0..vector_words { group[row][word] = square[first + group_rows * row][word] }
-  }
-
-  swapped = swap_words(swap_words(swap_words(swap_lanes(group, 1, 16), 4), 2), 1)
-  for row in 0..group_rows {
-    for word in 0..vector_words { square[first + group_rows * row][word] = swapped[row][word] }
-  }
+  for row in 0..group_rows { group[row] = square[first + group_rows * row] }
+  swapped = far_swaps(group)
+  for row in 0..group_rows { square[first + group_rows * row] = swapped[row] }
 }
 
-// The bits of the quarters on the left, if each is this many lanes wide.
-table left_quarters(width: Int) -> u64 {
+inline fn near_swaps(group: Group) -> Group {
+  claim every row in 0..group_rows {
+    every column in 0..side {
+      cell(result[row], column) == cell(group[column % group_rows], near(column, row))
+    }
+  } by {
+    near_swaps_move(group, row, column / lanes, column % lanes)
+  }
+
+  swap_lanes(swap_lanes(swap_lanes(swap_lanes(group, 8), 4), 2), 1)
+}
+
+inline fn far_swaps(group: Group) -> Group {
+  claim every row in 0..group_rows {
+    every column in 0..side {
+      cell(result[row], column) == cell(group[column / group_rows], near(row * group_rows, column))
+    }
+  } by {
+    far_swaps_move(group, row, column / lanes, column % lanes)
+  }
+
+  swap_words(swap_words(swap_words(swap_lanes(group, 16), 4), 2), 1)
+}
+
+// How many lanes or words wide a quarter is.
+type Width = Int where it is 1 | 2 | 4 | 8 | 16
+
+// The bits of the quarters on the left.
+table left_quarters(width: Width) -> u64 {
   16   => 0x0000_0000_ffff_ffff
   8    => 0x0000_ffff_0000_ffff
   4    => 0x00ff_00ff_00ff_00ff
@@ -150,33 +230,127 @@ table left_quarters(width: Int) -> u64 {
   else => 0x3333_3333_3333_3333
 }
 
-// Trades runs of `width` lanes between the rows that are `distance` apart.
-inline fn swap_lanes(group: Group, distance: Int, width: Int) -> Group {
+// How far apart in their group two rows are that trade runs of `width` lanes.
+inline fn distance(width: Width) -> Width {
+  if width == group_rows { 1 } else { width }
+}
+
+inline fn swap_lanes(group: Group, width: Width) -> Group {
+  claim every row in 0..group_rows {
+    every word in 0..vector_words { result[row][word] == swapped_word(group, row, word, width) }
+  }
+
+  var out: Group = [zeros; group_rows]
+  for row in 0..group_rows {
+    for word in 0..vector_words { out[row][word] = swapped_word(group, row, word, width) }
+  }
+
+  out
+}
+
+inline fn swapped_word(group: Group, row: Member, word: Word, width: Width) -> u64 {
+  (upper, lower) = (group[row & ~distance(width)][word], group[row | distance(width)][word])
+  traded(upper, lower, (row & distance(width)) == 0, width)
+}
+
+// What one of two words holds once they've traded runs of `width` lanes.
+inline fn traded(upper: u64, lower: u64, is_upper: Bool, width: Width) -> u64 {
   left = left_quarters(width)
+  if is_upper {
+    (upper & left) | ((lower <<% (2 * width)) & ~left)
+  } else {
+    ((upper >> (2 * width)) & left) | (lower & ~left)
+  }
+}
+
+// Trades runs of `width` words between the rows that are twice as far apart.
+inline fn swap_words(group: Group, width: Width) -> Group {
+  require width <= 4
+
+  claim every row in 0..group_rows {
+    every word in 0..vector_words {
+      result[row][word] == group[source_row(row, word, width)][source_word(row, word, width)]
+    }
+  }
+
   var out: Group = [zeros; group_rows]
   for row in 0..group_rows {
     for word in 0..vector_words {
-      (upper, lower) = (group[row & ~distance][word], group[row | distance][word])
-      out[row][word] = if (row & distance) == 0 {
-        (upper & left) | ((lower <<% (2 * width)) & ~left)
-      } else {
-        ((upper >> (2 * width)) & left) | (lower & ~left)
-      }
+      out[row][word] = group[source_row(row, word, width)][source_word(row, word, width)]
     }
   }
 
   out
 }
 
-// Trades runs of `width` words between the rows that are twice as far apart.
-inline fn swap_words(group: Group, width: Int) -> Group {
-  var out: Group = [zeros; group_rows]
-  for row in 0..group_rows {
-    for word in 0..vector_words {
-      out[row][word] =
-        group[(row & ~(2 * width)) | (2 * (word & width))][(word & ~width) | ((row / 2) & width)]
-    }
-  }
+inline fn source_row(row: Member, word: Word, width: Width) -> Member {
+  (row & ~(2 * width)) | (2 * (word & width))
+}
 
-  out
+inline fn source_word(row: Member, word: Word, width: Width) -> Word {
+  (word & ~width) | ((row / 2) & width)
+}
+
+// A swap exchanges one bit of a result's row with one bit of its column.
+spec fn row_before(row: Member, lane: Lane, width: Width) -> Member {
+  if (lane & width) == 0 { row & ~distance(width) } else { row | distance(width) }
+}
+
+spec fn lane_before(row: Member, lane: Lane, width: Width) -> Lane {
+  if (row & distance(width)) == 0 { lane & ~width } else { lane | width }
+}
+
+proof fn lanes_move(group: Group, width: Width, row: Member, word: Word, lane: Lane) {
+  claim packed.at(swap_lanes(group, width)[row][word], lane)
+    == packed.at(group[row_before(row, lane, width)][word], lane_before(row, lane, width))
+
+  (upper, lower) = (group[row & ~distance(width)][word], group[row | distance(width)][word])
+  trade_moves(upper, lower, (row & distance(width)) == 0, width, lane)
+}
+
+proof fn trade_moves(upper: u64, lower: u64, is_upper: Bool, width: Width, lane: Lane) {
+  claim packed.at(traded(upper, lower, is_upper, width), lane) == packed.at(
+    if (lane & width) == 0 { upper } else { lower },
+    if is_upper { lane & ~width } else { lane | width },
+  ) by bits
+}
+
+proof fn near_swaps_move(group: Group, row: Member, word: Word, lane: Lane) {
+  claim packed.at(
+    swap_lanes(swap_lanes(swap_lanes(swap_lanes(group, 8), 4), 2), 1)[row][word],
+    lane,
+  ) == packed.at(group[lane % 16][word], lane / 16 * 16 + row)
+
+  g8 = swap_lanes(group, 8)
+  g4 = swap_lanes(g8, 4)
+  g2 = swap_lanes(g4, 2)
+  (r1, l1) = (row_before(row, lane, 1), lane_before(row, lane, 1))
+  (r2, l2) = (row_before(r1, l1, 2), lane_before(r1, l1, 2))
+  (r4, l4) = (row_before(r2, l2, 4), lane_before(r2, l2, 4))
+  prove row_before(r4, l4, 8) == lane % 16
+    and lane_before(r4, l4, 8) == lane / 16 * 16 + row by bits
+  lanes_move(g2, 1, row, word, lane)
+  lanes_move(g4, 2, r1, word, l1)
+  lanes_move(g8, 4, r2, word, l2)
+  lanes_move(group, 8, r4, word, l4)
+}
+
+proof fn far_swaps_move(group: Group, row: Member, word: Word, lane: Lane) {
+  claim packed.at(
+    swap_words(swap_words(swap_words(swap_lanes(group, 16), 4), 2), 1)[row][word],
+    lane,
+  ) == packed.at(group[2 * word + lane / 16][row / 2], row % 2 * 16 + lane % 16)
+
+  g16 = swap_lanes(group, 16)
+  g4 = swap_words(g16, 4)
+  g2 = swap_words(g4, 2)
+  (r1, w1) = (source_row(row, word, 1), source_word(row, word, 1))
+  (r2, w2) = (source_row(r1, w1, 2), source_word(r1, w1, 2))
+  (r4, w4) = (source_row(r2, w2, 4), source_word(r2, w2, 4))
+  prove w4 == row / 2 and row_before(r4, lane, 16) == 2 * word + lane / 16 by bits
+  prove lane_before(r4, lane, 16) == row % 2 * 16 + lane % 16 by bits
+  prove swap_words(g2, 1)[row][word] == g2[r1][w1]
+  prove g2[r1][w1] == g4[r2][w2]
+  prove g4[r2][w2] == g16[r4][w4]
+  lanes_move(group, 16, r4, w4, lane)
 }

@@ -45,6 +45,22 @@ pub fn Strip.begin_layer(edit self, coding: Coding) { @layers.push(Layer { codin
 
 // Turns a file's codes into results in the merged coding.
 pub inline fn recoded(codes: u64, tested: LaneSet, reversed: LaneSet) -> u64 {
+  claim every lane in 0..packed.lanes {
+    packed.at(result, lane)
+      == if not packed.has(tested, lane) {
+        :missing
+      } else if packed.has(reversed, lane) {
+        packed.at(packed.reversed(bed.from_file(codes)), lane)
+      } else {
+        packed.at(bed.from_file(codes), lane)
+      }
+  } by bits
+
+  // A missing result never becomes a count.
+  claim every lane in 0..packed.lanes {
+    if ((codes >> (2 * lane)) & 3) == 0b01 { packed.at(result, lane) is :missing }
+  } by bits
+
   word = packed.without(bed.from_file(codes), ~tested)
   packed.without(word, reversed) | packed.without(packed.reversed(word), ~reversed)
 }
