@@ -2,7 +2,7 @@
 import ./packed { LaneSet, lanes }
 import ./squares { Vector, side, vector_words, zeros }
 
-// Vectors are added up in nibbles, and those sums in bytes.
+// Vectors are added up in nibbles, and those sums in bytes. With this many, neither can carry.
 const per_nibble = 15
 const per_byte = 255
 
@@ -32,7 +32,7 @@ pub inline fn count_lanes(vectors: Size, set: fn(Size, Size) -> LaneSet) -> [Siz
 
     for lane in 0..lanes {
       for word in 0..vector_words {
-        counts[lane][word] +%= (sums[lane % 4][word] >> (8 * (lane / 4))) & 0xff
+        counts[lane][word] += (sums[lane % 4][word] >> (8 * (lane / 4))) & 0xff
       }
     }
   }

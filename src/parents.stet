@@ -171,7 +171,7 @@ pub simd fn compare_trios(
     var sum: u64 = 0
     for word in 0..vector_words {
       lamb = packed.without(own[word], ~inherited[word])
-      sum +%= u64(comparable(lamb, first[word]).count_ones())
+      sum += u64(comparable(lamb, first[word]).count_ones())
         | (u64(conflicting(lamb, first[word]).count_ones()) << 16)
         | (u64(comparable(lamb, second[word]).count_ones()) << 32)
         | (u64(conflicting(lamb, second[word]).count_ones()) << 48)
