@@ -38,7 +38,13 @@ default Relay = Pieces {}
 // More than this couldn't keep the writer any busier.
 const max_makers = 6
 
-pub fn maker_count() -> Size { (cores.count() - 1).clamp(1, max_makers) }
+// With fewer than this, the writer would mostly wait, so it shares its core.
+const min_makers = 2
+
+pub fn maker_count() -> Size {
+  count = cores.count()
+  if count <= min_makers { count } else { min(count - 1, max_makers) }
+}
 
 // Runs `write` on one core, and `make` on each of the others, to pass on `count` pieces.
 pub fn run<E: Copy>(
