@@ -10,7 +10,7 @@ import ./relay { Piece, Relay }
 import ./squares { Vector, side, vector_bytes }
 
 // The most squares across a band. A narrower one takes less memory, but more calls to read it.
-const band_squares = 32
+const band_squares = 45
 
 // Relays the rows of the transposed table to `write`.
 pub fn relay_rows<E: Copy>(
