@@ -366,8 +366,6 @@ proof fn far_swaps_move(group: Group, row: Member, word: Word, lane: Lane) {
   (r4, w4) = (source_row(r2, w2, 4), source_word(r2, w2, 4))
   prove w4 == row / 2 and row_before(r4, lane, 16) == 2 * word + lane / 16 by bits
   prove lane_before(r4, lane, 16) == row % 2 * 16 + lane % 16 by bits
-  prove swap_words(g2, 1)[row][word] == g2[r1][w1]
   prove g2[r1][w1] == g4[r2][w2]
-  prove g4[r2][w2] == g16[r4][w4]
   lanes_move(group, 16, r4, w4, lane)
 }
