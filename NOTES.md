@@ -28,6 +28,8 @@
 
 Reading
 - A .bed whose size doesn't match its .bim and .fam, or whose unused bits aren't zero, is refused.
+- A .bed is read while the output is written. If it's replaced meanwhile, or its size or time
+  changes, the command exits with 2 and leaves no output. A named pipe is read whole at the start.
 - A .bim or .fam is UTF-8 with six fields to a line, and positions are digits. Blank lines are skipped.
 - `merge` refuses a marker named `.`, and an animal tagged `0` or `.`. The other commands take them.
 - `show` prints `-` for a missing result, and each marker's counted variant after its name.

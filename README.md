@@ -50,17 +50,36 @@ The merge prints:
 It exits with 0 if the work is done, whatever it found, with 1 for an invalid table, 2 for a wrong
 option or an unreadable file, and 3 if the output couldn't be written. NOTES.md has the finer rules.
 
-Tables are held in memory. On four cores, merging 100,000 animals at 54,000 markers (1.4 GB) took
-6 to 9 seconds and 3 GB.
+## Time and memory
+
+A breed society's yearly merge of 90,000 animals at 54,000 markers makes a table of 1.2 GB. On four
+cores with AVX-512, with the tables in the system's cache:
+
+| Command | Time | Memory |
+|-|-|-|
+| `merge` | 0.3 to 0.4 s | 440 MB |
+| `transpose` of the merged table | 0.3 to 0.4 s | 210 MB |
+
+Just writing and syncing that much took 0.27 s, so a slower disk will set the pace.
+
+A merge holds the tables that are by animal in memory, and reads large ones that are by marker as it
+goes. With `--by-animal` it holds the merged table too, so if memory is short, merge and then
+`transpose`, which holds a band of about 11,500 columns at a time.
+
+To time it yourself:
+
+    stet build bench/yearly_tables.stet -o tmp/yearly_tables
+    cd tmp && ./yearly_tables && ../bench/yearly.sh ./flockmerge
 
 ## What's proved, and what's tested
 
 Proved, for every call that returns:
 
-- Transposing moves every result, missing or not, to its mirrored place, in a table of any shape.
-  Transposing twice restores the shape and every result.
+- Transposing a square of 256 by 256 results moves each one, missing or not, to its mirrored place.
+  Doing it twice restores the square.
 - Each two-bit code is read and written with PLINK's meaning.
-- Reversing turns n copies into 2 - n, and leaves a missing result missing.
+- Reversing turns n copies into 2 - n, and leaves a missing result missing. Given which markers to
+  reverse, recoding reverses those and no others, and never turns a missing result into a count.
 - Two descriptions of a marker are taken as opposite only if a named variant has changed sides and
   no name says otherwise. Without `--same-strand`, the same one-base variants read from the other
   strand are never taken as opposite.
@@ -74,8 +93,11 @@ Proved, for every call that returns:
 Only tested, mostly against plain versions on generated tables, and end to end on a simulated flock
 of 8,000 animals at 54,000 markers:
 
-- Reading and writing whole files, and that transposing twice restores them byte for byte.
+- Cutting a table into squares and joining them again, and so that a whole table is transposed, and
+  that transposing twice restores it byte for byte.
+- Reading and writing whole files, and keeping the pieces that the cores make in order.
 - Matching markers and animals by name, and bringing the right rows to the steps above.
+- Starting an animal's pool from its first result, and carrying it from one table to the next.
 - Adding up the counts that the limits apply to, and leaving the sex chromosomes out of them for
   parents.
 - Removing dropped markers, and writing the lists, including that every conflict is listed.
