@@ -157,6 +157,24 @@ test "with more strips than cores, whatever order they run in" {
   simulate(() => check_merge(labs, 50))
 }
 
+// This is short enough to be run in many more orders.
+test "two strips' rows and findings stay in order, whichever is done first" {
+  bim = List.filled_by(side + 1, i => "1 m{i} 0 {i} A G\n").join("")
+  (described, animals) = ([records.parse_markers(bim)], [records.parse_animals("hill a 0 0 0 -9")])
+  lineup = markers.line_up(described, same_strand: false)
+  roster = Roster.of(animals, ignore_flock: false)
+  bytes = helpers.plain_bed(1, List<Text>.filled(side, "1") + ["-"])
+  tables =
+    by_marker.load([BedFile.checked(:in_memory(bytes), 1, side + 1)], lineup.places(described))
+  limits = MarkerLimits { max_missing: 10, max_conflicts: 10 }
+  job = Job { tables, markers: lineup.merged, roster, limits, trios: [] }
+  simulate(() => {
+    rows = relay.gather(job.strip_count(), Layout.by_marker.header(), () => job.make_pieces())
+    expect rows == bytes[..bytes.size - 1]
+    expect job.findings().flaws.find_where(flaw => flaw is not none) == side
+  })
+}
+
 test "with more animals than one slab holds" {
   check_merge([LabFiles { ..random_lab(3, 1300, 1), layout: :by_animal }, random_lab(3, 1024, 2)])
 }
