@@ -1,9 +1,12 @@
 // These tests run the real main on a simulated machine.
+import csv
+import random
 import server/scenarios {
   CommandResult, check_all_or_nothing, check_concurrent, read_file, read_file_bytes, remove_file,
   run_command, start_command, write_file,
 }
-import ./helpers { plain_bed }
+import ./helpers { plain_bed, random_grid }
+import ./plain_merge { Lab, Options }
 
 const by_animal: u8 = 0
 const by_marker: u8 = 1
@@ -251,5 +254,143 @@ test "a lamb is checked against parents that another laboratory tested" with sce
 
     expect run_command("merge old.bed young.bed --out apart").exit_code == 0
     expect report("apart/parents.csv")[0] == "vale,lamb,sire,ram,0,0,parent not in the tables"
+  })
+}
+
+fn pick(edit rng: random.Rng, choices: Str) -> Text {
+  words = choices.words().list()
+  words[rng.below(words.size)]
+}
+
+// Laboratories mostly agree about a marker, though they spell it differently and half reverse it.
+fn random_marker(edit rng: random.Rng, number: Size) -> plain_merge.Marker {
+  spellings = [
+    "1 chr1 0", "2 OAR2", "10", "26", "X 27", "y 28", "XY 29", "MT chrM 30", "0 .", "scaffold",
+    "31",
+  ]
+  (first, second) =
+    [("A", "G"), ("C", "T"), ("A", "C"), ("A", "T"), ("G", "C"), ("AT", "A")][number % 6]
+  (counted, other) = if rng.below(2) == 0 { (first, second) } else { (second, first) }
+  plain_merge.Marker {
+    chromosome: if rng.below(40) == 0 { "3" } else { pick(edit rng, spellings[number % 11]) },
+    name: "m{number}",
+    position: rng.below(100),
+    counted: if rng.below(8) == 0 { pick(edit rng, "0 . a C") } else { counted },
+    other: if rng.below(8) == 0 { pick(edit rng, "0 . g") } else { other },
+  }
+}
+
+fn random_animal(edit rng: random.Rng, tags: Size) -> plain_merge.Animal {
+  parents = List<Text>.filled_by(2, _ => {
+    if rng.below(4) == 0 { pick(edit rng, "0 -9 NA .") } else { "a{rng.below(tags)}" }
+  })
+
+  plain_merge.Animal {
+    flock: pick(edit rng, "hill hill hill vale"),
+    tag: "a{rng.below(tags)}",
+    fields: parents + [pick(edit rng, "0 1 1 2"), pick(edit rng, "-9 NA 0 1.5")],
+  }
+}
+
+// Three laboratories draw on the same few names, which so repeat within and between their tables.
+fn random_labs(markers: Size, animals: Size, seed: u64) -> List<Lab> {
+  var rng = random.new(seed)
+  ["p", "q", "r"].map(name => Lab {
+    name,
+    markers: List.filled_by(markers, _ => {
+      number = rng.below(2 * markers)
+      random_marker(edit rng, number)
+    }),
+    animals: List.filled_by(animals, _ => random_animal(edit rng, animals)),
+    results: random_grid(markers, animals, rng.next()),
+  })
+}
+
+fn quoted_if_needed(row: Text) -> Text {
+  var writer = csv.Writer.for_people(',', line_ending: :lf)
+  writer.write_row(row.split(',').map(cell => "{cell}"))
+  writer.take_text().trim_end()
+}
+
+// Compares everything that a merge saves or prints with the plain version's, and returns that.
+fn check_merge(labs: [Lab], options: Options) -> plain_merge.Output {
+  var command = "merge --out all --max-missing {options.max_missing}"
+  command.add(" --max-conflicts {options.max_conflicts}")
+  command.add(" --max-parent-conflicts {options.max_parent_conflicts}")
+  if options.same_strand { command.add(" --same-strand") }
+  if options.ignore_flock { command.add(" --ignore-flock") }
+  if options.by_animal { command.add(" --by-animal") }
+  for index, lab in labs {
+    bim = lab.markers.map(each => {
+      "{each.chromosome} {each.name} 0 {each.position} {each.counted} {each.other}\n"
+    })
+
+    fam = lab.animals.map(each => "{each.flock} {each.tag} {each.fields.join(" ")}\n")
+    write_table(lab.name, bim.join(""), fam.join(""), lab.results.bed(bed.Layout.all[index % 2]))
+    command.add(" {lab.name}.bed")
+  }
+
+  (run, expected) = (run_command(command), plain_merge.merged(labs, options))
+  for file, lines in expected.lines {
+    if file.ends_with(".csv") {
+      expect report("all/{file}") == lines.map(quoted_if_needed)
+    } else {
+      expect read_file("all/{file}") == lines.map(line => "{line}\n").join("")
+    }
+  }
+
+  expect read_file_bytes("all/table.bed") == expected.bed
+  expect run == CommandResult { stdout: expected.summary }
+  expected
+}
+
+type MarkerCount = Int where 0 <= it <= 200
+type AnimalCount = Int where 0 <= it <= 40
+type Limit = Int where 0 <= it <= 100
+
+test "a whole merge agrees with the plain version" (
+  markers: MarkerCount,
+  animals: AnimalCount,
+  limits: [Limit; 3],
+  flags: [Bool; 3],
+  seed: u64,
+) with scenarios {
+  options = Options {
+    max_missing: 100 - limits[0],
+    max_conflicts: 100 - limits[1],
+    max_parent_conflicts: limits[2],
+    same_strand: flags[0],
+    ignore_flock: flags[1],
+    by_animal: flags[2],
+  }
+
+  with_tool(() => {
+    _ = check_merge(random_labs(markers, animals, seed), options)
+  })
+}
+
+test "so does one with several batches of markers, and every kind of finding" with scenarios {
+  set_time_limit(120s)
+  with_tool(() => {
+    options = Options { max_missing: 45, max_conflicts: 75, max_parent_conflicts: 22 }
+    lines = check_merge(random_labs(750, 40, 1), options).lines
+    expect lines["table.bim"].size + lines["dropped.csv"].size > 1024
+    expect Set.of(lines["dropped.csv"].map(row => row.split(',').list()[1])).size == 6
+    expect Set.of(lines["parents.csv"].map(row => row.split(',').list()[6])).size == 5
+  })
+}
+
+test "neighboring conflicts are all listed, without the tables that had no result" with scenarios {
+  with_tool(() => {
+    for (name, results) in [("p", "010"), ("q", "-21"), ("r", "2--")] {
+      write_table(name, north_bim, "hill ram 0 0 1 -9", plain_bed(by_animal, [results]))
+    }
+
+    expect run_command("merge p.bed q.bed r.bed --out all").exit_code == 0
+    expect report("all/conflicts.csv") == [
+      "hill,ram,m1,A,0 in p | 2 in r",
+      "hill,ram,m2,C,1 in p | 2 in q",
+      "hill,ram,m3,A,0 in p | 1 in q",
+    ]
   })
 }

@@ -1,0 +1,285 @@
+// A slow, plain version of a whole merge, written from README.md and NOTES.md. It takes none of its
+// rules from the program's code.
+import ./helpers { Grid, plain_bed }
+
+pub data Marker { chromosome: Text, name: Text, position: Int, counted: Text, other: Text }
+
+// `fields` has the sire, dam, sex and phenotype.
+pub data Animal { flock: Text, tag: Text, fields: List<Text> }
+
+// `results` has a row for each marker.
+pub data Lab { name: Text, markers: List<Marker>, animals: List<Animal>, results: Grid }
+
+// The limits are whole percentages.
+pub data Options {
+  max_missing: Int = 10,
+  max_conflicts: Int = 10,
+  max_parent_conflicts: Int = 1,
+  same_strand: Bool = false,
+  ignore_flock: Bool = false,
+  by_animal: Bool = false,
+}
+
+// `lines` has each text file's lines, after any header.
+pub data Output { bed: List<u8> = [], lines: Map<Text, List<Text>> = Map(), summary: Text = "" }
+
+fn Output.add(edit self, file: Str, take line: Text) { @lines[file].push(line) }
+
+// A line of a laboratory's .bim, and one of its .fam.
+data Described { lab: Size, row: Size, marker: Marker }
+data Sampled { lab: Size, column: Size, animal: Animal }
+
+// A marker of the merged table, with each animal's copies.
+data Kept { chromosome: Int, is_reversed: Bool, copies: List<Int?> }
+
+const field_names: List<Text> = ["sire", "dam", "sex", "phenotype"]
+
+// It only knows one chromosome that has no number.
+fn chromosome(marker: Marker) -> Int {
+  name = marker.chromosome.upper_ascii().replace("CHR", "").replace("OAR", "")
+  match name {
+    "." => 0
+    "X" => 27
+    "Y" => 28
+    "XY" => 29
+    "MT" | "M" => 30
+    "SCAFFOLD" => 1000
+    else => name.to_int() else panic("not a test's chromosome")
+  }
+}
+
+fn placed(lines: [Described]) -> Marker {
+  (lines.first_where(line => chromosome(line.marker) != 0) else lines[0]).marker
+}
+
+// The counted variant and the other, with "0" for one that has no name.
+fn variants(marker: Marker) -> List<Text> {
+  [marker.counted, marker.other].map(name => name.upper_ascii().replace(".", "0"))
+}
+
+fn coding(lines: [Described]) -> Marker {
+  (lines.first_where(line => not variants(line.marker).has("0")) else lines[0]).marker
+}
+
+fn fits(marker: Marker, names: [Text]) -> Bool {
+  own = variants(marker)
+  [0, 1].all(i => own[i] == "0" or own[i] == names[i])
+}
+
+fn mismatch(lines: [Described], same_strand: Bool) -> Text? {
+  if lines.any(line => variants(line.marker)[0] == variants(line.marker)[1]) {
+    return "unclear variants"
+  }
+
+  names = variants(coding(lines))
+  is_ambiguous = names.has("0") or names.sorted().join("/") is "A/T" | "C/G"
+  for line in lines {
+    if fits(line.marker, names) { continue }
+    if not fits(line.marker, names.reversed()) { return "different variants" }
+    if is_ambiguous and not same_strand { return "reversed or on the other strand" }
+  }
+
+  places = Set.of(lines.map(line => chromosome(line.marker)).filter(number => number != 0))
+  if places.size > 1 { "different chromosomes" } else { none }
+}
+
+fn recorded(lines: [Sampled], field: Size) -> List<Text> {
+  var values = List<Text>()
+  for line in lines {
+    value = line.animal.fields[field]
+    is_unknown = value is "-9" | "NA" | "." or (value == "0" and field_names[field] != "phenotype")
+    if not is_unknown { values.push_unique(value) }
+  }
+
+  values
+}
+
+data Merge { labs: [Lab], options: Options, animals: List<List<Sampled>> = [] }
+
+fn Merge.find(self, flock: Str, tag: Str) -> Size? {
+  @animals.find_where(lines => {
+    lines[0].animal.tag == tag and (@options.ignore_flock or lines[0].animal.flock == flock)
+  })
+}
+
+// Lists what's found at a marker whose descriptions agree. Returns none if it's unreliable.
+fn Merge.pool(self, lines: [Described], edit out: Output) -> Kept? {
+  Marker { name, counted, other, .. } = coding(lines)
+  is_reversed = lines.map(line => not fits(line.marker, variants(coding(lines))))
+  var row = List<Int?>(), tested = 0, repeated = 0, conflicts = 0
+  for samples in @animals {
+    var given = List<(Int, Size)>(), is_tested = false
+    for i, line in lines {
+      for sample in samples {
+        if sample.lab != line.lab { continue }
+        is_tested = true
+        copies = @labs[line.lab].results.at(line.row, sample.column).copies else continue
+        given.push((if is_reversed[i] { 2 - copies } else { copies }, line.lab))
+      }
+    }
+
+    differ = given.any(each => each.0 != given[0].0)
+    row.push(if differ { none } else { given.first().map(each => each.0) })
+    tested += Int(is_tested)
+    repeated += Int(given.size > 1)
+    if not differ { continue }
+    conflicts += 1
+    animal = samples[0].animal
+    detail = given.map(each => "{each.0} in {@labs[each.1].name}").join(" | ")
+    out.add("conflicts.csv", "{animal.flock},{animal.tag},{name},{counted},{detail}")
+  }
+
+  missing = tested - row.count(copies => copies is not none)
+  if repeated >= 20 and 100 * conflicts > @options.max_conflicts * repeated {
+    detail = "{conflicts} of {repeated} with several results"
+    out.add("dropped.csv", "{name},too many conflicts,{detail}")
+    return none
+  }
+
+  if 100 * missing > @options.max_missing * tested {
+    out.add("dropped.csv", "{name},too many missing,{missing} of {tested} tested")
+    return none
+  }
+
+  place = placed(lines)
+  out.add("table.bim", "{place.chromosome}\t{name}\t0\t{place.position}\t{counted}\t{other}")
+  for i, line in lines {
+    if not is_reversed[i] { continue }
+    out.add("reversed.csv", "{name},{@labs[line.lab].name},{other},{counted}")
+  }
+
+  Kept { chromosome: chromosome(place), is_reversed: is_reversed.has(true), copies: row }
+}
+
+fn list_records(lines: [Sampled], edit out: Output) {
+  Animal { flock, tag, .. } = lines[0].animal
+  var fields: List<Text> = ["0", "0", "0", "-9"]
+  for field, name in field_names {
+    values = recorded(lines, field)
+    if values.size == 1 { fields[field] = values[0] }
+    if values.size > 1 {
+      out.add("disputed.csv", "{flock},{tag},{name},{values.join(" | ")}")
+    }
+  }
+
+  out.add("table.fam", "{flock} {tag} {fields.join(" ")}")
+}
+
+// The markers compared, the conflicts and the verdict.
+fn Merge.judge(self, kept: [Kept], lamb: Size, tag: Str) -> (Int, Int, Text) {
+  parent = @find(@animals[lamb][0].animal.flock, tag) else return (0, 0, "parent not in the tables")
+  if parent == lamb { return (0, 0, "recorded as its own parent") }
+
+  var compared = 0, conflicts = 0
+  for marker in kept {
+    if marker.chromosome is 27 | 28 | 30 { continue }
+    (some(own), some(parents)) = (marker.copies[lamb], marker.copies[parent]) else continue
+    compared += 1
+    conflicts += Int((own - parents).abs() == 2)
+  }
+
+  if 100 * conflicts > @options.max_parent_conflicts * compared {
+    return (compared, conflicts, "mismatch")
+  }
+
+  (compared, conflicts, if compared < 50 { "too few markers" } else { "consistent" })
+}
+
+// Returns the end of the summary.
+fn Merge.list_parents(self, kept: [Kept], edit out: Output) -> Text {
+  var doubts = ""
+  for lamb, lines in @animals {
+    Animal { flock, tag, .. } = lines[0].animal
+    for field, role in field_names[..2] {
+      for parent in recorded(lines, field) {
+        (compared, conflicts, verdict) = @judge(kept, lamb, parent)
+        out.add("parents.csv", "{flock},{tag},{role},{parent},{compared},{conflicts},{verdict}")
+        if verdict != "mismatch" { continue }
+        doubts.add("  {flock} {tag} conflicts with {role} {parent}")
+        doubts.add(" at {conflicts} of {compared} markers\n")
+      }
+    }
+  }
+
+  edit rows = out.lines["parents.csv"]
+  endings = ["mismatch", "own parent", "too few markers", "not in the tables", "consistent"]
+  rows = endings.flat_map(ending => rows.filter(row => row.ends_with(ending)))
+  consistent = rows.count(row => row.ends_with("consistent"))
+  mismatched = rows.count(row => row.ends_with("mismatch"))
+  """
+    Parents consistent: {consistent}
+    Parents that couldn't be checked: {rows.size - consistent - mismatched}
+    Parents mismatched: {mismatched}
+    {doubts}
+    """
+}
+
+pub fn merged(labs: [Lab], options: Options) -> Output {
+  var merge = Merge { labs, options }, by_name = Map<Text, List<Described>>(), out = Output {}
+  for name in ["conflicts", "disputed", "dropped", "parents", "reversed"] {
+    out.lines["{name}.csv"] = []
+  }
+
+  for extension in ["bim", "fam"] { out.lines["table.{extension}"] = [] }
+  for lab, each in labs {
+    for row, marker in each.markers {
+      by_name.get_or_insert(marker.name, []).push(Described { lab, row, marker })
+    }
+
+    for column, animal in each.animals {
+      position = merge.find(animal.flock, animal.tag) else merge.animals.size
+      merge.animals.grow_to(position + 1, [])
+      merge.animals[position].push(Sampled { lab, column, animal })
+    }
+  }
+
+  var matched = List<List<Described>>()
+  for name, lines in by_name {
+    reason = mismatch(lines, options.same_strand) else {
+      matched.push(lines)
+      continue
+    }
+
+    details = lines.map(line => {
+      Marker { counted, other, position, .. } = line.marker
+      "{counted}/{other} at {line.marker.chromosome}:{position} in {labs[line.lab].name}"
+    })
+
+    out.add("dropped.csv", "{name},{reason},{details.join(" | ")}")
+  }
+
+  places = matched.map(lines => (chromosome(placed(lines)), placed(lines).position))
+  kept = List
+    .filled_by(matched.size, i => i)
+    .sorted_by(i => places[i])
+    .filter_map(i => merge.pool(matched[i], edit out))
+  out.lines["conflicts.csv"].sort_by_int(row => {
+    cells = row.split(',').list()
+    merge.find(cells[0], cells[1]) else panic("a conflict names its animal")
+  })
+
+  for lines in merge.animals { list_records(lines, edit out) }
+  parents = merge.list_parents(kept, edit out)
+  out.bed = bed(kept, merge.animals.size, options.by_animal)
+  out.summary = """
+    Animals: {merge.animals.size}
+    Markers kept: {kept.size}
+    Markers dropped: {by_name.size - kept.size}
+    Markers reversed: {kept.count(marker => marker.is_reversed)}
+    Conflicting results: {out.lines["conflicts.csv"].size}
+    Disputed records: {out.lines["disputed.csv"].size}
+    {parents}
+    """
+  out
+}
+
+fn bed(kept: [Kept], animals: Size, by_animal: Bool) -> List<u8> {
+  var rows = List<Text>.filled(if by_animal { animals } else { kept.size }, "")
+  for marker, each in kept {
+    for animal, copies in each.copies {
+      rows[if by_animal { animal } else { marker }].add(copies.map(count => "{count}") else "-")
+    }
+  }
+
+  plain_bed(if by_animal { 0 } else { 1 }, rows)
+}
