@@ -175,6 +175,24 @@ test "two strips' rows and findings stay in order, whichever is done first" {
   })
 }
 
+test "every strip's evidence about parents is counted once, whichever core found it" {
+  count = side + 1
+  bim = List.filled_by(count, i => "1 m{i} 0 {i} A G\n").join("")
+  described = [records.parse_markers(bim)]
+  animals = [records.parse_animals("hill ram 0 0 1 -9\nhill ewe 0 0 2 -9\nhill lamb ram ewe 1 -9")]
+  lineup = markers.line_up(described, same_strand: false)
+  roster = Roster.of(animals, ignore_flock: false)
+  bytes = helpers.plain_bed(1, List<Text>.filled(count, "012"))
+  tables = by_marker.load([BedFile.checked(:in_memory(bytes), 3, count)], lineup.places(described))
+  limits = MarkerLimits { max_missing: 10, max_conflicts: 10 }
+  trios = [Trio { lamb: 2, parents: [0, 1] }]
+  job = Job { tables, markers: lineup.merged, roster, limits, trios }
+  simulate(() => {
+    _ = relay.gather(job.strip_count(), [], () => job.make_pieces())
+    expect job.findings().counts == [Counts { totals: [257, 257, 257, 0] }]
+  })
+}
+
 test "with more animals than one slab holds" {
   check_merge([LabFiles { ..random_lab(3, 1300, 1), layout: :by_animal }, random_lab(3, 1024, 2)])
 }

@@ -86,9 +86,11 @@ with open("north.bed", "wb") as north, open("south.bed", "wb") as south, \
         elif index < RETESTED:
             south.write(south_row(adult, random_markers() & random_markers()))
 
+    with_results = []
     for index, (sire, dam) in enumerate(parents):
         lamb = (gamete(adults[0 if index in WRONG_SIRES else sire]), gamete(adults[dam]))
         missing = random_markers() & random_markers() & random_markers() & random_markers()
+        with_results.append(MARKERS - bin(missing).count("1"))
         south.write(south_row(lamb, missing))
         expected.write(row(codes(lamb, missing)))
 
@@ -117,4 +119,5 @@ assert report("dropped") == []
 checks = report("parents")
 doubted = [(line[1], line[2], line[6]) for line in checks if line[6] != "consistent"]
 assert len(checks) == 2 * LAMBS
+assert all(int(line[4]) == with_results[int(line[1][len("lamb"):])] for line in checks)
 assert doubted == [(f"lamb{i}", "sire", "mismatch") for i in WRONG_SIRES]
