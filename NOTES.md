@@ -6,7 +6,8 @@
   two-bit results by animal or by marker, the marker descriptions, and the recorded parents.
 - **Does A/T against T/A show that opposite variants were counted?** Not by itself, since a
   laboratory that read the other DNA strand would describe the same coding that way. The same goes
-  for C/G. We drop such a marker, unless the user passes `--same-strand`.
+  for C/G, and for longer variants such as AC/GT. We drop such a marker, unless the user passes
+  `--same-strand`.
 - **What is "unreliable", and what is "too often"?** The spec gives no numbers. The defaults are
   10% missing or conflicting for a marker and 1% for a parent, and each is an option.
 - **What identifies an animal?** Its flock and its tag together, as in PLINK, so that two flocks'

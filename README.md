@@ -81,8 +81,8 @@ Proved, for every call that returns:
 - Reversing turns n copies into 2 - n, and leaves a missing result missing. Given which markers to
   reverse, recoding reverses those and no others, and never turns a missing result into a count.
 - Two descriptions of a marker are taken as opposite only if a named variant has changed sides and
-  no name says otherwise. Without `--same-strand`, the same one-base variants read from the other
-  strand are never taken as opposite.
+  no name says otherwise. Without `--same-strand`, the same variants read from the other strand
+  are never taken as opposite.
 - Pooling any number of results for one animal and marker gives a count exactly when one of them
   is that count and none is another. Otherwise it gives missing, and flags a conflict if they differ.
 - At one marker, a lamb conflicts with a parent exactly when one has 0 copies and the other 2, so

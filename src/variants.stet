@@ -51,11 +51,11 @@ pub fn compare(reference: Variants, described: Variants, same_strand: Bool) -> C
       and (described.other is none or described.other == reference.other))
 
   // The same coding, read from the other strand, is never mistaken for the opposite one.
-  claim if not same_strand and described == on_other_strand(reference) { result is not :opposite }
+  claim if not same_strand and is_other_strand(reference, described) { result is not :opposite }
 
   // Swapped variants are reversed, unless the other strand could explain them.
   claim if described.counted == reference.other and described.other == reference.counted {
-    if same_strand or (reference.is_complete() and described != on_other_strand(reference)) {
+    if same_strand or (reference.is_complete() and not is_other_strand(reference, described)) {
       result is :opposite
     }
   }
@@ -77,31 +77,40 @@ fn fits(described: Variant?, reference: Variant?) -> Bool {
   described is none or described == reference
 }
 
-// On the other strand, A/T reads as T/A, and C/G as G/C.
+// On the other strand, A/T reads as T/A, C/G as G/C, and AC/GT as GT/AC.
 fn Variants.tells_strands_apart(self) -> Bool {
-  counted = @counted else return false
-  other = @other else return false
-  not (counted == :letter('A') and other == :letter('T')
-    or counted == :letter('T') and other == :letter('A')
-    or counted == :letter('C') and other == :letter('G')
-    or counted == :letter('G') and other == :letter('C'))
-}
-
-spec fn on_other_strand(variants: Variants) -> Variants {
-  Variants { counted: paired_base(variants.counted), other: paired_base(variants.other) }
-}
-
-spec fn paired_base(variant: Variant?) -> Variant? {
-  base = try variant
-  if base == :letter('A') {
-    :letter('T')
-  } else if base == :letter('T') {
-    :letter('A')
-  } else if base == :letter('C') {
-    :letter('G')
-  } else if base == :letter('G') {
-    :letter('C')
-  } else {
-    base
+  match (@counted else return false, @other else return false) {
+    (:letter(a), :letter(b)) => complement(a) != b
+    (:longer(a), :longer(b)) => a.size != b.size
+      or any i in 0..a.size { complement(a[i]) != b[a.size - 1 - i] }
+    else => true
   }
+}
+
+table complement(base: u8) -> u8 {
+  'A'  => 'T'
+  'C'  => 'G'
+  'G'  => 'C'
+  'T'  => 'A'
+  else => base
+}
+
+spec fn is_other_strand(a: Variants, b: Variants) -> Bool {
+  reads_as(a.counted, b.counted) and reads_as(a.other, b.other)
+}
+
+// The other strand has the paired bases, and is read from the other end.
+spec fn reads_as(variant: Variant?, paired: Variant?) -> Bool {
+  match (variant, paired) {
+    (none, none) => true
+    (some(:letter(a)), some(:letter(b))) => are_paired(a, b)
+    (some(:longer(a)), some(:longer(b))) => a.size == b.size
+      and every i in 0..a.size { are_paired(a[i], b[a.size - 1 - i]) }
+    else => false
+  }
+}
+
+spec fn are_paired(a: u8, b: u8) -> Bool {
+  (a, b) is ('A', 'T') | ('T', 'A') | ('C', 'G') | ('G', 'C')
+    or (a == b and a is not 'A' | 'C' | 'G' | 'T')
 }

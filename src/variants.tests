@@ -16,6 +16,9 @@ expect compared("AT/A", "A/AT") == :opposite
 expect compared("A/T", "A/T") == :same
 expect compared("A/T", each("T/A", "0/A")) == :opposite_or_other_strand
 expect compared("G/C", "C/G") == :opposite_or_other_strand
+expect compared("AC/GT", each("GT/AC", "gt/0")) == :opposite_or_other_strand
+expect compared("AC/TG", "TG/AC") == :opposite
+expect compared("AC/GT", "GT/AC", same_strand: true) == :opposite
 expect compared("0/G", "G/0") == :opposite_or_other_strand
 expect compared("A/T", "T/A", same_strand: true) == :opposite
 
