@@ -49,6 +49,8 @@ fn Chromosome.parse(text: Str) -> Chromosome {
 
 // A ram lamb has no X from his sire or Y from his dam, and mitochondria only come from the dam.
 pub fn Chromosome.comes_from_both_parents(self) -> Bool {
+  claim result == (self is not :numbered(27 | 28 | 30))
+
   not [Special.x, :y, :mt].any(special => self == :numbered(special.number))
 }
 
@@ -193,10 +195,39 @@ fn first_placed(descriptions: [Description]) -> Description {
   descriptions.first_where(each => each.chromosome() is not :unplaced) else descriptions[0]
 }
 
+// Whether a table's line shows that it counts the same variant as the merged line, or the opposite.
+spec fn is_coded(line: Marker, is_reversed: Bool, merged: Marker, same_strand: Bool) -> Bool {
+  reference = Variants.parse(merged.counted, merged.other)
+  described = Variants.parse(line.counted, line.other)
+  if is_reversed {
+    variants.shows_opposite(reference, described, same_strand)
+  } else {
+    variants.shows_same(reference, described)
+  }
+}
+
 // The first description that names both variants sets the coding, and the first that names a
 // chromosome sets the place. Positions may differ, as they do between versions of the genome.
 fn reconcile(descriptions: [Description], same_strand: Bool) -> MergedMarker {
   require not descriptions.is_empty()
+
+  // Each description becomes a source, which is reversed only if it shows that it has to be.
+  claim if succeeds {
+    result.sources.size == descriptions.size and every i, each in descriptions {
+      result.sources[i].table == each.table
+        and result.sources[i].row == each.row
+        and is_coded(each.marker, result.sources[i].is_reversed, result.marker, same_strand)
+    }
+  }
+
+  // A marker isn't dropped if its descriptions are clear and agree.
+  claim if every each in descriptions {
+    each.variants().is_clear()
+      and each.variants() == descriptions[0].variants()
+      and each.chromosome() == descriptions[0].chromosome()
+  } {
+    succeeds
+  }
 
   if not descriptions.all(each => each.variants().is_clear()) { fail Mismatch.unclear_variants }
   reference = descriptions.first_where(each => each.variants().is_complete()) else descriptions[0]

@@ -31,27 +31,27 @@ pub fn Variants.is_clear(self) -> Bool { @counted != @other }
 
 pub fn Variants.is_complete(self) -> Bool { @counted is not none and @other is not none }
 
+// Every variant that's named is on the same side as in the reference.
+pub spec fn shows_same(reference: Variants, described: Variants) -> Bool {
+  (described.counted is none or described.counted == reference.counted)
+    and (described.other is none or described.other == reference.other)
+}
+
+// A named variant has changed sides, no name says otherwise, and the strand doesn't explain it.
+pub spec fn shows_opposite(reference: Variants, described: Variants, same_strand: Bool) -> Bool {
+  (described.counted is not none or described.other is not none)
+    and (described.counted is none or described.counted == reference.other)
+    and (described.other is none or described.other == reference.counted)
+    and (same_strand or not is_other_strand(reference, described))
+}
+
 pub fn compare(reference: Variants, described: Variants, same_strand: Bool) -> Comparison {
   require reference.is_clear(), described.is_clear()
 
-  // Reversing takes a named variant that has changed sides, and no name that says otherwise.
-  claim if result is :opposite {
-    (described.counted is not none and described.counted == reference.other)
-      or (described.other is not none and described.other == reference.counted)
-  }
-
-  claim if result is :opposite {
-    (described.counted is none or described.counted == reference.other)
-      and (described.other is none or described.other == reference.counted)
-  }
+  claim if result is :opposite { shows_opposite(reference, described, same_strand) }
 
   // Results are never taken as they are if they count something else.
-  claim (result is :same)
-    == ((described.counted is none or described.counted == reference.counted)
-      and (described.other is none or described.other == reference.other))
-
-  // The same coding, read from the other strand, is never mistaken for the opposite one.
-  claim if not same_strand and is_other_strand(reference, described) { result is not :opposite }
+  claim (result is :same) == shows_same(reference, described)
 
   // Swapped variants are reversed, unless the other strand could explain them.
   claim if described.counted == reference.other and described.other == reference.counted {
