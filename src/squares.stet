@@ -162,7 +162,7 @@ pub inline fn transpose_while(edit square: [Vector], prefetch: fn(Size)) {
 
 const group_rows = 16
 type Member = Int where 0 <= it < group_rows
-type Word = Int where 0 <= it < vector_words
+pub type Word = Int where 0 <= it < vector_words
 type Group = [Vector; group_rows]
 
 // The index in the same group as `index`, that has the place of `other` in its own.

@@ -133,11 +133,10 @@ pub fn Strip.finish(edit self, markers: Size) -> List<Tally> {
 }
 
 simd fn Strip.tallies(self, markers: Size) -> List<Tally> {
-  (results, overlaps) = (@results[..], @overlaps[..])
-  present = counting.count_lanes(results.size, (i, word) => packed.with_results(results[i][word]))
-  repeated = counting.count_lanes(overlaps.size, (i, word) => overlaps[i].repeated[word])
-  conflicts = counting.count_lanes(overlaps.size, (i, word) => overlaps[i].conflicts[word])
-  var tested = counting.count_lanes(overlaps.size, (i, word) => overlaps[i].tested[word])
+  present = counting.count_lanes(@results, (vector, word) => packed.with_results(vector[word]))
+  repeated = counting.count_lanes(@overlaps, (overlap, word) => overlap.repeated[word])
+  conflicts = counting.count_lanes(@overlaps, (overlap, word) => overlap.conflicts[word])
+  var tested = counting.count_lanes(@overlaps, (overlap, word) => overlap.tested[word])
   for layer in @layers {
     for lane in 0..side {
       if squares.has(layer.coding.tested, lane) { tested[lane] += layer.animals }
