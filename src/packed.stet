@@ -38,6 +38,44 @@ pub type LaneSet = u64
 
 pub fn has(set: LaneSet, lane: Lane) -> Bool { ((set >> (2 * lane)) & 1) == 1 }
 
+pub proof fn complement_has_the_rest(set: LaneSet, lane: Lane) {
+  claim has(~set, lane) == not has(set, lane) by bits
+}
+
+// How many of the lanes before `end` a set has.
+pub spec fn size_below(set: LaneSet, end: Int) -> Int {
+  require 0 <= end <= lanes
+
+  if end == 0 { 0 } else { size_below(set, end - 1) + Int(has(set, end - 1)) }
+}
+
+pub inline fn size(set: LaneSet) -> Int {
+  proved require (set & ~low_bits) == 0
+
+  claim result == size_below(set, lanes) by { ones_are_lanes(set, lanes - 1) }
+
+  set.count_ones()
+}
+
+proof fn ones_are_lanes(set: LaneSet, end: Lane) {
+  require (set & ~low_bits) == 0
+
+  claim set.count_ones() == size_below(set, end) + (set >> (2 * end)).count_ones()
+
+  if end > 0 {
+    ones_are_lanes(set, end - 1)
+    rest = set >> (2 * (end - 1))
+    prove (rest & 2) == 0 and (rest >> 2) == (set >> (2 * end)) by bits
+    lowest_lane_counts(rest)
+  }
+}
+
+proof fn lowest_lane_counts(set: LaneSet) {
+  require (set & 2) == 0
+
+  claim set.count_ones() == (set >> 2).count_ones() + Int((set & 1) == 1)
+}
+
 pub fn for_each<E>(set: LaneSet, visit: fn(Lane) fails E) {
   var left = set
   while left != 0 {

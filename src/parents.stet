@@ -3,7 +3,7 @@ import parallel
 import ./animals { Field, Roster }
 import ./packed { LaneSet, at, has, lanes }
 import ./quality { Percent }
-import ./squares { Vector, vector_words }
+import ./squares { Vector, Word, cell, side, vector_words }
 
 // In the order that they're reported.
 pub table Verdict | message: Str {
@@ -158,7 +158,17 @@ pub simd fn compare_trios(
 ) {
   require counts.size == trios.size
 
+  claim every index, trio in trios {
+    has_added(counts[index], old counts[index], results, inherited, trio)
+  }
+
   for index, trio in trios {
+    invariant every i in 0..index {
+      has_added(counts[i], old counts[i], results, inherited, trios[i])
+    }
+
+    invariant every i in index..counts.size { counts[i] == old counts[i] }
+
     if index + lookahead < trios.size {
       later = trios[index + lookahead]
       results.prefetch(later.lamb)
@@ -166,25 +176,115 @@ pub simd fn compare_trios(
       results.prefetch(later.parents[1])
     }
 
-    // The four counts share a word, so that the vector's words are only added up once.
     (own, first, second) = (results[trio.lamb], results[trio.parents[0]], results[trio.parents[1]])
-    var sum: u64 = 0
-    for word in 0..vector_words {
-      lamb = packed.without(own[word], ~inherited[word])
-      sum += u64(comparable(lamb, first[word]).count_ones())
-        | (u64(conflicting(lamb, first[word]).count_ones()) << 16)
-        | (u64(comparable(lamb, second[word]).count_ones()) << 32)
-        | (u64(conflicting(lamb, second[word]).count_ones()) << 48)
-    }
+    counts[index].add(compare_trio(own, first, second, inherited))
+  }
+}
 
-    counts[index].add(Counts {
-      totals: [
-        u32(sum & 0xffff),
-        u32((sum >> 16) & 0xffff),
-        u32((sum >> 32) & 0xffff),
-        u32(sum >> 48),
-      ],
-    })
+pub spec fn has_added(
+  now: Counts,
+  before: Counts,
+  results: [Vector],
+  inherited: Vector,
+  trio: Trio,
+) -> Bool {
+  trio.lamb < results.size and every slot in 0..2 {
+    trio.parents[slot] < results.size
+      and now.totals[2 * slot]
+        == before.totals[2 * slot]
+          + compared_in(results[trio.lamb], results[trio.parents[slot]], inherited, side)
+      and now.totals[2 * slot + 1]
+        == before.totals[2 * slot + 1]
+          + conflicts_in(results[trio.lamb], results[trio.parents[slot]], inherited, side)
+  }
+}
+
+// At how many of the first `markers` lanes, of those that are inherited, both animals have results.
+spec fn compared_in(lamb: Vector, parent: Vector, inherited: Vector, markers: Int) -> Int {
+  require 0 <= markers <= side
+  claim 0 <= result <= markers
+
+  if markers == 0 { return 0 }
+  last = markers - 1
+  compared_in(lamb, parent, inherited, last) + Int(
+    squares.has(inherited, last)
+      and cell(lamb, last) is not :missing
+      and cell(parent, last) is not :missing
+  )
+}
+
+// At how many of them one has 0 copies and the other has 2.
+spec fn conflicts_in(lamb: Vector, parent: Vector, inherited: Vector, markers: Int) -> Int {
+  require 0 <= markers <= side
+  claim 0 <= result <= markers
+
+  if markers == 0 { return 0 }
+  last = markers - 1
+  conflicts_in(lamb, parent, inherited, last) + Int(
+    squares.has(inherited, last)
+      and (cell(lamb, last), cell(parent, last)) is (:zero, :two) | (:two, :zero)
+  )
+}
+
+inline fn compare_trio(own: Vector, first: Vector, second: Vector, inherited: Vector) -> Counts {
+  claim result.totals[0] == compared_in(own, first, inherited, side)
+  claim result.totals[1] == conflicts_in(own, first, inherited, side)
+  claim result.totals[2] == compared_in(own, second, inherited, side)
+  claim result.totals[3] == conflicts_in(own, second, inherited, side)
+
+  // The four counts share a word, so that the vector's words are only added up once.
+  var sum: u64 = 0
+  for word in 0..vector_words {
+    invariant sum
+      == compared_in(own, first, inherited, word * lanes)
+        + 0x1_0000 * conflicts_in(own, first, inherited, word * lanes)
+        + 0x1_0000_0000 * compared_in(own, second, inherited, word * lanes)
+        + 0x1_0000_0000_0000 * conflicts_in(own, second, inherited, word * lanes)
+
+    lamb = packed.without(own[word], ~inherited[word])
+    proof word_is_counted(own, first, inherited, word, lanes)
+    proof word_is_counted(own, second, inherited, word, lanes)
+    sum += side_by_side(
+      packed.size(comparable(lamb, first[word])),
+      packed.size(conflicting(lamb, first[word])),
+      packed.size(comparable(lamb, second[word])),
+      packed.size(conflicting(lamb, second[word])),
+    )
+  }
+
+  Counts {
+    totals: [
+      u32(sum & 0xffff),
+      u32((sum >> 16) & 0xffff),
+      u32((sum >> 32) & 0xffff),
+      u32(sum >> 48),
+    ],
+  }
+}
+
+type Ones = Int where 0 <= it <= 64
+
+inline fn side_by_side(a: Ones, b: Ones, c: Ones, d: Ones) -> u64 {
+  claim result == a + 0x1_0000 * b + 0x1_0000_0000 * c + 0x1_0000_0000_0000 * d by bits
+
+  u64(a) | (u64(b) << 16) | (u64(c) << 32) | (u64(d) << 48)
+}
+
+proof fn word_is_counted(own: Vector, parent: Vector, inherited: Vector, word: Word, end: Int) {
+  require 0 <= end <= lanes
+
+  spec lamb = packed.without(own[word], ~inherited[word])
+  claim compared_in(own, parent, inherited, word * lanes + end)
+    == compared_in(own, parent, inherited, word * lanes)
+      + packed.size_below(comparable(lamb, parent[word]), end)
+  claim conflicts_in(own, parent, inherited, word * lanes + end)
+    == conflicts_in(own, parent, inherited, word * lanes)
+      + packed.size_below(conflicting(lamb, parent[word]), end)
+
+  if end > 0 {
+    word_is_counted(own, parent, inherited, word, end - 1)
+    packed.complement_has_the_rest(inherited[word], end - 1)
+    prove (word * lanes + end - 1) / lanes == word and (word * lanes + end - 1) % lanes == end - 1
   }
 }
 

@@ -11,7 +11,7 @@ pub type Vector = [u64; vector_words]
 pub const zeros: Vector = [0; vector_words]
 
 // Whether a vector of lane sets has a lane.
-pub fn has(sets: Vector, lane: Size) -> Bool { packed.has(sets[lane / lanes], lane % lanes) }
+pub fn has(sets: Vector, lane: Index) -> Bool { packed.has(sets[lane / lanes], lane % lanes) }
 
 pub fn add(edit sets: Vector, lane: Size) { sets[lane / lanes] |= u64(1) << (2 * (lane % lanes)) }
 
