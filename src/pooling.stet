@@ -20,6 +20,17 @@ pub fn Pool.adding(self, word: u64) -> Pool {
     }
   }
 
+  claim every lane in 0..packed.lanes {
+    (at(result.seen, lane) is :missing)
+      == (at(@seen, lane) is :missing and at(word, lane) is :missing)
+  } by bits
+
+  claim every lane in 0..packed.lanes {
+    has(result.repeated, lane)
+      == (has(@repeated, lane)
+        or (at(@seen, lane) is not :missing and at(word, lane) is not :missing))
+  } by bits
+
   repeated = packed.with_results(@seen) & packed.with_results(word)
   Pool {
     seen: @seen | word,
@@ -68,6 +79,15 @@ pub proof fn pooling_is_right(words: [u64], lane: Lane) {
     gives_one_more(words, lane, :one)
     gives_one_more(words, lane, :two)
   }
+}
+
+// A lane counts as repeated if two or more of the words have a result there.
+pub proof fn repeats_are_right(words: [u64], lane: Lane) {
+  spec results = words.count(word => at(word, lane) is not :missing)
+  claim has(pooled(words).repeated, lane) == (results >= 2)
+  claim (at(pooled(words).seen, lane) is :missing) == (results == 0)
+
+  if not words.is_empty() { repeats_are_right(words[..words.size - 1], lane) }
 }
 
 proof fn gives_one_more(words: [u64], lane: Lane, genotype: Genotype) {
