@@ -124,6 +124,8 @@ data Layer { table: Size, coding: Coding, picked: Picked }
 
 // Pools the strip that begins at the marker `first`. It reads rows into `bytes`.
 fn Job.pool(self, first: Size, edit strip: Strip, edit bytes: List<u8>) -> Findings {
+  claim if succeeds { strip.is_merged() }
+
   markers = @markers[first..].first_items(side)
   var scratch = Scratch { bytes: bytes.take() }
   layers = @pick_layers(markers, edit scratch)
@@ -131,9 +133,13 @@ fn Job.pool(self, first: Size, edit strip: Strip, edit bytes: List<u8>) -> Findi
   var square = List.filled(side, zeros)
   strip.begin(@roster.animals.size)
   for layer in layers {
+    invariant strip.is_pooling()
+
     strip.begin_layer(layer.coding)
     positions = @roster.positions[layer.table][..]
     for start in 0..positions.size by side {
+      invariant strip.is_pooling()
+
       animals = positions[start..].first_items(side)
       @tables[layer.table].load_square(layer.picked, scratch, start, edit square, row => {
         if animals.get(row) is some(animal) { strip.results.prefetch(animal) }

@@ -41,7 +41,7 @@ pub fn Pool.adding(self, word: u64) -> Pool {
 
 pub fn Pool.results(self) -> u64 { packed.without(@seen, @conflicts) }
 
-spec fn pooled(words: [u64]) -> Pool {
+pub spec fn pooled(words: [u64]) -> Pool {
   last = words.last() else return Pool {}
   pooled(words[..words.size - 1]).adding(last)
 }
@@ -50,11 +50,11 @@ spec fn differ(a: Genotype, b: Genotype) -> Bool {
   a is not :missing and b is not :missing and a != b
 }
 
-spec fn gives(words: [u64], lane: Lane, genotype: Genotype) -> Bool {
+pub spec fn gives(words: [u64], lane: Lane, genotype: Genotype) -> Bool {
   any word in words { at(word, lane) == genotype }
 }
 
-spec fn disagree(words: [u64], lane: Lane) -> Bool {
+pub spec fn disagree(words: [u64], lane: Lane) -> Bool {
   (gives(words, lane, :zero) and gives(words, lane, :one))
     or (gives(words, lane, :zero) and gives(words, lane, :two))
     or (gives(words, lane, :one) and gives(words, lane, :two))

@@ -4,7 +4,9 @@ import ./counting
 import ./packed { LaneSet }
 import ./pooling { Pool }
 import ./quality { Tally }
-import ./squares { Vector, side, vector_words, zeros }
+import ./squares { Index, Vector, Word, cell, side, vector_words, zeros }
+
+part proofs/strips
 
 // How to read one table's codes: the lanes that it has a marker for, and those that it reverses.
 pub data Coding { tested: Vector = zeros, reversed: Vector = zeros }
@@ -23,25 +25,61 @@ pub data Overlap {
 // A set of vectors with the same coding, and the animals that have no others.
 data Layer { coding: Coding, animals: Size = 0 }
 
+// One table's codes for one animal.
+pub data Entry { animal: Size, codes: Vector, coding: Coding }
+
+// The results that the entries give for an animal, in the merged coding.
+pub spec fn given(entries: [Entry], animal: Int, word: Word) -> [u64] {
+  last = entries.last() else return []
+  earlier = given(entries[..entries.size - 1], animal, word)
+  if last.animal != animal { return earlier }
+  earlier + [recoded(last.codes[word], last.coding.tested[word], last.coding.reversed[word])]
+}
+
+pub spec fn pool_of(entries: [Entry], animal: Int, word: Word) -> Pool {
+  pooling.pooled(given(entries, animal, word))
+}
+
+pub spec fn is_tested(entries: [Entry], animal: Int, lane: Index) -> Bool {
+  last = entries.last() else return false
+  is_tested(entries[..entries.size - 1], animal, lane)
+    or (last.animal == animal and squares.has(last.coding.tested, lane))
+}
+
 pub type Strip {
   pub readonly results: List<Vector> = [],  // by animal
   pub readonly overlaps: List<Overlap> = [],
   added: List<Added> = [],
   layers: List<Layer> = [],
+  pub readonly entries: ProofOnly<List<Entry>> = proof_only([]),  // all that were added
 }
 
 pub fn Strip.new() -> Strip { Strip {} }
 
 // Starts again, in the same memory.
 pub fn Strip.begin(edit self, animals: Size) {
+  claim @is_pooling() and @entries.is_empty() and @results.size == animals
+
+  @entries = proof_only([])
+  @results.truncate(animals)
   @results.grow_to(animals, zeros)
+  @added.clear()
   @added.grow_to(animals, :nothing)
-  @added.fill(:nothing)
   @overlaps.clear()
   @layers.clear()
 }
 
-pub fn Strip.begin_layer(edit self, coding: Coding) { @layers.push(Layer { coding }) }
+pub fn Strip.begin_layer(edit self, coding: Coding) {
+  proved require @is_pooling()
+
+  claim @is_pooling() and @coding() == coding
+  claim @entries == old @entries and @results.size == old @results.size
+
+  @layers.push(Layer { coding })
+}
+
+// That of the current layer.
+pub spec fn Strip.coding(self) -> Coding? { @layers.last()?.coding }
 
 // Turns a file's codes into results in the merged coding.
 pub inline fn recoded(codes: u64, tested: LaneSet, reversed: LaneSet) -> u64 {
@@ -68,68 +106,180 @@ pub inline fn recoded(codes: u64, tested: LaneSet, reversed: LaneSet) -> u64 {
 // Adds a vector of the current layer for each of `animals`.
 pub simd fn Strip.add(edit self, codes: [Vector], animals: [Size]) {
   require codes.size >= animals.size
+  proved require @is_pooling()
+
+  claim @is_pooling() and @coding() == old @coding() and @results.size == old @results.size
+  claim @entries.size == old @entries.size + animals.size and (old @entries).is_prefix_of(@entries)
+  claim every i, animal in animals {
+    entry = @entries[old @entries.size + i]
+    entry.animal == animal and entry.codes == codes[i] and entry.coding == @coding()
+  }
 
   layer = u32(@layers.size - 1)
-  Coding { tested, reversed } = @layers[layer].coding
+  coding = @layers[layer].coding
   var firsts = 0
   for i, animal in animals {
-    var vector = zeros
-    for word in 0..vector_words {
-      vector[word] = recoded(codes[i][word], tested[word], reversed[word])
+    invariant @is_linked() and @follows(@entries) and @counts_layers(firsts)
+    invariant @layers.size == layer + 1 and @layers[layer].coding == coding
+    invariant @results.size == old @results.size
+    invariant @entries.size == old @entries.size + i and (old @entries).is_prefix_of(@entries)
+    invariant every k in 0..i {
+      @entries[old @entries.size + k] == Entry { animal: animals[k], codes: codes[k], coding }
     }
 
+    var vector = zeros
+    for word in 0..vector_words {
+      vector[word] = recoded(codes[i][word], coding.tested[word], coding.reversed[word])
+    }
+
+    spec before = self
     if @added[animal] is :nothing {
-      @added[animal] = :one(layer)
-      @results[animal] = vector
+      @start_pool(animal, vector, layer)
       firsts += 1
     } else {
       @layers[layer].animals += replace(edit firsts, 0)
-      @pool(animal, vector, tested)
+      prove @is_linked() and @counts_layers(0) and @has_pools_of(before)
+      @pool(animal, vector, coding.tested)
     }
+
+    prove @has_one_more(before, animal, vector, coding.tested)
+    proof follows_one_more(
+      before,
+      self,
+      @entries,
+      Entry { animal, codes: codes[i], coding },
+      vector,
+    )
+    @entries = proof_only(@entries + [Entry { animal, codes: codes[i], coding }])
   }
 
   @layers[layer].animals += firsts
 }
 
+inline fn Strip.start_pool(edit self, animal: Size, vector: Vector, layer: u32) {
+  proved require @is_linked(),
+    layer < @layers.size,
+    animal < @added.size,
+    @added[animal] is :nothing
+
+  claim @layers == old @layers and @entries == old @entries
+  claim @added == (old @added).with_item_at(animal, :one(layer))
+  claim @is_linked() and @has_one_more(old self, animal, vector, @layers[layer].coding.tested)
+
+  @added[animal] = :one(layer)
+  @results[animal] = vector
+}
+
 inline fn Strip.pool(edit self, animal: Size, vector: Vector, tested: Vector) {
-  if @added[animal] is :one(layer) {
-    @layers[layer].animals -= 1
-    @added[animal] = :several(u32(@overlaps.size))
-    @overlaps.push(Overlap { animal, tested: @layers[layer].coding.tested })
+  proved require @is_linked(), @counts_layers(0)
+
+  claim @is_linked() and @counts_layers(0) and @is_like(old self)
+  claim @has_one_more(old self, animal, vector, tested)
+
+  @make_overlap(animal)
+  :several(index) = @added[animal] else panic("the animal has a vector already")
+  @overlaps[index].add(edit @results[animal], vector, tested)
+}
+
+inline fn Strip.make_overlap(edit self, animal: Size) {
+  proved require @is_linked(), @counts_layers(0)
+
+  claim @is_linked() and @counts_layers(0) and @is_like(old self)
+  claim @has_pools_of(old self)
+
+  :one(layer) = @added[animal] else return
+  @layers[layer].animals -= 1
+  @added[animal] = :several(u32(@overlaps.size))
+  @overlaps.push(Overlap { animal, tested: @layers[layer].coding.tested })
+}
+
+inline fn Overlap.pool(self, seen: Vector, word: Word) -> Pool {
+  Pool { seen: seen[word], repeated: @repeated[word], conflicts: @conflicts[word] }
+}
+
+inline fn Overlap.add(edit self, edit seen: Vector, vector: Vector, tested: Vector) {
+  claim @animal == old @animal
+  claim every word in 0..vector_words {
+    @pool(seen, word) == (old self).pool(old seen, word).adding(vector[word])
+      and @tested[word] == (old @tested[word] | tested[word])
   }
 
-  :several(index) = @added[animal] else panic("the animal has a vector already")
-  edit overlap = @overlaps[index]
-  edit seen = @results[animal]
-  for word in 0..vector_words {
-    before = Pool {
-      seen: seen[word],
-      repeated: overlap.repeated[word],
-      conflicts: overlap.conflicts[word],
-    }
+  claim every lane in 0..side {
+    squares.has(@tested, lane) == (squares.has(old @tested, lane) or squares.has(tested, lane))
+  }
 
-    pool = before.adding(vector[word])
+  for word in 0..vector_words {
+    pool = @pool(seen, word).adding(vector[word])
     seen[word] = pool.seen
-    overlap.repeated[word] = pool.repeated
-    overlap.conflicts[word] = pool.conflicts
-    overlap.tested[word] |= tested[word]
+    @repeated[word] = pool.repeated
+    @conflicts[word] = pool.conflicts
+    @tested[word] |= tested[word]
   }
 }
 
 // Leaves `results` with the merged ones, and returns a tally for each of the first `markers` lanes.
 pub fn Strip.finish(edit self, markers: Size) -> List<Tally> {
+  proved require @is_pooling()
+
+  claim @entries == old @entries and @results.size == old @results.size
+  claim @is_merged() by { settled_is_merged(old self, self) }
+
+  @settle()
+  @tallies(markers)
+}
+
+pub spec fn Strip.is_merged(self) -> Bool {
+  every animal in 0..@results.size {
+    every lane in 0..side { @is_merged_at(animal, lane) }
+  }
+}
+
+// An overlap flags a conflict exactly if the entries disagree, and the animal has a count exactly
+// if one of them gives it and none gives another.
+spec fn Strip.is_merged_at(self, animal: Int, lane: Index) -> Bool {
+  require 0 <= animal < @results.size
+
+  words = given(@entries, animal, lane / packed.lanes)
+  disagree = pooling.disagree(words, lane % packed.lanes)
+  is_flagged = any each in @overlaps { each.animal == animal and squares.has(each.conflicts, lane) }
+  is_flagged == disagree and every count: packed.Genotype {
+    is_agreed = pooling.gives(words, lane % packed.lanes, count) and not disagree
+    count is :missing or (cell(@results[animal], lane) == count) == is_agreed
+  }
+}
+
+// Clears the results that conflict, and those that are left from the last strip.
+fn Strip.settle(edit self) {
+  proved require @is_linked()
+
+  claim @is_settled(old self)
+
   for animal, added in @added {
+    invariant @results.size == @added.size
+    invariant every other, each in @added {
+      @results[other]
+        == if other < animal and each is :nothing { zeros } else { old @results[other] }
+    }
+
     if added is :nothing { @results[animal] = zeros }
   }
 
-  for overlap in @overlaps {
-    edit seen = @results[overlap.animal]
-    for word in 0..vector_words {
-      seen[word] = Pool { seen: seen[word], conflicts: overlap.conflicts[word] }.results()
+  for done, overlap in @overlaps {
+    invariant @results.size == @added.size
+    invariant every animal, added in @added {
+      every word in 0..vector_words {
+        @results[animal][word]
+          == if added is :several(index) and index >= done {
+            old @results[animal][word]
+          } else {
+            (old self).pool_at(animal, word).results()
+          }
+      }
     }
-  }
 
-  @tallies(markers)
+    edit seen = @results[overlap.animal]
+    for word in 0..vector_words { seen[word] = overlap.pool(seen, word).results() }
+  }
 }
 
 simd fn Strip.tallies(self, markers: Size) -> List<Tally> {

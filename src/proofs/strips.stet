@@ -1,0 +1,154 @@
+// How a strip's fields stand for a pool for each animal.
+part of strips
+
+// True from `begin` until `finish`.
+pub spec fn Strip.is_pooling(self) -> Bool {
+  @is_linked() and @follows(@entries) and @counts_layers(0)
+}
+
+// Each overlap belongs to one animal, and every index is in range.
+spec fn Strip.is_linked(self) -> Bool {
+  @results.size == @added.size
+    and (every animal, added in @added {
+      match added {
+        :nothing => true
+        :one(layer) => layer < @layers.size
+        :several(index) => index < @overlaps.size and @overlaps[index].animal == animal
+      }
+    })
+    and every index, overlap in @overlaps {
+      overlap.animal < @added.size and @added[overlap.animal] is :several(own) and own == index
+    }
+}
+
+// Each layer counts its animals, except for `pending` of the last one's.
+spec fn Strip.counts_layers(self, pending: Int) -> Bool {
+  every index, layer in @layers {
+    @added.count(added => added is :one(own) and own == index)
+      == layer.animals + if index == @layers.size - 1 { pending } else { 0 }
+  }
+}
+
+spec fn Strip.pool_at(self, animal: Int, word: Word) -> Pool {
+  require @is_linked(), 0 <= animal < @added.size
+
+  match @added[animal] {
+    :nothing => Pool {}
+    :one(_) => Pool { seen: @results[animal][word] }
+    :several(index) => @overlaps[index].pool(@results[animal], word)
+  }
+}
+
+spec fn Strip.tests(self, added: Added, lane: Index) -> Bool {
+  match added {
+    :nothing => false
+    :one(layer) => layer < @layers.size and squares.has(@layers[layer].coding.tested, lane)
+    :several(index) => index < @overlaps.size and squares.has(@overlaps[index].tested, lane)
+  }
+}
+
+spec fn Strip.follows(self, entries: [Entry]) -> Bool {
+  require @is_linked()
+
+  every animal, added in @added {
+    (every word in 0..vector_words { @pool_at(animal, word) == pool_of(entries, animal, word) })
+      and every lane in 0..side { @tests(added, lane) == is_tested(entries, animal, lane) }
+  }
+}
+
+spec fn Strip.is_like(self, before: Strip) -> Bool {
+  @added.size == before.added.size
+    and @layers.size == before.layers.size
+    and @coding() == before.coding()
+    and @entries == before.entries
+}
+
+spec fn Strip.has_pools_of(self, before: Strip) -> Bool {
+  @is_linked()
+    and before.is_linked()
+    and @added.size == before.added.size
+    and every animal, added in @added {
+      (every word in 0..vector_words { @pool_at(animal, word) == before.pool_at(animal, word) })
+        and every lane in 0..side {
+          @tests(added, lane) == before.tests(before.added[animal], lane)
+        }
+    }
+}
+
+spec fn Strip.has_one_more(
+  self,
+  before: Strip,
+  owner: Size,
+  vector: Vector,
+  tested: Vector,
+) -> Bool {
+  @is_linked()
+    and before.is_linked()
+    and @added.size == before.added.size
+    and every animal, added in @added {
+      (every word in 0..vector_words {
+        pool = before.pool_at(animal, word)
+        @pool_at(animal, word) == if animal == owner { pool.adding(vector[word]) } else { pool }
+      })
+        and every lane in 0..side {
+          @tests(added, lane)
+            == (before.tests(before.added[animal], lane)
+              or (animal == owner and squares.has(tested, lane)))
+        }
+    }
+}
+
+proof fn follows_one_more(
+  before: Strip,
+  after: Strip,
+  entries: [Entry],
+  entry: Entry,
+  vector: Vector,
+) {
+  require after.has_one_more(before, entry.animal, vector, entry.coding.tested),
+    before.follows(entries)
+  require every word in 0..vector_words {
+    vector[word]
+      == recoded(entry.codes[word], entry.coding.tested[word], entry.coding.reversed[word])
+  }
+
+  claim after.follows(entries + [entry])
+
+  prove every animal in 0..after.added.size {
+    every word in 0..vector_words {
+      after.pool_at(animal, word) == pool_of(entries + [entry], animal, word)
+    }
+  } by {
+    pool_of_one_more(entries, entry, animal, word)
+  }
+}
+
+proof fn pool_of_one_more(entries: [Entry], entry: Entry, animal: Int, word: Word) {
+  spec pool = pool_of(entries, animal, word)
+  spec more = recoded(entry.codes[word], entry.coding.tested[word], entry.coding.reversed[word])
+  claim pool_of(entries + [entry], animal, word)
+    == if animal == entry.animal { pool.adding(more) } else { pool }
+}
+
+spec fn Strip.is_settled(self, before: Strip) -> Bool {
+  before.is_linked()
+    and self == Strip { ..before, results: @results }
+    and @results.size == before.results.size
+    and every animal, results in @results {
+      every word in 0..vector_words { results[word] == before.pool_at(animal, word).results() }
+    }
+}
+
+proof fn settled_is_merged(before: Strip, after: Strip) {
+  require before.is_pooling(), after.is_settled(before)
+
+  claim after.is_merged()
+
+  prove every animal in 0..after.results.size {
+    every lane in 0..side { after.is_merged_at(animal, lane) }
+  } by {
+    pooling.pooling_is_right(given(after.entries, animal, lane / packed.lanes), lane % packed.lanes)
+    prove before.pool_at(animal, lane / packed.lanes)
+      == pool_of(after.entries, animal, lane / packed.lanes)
+  }
+}
