@@ -81,11 +81,14 @@ pub proof fn pooling_is_right(words: [u64], lane: Lane) {
   }
 }
 
-// A lane counts as repeated if two or more of the words have a result there.
+pub spec fn repeat(words: [u64], lane: Lane) -> Bool {
+  words.count(word => at(word, lane) is not :missing) >= 2
+}
+
 pub proof fn repeats_are_right(words: [u64], lane: Lane) {
-  spec results = words.count(word => at(word, lane) is not :missing)
-  claim has(pooled(words).repeated, lane) == (results >= 2)
-  claim (at(pooled(words).seen, lane) is :missing) == (results == 0)
+  claim has(pooled(words).repeated, lane) == repeat(words, lane)
+  claim (at(pooled(words).seen, lane) is :missing)
+    == (words.count(word => at(word, lane) is not :missing) == 0)
 
   if not words.is_empty() { repeats_are_right(words[..words.size - 1], lane) }
 }

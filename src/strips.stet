@@ -224,6 +224,11 @@ pub fn Strip.finish(edit self, markers: Size) -> List<Tally> {
   claim @entries == old @entries and @results.size == old @results.size
   claim @is_merged() by { settled_is_merged(old self, self) }
 
+  claim result.size == markers <= side
+  claim every lane, tally in result { @has_tally(lane, tally) } by {
+    tally_is_right(old self, self, lane, tally)
+  }
+
   @settle()
   @tallies(markers)
 }
@@ -246,6 +251,18 @@ spec fn Strip.is_merged_at(self, animal: Int, lane: Index) -> Bool {
     is_agreed = pooling.gives(words, lane % packed.lanes, count) and not disagree
     count is :missing or (cell(@results[animal], lane) == count) == is_agreed
   }
+}
+
+// The tally counts the animals of each kind.
+pub spec fn Strip.has_tally(self, lane: Index, tally: Tally) -> Bool {
+  animals = range_list(0, @results.size)
+  (word, place) = (lane / packed.lanes, lane % packed.lanes)
+  tally.tested == animals.count(animal => is_tested(@entries, animal, lane))
+    and tally.tested - tally.missing == @results.count(each => cell(each, lane) is not :missing)
+    and tally.repeated
+      == animals.count(animal => pooling.repeat(given(@entries, animal, word), place))
+    and tally.conflicts
+      == animals.count(animal => pooling.disagree(given(@entries, animal, word), place))
 }
 
 // Clears the results that conflict, and those that are left from the last strip.
@@ -283,14 +300,22 @@ fn Strip.settle(edit self) {
 }
 
 simd fn Strip.tallies(self, markers: Size) -> List<Tally> {
+  require markers <= side
+
+  claim result.size == markers and every lane, tally in result { @adds_up_to(lane, tally) }
+
   present = counting.count_lanes(@results, (vector, word) => packed.with_results(vector[word]))
   repeated = counting.count_lanes(@overlaps, (overlap, word) => overlap.repeated[word])
   conflicts = counting.count_lanes(@overlaps, (overlap, word) => overlap.conflicts[word])
   var tested = counting.count_lanes(@overlaps, (overlap, word) => overlap.tested[word])
-  for layer in @layers {
-    for lane in 0..side {
-      if squares.has(layer.coding.tested, lane) { tested[lane] += layer.animals }
+  for done, layer in @layers {
+    invariant every lane in 0..side {
+      tested[lane]
+        == @overlaps.count(each => squares.has(each.tested, lane))
+          + tested_in(@layers[..done], lane)
     }
+
+    layer.add_tested(edit tested)
   }
 
   List.filled_by(markers, lane => Tally {
@@ -299,6 +324,16 @@ simd fn Strip.tallies(self, markers: Size) -> List<Tally> {
     repeated: repeated[lane],
     conflicts: conflicts[lane],
   })
+}
+
+inline fn Layer.add_tested(self, edit tested: [Size; side]) {
+  claim every lane in 0..side {
+    tested[lane] == old tested[lane] + if squares.has(@coding.tested, lane) { @animals } else { 0 }
+  }
+
+  for lane in 0..side {
+    if squares.has(@coding.tested, lane) { tested[lane] += @animals }
+  }
 }
 
 // Fills `out` with a .bed file's row for each of `lanes`.

@@ -152,3 +152,74 @@ proof fn settled_is_merged(before: Strip, after: Strip) {
       == pool_of(after.entries, animal, lane / packed.lanes)
   }
 }
+
+// The animals that were tested at a lane, among those that are only in one of these layers.
+spec fn tested_in(layers: [Layer], lane: Index) -> Int {
+  layers.sum(layer => if squares.has(layer.coding.tested, lane) { layer.animals } else { 0 })
+}
+
+spec fn Strip.adds_up_to(self, lane: Index, tally: Tally) -> Bool {
+  tally.tested == @overlaps.count(each => squares.has(each.tested, lane)) + tested_in(@layers, lane)
+    and tally.tested - tally.missing == @results.count(each => cell(each, lane) is not :missing)
+    and tally.repeated == @overlaps.count(each => squares.has(each.repeated, lane))
+    and tally.conflicts == @overlaps.count(each => squares.has(each.conflicts, lane))
+}
+
+spec fn is_among(added: Added, overlaps: [Overlap], test: fn(Overlap) -> Bool) -> Bool {
+  added is :several(index) and index < overlaps.size and test(overlaps[index])
+}
+
+// Counting overlaps counts their animals.
+proof fn overlaps_are_animals(strip: Strip, end: Size, test: fn(Overlap) -> Bool) {
+  require strip.is_linked(), end <= strip.overlaps.size
+
+  claim strip.overlaps[..end].count(test)
+    == strip.added.count(added => is_among(added, strip.overlaps[..end], test))
+
+  if end > 0 {
+    overlaps_are_animals(strip, end - 1, test)
+    count_differs_at(
+      strip.added,
+      strip.overlaps[end - 1].animal,
+      added => is_among(added, strip.overlaps[..end], test),
+      added => is_among(added, strip.overlaps[..end - 1], test),
+    )
+  }
+}
+
+spec fn is_tested_in(added: Added, layers: [Layer], lane: Index) -> Bool {
+  added is :one(layer) and layer < layers.size and squares.has(layers[layer].coding.tested, lane)
+}
+
+proof fn layers_are_animals(strip: Strip, end: Size, lane: Index) {
+  require strip.counts_layers(0), end <= strip.layers.size
+
+  claim tested_in(strip.layers[..end], lane)
+    == strip.added.count(added => is_tested_in(added, strip.layers[..end], lane))
+
+  if end > 0 { layers_are_animals(strip, end - 1, lane) }
+}
+
+proof fn tally_is_right(before: Strip, after: Strip, lane: Index, tally: Tally) {
+  require before.is_pooling(), after.is_settled(before), after.adds_up_to(lane, tally)
+
+  claim after.has_tally(lane, tally)
+
+  (word, place) = (lane / packed.lanes, lane % packed.lanes)
+  overlaps_are_animals(before, before.overlaps.size, each => squares.has(each.tested, lane))
+  overlaps_are_animals(before, before.overlaps.size, each => squares.has(each.repeated, lane))
+  overlaps_are_animals(before, before.overlaps.size, each => squares.has(each.conflicts, lane))
+  layers_are_animals(before, before.layers.size, lane)
+  prove tally.tested == before.added.count(added => before.tests(added, lane))
+  prove every animal, added in before.added {
+    words = given(before.entries, animal, word)
+    pooling.repeat(words, place)
+        == is_among(added, before.overlaps, each => squares.has(each.repeated, lane))
+      and pooling.disagree(words, place)
+        == is_among(added, before.overlaps, each => squares.has(each.conflicts, lane))
+  } by {
+    prove before.pool_at(animal, word) == pool_of(before.entries, animal, word)
+    pooling.pooling_is_right(given(before.entries, animal, word), place)
+    pooling.repeats_are_right(given(before.entries, animal, word), place)
+  }
+}
