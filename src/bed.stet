@@ -68,8 +68,20 @@ pub fn genotype(row: [u8], column: Size) -> packed.Genotype {
   packed.at(from_file(row[column / 4]), column % 4)
 }
 
+// One byte of a row, among rows that lie end to end.
+pub spec fn byte_at(rows: [u8], row_size: Int, row: Int, index: Int) -> u8 {
+  rows.get(row * row_size + index) else 0
+}
+
+// The two-bit code at one row and column.
+pub spec fn code_at(rows: [u8], row_size: Int, row: Int, column: Size) -> Int {
+  code_in(byte_at(rows, row_size, row, column / 4), column)
+}
+
+pub spec fn code_in(byte: u8, column: Size) -> Int { Int((byte >> (2 * (column % 4))) & 3) }
+
 // What PLINK's manual says that each two-bit code means.
-spec fn meaning(code: u64) -> packed.Genotype {
+pub spec fn meaning(code: Int) -> packed.Genotype {
   match code {
     0b00 => :two
     0b01 => :missing

@@ -1,4 +1,5 @@
 // Transposing squares of 256 by 256 results, with one vector to a row.
+import ./bed { byte_at }
 import ./packed { Genotype, Lane, lanes }
 
 pub const vector_words = 8
@@ -56,33 +57,110 @@ pub simd fn store_picked(
   row_size: Size,
   skipped: Size,
 ) {
-  if skipped + vector_bytes > row_size {
-    for row, i in picked {
-      store_start(vectors[i], edit bytes.chunk(row, row_size)[skipped..])
-    }
+  require skipped < row_size
 
-    return
+  claim every i in picked { i < vectors.size }
+  claim every row, i in picked {
+    every index in 0..row_size {
+      byte_at(bytes, row_size, row, index)
+        == if skipped <= index < skipped + vector_bytes {
+          byte_of(vectors[i], index - skipped)
+        } else {
+          byte_at(old bytes, row_size, row, index)
+        }
+    }
   }
 
   for row, i in picked {
-    at = row * row_size + skipped
-    store(vectors[i], edit bytes[at..at + vector_bytes])
+    invariant every done in 0..row { picked[done] < vectors.size }
+    invariant every other in 0..picked.size {
+      every index in 0..row_size {
+        byte_at(bytes, row_size, other, index)
+          == if other < row and skipped <= index < skipped + vector_bytes {
+            byte_of(vectors[picked[other]], index - skipped)
+          } else {
+            byte_at(old bytes, row_size, other, index)
+          }
+      }
+    }
+
+    store_in_row(vectors[i], edit bytes, row_size, row, skipped)
+  }
+}
+
+// Stores as much of the vector as fits in the row, after its first `skipped` bytes.
+pub inline fn store_in_row(
+  vector: Vector,
+  edit bytes: [u8],
+  row_size: Size,
+  row: Size,
+  skipped: Size,
+) {
+  proved require skipped < row_size
+
+  claim every other: Size {
+    every index in 0..row_size {
+      byte_at(bytes, row_size, other, index)
+        == if other == row and skipped <= index < skipped + vector_bytes {
+          byte_of(vector, index - skipped)
+        } else {
+          byte_at(old bytes, row_size, other, index)
+        }
+    }
+  } by {
+    scaling_keeps_order(other, row, row_size)
+  }
+
+  at = row * row_size + skipped
+  if skipped + vector_bytes <= row_size {
+    store(vector, edit bytes[at..at + vector_bytes])
+  } else {
+    store_start(vector, edit bytes[at..at + row_size - skipped])
   }
 }
 
 pub inline fn store(vector: Vector, edit bytes: [u8]) {
   require bytes.size == vector_bytes
 
-  for word in 0..vector_words { bytes.store_le64(8 * word, vector[word]) }
+  claim every i, byte in bytes { byte == byte_of(vector, i) }
+
+  for word in 0..vector_words {
+    invariant every i in 0..8 * word { bytes[i] == byte_of(vector, i) }
+
+    bytes.store_le64(8 * word, vector[word])
+  }
 }
 
 // Stores as much of the vector as fits.
 pub fn store_start(vector: Vector, edit bytes: [u8]) {
   require bytes.size <= vector_bytes
 
+  claim every i, byte in bytes { byte == byte_of(vector, i) }
+
   var whole = [u8(0); vector_bytes]
   store(vector, edit whole)
   bytes.copy_from(whole[..bytes.size])
+}
+
+pub spec fn byte_of(vector: Vector, index: Int) -> u8 {
+  require 0 <= index < vector_bytes
+
+  u8((vector[index / 8] >> (8 * (index % 8))) & 0xff)
+}
+
+// The two bits that `cell` reads.
+pub spec fn code(vector: Vector, column: Index) -> Int { Int(cell(vector, column)) }
+
+pub proof fn code_is_in_byte(vector: Vector, column: Index) {
+  claim code(vector, column) == bed.code_in(byte_of(vector, column / 4), column)
+
+  lane_is_in_byte(vector[column / lanes], column % lanes)
+  prove column / 4 / 8 == column / lanes and column / 4 % 8 == column % lanes / 4
+}
+
+proof fn lane_is_in_byte(word: u64, lane: Lane) {
+  claim Int(packed.at(word, lane))
+    == bed.code_in(u8((word >> (8 * (lane / 4))) & 0xff), lane) by bits
 }
 
 pub type Index = Int where 0 <= it < side

@@ -338,26 +338,87 @@ inline fn Layer.add_tested(self, edit tested: [Size; side]) {
 
 // Fills `out` with a .bed file's row for each of `lanes`.
 pub fn Strip.store_by_marker(self, lanes: [Size], edit out: [u8]) {
+  claim every row, lane in lanes {
+    every animal in 0..4 * @results.size.ceil_div(4) { @is_stored(out, row, lane, animal) }
+  }
+
   row_size = @results.size.ceil_div(4)
   var square = List.filled(side, zeros)
-  for first in 0..@results.size by side {
-    results = @results[first..].first_items(side)
-    to_file(results, edit square[..results.size])
-    square[results.size..].fill(zeros)  // These become the rows' unused bits.
+  for group in 0..@results.size.ceil_div(side) {
+    invariant square.size == side
+    invariant every row, lane in lanes {
+      every animal in 0..min(group * side, 4 * row_size) { @is_stored(out, row, lane, animal) }
+    }
+
+    first = group * side
     (next, kept) = (@results[..], lanes.size)
-    squares.transpose_while(edit square, row => {
+    turn_by_marker(@results[first..].first_items(side), edit square, row => {
       next.prefetch(first + side + row)
       if row < kept {
         out.prefetch(row * row_size + first / 4 + squares.vector_bytes - 1)
       }
     })
 
+    spec before = out
     squares.store_picked(square, lanes, edit out, row_size, first / 4)
+    prove every row, lane in lanes {
+      every animal in 0..min(first + side, 4 * row_size) { @is_stored(out, row, lane, animal) }
+    } by {
+      if animal < first {
+        prove @is_stored(before, row, lane, animal)
+        prove bed.byte_at(out, row_size, row, animal / 4)
+          == bed.byte_at(before, row_size, row, animal / 4)
+      } else {
+        squares.code_is_in_byte(square[lane], animal - first)
+        prove bed.byte_at(out, row_size, row, animal / 4)
+          == squares.byte_of(square[lane], (animal - first) / 4)
+        prove bed.code_at(out, row_size, row, animal) == squares.code(square[lane], animal - first)
+      }
+    }
   }
+}
+
+// The row has the animal's result at this lane, or unused bits of zero if there's no such animal.
+pub spec fn Strip.is_stored(self, rows: [u8], row: Int, lane: Size, animal: Size) -> Bool {
+  code = bed.code_at(rows, @results.size.ceil_div(4), row, animal)
+  lane < side
+    and if animal < @results.size {
+      bed.meaning(code) == cell(@results[animal], lane)
+    } else {
+      code == 0
+    }
+}
+
+// Fills a square with a vector of a .bed file's codes for each lane.
+inline fn turn_by_marker(results: [Vector], edit square: [Vector], prefetch: fn(Size)) {
+  require square.size == side
+
+  claim every lane, vector in square {
+    every animal in 0..side {
+      code = squares.code(vector, animal)
+      if animal < results.size {
+        bed.meaning(code) == cell(results[animal], lane)
+      } else {
+        code == 0
+      }
+    }
+  }
+
+  to_file(results, edit square[..results.size])
+  square[results.size..].fill(zeros)  // These become the rows' unused bits.
+  squares.transpose_while(edit square, prefetch)
 }
 
 simd fn to_file(results: [Vector], edit codes: [Vector]) {
   require codes.size == results.size
+
+  claim every i, vector in codes {
+    every lane in 0..side {
+      bed.meaning(squares.code(vector, lane)) == cell(results[i], lane)
+    }
+  } by {
+    prove vector[lane / packed.lanes] == bed.to_file(results[i][lane / packed.lanes])
+  }
 
   for i in 0..results.size {
     for word in 0..vector_words { codes[i][word] = bed.to_file(results[i][word]) }
