@@ -12,8 +12,8 @@ import ./packed { Genotype, LaneSet, lanes }
 import ./parents { Counts, Trio }
 import ./quality { Flaw, MarkerLimits, Tally }
 import ./relay { Piece, Relay }
-import ./squares { side, zeros }
-import ./strips { Coding, Strip }
+import ./squares { Vector, Word, side, vector_words, zeros }
+import ./strips { Coding, Overlap, Strip }
 
 pub data Job {
   tables: [Results],
@@ -95,19 +95,8 @@ pub fn Job.make_pieces(self) {
   var strip = Strip(), done = List<(Size, Findings)>(), counts = List<Counts>()
   while take relay.next_piece() is some(piece) {
     var filled = piece
-    first = filled.number * side
-    markers = @markers[first..].first_items(side)
-    findings = @pool(first, edit strip, edit filled.bytes)
-
-    var kept = List<Size>(), inherited = zeros
-    for lane, marker in markers {
-      if findings.flaws[lane] is not none { continue }
-      kept.push(lane)
-      if marker.chromosome.comes_from_both_parents() { squares.add(edit inherited, lane) }
-    }
-
-    filled.resize(kept.size * @roster.animals.size.ceil_div(4))
-    strip.store_by_marker(kept, edit filled.bytes)
+    findings = @fill(edit filled, edit strip)
+    inherited = inherited_lanes(@markers[filled.number * side..], findings.flaws)
     done.push((filled.number, findings))
     Relay.finish(filled)
 
@@ -118,13 +107,89 @@ pub fn Job.make_pieces(self) {
   if not done.is_empty() { Found.hand_in(done, counts) }
 }
 
+// Pools the strip that has the piece's number, and fills the piece with its reliable markers.
+fn Job.fill(self, edit piece: Piece, edit strip: Strip) -> Findings {
+  claim piece.number == old piece.number
+  claim if succeeds { @has_pooled(piece.number * side, strip, result) }
+  claim if succeeds {
+    kept = range_list(0, result.flaws.size).filter(lane => result.flaws[lane] is none)
+    row_size = @roster.animals.size.ceil_div(4)
+    piece.bytes.size == kept.size * row_size and every row, lane in kept {
+      every animal in 0..4 * row_size { strip.is_stored(piece.bytes, row, lane, animal) }
+    }
+  }
+
+  findings = @pool(piece.number * side, edit strip, edit piece.bytes)
+  kept = kept_lanes(findings.flaws)
+  piece.resize(kept.size * @roster.animals.size.ceil_div(4))
+  strip.store_by_marker(kept, edit piece.bytes)
+  findings
+}
+
+fn kept_lanes(flaws: [Flaw?]) -> List<Size> {
+  claim result == range_list(0, flaws.size).filter(lane => flaws[lane] is none)
+
+  var kept = List<Size>()
+  for lane, flaw in flaws {
+    if flaw is none { kept.push(lane) }
+  }
+
+  kept
+}
+
+// The lanes at which lambs are compared with their parents.
+fn inherited_lanes(markers: [MergedMarker], flaws: [Flaw?]) -> Vector {
+  require flaws.size <= side, flaws.size <= markers.size
+
+  claim every lane in 0..side {
+    squares.has(result, lane)
+      == (lane < flaws.size
+        and flaws[lane] is none
+        and markers[lane].chromosome.comes_from_both_parents())
+  }
+
+  var inherited = zeros
+  for lane, flaw in flaws {
+    if flaw is none and markers[lane].chromosome.comes_from_both_parents() {
+      squares.add(edit inherited, lane)
+    }
+  }
+
+  inherited
+}
+
+// The strip is merged, each of its markers is judged by its own tally, and its conflicts are noted.
+spec fn Job.has_pooled(self, first: Int, strip: Strip, findings: Findings) -> Bool {
+  strip.is_merged()
+    and strip.results.size == @roster.animals.size
+    and findings.flaws.size == findings.tallies.size == min(side, @markers.size - first)
+    and (every lane, tally in findings.tallies {
+      strip.has_tally(lane, tally) and findings.flaws[lane] == quality.marker_flaw(tally, @limits)
+    })
+    and are_noted(findings.conflicts, strip.overlaps, first)
+}
+
+spec fn are_noted(conflicts: [Conflicts], overlaps: [Overlap], first: Int) -> Bool {
+  every overlap in overlaps {
+    every word in 0..vector_words { is_noted(conflicts, overlap, word, first) }
+  }
+}
+
+spec fn is_noted(conflicts: [Conflicts], overlap: Overlap, word: Word, first: Int) -> Bool {
+  overlap.conflicts[word] == 0 or any found in conflicts {
+    found.animal == overlap.animal
+      and found.first_marker == first + word * lanes
+      and found.markers == overlap.conflicts[word]
+  }
+}
+
 // For each marker of a strip, at most one row of a table. A table only needs a second layer if it
 // lists a marker twice.
 data Layer { table: Size, coding: Coding, picked: Picked }
 
 // Pools the strip that begins at the marker `first`. It reads rows into `bytes`.
 fn Job.pool(self, first: Size, edit strip: Strip, edit bytes: List<u8>) -> Findings {
-  claim if succeeds { strip.is_merged() }
+  claim if succeeds { @has_pooled(first, strip, result) }
 
   markers = @markers[first..].first_items(side)
   var scratch = Scratch { bytes: bytes.take() }
@@ -150,28 +215,9 @@ fn Job.pool(self, first: Size, edit strip: Strip, edit bytes: List<u8>) -> Findi
   }
 
   tallies = strip.finish(markers.size)
-  var findings = Findings {
-    flaws: tallies.map(tally => quality.marker_flaw(tally, @limits)),
-    tallies,
-  }
-
-  var cells = List<Cell>()
-  for overlap in strip.overlaps {
-    for word, conflicts in overlap.conflicts {
-      if conflicts == 0 { continue }
-      findings.conflicts.push(Conflicts {
-        animal: overlap.animal,
-        first_marker: first + word * lanes,
-        markers: conflicts,
-        given_at: cells.size,
-      })
-
-      packed.for_each(
-        conflicts,
-        lane => @add_cells(edit cells, layers, word * lanes + lane, overlap.animal),
-      )
-    }
-  }
+  flaws = tallies.map(tally => quality.marker_flaw(tally, @limits))
+  var cells = List<Cell>(), given = List<Genotype>()
+  conflicts = @note_conflicts(strip.overlaps, first, layers, edit cells)
 
   // In a loop of their own, these reads can all wait for memory at once.
   codes = cells.map(cell => {
@@ -186,13 +232,39 @@ fn Job.pool(self, first: Size, edit strip: Strip, edit bytes: List<u8>) -> Findi
       0
     }
 
-    findings.given.push(
-      packed.at(strips.recoded(codes[i], packed.low_bits, reversed), cell.row % 4)
-    )
+    given.push(packed.at(strips.recoded(codes[i], packed.low_bits, reversed), cell.row % 4))
   }
 
   bytes = take scratch.bytes
-  findings
+  Findings { tallies, flaws, conflicts, given }
+}
+
+// Also adds the cells that each conflict's results came from.
+fn Job.note_conflicts(
+  self,
+  overlaps: [Overlap],
+  first: Size,
+  layers: [Layer],
+  edit cells: List<Cell>,
+) -> List<Conflicts> {
+  claim are_noted(result, overlaps, first)
+
+  var conflicts = List<Conflicts>()
+  for done, overlap in overlaps {
+    invariant are_noted(conflicts, overlaps[..done], first)
+
+    for word, markers in overlap.conflicts {
+      invariant are_noted(conflicts, overlaps[..done], first)
+      invariant every earlier in 0..word { is_noted(conflicts, overlap, earlier, first) }
+
+      if markers == 0 { continue }
+      (animal, first_marker) = (overlap.animal, first + word * lanes)
+      conflicts.push(Conflicts { animal, first_marker, markers, given_at: cells.size })
+      packed.for_each(markers, lane => @add_cells(edit cells, layers, word * lanes + lane, animal))
+    }
+  }
+
+  conflicts
 }
 
 // They come in the order of each marker's sources.

@@ -38,6 +38,12 @@ pub type LaneSet = u64
 
 pub fn has(set: LaneSet, lane: Lane) -> Bool { ((set >> (2 * lane)) & 1) == 1 }
 
+pub fn adding(set: LaneSet, lane: Lane) -> LaneSet {
+  claim every other in 0..lanes { has(result, other) == (other == lane or has(set, other)) }
+
+  set | (u64(1) << (2 * lane))
+}
+
 pub proof fn complement_has_the_rest(set: LaneSet, lane: Lane) {
   claim has(~set, lane) == not has(set, lane) by bits
 }

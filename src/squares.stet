@@ -14,7 +14,11 @@ pub const zeros: Vector = [0; vector_words]
 // Whether a vector of lane sets has a lane.
 pub fn has(sets: Vector, lane: Index) -> Bool { packed.has(sets[lane / lanes], lane % lanes) }
 
-pub fn add(edit sets: Vector, lane: Size) { sets[lane / lanes] |= u64(1) << (2 * (lane % lanes)) }
+pub fn add(edit sets: Vector, lane: Index) {
+  claim every other in 0..side { has(sets, other) == (other == lane or has(old sets, other)) }
+
+  sets[lane / lanes] = packed.adding(sets[lane / lanes], lane % lanes)
+}
 
 // Copies a vector from each of the rows that begin `stride` bytes apart. A row that ends sooner is
 // followed by whatever comes next, so `bytes` needs room for that after its last.
