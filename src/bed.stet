@@ -80,6 +80,11 @@ pub spec fn code_at(rows: [u8], row_size: Int, row: Int, column: Size) -> Int {
 
 pub spec fn code_in(byte: u8, column: Size) -> Int { Int((byte >> (2 * (column % 4))) & 3) }
 
+// One byte of a row of a whole file.
+pub spec fn Shape.byte(self, file: [u8], row: Int, index: Int) -> u8 {
+  file.get(header_size + row * @row_size() + index) else 0
+}
+
 // What PLINK's manual says that each two-bit code means.
 pub spec fn meaning(code: Int) -> packed.Genotype {
   match code {

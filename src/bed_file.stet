@@ -21,17 +21,46 @@ fn Contents.size(self) -> Size {
   }
 }
 
+// Whether everything that has been read so far agrees with `file`.
+spec fn Contents.holds(self, file: [u8]) -> Bool {
+  match self {
+    :on_disk(path, _) => io.holds(path.display(), file)
+    :in_memory(bytes) => bytes == file
+  }
+}
+
+spec fn is_run(out: [u8], size: Int, number: Int, file: [u8], offset: Int) -> Bool {
+  every index in 0..size {
+    bed.byte_at(out, size, number, index) == file.get(offset + index)
+  }
+}
+
 // Fills each `size` bytes of `out` from the place that `offset_of` gives for its number. It opens
 // the file afresh, because cores that share an open file slow each other down.
 fn Contents.read_runs(self, edit out: [u8], size: Size, offset_of: fn(Size) -> Size) {
+  claim never uses files except [files.read]
+  claim every file: List<u8> {
+    if succeeds and size > 0 and @holds(file) {
+      every i in 0..out.size / size { is_run(out, size, i, file, offset_of(i)) }
+    }
+  }
+
   if out.is_empty() { return }
   match self {
     :in_memory(bytes) => for i in 0..out.size / size {
+      invariant every done in 0..i { is_run(out, size, done, bytes, offset_of(done)) }
+
       out.chunk(i, size).copy_from(bytes[offset_of(i)..][..size])
     }
     :on_disk(path, stat) => {
       file = io.open(path)
       for i in 0..out.size / size {
+        invariant every contents: List<u8> {
+          if io.holds(path.display(), contents) {
+            every done in 0..i { is_run(out, size, done, contents, offset_of(done)) }
+          }
+        }
+
         if file.read_at(offset_of(i), edit out.chunk(i, size)) != size { fail file.error(:changed) }
       }
 
@@ -42,6 +71,8 @@ fn Contents.read_runs(self, edit out: [u8], size: Size, offset_of: fn(Size) -> S
 
 // A file whose header, size and unused bits have been checked.
 pub type BedFile { pub readonly shape: Shape, contents: Contents }
+
+pub spec fn BedFile.holds(self, file: [u8]) -> Bool { @contents.holds(file) }
 
 pub fn BedFile.checked(take contents: Contents, animals: Size, markers: Size) -> BedFile {
   var header = List.filled(min(bed.header_size, contents.size()), u8(0))
@@ -130,6 +161,16 @@ pub fn BedFile.read_rows(self, edit out: [u8], rows: [Size]) {
 
 // Fills `out` with `size` bytes from each row from `first_row` on, beginning at its byte `skipped`.
 pub fn BedFile.read_block(self, edit out: [u8], first_row: Size, skipped: Size, size: Size) {
+  claim every file: List<u8> {
+    if succeeds and size > 0 and @holds(file) {
+      every row in 0..out.size / size {
+        every index in 0..size {
+          bed.byte_at(out, size, row, index) == @shape.byte(file, first_row + row, skipped + index)
+        }
+      }
+    }
+  }
+
   run_size = if size == @shape.row_size() { out.size } else { size }
   @contents.read_runs(edit out, run_size, i => @shape.offset(first_row + i) + skipped)
 }
