@@ -23,11 +23,24 @@ pub fn add(edit sets: Vector, lane: Index) {
 // Copies a vector from each of the rows that begin `stride` bytes apart. A row that ends sooner is
 // followed by whatever comes next, so `bytes` needs room for that after its last.
 pub simd fn load(edit vectors: [Vector], bytes: [u8], stride: Size) {
+  claim every i, vector in vectors {
+    every index in 0..vector_bytes { byte_of(vector, index) == byte_at(bytes, stride, i, index) }
+  }
+
   for i in 0..vectors.size {
     bytes.prefetch(i * stride + 2 * vector_bytes)
-    row = bytes[i * stride..i * stride + vector_bytes]
-    for word in 0..vector_words { vectors[i][word] = row.load_le64(8 * word) }
+    vectors[i] = loaded(bytes[i * stride..i * stride + vector_bytes])
   }
+}
+
+inline fn loaded(bytes: [u8]) -> Vector {
+  require bytes.size == vector_bytes
+
+  claim every i, byte in bytes { byte_of(result, i) == byte }
+
+  var vector = zeros
+  for word in 0..vector_words { vector[word] = bytes.load_le64(8 * word) }
+  vector
 }
 
 // Does the same for the rows that have these numbers.
@@ -35,8 +48,7 @@ pub simd fn load_picked(edit vectors: [Vector], bytes: [u8], stride: Size, rows:
   require vectors.size == rows.size
 
   for i, number in rows {
-    row = bytes[number * stride..number * stride + vector_bytes]
-    for word in 0..vector_words { vectors[i][word] = row.load_le64(8 * word) }
+    vectors[i] = loaded(bytes[number * stride..number * stride + vector_bytes])
   }
 }
 

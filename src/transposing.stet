@@ -9,6 +9,8 @@ import ./bed_file { BedFile }
 import ./relay { Piece, Relay }
 import ./squares { Vector, side, vector_bytes }
 
+part proofs/transposing
+
 // The most squares across a band. A narrower one takes less memory, but more calls to read it.
 const band_squares = 45
 
@@ -26,7 +28,27 @@ pub fn relay_rows<E: Copy>(
 type Square = List<Vector>
 
 // The squares of one band that lie in one group of 256 rows.
-data Block { band: Size, group: Size, squares: List<Square> }
+data Block { band: Size, group: Size, first_column: Size, squares: List<Square> }
+
+// The code that belongs at a row and column of the transposed table. Its unused bits are zero.
+spec fn mirrored(shape: Shape, file: [u8], row: Size, column: Int) -> Int {
+  if column < shape.rows { bed.code_in(shape.byte(file, column, row / 4), row) } else { 0 }
+}
+
+// Whether this is the transposed square from that group of the file's rows and that column.
+spec fn is_square(square: [Vector], shape: Shape, file: [u8], group: Int, column: Int) -> Bool {
+  opaque
+  square.size == side and column >= 0 and every row in 0..min(side, shape.columns - column * side) {
+    every lane in 0..side {
+      squares.code(square[row], lane)
+        == mirrored(shape, file, column * side + row, group * side + lane)
+    }
+  }
+}
+
+spec fn Block.is_from(self, shape: Shape, file: [u8]) -> Bool {
+  every i, square in @squares { is_square(square, shape, file, @group, @first_column + i) }
+}
 
 type Bands {
   groups: Size,   // the squares down the table
@@ -64,14 +86,14 @@ fn Bands.new(shape: Shape, max_width: Size, makers: Size) -> Bands {
 
 fn Bands.ready_columns(self) -> Size { min(@complete * @width, @columns) }
 
-fn Bands.start_block(edit self) -> (Block, Size)? {
+fn Bands.start_block(edit self) -> Block? {
   if @started == @blocks.size * @groups { return none }
   (band, group) = (@started / @groups, @started % @groups)
   width = min(@width, @columns - band * @width)
   if @spare.size < width { return none }
 
   @started += 1
-  (Block { band, group, squares: @spare.split_off(@spare.size - width) }, band * @width)
+  Block { band, group, first_column: band * @width, squares: @spare.split_off(@spare.size - width) }
 }
 
 fn Bands.finish_block(edit self, take block: Block) {
@@ -94,11 +116,11 @@ fn Bands.recycle(edit self, take used: List<Square>) {
   relay.progress.wake_all()
 }
 
-type Job = join(Piece) | read_block(Block, Size) | stop
+type Job = join(Piece) | read_block(Block) | stop
 
 fn next_job() -> Job? {
   if Relay.start(Squares.ready_columns()) is some(piece) { return :join(piece) }
-  if Squares.start_block() is some((block, column)) { return :read_block(block, column) }
+  if Squares.start_block() is some(block) { return :read_block(block) }
   if Relay.is_all_started() { :stop } else { none }
 }
 
@@ -107,17 +129,15 @@ fn make_pieces(input: BedFile) {
   var bytes = List<u8>()
   loop {
     match take relay.wait_for(next_job) {
-      :read_block(block, column) => {
+      :read_block(block) => {
         var filled = block
-        read_block(input, filled.group, column, edit filled.squares, edit bytes)
+        read_block(input, edit filled, edit bytes)
         Squares.finish_block(filled)
       }
       :join(piece) => {
         var filled = piece
         column = Squares.take_column(filled.number)
-        row_size = input.shape.transposed().row_size()
-        filled.resize(min(side, input.shape.columns - filled.number * side) * row_size)
-        join(column, edit filled.bytes, row_size)
+        fill_piece(input.shape, column, edit filled)
         Relay.finish(filled)
         Squares.recycle(column)
       }
@@ -126,25 +146,64 @@ fn make_pieces(input: BedFile) {
   }
 }
 
-fn read_block(
-  input: BedFile,
-  group: Size,
-  column: Size,
-  edit block: [Square],
-  edit bytes: List<u8>,
-) {
-  rows = min(side, input.shape.rows - group * side)
-  skipped = column * vector_bytes
-  size = min(block.size * vector_bytes, input.shape.row_size() - skipped)
+// It reads the block's part of the file into `bytes`.
+fn read_block(input: BedFile, edit block: Block, edit bytes: List<u8>) {
+  claim block == Block { ..old block, squares: block.squares }
+  claim every file: List<u8> {
+    if succeeds and input.holds(file) { block.is_from(input.shape, file) }
+  }
+
+  rows = min(side, input.shape.rows - block.group * side)
+  skipped = block.first_column * vector_bytes
+  size = min(block.squares.size * vector_bytes, input.shape.row_size() - skipped)
   bytes.grow_to(rows * size + vector_bytes, 0)
-  input.read_block(edit bytes[..rows * size], group * side, skipped, size)
+  input.read_block(edit bytes[..rows * size], block.group * side, skipped, size)
+  cut_squares(bytes, rows, size, edit block.squares)
+
+  prove every file: List<u8> {
+    every i, square in block.squares {
+      if input.holds(file) {
+        is_square(square, input.shape, file, block.group, block.first_column + i)
+      }
+    }
+  } by {
+    cut_is_square(square, bytes, rows, size, input.shape, file, block.group, block.first_column, i)
+  }
+}
+
+// Cuts `rows` rows of `size` bytes into squares, and transposes each.
+fn cut_squares(bytes: [u8], rows: Size, size: Size, edit block: [Square]) {
+  claim every i, square in block { is_cut(square, bytes, rows, size, i) }
 
   for i, edit square in block {
-    square.grow_to(side, squares.zeros)
-    squares.load(edit square[..rows], bytes[i * vector_bytes..], size)
-    square[rows..].fill(squares.zeros)  // These become the unused bits of the output's rows.
-    squares.transpose(edit square)
+    invariant every done in 0..i { is_cut(block[done], bytes, rows, size, done) }
+
+    cut_square(bytes, rows, size, i, edit square)
   }
+}
+
+fn cut_square(bytes: [u8], rows: Size, size: Size, number: Size, edit square: Square) {
+  claim is_cut(square, bytes, rows, size, number)
+
+  square.grow_to(side, squares.zeros)
+  squares.load(edit square[..rows], bytes[number * vector_bytes..], size)
+  square[rows..].fill(squares.zeros)  // These become the unused bits of the output's rows.
+  prove every row in 0..rows {
+    every column in 0..side {
+      squares.code(square[row], column)
+        == bed.code_in(bed.byte_at(bytes, size, row, number * vector_bytes + column / 4), column)
+    }
+  } by {
+    squares.code_is_in_byte(square[row], column)
+  }
+
+  squares.transpose(edit square)
+}
+
+fn fill_piece(shape: Shape, column: [Square], edit piece: Piece) {
+  row_size = shape.transposed().row_size()
+  piece.resize(min(side, shape.columns - piece.number * side) * row_size)
+  join(column, edit piece.bytes, row_size)
 }
 
 // Fills each row of `out` with the same row of every square.

@@ -1,0 +1,51 @@
+// Lemmas about where a square's results are in the file.
+part of transposing
+
+spec fn is_cut(square: [Vector], bytes: [u8], rows: Int, size: Int, number: Int) -> Bool {
+  square.size == side and every column in 0..side {
+    every row in 0..side {
+      byte = bed.byte_at(bytes, size, row, number * vector_bytes + column / 4)
+      squares.code(square[column], row) == if row < rows { bed.code_in(byte, column) } else { 0 }
+    }
+  }
+}
+
+proof fn cut_is_square(
+  square: [Vector],
+  bytes: [u8],
+  rows: Size,
+  size: Size,
+  shape: Shape,
+  file: [u8],
+  group: Size,
+  first_column: Size,
+  number: Size,
+) {
+  require is_cut(square, bytes, rows, size, number), rows * size <= bytes.size
+  require rows == min(side, shape.rows - group * side)
+  require size >= min((number + 1) * vector_bytes, shape.row_size() - first_column * vector_bytes)
+  require every row in 0..rows {
+    every index in 0..size {
+      bed.byte_at(bytes[..rows * size], size, row, index)
+        == shape.byte(file, group * side + row, first_column * vector_bytes + index)
+    }
+  }
+
+  claim is_square(square, shape, file, group, first_column + number)
+
+  start = (first_column + number) * side
+  prove every column in 0..min(side, shape.columns - start) {
+    every row in 0..side {
+      squares.code(square[column], row) == mirrored(shape, file, start + column, group * side + row)
+    }
+  } by {
+    index = number * vector_bytes + column / 4
+    if row < rows {
+      scaling_keeps_order(row, rows, size)
+      prove index < size
+      prove bed.byte_at(bytes, size, row, index)
+        == bed.byte_at(bytes[..rows * size], size, row, index)
+      prove (start + column) / 4 == first_column * vector_bytes + index
+    }
+  }
+}
