@@ -50,6 +50,30 @@ spec fn Block.is_from(self, shape: Shape, file: [u8]) -> Bool {
   every i, square in @squares { is_square(square, shape, file, @group, @first_column + i) }
 }
 
+// Whether these are just the transposed table's rows from `first` up to `end`.
+spec fn are_rows(bytes: [u8], shape: Shape, file: [u8], first: Int, end: Int) -> Bool {
+  row_size = shape.rows.ceil_div(4)
+  0 <= first
+    and end <= shape.columns
+    and bytes.size == (end - first) * row_size
+    and every row in 0..end - first {
+      every column in 0..4 * row_size {
+        bed.code_at(bytes, row_size, row, column) == mirrored(shape, file, first + row, column)
+      }
+    }
+}
+
+spec fn is_piece(bytes: [u8], shape: Shape, file: [u8], number: Int) -> Bool {
+  are_rows(bytes, shape, file, number * side, min((number + 1) * side, shape.columns))
+}
+
+// A square that hasn't been read is empty, and joining it panics.
+spec fn is_column(column: [Square], shape: Shape, file: [u8], number: Int) -> Bool {
+  every group, square in column {
+    square.is_empty() or is_square(square, shape, file, group, number)
+  }
+}
+
 type Bands {
   groups: Size,   // the squares down the table
   columns: Size,  // and across it
@@ -201,32 +225,63 @@ fn cut_square(bytes: [u8], rows: Size, size: Size, number: Size, edit square: Sq
 }
 
 fn fill_piece(shape: Shape, column: [Square], edit piece: Piece) {
-  row_size = shape.transposed().row_size()
-  piece.resize(min(side, shape.columns - piece.number * side) * row_size)
-  join(column, edit piece.bytes, row_size)
-}
-
-// Fills each row of `out` with the same row of every square.
-simd fn join(column: [Square], edit out: [u8], row_size: Size) {
-  whole = row_size / vector_bytes
-  rows = out.size / row_size
-  for first in 0..rows by 8 {
-    for group in 0..whole {
-      square = column[group]
-      if group + 4 < whole {
-        for k in 0..8 { column[group + 4].prefetch(first + k) }
-      }
-
-      for row in first..min(first + 8, rows) {
-        at = row * row_size + group * vector_bytes
-        squares.store(square[row], edit out[at..at + vector_bytes])
-      }
+  claim piece.number == old piece.number
+  claim every file: List<u8> {
+    if is_column(column, shape, file, piece.number) {
+      is_piece(piece.bytes, shape, file, piece.number)
     }
+  } by {
+    joined_is_piece(piece.bytes, column, shape, file, piece.number)
   }
 
-  if whole < column.size {
-    for row in 0..rows {
-      squares.store_start(column[whole][row], edit out.chunk(row, row_size)[whole * vector_bytes..])
+  row_size = shape.transposed().row_size()
+  rows = min(side, shape.columns - piece.number * side)
+  piece.resize(rows * row_size)
+  join(column, edit piece.bytes, rows, row_size)
+}
+
+// Rows are joined this many at a time, so that each square is read in runs.
+const batch_rows = 8
+
+// Fills each row of `out` with the same row of every square.
+simd fn join(column: [Square], edit out: [u8], rows: Size, row_size: Size) {
+  require column.size == row_size.ceil_div(vector_bytes)
+
+  claim every row in 0..rows {
+    every index in 0..row_size { is_joined(out, column, row_size, row, index) }
+  }
+
+  for batch in 0..rows.ceil_div(batch_rows) {
+    invariant every row in 0..min(batch * batch_rows, rows) {
+      every index in 0..row_size { is_joined(out, column, row_size, row, index) }
+    }
+
+    first = batch * batch_rows
+    end = min(first + batch_rows, rows)
+    for group, square in column {
+      invariant every row in 0..end {
+        every index in 0..row_size {
+          if row < first or index < group * vector_bytes {
+            is_joined(out, column, row_size, row, index)
+          }
+        }
+      }
+
+      if column.get(group + 4) is some(later) {
+        for k in 0..batch_rows { later.prefetch(first + k) }
+      }
+
+      for next in first..end {
+        invariant every row in 0..end {
+          every index in 0..row_size {
+            if row < first or index < (group + Int(row < next)) * vector_bytes {
+              is_joined(out, column, row_size, row, index)
+            }
+          }
+        }
+
+        squares.store_in_row(square[next], edit out, row_size, next, group * vector_bytes)
+      }
     }
   }
 }

@@ -49,3 +49,35 @@ proof fn cut_is_square(
     }
   }
 }
+
+spec fn is_joined(out: [u8], column: [Square], row_size: Int, row: Int, index: Int) -> Bool {
+  index >= 0
+    and column.get(index / vector_bytes) is some(square)
+    and square.get(row) is some(vector)
+    and bed.byte_at(out, row_size, row, index) == squares.byte_of(vector, index % vector_bytes)
+}
+
+proof fn joined_is_piece(bytes: [u8], column: [Square], shape: Shape, file: [u8], number: Size) {
+  spec rows = min(side, shape.columns - number * side)
+  spec row_size = shape.rows.ceil_div(4)
+
+  require is_column(column, shape, file, number), bytes.size == rows * row_size
+  require every row in 0..rows {
+    every index in 0..row_size { is_joined(bytes, column, row_size, row, index) }
+  }
+
+  claim is_piece(bytes, shape, file, number)
+
+  prove every row in 0..rows {
+    every at in 0..4 * row_size {
+      bed.code_at(bytes, row_size, row, at) == mirrored(shape, file, number * side + row, at)
+    }
+  } by {
+    prove is_joined(bytes, column, row_size, row, at / 4)
+    prove at / 4 / vector_bytes == at / side and at / 4 % vector_bytes == at % side / 4
+    square = column[at / side]
+    prove is_square(square, shape, file, at / side, number)
+    squares.code_is_in_byte(square[row], at % side)
+    prove squares.code(square[row], at % side) == mirrored(shape, file, number * side + row, at)
+  }
+}
