@@ -84,6 +84,24 @@ type Bands {
   complete: Size = 0,                // the bands before the first that needs any
   spare: List<Square>,
 }
+  // Whatever order the cores call these in, no square is changed or put in another's place.
+  claim every method except [finish_block] {
+    every shape: Shape {
+      every file: List<u8> {
+        if (old self).are_from(shape, file) { @are_from(shape, file) }
+      }
+    }
+  }
+
+spec fn Bands.are_from(self, shape: Shape, file: [u8]) -> Bool {
+  every band, blocks in @blocks {
+    every group, block in blocks {
+      every i, square in block {
+        square.is_empty() or is_square(square, shape, file, group, band * @width + i)
+      }
+    }
+  }
+}
 
 locked port Squares = Bands { ready_columns, start_block, finish_block, take_column, recycle }
 
@@ -92,6 +110,8 @@ fn piece_count(shape: Shape) -> Size {
 }
 
 fn Bands.new(shape: Shape, max_width: Size, makers: Size) -> Bands {
+  claim every file: List<u8> { result.are_from(shape, file) }
+
   (groups, columns) = (shape.rows.ceil_div(side), piece_count(shape))
   count = columns.ceil_div(max_width)
   width = columns.ceil_div(max(count, 1))
@@ -121,6 +141,14 @@ fn Bands.start_block(edit self) -> Block? {
 }
 
 fn Bands.finish_block(edit self, take block: Block) {
+  require block.first_column == block.band * @width
+
+  claim every shape: Shape {
+    every file: List<u8> {
+      if (old self).are_from(shape, file) and block.is_from(shape, file) { @are_from(shape, file) }
+    }
+  }
+
   @blocks[block.band][block.group] = take block.squares
   @unread[block.band] -= 1
   while @unread.get(@complete) == 0 {
@@ -130,8 +158,22 @@ fn Bands.finish_block(edit self, take block: Block) {
 }
 
 fn Bands.take_column(edit self, column: Size) -> List<Square> {
+  claim every shape: Shape {
+    every file: List<u8> {
+      if (old self).are_from(shape, file) { is_column(result, shape, file, column) }
+    }
+  }
+
+  take_squares(edit @blocks[column / @width], column % @width)
+}
+
+fn take_squares(edit blocks: [List<Square>], index: Size) -> List<Square> {
+  claim result.size == blocks.size and every group, block in old blocks {
+    block.get(index) == result[group] and blocks[group] == block.with_item_at(index, [])
+  }
+
   var taken = List<Square>()
-  for edit block in @blocks[column / @width] { taken.push(block[column % @width].take()) }
+  for edit block in blocks { taken.push(block[index].take()) }
   taken
 }
 
@@ -150,6 +192,25 @@ fn next_job() -> Job? {
 
 // Makes pieces until there are none left to start.
 fn make_pieces(input: BedFile) {
+  // A core only hands in squares of the file, and if it's only handed those, its pieces are right.
+  claim before Squares.finish_block(block) {
+    every file: List<u8> {
+      if input.holds(file) { block.is_from(input.shape, file) }
+    }
+  }
+
+  claim before Relay.finish(piece) {
+    last Squares.take_column(number) returned column
+      and number == piece.number
+      and every file: List<u8> {
+        if is_column(column, input.shape, file, number) {
+          is_piece(piece.bytes, input.shape, file, number)
+        }
+      }
+  }
+
+  claim never uses files except [files.read]
+
   var bytes = List<u8>()
   loop {
     match take relay.wait_for(next_job) {
