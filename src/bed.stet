@@ -65,6 +65,8 @@ pub fn Shape.has_extra_results(self, last_byte: u8) -> Bool {
 
 // One of a row's results.
 pub fn genotype(row: [u8], column: Size) -> packed.Genotype {
+  claim column / 4 < row.size and result == meaning(code_in(row[column / 4], column))
+
   packed.at(from_file(row[column / 4]), column % 4)
 }
 
@@ -83,6 +85,17 @@ pub spec fn code_in(byte: u8, column: Size) -> Int { Int((byte >> (2 * (column %
 // One byte of a row of a whole file.
 pub spec fn Shape.byte(self, file: [u8], row: Int, index: Int) -> u8 {
   file.get(header_size + row * @row_size() + index) else 0
+}
+
+pub spec fn Shape.code(self, file: [u8], row: Int, column: Size) -> Int {
+  code_in(@byte(file, row, column / 4), column)
+}
+
+// Whether a file has this shape's header and size, and no unused bit that's set.
+pub spec fn Shape.fits(self, file: [u8]) -> Bool {
+  file.size == header_size + @rows * @row_size()
+    and file[..header_size] == @layout.header()
+    and every row in 0..@rows { not @has_extra_results(@byte(file, row, @row_size() - 1)) }
 }
 
 // What PLINK's manual says that each two-bit code means.

@@ -9,7 +9,7 @@ import ./bed_file { BedFile }
 import ./relay { Piece, Relay }
 import ./squares { Vector, side, vector_bytes }
 
-part proofs/transposing
+part whole_table, proofs/transposing
 
 // The most squares across a band. A narrower one takes less memory, but more calls to read it.
 const band_squares = 45
@@ -32,7 +32,7 @@ data Block { band: Size, group: Size, first_column: Size, squares: List<Square> 
 
 // The code that belongs at a row and column of the transposed table. Its unused bits are zero.
 spec fn mirrored(shape: Shape, file: [u8], row: Size, column: Int) -> Int {
-  if column < shape.rows { bed.code_in(shape.byte(file, column, row / 4), row) } else { 0 }
+  if column < shape.rows { shape.code(file, column, row) } else { 0 }
 }
 
 // Whether this is the transposed square from that group of the file's rows and that column.

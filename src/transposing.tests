@@ -48,6 +48,15 @@ test "whatever order the cores run in" {
   }))
 }
 
+// Its claim only covers the turns that finish the table, so this shows that they do.
+test "any turns can be followed by ones that finish the table" (turns: List<Turn>) {
+  results = random_grid(520, 258, 1)
+  input = BedFile.checked(:in_memory(results.bed(:by_animal)), 258, 520)
+  round: List<Turn> = [:read, :read, :hand_in(1), :hand_in(0), :join(2), :join(1), :join(0)]
+  all = turns + List.filled(12, round).flatten()
+  expect transposed_in_turns(input, 2, 1, all) == results.bed(:by_marker)
+}
+
 test "a file that changes after it was checked isn't used" {
   io.save("table", plain_bed(0, ["012"]))
   input = BedFile.checked(Contents.of("table"), 1, 3)

@@ -81,3 +81,69 @@ proof fn joined_is_piece(bytes: [u8], column: [Square], shape: Shape, file: [u8]
     prove squares.code(square[row], at % side) == mirrored(shape, file, number * side + row, at)
   }
 }
+
+proof fn rows_join(upper: [u8], lower: [u8], shape: Shape, file: [u8], middle: Size, end: Size) {
+  require middle <= end,
+    are_rows(upper, shape, file, 0, middle),
+    are_rows(lower, shape, file, middle, end)
+
+  claim are_rows(upper + lower, shape, file, 0, end)
+
+  row_size = shape.rows.ceil_div(4)
+  prove every row in 0..end {
+    every column in 0..4 * row_size {
+      bed.code_at(upper + lower, row_size, row, column) == mirrored(shape, file, row, column)
+    }
+  } by {
+    scaling_keeps_order(row, middle, row_size)
+    prove bed.code_at(upper + lower, row_size, row, column)
+      == if row < middle {
+        bed.code_at(upper, row_size, row, column)
+      } else {
+        bed.code_at(lower, row_size, row - middle, column)
+      }
+  }
+}
+
+proof fn byte_is_restored(
+  shape: Shape,
+  file: [u8],
+  once: [u8],
+  twice: [u8],
+  row: Size,
+  index: Size,
+) {
+  require shape.fits(file), row < shape.rows, index < shape.row_size()
+  require is_transposed(shape, file, once), is_transposed(shape.transposed(), once, twice)
+
+  claim shape.byte(twice, row, index) == shape.byte(file, row, index)
+
+  prove every lane in 0..4 {
+    bed.code_in(shape.byte(twice, row, index), lane)
+      == bed.code_in(shape.byte(file, row, index), lane)
+  } by {
+    column = 4 * index + lane
+    prove bed.code_at(twice[bed.header_size..], shape.row_size(), row, column)
+      == mirrored(shape.transposed(), once, row, column)
+    prove shape.code(twice, row, column) == mirrored(shape.transposed(), once, row, column)
+    if column < shape.columns {
+      transposing_mirrors(shape, file, once, row, column)
+    } else {
+      unused_code_is_zero(shape.byte(file, row, index), shape.columns % 4, lane)
+    }
+  }
+
+  codes_make_a_byte(shape.byte(twice, row, index), shape.byte(file, row, index))
+}
+
+proof fn unused_code_is_zero(byte: u8, used: Size, lane: Size) {
+  require used <= lane < 4, (byte >> (2 * used)) == 0
+
+  claim bed.code_in(byte, lane) == 0
+}
+
+proof fn codes_make_a_byte(a: u8, b: u8) {
+  require every lane in 0..4 { bed.code_in(a, lane) == bed.code_in(b, lane) }
+
+  claim a == b
+}
