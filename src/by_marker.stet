@@ -1,5 +1,6 @@
 // Picking rows of a table by marker, however its file is arranged.
 import cores
+import ./bed { code_at }
 import ./bed_file { BedFile }
 import ./squares { Vector, side, vector_bytes }
 
@@ -75,15 +76,55 @@ fn transpose_block(
   edit block: [u8],
   row_size: Size,
 ) {
+  // Each marker's row in the block has its code from each of the `count` rows.
+  claim if squares.are_distinct(places) {
+    every marker, place in places {
+      every animal in 0..min(count, 4 * row_size) {
+        code_at(block, row_size, place, animal) == code_at(rows, stride, animal, marker)
+      }
+    }
+  }
+
   var square = List.filled(side, squares.zeros)
-  for first in 0..places.size by side {
+  for column in 0..places.size.ceil_div(side) {
+    invariant if squares.are_distinct(places) {
+      every marker in 0..min(column * side, places.size) {
+        every animal in 0..min(count, 4 * row_size) {
+          code_at(block, row_size, places[marker], animal) == code_at(rows, stride, animal, marker)
+        }
+      }
+    }
+
+    first = column * side
     squares.load(edit square[..count], rows[first / 4..], stride)
+    spec loaded = square
     targets = places[first..].first_items(side)
     squares.transpose_while(edit square, row => {
       if targets.get(row) is some(target) { block.prefetch(target * row_size) }
     })
 
+    spec before = block
     squares.store_rows(square[..targets.size], edit block, row_size, targets)
+    prove every marker in 0..first + targets.size {
+      every animal in 0..min(count, 4 * row_size) {
+        if squares.are_distinct(places) {
+          code_at(block, row_size, places[marker], animal) == code_at(rows, stride, animal, marker)
+        }
+      }
+    } by {
+      if marker < first {
+        prove not targets.has(places[marker])
+        prove bed.byte_at(block, row_size, places[marker], animal / 4)
+          == bed.byte_at(before, row_size, places[marker], animal / 4)
+      } else {
+        prove squares.are_distinct(targets) and targets[marker - first] == places[marker]
+        squares.code_is_in_byte(square[marker - first], animal)
+        squares.code_is_in_byte(loaded[animal], marker - first)
+        prove code_at(block, row_size, places[marker], animal)
+          == squares.code(square[marker - first], animal)
+        prove code_at(rows, stride, animal, marker) == squares.code(loaded[animal], marker - first)
+      }
+    }
   }
 }
 
@@ -133,6 +174,15 @@ pub inline fn Results.load_square(
   edit square: [Vector],
   prefetch: fn(Size),
 ) {
+  claim square.size == side and picked.rows.size <= side
+  claim if @block(picked, scratch, first) returns source {
+    every lane, row in picked.rows {
+      every animal, vector in square {
+        squares.code(vector, lane) == code_at(source.0, source.1, row, animal)
+      }
+    }
+  }
+
   (bytes, stride) = @block(picked, scratch, first)
   ahead = match self {
     :in_file(_) => bytes[min(2 * vector_bytes - 1, bytes.size)..]
@@ -144,6 +194,14 @@ pub inline fn Results.load_square(
   }
 
   squares.load_picked(edit square[..picked.rows.size], bytes, stride, picked.rows)
+  prove every lane, row in picked.rows {
+    every animal in 0..side {
+      squares.code(square[lane], animal) == code_at(bytes, stride, row, animal)
+    }
+  } by {
+    squares.code_is_in_byte(square[lane], animal)
+  }
+
   rows = picked.rows[..]
   squares.transpose_while(edit square, row => {
     if rows.get(row) is some(number) { ahead.prefetch(number * stride) }

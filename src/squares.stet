@@ -47,6 +47,12 @@ inline fn loaded(bytes: [u8]) -> Vector {
 pub simd fn load_picked(edit vectors: [Vector], bytes: [u8], stride: Size, rows: [Size]) {
   require vectors.size == rows.size
 
+  claim every i, vector in vectors {
+    every index in 0..vector_bytes {
+      byte_of(vector, index) == byte_at(bytes, stride, rows[i], index)
+    }
+  }
+
   for i, number in rows {
     vectors[i] = loaded(bytes[number * stride..number * stride + vector_bytes])
   }
@@ -54,14 +60,46 @@ pub simd fn load_picked(edit vectors: [Vector], bytes: [u8], stride: Size, rows:
 
 // Stores the start of each vector as the row that has its number.
 pub simd fn store_rows(vectors: [Vector], edit bytes: [u8], row_size: Size, rows: [Size]) {
-  require vectors.size == rows.size
+  require vectors.size == rows.size, 0 < row_size <= vector_bytes
 
-  for i, row in rows {
-    if row_size == vector_bytes {
-      store(vectors[i], edit bytes.chunk(row, vector_bytes))
-    } else {
-      store_start(vectors[i], edit bytes.chunk(row, row_size))
+  claim if are_distinct(rows) {
+    every i, row in rows {
+      every index in 0..row_size {
+        byte_at(bytes, row_size, row, index) == byte_of(vectors[i], index)
+      }
     }
+  }
+
+  claim every other: Size {
+    every index in 0..row_size {
+      rows.has(other)
+        or byte_at(bytes, row_size, other, index) == byte_at(old bytes, row_size, other, index)
+    }
+  }
+
+  for done, row in rows {
+    invariant every other: Size {
+      every index in 0..row_size {
+        rows.has(other)
+          or byte_at(bytes, row_size, other, index) == byte_at(old bytes, row_size, other, index)
+      }
+    }
+
+    invariant if are_distinct(rows) {
+      every i in 0..done {
+        every index in 0..row_size {
+          byte_at(bytes, row_size, rows[i], index) == byte_of(vectors[i], index)
+        }
+      }
+    }
+
+    store_in_row(vectors[done], edit bytes, row_size, row, 0)
+  }
+}
+
+pub spec fn are_distinct(rows: [Size]) -> Bool {
+  every j in 0..rows.size {
+    every i in 0..j { rows[i] != rows[j] }
   }
 }
 
