@@ -69,28 +69,90 @@ data Group { start: Size, end: Size, rank: Int = 0, position: Int = 0 }
 // Groups are reconciled on all cores, this many at a time.
 const batch_size = 1024
 
+spec fn Lineup.has_line(self, table: Int, row: Int) -> Bool {
+  (any marker in @merged {
+    any each in marker.sources { each.table == table and each.row == row }
+  }) or any marker in @mismatched { has_line(marker.descriptions, table, row) }
+}
+
+spec fn has_line(descriptions: [Description], table: Int, row: Int) -> Bool {
+  any each in descriptions { each.table == table and each.row == row }
+}
+
+spec fn is_grouped(groups: [Group], all: [Description], table: Int, row: Int) -> Bool {
+  any group in groups {
+    any i in group.start..min(group.end, all.size) { all[i].table == table and all[i].row == row }
+  }
+}
+
 // `tables` has each table's markers. The merged ones come in the order of their places.
 pub fn line_up(tables: [List<Marker>], same_strand: Bool) -> Lineup {
+  // Every line of every table is merged, or else it's listed as mismatched.
+  claim every table, markers in tables {
+    every row in 0..markers.size { result.has_line(table, row) }
+  }
+
   (descriptions, unsorted) = group_by_name(tables)
   groups = sorted_by_place(unsorted, descriptions)
   batches = parallel.filled_by(groups.size.ceil_div(batch_size), batch => {
     reconcile_all(groups[batch * batch_size..].first_items(batch_size), descriptions, same_strand)
   })
 
+  prove every table, markers in tables {
+    every row in 0..markers.size {
+      any batch in batches { batch.has_line(table, row) }
+    }
+  } by {
+    prove is_grouped(groups, descriptions, table, row)
+    prove every index, group in groups {
+      if is_grouped([group], descriptions, table, row) {
+        batches[index / batch_size].has_line(table, row)
+      }
+    } by {
+      prove groups[index / batch_size * batch_size..].first_items(batch_size)[index % batch_size]
+        == group
+    }
+  }
+
+  var lineup = joined(batches)
+  lineup.mismatched.sort_by(each => (each.descriptions[0].table, each.descriptions[0].row))
+  lineup
+}
+
+fn joined(take batches: List<Lineup>) -> Lineup {
+  claim every table: Size {
+    every row: Size {
+      every batch in batches {
+        if batch.has_line(table, row) { result.has_line(table, row) }
+      }
+    }
+  }
+
   var lineup = Lineup { merged: [], mismatched: [] }
-  lineup.merged.reserve(groups.size)
-  for batch in take batches {
+  lineup.merged.reserve(batches.sum(batch => batch.merged.size))
+  for done, batch in take batches {
+    invariant every table: Size {
+      every row: Size {
+        every earlier in (old batches)[..done] {
+          if earlier.has_line(table, row) { lineup.has_line(table, row) }
+        }
+      }
+    }
+
     lineup.merged.append(take batch.merged)
     lineup.mismatched.append(take batch.mismatched)
   }
 
-  lineup.mismatched.sort_by(each => (each.descriptions[0].table, each.descriptions[0].row))
   lineup
 }
 
 // The groups come in the order that their names first appear.
 fn group_by_name(tables: [List<Marker>]) -> (List<Description>, List<Group>) {
-  var by_name = Map<Str, u32>(), numbers = List<u32>(), groups = List<Group>()
+  claim every table, markers in tables {
+    every row in 0..markers.size { is_grouped(result.1, result.0, table, row) }
+  }
+
+  var by_name = Map<Str, u32>(), numbers = List<u32>()
   by_name.reserve(tables.map(markers => markers.size).max() else 0)
   for markers in tables {
     for marker in markers {
@@ -98,21 +160,25 @@ fn group_by_name(tables: [List<Marker>]) -> (List<Description>, List<Group>) {
     }
   }
 
-  var sizes = List<Size>.filled(by_name.size, 0), total: Size = 0
-  for number in numbers { sizes[number] += 1 }
-  for size in sizes {
-    groups.push(Group { start: total, end: total })
-    total += size
-  }
-
   any_table = tables.first_where(markers => not markers.is_empty()) else return ([], [])
-  var descriptions = List.filled(total, Description { table: 0, row: 0, marker: any_table[0] })
-  var next = 0
+  var descriptions =
+    List.filled(numbers.size, Description { table: 0, row: 0, marker: any_table[0] })
+  var groups = empty_groups(numbers, by_name.size), next: Size = 0
   for table, markers in tables {
+    invariant next <= numbers.size and have_room(groups, numbers[next..])
+    invariant every done in 0..table {
+      every row in 0..tables[done].size { is_grouped(groups, descriptions, done, row) }
+    }
+
     for row, marker in markers {
-      edit group = groups[numbers[next]]
-      descriptions[group.end] = Description { table, row, marker }
-      group.end += 1
+      invariant next <= numbers.size and have_room(groups, numbers[next..])
+      invariant every done in 0..table {
+        every line in 0..tables[done].size { is_grouped(groups, descriptions, done, line) }
+      }
+
+      invariant every line in 0..row { is_grouped(groups, descriptions, table, line) }
+
+      add_line(edit groups, edit descriptions, numbers[next..], Description { table, row, marker })
       next += 1
     }
   }
@@ -120,16 +186,83 @@ fn group_by_name(tables: [List<Marker>]) -> (List<Description>, List<Group>) {
   (descriptions, groups)
 }
 
-fn sorted_by_place(take groups: List<Group>, descriptions: [Description]) -> List<Group> {
-  var sorted = groups
-  sorted.parallel_each((_, edit group) => {
+// No group runs into a later one, even after it has grown by one for each time that it's numbered.
+spec fn have_room(groups: [Group], numbers: [u32]) -> Bool {
+  every later, group in groups {
+    group.start <= group.end and every index in 0..later {
+      groups[index].end + numbers.count(number => number == index) <= group.start
+    }
+  }
+}
+
+fn empty_groups(numbers: [u32], count: Size) -> List<Group> {
+  claim have_room(result, numbers)
+
+  var sizes = List<Size>.filled(count, 0), groups = List<Group>(), total: Size = 0
+  for done, number in numbers {
+    invariant every index, size in sizes { size == numbers[..done].count(each => each == index) }
+
+    sizes[number] += 1
+  }
+
+  for done, size in sizes {
+    invariant groups.size == done and have_room(groups, numbers)
+    invariant every index, group in groups { group.end + sizes[index] <= total }
+
+    groups.push(Group { start: total, end: total })
+    total += size
+  }
+
+  groups
+}
+
+// Adds a line to the group that has the first of the numbers.
+inline fn add_line(
+  edit groups: [Group],
+  edit all: [Description],
+  numbers: [u32],
+  line: Description,
+) {
+  from line
+  proved require have_room(groups, numbers)
+
+  claim numbers.size > 0 and have_room(groups, numbers[1..])
+  claim is_grouped(groups, all, line.table, line.row)
+  claim every table: Size {
+    every row: Size {
+      if is_grouped(old groups, old all, table, row) { is_grouped(groups, all, table, row) }
+    }
+  }
+
+  edit group = groups[numbers[0]]
+  all[group.end] = line
+  group.end += 1
+}
+
+spec fn keeps_ranges(before: [Group], after: [Group]) -> Bool {
+  every group in before {
+    any each in after { each.start == group.start and each.end == group.end }
+  }
+}
+
+fn sorted_by_place(groups: [Group], descriptions: [Description]) -> List<Group> {
+  claim keeps_ranges(groups, result)
+
+  var sorted = parallel.map(groups, group => {
     placed = first_placed(descriptions[group.start..group.end])
-    (group.rank, group.position) = (placed.chromosome().rank(), placed.marker.position)
+    Group { ..group, rank: placed.chromosome().rank(), position: placed.marker.position }
   })
 
+  prove every i, group in groups {
+    sorted[i].start == group.start and sorted[i].end == group.end
+  }
+
+  prove keeps_ranges(groups, sorted)
   sorted.sort_by_int(group => group.position)
   sorted.sort_by_int(group => group.rank)
+  prove keeps_ranges(groups, sorted)
   first_named = sorted.partition_point(group => group.rank < Int.max_value())
+  spec by_rank = sorted
   sorted[first_named..].sort_by(group => {
     if first_placed(descriptions[group.start..group.end]).chromosome() is :named(name) {
       name
@@ -138,10 +271,17 @@ fn sorted_by_place(take groups: List<Group>, descriptions: [Description]) -> Lis
     }
   })
 
+  prove is_permutation(sorted, by_rank)
   sorted
 }
 
 fn reconcile_all(groups: [Group], all: [Description], same_strand: Bool) -> Lineup {
+  claim every table: Size {
+    every row: Size {
+      if is_grouped(groups, all, table, row) { result.has_line(table, row) }
+    }
+  }
+
   // These lines are scattered through the tables. Reading them first lets the waits overlap.
   var lines = List<Str>()
   for group in groups {
@@ -152,7 +292,13 @@ fn reconcile_all(groups: [Group], all: [Description], same_strand: Bool) -> Line
 
   var lineup = Lineup { merged: [], mismatched: [] }
   lineup.merged.reserve(groups.size)
-  for group in groups {
+  for done, group in groups {
+    invariant every table: Size {
+      every row: Size {
+        if is_grouped(groups[..done], all, table, row) { lineup.has_line(table, row) }
+      }
+    }
+
     descriptions = all[group.start..group.end]
     merged = reconcile(descriptions, same_strand) catch mismatch {
       name = descriptions[0].marker.name
