@@ -69,6 +69,23 @@ data Group { start: Size, end: Size, rank: Int = 0, position: Int = 0 }
 // Groups are reconciled on all cores, this many at a time.
 const batch_size = 1024
 
+// Each source is a line of a table, and is reversed or not as that line shows.
+spec fn Lineup.is_coded_by(self, tables: [List<Marker>], same_strand: Bool) -> Bool {
+  every merged in @merged {
+    every source in merged.sources {
+      tables.get(source.table) is some(lines)
+        and lines.get(source.row) is some(line)
+        and is_coded(line, source.is_reversed, merged.marker, same_strand)
+    }
+  }
+}
+
+spec fn are_lines_of(descriptions: [Description], tables: [List<Marker>]) -> Bool {
+  every each in descriptions {
+    tables.get(each.table) is some(lines) and lines.get(each.row) == each.marker
+  }
+}
+
 spec fn Lineup.has_line(self, table: Int, row: Int) -> Bool {
   (any marker in @merged {
     any each in marker.sources { each.table == table and each.row == row }
@@ -91,6 +108,8 @@ pub fn line_up(tables: [List<Marker>], same_strand: Bool) -> Lineup {
   claim every table, markers in tables {
     every row in 0..markers.size { result.has_line(table, row) }
   }
+
+  claim result.is_coded_by(tables, same_strand)
 
   (descriptions, unsorted) = group_by_name(tables)
   groups = sorted_by_place(unsorted, descriptions)
@@ -120,6 +139,10 @@ pub fn line_up(tables: [List<Marker>], same_strand: Bool) -> Lineup {
 }
 
 fn joined(take batches: List<Lineup>) -> Lineup {
+  claim every marker in result.merged {
+    any batch in batches { batch.merged.has(marker) }
+  }
+
   claim every table: Size {
     every row: Size {
       every batch in batches {
@@ -131,6 +154,10 @@ fn joined(take batches: List<Lineup>) -> Lineup {
   var lineup = Lineup { merged: [], mismatched: [] }
   lineup.merged.reserve(batches.sum(batch => batch.merged.size))
   for done, batch in take batches {
+    invariant every marker in lineup.merged {
+      any each in old batches { each.merged.has(marker) }
+    }
+
     invariant every table: Size {
       every row: Size {
         every earlier in (old batches)[..done] {
@@ -148,6 +175,7 @@ fn joined(take batches: List<Lineup>) -> Lineup {
 
 // The groups come in the order that their names first appear.
 fn group_by_name(tables: [List<Marker>]) -> (List<Description>, List<Group>) {
+  claim are_lines_of(result.0, tables)
   claim every table, markers in tables {
     every row in 0..markers.size { is_grouped(result.1, result.0, table, row) }
   }
@@ -160,17 +188,19 @@ fn group_by_name(tables: [List<Marker>]) -> (List<Description>, List<Group>) {
     }
   }
 
-  any_table = tables.first_where(markers => not markers.is_empty()) else return ([], [])
-  var descriptions =
-    List.filled(numbers.size, Description { table: 0, row: 0, marker: any_table[0] })
+  first = tables.find_where(markers => not markers.is_empty()) else return ([], [])
+  filler = Description { table: first, row: 0, marker: tables[first][0] }
+  var descriptions = List.filled(numbers.size, filler)
   var groups = empty_groups(numbers, by_name.size), next: Size = 0
   for table, markers in tables {
+    invariant are_lines_of(descriptions, tables)
     invariant next <= numbers.size and have_room(groups, numbers[next..])
     invariant every done in 0..table {
       every row in 0..tables[done].size { is_grouped(groups, descriptions, done, row) }
     }
 
     for row, marker in markers {
+      invariant are_lines_of(descriptions, tables)
       invariant next <= numbers.size and have_room(groups, numbers[next..])
       invariant every done in 0..table {
         every line in 0..tables[done].size { is_grouped(groups, descriptions, done, line) }
@@ -226,6 +256,7 @@ inline fn add_line(
   from line
   proved require have_room(groups, numbers)
 
+  claim every i, each in all { each == old all[i] or each == line }
   claim numbers.size > 0 and have_room(groups, numbers[1..])
   claim is_grouped(groups, all, line.table, line.row)
   claim every table: Size {
@@ -275,7 +306,18 @@ fn sorted_by_place(groups: [Group], descriptions: [Description]) -> List<Group> 
   sorted
 }
 
+spec fn MergedMarker.is_from(self, all: [Description], same_strand: Bool) -> Bool {
+  every source in @sources {
+    any each in all {
+      each.table == source.table
+        and each.row == source.row
+        and is_coded(each.marker, source.is_reversed, @marker, same_strand)
+    }
+  }
+}
+
 fn reconcile_all(groups: [Group], all: [Description], same_strand: Bool) -> Lineup {
+  claim every merged in result.merged { merged.is_from(all, same_strand) }
   claim every table: Size {
     every row: Size {
       if is_grouped(groups, all, table, row) { result.has_line(table, row) }
@@ -293,6 +335,7 @@ fn reconcile_all(groups: [Group], all: [Description], same_strand: Bool) -> Line
   var lineup = Lineup { merged: [], mismatched: [] }
   lineup.merged.reserve(groups.size)
   for done, group in groups {
+    invariant every merged in lineup.merged { merged.is_from(all, same_strand) }
     invariant every table: Size {
       every row: Size {
         if is_grouped(groups[..done], all, table, row) { lineup.has_line(table, row) }

@@ -7,7 +7,7 @@
 import parallel
 import ./animals { Roster }
 import ./by_marker { Picked, Results, Scratch }
-import ./markers { MergedMarker }
+import ./markers { MergedMarker, Source }
 import ./packed { Genotype, LaneSet, lanes }
 import ./parents { Counts, Trio }
 import ./quality { Flaw, MarkerLimits, Tally }
@@ -269,28 +269,67 @@ fn Job.note_conflicts(
 
 // They come in the order of each marker's sources.
 fn Job.pick_layers(self, markers: [MergedMarker], edit scratch: Scratch) -> List<Layer> {
-  var by_depth = Map<(Size, Int), (Coding, List<Size?>)>()
-  for lane, marker in markers {
-    var depth = 0
-    for i, source in marker.sources {
-      depth = if i > 0 and marker.sources[i - 1].table == source.table { depth + 1 } else { 0 }
-      edit layer = by_depth.get_or_insert_by((source.table, depth), () => {
-        (Coding {}, List<Size?>.filled(markers.size, none))
-      })
-
-      squares.add(edit layer.0.tested, lane)
-      if source.is_reversed { squares.add(edit layer.0.reversed, lane) }
-      layer.1[lane] = source.row
-    }
-  }
-
   var layers = List<Layer>()
-  for (table, _), (coding, rows) in by_depth {
-    layers.push(Layer { table, coding, picked: @tables[table].pick(rows, edit scratch) })
+  for (table, _), sources in sources_by_depth(markers) {
+    picked = @tables[table].pick(sources.map(source => source?.row), edit scratch)
+    layers.push(Layer { table, coding: coding_of(sources), picked })
   }
 
   layers.sort_by_int(layer => layer.table)
   layers
+}
+
+// For each table, and each time that it lists a marker, the source of each of the markers.
+fn sources_by_depth(markers: [MergedMarker]) -> Map<(Size, Int), List<Source?>> {
+  claim every key, sources in result { are_sources(sources, key.0, markers) }
+
+  var by_depth = Map<(Size, Int), List<Source?>>()
+  for lane, marker in markers {
+    invariant every key, sources in by_depth { are_sources(sources, key.0, markers) }
+
+    var depth = 0
+    for i, source in marker.sources {
+      invariant every key, sources in by_depth { are_sources(sources, key.0, markers) }
+
+      depth = if i > 0 and marker.sources[i - 1].table == source.table { depth + 1 } else { 0 }
+      edit sources = by_depth.get_or_insert_by((source.table, depth), () => {
+        List<Source?>.filled(markers.size, none)
+      })
+
+      sources[lane] = source
+    }
+  }
+
+  by_depth
+}
+
+spec fn are_sources(sources: [Source?], table: Int, markers: [MergedMarker]) -> Bool {
+  sources.size == markers.size and every lane, each in sources {
+    if each is some(source) { source.table == table and markers[lane].sources.has(source) }
+  }
+}
+
+fn coding_of(sources: [Source?]) -> Coding {
+  claim is_coding(result, sources)
+
+  var coding = Coding {}
+  for lane, each in sources {
+    invariant is_coding(coding, sources[..lane])
+
+    source = each else continue
+    squares.add(edit coding.tested, lane)
+    if source.is_reversed { squares.add(edit coding.reversed, lane) }
+  }
+
+  coding
+}
+
+spec fn is_coding(coding: Coding, sources: [Source?]) -> Bool {
+  every lane in 0..side {
+    source = if lane < sources.size { sources[lane] } else { none }
+    squares.has(coding.tested, lane) == (source is not none)
+      and squares.has(coding.reversed, lane) == (source?.is_reversed == true)
+  }
 }
 
 // One result in one layer.
