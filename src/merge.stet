@@ -76,14 +76,10 @@ pub fn Job.strip_count(self) -> Size { @markers.size.ceil_div(side) }
 // Waits until every strip has been merged. Call it once, after taking all the rows.
 pub fn Job.findings(self) -> Findings {
   var handed = relay.wait_for(() => Found.take_all(@strip_count()))
-  var findings = Findings { counts: List.filled(@trios.size, Counts {}) }
+  var findings = Findings { counts: parents.add_up(handed.counts, @trios.size) }
   findings.conflicts.reserve(handed.strips.map((_, strip) => strip.conflicts.size).sum())
   for number in 0..@strip_count() {
     findings.append(handed.strips.swap_remove(number) else panic("each strip is handed in once"))
-  }
-
-  for counts in handed.counts {
-    for index, more in counts { findings.counts[index].add(more) }
   }
 
   parallel.sort_by_int(edit findings.conflicts, each => each.animal)

@@ -28,9 +28,45 @@ pub data Trio { lamb: u32, parents: [u32; 2] }
 // The evidence about a trio: the markers compared and the conflicts, for each parent in turn.
 pub data Counts { totals: [u32; 4] = [0; 4] }
 
-pub inline fn Counts.add(edit self, more: Counts) {
+inline fn Counts.add(edit self, more: Counts) {
   [a, b, c, d] = @totals
   @totals = [a + more.totals[0], b + more.totals[1], c + more.totals[2], d + more.totals[3]]
+}
+
+// Each core has its own counts for each of the trios.
+pub fn add_up(by_core: [List<Counts>], trios: Size) -> List<Counts> {
+  require every counts in by_core { counts.size == trios }
+
+  claim result.size == trios and are_totals(result, by_core)
+
+  var totals = List.filled(trios, Counts {})
+  for done, counts in by_core {
+    invariant are_totals(totals, by_core[..done])
+
+    add_each(edit totals, counts)
+  }
+
+  totals
+}
+
+spec fn are_totals(totals: [Counts], by_core: [List<Counts>]) -> Bool {
+  every trio, total in totals {
+    every i in 0..4 {
+      total.totals[i] == by_core.sum(counts => (counts.get(trio) else Counts {}).totals[i])
+    }
+  }
+}
+
+fn add_each(edit totals: [Counts], more: [Counts]) {
+  require totals.size == more.size
+
+  claim every trio in 0..totals.size {
+    every i in 0..4 {
+      totals[trio].totals[i] == old totals[trio].totals[i] + more[trio].totals[i]
+    }
+  }
+
+  for trio, counts in more { totals[trio].add(counts) }
 }
 
 // Where a recorded parent is: among the roster's animals at first, and then in one of the trios.
