@@ -1,5 +1,6 @@
 import cli
 import cores
+import file_trees
 import io
 import system
 import ./bed
@@ -10,6 +11,16 @@ import ./quality { Percent }
 import ./transposing
 import ./reports { Report }
 import ./storage { Failure }
+
+// The only way that files are changed is by saving a whole folder, which mustn't replace anything.
+claim never uses files except [
+  files.read,
+  file_trees.save_tree_with,
+  file_trees.TreeWriter.add_file,
+  io.File.sync,
+]
+
+claim before file_trees.save_tree_with(_, options, _) { not options.replace_target }
 
 // Transposes and merges genotype tables. A TABLE is a PLINK .bed file, with its .bim and .fam
 // beside it.

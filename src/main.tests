@@ -83,7 +83,7 @@ test "an output never replaces anything" with scenarios {
   with_tool(() => {
     write_file("kept/table.bed", "precious")
     out = each("kept", "north.bim")
-    expect run_command("transpose north.bed --out {out}")
+    expect run_command("{each("transpose", "merge", "merge --by-animal")} north.bed --out {out}")
       == refusal(3, "can't create {out}: it already exists")
     expect read_file("kept/table.bed") == "precious"
     expect read_file("north.bim") == north_bim
