@@ -20,6 +20,12 @@ test "or by its tag alone" {
   expect roster.find("vale", "13") == 1
 }
 
+test "tags that only look alike are different animals" {
+  tags = ["12", "012", "UK012345600012", "UK012345600013", "uk012345600012"]
+  expect roster_of(tags.map(tag => "hill {tag} 0 0 1 -9"), each(false, true)).animals.size
+    == tags.size
+}
+
 test "tables fill each other's gaps, and what they dispute is unknown" {
   lamb = roster_of(["hill lamb ram 0 1 NA", "hill lamb tup ewe 1 0"]).animals[0]
   expect lamb.recorded(:sire) == ["ram", "tup"]

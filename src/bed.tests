@@ -34,6 +34,17 @@ test "a file that doesn't match its descriptions is refused" {
   expect decode(sample, 5, 3) fails :extra_results(:by_marker, 0)
 }
 
+// Transposing twice is only proved to restore a file that has none of these bits set.
+test "any unused bit gets a file refused, and no other bit does" {
+  (animals, bit) = (each(1..=4), each(0..8))
+  bytes = [0x6c, 0x1b, 0x01, 0, u8(1) << bit]
+  if bit < 2 * animals {
+    expect decode(bytes, animals, 2).shape.columns == animals
+  } else {
+    expect decode(bytes, animals, 2) fails :extra_results(:by_marker, 1)
+  }
+}
+
 test "the first row with extra results is named, whether rows are short or long" {
   (animals, markers, bad) =
     each((5, 5000, [2047, 2048]), (5, 5000, [4998, 4999]), (4097, 3, [1, 2]))

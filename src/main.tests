@@ -179,7 +179,7 @@ test "A/T against T/A is only reversed with --same-strand" with scenarios {
 test "markers and animals without names aren't merged" with scenarios {
   with_tool(() => {
     write_table("a", "1 . 0 1 A G", "hill ram 0 0 1 -9", plain_bed(by_marker, ["2"]))
-    write_table("b", "1 m 0 1 A G", "hill 0 0 0 1 -9", plain_bed(by_marker, ["2"]))
+    write_table("b", "1 m 0 1 A G", "hill {each("0", ".")} 0 0 1 -9", plain_bed(by_marker, ["2"]))
     expect run_command("merge a.bed --out all")
       == refusal(1, "a.bim: marker 1 has no name to merge by")
     expect run_command("merge b.bed --out all")
@@ -254,6 +254,15 @@ test "a lamb is checked against parents that another laboratory tested" with sce
 
     expect run_command("merge old.bed young.bed --out apart").exit_code == 0
     expect report("apart/parents.csv")[0] == "vale,lamb,sire,ram,0,0,parent not in the tables"
+  })
+}
+
+test "the default limits are those in README.md" with scenarios {
+  with_tool(() => {
+    help = run_command("merge --help").stdout
+    (option, limit) = each(("missing", 10), ("conflicts", 10), ("parent-conflicts", 1))
+    line = help.lines().last_where(text => text.contains("--max-{option} ")) else ""
+    expect line.ends_with("({limit}.00 by default)")
   })
 }
 

@@ -21,6 +21,16 @@ test "markers are matched by name, and sorted by place" {
   ]
 }
 
+test "names that only look alike are different markers" {
+  names = ["OAR1_123456789.1", "OAR1_123456789.2", "OAR1_123456789", "oar1_123456789.1"]
+  expect lined_up(names.map(name => "1 {name} 0 1 A G")).merged.size == names.size
+}
+
+test "each chromosome that only has a name keeps its markers together" {
+  lineup = lined_up(["b b1 0 1 A G\na a3 0 3 A G\nB b4 0 4 A G\nchrA a2 0 2 A G"])
+  expect lineup.merged.map(each => each.marker.name) == ["a2", "a3", "b1", "b4"]
+}
+
 test "a later table supplies a variant or a place that the first leaves out" {
   merged = lined_up(["0 m 0 0 0 G", "3 m 0 40 G A"]).merged[0]
   expect merged.marker == records.parse_markers("3 m 0 40 G A")[0]

@@ -71,6 +71,12 @@ test "every recorded parent gets a verdict" {
     == [(:dam, "lamb", :own_parent), (:sire, "ram", :too_few), (:sire, "stranger", :untested)]
 }
 
+test "no lamb is skipped or repeated between batches" {
+  fam = List.filled_by(batch_size + 2, i => "hill a{i} a0 0 1 -9\n").join("")
+  pedigree = Pedigree.of(Roster.of([records.parse_animals(fam)], ignore_flock: false))
+  expect pedigree.trios.map(trio => Int(trio.lamb)) == List.filled_by(batch_size + 1, i => i + 1)
+}
+
 test "a lamb with three recorded parents has the evidence about each" {
   fam = "hill ram 0 0 1 -9\nhill tup 0 0 1 -9\nhill ewe 0 0 2 -9\nhill lamb ram ewe 1 -9\nhill lamb tup 0 1 -9"
   pedigree = Pedigree.of(Roster.of([records.parse_animals(fam)], ignore_flock: false))

@@ -7,6 +7,7 @@ import csv
 import filecmp
 import os
 import random
+import shutil
 import subprocess
 import sys
 import time
@@ -55,9 +56,10 @@ def report(name):
         return list(csv.reader(file))[1:]
 
 
-def run(*arguments):
+def run(*arguments, **variables):
     start = time.monotonic()
-    subprocess.run([os.environ["PROGRAM"], *arguments], check=True, stdout=subprocess.DEVNULL)
+    subprocess.run([os.environ["PROGRAM"], *arguments], check=True, stdout=subprocess.DEVNULL,
+                   env={**os.environ, **variables})
     print(f"{time.monotonic() - start:.2f} s: {' '.join(arguments)}")
 
 
@@ -121,3 +123,11 @@ doubted = [(line[1], line[2], line[6]) for line in checks if line[6] != "consist
 assert len(checks) == 2 * LAMBS
 assert all(int(line[4]) == with_results[int(line[1][len("lamb"):])] for line in checks)
 assert doubted == [(f"lamb{i}", "sire", "mismatch") for i in WRONG_SIRES]
+
+# The work is divided differently on each of these, which mustn't show in any file.
+for cores in "1", "2", "7":
+    out = f"on-{cores}"
+    run("merge", "north.bed", "once/table.bed", "--by-animal", "--out", out, STET_CORES=cores)
+    for name in os.listdir("merged"):
+        assert filecmp.cmp(f"merged/{name}", f"{out}/{name}", shallow=False), (cores, name)
+    shutil.rmtree(out)
