@@ -103,7 +103,6 @@ fn transpose_block(
       if targets.get(row) is some(target) { block.prefetch(target * row_size) }
     })
 
-    spec before = block
     squares.store_rows(square[..targets.size], edit block, row_size, targets)
     prove every marker in 0..first + targets.size {
       every animal in 0..min(count, 4 * row_size) {
@@ -112,13 +111,7 @@ fn transpose_block(
         }
       }
     } by {
-      if marker < first {
-        prove not targets.has(places[marker])
-        prove bed.byte_at(block, row_size, places[marker], animal / 4)
-          == bed.byte_at(before, row_size, places[marker], animal / 4)
-      } else {
-        prove squares.are_distinct(targets) and targets[marker - first] == places[marker]
-        squares.code_is_in_byte(square[marker - first], animal)
+      if marker >= first {
         squares.code_is_in_byte(loaded[animal], marker - first)
         prove code_at(block, row_size, places[marker], animal)
           == squares.code(square[marker - first], animal)

@@ -22,7 +22,6 @@ pub inline fn count_lanes<T>(items: [T], set: fn(T, Word) -> LaneSet) -> [Size; 
 
     (first, end) = (batch * per_byte, min((batch + 1) * per_byte, items.size))
     add_bytes(edit counts, count_in_bytes(items[first..end], set))
-    proof counts_add_up(items, set, first, end)
   }
 
   var in_order: [Size; side] = [0; side]
@@ -104,9 +103,7 @@ inline fn add_nibbles(edit sums: [Vector; 4], more: [Vector; 2]) {
         == byte(old sums[lane % 4][word], lane / 4) + nibble(more[lane % 2][word], lane / 2)
     }
   } by {
-    prove every i in 0..8 { byte(old sums[lane % 4][word], i) <= 240 } by {
-      prove byte(old sums[(4 * i + lane % 4) % 4][word], (4 * i + lane % 4) / 4) <= 240
-    }
+    prove every i in 0..8 { byte(old sums[lane % 4][word], i) <= 240 }
 
     bytes_add(old sums[lane % 4][word], more[lane % 2][word], lane % 4 / 2, lane / 4)
   }
@@ -151,7 +148,6 @@ inline fn count_in_nibbles<T>(items: [T], set: fn(T, Word) -> LaneSet) -> [Vecto
     var members = zeros
     for word in 0..vector_words { members[word] = set(item, word) }
     add_lanes(edit sums, members)
-    proof counts_add_up(items, set, done, done + 1)
   }
 
   sums

@@ -122,14 +122,10 @@ pub fn line_up(tables: [List<Marker>], same_strand: Bool) -> Lineup {
       any batch in batches { batch.has_line(table, row) }
     }
   } by {
-    prove is_grouped(groups, descriptions, table, row)
     prove every index, group in groups {
       if is_grouped([group], descriptions, table, row) {
         batches[index / batch_size].has_line(table, row)
       }
-    } by {
-      prove groups[index / batch_size * batch_size..].first_items(batch_size)[index % batch_size]
-        == group
     }
   }
 
@@ -153,19 +149,7 @@ fn joined(take batches: List<Lineup>) -> Lineup {
 
   var lineup = Lineup { merged: [], mismatched: [] }
   lineup.merged.reserve(batches.sum(batch => batch.merged.size))
-  for done, batch in take batches {
-    invariant every marker in lineup.merged {
-      any each in old batches { each.merged.has(marker) }
-    }
-
-    invariant every table: Size {
-      every row: Size {
-        every earlier in (old batches)[..done] {
-          if earlier.has_line(table, row) { lineup.has_line(table, row) }
-        }
-      }
-    }
-
+  for batch in take batches {
     lineup.merged.append(take batch.merged)
     lineup.mismatched.append(take batch.mismatched)
   }
@@ -193,15 +177,7 @@ fn group_by_name(tables: [List<Marker>]) -> (List<Description>, List<Group>) {
   var descriptions = List.filled(numbers.size, filler)
   var groups = empty_groups(numbers, by_name.size), next: Size = 0
   for table, markers in tables {
-    invariant are_lines_of(descriptions, tables)
-    invariant next <= numbers.size and have_room(groups, numbers[next..])
-    invariant every done in 0..table {
-      every row in 0..tables[done].size { is_grouped(groups, descriptions, done, row) }
-    }
-
     for row, marker in markers {
-      invariant are_lines_of(descriptions, tables)
-      invariant next <= numbers.size and have_room(groups, numbers[next..])
       invariant every done in 0..table {
         every line in 0..tables[done].size { is_grouped(groups, descriptions, done, line) }
       }
@@ -235,8 +211,7 @@ fn empty_groups(numbers: [u32], count: Size) -> List<Group> {
     sizes[number] += 1
   }
 
-  for done, size in sizes {
-    invariant groups.size == done and have_room(groups, numbers)
+  for size in sizes {
     invariant every index, group in groups { group.end + sizes[index] <= total }
 
     groups.push(Group { start: total, end: total })
@@ -284,11 +259,6 @@ fn sorted_by_place(groups: [Group], descriptions: [Description]) -> List<Group> 
     Group { ..group, rank: placed.chromosome().rank(), position: placed.marker.position }
   })
 
-  prove every i, group in groups {
-    sorted[i].start == group.start and sorted[i].end == group.end
-  }
-
-  prove keeps_ranges(groups, sorted)
   sorted.sort_by_int(group => group.position)
   sorted.sort_by_int(group => group.rank)
   prove keeps_ranges(groups, sorted)
@@ -334,14 +304,7 @@ fn reconcile_all(groups: [Group], all: [Description], same_strand: Bool) -> Line
 
   var lineup = Lineup { merged: [], mismatched: [] }
   lineup.merged.reserve(groups.size)
-  for done, group in groups {
-    invariant every merged in lineup.merged { merged.is_from(all, same_strand) }
-    invariant every table: Size {
-      every row: Size {
-        if is_grouped(groups[..done], all, table, row) { lineup.has_line(table, row) }
-      }
-    }
-
+  for group in groups {
     descriptions = all[group.start..group.end]
     merged = reconcile(descriptions, same_strand) catch mismatch {
       name = descriptions[0].marker.name

@@ -199,8 +199,6 @@ fn Job.pool(self, first: Size, edit strip: Strip, edit bytes: List<u8>) -> Findi
     strip.begin_layer(layer.coding)
     positions = @roster.positions[layer.table][..]
     for start in 0..positions.size by side {
-      invariant strip.is_pooling()
-
       animals = positions[start..].first_items(side)
       @tables[layer.table].load_square(layer.picked, scratch, start, edit square, row => {
         if animals.get(row) is some(animal) { strip.results.prefetch(animal) }
@@ -310,8 +308,6 @@ fn coding_of(sources: [Source?]) -> Coding {
 
   var coding = Coding {}
   for lane, each in sources {
-    invariant is_coding(coding, sources[..lane])
-
     source = each else continue
     squares.add(edit coding.tested, lane)
     if source.is_reversed { squares.add(edit coding.reversed, lane) }

@@ -58,28 +58,9 @@ pub spec fn size_below(set: LaneSet, end: Int) -> Int {
 pub inline fn size(set: LaneSet) -> Int {
   proved require (set & ~low_bits) == 0
 
-  claim result == size_below(set, lanes) by { ones_are_lanes(set, lanes - 1) }
+  claim result == size_below(set, lanes)
 
   set.count_ones()
-}
-
-proof fn ones_are_lanes(set: LaneSet, end: Lane) {
-  require (set & ~low_bits) == 0
-
-  claim set.count_ones() == size_below(set, end) + (set >> (2 * end)).count_ones()
-
-  if end > 0 {
-    ones_are_lanes(set, end - 1)
-    rest = set >> (2 * (end - 1))
-    prove (rest & 2) == 0 and (rest >> 2) == (set >> (2 * end)) by bits
-    lowest_lane_counts(rest)
-  }
-}
-
-proof fn lowest_lane_counts(set: LaneSet) {
-  require (set & 2) == 0
-
-  claim set.count_ones() == (set >> 2).count_ones() + Int((set & 1) == 1)
 }
 
 pub fn for_each<E>(set: LaneSet, visit: fn(Lane) fails E) {

@@ -40,11 +40,7 @@ pub fn add_up(by_core: [List<Counts>], trios: Size) -> List<Counts> {
   claim result.size == trios and are_totals(result, by_core)
 
   var totals = List.filled(trios, Counts {})
-  for done, counts in by_core {
-    invariant are_totals(totals, by_core[..done])
-
-    add_each(edit totals, counts)
-  }
+  for counts in by_core { add_each(edit totals, counts) }
 
   totals
 }
@@ -199,12 +195,6 @@ pub simd fn compare_trios(
   }
 
   for index, trio in trios {
-    invariant every i in 0..index {
-      has_added(counts[i], old counts[i], results, inherited, trios[i])
-    }
-
-    invariant every i in index..counts.size { counts[i] == old counts[i] }
-
     if index + lookahead < trios.size {
       later = trios[index + lookahead]
       results.prefetch(later.lamb)
@@ -320,7 +310,6 @@ proof fn word_is_counted(own: Vector, parent: Vector, inherited: Vector, word: W
   if end > 0 {
     word_is_counted(own, parent, inherited, word, end - 1)
     packed.complement_has_the_rest(inherited[word], end - 1)
-    prove (word * lanes + end - 1) / lanes == word and (word * lanes + end - 1) % lanes == end - 1
   }
 }
 

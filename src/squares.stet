@@ -77,24 +77,7 @@ pub simd fn store_rows(vectors: [Vector], edit bytes: [u8], row_size: Size, rows
     }
   }
 
-  for done, row in rows {
-    invariant every other: Size {
-      every index in 0..row_size {
-        rows.has(other)
-          or byte_at(bytes, row_size, other, index) == byte_at(old bytes, row_size, other, index)
-      }
-    }
-
-    invariant if are_distinct(rows) {
-      every i in 0..done {
-        every index in 0..row_size {
-          byte_at(bytes, row_size, rows[i], index) == byte_of(vectors[i], index)
-        }
-      }
-    }
-
-    store_in_row(vectors[done], edit bytes, row_size, row, 0)
-  }
+  for i, row in rows { store_in_row(vectors[i], edit bytes, row_size, row, 0) }
 }
 
 pub spec fn are_distinct(rows: [Size]) -> Bool {
@@ -161,8 +144,6 @@ pub inline fn store_in_row(
           byte_at(old bytes, row_size, other, index)
         }
     }
-  } by {
-    scaling_keeps_order(other, row, row_size)
   }
 
   at = row * row_size + skipped
@@ -178,11 +159,7 @@ pub inline fn store(vector: Vector, edit bytes: [u8]) {
 
   claim every i, byte in bytes { byte == byte_of(vector, i) }
 
-  for word in 0..vector_words {
-    invariant every i in 0..8 * word { bytes[i] == byte_of(vector, i) }
-
-    bytes.store_le64(8 * word, vector[word])
-  }
+  for word in 0..vector_words { bytes.store_le64(8 * word, vector[word]) }
 }
 
 // Stores as much of the vector as fits.
@@ -207,14 +184,6 @@ pub spec fn code(vector: Vector, column: Index) -> Int { Int(cell(vector, column
 
 pub proof fn code_is_in_byte(vector: Vector, column: Index) {
   claim code(vector, column) == bed.code_in(byte_of(vector, column / 4), column)
-
-  lane_is_in_byte(vector[column / lanes], column % lanes)
-  prove column / 4 / 8 == column / lanes and column / 4 % 8 == column % lanes / 4
-}
-
-proof fn lane_is_in_byte(word: u64, lane: Lane) {
-  claim Int(packed.at(word, lane))
-    == bed.code_in(u8((word >> (8 * (lane / 4))) & 0xff), lane) by bits
 }
 
 pub type Index = Int where 0 <= it < side

@@ -120,12 +120,7 @@ pub simd fn Strip.add(edit self, codes: [Vector], animals: [Size]) {
   var firsts = 0
   for i, animal in animals {
     invariant @is_linked() and @follows(@entries) and @counts_layers(firsts)
-    invariant @layers.size == layer + 1 and @layers[layer].coding == coding
-    invariant @results.size == old @results.size
     invariant @entries.size == old @entries.size + i and (old @entries).is_prefix_of(@entries)
-    invariant every k in 0..i {
-      @entries[old @entries.size + k] == Entry { animal: animals[k], codes: codes[k], coding }
-    }
 
     var vector = zeros
     for word in 0..vector_words {
@@ -138,11 +133,9 @@ pub simd fn Strip.add(edit self, codes: [Vector], animals: [Size]) {
       firsts += 1
     } else {
       @layers[layer].animals += replace(edit firsts, 0)
-      prove @is_linked() and @counts_layers(0) and @has_pools_of(before)
       @pool(animal, vector, coding.tested)
     }
 
-    prove @has_one_more(before, animal, vector, coding.tested)
     proof follows_one_more(
       before,
       self,
@@ -272,7 +265,6 @@ fn Strip.settle(edit self) {
   claim @is_settled(old self)
 
   for animal, added in @added {
-    invariant @results.size == @added.size
     invariant every other, each in @added {
       @results[other]
         == if other < animal and each is :nothing { zeros } else { old @results[other] }
@@ -282,7 +274,6 @@ fn Strip.settle(edit self) {
   }
 
   for done, overlap in @overlaps {
-    invariant @results.size == @added.size
     invariant every animal, added in @added {
       every word in 0..vector_words {
         @results[animal][word]
@@ -345,7 +336,7 @@ pub fn Strip.store_by_marker(self, lanes: [Size], edit out: [u8]) {
   row_size = @results.size.ceil_div(4)
   var square = List.filled(side, zeros)
   for group in 0..@results.size.ceil_div(side) {
-    invariant square.size == side
+    // Each square adds 256 more animals to every row.
     invariant every row, lane in lanes {
       every animal in 0..min(group * side, 4 * row_size) { @is_stored(out, row, lane, animal) }
     }
@@ -359,21 +350,11 @@ pub fn Strip.store_by_marker(self, lanes: [Size], edit out: [u8]) {
       }
     })
 
-    spec before = out
     squares.store_picked(square, lanes, edit out, row_size, first / 4)
     prove every row, lane in lanes {
       every animal in 0..min(first + side, 4 * row_size) { @is_stored(out, row, lane, animal) }
     } by {
-      if animal < first {
-        prove @is_stored(before, row, lane, animal)
-        prove bed.byte_at(out, row_size, row, animal / 4)
-          == bed.byte_at(before, row_size, row, animal / 4)
-      } else {
-        squares.code_is_in_byte(square[lane], animal - first)
-        prove bed.byte_at(out, row_size, row, animal / 4)
-          == squares.byte_of(square[lane], (animal - first) / 4)
-        prove bed.code_at(out, row_size, row, animal) == squares.code(square[lane], animal - first)
-      }
+      if animal >= first { squares.code_is_in_byte(square[lane], animal - first) }
     }
   }
 }

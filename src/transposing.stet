@@ -244,27 +244,13 @@ fn read_block(input: BedFile, edit block: Block, edit bytes: List<u8>) {
   bytes.grow_to(rows * size + vector_bytes, 0)
   input.read_block(edit bytes[..rows * size], block.group * side, skipped, size)
   cut_squares(bytes, rows, size, edit block.squares)
-
-  prove every file: List<u8> {
-    every i, square in block.squares {
-      if input.holds(file) {
-        is_square(square, input.shape, file, block.group, block.first_column + i)
-      }
-    }
-  } by {
-    cut_is_square(square, bytes, rows, size, input.shape, file, block.group, block.first_column, i)
-  }
 }
 
 // Cuts `rows` rows of `size` bytes into squares, and transposes each.
 fn cut_squares(bytes: [u8], rows: Size, size: Size, edit block: [Square]) {
   claim every i, square in block { is_cut(square, bytes, rows, size, i) }
 
-  for i, edit square in block {
-    invariant every done in 0..i { is_cut(block[done], bytes, rows, size, done) }
-
-    cut_square(bytes, rows, size, i, edit square)
-  }
+  for i, edit square in block { cut_square(bytes, rows, size, i, edit square) }
 }
 
 fn cut_square(bytes: [u8], rows: Size, size: Size, number: Size, edit square: Square) {
@@ -313,21 +299,9 @@ simd fn join(column: [Square], edit out: [u8], rows: Size, row_size: Size) {
   }
 
   for batch in 0..rows.ceil_div(batch_rows) {
-    invariant every row in 0..min(batch * batch_rows, rows) {
-      every index in 0..row_size { is_joined(out, column, row_size, row, index) }
-    }
-
     first = batch * batch_rows
     end = min(first + batch_rows, rows)
     for group, square in column {
-      invariant every row in 0..end {
-        every index in 0..row_size {
-          if row < first or index < group * vector_bytes {
-            is_joined(out, column, row_size, row, index)
-          }
-        }
-      }
-
       if column.get(group + 4) is some(later) {
         for k in 0..batch_rows { later.prefetch(first + k) }
       }

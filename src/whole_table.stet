@@ -89,7 +89,6 @@ fn in_order(shape: Shape, made: Map<Size, List<u8>>) -> List<u8>? {
 
   var out = copy shape.transposed().layout.header()[..]
   out.extend(rows)
-  prove out[bed.header_size..] == rows
   out
 }
 
@@ -98,8 +97,6 @@ pub proof fn transposing_mirrors(shape: Shape, file: [u8], out: [u8], row: Size,
   require is_transposed(shape, file, out), row < shape.rows, column < shape.columns
 
   claim shape.transposed().code(out, column, row) == shape.code(file, row, column)
-
-  scaling_keeps_order(column, shape.columns, shape.rows.ceil_div(4))
 }
 
 pub proof fn transposing_twice_restores(shape: Shape, file: [u8], once: [u8], twice: [u8]) {
@@ -108,12 +105,9 @@ pub proof fn transposing_twice_restores(shape: Shape, file: [u8], once: [u8], tw
 
   claim twice == file
 
-  prove twice.size == file.size
   prove every at in bed.header_size..file.size { twice[at] == file[at] } by {
-    prove shape.row_size() > 0
     (row, index) =
       ((at - bed.header_size) / shape.row_size(), (at - bed.header_size) % shape.row_size())
-    scaling_keeps_order(row, shape.rows, shape.row_size())
     byte_is_restored(shape, file, once, twice, row, index)
   }
 }

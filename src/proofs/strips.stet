@@ -118,16 +118,7 @@ proof fn follows_one_more(
     every word in 0..vector_words {
       after.pool_at(animal, word) == pool_of(entries + [entry], animal, word)
     }
-  } by {
-    pool_of_one_more(entries, entry, animal, word)
   }
-}
-
-proof fn pool_of_one_more(entries: [Entry], entry: Entry, animal: Int, word: Word) {
-  spec pool = pool_of(entries, animal, word)
-  spec more = recoded(entry.codes[word], entry.coding.tested[word], entry.coding.reversed[word])
-  claim pool_of(entries + [entry], animal, word)
-    == if animal == entry.animal { pool.adding(more) } else { pool }
 }
 
 spec fn Strip.is_settled(self, before: Strip) -> Bool {
@@ -148,8 +139,6 @@ proof fn settled_is_merged(before: Strip, after: Strip) {
     every lane in 0..side { after.is_merged_at(animal, lane) }
   } by {
     pooling.pooling_is_right(given(after.entries, animal, lane / packed.lanes), lane % packed.lanes)
-    prove before.pool_at(animal, lane / packed.lanes)
-      == pool_of(after.entries, animal, lane / packed.lanes)
   }
 }
 
@@ -176,15 +165,7 @@ proof fn overlaps_are_animals(strip: Strip, end: Size, test: fn(Overlap) -> Bool
   claim strip.overlaps[..end].count(test)
     == strip.added.count(added => is_among(added, strip.overlaps[..end], test))
 
-  if end > 0 {
-    overlaps_are_animals(strip, end - 1, test)
-    count_differs_at(
-      strip.added,
-      strip.overlaps[end - 1].animal,
-      added => is_among(added, strip.overlaps[..end], test),
-      added => is_among(added, strip.overlaps[..end - 1], test),
-    )
-  }
+  if end > 0 { overlaps_are_animals(strip, end - 1, test) }
 }
 
 spec fn is_tested_in(added: Added, layers: [Layer], lane: Index) -> Bool {
