@@ -48,6 +48,8 @@ pub fn Shape.row_size(self) -> Size { @columns.ceil_div(4) }
 pub fn Shape.offset(self, row: Size) -> Size { header_size + row * @row_size() }
 
 pub fn Shape.transposed(self) -> Shape {
+  claim result.layout != @layout and result.rows == @columns and result.columns == @rows
+
   layout: Layout = match @layout {
     :by_animal => :by_marker
     :by_marker => :by_animal

@@ -3,6 +3,8 @@ import parallel
 import ./records { Marker }
 import ./variants { Variants }
 
+part proofs/markers
+
 // One line of one table's .bim.
 pub data Description { table: Size, row: Size, marker: read Marker }
 
@@ -80,12 +82,6 @@ spec fn Lineup.is_coded_by(self, tables: [List<Marker>], same_strand: Bool) -> B
   }
 }
 
-spec fn are_lines_of(descriptions: [Description], tables: [List<Marker>]) -> Bool {
-  every each in descriptions {
-    tables.get(each.table) is some(lines) and lines.get(each.row) == each.marker
-  }
-}
-
 spec fn Lineup.has_line(self, table: Int, row: Int) -> Bool {
   (any marker in @merged {
     any each in marker.sources { each.table == table and each.row == row }
@@ -94,12 +90,6 @@ spec fn Lineup.has_line(self, table: Int, row: Int) -> Bool {
 
 spec fn has_line(descriptions: [Description], table: Int, row: Int) -> Bool {
   any each in descriptions { each.table == table and each.row == row }
-}
-
-spec fn is_grouped(groups: [Group], all: [Description], table: Int, row: Int) -> Bool {
-  any group in groups {
-    any i in group.start..min(group.end, all.size) { all[i].table == table and all[i].row == row }
-  }
 }
 
 // `tables` has each table's markers. The merged ones come in the order of their places.
@@ -192,15 +182,6 @@ fn group_by_name(tables: [List<Marker>]) -> (List<Description>, List<Group>) {
   (descriptions, groups)
 }
 
-// No group runs into a later one, even after it has grown by one for each time that it's numbered.
-spec fn have_room(groups: [Group], numbers: [u32]) -> Bool {
-  every later, group in groups {
-    group.start <= group.end and every index in 0..later {
-      groups[index].end + numbers.count(number => number == index) <= group.start
-    }
-  }
-}
-
 fn empty_groups(numbers: [u32], count: Size) -> List<Group> {
   claim have_room(result, numbers)
 
@@ -245,12 +226,6 @@ inline fn add_line(
   group.end += 1
 }
 
-spec fn keeps_ranges(before: [Group], after: [Group]) -> Bool {
-  every group in before {
-    any each in after { each.start == group.start and each.end == group.end }
-  }
-}
-
 fn sorted_by_place(groups: [Group], descriptions: [Description]) -> List<Group> {
   claim keeps_ranges(groups, result)
 
@@ -274,16 +249,6 @@ fn sorted_by_place(groups: [Group], descriptions: [Description]) -> List<Group> 
 
   prove is_permutation(sorted, by_rank)
   sorted
-}
-
-spec fn MergedMarker.is_from(self, all: [Description], same_strand: Bool) -> Bool {
-  every source in @sources {
-    any each in all {
-      each.table == source.table
-        and each.row == source.row
-        and is_coded(each.marker, source.is_reversed, @marker, same_strand)
-    }
-  }
 }
 
 fn reconcile_all(groups: [Group], all: [Description], same_strand: Bool) -> Lineup {

@@ -207,6 +207,7 @@ pub simd fn compare_trios(
   }
 }
 
+// Whether a trio's counts have grown by just the strip's evidence about each parent.
 pub spec fn has_added(
   now: Counts,
   before: Counts,

@@ -149,6 +149,7 @@ pub simd fn Strip.add(edit self, codes: [Vector], animals: [Size]) {
   @layers[layer].animals += firsts
 }
 
+// The caller counts the animal in its layer.
 inline fn Strip.start_pool(edit self, animal: Size, vector: Vector, layer: u32) {
   proved require @is_linked(),
     layer < @layers.size,
@@ -174,6 +175,7 @@ inline fn Strip.pool(edit self, animal: Size, vector: Vector, tested: Vector) {
   @overlaps[index].add(edit @results[animal], vector, tested)
 }
 
+// Gives an overlap to an animal that has had just one vector.
 inline fn Strip.make_overlap(edit self, animal: Size) {
   proved require @is_linked(), @counts_layers(0)
 

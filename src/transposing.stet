@@ -93,6 +93,7 @@ type Bands {
     }
   }
 
+// Every square that has been read, and hasn't been taken, is the file's for its place.
 spec fn Bands.are_from(self, shape: Shape, file: [u8]) -> Bool {
   every band, blocks in @blocks {
     every group, block in blocks {
