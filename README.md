@@ -73,33 +73,80 @@ To time it yourself:
 
 ## What's proved, and what's tested
 
-Proved, for every call that returns:
+The proofs are about calls that return. None says that a command finishes, or that it can't panic.
+The numbers are those of the rules in NOTES.md.
 
-- Transposing a square of 256 by 256 results moves each one, missing or not, to its mirrored place.
-  Doing it twice restores the square.
+### Transposing (rules 1 and 2)
+
+Proved, for `transpose` and the last step of `merge --by-animal`:
+
+- Transposing a table of any shape moves every result, missing or not, to its mirrored place, and
+  leaves the unused bits zero. That covers reading the file, if it doesn't change meanwhile, and
+  loading, padding, transposing, joining and storing its squares, in any order that cores take turns.
+- Doing it twice restores the `.bed` byte for byte, if its header and size are right and its unused
+  bits are zero.
+
+A proof can't follow several cores at once. So each core's loop is proved, and so is the state that
+they share, but the two are put together on one core, by `transposed_in_turns` in
+src/whole_table.stet, which calls the same steps. That the real writer gets every piece, and saves
+them in order after the header, is only tested. So is refusing a damaged or changed file.
+
+### Reversing (rule 3)
+
+Proved:
+
+- A line of a `.bim` is marked as reversed only if, against the merged line, a named variant has
+  changed sides and no name says otherwise. Without `--same-strand`, the same variants read from the
+  other strand never are. A line is taken as it is only if every name that it has is on the same side.
+- The results for a line are reversed exactly when it's so marked.
+- Reversing turns n copies into 2 - n, and leaves a missing result missing.
+
+Reading a variant's name, with its case and its placeholders, is only tested.
+
+### Merging (rules 1, 4 and 5)
+
+Proved:
+
+- Every line of every `.bim` is part of a merged marker or of a mismatched one. A marker isn't
+  mismatched if its lines are clear, and give the same variants and chromosome.
 - Each two-bit code is read and written with PLINK's meaning.
-- Reversing turns n copies into 2 - n, and leaves a missing result missing. Given which markers to
-  reverse, recoding reverses those and no others, and never turns a missing result into a count.
-- Two descriptions of a marker are taken as opposite only if a named variant has changed sides and
-  no name says otherwise. Without `--same-strand`, the same variants read from the other strand
-  are never taken as opposite.
-- Pooling any number of results for one animal and marker gives a count exactly when one of them
-  is that count and none is another. Otherwise it gives missing, and flags a conflict if they differ.
-- At one marker, a lamb conflicts with a parent exactly when one has 0 copies and the other 2, so
-  never over a result that's missing or that it could have inherited.
-- Given their counts, a marker is dropped as unreliable, and a parent is a mismatch, exactly when a
-  limit is exceeded.
+- Of the results that are added to a strip of 256 markers, an animal keeps a count exactly when one
+  of them is that count and none is another. Otherwise it has no result, whatever the last strip left
+  in memory. Wherever they differ, a conflict is noted.
+- A marker's numbers of animals that were tested, that kept a result, that had several and that had
+  a conflict are exact. It's dropped as unreliable exactly when they exceed a limit.
+- A strip's part of the merged `.bed` has a row for just the markers that weren't dropped, in order,
+  with each animal's result in its place.
 
-Only tested, mostly against plain versions on generated tables, and end to end on a simulated flock
-of 8,000 animals at 54,000 markers:
+Adding the right results to a strip is only tested. That means matching markers and animals by name,
+and finding each one's rows in each table, though loading, transposing and storing those rows are
+each proved. Putting the strips together is only tested too, and so is writing the `.bim`, the `.fam`
+and the lists, including that each noted conflict and each dropped marker gets its row.
 
-- Cutting a table into squares and joining them again, and so that a whole table is transposed, and
-  that transposing twice restores it byte for byte.
-- Reading and writing whole files, and keeping the pieces that the cores make in order.
-- Matching markers and animals by name, and bringing the right rows to the steps above.
-- Starting an animal's pool from its first result, and carrying it from one table to the next.
-- Adding up the counts that the limits apply to, and leaving the sex chromosomes out of them for
-  parents.
-- Removing dropped markers, and writing the lists, including that every conflict is listed.
-- That nothing is overwritten, and that a kill, a power cut or a failing disk leaves no partial
-  output under the name that you gave.
+### Parents (rule 6)
+
+Proved:
+
+- In each strip, a lamb is compared with a parent at just the kept markers, other than those on X, Y
+  and MT, at which both have results. The conflicts counted are just those where one has 0 copies and
+  the other 2, so never a result that it could have inherited.
+- Adding up the cores' counts loses none.
+- Given its counts, a parent is a mismatch exactly when the limit is exceeded.
+
+Passing each of those steps its inputs is only tested, as are reading a chromosome's name, finding a
+lamb's parents among the animals, and reporting the verdicts.
+
+### Files (rule 7)
+
+It's proved that the program only changes files through the library's call that saves a whole
+folder, and never asks that to replace anything. That nothing is then overwritten, and that a kill, a
+power cut or a failing disk leaves no partial output under the name that you gave, is only tested.
+
+### The tests
+
+Every file that a merge saves, and all that it prints, is compared with a plain version in
+src/plain_merge.tests, on generated tables. Simulations vary the order of the cores and fail the
+disk. test/large.py runs the built program on a bred flock of 8,000 animals at 54,000 markers, with
+several numbers of cores.
+
+Indexes, sizes and overflows are checked as the program runs, where the compiler can't rule them out.
