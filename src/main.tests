@@ -60,6 +60,18 @@ test "a table that's damaged or can't be read is refused" with scenarios {
   })
 }
 
+test "a heading in a .fam isn't taken for the first animal" with scenarios {
+  with_tool(() => {
+    fam = "FID IID PAT MAT SEX PHENOTYPE\n{north_fam}"
+    write_table("north", north_bim, fam, plain_bed(by_marker, ["21", "01", "-2"]))
+    expect run_command("{each("show", "merge --out all", "transpose --out all")} north.bed")
+      == refusal(
+        1,
+        "north.fam: animal 1 looks like a heading, with words for its sex and phenotype",
+      )
+  })
+}
+
 test "a reader that goes away ends the tool with 141" with scenarios {
   with_tool(() => {
     process = start_command("show north.bed")
