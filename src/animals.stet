@@ -68,7 +68,8 @@ fn Line.value(self, field: Field) -> Str? {
     :phenotype => @animal.phenotype
   }
 
-  if value != field.unknown and value is not "-9" | "NA" | "." { value } else { none }
+  is_measured_zero = field is :phenotype and value == "0"
+  if is_measured_zero or not records.is_placeholder(value) { value } else { none }
 }
 
 // The different values that the tables give.

@@ -33,6 +33,15 @@ pub fn Names.parse(self) -> Parsed {
 pub fn Dataset.checked(take parsed: Parsed, take contents: Contents) -> Dataset {
   Parsed { markers, animals, invalid } = take parsed
   if invalid is some(problem) { fail problem }
+
+  // The .bed's size may not show one line too many, since a row's unused bits read as results.
+  if animals.find_where(animal => animal.looks_like_heading()) is some(row) {
+    fail Invalid {
+      extension: "fam",
+      message: "animal {row + 1} looks like a heading, with words for its sex and phenotype",
+    }
+  }
+
   results = BedFile.checked(contents, animals.size, markers.size) catch bed.Problem(problem) {
     fail Invalid { extension: "bed", message: problem.message() }
   }

@@ -12,6 +12,16 @@ pub data Marker {
 
 pub data Animal { flock: Str, tag: Str, sire: Str, dam: Str, sex: Str, phenotype: Str }
 
+// What laboratories write in place of a name or a value that they don't know.
+pub fn is_placeholder(field: Str) -> Bool { field is "0" | "-9" | "NA" | "." }
+
+// A real animal has a code for at least one of these.
+pub fn Animal.looks_like_heading(self) -> Bool { is_word(@sex) and is_word(@phenotype) }
+
+fn is_word(field: Str) -> Bool {
+  field.size > 1 and not is_placeholder(field) and field.to_float() is none
+}
+
 pub table Problem | message: Str {
   not_text        | "it isn't UTF-8 text"
   not_six_fields  | "expected six fields"
