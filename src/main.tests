@@ -199,6 +199,28 @@ test "markers and animals without names aren't merged" with scenarios {
   })
 }
 
+test "animals or markers that are all called NA don't fill each other's gaps" with scenarios {
+  with_tool(() => {
+    name = each("NA", "-9", "0")
+    write_table(
+      "a",
+      "1 m 0 1 A G",
+      "hill {name} 0 0 1 -9\n".repeat(2),
+      plain_bed(by_marker, ["2-"]),
+    )
+    write_table(
+      "b",
+      "1 {name} 0 1 A G\n1 {name} 0 900 A G",
+      "hill ram 0 0 1 -9",
+      plain_bed(by_animal, ["2-"]),
+    )
+    expect run_command("merge a.bed --out all")
+      == refusal(1, "a.fam: animal 1 has no tag to merge by")
+    expect run_command("merge b.bed --out all")
+      == refusal(1, "b.bim: marker 1 has no name to merge by")
+  })
+}
+
 test "whatever fails, a merge's folder is whole or absent" with scenarios {
   with_tool(() => {
     write_south()
