@@ -24,11 +24,16 @@ pub type Inputs {
   markers: List<List<Marker>> = [],
   animals: List<List<Animal>> = [],
 }
+  // Only real names are merged by. A placeholder would make all that have it look like one.
+  claim every lines in @markers {
+    every marker in lines { not records.is_placeholder(marker.name) }
+  }
+  claim every lines in @animals {
+    every animal in lines { not records.is_placeholder(animal.tag) }
+  }
 
 pub fn Inputs.new() -> Inputs { Inputs {} }
 
-// A placeholder in place of a name would make everything that has it look like one marker or
-// animal.
 pub fn Inputs.add(edit self, name: Str, take table: Dataset) {
   if table.markers.find_where(marker => marker.name == ".") is some(row) {
     fail dataset.Invalid { extension: "bim", message: "marker {row + 1} has no name to merge by" }
