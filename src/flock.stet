@@ -35,11 +35,11 @@ pub type Inputs {
 pub fn Inputs.new() -> Inputs { Inputs {} }
 
 pub fn Inputs.add(edit self, name: Str, take table: Dataset) {
-  if table.markers.find_where(marker => marker.name == ".") is some(row) {
+  if table.markers.find_where(marker => records.is_placeholder(marker.name)) is some(row) {
     fail dataset.Invalid { extension: "bim", message: "marker {row + 1} has no name to merge by" }
   }
 
-  if table.animals.find_where(animal => animal.tag is "0" | ".") is some(row) {
+  if table.animals.find_where(animal => records.is_placeholder(animal.tag)) is some(row) {
     fail dataset.Invalid { extension: "fam", message: "animal {row + 1} has no tag to merge by" }
   }
 
