@@ -43,3 +43,6 @@ expect mismatch_of("1 m 0 1 A T", "1 m 0 1 T A") == :unknown_strand
 expect mismatch_of("1 m 0 1 A G", "1 m 0 1 0 0") == :unclear_variants
 expect mismatch_of("1 m 0 1 A G", "2 m 0 1 A G") == :different_chromosomes
 expect mismatch_of("27 m 0 1 A G", each("X m 0 1 A G", "chrX m 0 2 A G", "OARX m 0 1 A G")) is none
+expect mismatch_of("{each("00", "chr00", "NA", "-9")} m 0 0 A G", "01 m 0 1 A G") is none
+expect mismatch_of("1 m 0 1 {each("NA", "-9")} G", "1 m 0 1 A G") is none
+expect mismatch_of("1 m 0 1 NA G", "1 m 0 1 G NA") == :unknown_strand
