@@ -1,3 +1,4 @@
+import sim
 import ./records
 
 fn lined_up(bims: [Text]) -> Lineup {
@@ -35,6 +36,30 @@ test "a later table supplies a variant or a place that the first leaves out" {
   merged = lined_up(["0 m 0 0 0 G", "3 m 0 40 G A"]).merged[0]
   expect merged.marker == records.parse_markers("3 m 0 40 G A")[0]
   expect merged.sources.map(source => source.is_reversed) == [true, false]
+}
+
+test "it makes no difference how a table writes an unknown, or pads a chromosome" (tables: u8) {
+  var plain = List<Text>(), respelled = List<Text>()
+  for _ in 0..=tables % 3 {
+    fields: List<Text> = [
+      sim.one_of(["0", "1"]),
+      sim.one_of(["0", "A", "G"]),
+      sim.one_of(["0", "A", "G"]),
+    ]
+    var spelled: List<Text> =
+      fields.map(field => if field == "0" { sim.one_of([".", "NA", "-9"]) } else { field })
+    if Sim.below(2) == 0 {
+      spelled[0] = "{sim.one_of(["0", "chr0", "OAR00"])}{fields[0]}"
+    }
+
+    plain.push("{fields[0]} m 0 1 {fields[1]} {fields[2]}")
+    respelled.push("{spelled[0]} m 0 1 {spelled[1]} {spelled[2]}")
+  }
+
+  (expected, found) = (lined_up(plain), lined_up(respelled))
+  expect found.mismatched.first()?.mismatch == expected.mismatched.first()?.mismatch
+  expect found.merged.map(each => (each.chromosome, each.sources))
+    == expected.merged.map(each => (each.chromosome, each.sources))
 }
 
 expect mismatch_of("1 m 0 1 A G", "1 m 0 1 A C") == :different_variants
