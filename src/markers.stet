@@ -40,7 +40,7 @@ fn Chromosome.parse(text: Str) -> Chromosome {
 
   lower = text.lower_ascii()
   name = lower.trim_prefix("chr").trim_prefix("oar")
-  if name == "0" or name == "." { return :unplaced }
+  if records.is_placeholder(name.upper_ascii()) or name.parse_digits(10) == 0 { return :unplaced }
   if name.parse_digits(10) is some(number) { return :numbered(number) }
   if Special.from_name(if name == "m" { "mt" } else { name }) is some(special) {
     return :numbered(special.number)

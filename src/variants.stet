@@ -1,5 +1,6 @@
 // Deciding from two descriptions of a marker whether they count the same variant. Results play no
 // part in this, since a flock can really have the opposite frequencies to another's.
+import ./records
 
 // A variant is none if the description leaves it out, as PLINK does for one that no animal had.
 pub data Variants { counted: Variant?, other: Variant? }
@@ -19,11 +20,8 @@ pub fn Variants.parse(counted: Str, other: Str) -> Variants {
 }
 
 fn parse_variant(text: Str) -> Variant? {
-  match text.bytes {
-    ['0'] | ['.'] => none
-    [letter] => :letter(letter.upper_ascii())
-    else => :longer(text.upper_ascii())
-  }
+  if records.is_placeholder(text) { return none }
+  if text.bytes is [letter] { :letter(letter.upper_ascii()) } else { :longer(text.upper_ascii()) }
 }
 
 // Whether it names a variant, and not the same one twice.
