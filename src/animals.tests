@@ -31,3 +31,12 @@ test "tables fill each other's gaps, and what they dispute is unknown" {
   expect lamb.recorded(:sire) == ["ram", "tup"]
   expect lamb.record() == records.parse_animals("hill lamb 0 ewe 1 0")[0]
 }
+
+// Comparing each value with all the others would run out of time.
+test "a tag that a whole export shares has each of its values gathered once" {
+  count = 150_000
+  fams = [List.filled_by(count + 1, i => "hill unknown 0 0 1 {i % count}\n").join("")]
+  values = roster_of(fams).animals[0].recorded(:phenotype)
+  expect values.size == count
+  expect (values[0], values[count - 1]) == ("0", "149999")
+}
