@@ -72,14 +72,9 @@ fn Line.value(self, field: Field) -> Str? {
   if is_measured_zero or not records.is_placeholder(value) { value } else { none }
 }
 
-// The different values that the tables give.
+// The different values that the tables give, in the order that they first appear.
 pub fn MergedAnimal.recorded(self, field: Field) -> List<Str> {
-  var values = List<Str>()
-  for line in @lines {
-    if line.value(field) is some(value) { values.push_unique(value) }
-  }
-
-  values
+  Set.of(@lines.filter_map(line => line.value(field))).keys()
 }
 
 pub type Record = unknown | agreed(Str) | disputed
