@@ -35,25 +35,26 @@ pub spec fn shows_same(reference: Variants, described: Variants) -> Bool {
     and (described.other is none or described.other == reference.other)
 }
 
-// A named variant has changed sides, no name says otherwise, and the strand doesn't explain it.
+// A named variant has changed sides, no name says otherwise, and the strand can't explain it.
 pub spec fn shows_opposite(reference: Variants, described: Variants, same_strand: Bool) -> Bool {
   (described.counted is not none or described.other is not none)
     and (described.counted is none or described.counted == reference.other)
     and (described.other is none or described.other == reference.counted)
-    and (same_strand or not is_other_strand(reference, described))
+    and (same_strand or not could_be_other_strand(reference, described))
 }
 
 pub fn compare(reference: Variants, described: Variants, same_strand: Bool) -> Comparison {
   require reference.is_clear(), described.is_clear()
 
-  claim if result is :opposite { shows_opposite(reference, described, same_strand) }
+  claim (result is :opposite) == shows_opposite(reference, described, same_strand)
 
   // Results are never taken as they are if they count something else.
   claim (result is :same) == shows_same(reference, described)
 
   // Swapped variants are reversed, unless the other strand could explain them.
   claim if described.counted == reference.other and described.other == reference.counted {
-    if same_strand or (reference.is_complete() and not is_other_strand(reference, described)) {
+    if same_strand
+        or (reference.is_complete() and not could_be_other_strand(reference, described)) {
       result is :opposite
     }
   }
@@ -93,14 +94,15 @@ table complement(base: u8) -> u8 {
   else => base
 }
 
-spec fn is_other_strand(a: Variants, b: Variants) -> Bool {
+spec fn could_be_other_strand(a: Variants, b: Variants) -> Bool {
   reads_as(a.counted, b.counted) and reads_as(a.other, b.other)
 }
 
-// The other strand has the paired bases, and is read from the other end.
+// The other strand has the paired bases, and is read from the other end. A variant that has no name
+// could be any.
 spec fn reads_as(variant: Variant?, paired: Variant?) -> Bool {
   match (variant, paired) {
-    (none, none) => true
+    (none, _) | (_, none) => true
     (some(:letter(a)), some(:letter(b))) => are_paired(a, b)
     (some(:longer(a)), some(:longer(b))) => a.size == b.size
       and every i in 0..a.size { are_paired(a[i], b[a.size - 1 - i]) }
