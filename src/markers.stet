@@ -346,6 +346,24 @@ fn reconcile(descriptions: [Description], same_strand: Bool) -> MergedMarker {
     succeeds
   }
 
+  // Nor is it dropped for being reversed, or for a table that leaves out a variant or its place.
+  spec first = descriptions[0]
+  claim if first.variants().is_complete() and every each in descriptions {
+    each.variants().is_clear()
+      and (variants.shows_same(first.variants(), each.variants())
+        or variants.shows_opposite(first.variants(), each.variants(), same_strand))
+      and (each.chromosome() is :unplaced or each.chromosome() == first.chromosome())
+  } {
+    succeeds
+  }
+
+  // Markers on different chromosomes are never pooled, and one that any table puts on X is on X.
+  claim if succeeds {
+    result.chromosome == Chromosome.parse(result.marker.chromosome) and every each in descriptions {
+      each.chromosome() is :unplaced or each.chromosome() == result.chromosome
+    }
+  }
+
   if not descriptions.all(each => each.variants().is_clear()) { fail Mismatch.unclear_variants }
   reference = descriptions.first_where(each => each.variants().is_complete()) else descriptions[0]
   sources = descriptions.map(each => {

@@ -38,6 +38,12 @@ test "a later table supplies a variant or a place that the first leaves out" {
   expect merged.sources.map(source => source.is_reversed) == [true, false]
 }
 
+test "a marker that only a later table places has all of that place" {
+  merged = lined_up(["0 m 0 0 A G", "X m 12.5 40 A G"]).merged[0]
+  expect merged.marker == records.parse_markers("X m 12.5 40 A G")[0]
+  expect not merged.chromosome.comes_from_both_parents()
+}
+
 test "it makes no difference how a table writes an unknown, or pads a chromosome" (tables: u8) {
   var plain = List<Text>(), respelled = List<Text>()
   for _ in 0..=tables % 3 {
@@ -67,6 +73,7 @@ expect mismatch_of("1 m 0 1 0 G", "1 m 0 1 0 A") == :different_variants
 expect mismatch_of("1 m 0 1 A T", "1 m 0 1 T A") == :unknown_strand
 expect mismatch_of("1 m 0 1 A G", "1 m 0 1 0 0") == :unclear_variants
 expect mismatch_of("1 m 0 1 A G", "2 m 0 1 A G") == :different_chromosomes
+expect mismatch_of("contig1 m 0 1 A G", "contig2 m 0 1 A G") == :different_chromosomes
 expect mismatch_of("27 m 0 1 A G", each("X m 0 1 A G", "chrX m 0 2 A G", "OARX m 0 1 A G")) is none
 expect mismatch_of("{each("00", "chr00", "NA", "-9")} m 0 0 A G", "01 m 0 1 A G") is none
 expect mismatch_of("1 m 0 1 {each("NA", "-9")} G", "1 m 0 1 A G") is none
