@@ -20,7 +20,9 @@ claim never uses files except [
   io.File.sync,
 ]
 
-claim before file_trees.save_tree_with(_, options, _) { not options.replace_target }
+claim before file_trees.save_tree_with(_, options, _) {
+  options.durable and not options.replace_target and not options.allow_empty_target
+}
 
 // Transposes and merges genotype tables. A TABLE is a PLINK .bed file, with its .bim and .fam
 // beside it.

@@ -102,6 +102,15 @@ test "an output never replaces anything" with scenarios {
   })
 }
 
+test "nor does it replace an empty folder" with scenarios {
+  with_tool(() => {
+    write_file("empty/file", "")
+    remove_file("empty/file")
+    expect run_command("{each("transpose", "merge")} north.bed --out empty")
+      == refusal(3, "can't create empty: it already exists")
+  })
+}
+
 test "whatever fails, a transposed table is whole or absent" with scenarios {
   with_tool(() => check_all_or_nothing("transpose north.bed --out new", reads: [
     "show new/table.bed",
@@ -224,7 +233,9 @@ test "animals or markers that are all called NA don't fill each other's gaps" wi
 test "whatever fails, a merge's folder is whole or absent" with scenarios {
   with_tool(() => {
     write_south()
-    check_all_or_nothing("merge north.bed south.bed --out all", reads: ["show all/table.bed"])
+    check_all_or_nothing("merge north.bed south.bed --out all{each("", " --by-animal")}", reads: [
+      "show all/table.bed",
+    ])
   })
 }
 

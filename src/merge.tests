@@ -197,4 +197,9 @@ test "with more animals than one slab holds" {
   check_merge([LabFiles { ..random_lab(3, 1300, 1), layout: :by_animal }, random_lab(3, 1024, 2)])
 }
 
+test "with rows that are long enough to be left in their files" {
+  labs = [random_lab(3, 4093, 1), random_lab(3, 4100, 2)]
+  check_merge(labs.map(lab => LabFiles { ..lab, layout: :by_marker }))
+}
+
 test "with nothing to merge" { check_merge([random_lab(each(0, 3), each(0, 3), 1)]) }
