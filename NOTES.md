@@ -2,16 +2,34 @@
 
 ## Open questions about the spec
 
+- **Will one year's merged table be merged again the next?** A .bed can't say that an animal wasn't
+  tested, so that then counts as missing. Merging bench/'s merged table again drops 38,231 of its
+  52,920 markers, since the small chip lacks them. And a result that a conflict made missing can be
+  filled in. We expect the laboratories' own tables each time. The alternative is to save what was
+  tested and what conflicted in another file, and read that back.
+- **May one table's count fill another's missing result?** We let it, and read rule 1 as "no count
+  is made up". The alternative is that a retest could never fill a gap.
 - **Which file format?** The spec names none. We use PLINK 1's .bed, .bim and .fam, which hold
   two-bit results by animal or by marker, the marker descriptions, and the recorded parents.
 - **Does A/T against T/A show that opposite variants were counted?** Not by itself, since a
   laboratory that read the other DNA strand would describe the same coding that way. The same goes
   for C/G, and for longer variants such as AC/GT. We drop such a marker, unless the user passes
-  `--same-strand`.
+  `--same-strand`. Digits aren't read as bases, so 1/4 against 4/1 is reversed. If a laboratory
+  writes 1 to 4 for A, C, G and T, it should be dropped too.
 - **What is "unreliable", and what is "too often"?** The spec gives no numbers. The defaults are
   10% missing or conflicting for a marker and 1% for a parent, and each is an option.
 - **What identifies an animal?** Its flock and its tag together, as in PLINK, so that two flocks'
-  number 12 aren't merged. `--ignore-flock` goes by the tag alone.
+  number 12 aren't merged. `--ignore-flock` goes by the tag alone, even where one table lists both of
+  those animals. It could refuse that table instead.
+- **Should one small table be able to get a marker dropped for all?** PLINK writes 0/0 if none of a
+  table's animals had a result, and that drops the marker. So does 0/G against 0/A. We could ignore a
+  0/0 line that has no results, and with `--same-strand` take the others as A/G.
+- **Should parents be checked at markers that might be on X?** They are, at unplaced ones and on any
+  chromosome that we don't know, such as `OAR_X` or `NC_056080.1`. That can get a ram lamb's true sire
+  reported, against rule 6. Using only 1 to 26 would leave a table without those numbers unchecked.
+- **Should an animal with two copies at every marker be refused?** A row's unused bits read as that,
+  so a table by marker can have up to three lines too many in its .fam and still be accepted, with
+  the later names shifted. The same goes for the .bim of one by animal. We only catch headings.
 
 ## Rules that must always hold
 
@@ -29,23 +47,27 @@
 
 Reading
 - A .bed whose size doesn't match its .bim and .fam, or whose unused bits aren't zero, is refused.
-- A .bed is read while the output is written. If it's replaced meanwhile, or its size or time
-  changes, the command exits with 2 and leaves no output. A named pipe is read whole at the start.
+- A .bed is read while the output is written. If it's replaced, or its size or time changes, before
+  its last read, the command exits with 2 and leaves no output. A named pipe is read whole at the start.
 - A .bim or .fam is UTF-8 with six fields to a line, and positions are digits. Blank lines are skipped.
-- `merge` refuses a marker named `.`, and an animal tagged `0` or `.`. The other commands take them.
+- A *placeholder* is `0`, `-9`, `NA` or `.`. `merge` refuses a marker or an animal that has one for
+  its name or tag. The other commands take them.
+- A .fam is refused if a line looks like a heading. That's when neither its sex nor its phenotype is
+  a number, a placeholder or one ASCII character.
 - `show` prints `-` for a missing result, and each marker's counted variant after its name.
 
 Markers
 - The merged table has every table's markers, matched by name and sorted by chromosome and position.
 - Results count copies of the .bim's first variant. The first table that names both sets the coding.
-- Variants are compared ignoring case, and `0` or `.` is an unnamed one, which fits any.
+- Variants are compared ignoring case, and a placeholder is an unnamed one, which fits any.
 - A marker is dropped if a description names no variant or one twice, if the variants differ, or if
   the chromosomes do. Strands are never flipped, so A/G against T/C is dropped.
 - A/T against A/T is taken as the same coding, since nothing shows that it isn't.
 - If no table names both variants, they have to name the same one. If it changes sides, the marker
   is dropped unless `--same-strand` is given.
 - Positions may differ, and the first table that names a chromosome sets the place.
-- Chromosomes are a sheep's: 27 to 30 are X, Y, XY and MT. A prefix of `chr` or `OAR` is ignored.
+- Chromosomes are a sheep's: 27 to 30 are X, Y, XY and MT. A prefix of `chr` or `OAR` is ignored,
+  as are leading zeros. A placeholder means that the marker is unplaced.
 - An animal only counts as tested for a marker if one table has both. A conflict counts as missing.
 - Conflicts are listed even at markers that are then dropped as unreliable.
 
@@ -53,8 +75,8 @@ Animals
 - Animals stay in the order that they first appear, and none is dropped.
 - An animal or a marker that one table lists twice is merged just as if two tables had it.
 - One table's missing result doesn't conflict with another's count, and there's no majority vote.
-- A sire, dam, sex or phenotype that tables dispute is unknown in the merged .fam. `-9`, `NA` and `.`
-  mean unknown, and so does `0` except as a phenotype.
+- A sire, dam, sex or phenotype that tables dispute is unknown in the merged .fam. They're compared
+  as text, so 1.5 disputes 1.50. A placeholder means unknown, except for a phenotype of `0`.
 
 Parents
 - A parent is looked for in the lamb's flock. If tables name different parents, all are checked.
@@ -62,5 +84,6 @@ Parents
 - A parent within the limit is only called consistent if at least 50 markers were compared.
 - A mismatch is only reported. It changes neither the results nor the recorded parent.
 
-Lists
+Output
 - A cell that a spreadsheet could run as a formula gets a `'` before it.
+- If a merge's summary can't be printed, it exits with 3, but its folder is complete and stays.

@@ -47,6 +47,13 @@ The merge prints:
 | `--ignore-flock` | | Matches animals and parents by their tags alone, for laboratories that name flocks differently |
 | `--by-animal` | | Arranges the merged table by animal, and not by marker |
 
+Merge the laboratories' own tables each time, and not an earlier merged one. There, an animal that
+wasn't tested at a marker looks as if it had no result, so `--max-missing` can drop every marker that
+a smaller chip lacks.
+
+A run that's interrupted or killed leaves a hidden folder, `.partial-tree-of-NAME`, beside its
+output. The next run with the same `--out` removes it, or you can.
+
 It exits with 0 if the work is done, whatever it found, with 1 for an invalid table, 2 for a wrong
 option or an unreadable file, and 3 if the output couldn't be written. NOTES.md has the finer rules.
 
@@ -96,19 +103,26 @@ them in order after the header, is only tested. So is refusing a damaged or chan
 Proved:
 
 - A line of a `.bim` is marked as reversed only if, against the merged line, a named variant has
-  changed sides and no name says otherwise. Without `--same-strand`, the same variants read from the
-  other strand never are. A line is taken as it is only if every name that it has is on the same side.
-- The results for a line are reversed exactly when it's so marked.
+  changed sides and no name says otherwise. Without `--same-strand`, a line that could be the same
+  coding read from the other strand never is, whatever its unnamed variants are. A line is taken as it
+  is only if every name that it has is on the same side.
+- Given a strip's lines, just the marked ones are picked to reverse. Given those picks, just their
+  results are reversed.
 - Reversing turns n copies into 2 - n, and leaves a missing result missing.
 
-Reading a variant's name, with its case and its placeholders, is only tested.
+Reading a variant's name, with its case and its placeholders, is only tested. So is passing the
+lines and the picks from each of those steps to the next.
 
 ### Merging (rules 1, 4 and 5)
 
 Proved:
 
-- Every line of every `.bim` is part of a merged marker or of a mismatched one. A marker isn't
-  mismatched if its lines are clear, and give the same variants and chromosome.
+- Every line of every `.bim` is part of a merged marker or of a mismatched one.
+- A marker's lines are accepted if they're clear, and give the same variants and chromosome. If the
+  first names both variants, the others may also be reversed, or leave out one variant or the place.
+  Lines that name different chromosomes never are. That accepted lines are then merged, and not listed
+  as mismatched, is only tested.
+- No table that's merged has a placeholder, such as `NA`, for a marker's name or an animal's tag.
 - Each two-bit code is read and written with PLINK's meaning.
 - Of the results that are added to a strip of 256 markers, an animal keeps a count exactly when one
   of them is that count and none is another. Otherwise it has no result, whatever the last strip left
@@ -139,8 +153,9 @@ lamb's parents among the animals, and reporting the verdicts.
 ### Files (rule 7)
 
 It's proved that the program only changes files through the library's call that saves a whole
-folder, and never asks that to replace anything. That nothing is then overwritten, and that a kill, a
-power cut or a failing disk leaves no partial output under the name that you gave, is only tested.
+folder, always asks that to sync, and never asks it to replace anything. That nothing is then
+overwritten, and that a kill, a power cut or a failing disk leaves no partial output under the name
+that you gave, is only tested.
 
 ### The tests
 
