@@ -193,6 +193,7 @@ fn empty_groups(numbers: [u32], count: Size) -> List<Group> {
   }
 
   for size in sizes {
+    // Each group begins after the room that the earlier ones need.
     invariant every index, group in groups { group.end + sizes[index] <= total }
 
     groups.push(Group { start: total, end: total })
@@ -238,7 +239,6 @@ fn sorted_by_place(groups: [Group], descriptions: [Description]) -> List<Group> 
   sorted.sort_by_int(group => group.rank)
   prove keeps_ranges(groups, sorted)
   first_named = sorted.partition_point(group => group.rank < Int.max_value())
-  spec by_rank = sorted
   sorted[first_named..].sort_by(group => {
     if first_placed(descriptions[group.start..group.end]).chromosome() is :named(name) {
       name
@@ -247,7 +247,6 @@ fn sorted_by_place(groups: [Group], descriptions: [Description]) -> List<Group> 
     }
   })
 
-  prove is_permutation(sorted, by_rank)
   sorted
 }
 

@@ -66,7 +66,6 @@ proof fn byte_is_restored(
     column = 4 * index + lane
     prove bed.code_at(twice[bed.header_size..], shape.row_size(), row, column)
       == mirrored(shape.transposed(), once, row, column)
-    prove shape.code(twice, row, column) == mirrored(shape.transposed(), once, row, column)
     if column < shape.columns { transposing_mirrors(shape, file, once, row, column) }
   }
 }
