@@ -54,7 +54,7 @@ a smaller chip lacks.
 A run that's interrupted or killed leaves a hidden folder, `.partial-tree-of-NAME`, beside its
 output. The next run with the same `--out` removes it, or you can.
 
-It exits with 0 if the work is done, whatever it found, with 1 for an invalid table, 2 for a wrong
+A command exits with 0 if the work is done, whatever it found, with 1 for an invalid table, 2 for a wrong
 option or an unreadable file, and 3 if the output couldn't be written. NOTES.md has the finer rules.
 
 ## Time and memory
@@ -120,8 +120,8 @@ Proved:
 - Every line of every `.bim` is part of a merged marker or of a mismatched one.
 - A marker's lines are accepted if they're clear, and give the same variants and chromosome. If the
   first names both variants, the others may also be reversed, or leave out one variant or the place.
-  Lines that name different chromosomes never are. That accepted lines are then merged, and not listed
-  as mismatched, is only tested.
+  Lines that name different chromosomes are never accepted. That accepted lines are then merged, and
+  not listed as mismatched, is only tested.
 - No table that's merged has a placeholder, such as `NA`, for a marker's name or an animal's tag.
 - Each two-bit code is read and written with PLINK's meaning.
 - Of the results that are added to a strip of 256 markers, an animal keeps a count exactly when one
