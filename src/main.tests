@@ -448,3 +448,32 @@ test "neighboring conflicts are all listed, without the tables that had no resul
     ]
   })
 }
+
+// A .bim with an A/G marker on each of the chromosomes.
+fn bim_on(chromosomes: [Text]) -> Text {
+  List.filled_by(chromosomes.size, i => "{chromosomes[i]} m{i + 1} 0 {i + 1} A G\n").join("")
+}
+
+// Two animals' results at some markers, which never conflict.
+fn agreeing_rows(count: Size) -> List<Text> {
+  List<Text>.filled_by(count, i => ["01", "11", "21"][i % 3])
+}
+
+const sire_and_son = "hill Angus 0 0 1 -9\nhill Bram Angus 0 1 -9\n"
+
+// They agree at 50 markers on 1 to 26 and XY, and differ at five that are or might be on X.
+fn write_sire_and_son() {
+  places = List.filled_by(49, i => "{1 + i % 26}") + ["XY", "OAR_X", "NC_056080.1", "0", "31", "X"]
+  rows = agreeing_rows(50) + List<Text>.filled(5, "20")
+  write_table("a", bim_on(places), sire_and_son, plain_bed(by_marker, rows))
+}
+
+test "a true sire isn't reported for markers that might be on X" with scenarios {
+  with_tool(() => {
+    write_sire_and_son()
+    run = run_command("merge a.bed --out all")
+    expect report("all/parents.csv") == ["hill,Bram,sire,Angus,50,0,consistent"]
+    expect (run.exit_code, run.stderr) == (0, "")
+    expect run.stdout.contains("Markers kept: 55\n") and run.stdout.ends_with("mismatched: 0\n")
+  })
+}
