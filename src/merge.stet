@@ -144,6 +144,11 @@ fn inherited_lanes(markers: [MergedMarker], flaws: [Flaw?]) -> Vector {
         and markers[lane].chromosome.comes_from_both_parents())
   }
 
+  // A marker only counts against a parent if it's known to be where a lamb has a copy from each.
+  claim every lane in 0..flaws.size {
+    if squares.has(result, lane) { markers[lane].chromosome is :numbered(1..=26 | 29) }
+  }
+
   var inherited = zeros
   for lane, flaw in flaws {
     if flaw is none and markers[lane].chromosome.comes_from_both_parents() {
