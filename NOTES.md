@@ -24,9 +24,6 @@
 - **Should one small table be able to get a marker dropped for all?** PLINK writes 0/0 if none of a
   table's animals had a result, and that drops the marker. So does 0/G against 0/A. We could ignore a
   0/0 line that has no results, and with `--same-strand` take the others as A/G.
-- **Should parents be checked at markers that might be on X?** They are, at unplaced ones and on any
-  chromosome that we don't know, such as `OAR_X` or `NC_056080.1`. That can get a ram lamb's true sire
-  reported, against rule 6. Using only 1 to 26 would leave a table without those numbers unchecked.
 - **Should an animal with two copies at every marker be refused?** A row's unused bits read as that,
   so a table by marker can have up to three lines too many in its .fam and still be accepted, with
   the later names shifted. The same goes for the .bim of one by animal. We only catch headings.
@@ -42,6 +39,7 @@
 6. A lamb is reported when it conflicts too often with a recorded parent, and never because of
    results that it could have inherited, or that are missing.
 7. My files are never overwritten, and I never get half of an output.
+8. Without `--check-unplaced`, a marker that might be on X, Y or MT never counts against a parent.
 
 ## Other rules
 
@@ -80,7 +78,7 @@ Animals
 
 Parents
 - A parent is looked for in the lamb's flock. If tables name different parents, all are checked.
-- Each parent is checked alone, on the kept markers that aren't on X, Y or MT.
+- Each parent is checked alone.
 - A parent within the limit is only called consistent if at least 50 markers were compared.
 - A mismatch is only reported. It changes neither the results nor the recorded parent.
 

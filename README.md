@@ -45,7 +45,14 @@ The merge prints:
 | `--max-parent-conflicts PERCENT` | 1 | Reports a lamb if it has 0 copies and a parent 2, or the reverse, at more of the markers where both have results |
 | `--same-strand` | | Says that all tables read the same DNA strand, so that A/T against T/A, or C/G against G/C, is reversed and not dropped |
 | `--ignore-flock` | | Matches animals and parents by their tags alone, for laboratories that name flocks differently |
+| `--check-unplaced` | | Says that no unplaced marker is on X, Y or MT, so that parents are checked at those too |
 | `--by-animal` | | Arranges the merged table by animal, and not by marker |
+
+Parents are checked at the kept markers on chromosomes 1 to 26 and XY. Some parentage panels give no
+places, so `--check-unplaced` checks everywhere but X, Y and MT. That brings in chromosome `0`, and
+any that the program doesn't know, such as `OAR_X`, `NC_056080.1` or `31`. **If some of those markers
+really are on X, Y or MT, a true parent can be reported,** since a ram lamb has no X from his sire. If
+a parent has too few markers and the option would bring in more, a line on standard error says so.
 
 Merge the laboratories' own tables each time, and not an earlier merged one. There, an animal that
 wasn't tested at a marker looks as if it had no result, so `--max-missing` can drop every marker that
@@ -137,13 +144,14 @@ and finding each one's rows in each table, though loading, transposing and stori
 each proved. Putting the strips together is only tested too, and so is writing the `.bim`, the `.fam`
 and the lists, including that each noted conflict and each dropped marker gets its row.
 
-### Parents (rule 6)
+### Parents (rules 6 and 8)
 
 Proved:
 
-- In each strip, a lamb is compared with a parent at just the kept markers, other than those on X, Y
-  and MT, at which both have results. The conflicts counted are just those where one has 0 copies and
-  the other 2, so never a result that it could have inherited.
+- In each strip, a lamb is compared with a parent at just the kept markers on chromosomes 1 to 26
+  and XY at which both have results. With `--check-unplaced`, it's those that aren't on X, Y or MT.
+  The conflicts counted are just those where one has 0 copies and the other 2, so never a result
+  that it could have inherited on a chromosome that comes from both parents.
 - Adding up the cores' counts loses none.
 - Given its counts, a parent is a mismatch exactly when the limit is exceeded.
 

@@ -13,6 +13,7 @@ import ./records { Animal, Marker }
 pub data Rules {
   same_strand: Bool,
   ignore_flock: Bool,
+  check_unplaced: Bool,
   markers: MarkerLimits,
   max_parent_conflicts: Percent,
 }
@@ -85,6 +86,7 @@ pub fn Plan.job(self) -> merge.Job {
     roster: @roster,
     limits: @rules.markers,
     trios: @pedigree.trios,
+    check_unplaced: @rules.check_unplaced,
   }
 }
 
@@ -96,6 +98,7 @@ pub data Flock {
   findings: Findings,
   kept: List<read MergedMarker>,  // the markers of the merged table
   parents: parents.Checks,
+  rules: Rules,
 }
 
 // Waits for the plan's job to end.
@@ -107,5 +110,21 @@ pub fn Plan.outcome(self) -> Flock {
     if findings.flaws[row] is none { kept.push(marker) }
   }
 
-  Flock { names: @names, lineup: @lineup, roster: @roster, findings, kept, parents: checks }
+  Flock {
+    names: @names,
+    lineup: @lineup,
+    roster: @roster,
+    findings,
+    kept,
+    parents: checks,
+    rules: @rules,
+  }
+}
+
+// Whether a parent has too few markers, and `check_unplaced` would bring in more.
+pub fn Flock.could_use_unplaced(self) -> Bool {
+  @parents.count(:too_few) > 0 and @kept.any(marker => {
+    marker.chromosome.comes_from_both_parents(check_unplaced: true)
+      and not marker.chromosome.comes_from_both_parents(@rules.check_unplaced)
+  })
 }

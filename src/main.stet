@@ -42,6 +42,7 @@ data MergeOptions {
   max_parent_conflicts: Percent = 1,  // report a lamb that conflicts with a parent more often
   same_strand: Bool,  // all tables read the same DNA strand, so A/T against T/A is reversed
   ignore_flock: Bool,  // match animals and parents by their tags alone
+  check_unplaced: Bool,  // check parents at every marker not known to be on X, Y or MT
 }
 
 data TransposeOptions {
@@ -63,6 +64,7 @@ fn MergeOptions.rules(self) -> flock.Rules {
   flock.Rules {
     same_strand: @same_strand,
     ignore_flock: @ignore_flock,
+    check_unplaced: @check_unplaced,
     markers: quality.MarkerLimits { max_missing: @max_missing, max_conflicts: @max_conflicts },
     max_parent_conflicts: @max_parent_conflicts,
   }
@@ -101,7 +103,7 @@ fn save_merged(
   layout: bed.Layout,
   outcome: fn() -> flock.Flock fails relay.Stopped,
 ) {
-  var summary = ""
+  var summary = "", could_use_unplaced = false
   storage.save_folder(out, (edit folder) => {
     storage.add_relayed_bed(edit folder, layout)
     merged = outcome()
@@ -112,9 +114,11 @@ fn save_merged(
     }
 
     summary = reports.summary(merged)
+    could_use_unplaced = merged.could_use_unplaced()
   })
 
   print(add => add(summary))
+  if could_use_unplaced { io.print_error("flockmerge: {reports.unplaced_advice}") }
 }
 
 fn transpose(table: cli.File, options: TransposeOptions) {

@@ -366,6 +366,8 @@ fn quoted_if_needed(row: Text) -> Text {
   writer.take_text().trim_end()
 }
 
+const advice = "flockmerge: a parent has too few markers; if no unplaced marker is on X, Y or MT, --check-unplaced uses those too\n"
+
 // Compares everything that a merge saves or prints with the plain version's, and returns that.
 fn check_merge(labs: [Lab], options: Options) -> plain_merge.Output {
   var command = "merge --out all --max-missing {options.max_missing}"
@@ -373,6 +375,7 @@ fn check_merge(labs: [Lab], options: Options) -> plain_merge.Output {
   command.add(" --max-parent-conflicts {options.max_parent_conflicts}")
   if options.same_strand { command.add(" --same-strand") }
   if options.ignore_flock { command.add(" --ignore-flock") }
+  if options.check_unplaced { command.add(" --check-unplaced") }
   if options.by_animal { command.add(" --by-animal") }
   for index, lab in labs {
     bim = lab.markers.map(each => {
@@ -394,7 +397,8 @@ fn check_merge(labs: [Lab], options: Options) -> plain_merge.Output {
   }
 
   expect read_file_bytes("all/table.bed") == expected.bed
-  expect run == CommandResult { stdout: expected.summary }
+  stderr = if expected.suggests_unplaced { advice } else { "" }
+  expect run == CommandResult { stdout: expected.summary, stderr }
   expected
 }
 
@@ -406,7 +410,7 @@ test "a whole merge agrees with the plain version" (
   markers: MarkerCount,
   animals: AnimalCount,
   limits: [Limit; 3],
-  flags: [Bool; 3],
+  flags: [Bool; 4],
   seed: u64,
 ) with scenarios {
   options = Options {
@@ -416,6 +420,7 @@ test "a whole merge agrees with the plain version" (
     same_strand: flags[0],
     ignore_flock: flags[1],
     by_animal: flags[2],
+    check_unplaced: flags[3],
   }
 
   with_tool(() => {
@@ -475,5 +480,31 @@ test "a true sire isn't reported for markers that might be on X" with scenarios 
     expect report("all/parents.csv") == ["hill,Bram,sire,Angus,50,0,consistent"]
     expect (run.exit_code, run.stderr) == (0, "")
     expect run.stdout.contains("Markers kept: 55\n") and run.stdout.ends_with("mismatched: 0\n")
+  })
+}
+
+test "--check-unplaced checks everywhere but X, Y and MT" with scenarios {
+  with_tool(() => {
+    write_sire_and_son()
+    run = run_command("merge a.bed --check-unplaced --out all")
+    expect (run.exit_code, run.stderr) == (0, "")
+    expect run.stdout.ends_with("  hill Bram conflicts with sire Angus at 4 of 54 markers\n")
+  })
+}
+
+test "--check-unplaced is suggested just when it would bring in a kept marker" with scenarios {
+  with_tool(() => {
+    (chromosome, results, option, is_suggested) = each(
+      ("0", "20", "", true),
+      ("OAR_X", "20", " --by-animal", true),
+      ("0", "11", " --check-unplaced", false),
+      ("X", "20", "", false),
+      ("0", "2-", "", false),
+    )
+    write_table("a", bim_on([chromosome, "1"]), sire_and_son, plain_bed(by_marker, [results, "11"]))
+    run = run_command("merge a.bed --out all{option}")
+    expect report("all/parents.csv")[0].ends_with("too few markers")
+    expect run.exit_code == 0
+    expect run.stderr == if is_suggested { advice } else { "" }
   })
 }

@@ -49,11 +49,14 @@ fn Chromosome.parse(text: Str) -> Chromosome {
   :named(name)
 }
 
-// A ram lamb has no X from his sire or Y from his dam, and mitochondria only come from the dam.
-pub fn Chromosome.comes_from_both_parents(self) -> Bool {
-  claim result == (self is not :numbered(27 | 28 | 30))
+// A ram lamb has no X from his sire or Y from his dam, and mitochondria only come from the dam. Any
+// chromosome that we don't know might be one of those, unless `check_unplaced` vouches for it.
+pub fn Chromosome.comes_from_both_parents(self, check_unplaced: Bool) -> Bool {
+  claim if check_unplaced { result == (self is not :numbered(27 | 28 | 30)) }
+  claim if not check_unplaced { result == (self is :numbered(1..=26 | 29)) }
 
-  not [Special.x, :y, :mt].any(special => self == :numbered(special.number))
+  if [Special.x, :y, :mt].any(special => self == :numbered(special.number)) { return false }
+  check_unplaced or self is :numbered(1..=26) or self == :numbered(Special.xy.number)
 }
 
 // PLINK needs each chromosome's markers to be together. Those that only have names come last.

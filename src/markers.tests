@@ -41,8 +41,18 @@ test "a later table supplies a variant or a place that the first leaves out" {
 test "a marker that only a later table places has all of that place" {
   merged = lined_up(["0 m 0 0 A G", "X m 12.5 40 A G"]).merged[0]
   expect merged.marker == records.parse_markers("X m 12.5 40 A G")[0]
-  expect not merged.chromosome.comes_from_both_parents()
+  expect not merged.chromosome.comes_from_both_parents(each(false, true))
 }
+
+// Whether parents are checked there by default, and with --check-unplaced.
+fn is_checked(chromosome: Str) -> (Bool, Bool) {
+  parsed = Chromosome.parse(chromosome)
+  (parsed.comes_from_both_parents(false), parsed.comes_from_both_parents(true))
+}
+
+expect is_checked(each("1", "26", "chr01", "OAR26", "XY", "chrXY", "29")) == (true, true)
+expect is_checked(each("0", "NA", "31", "99", "OAR_X", "OAR_1", "NC_056080.1")) == (false, true)
+expect is_checked(each("X", "OARX", "27", "y", "28", "MT", "chrM", "30")) == (false, false)
 
 test "it makes no difference how a table writes an unknown, or pads a chromosome" (tables: u8) {
   var plain = List<Text>(), respelled = List<Text>()

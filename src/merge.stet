@@ -21,6 +21,7 @@ pub data Job {
   roster: read Roster,
   limits: MarkerLimits,
   trios: [Trio],
+  check_unplaced: Bool = false,
 }
 
 // The markers at which an animal's results conflict, among the 32 from `first_marker`.
@@ -92,7 +93,7 @@ pub fn Job.make_pieces(self) {
   while take relay.next_piece() is some(piece) {
     var filled = piece
     findings = @fill(edit filled, edit strip)
-    inherited = inherited_lanes(@markers[filled.number * side..], findings.flaws)
+    inherited = inherited_lanes(@markers[filled.number * side..], findings.flaws, @check_unplaced)
     done.push((filled.number, findings))
     Relay.finish(filled)
 
@@ -134,24 +135,26 @@ fn kept_lanes(flaws: [Flaw?]) -> List<Size> {
 }
 
 // The lanes at which lambs are compared with their parents.
-fn inherited_lanes(markers: [MergedMarker], flaws: [Flaw?]) -> Vector {
+fn inherited_lanes(markers: [MergedMarker], flaws: [Flaw?], check_unplaced: Bool) -> Vector {
   require flaws.size <= side, flaws.size <= markers.size
 
   claim every lane in 0..side {
     squares.has(result, lane)
       == (lane < flaws.size
         and flaws[lane] is none
-        and markers[lane].chromosome.comes_from_both_parents())
+        and markers[lane].chromosome.comes_from_both_parents(check_unplaced))
   }
 
-  // A marker only counts against a parent if it's known to be where a lamb has a copy from each.
+  // Unless the user vouches for it, a marker that might be on X, Y or MT never counts.
   claim every lane in 0..flaws.size {
-    if squares.has(result, lane) { markers[lane].chromosome is :numbered(1..=26 | 29) }
+    if squares.has(result, lane) and not check_unplaced {
+      markers[lane].chromosome is :numbered(1..=26 | 29)
+    }
   }
 
   var inherited = zeros
   for lane, flaw in flaws {
-    if flaw is none and markers[lane].chromosome.comes_from_both_parents() {
+    if flaw is none and markers[lane].chromosome.comes_from_both_parents(check_unplaced) {
       squares.add(edit inherited, lane)
     }
   }

@@ -17,11 +17,17 @@ pub data Options {
   max_parent_conflicts: Int = 1,
   same_strand: Bool = false,
   ignore_flock: Bool = false,
+  check_unplaced: Bool = false,
   by_animal: Bool = false,
 }
 
 // `lines` has each text file's lines, after any header.
-pub data Output { bed: List<u8> = [], lines: Map<Text, List<Text>> = Map(), summary: Text = "" }
+pub data Output {
+  bed: List<u8> = [],
+  lines: Map<Text, List<Text>> = Map(),
+  summary: Text = "",
+  suggests_unplaced: Bool = false,
+}
 
 fn Output.add(edit self, file: Str, take line: Text) { @lines[file].push(line) }
 
@@ -47,6 +53,8 @@ fn chromosome(marker: Marker) -> Int {
     else => name.to_int() else panic("not a test's chromosome")
   }
 }
+
+fn Kept.is_unplaced(self) -> Bool { @chromosome == 0 or @chromosome > 30 }
 
 fn placed(lines: [Described]) -> Marker {
   (lines.first_where(line => chromosome(line.marker) != 0) else lines[0]).marker
@@ -173,6 +181,7 @@ fn Merge.judge(self, kept: [Kept], lamb: Size, tag: Str) -> (Int, Int, Text) {
   var compared = 0, conflicts = 0
   for marker in kept {
     if marker.chromosome is 27 | 28 | 30 { continue }
+    if marker.is_unplaced() and not @options.check_unplaced { continue }
     (some(own), some(parents)) = (marker.copies[lamb], marker.copies[parent]) else continue
     compared += 1
     conflicts += Int((own - parents).abs() == 2)
@@ -260,6 +269,9 @@ pub fn merged(labs: [Lab], options: Options) -> Output {
 
   for lines in merge.animals { list_records(lines, edit out) }
   parents = merge.list_parents(kept, edit out)
+  out.suggests_unplaced = not options.check_unplaced
+    and kept.any(marker => marker.is_unplaced())
+    and out.lines["parents.csv"].any(row => row.ends_with("too few markers"))
   out.bed = bed(kept, merge.animals.size, options.by_animal)
   out.summary = """
     Animals: {merge.animals.size}

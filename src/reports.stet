@@ -196,3 +196,6 @@ pub fn summary(flock: Flock) -> Text {
 
   text
 }
+
+pub const unplaced_advice = "a parent has too few markers; if no unplaced marker is on X, Y or MT, "
+  + "--check-unplaced uses those too"
