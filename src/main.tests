@@ -508,3 +508,16 @@ test "--check-unplaced is suggested just when it would bring in a kept marker" w
     expect run.stderr == if is_suggested { advice } else { "" }
   })
 }
+
+test "--ignore-flock doesn't give one sheep's results to another in its table" with scenarios {
+  with_tool(() => {
+    fam = "hill 12 0 0 1 -9\ndale 12 0 0 1 -9\n"
+    write_table("a", bim_on(["1", "1"]), fam, plain_bed(by_marker, ["-2", "11"]))
+    expect run_command("merge a.bed --ignore-flock --out all")
+      == refusal(1, "a.fam: --ignore-flock can't tell tag 12 in hill from tag 12 in dale")
+
+    // This would fail if the refusal had left a folder.
+    expect run_command("merge a.bed --out all").exit_code == 0
+    expect read_file("all/table.fam") == fam
+  })
+}
