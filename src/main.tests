@@ -5,6 +5,7 @@ import server/scenarios {
   CommandResult, check_all_or_nothing, check_concurrent, read_file, read_file_bytes, remove_file,
   run_command, start_command, write_file,
 }
+import sim
 import ./helpers { plain_bed, random_grid }
 import ./plain_merge { Lab, Options }
 
@@ -519,5 +520,38 @@ test "--ignore-flock doesn't give one sheep's results to another in its table" w
     // This would fail if the refusal had left a folder.
     expect run_command("merge a.bed --out all").exit_code == 0
     expect read_file("all/table.fam") == fam
+  })
+}
+
+type FewLines = Int where 0 <= it <= 5
+
+test "a merge never has fewer animals than a table tells apart, or else it's refused" (
+  sizes: [FewLines; 2],
+  ignore_flock: Bool,
+) with scenarios {
+  with_tool(() => {
+    var clashing = List<Text>(), most = 0
+    for table, name in ["p", "q"] {
+      lines = List<(Text, Text)>.filled_by(sizes[table], _ => {
+        (sim.one_of(["hill", "dale", "Hill"]), sim.one_of(["12", "012", "13", "14"]))
+      })
+
+      fam = lines.map(((flock, tag)) => "{flock} {tag} 0 0 1 -9\n").join("")
+      write_table(name, bim_on(["1"]), fam, plain_bed(by_marker, ["1".repeat(lines.size)]))
+      sheep = Set.of(lines).size
+      most = max(most, sheep)
+      if Set.of(lines.map(line => line.1)).size < sheep { clashing.push(name) }
+    }
+
+    run = run_command(
+      "merge p.bed q.bed --out all{if ignore_flock { " --ignore-flock" } else { "" }}"
+    )
+    if ignore_flock and clashing.first() is some(name) {
+      expect (run.exit_code, run.stdout) == (1, "")
+      expect run.stderr.starts_with("flockmerge: {name}.fam: --ignore-flock ")
+    } else {
+      expect run.exit_code == 0
+      expect (read_file("all/table.fam") else "").lines().size >= most
+    }
   })
 }
