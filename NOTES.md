@@ -18,9 +18,6 @@
   writes 1 to 4 for A, C, G and T, it should be dropped too.
 - **What is "unreliable", and what is "too often"?** The spec gives no numbers. The defaults are
   10% missing or conflicting for a marker and 1% for a parent, and each is an option.
-- **What identifies an animal?** Its flock and its tag together, as in PLINK, so that two flocks'
-  number 12 aren't merged. `--ignore-flock` goes by the tag alone, even where one table lists both of
-  those animals. It could refuse that table instead.
 - **Should one small table be able to get a marker dropped for all?** PLINK writes 0/0 if none of a
   table's animals had a result, and that drops the marker. So does 0/G against 0/A. We could ignore a
   0/0 line that has no results, and with `--same-strand` take the others as A/G.
@@ -70,8 +67,10 @@ Markers
 - Conflicts are listed even at markers that are then dropped as unreliable.
 
 Animals
+- An animal is its flock and its tag together, as in PLINK, so two flocks' number 12 aren't merged.
 - Animals stay in the order that they first appear, and none is dropped.
-- An animal or a marker that one table lists twice is merged just as if two tables had it.
+- An animal or a marker that one table lists twice is merged just as if two tables had it. With
+  `--ignore-flock` too, the same flock and tag twice is a retest.
 - One table's missing result doesn't conflict with another's count, and there's no majority vote.
 - A sire, dam, sex or phenotype that tables dispute is unknown in the merged .fam. They're compared
   as text, so 1.5 disputes 1.50. A placeholder means unknown, except for a phenotype of `0`.

@@ -44,7 +44,7 @@ The merge prints:
 | `--max-conflicts PERCENT` | 10 | Drops a marker if more of the animals with several results there have a conflict, given at least 20 such animals |
 | `--max-parent-conflicts PERCENT` | 1 | Reports a lamb if it has 0 copies and a parent 2, or the reverse, at more of the markers where both have results |
 | `--same-strand` | | Says that all tables read the same DNA strand, so that A/T against T/A, or C/G against G/C, is reversed and not dropped |
-| `--ignore-flock` | | Matches animals and parents by their tags alone, for laboratories that name flocks differently |
+| `--ignore-flock` | | Matches animals and parents by their tags alone, for laboratories that name flocks differently. A table that lists one tag under two flocks is refused |
 | `--check-unplaced` | | Says that no unplaced marker is on X, Y or MT, so that parents are checked at those too |
 | `--by-animal` | | Arranges the merged table by animal, and not by marker |
 
@@ -130,6 +130,7 @@ Proved:
   Lines that name different chromosomes are never accepted. That accepted lines are then merged, and
   not listed as mismatched, is only tested.
 - No table that's merged has a placeholder, such as `NA`, for a marker's name or an animal's tag.
+  With `--ignore-flock`, none lists one tag under two flocks.
 - Each two-bit code is read and written with PLINK's meaning.
 - Of the results that are added to a strip of 256 markers, an animal keeps a count exactly when one
   of them is that count and none is another. Otherwise it has no result, whatever the last strip left

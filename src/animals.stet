@@ -60,6 +60,37 @@ fn Roster.add(edit self, line: Line) -> Size {
   position
 }
 
+// Whether a tag alone tells a table's animals apart.
+pub spec fn has_one_flock_per_tag(animals: [Animal]) -> Bool {
+  every a in animals {
+    every b in animals {
+      if a.tag == b.tag { a.flock == b.flock }
+    }
+  }
+}
+
+// Finds two of a table's lines that have one tag and different flocks.
+pub fn find_shared_tag(animals: [Animal]) -> (Size, Size)? {
+  claim if result is none { has_one_flock_per_tag(animals) }
+  claim if result is some((a, b)) {
+    animals[a].tag == animals[b].tag and animals[a].flock != animals[b].flock
+  }
+
+  var first_rows = Map<Str, Size>()
+  first_rows.reserve(animals.size)
+  for row, animal in animals {
+    invariant every tag, at in first_rows { at < row and animals[at].tag == tag }
+    invariant every done in animals[..row] {
+      first_rows.get(done.tag) is some(at) and animals[at].flock == done.flock
+    }
+
+    first = first_rows.get_or_insert(animal.tag, row)
+    if animals[first].flock != animal.flock { return (first, row) }
+  }
+
+  none
+}
+
 fn Line.value(self, field: Field) -> Str? {
   value = match field {
     :sire => @animal.sire

@@ -18,8 +18,9 @@ pub data Rules {
   max_parent_conflicts: Percent,
 }
 
-// The laboratories' tables. Each list has an item for each of them.
+// The laboratories' tables, which are fit to merge by the rules. Each list has an item for each.
 pub type Inputs {
+  rules: Rules,
   names: List<Text> = [],
   files: List<BedFile> = [],
   markers: List<List<Marker>> = [],
@@ -32,8 +33,12 @@ pub type Inputs {
   claim every lines in @animals {
     every animal in lines { not records.is_placeholder(animal.tag) }
   }
+  // Nor does ignoring flocks make two of a table's animals look like one.
+  claim if @rules.ignore_flock {
+    every lines in @animals { animals.has_one_flock_per_tag(lines) }
+  }
 
-pub fn Inputs.new() -> Inputs { Inputs {} }
+pub fn Inputs.new(rules: Rules) -> Inputs { Inputs { rules } }
 
 pub fn Inputs.add(edit self, name: Str, take table: Dataset) {
   if table.markers.find_where(marker => records.is_placeholder(marker.name)) is some(row) {
@@ -44,11 +49,18 @@ pub fn Inputs.add(edit self, name: Str, take table: Dataset) {
     fail dataset.Invalid { extension: "fam", message: "animal {row + 1} has no tag to merge by" }
   }
 
-  Dataset { markers, animals, results } = take table
+  if @rules.ignore_flock and animals.find_shared_tag(table.animals) is some((first, second)) {
+    (a, b) = (table.animals[first], table.animals[second])
+    fail dataset.Invalid {
+      extension: "fam",
+      message: "--ignore-flock can't tell tag {a.tag} in {a.flock} from tag {b.tag} in {b.flock}",
+    }
+  }
+
   @names.push(name)
-  @files.push(results)
-  @markers.push(markers)
-  @animals.push(animals)
+  @files.push(take table.results)
+  @markers.push(take table.markers)
+  @animals.push(take table.animals)
 }
 
 // Tables that have been lined up, and are ready to merge.
@@ -61,7 +73,8 @@ pub type Plan {
   rules: Rules,
 }
 
-pub fn Plan.new(take inputs: Inputs, rules: Rules) -> Plan {
+pub fn Plan.new(take inputs: Inputs) -> Plan {
+  rules = inputs.rules
   var lineup = Lineup { merged: [], mismatched: [] }, places = List<List<Size>>()
   var roster = Roster.of([], rules.ignore_flock), pedigree = Pedigree.of(roster)
   _ = parallel.both_complete(

@@ -71,7 +71,7 @@ fn MergeOptions.rules(self) -> flock.Rules {
 }
 
 fn merge(take inputs: flock.Inputs, options: MergeOptions) {
-  plan = flock.Plan(inputs, options.rules())
+  plan = flock.Plan(inputs)
   job = plan.job()
   if not options.by_animal {
     relay.run(
@@ -146,7 +146,8 @@ fn print(fill: fn(fn([u8]) fails io.Error) fails io.Error) {
 
 fn run(command: Command) {
   match command {
-    :merge(tables, options) => storage.with_inputs(tables, (take inputs) => merge(inputs, options))
+    :merge(tables, options) =>
+      storage.with_inputs(tables, options.rules(), (take inputs) => merge(inputs, options))
     :transpose(table, options) => transpose(table, options)
     :show(table) => show(table)
   } catch io.Error(e) {

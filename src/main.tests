@@ -361,6 +361,15 @@ fn random_labs(markers: Size, animals: Size, seed: u64) -> List<Lab> {
   })
 }
 
+fn with_one_flock_per_tag(lab: Lab) -> Lab {
+  var flocks = Map<Text, Text>(), mended = copy lab
+  for edit animal in mended.animals {
+    animal.flock = flocks.get_or_insert(animal.tag, animal.flock)
+  }
+
+  mended
+}
+
 fn quoted_if_needed(row: Text) -> Text {
   var writer = csv.Writer.for_people(',', line_ending: :lf)
   writer.write_row(row.split(',').map(cell => "{cell}"))
@@ -388,7 +397,14 @@ fn check_merge(labs: [Lab], options: Options) -> plain_merge.Output {
     command.add(" {lab.name}.bed")
   }
 
-  (run, expected) = (run_command(command), plain_merge.merged(labs, options))
+  run = run_command(command)
+  if labs.filter_map(lab => plain_merge.refusal(lab, options)).first() is some(message) {
+    expect run == refusal(1, message)
+    expect read_file("all/table.fam") is none
+    return plain_merge.Output {}
+  }
+
+  expected = plain_merge.merged(labs, options)
   for file, lines in expected.lines {
     if file.ends_with(".csv") {
       expect report("all/{file}") == lines.map(quoted_if_needed)
@@ -425,7 +441,12 @@ test "a whole merge agrees with the plain version" (
   }
 
   with_tool(() => {
-    _ = check_merge(random_labs(markers, animals, seed), options)
+    labs = random_labs(markers, animals, seed)
+    is_refused = check_merge(labs, options).lines.is_empty()
+
+    // --ignore-flock refuses most of these tables, so they're tried again as a user would mend
+    // them.
+    if is_refused { _ = check_merge(labs.map(with_one_flock_per_tag), options) }
   })
 }
 

@@ -223,6 +223,18 @@ fn Merge.list_parents(self, kept: [Kept], edit out: Output) -> Text {
     """
 }
 
+// Why a table can't be merged.
+pub fn refusal(lab: Lab, options: Options) -> Text? {
+  for b in lab.animals {
+    a = lab.animals.first_where(each => each.tag == b.tag) else panic("it has its own tag")
+    if options.ignore_flock and a.flock != b.flock {
+      return "{lab.name}.fam: --ignore-flock can't tell tag {a.tag} in {a.flock} from tag {a.tag} in {b.flock}"
+    }
+  }
+
+  none
+}
+
 pub fn merged(labs: [Lab], options: Options) -> Output {
   var merge = Merge { labs, options }, by_name = Map<Text, List<Described>>(), out = Output {}
   for name in ["conflicts", "disputed", "dropped", "parents", "reversed"] {

@@ -9,7 +9,7 @@ import ./bed
 import ./bed_file { Contents }
 import ./dataset { Dataset, Names, Parsed }
 import ./early_sync
-import ./flock { Inputs }
+import ./flock { Inputs, Rules }
 import ./relay
 
 pub data Failure { kind: Kind, message: Text }
@@ -48,7 +48,7 @@ pub fn check(table: cli.File, take parsed: Parsed, take contents: Contents) -> D
 }
 
 // Passes `use` the tables, or else fails for the first that can't be read or merged.
-pub fn with_inputs<E>(tables: [cli.File], use: fn(take Inputs) fails E) {
+pub fn with_inputs<E>(tables: [cli.File], rules: Rules, use: fn(take Inputs) fails E) {
   var beds = List<Contents>(), names = List<Names>(), failure: Failure? = none
   for table in tables {
     (contents, more) = open(table) catch e {
@@ -60,7 +60,7 @@ pub fn with_inputs<E>(tables: [cli.File], use: fn(take Inputs) fails E) {
     names.push(more)
   }
 
-  var inputs = Inputs()
+  var inputs = Inputs(rules)
   beds.reverse()
   for index, parsed in take parallel.map(names, each => each.parse()) {
     table = tables[index]
