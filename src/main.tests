@@ -576,3 +576,31 @@ test "a merge never has fewer animals than a table tells apart, or else it's ref
     }
   })
 }
+
+// Fern and Bram were tested, and Angus's line was added afterwards.
+fn write_untested_ram(markers: Size) {
+  write_table(
+    "a",
+    bim_on(List<Text>.filled(markers, "1")),
+    "hill Fern 0 0 2 -9\nhill Bram 0 0 1 -9\nhill Angus 0 0 1 -9\n",
+    plain_bed(by_marker, agreeing_rows(markers)),
+  )
+}
+
+test "an untested ram doesn't get results from a row's unused bits" with scenarios {
+  with_tool(() => {
+    write_untested_ram(100)
+    expect run_command("show a.bed").exit_code == 0
+    expect run_command("transpose a.bed --out turned") == CommandResult {}
+
+    table = each("a", "turned/table")
+    expect run_command("merge {table}.bed --out all") == refusal(
+      1,
+      "{table}.fam: its last animal, hill Angus, has two copies at every marker, so the .fam may have too many lines",
+    )
+
+    // With fewer markers, a real animal could have those results.
+    write_untested_ram(99)
+    expect run_command("merge a.bed --out all").stdout.starts_with("Animals: 3\nMarkers kept: 99\n")
+  })
+}
