@@ -604,3 +604,26 @@ test "an untested ram doesn't get results from a row's unused bits" with scenari
     expect run_command("merge a.bed --out all").stdout.starts_with("Animals: 3\nMarkers kept: 99\n")
   })
 }
+
+test "a table of 100 markers or more merges, but not with surplus lines anywhere in its .fam" (
+  more_markers: FewLines,
+  animals: FewLines,
+  layout: bed.Layout,
+  seed: u64,
+) with scenarios {
+  with_tool(() => {
+    markers = 100 + more_markers
+    results = random_grid(markers, animals, seed).bed(layout)
+    write_table("a", bim_on(List<Text>.filled(markers, "1")), flock_of(animals), results)
+    expect run_command("merge a.bed --out whole").exit_code == 0
+
+    var fam = flock_of(animals).lines().map(line => "{line}")
+    for surplus in 1..=3 {
+      fam.insert(Sim.below(fam.size + 1), "hill untested{surplus} 0 0 1 -9")
+      write_file("a.fam", fam.join("\n"))
+      run = run_command("merge north.bed a.bed --out all")
+      expect (run.exit_code, run.stdout) == (1, "")
+      expect read_file("all/table.fam") is none
+    }
+  })
+}
