@@ -21,9 +21,6 @@
 - **Should one small table be able to get a marker dropped for all?** PLINK writes 0/0 if none of a
   table's animals had a result, and that drops the marker. So does 0/G against 0/A. We could ignore a
   0/0 line that has no results, and with `--same-strand` take the others as A/G.
-- **Should an animal with two copies at every marker be refused?** A row's unused bits read as that,
-  so a table by marker can have up to three lines too many in its .fam and still be accepted, with
-  the later names shifted. The same goes for the .bim of one by animal. We only catch headings.
 
 ## Rules that must always hold
 

@@ -58,6 +58,12 @@ Merge the laboratories' own tables each time, and not an earlier merged one. The
 wasn't tested at a marker looks as if it had no result, so `--max-missing` can drop every marker that
 a smaller chip lacks.
 
+A row's unused bits read as two copies, so a `.fam` with up to three lines too many can still fit its
+`.bed`. `merge` therefore refuses a table of at least 100 marker lines, in either arrangement, whose
+last animal has two copies at every one. `transpose` and `show` still take it. **This misses smaller
+tables, and surplus lines in a `.bim`:** in a table by animal, up to three of those can give every
+animal two copies at the last markers, and shift the names after them.
+
 A run that's interrupted or killed leaves a hidden folder, `.partial-tree-of-NAME`, beside its
 output. The next run with the same `--out` removes it, or you can.
 

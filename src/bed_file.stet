@@ -156,6 +156,16 @@ pub fn BedFile.row(self, row: Size) -> [u8] {
 pub fn BedFile.read_rows(self, edit out: [u8], rows: [Size]) {
   require out.size == rows.size * @shape.row_size()
 
+  claim every file: List<u8> {
+    if succeeds and @holds(file) {
+      every i, row in rows {
+        every index in 0..@shape.row_size() {
+          bed.byte_at(out, @shape.row_size(), i, index) == @shape.byte(file, row, index)
+        }
+      }
+    }
+  }
+
   @contents.read_runs(edit out, @shape.row_size(), i => @shape.offset(rows[i]))
 }
 

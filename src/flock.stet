@@ -9,6 +9,7 @@ import ./merge { Findings }
 import ./parents { Pedigree }
 import ./quality { MarkerLimits, Percent }
 import ./records { Animal, Marker }
+import ./uniform
 
 pub data Rules {
   same_strand: Bool,
@@ -57,10 +58,33 @@ pub fn Inputs.add(edit self, name: Str, take table: Dataset) {
     }
   }
 
+  if suspect_last_animal(table) is some(last) {
+    fail dataset.Invalid {
+      extension: "fam",
+      message: "its last animal, {last.flock} {last.tag}, has two copies at every marker, "
+        + "so the .fam may have too many lines",
+    }
+  }
+
   @names.push(name)
   @files.push(take table.results)
   @markers.push(take table.markers)
   @animals.push(take table.animals)
+}
+
+// With fewer markers, a real animal could have two copies at them all.
+const min_markers_to_suspect = 100
+
+// A row's unused bits read as two copies, so that's what a surplus line in the .fam gives the last
+// animal. A table by animal may have been transposed from such a one.
+fn suspect_last_animal(table: Dataset) -> Animal? {
+  last = try table.animals.last()
+  if table.markers.size < min_markers_to_suspect { return none }
+  if uniform.have_only(table.results, :by_animal, [table.animals.size - 1], :two)[0] {
+    last
+  } else {
+    none
+  }
 }
 
 // Tables that have been lined up, and are ready to merge.

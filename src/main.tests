@@ -7,6 +7,7 @@ import server/scenarios {
 }
 import sim
 import ./helpers { plain_bed, random_grid }
+import ./packed
 import ./plain_merge { Lab, Options }
 
 const by_animal: u8 = 0
@@ -625,5 +626,17 @@ test "a table of 100 markers or more merges, but not with surplus lines anywhere
       expect (run.exit_code, run.stdout) == (1, "")
       expect read_file("all/table.fam") is none
     }
+  })
+}
+
+test "only the last animal is suspected, and only with two copies as its own table codes them"
+    with scenarios {
+  with_tool(() => {
+    var labs = random_labs(100, 4, 1)
+    (table, animal, last_result) = (each(0, 1), each(2, 3), each(packed.Genotype.all))
+    is_refused = animal == 3 and last_result is :two
+    for marker in 0..99 { labs[table].results.set(marker, animal, :two) }
+    labs[table].results.set(99, animal, last_result)
+    expect check_merge(labs, Options {}).lines.is_empty() == is_refused
   })
 }

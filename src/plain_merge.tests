@@ -232,6 +232,13 @@ pub fn refusal(lab: Lab, options: Options) -> Text? {
     }
   }
 
+  last = try lab.animals.last()
+  markers = lab.markers.size
+  if markers >= 100
+      and every row in 0..markers { lab.results.at(row, lab.animals.size - 1).copies == 2 } {
+    return "{lab.name}.fam: its last animal, {last.flock} {last.tag}, has two copies at every marker, so the .fam may have too many lines"
+  }
+
   none
 }
 

@@ -65,7 +65,12 @@ pub fn with_inputs<E>(tables: [cli.File], rules: Rules, use: fn(take Inputs) fai
   for index, parsed in take parallel.map(names, each => each.parse()) {
     table = tables[index]
     checked = check(table, parsed, beds.pop() else panic("each table has its results"))
-    inputs.add(table_name(table), checked) catch e { fail invalid_table(table, e) }
+    inputs.add(table_name(table), checked) catch e {
+      fail match e {
+        io.Error(error) => unreadable(error)
+        dataset.Invalid(invalid) => invalid_table(table, invalid)
+      }
+    }
   }
 
   if failure is some(first) { fail first }
