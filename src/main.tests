@@ -640,3 +640,18 @@ test "only the last animal is suspected, and only with two copies as its own tab
     expect check_merge(labs, Options {}).lines.is_empty() == is_refused
   })
 }
+
+test "one lamb's failed result doesn't cost everyone the marker" with scenarios {
+  with_tool(() => {
+    write_table("flock", "1 m 0 1 A G", flock_of(1000), plain_bed(by_marker, ["0121".repeat(250)]))
+    write_table("lamb", "1 m 0 1 0 0", "hill lamb 0 0 1 -9", plain_bed(by_marker, ["-"]))
+    expect run_command("merge lamb.bed flock.bed --out all").exit_code == 0
+    expect report("all/dropped.csv") == []
+    expect report("all/reversed.csv") == []
+    expect read_file("all/table.bim") == "1\tm\t0\t1\tA\tG\n"
+    expect read_file_bytes("all/table.bed") == plain_bed(by_marker, ["-" + "0121".repeat(250)])
+
+    expect run_command("merge flock.bed lamb.bed --max-missing 0 --out strict").exit_code == 0
+    expect report("strict/dropped.csv") == ["m,too many missing,1 of 1001 tested"]
+  })
+}
