@@ -351,7 +351,7 @@ fn random_animal(edit rng: random.Rng, tags: Size) -> plain_merge.Animal {
 // Three laboratories draw on the same few names, which so repeat within and between their tables.
 fn random_labs(markers: Size, animals: Size, seed: u64) -> List<Lab> {
   var rng = random.new(seed)
-  ["p", "q", "r"].map(name => Lab {
+  var labs = ["p", "q", "r"].map(name => Lab {
     name,
     markers: List.filled_by(markers, _ => {
       number = rng.below(2 * markers)
@@ -360,6 +360,26 @@ fn random_labs(markers: Size, animals: Size, seed: u64) -> List<Lab> {
     animals: List.filled_by(animals, _ => random_animal(edit rng, animals)),
     results: random_grid(markers, animals, rng.next()),
   })
+
+  for edit lab in labs {
+    for row in 0..markers {
+      if rng.below(8) == 0 { fail_marker(edit rng, edit lab, row) }
+    }
+  }
+
+  labs
+}
+
+// A marker that failed has no results, or sometimes one, and its line mostly names no variant.
+fn fail_marker(edit rng: random.Rng, edit lab: Lab, row: Size) {
+  spared = rng.below(4 * lab.animals.size + 1)
+  for column in 0..lab.animals.size {
+    if column != spared { lab.results.set(row, column, :missing) }
+  }
+
+  if rng.below(4) == 0 { return }
+  lab.markers[row].counted = pick(edit rng, "0 .")
+  lab.markers[row].other = pick(edit rng, "0 .")
 }
 
 fn with_one_flock_per_tag(lab: Lab) -> Lab {

@@ -32,7 +32,7 @@ pub data Output {
 fn Output.add(edit self, file: Str, take line: Text) { @lines[file].push(line) }
 
 // A line of a laboratory's .bim, and one of its .fam.
-data Described { lab: Size, row: Size, marker: Marker }
+data Described { lab: Size, row: Size, marker: Marker, has_count: Bool }
 data Sampled { lab: Size, column: Size, animal: Animal }
 
 // A marker of the merged table, with each animal's copies.
@@ -65,8 +65,13 @@ fn variants(marker: Marker) -> List<Text> {
   [marker.counted, marker.other].map(name => name.upper_ascii().replace(".", "0"))
 }
 
+// The lines that take part in settling the variants.
+fn settling(lines: [Described]) -> List<Described> {
+  lines.filter(line => line.has_count or variants(line.marker) != ["0", "0"])
+}
+
 fn coding(lines: [Described]) -> Marker {
-  (lines.first_where(line => not variants(line.marker).has("0")) else lines[0]).marker
+  (lines.first_where(line => not variants(line.marker).has("0")) else settling(lines)[0]).marker
 }
 
 fn fits(marker: Marker, names: [Text]) -> Bool {
@@ -75,13 +80,13 @@ fn fits(marker: Marker, names: [Text]) -> Bool {
 }
 
 fn mismatch(lines: [Described], same_strand: Bool) -> Text? {
-  if lines.any(line => variants(line.marker)[0] == variants(line.marker)[1]) {
+  if settling(lines).is_empty() or settling(lines).any(line => variants(line.marker)[0] == variants(line.marker)[1]) {
     return "unclear variants"
   }
 
   names = variants(coding(lines))
   is_ambiguous = names.has("0") or names.sorted().join("/") is "A/T" | "C/G"
-  for line in lines {
+  for line in settling(lines) {
     if fits(line.marker, names) { continue }
     if not fits(line.marker, names.reversed()) { return "different variants" }
     if is_ambiguous and not same_strand { return "reversed or on the other strand" }
@@ -251,7 +256,8 @@ pub fn merged(labs: [Lab], options: Options) -> Output {
   for extension in ["bim", "fam"] { out.lines["table.{extension}"] = [] }
   for lab, each in labs {
     for row, marker in each.markers {
-      by_name.get_or_insert(marker.name, []).push(Described { lab, row, marker })
+      has_count = any column in 0..each.animals.size { each.results.at(row, column) is not :missing }
+      by_name.get_or_insert(marker.name, []).push(Described { lab, row, marker, has_count })
     }
 
     for column, animal in each.animals {
