@@ -18,9 +18,6 @@
   writes 1 to 4 for A, C, G and T, it should be dropped too.
 - **What is "unreliable", and what is "too often"?** The spec gives no numbers. The defaults are
   10% missing or conflicting for a marker and 1% for a parent, and each is an option.
-- **Should one small table be able to get a marker dropped for all?** PLINK writes 0/0 if none of a
-  table's animals had a result, and that drops the marker. So does 0/G against 0/A. We could ignore a
-  0/0 line that has no results, and with `--same-strand` take the others as A/G.
 
 ## Rules that must always hold
 
@@ -34,6 +31,7 @@
    results that it could have inherited, or that are missing.
 7. My files are never overwritten, and I never get half of an output.
 8. Without `--check-unplaced`, a marker that might be on X, Y or MT never counts against a parent.
+9. A count whose line names no variant never reaches the merged table.
 
 ## Other rules
 
@@ -52,11 +50,13 @@ Markers
 - The merged table has every table's markers, matched by name and sorted by chromosome and position.
 - Results count copies of the .bim's first variant. The first table that names both sets the coding.
 - Variants are compared ignoring case, and a placeholder is an unnamed one, which fits any.
-- A marker is dropped if a description names no variant or one twice, if the variants differ, or if
-  the chromosomes do. Strands are never flipped, so A/G against T/C is dropped.
+- A line is *blank* if it names neither variant and has no count for any animal. It has no say in the
+  variants, and is never reversed. Its place counts, and its animals count as tested.
+- A marker is dropped if all its lines are blank, if another line names no variant or one twice, if
+  the variants differ, or if the chromosomes do. Strands are never flipped, so A/G against T/C is dropped.
 - A/T against A/T is taken as the same coding, since nothing shows that it isn't.
-- If no table names both variants, they have to name the same one. If it changes sides, the marker
-  is dropped unless `--same-strand` is given.
+- If no table names both variants, they have to name the same one, so 0/G against 0/A is dropped.
+  If it changes sides, the marker is dropped unless `--same-strand` is given.
 - Positions may differ, and the first table that names a chromosome sets the place.
 - Chromosomes are a sheep's: 27 to 30 are X, Y, XY and MT. A prefix of `chr` or `OAR` is ignored,
   as are leading zeros. A placeholder means that the marker is unplaced.

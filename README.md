@@ -126,7 +126,7 @@ Proved:
 Reading a variant's name, with its case and its placeholders, is only tested. So is passing the
 lines and the picks from each of those steps to the next.
 
-### Merging (rules 1, 4 and 5)
+### Merging (rules 1, 4, 5 and 9)
 
 Proved:
 
@@ -135,6 +135,10 @@ Proved:
   first names both variants, the others may also be reversed, or leave out one variant or the place.
   Lines that name different chromosomes are never accepted. That accepted lines are then merged, and
   not listed as mismatched, is only tested.
+- A line that names no variant is only merged if it's been marked as blank, and blank lines don't get
+  a marker refused if its other lines have the same variants and no chromosomes differ. Just the lines
+  that name no variant and have no count are marked, if the `.bed` doesn't change meanwhile. Passing
+  the marks from one step to the other is only tested.
 - No table that's merged has a placeholder, such as `NA`, for a marker's name or an animal's tag.
   With `--ignore-flock`, none lists one tag under two flocks.
 - Each two-bit code is read and written with PLINK's meaning.
@@ -145,6 +149,9 @@ Proved:
   a conflict are exact. It's dropped as unreliable exactly when they exceed a limit.
 - A strip's part of the merged `.bed` has a row for just the markers that weren't dropped, in order,
   with each animal's result in its place.
+
+Whether an animal has two copies at every marker is proved to be read correctly from the `.bed`.
+Refusing a table for that is only tested.
 
 Adding the right results to a strip is only tested. That means matching markers and animals by name,
 and finding each one's rows in each table, though loading, transposing and storing those rows are

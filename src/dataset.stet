@@ -3,6 +3,8 @@ import parallel
 import ./bed
 import ./bed_file { BedFile, Contents }
 import ./records { Animal, Marker }
+import ./uniform
+import ./variants { Variants }
 
 pub data Dataset { markers: List<Marker>, animals: List<Animal>, results: BedFile }
 
@@ -52,6 +54,46 @@ pub fn Dataset.checked(take parsed: Parsed, take contents: Contents) -> Dataset 
 fn invalid_line(extension: Str, line: records.BadLine) -> Invalid {
   Invalid { extension, message: "line {line.number}: {line.problem.message}" }
 }
+
+// The blank lines of the .bim, which name neither variant and have no count for any animal.
+pub fn Dataset.blank_lines(self) -> Set<Size> {
+  claim every file: List<u8> {
+    if succeeds and @results.holds(file) {
+      every row, marker in @markers {
+        result.has(row)
+          == (is_unnamed(marker)
+            and uniform.has_only(@results.shape, file, :by_marker, row, :missing))
+      }
+    }
+  }
+
+  var unnamed = List<Size>(), blank = Set<Size>()
+  for row, marker in @markers {
+    invariant every each in unnamed { each < row and is_unnamed(@markers[each]) }
+    invariant every done in 0..row {
+      if is_unnamed(@markers[done]) { unnamed.has(done) }
+    }
+
+    if is_unnamed(marker) { unnamed.push(row) }
+  }
+
+  has_no_count = uniform.have_only(@results, :by_marker, unnamed, :missing)
+  for i, row in unnamed {
+    invariant every each in blank {
+      any done in 0..i { unnamed[done] == each and has_no_count[done] }
+    }
+
+    invariant every done in 0..i {
+      if has_no_count[done] { blank.has(unnamed[done]) }
+    }
+
+    if has_no_count[i] { blank.add(row) }
+  }
+
+  blank
+}
+
+fn is_unnamed(marker: Marker) -> Bool { Variants.parse(marker.counted, marker.other).is_unnamed() }
 
 // Passes the table to `add` as tab-separated text, arranged as it's stored.
 pub fn Dataset.show<E>(self, add: fn([u8]) fails E) {

@@ -25,6 +25,7 @@ pub type Inputs {
   names: List<Text> = [],
   files: List<BedFile> = [],
   markers: List<List<Marker>> = [],
+  blank_lines: List<Set<Size>> = [],
   animals: List<List<Animal>> = [],
 }
   // Only real names are merged by. A placeholder would make all that have it look like one.
@@ -66,6 +67,7 @@ pub fn Inputs.add(edit self, name: Str, take table: Dataset) {
     }
   }
 
+  @blank_lines.push(table.blank_lines())
   @names.push(name)
   @files.push(take table.results)
   @markers.push(take table.markers)
@@ -103,7 +105,7 @@ pub fn Plan.new(take inputs: Inputs) -> Plan {
   var roster = Roster.of([], rules.ignore_flock), pedigree = Pedigree.of(roster)
   _ = parallel.both_complete(
     () => {
-      lineup = markers.line_up(inputs.markers, rules.same_strand)
+      lineup = markers.line_up(inputs.markers, inputs.blank_lines, rules.same_strand)
       places = lineup.places(inputs.markers)
     },
     () => {

@@ -5,8 +5,8 @@ import ./variants { Variants }
 
 part proofs/markers
 
-// One line of one table's .bim.
-pub data Description { table: Size, row: Size, marker: read Marker }
+// One line of one table's .bim. A blank one names neither variant, and has no count for any animal.
+pub data Description { table: Size, row: Size, marker: read Marker, is_blank: Bool }
 
 // Where some of a merged marker's results come from.
 pub data Source { table: Size, row: Size, is_reversed: Bool }
@@ -74,15 +74,27 @@ data Group { start: Size, end: Size, rank: Int = 0, position: Int = 0 }
 // Groups are reconciled on all cores, this many at a time.
 const batch_size = 1024
 
-// Each source is a line of a table, and is reversed or not as that line shows.
-spec fn Lineup.is_coded_by(self, tables: [List<Marker>], same_strand: Bool) -> Bool {
+// Each source is a line of a table, and is reversed or not as that line shows. If it names no
+// variant, it has no counts to bring.
+spec fn Lineup.is_coded_by(
+  self,
+  tables: [List<Marker>],
+  blank_lines: [Set<Size>],
+  same_strand: Bool,
+) -> Bool {
   every merged in @merged {
     every source in merged.sources {
       tables.get(source.table) is some(lines)
         and lines.get(source.row) is some(line)
         and is_coded(line, source.is_reversed, merged.marker, same_strand)
+        and (Variants.parse(line.counted, line.other).is_clear()
+          or is_among(blank_lines, source.table, source.row))
     }
   }
+}
+
+spec fn is_among(lines: [Set<Size>], table: Size, row: Size) -> Bool {
+  lines.get(table) is some(rows) and rows.has(row)
 }
 
 spec fn Lineup.has_line(self, table: Int, row: Int) -> Bool {
@@ -95,16 +107,17 @@ spec fn has_line(descriptions: [Description], table: Int, row: Int) -> Bool {
   any each in descriptions { each.table == table and each.row == row }
 }
 
-// `tables` has each table's markers. The merged ones come in the order of their places.
-pub fn line_up(tables: [List<Marker>], same_strand: Bool) -> Lineup {
+// `tables` has each table's markers, and `blank_lines` the rows of those that are blank. The merged
+// ones come in the order of their places.
+pub fn line_up(tables: [List<Marker>], blank_lines: [Set<Size>], same_strand: Bool) -> Lineup {
   // Every line of every table is merged, or else it's listed as mismatched.
   claim every table, markers in tables {
     every row in 0..markers.size { result.has_line(table, row) }
   }
 
-  claim result.is_coded_by(tables, same_strand)
+  claim result.is_coded_by(tables, blank_lines, same_strand)
 
-  (descriptions, unsorted) = group_by_name(tables)
+  (descriptions, unsorted) = group_by_name(tables, blank_lines)
   groups = sorted_by_place(unsorted, descriptions)
   batches = parallel.filled_by(groups.size.ceil_div(batch_size), batch => {
     reconcile_all(groups[batch * batch_size..].first_items(batch_size), descriptions, same_strand)
@@ -151,8 +164,11 @@ fn joined(take batches: List<Lineup>) -> Lineup {
 }
 
 // The groups come in the order that their names first appear.
-fn group_by_name(tables: [List<Marker>]) -> (List<Description>, List<Group>) {
-  claim are_lines_of(result.0, tables)
+fn group_by_name(
+  tables: [List<Marker>],
+  blank_lines: [Set<Size>],
+) -> (List<Description>, List<Group>) {
+  claim are_lines_of(result.0, tables, blank_lines)
   claim every table, markers in tables {
     every row in 0..markers.size { is_grouped(result.1, result.0, table, row) }
   }
@@ -166,7 +182,7 @@ fn group_by_name(tables: [List<Marker>]) -> (List<Description>, List<Group>) {
   }
 
   first = tables.find_where(markers => not markers.is_empty()) else return ([], [])
-  filler = Description { table: first, row: 0, marker: tables[first][0] }
+  filler = Description { table: first, row: 0, marker: tables[first][0], is_blank: false }
   var descriptions = List.filled(numbers.size, filler)
   var groups = empty_groups(numbers, by_name.size), next: Size = 0
   for table, markers in tables {
@@ -177,7 +193,8 @@ fn group_by_name(tables: [List<Marker>]) -> (List<Description>, List<Group>) {
 
       invariant every line in 0..row { is_grouped(groups, descriptions, table, line) }
 
-      add_line(edit groups, edit descriptions, numbers[next..], Description { table, row, marker })
+      description = Description { table, row, marker, is_blank: blank_lines[table].has(row) }
+      add_line(edit groups, edit descriptions, numbers[next..], description)
       next += 1
     }
   }
@@ -339,6 +356,11 @@ fn reconcile(descriptions: [Description], same_strand: Bool) -> MergedMarker {
     }
   }
 
+  // Nobody knows what a line counts if it names no variant, so only a blank one is let through.
+  claim if succeeds {
+    every each in descriptions { each.variants().is_clear() or each.is_blank }
+  }
+
   // A marker isn't dropped if its descriptions are clear and agree.
   claim if every each in descriptions {
     each.variants().is_clear()
@@ -359,6 +381,16 @@ fn reconcile(descriptions: [Description], same_strand: Bool) -> MergedMarker {
     succeeds
   }
 
+  // Nor for blank lines, wherever they come.
+  claim every named in descriptions {
+    if named.variants().is_clear() and every each in descriptions {
+      (each.variants() == named.variants() or (each.is_blank and each.variants().is_unnamed()))
+        and (each.chromosome() is :unplaced or each.chromosome() == named.chromosome())
+    } {
+      succeeds
+    }
+  }
+
   // Markers on different chromosomes are never pooled, and one that any table puts on X is on X.
   claim if succeeds {
     result.chromosome == Chromosome.parse(result.marker.chromosome) and every each in descriptions {
@@ -366,8 +398,13 @@ fn reconcile(descriptions: [Description], same_strand: Bool) -> MergedMarker {
     }
   }
 
-  if not descriptions.all(each => each.variants().is_clear()) { fail Mismatch.unclear_variants }
-  reference = descriptions.first_where(each => each.variants().is_complete()) else descriptions[0]
+  if not descriptions.all(each => each.is_blank or each.variants().is_clear()) {
+    fail Mismatch.unclear_variants
+  }
+
+  reference = descriptions.first_where(each => each.variants().is_complete())
+    else descriptions.first_where(each => each.variants().is_clear())
+    else fail Mismatch.unclear_variants
   sources = descriptions.map(each => {
     is_reversed = match variants.compare(reference.variants(), each.variants(), same_strand) {
       :same => false

@@ -1,8 +1,11 @@
 import sim
 import ./records
 
-fn lined_up(bims: [Text]) -> Lineup {
-  line_up(bims.map(bim => records.parse_markers(bim)), same_strand: false)
+// The first line of each of the `blank` tables is blank.
+fn lined_up(bims: [Text], blank: [Size] = []) -> Lineup {
+  var blank_lines = bims.map(_ => Set<Size>())
+  for table in blank { blank_lines[table].add(0) }
+  line_up(bims.map(bim => records.parse_markers(bim)), blank_lines, same_strand: false)
 }
 
 fn mismatch_of(first: Str, second: Str) -> Mismatch? {
@@ -42,6 +45,23 @@ test "a marker that only a later table places has all of that place" {
   merged = lined_up(["0 m 0 0 A G", "X m 12.5 40 A G"]).merged[0]
   expect merged.marker == records.parse_markers("X m 12.5 40 A G")[0]
   expect not merged.chromosome.comes_from_both_parents(each(false, true))
+}
+
+test "a blank line has no say in the variants, but its place counts" {
+  merged = lined_up(["X m 0 7 0 NA", "0 m 0 0 0 G"], blank: [0]).merged[0]
+  expect merged.marker == records.parse_markers("X m 0 7 0 G")[0]
+  expect merged.sources.map(source => source.is_reversed) == [false, false]
+  expect lined_up(["2 m 0 1 0 0", "1 m 0 1 A G"], blank: [0]).mismatched[0].mismatch
+    == :different_chromosomes
+}
+
+test "a blank line doesn't save a marker whose other lines can't be merged" {
+  unnamed = "1 m 0 1 0 0"
+  expect lined_up([unnamed, unnamed], blank: [0, 1]).mismatched[0].mismatch == :unclear_variants
+  expect lined_up([unnamed, unnamed, "1 m 0 1 A G"], blank: [0]).mismatched[0].mismatch
+    == :unclear_variants
+  expect lined_up([unnamed, "1 m 0 1 0 G", "1 m 0 1 0 A"], blank: [0]).mismatched[0].mismatch
+    == :different_variants
 }
 
 // Whether parents are checked there by default, and with --check-unplaced.

@@ -80,7 +80,8 @@ fn fits(marker: Marker, names: [Text]) -> Bool {
 }
 
 fn mismatch(lines: [Described], same_strand: Bool) -> Text? {
-  if settling(lines).is_empty() or settling(lines).any(line => variants(line.marker)[0] == variants(line.marker)[1]) {
+  if settling(lines).is_empty()
+      or settling(lines).any(line => variants(line.marker)[0] == variants(line.marker)[1]) {
     return "unclear variants"
   }
 
@@ -256,7 +257,10 @@ pub fn merged(labs: [Lab], options: Options) -> Output {
   for extension in ["bim", "fam"] { out.lines["table.{extension}"] = [] }
   for lab, each in labs {
     for row, marker in each.markers {
-      has_count = any column in 0..each.animals.size { each.results.at(row, column) is not :missing }
+      has_count = any column in 0..each.animals.size {
+        each.results.at(row, column) is not :missing
+      }
+
       by_name.get_or_insert(marker.name, []).push(Described { lab, row, marker, has_count })
     }
 

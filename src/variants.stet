@@ -27,6 +27,8 @@ fn parse_variant(text: Str) -> Variant? {
 // Whether it names a variant, and not the same one twice.
 pub fn Variants.is_clear(self) -> Bool { @counted != @other }
 
+pub fn Variants.is_unnamed(self) -> Bool { @counted is none and @other is none }
+
 pub fn Variants.is_complete(self) -> Bool { @counted is not none and @other is not none }
 
 // Every variant that's named is on the same side as in the reference.
@@ -44,7 +46,7 @@ pub spec fn shows_opposite(reference: Variants, described: Variants, same_strand
 }
 
 pub fn compare(reference: Variants, described: Variants, same_strand: Bool) -> Comparison {
-  require reference.is_clear(), described.is_clear()
+  require reference.is_clear()
 
   claim (result is :opposite) == shows_opposite(reference, described, same_strand)
 

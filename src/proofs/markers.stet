@@ -1,9 +1,15 @@
 // What holds of the descriptions and their groups on the way to a lineup.
 part of markers
 
-spec fn are_lines_of(descriptions: [Description], tables: [List<Marker>]) -> Bool {
+spec fn are_lines_of(
+  descriptions: [Description],
+  tables: [List<Marker>],
+  blank_lines: [Set<Size>],
+) -> Bool {
   every each in descriptions {
-    tables.get(each.table) is some(lines) and lines.get(each.row) == each.marker
+    tables.get(each.table) is some(lines)
+      and lines.get(each.row) == each.marker
+      and (not each.is_blank or is_among(blank_lines, each.table, each.row))
   }
 }
 
@@ -34,6 +40,7 @@ spec fn MergedMarker.is_from(self, all: [Description], same_strand: Bool) -> Boo
       each.table == source.table
         and each.row == source.row
         and is_coded(each.marker, source.is_reversed, @marker, same_strand)
+        and (each.variants().is_clear() or each.is_blank)
     }
   }
 }
