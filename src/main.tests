@@ -675,3 +675,28 @@ test "one lamb's failed result doesn't cost everyone the marker" with scenarios 
     expect report("strict/dropped.csv") == ["m,too many missing,1 of 1001 tested"]
   })
 }
+
+test "1/4 against 4/1 is only reversed with --same-strand, among lines that say 0/0"
+    with scenarios {
+  with_tool(() => {
+    write_table(
+      "a",
+      "1 m1 0 1 0 0\n1 m2 0 2 0 0\n1 m3 0 3 0 0\n1 m4 0 4 0 0\n1 m5 0 5 1 4\n1 m6 0 6 2 3\n1 m7 0 7 1 2",
+      "hill Bram 0 0 1 -9",
+      plain_bed(by_marker, ["-", "2", "-", "-", "2", "2", "2"]),
+    )
+    write_table(
+      "b",
+      "1 m1 0 1 A G\n1 m2 0 2 A G\n1 m3 0 3 G 0\n1 m5 0 5 4 1\n1 m6 0 6 3 2\n1 m7 0 7 2 1",
+      "hill Angus 0 0 1 -9\nhill Fern 0 0 2 -9",
+      plain_bed(by_marker, ["01", "11", "22", "21", "21", "21"]),
+    )
+    expect run_command("merge a.bed b.bed --max-missing 50 --out unsure").stdout
+      .contains("Markers kept: 3\nMarkers dropped: 4\nMarkers reversed: 1\n")
+    expect run_command("show unsure/table.bed").stdout
+      == "marker\thill:Bram\thill:Angus\thill:Fern\nm1:A\t-\t0\t1\nm3:G\t-\t2\t2\nm7:1\t2\t0\t1\n"
+
+    expect run_command("merge a.bed b.bed --max-missing 50 --same-strand --out sure").exit_code == 0
+    expect report("sure/reversed.csv") == ["m5,b,4,1", "m6,b,3,2", "m7,b,2,1"]
+  })
+}
