@@ -105,7 +105,11 @@ spec fn could_be_other_strand(a: Variants, b: Variants) -> Bool {
 spec fn reads_as(variant: Variant?, paired: Variant?) -> Bool {
   match (variant, paired) {
     (none, _) | (_, none) => true
-    (some(:letter(a)), some(:letter(b))) => are_paired(a, b)
+    (some(:letter(a)), some(:letter(b))) => if a is '1'..='4' {
+      are_paired_digits(a, b)
+    } else {
+      are_paired(a, b)
+    }
     (some(:longer(a)), some(:longer(b))) => a.size == b.size
       and every i in 0..a.size { are_paired(a[i], b[a.size - 1 - i]) }
     else => false
@@ -115,4 +119,8 @@ spec fn reads_as(variant: Variant?, paired: Variant?) -> Bool {
 spec fn are_paired(a: u8, b: u8) -> Bool {
   (a, b) is ('A', 'T') | ('T', 'A') | ('C', 'G') | ('G', 'C')
     or (a == b and a is not 'A' | 'C' | 'G' | 'T')
+}
+
+spec fn are_paired_digits(a: u8, b: u8) -> Bool {
+  (a, b) is ('1', '4') | ('4', '1') | ('2', '3') | ('3', '2')
 }

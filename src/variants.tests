@@ -23,3 +23,19 @@ expect compared("0/G", "G/0") == :opposite_or_other_strand
 expect compared("A/T", "T/A", same_strand: true) == :opposite
 
 expect not variants(each("0/0", "A/a", "./0")).is_clear()
+
+fn in_digits(text: Str) -> Text {
+  text.replace("A", "1").replace("C", "2").replace("G", "3").replace("T", "4")
+}
+
+test "it makes no difference whether both tables write their bases as letters or as digits" {
+  names: List<Text> = ["A", "C", "G", "T", "0"]
+  pairs = names.flat_map(counted => names.map(other => "{counted}/{other}"))
+  same_strand = each(false, true)
+  for reference in pairs.filter(pair => variants(pair).is_clear()) {
+    for described in pairs {
+      expect compared(in_digits(reference), in_digits(described), same_strand)
+        == compared(reference, described, same_strand)
+    }
+  }
+}
