@@ -14,8 +14,7 @@
 - **Does A/T against T/A show that opposite variants were counted?** Not by itself, since a
   laboratory that read the other DNA strand would describe the same coding that way. The same goes
   for C/G, and for longer variants such as AC/GT. We drop such a marker, unless the user passes
-  `--same-strand`. Digits aren't read as bases, so 1/4 against 4/1 is reversed. If a laboratory
-  writes 1 to 4 for A, C, G and T, it should be dropped too.
+  `--same-strand`.
 - **What is "unreliable", and what is "too often"?** The spec gives no numbers. The defaults are
   10% missing or conflicting for a marker and 1% for a parent, and each is an option.
 
@@ -54,6 +53,8 @@ Markers
   variants, and is never reversed. Its place counts, and its animals count as tested.
 - A marker is dropped if all its lines are blank, if another line names no variant or one twice, if
   the variants differ, or if the chromosomes do. Strands are never flipped, so A/G against T/C is dropped.
+- The single digits 1 and 4, and 2 and 3, are paired as A and T are. 1/2 against 2/1 is reversed.
+  A digit never matches a letter, and longer numbers aren't read as bases.
 - A/T against A/T is taken as the same coding, since nothing shows that it isn't.
 - If no table names both variants, they have to name the same one, so 0/G against 0/A is dropped.
   If it changes sides, the marker is dropped unless `--same-strand` is given.

@@ -43,7 +43,7 @@ The merge prints:
 | `--max-missing PERCENT` | 10 | Drops a marker if more of the animals tested for it have no result |
 | `--max-conflicts PERCENT` | 10 | Drops a marker if more of the animals with several results there have a conflict, given at least 20 such animals |
 | `--max-parent-conflicts PERCENT` | 1 | Reports a lamb if it has 0 copies and a parent 2, or the reverse, at more of the markers where both have results |
-| `--same-strand` | | Says that all tables read the same DNA strand, so that A/T against T/A, or C/G against G/C, is reversed and not dropped |
+| `--same-strand` | | Says that all tables read the same DNA strand, so that A/T against T/A is reversed and not dropped. The same goes for C/G, 1/4 and 2/3 |
 | `--ignore-flock` | | Matches animals and parents by their tags alone, for laboratories that name flocks differently. A table that lists one tag under two flocks is refused |
 | `--check-unplaced` | | Says that no unplaced marker is on X, Y or MT, so that parents are checked at those too |
 | `--by-animal` | | Arranges the merged table by animal, and not by marker |

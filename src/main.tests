@@ -324,8 +324,18 @@ fn random_marker(edit rng: random.Rng, number: Size) -> plain_merge.Marker {
     "1 chr1 0", "2 OAR2", "10", "26", "X 27", "y 28", "XY 29", "MT chrM 30", "0 .", "scaffold",
     "31",
   ]
-  (first, second) =
-    [("A", "G"), ("C", "T"), ("A", "C"), ("A", "T"), ("G", "C"), ("AT", "A")][number % 6]
+  pairs = [
+    ("A", "G"),
+    ("C", "T"),
+    ("A", "C"),
+    ("A", "T"),
+    ("G", "C"),
+    ("AT", "A"),
+    ("1", "2"),
+    ("1", "4"),
+    ("3", "2"),
+  ]
+  (first, second) = pairs[number % 9]
   (counted, other) = if rng.below(2) == 0 { (first, second) } else { (second, first) }
   plain_merge.Marker {
     chromosome: if rng.below(40) == 0 { "3" } else { pick(edit rng, spellings[number % 11]) },

@@ -86,7 +86,7 @@ fn mismatch(lines: [Described], same_strand: Bool) -> Text? {
   }
 
   names = variants(coding(lines))
-  is_ambiguous = names.has("0") or names.sorted().join("/") is "A/T" | "C/G"
+  is_ambiguous = names.has("0") or names.sorted().join("/") is "A/T" | "C/G" | "1/4" | "2/3"
   for line in settling(lines) {
     if fits(line.marker, names) { continue }
     if not fits(line.marker, names.reversed()) { return "different variants" }

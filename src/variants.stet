@@ -81,7 +81,7 @@ fn fits(described: Variant?, reference: Variant?) -> Bool {
 // On the other strand, A/T reads as T/A, C/G as G/C, and AC/GT as GT/AC.
 fn Variants.tells_strands_apart(self) -> Bool {
   match (@counted else return false, @other else return false) {
-    (:letter(a), :letter(b)) => complement(a) != b
+    (:letter(a), :letter(b)) => lone_complement(a) != b
     (:longer(a), :longer(b)) => a.size != b.size
       or any i in 0..a.size { complement(a[i]) != b[a.size - 1 - i] }
     else => true
@@ -94,6 +94,15 @@ table complement(base: u8) -> u8 {
   'G'  => 'C'
   'T'  => 'A'
   else => base
+}
+
+// Some laboratories write 1, 2, 3 and 4 for A, C, G and T. A longer number isn't read as bases.
+table lone_complement(base: u8) -> u8 {
+  '1'  => '4'
+  '2'  => '3'
+  '3'  => '2'
+  '4'  => '1'
+  else => complement(base)
 }
 
 spec fn could_be_other_strand(a: Variants, b: Variants) -> Bool {

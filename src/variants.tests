@@ -22,6 +22,11 @@ expect compared("AC/GT", "GT/AC", same_strand: true) == :opposite
 expect compared("0/G", "G/0") == :opposite_or_other_strand
 expect compared("A/T", "T/A", same_strand: true) == :opposite
 
+expect compared("1/2", "2/1") == :opposite
+expect compared("11/44", "44/11") == :opposite
+expect compared("1/T", "T/1") == :opposite
+expect compared("1/4", each("A/T", "T/A", "1/T"), each(false, true)) == :different
+
 expect not variants(each("0/0", "A/a", "./0")).is_clear()
 
 fn in_digits(text: Str) -> Text {
