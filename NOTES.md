@@ -2,21 +2,11 @@
 
 ## Open questions about the spec
 
-- **Will one year's merged table be merged again the next?** A .bed can't say that an animal wasn't
-  tested, so that then counts as missing. Merging bench/'s merged table again drops 38,231 of its
-  52,920 markers, since the small chip lacks them. And a result that a conflict made missing can be
-  filled in. We expect the laboratories' own tables each time. The alternative is to save what was
-  tested and what conflicted in another file, and read that back.
-- **May one table's count fill another's missing result?** We let it, and read rule 1 as "no count
-  is made up". The alternative is that a retest could never fill a gap.
-- **Which file format?** The spec names none. We use PLINK 1's .bed, .bim and .fam, which hold
-  two-bit results by animal or by marker, the marker descriptions, and the recorded parents.
-- **Does A/T against T/A show that opposite variants were counted?** Not by itself, since a
-  laboratory that read the other DNA strand would describe the same coding that way. The same goes
-  for C/G, and for longer variants such as AC/GT. We drop such a marker, unless the user passes
-  `--same-strand`.
-- **What is "unreliable", and what is "too often"?** The spec gives no numbers. The defaults are
-  10% missing or conflicting for a marker and 1% for a parent, and each is an option.
+- **Does any laboratory number X, Y, XY and MT as 23 to 26,** as PLINK does for people? Those are a
+  sheep's autosomes, so parents are checked there, and the files can't show the difference. Rule 8
+  relies on a sheep's numbers.
+- **Should there be a way to merge a table whose last animal really has two copies everywhere?** There's
+  no option for it. That animal has to be moved from the end, or a marker coded the other way.
 
 ## Rules that must always hold
 
@@ -35,6 +25,8 @@
 ## Other rules
 
 Reading
+- Tables are PLINK 1's, and users merge the laboratories' own each time. A .bed can't say that an
+  animal wasn't tested, or that a result conflicted, so in a merged table both read as missing.
 - A .bed whose size doesn't match its .bim and .fam, or whose unused bits aren't zero, is refused.
 - A .bed is read while the output is written. If it's replaced, or its size or time changes, before
   its last read, the command exits with 2 and leaves no output. A named pipe is read whole at the start.
@@ -52,7 +44,10 @@ Markers
 - A line is *blank* if it names neither variant and has no count for any animal. It has no say in the
   variants, and is never reversed. Its place counts, and its animals count as tested.
 - A marker is dropped if all its lines are blank, if another line names no variant or one twice, if
-  the variants differ, or if the chromosomes do. Strands are never flipped, so A/G against T/C is dropped.
+  the variants differ, or if the chromosomes do. Strands are never flipped, so A/G against T/C is
+  dropped.
+- A/T against T/A could be the same coding read from the other strand, so the marker is dropped unless
+  `--same-strand` is given. The same goes for C/G, and for longer variants, as in AC/GT against GT/AC.
 - The single digits 1 and 4, and 2 and 3, are paired as A and T are. 1/2 against 2/1 is reversed.
   A digit never matches a letter, and longer numbers aren't read as bases.
 - A/T against A/T is taken as the same coding, since nothing shows that it isn't.
@@ -61,6 +56,7 @@ Markers
 - Positions may differ, and the first table that names a chromosome sets the place.
 - Chromosomes are a sheep's: 27 to 30 are X, Y, XY and MT. A prefix of `chr` or `OAR` is ignored,
   as are leading zeros. A placeholder means that the marker is unplaced.
+- By default, the limits are 10% missing or conflicting for a marker, and 1% conflicting for a parent.
 - An animal only counts as tested for a marker if one table has both. A conflict counts as missing.
 - Conflicts are listed even at markers that are then dropped as unreliable.
 
@@ -69,7 +65,8 @@ Animals
 - Animals stay in the order that they first appear, and none is dropped.
 - An animal or a marker that one table lists twice is merged just as if two tables had it. With
   `--ignore-flock` too, the same flock and tag twice is a retest.
-- One table's missing result doesn't conflict with another's count, and there's no majority vote.
+- A retest's count may fill a missing result, since rule 1 means that no count is made up. The two
+  don't conflict, and there's no majority vote.
 - A sire, dam, sex or phenotype that tables dispute is unknown in the merged .fam. They're compared
   as text, so 1.5 disputes 1.50. A placeholder means unknown, except for a phenotype of `0`.
 
