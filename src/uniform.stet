@@ -101,8 +101,6 @@ fn is_all(row: [u8], columns: Size, code: Code) -> Bool {
   }
 
   for column in 4 * whole..columns {
-    invariant every earlier in 0..column { code_of(row, earlier) == code }
-
     if not has_code(row[column / 4], column, code) { return false }
   }
 
