@@ -30,7 +30,7 @@ Reading
 - A .bed whose size doesn't match its .bim and .fam, or whose unused bits aren't zero, is refused.
 - A .bed is read while the output is written. If it's replaced, or its size or time changes, before
   its last read, the command exits with 2 and leaves no output. A named pipe is read whole at the start.
-- A .bim or .fam is UTF-8 with six fields to a line, and positions are digits. Blank lines are skipped.
+- A .bim or .fam is UTF-8 with six fields to a line, and positions are digits. Empty lines are skipped.
 - A *placeholder* is `0`, `-9`, `NA` or `.`. `merge` refuses a marker or an animal that has one for
   its name or tag. The other commands take them.
 - A .fam is refused if a line looks like a heading. That's when neither its sex nor its phenotype is

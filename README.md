@@ -86,6 +86,9 @@ A merge holds the tables that are by animal in memory, and reads large ones that
 goes. With `--by-animal` it holds the merged table too, so if memory is short, merge and then
 `transpose`, which holds a band of about 11,500 columns at a time.
 
+A table by animal is read once more if its `.bim` has a 0/0 line without results. With such a line
+for one marker in 50 in every table, the yearly merge takes about 0.1 s longer.
+
 To time it yourself:
 
     stet build bench/yearly_tables.stet -o tmp/yearly_tables
@@ -135,10 +138,10 @@ Proved:
   first names both variants, the others may also be reversed, or leave out one variant or the place.
   Lines that name different chromosomes are never accepted. That accepted lines are then merged, and
   not listed as mismatched, is only tested.
-- A line that names no variant is only merged if it's been marked as blank, and blank lines don't get
-  a marker refused if its other lines have the same variants and no chromosomes differ. Just the lines
-  that name no variant and have no count are marked, if the `.bed` doesn't change meanwhile. Passing
-  the marks from one step to the other is only tested.
+- A line is marked as *blank* exactly when it names neither variant and has no count, if the `.bed`
+  doesn't change meanwhile. Given those marks, no other line without a variant is merged. Blank lines
+  are accepted if all the marker's lines give one chromosome, and the others the same clear variants.
+  Passing on the marks is only tested.
 - No table that's merged has a placeholder, such as `NA`, for a marker's name or an animal's tag.
   With `--ignore-flock`, none lists one tag under two flocks.
 - Each two-bit code is read and written with PLINK's meaning.
