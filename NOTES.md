@@ -2,11 +2,10 @@
 
 ## Open questions about the spec
 
-- **Does any laboratory number X, Y, XY and MT as 23 to 26,** as PLINK does for people? Those are a
-  sheep's autosomes, so parents are checked there, and the files can't show the difference. Rule 8
-  relies on a sheep's numbers.
-- **Should there be a way to merge a table whose last animal really has two copies everywhere?** There's
-  no option for it. That animal has to be moved from the end, or a marker coded the other way.
+- **Should agreeing with a mate need a minimum of markers?** None was given, so a candidate agrees with
+  a mate even if they and the lamb have no marker in common, as can happen with different chips.
+- **Should a search that ends in `too few markers` suggest `--check-unplaced`?** Only a recorded parent
+  with too few does.
 
 ## Rules that must always hold
 
@@ -21,6 +20,11 @@
 7. My files are never overwritten, and I never get half of an output.
 8. Without `--check-unplaced`, a marker that might be on X, Y or MT never counts against a parent.
 9. A count whose line names no variant never reaches the merged table.
+10. A parent is called found exactly when it's the only candidate that fits, whatever the order of the
+    candidates' file. Results that are missing, or that the lamb could have inherited, never count as
+    conflicts in a search.
+11. A search only reports: the merged table, with its .fam, and the other lists are the same as
+    without it.
 
 ## Other rules
 
@@ -75,6 +79,18 @@ Parents
 - Each parent is checked alone.
 - A parent within the limit is only called consistent if at least 50 markers were compared.
 - A mismatch is only reported. It changes neither the results nor the recorded parent.
+
+Searches, with `--candidates`
+- The file is read before the tables, so if both are bad, it's the one that's named. All of it has to
+  be UTF-8, even the fields that are ignored. A line needs its flock with `--ignore-flock` too.
+- A candidate that isn't tried is named after the summary, as the file first spells it, with any
+  control characters escaped. It's still listed, so it gets no search. A disputed sex is neither 1 nor 2.
+- With `--ignore-flock`, one tag under two flocks in the file is a repeat.
+- A candidate's recorded parents, in either role, are looked for in its own flock, as any lamb's are.
+  An animal gets no search for a role whose candidates are all its recorded children.
+- A candidate that isn't tried for a lamb doesn't pass, so it isn't a mate on that account.
+- A consistent recorded parent is a mate whatever its sex, and even if it's the candidate itself.
+- Of two candidates that are equally near, the earliest is the first in the merged table.
 
 Output
 - A cell that a spreadsheet could run as a formula gets a `'` before it.

@@ -54,15 +54,20 @@ any that the program doesn't know, such as `OAR_X`, `NC_056080.1` or `31`. **If 
 really are on X, Y or MT, a true parent can be reported,** since a ram lamb has no X from his sire. If
 a parent has too few markers and the option would bring in more, a line on standard error says so.
 
+Chromosome numbers are a sheep's. **If a laboratory numbers X, Y and MT as 23, 24 and 26,** as PLINK
+does for people, parents are checked there, so renumber those first. Rename autosomes such as `OAR_1`
+too, or they count as unplaced.
+
 Merge the laboratories' own tables each time, and not an earlier merged one. There, an animal that
 wasn't tested at a marker looks as if it had no result, so `--max-missing` can drop every marker that
 a smaller chip lacks.
 
 A row's unused bits read as two copies, so a `.fam` with up to three lines too many can still fit its
 `.bed`. `merge` therefore refuses a table of at least 100 marker lines, in either arrangement, whose
-last animal has two copies at every one. `transpose` and `show` still take it. **This misses smaller
-tables, and surplus lines in a `.bim`:** in a table by animal, up to three of those can give every
-animal two copies at the last markers, and shift the names after them.
+last animal has two copies at every one. No option lets it through, so if that animal is real, move it
+from the end. `transpose` and `show` still take it. **This misses smaller tables, and surplus lines
+in a `.bim`:** in a table by animal, up to three of those can give every animal two copies at the
+last markers, and shift the names after them.
 
 A run that's interrupted or killed leaves a hidden folder, `.partial-tree-of-NAME`, beside its
 output. The next run with the same `--out` removes it, or you can.
