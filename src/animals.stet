@@ -42,7 +42,8 @@ pub fn Roster.of(tables: [List<Animal>], ignore_flock: Bool) -> Roster {
 
 pub fn Roster.find(self, flock: Str, tag: Str) -> Size? { @by_key.get(@key(flock, tag)) }
 
-fn Roster.key(self, flock: Str, tag: Str) -> (Str, Str) {
+// What two names have in common if they're one animal's.
+pub fn Roster.key(self, flock: Str, tag: Str) -> (Str, Str) {
   (if @ignore_flock { "" } else { flock }, tag)
 }
 

@@ -3,12 +3,13 @@ import parallel
 import ./animals { Roster }
 import ./bed_file { BedFile }
 import ./by_marker
+import ./candidates { Candidates, Untried }
 import ./dataset { Dataset }
 import ./markers { Lineup, MergedMarker }
 import ./merge { Findings }
 import ./parents { Pedigree }
 import ./quality { MarkerLimits, Percent }
-import ./records { Animal, Marker }
+import ./records { Animal, Marker, Name }
 import ./uniform
 
 pub data Rules {
@@ -96,10 +97,11 @@ pub type Plan {
   lineup: Lineup,
   pub readonly roster: Roster,
   pedigree: Pedigree,
+  untried: List<Untried> = [],
   rules: Rules,
 }
 
-pub fn Plan.new(take inputs: Inputs) -> Plan {
+pub fn Plan.new(take inputs: Inputs, mated: [Name]?) -> Plan {
   rules = inputs.rules
   var lineup = Lineup { merged: [], mismatched: [] }, places = List<List<Size>>()
   var roster = Roster.of([], rules.ignore_flock), pedigree = Pedigree.of(roster)
@@ -115,7 +117,9 @@ pub fn Plan.new(take inputs: Inputs) -> Plan {
   )
 
   tables = by_marker.load(take inputs.files, places)
-  Plan { names: take inputs.names, tables, lineup, roster, pedigree, rules }
+  var plan = Plan { names: take inputs.names, tables, lineup, roster, pedigree, rules }
+  if mated is some(names) { plan.untried = Candidates.of(names, plan.roster).untried }
+  plan
 }
 
 pub fn Plan.job(self) -> merge.Job {
@@ -137,6 +141,7 @@ pub data Flock {
   findings: Findings,
   kept: List<read MergedMarker>,  // the markers of the merged table
   parents: parents.Checks,
+  untried: [Untried],
   rules: Rules,
 }
 
@@ -156,6 +161,7 @@ pub fn Plan.outcome(self) -> Flock {
     findings,
     kept,
     parents: checks,
+    untried: @untried,
     rules: @rules,
   }
 }

@@ -43,6 +43,7 @@ data MergeOptions {
   same_strand: Bool,  // all tables read the same DNA strand, so A/T against T/A is reversed
   ignore_flock: Bool,  // match animals and parents by their tags alone
   check_unplaced: Bool,  // check parents at every marker not known to be on X, Y or MT
+  candidates: cli.File?,  // look for lambs' parents among the rams and ewes that this file lists
 }
 
 data TransposeOptions {
@@ -55,7 +56,8 @@ MergeOptions is cli.Cli {
   out as "--out FOLDER",
   max_missing as "--max-missing PERCENT",
   max_conflicts as "--max-conflicts PERCENT",
-  max_parent_conflicts as "--max-parent-conflicts PERCENT"
+  max_parent_conflicts as "--max-parent-conflicts PERCENT",
+  candidates as "--candidates FILE"
 }
 
 TransposeOptions is cli.Cli { out as "--out FOLDER" }
@@ -70,8 +72,7 @@ fn MergeOptions.rules(self) -> flock.Rules {
   }
 }
 
-fn merge(take inputs: flock.Inputs, options: MergeOptions) {
-  plan = flock.Plan(inputs)
+fn merge(plan: flock.Plan, options: MergeOptions) {
   job = plan.job()
   if not options.by_animal {
     relay.run(
@@ -103,7 +104,7 @@ fn save_merged(
   layout: bed.Layout,
   outcome: fn() -> flock.Flock fails relay.Stopped,
 ) {
-  var summary = "", could_use_unplaced = false
+  var summary = "", warnings = List<Text>()
   storage.save_folder(out, (edit folder) => {
     storage.add_relayed_bed(edit folder, layout)
     merged = outcome()
@@ -114,11 +115,13 @@ fn save_merged(
     }
 
     summary = reports.summary(merged)
-    could_use_unplaced = merged.could_use_unplaced()
+    warnings = reports.warnings(merged)
   })
 
   print(add => add(summary))
-  if could_use_unplaced { io.print_error("flockmerge: {reports.unplaced_advice}") }
+  for warning in warnings {
+    io.print_error("flockmerge: {system.unquoted_line(warning)}")
+  }
 }
 
 fn transpose(table: cli.File, options: TransposeOptions) {
@@ -146,8 +149,11 @@ fn print(fill: fn(fn([u8]) fails io.Error) fails io.Error) {
 
 fn run(command: Command) {
   match command {
-    :merge(tables, options) =>
-      storage.with_inputs(tables, options.rules(), (take inputs) => merge(inputs, options))
+    :merge(tables, options) => storage.with_candidates(options.candidates, mated => {
+      storage.with_inputs(tables, options.rules(), (take inputs) => {
+        merge(flock.Plan(inputs, mated), options)
+      })
+    })
     :transpose(table, options) => transpose(table, options)
     :show(table) => show(table)
   } catch io.Error(e) {

@@ -710,3 +710,33 @@ test "1/4 against 4/1 is only reversed with --same-strand, among lines that say 
     expect report("sure/reversed.csv") == ["m5,b,4,1", "m6,b,3,2", "m7,b,2,1"]
   })
 }
+
+test "a bad file of candidates is refused, with no summary or folder" with scenarios {
+  with_tool(() => {
+    command = "merge north.bed --candidates mated.txt --out all{each("", " --ignore-flock")}"
+    expect run_command(command) == refusal(2, "mated.txt: no such file or folder")
+
+    write_file("mated.txt", "hill Angus\nBruce\n")
+    expect run_command(command) == refusal(1, "mated.txt: line 2: expected a flock and a tag")
+
+    write_file("mated.txt", concat(["hill Sk", [0xe5], "l\n"]))
+    expect run_command(command) == refusal(1, "mated.txt: line 1: it isn't UTF-8 text")
+
+    // This would fail if a refusal had left a folder.
+    expect run_command("merge north.bed --out all").exit_code == 0
+  })
+}
+
+test "a candidate that can't be tried is named once, and can't control the terminal"
+    with scenarios {
+  with_tool(() => {
+    write_south()
+    write_file("mated.txt", "hill ewe\nhill ram\nhill \u{1b}[31mGhost\n".repeat(2))
+    run = run_command("merge north.bed south.bed --candidates mated.txt --out all")
+    expect run.exit_code == 0
+    expect run.stderr.lines() == [
+      "flockmerge: candidate hill ewe isn't tried: its merged sex isn't 1 or 2",
+      `flockmerge: candidate hill \x1b[31mGhost isn't tried: it's in no table`,
+    ]
+  })
+}

@@ -1,4 +1,5 @@
-// PLINK's .bim and .fam files, which have a line of six fields for each marker and each animal.
+// PLINK's .bim and .fam files, which have a line of six fields for each marker and each animal,
+// and lists of animals that are spaced as those are.
 import masks
 
 pub data Marker {
@@ -11,6 +12,8 @@ pub data Marker {
 }
 
 pub data Animal { flock: Str, tag: Str, sire: Str, dam: Str, sex: Str, phenotype: Str }
+
+pub data Name { flock: Str, tag: Str }
 
 // What laboratories write in place of a name or a value that they don't know.
 pub fn is_placeholder(field: Str) -> Bool { field is "0" | "-9" | "NA" | "." }
@@ -26,6 +29,7 @@ pub table Problem | message: Str {
   not_text        | "it isn't UTF-8 text"
   not_six_fields  | "expected six fields"
   bad_position    | "the position isn't a whole number"
+  no_tag          | "expected a flock and a tag"
 }
 
 pub data BadLine { number: Int, problem: Problem }
@@ -57,6 +61,23 @@ pub fn parse_animals(fam: [u8]) -> List<Animal> {
   animals
 }
 
+// Reads the first two fields of each line that isn't blank.
+pub fn parse_names(file: [u8]) -> List<Name> {
+  var names = List<Name>()
+  for index, line in without_order_mark(file).lines() {
+    text = line.utf8() else fail BadLine { number: index + 1, problem: :not_text }
+    match text.words().list() {
+      [] => {}
+      [_] => fail BadLine { number: index + 1, problem: :no_tag }
+      [flock, tag, ..] => names.push(Name { flock, tag })
+    }
+  }
+
+  names
+}
+
+fn without_order_mark(file: [u8]) -> [u8] { file.strip_prefix("\u{feff}") else file }
+
 pub fn Marker.add_line(self, edit bim: Text) {
   bim.add("{@chromosome}\t{@name}\t{@distance}\t{@position}\t{@counted}\t{@other}\n")
 }
@@ -75,7 +96,7 @@ type Lines {
 }
 
 fn Lines.new(file: [u8]) -> Lines {
-  bytes = file.strip_prefix("\u{feff}") else file
+  bytes = without_order_mark(file)
   Lines { bytes, text: bytes.utf8() else "" }
 }
 

@@ -54,3 +54,14 @@ test "whatever byte is in a line, and wherever the line ends" {
     }
   }
 }
+
+test "a list of names is spaced as a .fam is, and may have more fields" {
+  expect parse_names("\u{feff}hill Angus\r\n \t\n\n  dale\tSkål 0 0 1 -9 x")
+    == [Name { flock: "hill", tag: "Angus" }, Name { flock: "dale", tag: "Skål" }]
+  expect parse_names("") == []
+  expect parse_names("hill Angus\n\nBruce \n") fails BadLine { number: 3, problem: :no_tag }
+  expect parse_names(concat(["hill Angus ", [0xff]])) fails BadLine {
+    number: 1,
+    problem: :not_text,
+  }
+}

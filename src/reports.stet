@@ -197,5 +197,15 @@ pub fn summary(flock: Flock) -> Text {
   text
 }
 
-pub const unplaced_advice = "a parent has too few markers; if no unplaced marker is on X, Y or MT, "
+// The lines for standard error.
+pub fn warnings(flock: Flock) -> List<Text> {
+  var lines = flock.untried.map(each => {
+    "candidate {each.name.flock} {each.name.tag} isn't tried: {each.reason.message}"
+  })
+
+  if flock.could_use_unplaced() { lines.push(unplaced_advice) }
+  lines
+}
+
+const unplaced_advice = "a parent has too few markers; if no unplaced marker is on X, Y or MT, "
   + "--check-unplaced uses those too"

@@ -10,12 +10,13 @@ import ./bed_file { Contents }
 import ./dataset { Dataset, Names, Parsed }
 import ./early_sync
 import ./flock { Inputs, Rules }
+import ./records { Name }
 import ./relay
 
 pub data Failure { kind: Kind, message: Text }
 
 pub table Kind  | exit_code: u8 {
-  invalid_table | 1
+  invalid_input | 1
   unreadable    | 2
   unwritable    | 3
 }
@@ -77,13 +78,27 @@ pub fn with_inputs<E>(tables: [cli.File], rules: Rules, use: fn(take Inputs) fai
   use(inputs)
 }
 
+// Passes `use` the names in the file of candidates, if there is one.
+pub fn with_candidates<E>(candidates: cli.File?, use: fn([Name]?) fails E) {
+  file = candidates else return use(none)
+  bytes = io.read(file.path()) catch e { fail unreadable(e) }
+  names = records.parse_names(bytes) catch bad {
+    fail Failure {
+      kind: :invalid_input,
+      message: "{file.text()}: line {bad.number}: {bad.problem.message}",
+    }
+  }
+
+  use(names)
+}
+
 pub fn unreadable(error: io.Error) -> Failure {
   Failure { kind: :unreadable, message: "{error.unquoted()}" }
 }
 
 fn invalid_table(table: cli.File, invalid: dataset.Invalid) -> Failure {
   Failure {
-    kind: :invalid_table,
+    kind: :invalid_input,
     message: "{table_name(table)}.{invalid.extension}: {invalid.message}",
   }
 }
