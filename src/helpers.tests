@@ -61,3 +61,15 @@ pub fn plain_bed(mode: u8, rows: [Text]) -> List<u8> {
 
   bytes
 }
+
+// Packs one animal's results, such as "012-", into words.
+pub fn packed_row(symbols: Str) -> List<u64> {
+  var words = List.filled(symbols.size.ceil_div(packed.lanes), u64(0))
+  for marker, symbol in symbols.bytes {
+    genotype = Genotype.all.first_where(each => each.symbol == symbol) else panic("not a result")
+    edit word = words[marker / packed.lanes]
+    word = packed.replaced(word, marker % packed.lanes, genotype)
+  }
+
+  words
+}

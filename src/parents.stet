@@ -314,7 +314,7 @@ proof fn word_is_counted(own: Vector, parent: Vector, inherited: Vector, word: W
   }
 }
 
-fn comparable(lamb: u64, parent: u64) -> LaneSet {
+pub fn comparable(lamb: u64, parent: u64) -> LaneSet {
   claim every lane in 0..lanes {
     has(result, lane) == (at(lamb, lane) is not :missing and at(parent, lane) is not :missing)
   }
@@ -325,7 +325,7 @@ fn comparable(lamb: u64, parent: u64) -> LaneSet {
 }
 
 // A lamb carries one of its parent's variants, so they conflict where they have none in common.
-fn conflicting(lamb: u64, parent: u64) -> LaneSet {
+pub fn conflicting(lamb: u64, parent: u64) -> LaneSet {
   claim every lane in 0..lanes {
     has(result, lane) == ((at(lamb, lane), at(parent, lane)) is (:zero, :two) | (:two, :zero))
   }
