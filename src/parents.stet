@@ -20,7 +20,7 @@ pub data Evidence { compared: Size = 0, conflicts: Size = 0 }
 pub data Check { lamb: Size, role: Field, parent: Str, evidence: Evidence, verdict: Verdict }
 
 // With fewer markers, a ram that isn't the sire could well have no conflicts.
-const min_compared = 50
+pub const min_compared = 50
 
 // A lamb and two of its recorded parents, which are compared with it together. One may fill both.
 pub data Trio { lamb: u32, parents: [u32; 2] }
@@ -161,7 +161,7 @@ inline fn Checks.check(self, index: Size) -> Check {
   Check { lamb, role, parent, evidence, verdict: judge(evidence, @limit) }
 }
 
-fn judge(evidence: Evidence, limit: Percent) -> Verdict {
+pub fn judge(evidence: Evidence, limit: Percent) -> Verdict {
   claim (result is :mismatch) == (evidence.conflicts * 10_000 > evidence.compared * limit.units)
 
   // No parent is doubted without a conflict, or confirmed without evidence.
