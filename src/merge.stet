@@ -12,6 +12,7 @@ import ./packed { Genotype, LaneSet, lanes }
 import ./parents { Counts, Trio }
 import ./quality { Flaw, MarkerLimits, Tally }
 import ./relay { Piece, Relay }
+import ./sampling { Samples }
 import ./squares { Vector, Word, side, vector_words, zeros }
 import ./strips { Coding, Overlap, Strip }
 
@@ -22,6 +23,7 @@ pub data Job {
   limits: MarkerLimits,
   trios: [Trio],
   check_unplaced: Bool = false,
+  sampled: [Size] = [],  // the animals whose results are kept for a search
 }
 
 // The markers at which an animal's results conflict, among the 32 from `first_marker`.
@@ -44,6 +46,7 @@ pub data Findings {
   given: List<Genotype> = [],
 
   counts: List<Counts> = [],  // for each trio
+  samples: Samples = [],
 }
 
 fn Findings.append(edit self, take later: Findings) {
@@ -54,6 +57,7 @@ fn Findings.append(edit self, take later: Findings) {
   @tallies.extend(later.tallies)
   @flaws.extend(later.flaws)
   @given.extend(later.given)
+  @samples.append(take later.samples)
 }
 
 // What the cores have found, which each hands in once it has no more strips to do.
@@ -92,11 +96,13 @@ pub fn Job.make_pieces(self) {
   var strip = Strip(), done = List<(Size, Findings)>(), counts = List<Counts>()
   while take relay.next_piece() is some(piece) {
     var filled = piece
-    findings = @fill(edit filled, edit strip)
+    var findings = @fill(edit filled, edit strip)
     inherited = inherited_lanes(@markers[filled.number * side..], findings.flaws, @check_unplaced)
-    done.push((filled.number, findings))
+    number = filled.number
     Relay.finish(filled)
 
+    findings.samples.push(sampling.pick(strip.results, inherited, @sampled))
+    done.push((number, findings))
     counts.grow_to(@trios.size, Counts {})
     parents.compare_trios(strip.results, inherited, @trios, edit counts)
   }

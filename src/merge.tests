@@ -194,6 +194,30 @@ test "every strip's evidence about parents is counted once, whichever core found
   })
 }
 
+test "sampled results stay in order, without markers that are dropped or on X" {
+  bim = List
+    .filled_by(side + 2, i => "{if i > side { "X" } else { "1" }} m{i} 0 {i} A G\n")
+    .join("")
+  described = [records.parse_markers(bim)]
+  animals = [records.parse_animals("hill ram 0 0 1 -9\nhill ewe 0 0 2 -9\nhill lamb 0 0 1 -9")]
+  lineup = markers.line_up(described, [Set()], same_strand: false)
+  roster = Roster.of(animals, ignore_flock: false)
+  bytes = helpers.plain_bed(1, List<Text>.filled(side - 1, "012") + ["1-1", "201", "111"])
+  tables =
+    by_marker.load([BedFile.checked(:in_memory(bytes), 3, side + 2)], lineup.places(described))
+  limits = MarkerLimits { max_missing: 10, max_conflicts: 10 }
+  job = Job { tables, markers: lineup.merged, roster, limits, trios: [], sampled: [2, 0] }
+  expected = [("2", "-1"), ("0", "-2")].map(((first, rest)) => {
+    helpers.packed_row((first.repeat(side - 1) + rest).pad_end(2 * side, '-'))
+  })
+
+  simulate(() => {
+    _ = relay.gather(job.strip_count(), [], () => job.make_pieces())
+    samples = job.findings().samples
+    expect [sampling.row(samples, 0), sampling.row(samples, 1)][..] == expected
+  })
+}
+
 test "with more animals than one slab holds" {
   check_merge([LabFiles { ..random_lab(3, 1300, 1), layout: :by_animal }, random_lab(3, 1024, 2)])
 }
