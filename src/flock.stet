@@ -10,6 +10,8 @@ import ./merge { Findings }
 import ./parents { Pedigree }
 import ./quality { MarkerLimits, Percent }
 import ./records { Animal, Marker, Name }
+import ./relay
+import ./searches { Search, Searches }
 import ./uniform
 
 pub data Rules {
@@ -98,6 +100,7 @@ pub type Plan {
   pub readonly roster: Roster,
   pedigree: Pedigree,
   untried: List<Untried> = [],
+  searches: Searches? = none,
   rules: Rules,
 }
 
@@ -118,8 +121,22 @@ pub fn Plan.new(take inputs: Inputs, mated: [Name]?) -> Plan {
 
   tables = by_marker.load(take inputs.files, places)
   var plan = Plan { names: take inputs.names, tables, lineup, roster, pedigree, rules }
-  if mated is some(names) { plan.untried = Candidates.of(names, plan.roster).untried }
+  if mated is some(names) {
+    listed = Candidates.of(names, plan.roster)
+    plan.searches = Searches.of(listed, plan.roster, plan.check_parents())
+    plan.untried = listed.untried
+  }
+
   plan
+}
+
+// Merges the tables and saves nothing. It takes every marker to tell who gets a search, and the
+// real merge can then keep just those animals' results, and not the whole table.
+fn Plan.check_parents(self) -> List<parents.Link> {
+  job = @job()
+  relay.run(job.strip_count(), () => relay.write_pieces(_ => {}), () => job.make_pieces())
+  findings = job.findings() catch relay.Stopped(_) { panic("the cores have all finished") }
+  @pedigree.links(findings.counts, @rules.max_parent_conflicts)
 }
 
 pub fn Plan.job(self) -> merge.Job {
@@ -130,6 +147,7 @@ pub fn Plan.job(self) -> merge.Job {
     limits: @rules.markers,
     trios: @pedigree.trios,
     check_unplaced: @rules.check_unplaced,
+    sampled: if @searches is some(planned) { planned.sampled[..] } else { [] },
   }
 }
 
@@ -142,13 +160,15 @@ pub data Flock {
   kept: List<read MergedMarker>,  // the markers of the merged table
   parents: parents.Checks,
   untried: [Untried],
+  searches: List<Search>?,  // none without a file of candidates
   rules: Rules,
 }
 
-// Waits for the plan's job to end.
+// Waits for the plan's job to end, and makes its searches.
 pub fn Plan.outcome(self) -> Flock {
   var findings = @job().findings()
   checks = @pedigree.judged(findings.counts.take(), @rules.max_parent_conflicts)
+  samples = findings.samples.take()
   var kept = List<read MergedMarker>()
   for row, marker in @lineup.merged {
     if findings.flaws[row] is none { kept.push(marker) }
@@ -162,6 +182,7 @@ pub fn Plan.outcome(self) -> Flock {
     kept,
     parents: checks,
     untried: @untried,
+    searches: @searches.map(planned => planned.run(samples, @rules.max_parent_conflicts)),
     rules: @rules,
   }
 }

@@ -9,7 +9,7 @@ import ./flock
 import ./relay
 import ./quality { Percent }
 import ./transposing
-import ./reports { Report }
+import ./reports
 import ./storage { Failure }
 
 // The only way that files are changed is by saving a whole folder, which mustn't replace anything.
@@ -110,7 +110,7 @@ fn save_merged(
     merged = outcome()
     folder.add_file("table.bim", add => reports.write_bim(merged, add))
     folder.add_file("table.fam", add => reports.write_fam(merged, add))
-    for report in Report.all {
+    for report in reports.to_save(merged) {
       folder.add_file("{report.name}.csv", add => reports.write(report, merged, add))
     }
 

@@ -740,3 +740,170 @@ test "a candidate that can't be tried is named once, and can't control the termi
     ]
   })
 }
+
+// Each animal has its flock, tag, parents and sex, and results that are repeated to fill 60
+// markers.
+fn write_family(name: Str, animals: [(Str, Str)], chromosome: Str = "1", variants: Str = "A G") {
+  write_table(
+    name,
+    bim_on(List<Text>.filled(60, chromosome)).replace("A G", variants),
+    animals.map(each => "{each.0} -9\n").join(""),
+    plain_bed(by_animal, animals.map(each => each.1.repeat(60 / each.1.size))),
+  )
+}
+
+// Checks the rows of found.csv and the end of the summary, and returns what's on standard error.
+fn check_search(arguments: Str, mated: Str, rows: [Text], ending: Str) -> Text {
+  write_file("mated.txt", mated)
+  plain = run_command("merge {arguments} --out plain")
+  run = run_command("merge {arguments} --candidates mated.txt --out all")
+  expect (run.exit_code, run.stdout) == (0, plain.stdout + ending)
+  expect read_file("all/found.csv")
+    == "flock,lamb,role,parent_flock,parent,compared,conflicts,verdict\n"
+      + rows.map(row => "{row}\n").join("")
+  expect read_file("plain/found.csv") is none
+  run.stderr
+}
+
+test "the right sire is found in another flock, and a tie goes by the table's order"
+    with scenarios {
+  with_tool(() => {
+    write_family("a", [
+      ("hill Angus 0 0 1", "002211"),
+      ("hill Daisy 0 0 2", "021120"),
+      ("hill Fern Angus Daisy 2", "120121"),
+    ])
+    write_family("b", [("dale Bruce 0 0 1", "002211")], variants: "G A")
+    expect check_search(
+      "a.bed b.bed{each("", " --by-animal")}",
+      each("hill Angus\n\ndale\tBruce 0 0 1 -9\ndale Bruce\n", "dale Bruce\nhill Angus"),
+      ["hill,Daisy,sire,hill,Angus,60,10,none fits", "hill,Fern,sire,dale,Bruce,60,0,found"],
+      "Searches unresolved: 1\nParents found: 1\n  hill Fern fits sire dale Bruce\n",
+    ) == ""
+  })
+}
+
+test "a recorded dam tells apart two rams that both pass" with scenarios {
+  with_tool(() => {
+    write_family("a", [
+      ("hill Angus 0 0 1", "001122"),
+      ("hill Bruce 0 0 1", "201122"),
+      ("hill Daisy 0 0 2", "021110"),
+    ])
+    write_family("b", [("hill Fern 0 Daisy 2", "111121"), ("hill Gorse 0 0 1", "101212")])
+    expect check_search(
+      "a.bed b.bed",
+      "hill Bruce\nhill Angus\n",
+      [
+        "hill,Daisy,sire,hill,Angus,60,20,none fits",
+        "hill,Fern,sire,hill,Bruce,60,0,found",
+        "hill,Gorse,sire,hill,Angus,60,0,several fit",
+        "hill,Gorse,sire,hill,Bruce,60,0,several fit",
+      ],
+      "Searches unresolved: 2\nParents found: 1\n  hill Fern fits sire hill Bruce\n",
+    ) == ""
+  })
+}
+
+test "of two rams and two ewes that all pass, the one pair that agrees is found" with scenarios {
+  with_tool(() => {
+    write_family("a", [("hill Angus 0 0 1", "001111"), ("hill Bruce 0 0 1", "201111")])
+    write_family("b", [
+      ("hill Clover 0 0 2", "001111"),
+      ("hill Daisy 0 0 2", "021111"),
+      ("hill Fern 0 0 2", "110212"),
+    ])
+    expect check_search(
+      "a.bed b.bed",
+      "hill Daisy\nhill Clover\nhill Bruce\nhill Angus\n",
+      ["hill,Fern,sire,hill,Bruce,60,0,found", "hill,Fern,dam,hill,Daisy,60,0,found"],
+      "Searches unresolved: 0\nParents found: 2\n"
+        + "  hill Fern fits sire hill Bruce\n  hill Fern fits dam hill Daisy\n",
+    ) == ""
+  })
+}
+
+test "a ram isn't tried as the sire of his recorded dam, even a disputed or mismatched one"
+    with scenarios {
+  with_tool(() => {
+    write_family("a", [
+      ("hill Clover 0 0 2", each("012012", "220220")),
+      ("hill Bram 0 Clover 1", "112001"),
+      ("hill Fern 0 0 2", "202110"),
+    ])
+    write_family("b", [("hill Bram 0 Daisy 1", "112001")])
+    expect check_search(
+      each("a.bed", "a.bed b.bed"),
+      "hill Bram\nhill Ghost\n",
+      ["hill,Fern,sire,hill,Bram,60,0,found"],
+      "Searches unresolved: 0\nParents found: 1\n  hill Fern fits sire hill Bram\n",
+    ) == "flockmerge: candidate hill Ghost isn't tried: it's in no table\n"
+  })
+}
+
+test "a search follows --ignore-flock and --check-unplaced, and needs 50 markers" with scenarios {
+  with_tool(() => {
+    results = "011201".repeat(10)
+    (fern, gorse) = (results[..50].pad_end(60, '-'), results[..49].pad_end(60, '-'))
+    write_family("a", [("hill Angus 0 0 1", "002211"), ("hill Bruce 0 0 1", "002211")], "0")
+    write_family(
+      "b",
+      [("lab Bruce 0 0 2", "002211"), ("lab Fern 0 0 2", fern), ("lab Gorse 0 0 1", gorse)],
+      "0",
+    )
+    expect check_search(
+      "a.bed b.bed --ignore-flock --check-unplaced --max-missing 100",
+      "farm Angus\nfarm Bruce\n",
+      ["lab,Fern,sire,hill,Angus,50,0,found", "lab,Gorse,sire,,,,,too few markers"],
+      "Searches unresolved: 1\nParents found: 1\n  lab Fern fits sire hill Angus\n",
+    ) == "flockmerge: candidate farm Bruce isn't tried: its merged sex isn't 1 or 2\n"
+  })
+}
+
+test "a sire and dam together may conflict at twice the limit, and no more" with scenarios {
+  with_tool(() => {
+    (angus, daisy) = ("0000" + "02".repeat(28), "0000" + "20".repeat(28))
+    fern = "1110".pad_end(60, '1')
+    write_family("a", [("hill Angus 0 0 1", angus), ("hill Daisy 0 0 2", daisy)])
+    write_family("b", [("hill Fern 0 Daisy 2", fern), ("hill Gorse 0 Daisy 1", "1")])
+    expect check_search(
+      "a.bed b.bed --max-parent-conflicts 2.5",
+      "hill Angus\nhill Daisy\n",
+      [
+        "hill,Fern,sire,hill,Angus,60,0,found",
+        "hill,Gorse,sire,hill,Angus,60,0,not with the other parent",
+      ],
+      "Searches unresolved: 1\nParents found: 1\n  hill Fern fits sire hill Angus\n",
+    ) == ""
+  })
+}
+
+test "an empty file of candidates gives an empty list" with scenarios {
+  with_tool(() => {
+    expect check_search("north.bed", "", [], "Searches unresolved: 0\nParents found: 0\n") == ""
+  })
+}
+
+test "found.csv's names can't be run by a spreadsheet" with scenarios {
+  with_tool(() => {
+    write_family("a", [("=hill @ram 0 0 1", "1"), ("a,b +lamb 0 0 2", "1"), ("=c d 0 0 2", "-")])
+    expect check_search(
+      "a.bed --max-missing 100",
+      "=hill @ram",
+      [
+        `"a,b","'+lamb","sire","'=hill","'@ram","60","0","found"`,
+        `"'=c","d","sire","","","","","too few markers"`,
+      ],
+      "Searches unresolved: 1\nParents found: 1\n  a,b +lamb fits sire =hill @ram\n",
+    ) == ""
+  })
+}
+
+test "whatever fails, a search's folder is whole or absent" with scenarios {
+  with_tool(() => {
+    write_file("mated.txt", "hill ram\n")
+    check_all_or_nothing("merge north.bed --candidates mated.txt --out all", reads: [
+      "show all/table.bed",
+    ])
+  })
+}

@@ -142,6 +142,21 @@ pub fn Pedigree.judged(self, take counts: List<Counts>, limit: Percent) -> Check
   checks
 }
 
+// A recorded parent that's another of the merged animals.
+pub data Link { lamb: Size, role: Field, parent: Size, verdict: Verdict }
+
+pub fn Pedigree.links(self, take counts: List<Counts>, limit: Percent) -> List<Link> {
+  checks = @judged(counts, limit)
+  var links = List<Link>()
+  for index, each in @recorded {
+    :in_trio(trio, slot) = each.found else continue
+    Check { lamb, role, verdict, .. } = checks.check(index)
+    links.push(Link { lamb, role, parent: @trios[trio].parents[slot], verdict })
+  }
+
+  links
+}
+
 pub fn Checks.count(self, verdict: Verdict) -> Size { @by_verdict[Int(verdict)].size }
 
 // One of the checks that have this verdict.

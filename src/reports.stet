@@ -6,14 +6,20 @@ import ./merge { Conflicts }
 import ./packed
 import ./parents { Check, Verdict }
 import ./records { Marker }
+import ./searches { Search }
 import ./sheet { Sheet, write_items }
 
 pub table Report | header: Str {
   conflicts      | "flock,animal,marker,counted,copies"
   disputed       | "flock,animal,field,values"
   dropped        | "marker,reason,detail"
+  found          | "flock,lamb,role,parent_flock,parent,compared,conflicts,verdict"
   parents        | "flock,lamb,role,parent,compared,conflicts,verdict"
   reversed       | "marker,table,counted_there,counted_now"
+}
+
+pub fn to_save(flock: Flock) -> List<Report> {
+  Report.all.filter(report => report is not :found or flock.searches is not none)
 }
 
 pub fn write_bim<E>(flock: Flock, add: fn([u8]) fails E) {
@@ -49,6 +55,9 @@ pub fn write<E>(report: Report, flock: Flock, add: fn([u8]) fails E) {
         (i, edit sheet) => list_mismatched(flock, mismatched[i], edit sheet),
       )
       write_items(flock.lineup.merged.size, add, (i, edit sheet) => list_flaw(flock, i, edit sheet))
+    }
+    :found => if flock.searches is some(all) {
+      write_items(all.size, add, (i, edit sheet) => list_search(flock, all[i], edit sheet))
     }
     :parents => for verdict in Verdict.all {
       write_items(flock.parents.count(verdict), add, (i, edit sheet) => {
@@ -143,6 +152,29 @@ fn list_flaw(flock: Flock, marker: Size, edit sheet: Sheet) {
   sheet.add_row([flock.lineup.merged[marker].marker.name, flaw.message, detail])
 }
 
+fn list_search(flock: Flock, search: Search, edit sheet: Sheet) {
+  lamb = flock.roster.animals[search.lamb]
+  (role, verdict) = (search.role.name, search.outcome.verdict.message)
+  if search.outcome.named.is_empty() {
+    sheet.add_row([lamb.flock, lamb.tag, role, "", "", "", "", verdict])
+  }
+
+  for named in search.outcome.named {
+    parent = flock.roster.animals[named.animal]
+    (compared, conflicts) = ("{named.evidence.compared}", "{named.evidence.conflicts}")
+    sheet.add_row([
+      lamb.flock,
+      lamb.tag,
+      role,
+      parent.flock,
+      parent.tag,
+      compared,
+      conflicts,
+      verdict,
+    ])
+  }
+}
+
 fn list_parent(flock: Flock, check: Check, edit sheet: Sheet) {
   lamb = flock.roster.animals[check.lamb]
   (compared, conflicts) = ("{check.evidence.compared}", "{check.evidence.conflicts}")
@@ -194,7 +226,19 @@ pub fn summary(flock: Flock) -> Text {
     text.add(" at {check.evidence.conflicts} of {check.evidence.compared} markers\n")
   }
 
+  if flock.searches is some(all) { add_searches(flock, all, edit text) }
   text
+}
+
+fn add_searches(flock: Flock, all: [Search], edit text: Text) {
+  found = all.count(search => search.outcome.verdict is :found)
+  text.add("Searches unresolved: {all.size - found}\nParents found: {found}\n")
+  for search in all {
+    if search.outcome.verdict is not :found { continue }
+    lamb = flock.roster.animals[search.lamb]
+    parent = flock.roster.animals[search.outcome.named[0].animal]
+    text.add("  {lamb.flock} {lamb.tag} fits {search.role.name} {parent.flock} {parent.tag}\n")
+  }
 }
 
 // The lines for standard error.
