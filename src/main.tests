@@ -418,6 +418,11 @@ fn check_merge(labs: [Lab], options: Options) -> plain_merge.Output {
   if options.ignore_flock { command.add(" --ignore-flock") }
   if options.check_unplaced { command.add(" --check-unplaced") }
   if options.by_animal { command.add(" --by-animal") }
+  if options.candidates is some(names) {
+    write_file("mated.txt", names.map(((flock, tag)) => "{flock} {tag}\n").join(""))
+    command.add(" --candidates mated.txt")
+  }
+
   for index, lab in labs {
     bim = lab.markers.map(each => {
       "{each.chromosome} {each.name} 0 {each.position} {each.counted} {each.other}\n"
@@ -445,7 +450,7 @@ fn check_merge(labs: [Lab], options: Options) -> plain_merge.Output {
   }
 
   expect read_file_bytes("all/table.bed") == expected.bed
-  stderr = if expected.suggests_unplaced { advice } else { "" }
+  stderr = expected.untried + if expected.suggests_unplaced { advice } else { "" }
   expect run == CommandResult { stdout: expected.summary, stderr }
   expected
 }
@@ -905,5 +910,71 @@ test "whatever fails, a search's folder is whole or absent" with scenarios {
     check_all_or_nothing("merge north.bed --candidates mated.txt --out all", reads: [
       "show all/table.bed",
     ])
+  })
+}
+
+// Tables that keep most of their markers, and in which some animals have few results. Random
+// results conflict with one parent 22% of the time and with two 44%, so a limit near 22 gives every
+// verdict.
+fn check_random_search(
+  markers: Size,
+  animals: Size,
+  options: Options,
+  seed: u64,
+) -> plain_merge.Output {
+  var rng = random.new(seed)
+  var labs = random_labs(markers, animals, seed).map(with_one_flock_per_tag)
+  for edit lab in labs {
+    for row, edit marker in lab.markers {
+      if row % 8 != 0 {
+        marker = plain_merge.Marker {
+          ..marker,
+          chromosome: "1",
+          name: "s{row}",
+          counted: "A",
+          other: "G",
+        }
+      }
+    }
+
+    for column, edit animal in lab.animals {
+      if rng.below(8) != 0 { animal.fields[2] = "{1 + animal.tag[1] % 2}" }
+      if rng.below(5) != 0 { continue }
+      for row in rng.below(markers + 1)..markers { lab.results.set(row, column, :missing) }
+    }
+  }
+
+  candidates = List.filled_by(animals, _ => {
+    animal = random_animal(edit rng, animals + 1)
+    (animal.flock, animal.tag)
+  })
+
+  check_merge(labs, Options { ..options, max_missing: 60, max_conflicts: 100, candidates })
+}
+
+type SearchedMarkers = Int where 60 <= it <= 300
+type SearchedAnimals = Int where 0 <= it <= 14
+
+test "a search agrees with the plain version, and changes no other output" (
+  markers: SearchedMarkers,
+  animals: SearchedAnimals,
+  limit: Limit,
+  flags: [Bool; 4],
+  seed: u64,
+) with scenarios {
+  options = Options {
+    max_parent_conflicts: if flags[0] { limit } else { 18 + limit % 8 },
+    ignore_flock: flags[1],
+    by_animal: flags[2],
+    check_unplaced: flags[3],
+  }
+
+  with_tool(() => { _ = check_random_search(markers, animals, options, seed) })
+}
+
+test "so does one with several strips, and every verdict" with scenarios {
+  with_tool(() => {
+    rows = check_random_search(300, 30, Options { max_parent_conflicts: 19 }, 12).lines["found.csv"]
+    expect Set.of(rows.map(row => row.split(',').list()[7])).size == 5
   })
 }

@@ -19,6 +19,7 @@ pub data Options {
   ignore_flock: Bool = false,
   check_unplaced: Bool = false,
   by_animal: Bool = false,
+  candidates: List<(Text, Text)>? = none,  // each line's flock and tag
 }
 
 // `lines` has each text file's lines, after any header.
@@ -27,6 +28,7 @@ pub data Output {
   lines: Map<Text, List<Text>> = Map(),
   summary: Text = "",
   suggests_unplaced: Bool = false,
+  untried: Text = "",  // as they're named on standard error
 }
 
 fn Output.add(edit self, file: Str, take line: Text) { @lines[file].push(line) }
@@ -183,11 +185,17 @@ fn list_records(lines: [Sampled], edit out: Output) {
 fn Merge.judge(self, kept: [Kept], lamb: Size, tag: Str) -> (Int, Int, Text) {
   parent = @find(@animals[lamb][0].animal.flock, tag) else return (0, 0, "parent not in the tables")
   if parent == lamb { return (0, 0, "recorded as its own parent") }
+  @judge_pair(kept, lamb, parent)
+}
 
+fn Merge.checks_at(self, marker: Kept) -> Bool {
+  marker.chromosome is not 27 | 28 | 30 and (@options.check_unplaced or not marker.is_unplaced())
+}
+
+fn Merge.judge_pair(self, kept: [Kept], lamb: Size, parent: Size) -> (Int, Int, Text) {
   var compared = 0, conflicts = 0
   for marker in kept {
-    if marker.chromosome is 27 | 28 | 30 { continue }
-    if marker.is_unplaced() and not @options.check_unplaced { continue }
+    if not @checks_at(marker) { continue }
     (some(own), some(parents)) = (marker.copies[lamb], marker.copies[parent]) else continue
     compared += 1
     conflicts += Int((own - parents).abs() == 2)
@@ -227,6 +235,109 @@ fn Merge.list_parents(self, kept: [Kept], edit out: Output) -> Text {
     Parents mismatched: {mismatched}
     {doubts}
     """
+}
+
+data Search { merge: read Merge, kept: [Kept], listed: List<Size> }
+
+// A role is 0 for a sire, and 1 for a dam.
+fn Search.recorded_parents(self, lamb: Size, role: Size) -> List<Size> {
+  lines = @merge.animals[lamb]
+  recorded(lines, role).filter_map(tag => @merge.find(lines[0].animal.flock, tag))
+}
+
+fn Search.passing(self, lamb: Size, parents: [Size]) -> List<Size> {
+  parents.filter(
+    parent => parent != lamb and @merge.judge_pair(@kept, lamb, parent).2 == "consistent"
+  )
+}
+
+fn Search.tried(self, lamb: Size, role: Size) -> List<Size> {
+  @listed.sorted().filter(candidate => {
+    recorded(@merge.animals[candidate], 2) == ["{role + 1}"]
+      and not (@recorded_parents(candidate, 0) + @recorded_parents(candidate, 1)).has(lamb)
+  })
+}
+
+fn Search.agree(self, lamb: Size, candidate: Size, mate: Size) -> Bool {
+  passed_on: List<List<Int>> = [[0], [0, 1], [1]]
+  var compared = 0, conflicts = 0
+  for marker in @kept {
+    if not @merge.checks_at(marker) { continue }
+    (some(own), some(a), some(b)) =
+      (marker.copies[lamb], marker.copies[candidate], marker.copies[mate]) else continue
+    compared += 1
+    conflicts += Int(not passed_on[a].any(first => passed_on[b].has(own - first)))
+  }
+
+  100 * conflicts <= 2 * @merge.options.max_parent_conflicts * compared
+}
+
+// The candidates that get a row, and the verdict.
+fn Search.outcome(self, lamb: Size, role: Size) -> (List<Size>, Text) {
+  var mates = @passing(lamb, @recorded_parents(lamb, 1 - role))
+  if mates.is_empty() { mates = @passing(lamb, @tried(lamb, 1 - role)) }
+  passing = @passing(lamb, @tried(lamb, role))
+  fitting = passing.filter(each => mates.is_empty() or mates.any(mate => @agree(lamb, each, mate)))
+  if fitting.size == 1 { return (fitting, "found") }
+  if fitting.size > 1 { return (fitting, "several fit") }
+
+  var shares = List<(F64, Size)>()
+  for candidate in @tried(lamb, role) {
+    (compared, conflicts, _) = @merge.judge_pair(@kept, lamb, candidate)
+    if compared >= 50 { shares.push((F64(conflicts) / F64(compared), candidate)) }
+  }
+
+  (_, nearest) = shares.min_by(each => each) else return ([], "too few markers")
+  ([nearest], if passing.has(nearest) { "not with the other parent" } else { "none fits" })
+}
+
+// Returns the end of the summary.
+fn Search.list(self, edit out: Output) -> Text {
+  out.lines["found.csv"] = []
+  var unresolved = 0, found = List<Text>()
+  for lamb, lines in @merge.animals {
+    Animal { flock, tag, .. } = lines[0].animal
+    for role, name in field_names[..2] {
+      is_known = not @passing(lamb, @recorded_parents(lamb, role)).is_empty()
+      if @listed.has(lamb) or is_known or @tried(lamb, role).is_empty() { continue }
+      (named, verdict) = @outcome(lamb, role)
+      unresolved += Int(verdict != "found")
+      if named.is_empty() { out.add("found.csv", "{flock},{tag},{name},,,,,{verdict}") }
+      for candidate in named {
+        parent = @merge.animals[candidate][0].animal
+        (compared, conflicts, _) = @merge.judge_pair(@kept, lamb, candidate)
+        cells = "{parent.flock},{parent.tag},{compared},{conflicts}"
+        out.add("found.csv", "{flock},{tag},{name},{cells},{verdict}")
+        if verdict == "found" {
+          found.push("  {flock} {tag} fits {name} {parent.flock} {parent.tag}\n")
+        }
+      }
+    }
+  }
+
+  "Searches unresolved: {unresolved}\nParents found: {found.size}\n{found.join("")}"
+}
+
+fn Merge.listed(self, names: [(Text, Text)], edit out: Output) -> List<Size> {
+  var listed = List<Size>()
+  for i, (flock, tag) in names {
+    if names[..i].any(each => each.1 == tag and (@options.ignore_flock or each.0 == flock)) {
+      continue
+    }
+
+    start = "flockmerge: candidate {flock} {tag} isn't tried"
+    animal = @find(flock, tag) else {
+      out.untried.add("{start}: it's in no table\n")
+      continue
+    }
+
+    listed.push(animal)
+    if recorded(@animals[animal], 2) is not ["1"] | ["2"] {
+      out.untried.add("{start}: its merged sex isn't 1 or 2\n")
+    }
+  }
+
+  listed
 }
 
 // Why a table can't be merged.
@@ -311,6 +422,12 @@ pub fn merged(labs: [Lab], options: Options) -> Output {
     Disputed records: {out.lines["disputed.csv"].size}
     {parents}
     """
+  if options.candidates is some(names) {
+    search = Search { merge, kept, listed: merge.listed(names, edit out) }
+    ending = search.list(edit out)
+    out.summary.add(ending)
+  }
+
   out
 }
 
