@@ -48,10 +48,14 @@ pub fn Searches.of(mated: Candidates, roster: Roster, links: [Link]) -> Searches
 
 pub data Search { lamb: Size, role: Role, outcome: Outcome }
 
+// The candidates don't all fit in a core's cache, so each is fetched once for this many lambs.
+const batch_size = 16
+
 // `samples` has the results of `sampled`. The searches go by lamb, and then by role.
 pub fn Searches.run(self, samples: Samples, limit: Percent) -> List<Search> {
   by_role = @candidates.map(animals => parallel.map(animals, animal => @sample(samples, animal)))
-  parallel.map(@lambs, lamb => @search(lamb, by_role, samples, limit)).flatten()
+  batches = @lambs.chunks(batch_size).list()
+  parallel.map(batches, batch => @search(batch, by_role, samples, limit)).flatten()
 }
 
 fn Searches.sample(self, samples: Samples, animal: Size) -> Sample {
@@ -61,26 +65,27 @@ fn Searches.sample(self, samples: Samples, animal: Size) -> Sample {
 
 fn Searches.search(
   self,
-  lamb: Lamb,
+  batch: [Lamb],
   by_role: [List<Sample>],
   samples: Samples,
   limit: Percent,
 ) -> List<Search> {
-  own = @sample(samples, lamb.animal)
-  sides = Role.all.map(role => {
-    var trials = List<Trial>()
+  own = batch.map(lamb => @sample(samples, lamb.animal))
+  var sides = batch.map(lamb => lamb.confirmed.map(parents => {
+    Side { confirmed: parents.map(parent => @sample(samples, parent)), trials: [] }
+  }))
+
+  for role in Role.all {
     for candidate in by_role[Int(role)] {
-      if not lamb.lacks(role) or lamb.children.has(candidate.animal) { continue }
-      trials.push(Trial {
-        candidate,
-        evidence: inheritance.compare(own.results, candidate.results),
-      })
+      for i, lamb in batch {
+        if not lamb.lacks(role) or lamb.children.has(candidate.animal) { continue }
+        evidence = inheritance.compare(own[i].results, candidate.results)
+        sides[i][Int(role)].trials.push(Trial { candidate, evidence })
+      }
     }
+  }
 
-    Side { confirmed: lamb.confirmed[Int(role)].map(parent => @sample(samples, parent)), trials }
-  })
-
-  conclude(own, sides, limit)
+  List.filled_by(batch.size, i => conclude(own[i], sides[i], limit)).flatten()
 }
 
 // A lamb has a search for each role in which a candidate was tried.
