@@ -13,6 +13,7 @@ import sys
 import time
 
 MARKERS, ADULTS, LAMBS = map(int, sys.argv[1:] or (54_241, 3_001, 5_002))
+RAMS = 50  # The rest of the adults are ewes.
 RETESTED = ADULTS // 10  # These adults went to both laboratories.
 SHIFT = MARKERS // 3  # South's markers begin this far along north's.
 WRONG_SIRES = range(0, LAMBS, 100)
@@ -72,7 +73,7 @@ def code_at(path, columns, row_index, column):
 south_counts_g = sum(4**m for m in range(3)) * ((4 ** (MARKERS // 7 * 7) - 1) // (4**7 - 1))
 is_reversed = [m % 7 < 3 and m < MARKERS // 7 * 7 for m in range(MARKERS)]
 adults = [(random_markers(), random_markers()) for _ in range(ADULTS)]
-parents = [(rng.randrange(1, 50), rng.randrange(50, ADULTS)) for _ in range(LAMBS)]
+parents = [(rng.randrange(1, RAMS), rng.randrange(RAMS, ADULTS)) for _ in range(LAMBS)]
 
 with open("north.bed", "wb") as north, open("south.bed", "wb") as south, \
         open("expected.bed", "wb") as expected:
@@ -88,15 +89,16 @@ with open("north.bed", "wb") as north, open("south.bed", "wb") as south, \
         elif index < RETESTED:
             south.write(south_row(adult, random_markers() & random_markers()))
 
-    with_results = []
+    with_results, has_misread_marker = [], []
     for index, (sire, dam) in enumerate(parents):
         lamb = (gamete(adults[0 if index in WRONG_SIRES else sire]), gamete(adults[dam]))
         missing = random_markers() & random_markers() & random_markers() & random_markers()
         with_results.append(MARKERS - bin(missing).count("1"))
+        has_misread_marker.append(not missing & misread)
         south.write(south_row(lamb, missing))
         expected.write(row(codes(lamb, missing)))
 
-adult_lines = [f"hill adult{i} 0 0 0 -9" for i in range(ADULTS)]
+adult_lines = [f"hill adult{i} 0 0 {1 if i < RAMS else 2} -9" for i in range(ADULTS)]
 lamb_lines = [f"hill lamb{i} adult{sire} adult{dam} 0 -9" for i, (sire, dam) in enumerate(parents)]
 write_lines("north.fam", adult_lines)
 write_lines("south.fam", adult_lines[:RETESTED] + lamb_lines)
@@ -131,3 +133,29 @@ for cores in "1", "2", "7":
     for name in os.listdir("merged"):
         assert filecmp.cmp(f"merged/{name}", f"{out}/{name}", shallow=False), (cores, name)
     shutil.rmtree(out)
+
+# Some lambs lose their recorded sire, their dam or both. Those and the wrong sires are all found.
+NO_SIRE, NO_DAM = range(1, LAMBS, 2), range(0, LAMBS, 375)
+write_lines("once/table.fam", adult_lines[:RETESTED] + [
+    f"hill lamb{i} {0 if i in NO_SIRE else f'adult{sire}'} {0 if i in NO_DAM else f'adult{dam}'} 0 -9"
+    for i, (sire, dam) in enumerate(parents)])
+
+found = []
+for i, (sire, dam) in enumerate(parents):
+    if i in WRONG_SIRES:
+        compared = with_results[i] - has_misread_marker[i]  # The first adult has no result there.
+        found.append(f"hill,lamb{i},sire,hill,adult0,{compared},0,found")
+    if i in NO_SIRE:
+        found.append(f"hill,lamb{i},sire,hill,adult{sire},{with_results[i]},0,found")
+    if i in NO_DAM:
+        found.append(f"hill,lamb{i},dam,hill,adult{dam},{with_results[i]},0,found")
+
+run("merge", "north.bed", "once/table.bed", "--out", "unsearched")
+for cores in "1", "2", "7":
+    shutil.rmtree("merged")
+    write_lines("mated.txt", rng.sample(adult_lines, ADULTS))
+    run("merge", "north.bed", "once/table.bed", "--candidates", "mated.txt", "--out", "merged",
+        STET_CORES=cores)
+    assert [",".join(line) for line in report("found")] == found
+    for name in os.listdir("unsearched"):
+        assert filecmp.cmp(f"unsearched/{name}", f"merged/{name}", shallow=False), (cores, name)
