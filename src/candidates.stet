@@ -24,6 +24,11 @@ pub data Candidates {
 }
 
 pub fn Candidates.of(names: [Name], roster: Roster) -> Candidates {
+  // So the file's order and its repeats make no difference.
+  claim every animal: Size {
+    result.listed.has(animal) == any name in names { roster.find(name.flock, name.tag) == animal }
+  }
+
   var listed = Set<Size>(), untried = List<Untried>(), untested = Set<(Str, Str)>()
   for name in names {
     if roster.find(name.flock, name.tag) is some(animal) {
@@ -40,6 +45,11 @@ pub fn Candidates.of(names: [Name], roster: Roster) -> Candidates {
 
 // Those to try in a role, in the merged table's order.
 pub fn Candidates.in_role(self, role: Role, roster: Roster) -> List<Size> {
+  claim every i in 1..result.size { result[i - 1] < result[i] }
+  claim every place, animal in roster.animals {
+    result.has(place) == (@listed.has(place) and role.suits(animal))
+  }
+
   List<Size>
     .filled_by(roster.animals.size, animal => animal)
     .filter(animal => @listed.has(animal) and role.suits(roster.animals[animal]))

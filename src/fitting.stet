@@ -1,7 +1,10 @@
 // Deciding which of the candidates for one role fit a lamb.
 import ./inheritance
+import ./packed
 import ./parents { Evidence }
 import ./quality { Percent }
+
+part proofs/fitting
 
 // An animal's results at the markers where parents are checked.
 pub data Sample { animal: Size, results: List<u64> }
@@ -26,6 +29,28 @@ pub data Named { animal: Size, evidence: Evidence }
 pub data Outcome { verdict: Verdict, named: List<Named> }
 
 pub fn decide(lamb: [u64], trials: [Trial], other: Side, limit: Percent) -> Outcome {
+  spec fit = trials.filter(trial => is_fit(trial, lamb, other, limit))
+  claim (result.verdict is :found) == (fit.size == 1)
+  claim (result.verdict is :several_fit) == (fit.size > 1)
+  claim if fit.size > 0 {
+    result.named.size == fit.size and every i, trial in fit { is_named(result.named[i], trial) }
+  }
+
+  claim (result.verdict is :too_few) == every trial in trials { trial.evidence.compared < 50 }
+  claim if result.verdict is :not_with_other | :none_fits {
+    any i, trial in trials {
+      is_nearest(trials, i, trials.size)
+        and result.named is [nearest]
+        and is_named(nearest, trial)
+        and (result.verdict is :not_with_other) == is_passing(trial.evidence, limit)
+    }
+  }
+
+  // A breeder who records a found parent won't then see it reported.
+  claim if result.verdict is :found {
+    result.named is [parent] and is_passing(parent.evidence, limit)
+  }
+
   mates = other.mates(limit)
   fitting = trials.filter(trial => trial.fits(lamb, mates, limit))
   if not fitting.is_empty() {
@@ -45,24 +70,41 @@ fn Trial.named(self) -> Named { Named { animal: @candidate.animal, evidence: @ev
 fn Trial.passes(self, limit: Percent) -> Bool { parents.judge(@evidence, limit) is :consistent }
 
 fn Side.mates(self, limit: Percent) -> List<[u64]> {
+  claim are_mates(result, self, limit)
+
   if not @confirmed.is_empty() { return @confirmed.map(parent => parent.results[..]) }
   @trials.filter(trial => trial.passes(limit)).map(trial => trial.candidate.results[..])
 }
 
 fn Trial.fits(self, lamb: [u64], mates: [[u64]], limit: Percent) -> Bool {
+  claim every other: Side {
+    if are_mates(mates, other, limit) { result == is_fit(self, lamb, other, limit) }
+  }
+
   @passes(limit)
     and (mates.is_empty() or mates.any(mate => agree(lamb, @candidate.results, mate, limit)))
 }
 
 // Two parents are allowed twice the limit, which needn't itself be a percentage.
 fn agree(lamb: [u64], candidate: [u64], mate: [u64], limit: Percent) -> Bool {
+  claim result == are_agreed(lamb, candidate, mate, limit)
+
   evidence = inheritance.compare_with_both(lamb, candidate, mate)
   not quality.exceeds(evidence.conflicts, 2 * evidence.compared, limit)
 }
 
 fn find_nearest(trials: [Trial]) -> Size? {
+  claim (result is none) == every trial in trials { trial.evidence.compared < 50 }
+  claim if result is some(best) { is_nearest(trials, best, trials.size) }
+
   var nearest: Size? = none
   for at, trial in trials {
+    invariant if nearest is some(best) {
+      is_nearest(trials, best, at)
+    } else {
+      every i in 0..at { trials[i].evidence.compared < 50 }
+    }
+
     if trial.evidence.compared < parents.min_compared { continue }
     if nearest is some(best) and not is_nearer(trial.evidence, trials[best].evidence) { continue }
     nearest = at

@@ -181,7 +181,7 @@ pub fn judge(evidence: Evidence, limit: Percent) -> Verdict {
 
   // No parent is doubted without a conflict, or confirmed without evidence.
   claim if evidence.conflicts == 0 { result is not :mismatch }
-  claim if result is :consistent { evidence.compared >= 50 }
+  claim (result is :consistent) == (result is not :mismatch and evidence.compared >= 50)
 
   if quality.exceeds(evidence.conflicts, evidence.compared, limit) {
     :mismatch
@@ -356,7 +356,7 @@ pub fn conflicting(lamb: u64, parent: u64) -> LaneSet {
 }
 
 // A parent passes on one of its two variants, and the other parent may pass on either.
-spec fn could_inherit(lamb: packed.Genotype, parent: packed.Genotype) -> Bool {
+pub spec fn could_inherit(lamb: packed.Genotype, parent: packed.Genotype) -> Bool {
   lamb_copies = lamb.copies else return true
   parent_copies = parent.copies else return true
   (parent_copies >= 1 and lamb_copies - 1 is 0 | 1) or (parent_copies <= 1 and lamb_copies is 0 | 1)
