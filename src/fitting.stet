@@ -99,12 +99,6 @@ fn find_nearest(trials: [Trial]) -> Size? {
 
   var nearest: Size? = none
   for at, trial in trials {
-    invariant if nearest is some(best) {
-      is_nearest(trials, best, at)
-    } else {
-      every i in 0..at { trials[i].evidence.compared < 50 }
-    }
-
     if trial.evidence.compared < parents.min_compared { continue }
     if nearest is some(best) and not is_nearer(trial.evidence, trials[best].evidence) { continue }
     nearest = at

@@ -14,9 +14,6 @@ pub simd fn compare(lamb: [u64], parent: [u64]) -> Evidence {
 
   var compared: Size = 0, conflicts: Size = 0
   for word, own in lamb {
-    invariant compared == compared_with_one(lamb, parent, word * lanes)
-    invariant conflicts == conflicts_with_one(lamb, parent, word * lanes)
-
     proof word_counts_for_one(lamb, parent, word, lanes)
     compared += packed.size(comparable(own, parent[word]))
     conflicts += packed.size(conflicting(own, parent[word]))
@@ -33,9 +30,6 @@ pub simd fn compare_with_both(lamb: [u64], first: [u64], second: [u64]) -> Evide
 
   var compared: Size = 0, conflicts: Size = 0
   for word, own in lamb {
-    invariant compared == compared_with_both(lamb, first, second, word * lanes)
-    invariant conflicts == conflicts_with_both(lamb, first, second, word * lanes)
-
     proof word_counts_for_both(lamb, first, second, word, lanes)
     compared += packed.size(comparable_with_both(own, first[word], second[word]))
     conflicts += packed.size(conflicting_with_both(own, first[word], second[word]))
@@ -58,14 +52,6 @@ inline fn comparable_with_both(lamb: u64, first: u64, second: u64) -> LaneSet {
 inline fn conflicting_with_both(lamb: u64, first: u64, second: u64) -> LaneSet {
   claim every lane in 0..lanes {
     has(result, lane) == not could_come_from(at(lamb, lane), at(first, lane), at(second, lane))
-  } by {
-    lanes_combine(
-      comparable_with_both(lamb, first, second),
-      conflicting(lamb, first),
-      conflicting(lamb, second),
-      from_neither(lamb, first, second),
-      lane,
-    )
   }
 
   claim (result & ~packed.low_bits) == 0

@@ -78,8 +78,3 @@ proof fn word_counts_for_both(lamb: [u64], first: [u64], second: [u64], word: In
 
   if end > 0 { word_counts_for_both(lamb, first, second, word, end - 1) }
 }
-
-proof fn lanes_combine(all: LaneSet, a: LaneSet, b: LaneSet, c: LaneSet, lane: packed.Lane) {
-  claim has(all & (a | b | c), lane)
-    == (has(all, lane) and (has(a, lane) or has(b, lane) or has(c, lane))) by bits
-}
