@@ -2,7 +2,8 @@
 
 Merges sheep genotype tables from different laboratories into one. It transposes tables that are
 arranged by animal, corrects reversed coding, drops unreliable markers, and reports lambs whose
-results conflict too often with a recorded parent's.
+results conflict too often with a recorded parent's. Given the rams and ewes that were mated, it also
+finds the parents that are wrong or unrecorded.
 
 A table is a PLINK 1 `.bed` file, by animal or by marker, with its `.bim` and `.fam` beside it.
 
@@ -35,6 +36,7 @@ The merge prints:
 | `conflicts.csv` | Each result that became missing, with what each table gave, in the merged coding |
 | `disputed.csv` | Animals whose sire, dam, sex or phenotype differs between tables |
 | `dropped.csv` | Each marker that was left out, and why |
+| `found.csv` | Only with `--candidates`: the outcome of each search for a parent |
 | `parents.csv` | A verdict on every recorded parent, with mismatches first |
 | `reversed.csv` | Each kept marker whose coding was reversed, and in which table |
 
@@ -46,6 +48,7 @@ The merge prints:
 | `--same-strand` | | Says that all tables read the same DNA strand, so that A/T against T/A is reversed and not dropped. The same goes for C/G, 1/4 and 2/3 |
 | `--ignore-flock` | | Matches animals and parents by their tags alone, for laboratories that name flocks differently. A table that lists one tag under two flocks is refused |
 | `--check-unplaced` | | Says that no unplaced marker is on X, Y or MT, so that parents are checked at those too |
+| `--candidates FILE` | | Searches for lambs' parents among the rams and ewes that the file lists |
 | `--by-animal` | | Arranges the merged table by animal, and not by marker |
 
 Parents are checked at the kept markers on chromosomes 1 to 26 and XY. Some parentage panels give no
@@ -72,8 +75,47 @@ last markers, and shift the names after them.
 A run that's interrupted or killed leaves a hidden folder, `.partial-tree-of-NAME`, beside its
 output. The next run with the same `--out` removes it, or you can.
 
-A command exits with 0 if the work is done, whatever it found, with 1 for an invalid table, 2 for a wrong
-option or an unreadable file, and 3 if the output couldn't be written. NOTES.md has the finer rules.
+A command exits with 0 if the work is done, whatever it found, with 1 for an invalid table or file of
+candidates, 2 for a wrong option or an unreadable file, and 3 if the output couldn't be written.
+NOTES.md has the finer rules.
+
+## Finding parents
+
+The file for `--candidates` has a flock and a tag on each line, spaced as in a `.fam`. Further fields,
+empty lines and repeats are ignored, and `--ignore-flock` applies. A candidate whose merged sex is 1
+is tried as a sire, and 2 as a dam, for lambs of every flock. Any other, or one that's in no table,
+is named on standard error and isn't tried.
+
+Every merged animal that the file doesn't list gets a search for each role in which it has no
+consistent recorded parent, if there's a candidate to try. A search only reports, and changes neither
+the merged table nor the other lists.
+
+**Results can't tell a parent from an unrecorded child.** A candidate is never tried as a parent of
+its own recorded parent. But if a ram's dam isn't recorded, or is recorded wrongly, he can be found
+as her sire. Check the animals' ages before you record what's found.
+
+- A candidate *passes* if it would be consistent as a recorded parent, which takes 50 markers.
+- Its *mates* are the lamb's consistent recorded parents in the other role or, if there are none, the
+  candidates that pass in that role.
+- It *agrees* with a mate unless the lamb's copies couldn't come from one variant of each at more than
+  twice `--max-parent-conflicts` of the checked markers where all three have results.
+- It *fits* if it passes, and either has no mates or agrees with at least one.
+
+| Verdict in `found.csv` | When | Who is named |
+|-|-|-|
+| `found` | Exactly one fits | That one |
+| `several fit` | More do | Each, in a row of its own |
+| `too few markers` | None was compared at 50 markers | Nobody |
+| `not with the other parent` | None fits, but the nearest passes | The nearest |
+| `none fits` | None passes | The nearest |
+
+The nearest has the lowest share of conflicts of those compared at 50 markers or more, and on a tie
+comes first in the merged table. A row's numbers are for the lamb and that candidate alone. The
+summary ends with:
+
+    Searches unresolved: 2
+    Parents found: 1
+      hill Fern fits sire dale Bruce
 
 ## Time and memory
 
@@ -83,6 +125,7 @@ cores with AVX-512, with the tables in the system's cache:
 | Command | Time | Memory |
 |-|-|-|
 | `merge` | 0.3 to 0.4 s | 440 MB |
+| `merge --candidates`, with 200 rams and 30,000 lambs to search | 3 to 4 s | 1.25 GB |
 | `transpose` of the merged table | 0.3 to 0.4 s | 210 MB |
 
 Just writing and syncing that much took 0.27 s, so a slower disk will set the pace.
@@ -93,6 +136,12 @@ goes. With `--by-animal` it holds the merged table too, so if memory is short, m
 
 A table by animal is read once more if its `.bim` has a 0/0 line without results. With such a line
 for one marker in 50 in every table, the yearly merge takes about 0.1 s longer.
+
+With `--candidates` the tables are merged twice: once to see who needs a search, and again to save the
+output and keep the results of those animals, their consistent parents and the candidates. That's
+13.5 KB for each at 54,000 markers, and twice that for a candidate. The time grows with the lambs
+searched times the candidates tried. The search above takes 8 s without AVX-512. If its lambs have no
+recorded dams either, and 20,000 ewes are listed too, it takes about 2 minutes and 1.6 GB with it.
 
 To time it yourself:
 
@@ -180,6 +229,24 @@ Proved:
 Passing each of those steps its inputs is only tested, as are reading a chromosome's name, finding a
 lamb's parents among the animals, and reporting the verdicts.
 
+### Searches (rules 10 and 11)
+
+Proved:
+
+- The candidates for a role depend on which animals the file names, and not on its order or repeats.
+  They're in the merged table's order.
+- The results that are kept of an animal are its merged ones at just the markers where parents are
+  checked, given each strip's results and those markers.
+- A lamb is compared with one candidate, or with a candidate and its mate, at just the markers where
+  they all have results. The conflicts counted are just those that it couldn't have inherited.
+- Given the candidates that were tried, their counts and the lamb's consistent parents, a parent is
+  found exactly when it's the only one that fits. Each other verdict, and who is named, follows the
+  table in "Finding parents".
+
+Passing each of those steps its inputs is only tested. So are reading the file, matching its names
+and sexes, choosing who gets a search and who is tried, writing `found.csv` and the summary, and that
+a search changes no other output.
+
 ### Files (rule 7)
 
 It's proved that the program only changes files through the library's call that saves a whole
@@ -192,6 +259,6 @@ that you gave, is only tested.
 Every file that a merge saves, and all that it prints, is compared with a plain version in
 src/plain_merge.tests, on generated tables. Simulations vary the order of the cores and fail the
 disk. test/large.py runs the built program on a bred flock of 8,000 animals at 54,000 markers, with
-several numbers of cores.
+several numbers of cores, and has it find the parents that are wrong or left out.
 
 Indexes, sizes and overflows are checked as the program runs, where the compiler can't rule them out.
