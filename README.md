@@ -140,8 +140,9 @@ for one marker in 50 in every table, the yearly merge takes about 0.1 s longer.
 With `--candidates` the tables are merged twice: once to see who needs a search, and again to save the
 output and keep the results of those animals, their consistent parents and the candidates. That's
 13.5 KB for each at 54,000 markers, and twice that for a candidate. The time grows with the lambs
-searched times the candidates tried. The search above takes 8 s without AVX-512. If its lambs have no
-recorded dams either, and 20,000 ewes are listed too, it takes about 2 minutes and 1.6 GB with it.
+searched times the candidates tried. The search above was timed on a slower machine, where the plain
+merge took 0.9 s. If its lambs have no recorded dams either, and 20,000 ewes are listed too, it takes
+about 2 minutes and 1.6 GB. Without AVX-512, the search among 200 rams takes 8 s.
 
 To time it yourself:
 
