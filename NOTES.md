@@ -2,10 +2,12 @@
 
 ## Open questions about the spec
 
-- **Should agreeing with a mate need a minimum of markers?** None was given, so a candidate agrees with
-  a mate even if they and the lamb have no marker in common, as can happen with different chips.
-- **Should a search that ends in `too few markers` suggest `--check-unplaced`?** Only a recorded parent
-  with too few does.
+- **What should `--flip-strands` do at A/T and C/G markers?** Their paired variants are their own,
+  swapped. Read literally, the ticket would reverse A/T against A/T, which breaks rule 3, and take T/A
+  as it is, though it may count the opposite variant. So the option changes nothing there: A/T against
+  A/T is taken as it is, and against T/A the marker is dropped.
+- **Should it drop A/T against A/T too?** From a laboratory that read the other strand, that line
+  counts the opposite variant, and nothing in it shows so. It's kept, as it is without the option.
 
 ## Rules that must always hold
 
@@ -48,8 +50,15 @@ Markers
 - A line is *blank* if it names neither variant and has no count for any animal. It has no say in the
   variants, and is never reversed. Its place counts, and its animals count as tested.
 - A marker is dropped if all its lines are blank, if another line names no variant or one twice, if
-  the variants differ, or if the chromosomes do. Strands are never flipped, so A/G against T/C is
-  dropped.
+  the variants differ, or if the chromosomes do. Without `--flip-strands`, A/G against T/C is dropped.
+- A line's *paired* variants have A and T exchanged, and C and G. With `--flip-strands`, a line that
+  would have different variants is *flipped* if the merged line names two single bases, and its paired
+  variants fit those. It's taken as it is if they're on the same sides, and reversed if they aren't.
+- Each line is flipped or not by itself, whatever the rest of its table shows. A marker with flipped
+  lines counts once in `Markers flipped`, and only if it's kept.
+- `reversed.csv` has the merged line's letters, so C/T against A/G is listed as G there and A now.
+  `dropped.csv` has each line's own.
+- `--flip-strands` with `--same-strand` is refused before any file is read.
 - A/T against T/A could be the same coding read from the other strand, so the marker is dropped unless
   `--same-strand` is given. The same goes for C/G, and for longer variants, as in AC/GT against GT/AC.
 - The single digits 1 and 4, and 2 and 3, are paired as A and T are. 1/2 against 2/1 is reversed.
@@ -90,6 +99,9 @@ Searches, with `--candidates`
   An animal gets no search for a role whose candidates are all its recorded children.
 - A candidate that isn't tried for a lamb doesn't pass, so it isn't a mate on that account.
 - A consistent recorded parent is a mate whatever its sex, and even if it's the candidate itself.
+- Agreeing with a mate needs no minimum of markers.
+- A search that ends in `too few markers` brings the hint about `--check-unplaced`, as a recorded parent
+  does. It's printed once at most, and only if the option would bring in a kept marker.
 - Of two candidates that are equally near, the earliest is the first in the merged table.
 
 Output
