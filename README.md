@@ -55,7 +55,8 @@ Parents are checked at the kept markers on chromosomes 1 to 26 and XY. Some pare
 places, so `--check-unplaced` checks everywhere but X, Y and MT. That brings in chromosome `0`, and
 any that the program doesn't know, such as `OAR_X`, `NC_056080.1` or `31`. **If some of those markers
 really are on X, Y or MT, a true parent can be reported,** since a ram lamb has no X from his sire. If
-a parent has too few markers and the option would bring in more, a line on standard error says so.
+a recorded parent or a search has too few markers and the option would bring in more, one line on
+standard error says so.
 
 Chromosome numbers are a sheep's. **If a laboratory numbers X, Y and MT as 23, 24 and 26,** as PLINK
 does for people, parents are checked there, so renumber those first. Rename autosomes such as `OAR_1`
@@ -98,7 +99,8 @@ as her sire. Check the animals' ages before you record what's found.
 - Its *mates* are the lamb's consistent recorded parents in the other role or, if there are none, the
   candidates that pass in that role.
 - It *agrees* with a mate unless the lamb's copies couldn't come from one variant of each at more than
-  twice `--max-parent-conflicts` of the checked markers where all three have results.
+  twice `--max-parent-conflicts` of the checked markers where all three have results. That needs no
+  minimum of markers, so it agrees even if the three have none in common.
 - It *fits* if it passes, and either has no mates or agrees with at least one.
 
 | Verdict in `found.csv` | When | Who is named |

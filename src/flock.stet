@@ -187,9 +187,11 @@ pub fn Plan.outcome(self) -> Flock {
   }
 }
 
-// Whether a parent has too few markers, and `check_unplaced` would bring in more.
+// Whether a parent or a search has too few markers, and `check_unplaced` would bring in more.
 pub fn Flock.could_use_unplaced(self) -> Bool {
-  @parents.count(:too_few) > 0 and @kept.any(marker => {
+  has_too_few = @parents.count(:too_few) > 0
+    or (@searches is some(all) and all.any(search => search.outcome.verdict is :too_few))
+  has_too_few and @kept.any(marker => {
     marker.chromosome.comes_from_both_parents(check_unplaced: true)
       and not marker.chromosome.comes_from_both_parents(@rules.check_unplaced)
   })

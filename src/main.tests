@@ -865,6 +865,23 @@ test "a search follows --ignore-flock and --check-unplaced, and needs 50 markers
   })
 }
 
+test "a search with too few markers suggests --check-unplaced as a parent does, and just once"
+    with scenarios {
+  with_tool(() => {
+    (chromosome, option, verdict, stderr) = each(
+      ("0", "", "too few markers", advice),
+      ("0", " --check-unplaced", "found", ""),
+      ("X", "", "too few markers", ""),
+    )
+    (fern, gorse) = ("hill Fern 0 0 2", "hill Gorse {each("0", "Angus")} 0 1")
+    write_family("a", [("hill Angus 0 0 1", "01"), (fern, "11"), (gorse, "11")], chromosome)
+    write_file("mated.txt", "hill Angus\n")
+    run = run_command("merge a.bed --candidates mated.txt --out all{option}")
+    expect report("all/found.csv")[0].ends_with(verdict)
+    expect (run.exit_code, run.stderr) == (0, stderr)
+  })
+}
+
 test "a sire and dam together may conflict at twice the limit, and no more" with scenarios {
   with_tool(() => {
     (angus, daisy) = ("0000" + "02".repeat(28), "0000" + "20".repeat(28))

@@ -409,9 +409,6 @@ pub fn merged(labs: [Lab], options: Options) -> Output {
 
   for lines in merge.animals { list_records(lines, edit out) }
   parents = merge.list_parents(kept, edit out)
-  out.suggests_unplaced = not options.check_unplaced
-    and kept.any(marker => marker.is_unplaced())
-    and out.lines["parents.csv"].any(row => row.ends_with("too few markers"))
   out.bed = bed(kept, merge.animals.size, options.by_animal)
   out.summary = """
     Animals: {merge.animals.size}
@@ -428,6 +425,10 @@ pub fn merged(labs: [Lab], options: Options) -> Output {
     out.summary.add(ending)
   }
 
+  verdicts = out.lines["parents.csv"] + (out.lines.get("found.csv") else [])
+  out.suggests_unplaced = not options.check_unplaced
+    and kept.any(marker => marker.is_unplaced())
+    and verdicts.any(row => row.ends_with("too few markers"))
   out
 }
 
