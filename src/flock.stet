@@ -13,9 +13,10 @@ import ./records { Animal, Marker, Name }
 import ./relay
 import ./searches { Search, Searches }
 import ./uniform
+import ./variants { Strands }
 
 pub data Rules {
-  same_strand: Bool,
+  strands: Strands,
   ignore_flock: Bool,
   check_unplaced: Bool,
   markers: MarkerLimits,
@@ -110,7 +111,7 @@ pub fn Plan.new(take inputs: Inputs, mated: [Name]?) -> Plan {
   var roster = Roster.of([], rules.ignore_flock), pedigree = Pedigree.of(roster)
   _ = parallel.both_complete(
     () => {
-      lineup = markers.line_up(inputs.markers, inputs.blank_lines, rules.same_strand)
+      lineup = markers.line_up(inputs.markers, inputs.blank_lines, rules.strands)
       places = lineup.places(inputs.markers)
     },
     () => {

@@ -64,7 +64,7 @@ TransposeOptions is cli.Cli { out as "--out FOLDER" }
 
 fn MergeOptions.rules(self) -> flock.Rules {
   flock.Rules {
-    same_strand: @same_strand,
+    strands: if @same_strand { :same } else { :unstated },
     ignore_flock: @ignore_flock,
     check_unplaced: @check_unplaced,
     markers: quality.MarkerLimits { max_missing: @max_missing, max_conflicts: @max_conflicts },

@@ -1,7 +1,7 @@
 // Lining up the markers of several tables by name.
 import parallel
 import ./records { Marker }
-import ./variants { Variants }
+import ./variants { Strands, Variants }
 
 part proofs/markers
 
@@ -80,13 +80,13 @@ spec fn Lineup.is_coded_by(
   self,
   tables: [List<Marker>],
   blank_lines: [Set<Size>],
-  same_strand: Bool,
+  strands: Strands,
 ) -> Bool {
   every merged in @merged {
     every source in merged.sources {
       tables.get(source.table) is some(lines)
         and lines.get(source.row) is some(line)
-        and is_coded(line, source.is_reversed, merged.marker, same_strand)
+        and is_coded(line, source.is_reversed, merged.marker, strands)
         and (Variants.parse(line.counted, line.other).is_clear()
           or is_among(blank_lines, source.table, source.row))
     }
@@ -109,18 +109,18 @@ spec fn has_line(descriptions: [Description], table: Int, row: Int) -> Bool {
 
 // `tables` has each table's markers, and `blank_lines` the rows of those that are blank. The merged
 // ones come in the order of their places.
-pub fn line_up(tables: [List<Marker>], blank_lines: [Set<Size>], same_strand: Bool) -> Lineup {
+pub fn line_up(tables: [List<Marker>], blank_lines: [Set<Size>], strands: Strands) -> Lineup {
   // Every line of every table is merged, or else it's listed as mismatched.
   claim every table, markers in tables {
     every row in 0..markers.size { result.has_line(table, row) }
   }
 
-  claim result.is_coded_by(tables, blank_lines, same_strand)
+  claim result.is_coded_by(tables, blank_lines, strands)
 
   (descriptions, unsorted) = group_by_name(tables, blank_lines)
   groups = sorted_by_place(unsorted, descriptions)
   batches = parallel.filled_by(groups.size.ceil_div(batch_size), batch => {
-    reconcile_all(groups[batch * batch_size..].first_items(batch_size), descriptions, same_strand)
+    reconcile_all(groups[batch * batch_size..].first_items(batch_size), descriptions, strands)
   })
 
   prove every table, markers in tables {
@@ -270,8 +270,8 @@ fn sorted_by_place(groups: [Group], descriptions: [Description]) -> List<Group> 
   sorted
 }
 
-fn reconcile_all(groups: [Group], all: [Description], same_strand: Bool) -> Lineup {
-  claim every merged in result.merged { merged.is_from(all, same_strand) }
+fn reconcile_all(groups: [Group], all: [Description], strands: Strands) -> Lineup {
+  claim every merged in result.merged { merged.is_from(all, strands) }
   claim every table: Size {
     every row: Size {
       if is_grouped(groups, all, table, row) { result.has_line(table, row) }
@@ -290,7 +290,7 @@ fn reconcile_all(groups: [Group], all: [Description], same_strand: Bool) -> Line
   lineup.merged.reserve(groups.size)
   for group in groups {
     descriptions = all[group.start..group.end]
-    merged = reconcile(descriptions, same_strand) catch mismatch {
+    merged = reconcile(descriptions, strands) catch mismatch {
       name = descriptions[0].marker.name
       lineup.mismatched.push(Mismatched { name, mismatch, descriptions: copy descriptions })
       continue
@@ -332,11 +332,11 @@ fn first_placed(descriptions: [Description]) -> Description {
 }
 
 // Whether a table's line shows that it counts the same variant as the merged line, or the opposite.
-spec fn is_coded(line: Marker, is_reversed: Bool, merged: Marker, same_strand: Bool) -> Bool {
+spec fn is_coded(line: Marker, is_reversed: Bool, merged: Marker, strands: Strands) -> Bool {
   reference = Variants.parse(merged.counted, merged.other)
   described = Variants.parse(line.counted, line.other)
   if is_reversed {
-    variants.shows_opposite(reference, described, same_strand)
+    variants.shows_opposite(reference, described, strands)
   } else {
     variants.shows_same(reference, described)
   }
@@ -344,7 +344,7 @@ spec fn is_coded(line: Marker, is_reversed: Bool, merged: Marker, same_strand: B
 
 // The first description that names both variants sets the coding, and the first that names a
 // chromosome sets the place. Positions may differ, as they do between versions of the genome.
-fn reconcile(descriptions: [Description], same_strand: Bool) -> MergedMarker {
+fn reconcile(descriptions: [Description], strands: Strands) -> MergedMarker {
   require not descriptions.is_empty()
 
   // Each description becomes a source, which is reversed only if it shows that it has to be.
@@ -352,7 +352,7 @@ fn reconcile(descriptions: [Description], same_strand: Bool) -> MergedMarker {
     result.sources.size == descriptions.size and every i, each in descriptions {
       result.sources[i].table == each.table
         and result.sources[i].row == each.row
-        and is_coded(each.marker, result.sources[i].is_reversed, result.marker, same_strand)
+        and is_coded(each.marker, result.sources[i].is_reversed, result.marker, strands)
     }
   }
 
@@ -375,7 +375,7 @@ fn reconcile(descriptions: [Description], same_strand: Bool) -> MergedMarker {
   claim if first.variants().is_complete() and every each in descriptions {
     each.variants().is_clear()
       and (variants.shows_same(first.variants(), each.variants())
-        or variants.shows_opposite(first.variants(), each.variants(), same_strand))
+        or variants.shows_opposite(first.variants(), each.variants(), strands))
       and (each.chromosome() is :unplaced or each.chromosome() == first.chromosome())
   } {
     succeeds
@@ -406,7 +406,7 @@ fn reconcile(descriptions: [Description], same_strand: Bool) -> MergedMarker {
     else descriptions.first_where(each => each.variants().is_clear())
     else fail Mismatch.unclear_variants
   sources = descriptions.map(each => {
-    is_reversed = match variants.compare(reference.variants(), each.variants(), same_strand) {
+    is_reversed = match variants.compare(reference.variants(), each.variants(), strands) {
       :same => false
       :opposite => true
       :opposite_or_other_strand => fail Mismatch.unknown_strand

@@ -5,7 +5,7 @@ import ./records
 fn lined_up(bims: [Text], blank: [Size] = []) -> Lineup {
   var blank_lines = bims.map(_ => Set<Size>())
   for table in blank { blank_lines[table].add(0) }
-  line_up(bims.map(bim => records.parse_markers(bim)), blank_lines, same_strand: false)
+  line_up(bims.map(bim => records.parse_markers(bim)), blank_lines, strands: :unstated)
 }
 
 fn mismatch_of(first: Str, second: Str) -> Mismatch? {

@@ -75,7 +75,7 @@ fn plain_tally(labs: [Lab], name: Str, given: Map<(Text, Text), List<Int>>) -> T
 fn check_merge(files: [LabFiles], max_missing: quality.Percent = 100) {
   labs = files.map(each => each.parsed())
   lineup =
-    markers.line_up(labs.map(lab => lab.markers), labs.map(_ => Set<Size>()), same_strand: false)
+    markers.line_up(labs.map(lab => lab.markers), labs.map(_ => Set<Size>()), strands: :unstated)
   expect lineup.mismatched.is_empty()
   roster = Roster.of(labs.map(lab => lab.animals), ignore_flock: false)
   beds = labs.map(lab => {
@@ -162,7 +162,7 @@ test "with more strips than cores, whatever order they run in" {
 test "two strips' rows and findings stay in order, whichever is done first" {
   bim = List.filled_by(side + 1, i => "1 m{i} 0 {i} A G\n").join("")
   (described, animals) = ([records.parse_markers(bim)], [records.parse_animals("hill a 0 0 0 -9")])
-  lineup = markers.line_up(described, [Set()], same_strand: false)
+  lineup = markers.line_up(described, [Set()], strands: :unstated)
   roster = Roster.of(animals, ignore_flock: false)
   bytes = helpers.plain_bed(1, List<Text>.filled(side, "1") + ["-"])
   tables =
@@ -181,7 +181,7 @@ test "every strip's evidence about parents is counted once, whichever core found
   bim = List.filled_by(count, i => "1 m{i} 0 {i} A G\n").join("")
   described = [records.parse_markers(bim)]
   animals = [records.parse_animals("hill ram 0 0 1 -9\nhill ewe 0 0 2 -9\nhill lamb ram ewe 1 -9")]
-  lineup = markers.line_up(described, [Set()], same_strand: false)
+  lineup = markers.line_up(described, [Set()], strands: :unstated)
   roster = Roster.of(animals, ignore_flock: false)
   bytes = helpers.plain_bed(1, List<Text>.filled(count, "012"))
   tables = by_marker.load([BedFile.checked(:in_memory(bytes), 3, count)], lineup.places(described))
@@ -200,7 +200,7 @@ test "sampled results stay in order, without markers that are dropped or on X" {
     .join("")
   described = [records.parse_markers(bim)]
   animals = [records.parse_animals("hill ram 0 0 1 -9\nhill ewe 0 0 2 -9\nhill lamb 0 0 1 -9")]
-  lineup = markers.line_up(described, [Set()], same_strand: false)
+  lineup = markers.line_up(described, [Set()], strands: :unstated)
   roster = Roster.of(animals, ignore_flock: false)
   bytes = helpers.plain_bed(1, List<Text>.filled(side - 1, "012") + ["1-1", "201", "111"])
   tables =

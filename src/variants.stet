@@ -8,6 +8,9 @@ pub data Variants { counted: Variant?, other: Variant? }
 // In capitals. Nearly all are one letter, which needs no memory of its own.
 pub type Variant = letter(u8) | longer(Text)
 
+// What the user says about the DNA strands that the tables read.
+pub type Strands = unstated | same
+
 pub table Comparison {
   same
   opposite
@@ -38,24 +41,24 @@ pub spec fn shows_same(reference: Variants, described: Variants) -> Bool {
 }
 
 // A named variant has changed sides, no name says otherwise, and the strand can't explain it.
-pub spec fn shows_opposite(reference: Variants, described: Variants, same_strand: Bool) -> Bool {
+pub spec fn shows_opposite(reference: Variants, described: Variants, strands: Strands) -> Bool {
   (described.counted is not none or described.other is not none)
     and (described.counted is none or described.counted == reference.other)
     and (described.other is none or described.other == reference.counted)
-    and (same_strand or not could_be_other_strand(reference, described))
+    and (strands is :same or not could_be_other_strand(reference, described))
 }
 
-pub fn compare(reference: Variants, described: Variants, same_strand: Bool) -> Comparison {
+pub fn compare(reference: Variants, described: Variants, strands: Strands) -> Comparison {
   require reference.is_clear()
 
-  claim (result is :opposite) == shows_opposite(reference, described, same_strand)
+  claim (result is :opposite) == shows_opposite(reference, described, strands)
 
   // Results are never taken as they are if they count something else.
   claim (result is :same) == shows_same(reference, described)
 
   // Swapped variants are reversed, unless the other strand could explain them.
   claim if described.counted == reference.other and described.other == reference.counted {
-    if same_strand
+    if strands is :same
         or (reference.is_complete() and not could_be_other_strand(reference, described)) {
       result is :opposite
     }
@@ -64,7 +67,7 @@ pub fn compare(reference: Variants, described: Variants, same_strand: Bool) -> C
   if fits(described.counted, reference.counted) and fits(described.other, reference.other) {
     :same
   } else if fits(described.counted, reference.other) and fits(described.other, reference.counted) {
-    if same_strand or reference.tells_strands_apart() {
+    if strands is :same or reference.tells_strands_apart() {
       :opposite
     } else {
       :opposite_or_other_strand

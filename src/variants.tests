@@ -3,13 +3,13 @@ fn variants(text: Str) -> Variants {
   Variants.parse(counted, other else panic("a test's variants have a slash"))
 }
 
-fn compared(reference: Str, described: Str, same_strand: Bool = false) -> Comparison {
-  compare(variants(reference), variants(described), same_strand)
+fn compared(reference: Str, described: Str, strands: Strands = :unstated) -> Comparison {
+  compare(variants(reference), variants(described), strands)
 }
 
 expect compared("A/G", each("A/G", "a/g", "0/G", "A/.")) == :same
 expect compared("A/G", each("G/A", "g/a", "0/A", "G/0")) == :opposite
-expect compared("A/G", each("A/C", "G/C", "T/C", "C/T", "0/C"), each(false, true)) == :different
+expect compared("A/G", each("A/C", "G/C", "T/C", "C/T", "0/C"), each(Strands.all)) == :different
 expect compared("A/B", "B/A") == :opposite
 expect compared("AT/A", "A/AT") == :opposite
 
@@ -18,14 +18,14 @@ expect compared("A/T", each("T/A", "0/A")) == :opposite_or_other_strand
 expect compared("G/C", "C/G") == :opposite_or_other_strand
 expect compared("AC/GT", each("GT/AC", "gt/0")) == :opposite_or_other_strand
 expect compared("AC/TG", "TG/AC") == :opposite
-expect compared("AC/GT", "GT/AC", same_strand: true) == :opposite
+expect compared("AC/GT", "GT/AC", strands: :same) == :opposite
 expect compared("0/G", "G/0") == :opposite_or_other_strand
-expect compared("A/T", "T/A", same_strand: true) == :opposite
+expect compared("A/T", "T/A", strands: :same) == :opposite
 
 expect compared("1/2", "2/1") == :opposite
 expect compared("11/44", "44/11") == :opposite
 expect compared("1/T", "T/1") == :opposite
-expect compared("1/4", each("A/T", "T/A", "1/T"), each(false, true)) == :different
+expect compared("1/4", each("A/T", "T/A", "1/T"), each(Strands.all)) == :different
 
 expect not variants(each("0/0", "A/a", "./0")).is_clear()
 
@@ -36,11 +36,11 @@ fn in_digits(text: Str) -> Text {
 test "it makes no difference whether both tables write their bases as letters or as digits" {
   names: List<Text> = ["A", "C", "G", "T", "0"]
   pairs = names.flat_map(counted => names.map(other => "{counted}/{other}"))
-  same_strand = each(false, true)
+  strands = each(Strands.all)
   for reference in pairs.filter(pair => variants(pair).is_clear()) {
     for described in pairs {
-      expect compared(in_digits(reference), in_digits(described), same_strand)
-        == compared(reference, described, same_strand)
+      expect compared(in_digits(reference), in_digits(described), strands)
+        == compared(reference, described, strands)
     }
   }
 }

@@ -34,12 +34,12 @@ spec fn keeps_ranges(before: [Group], after: [Group]) -> Bool {
   }
 }
 
-spec fn MergedMarker.is_from(self, all: [Description], same_strand: Bool) -> Bool {
+spec fn MergedMarker.is_from(self, all: [Description], strands: Strands) -> Bool {
   every source in @sources {
     any each in all {
       each.table == source.table
         and each.row == source.row
-        and is_coded(each.marker, source.is_reversed, @marker, same_strand)
+        and is_coded(each.marker, source.is_reversed, @marker, strands)
         and (each.variants().is_clear() or each.is_blank)
     }
   }
