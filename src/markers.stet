@@ -8,8 +8,9 @@ part proofs/markers
 // One line of one table's .bim. A blank one names neither variant, and has no count for any animal.
 pub data Description { table: Size, row: Size, marker: read Marker, is_blank: Bool }
 
-// Where some of a merged marker's results come from.
-pub data Source { table: Size, row: Size, is_reversed: Bool }
+// Where some of a merged marker's results come from. A flipped line was read from the other strand,
+// which changes its letters and not its counts.
+pub data Source { table: Size, row: Size, is_reversed: Bool, is_flipped: Bool = false }
 
 pub data MergedMarker { marker: Marker, chromosome: Chromosome, sources: List<Source> }
 
@@ -86,7 +87,7 @@ spec fn Lineup.is_coded_by(
     every source in merged.sources {
       tables.get(source.table) is some(lines)
         and lines.get(source.row) is some(line)
-        and is_coded(line, source.is_reversed, merged.marker, strands)
+        and is_coded(line, source, merged.marker, strands)
         and (Variants.parse(line.counted, line.other).is_clear()
           or is_among(blank_lines, source.table, source.row))
     }
@@ -332,13 +333,14 @@ fn first_placed(descriptions: [Description]) -> Description {
 }
 
 // Whether a table's line shows that it counts the same variant as the merged line, or the opposite.
-spec fn is_coded(line: Marker, is_reversed: Bool, merged: Marker, strands: Strands) -> Bool {
+spec fn is_coded(line: Marker, source: Source, merged: Marker, strands: Strands) -> Bool {
   reference = Variants.parse(merged.counted, merged.other)
   described = Variants.parse(line.counted, line.other)
-  if is_reversed {
-    variants.shows_opposite(reference, described, strands)
-  } else {
-    variants.shows_same(reference, described)
+  match (source.is_reversed, source.is_flipped) {
+    (false, false) => variants.shows_same(reference, described)
+    (true, false) => variants.shows_opposite(reference, described, strands)
+    (false, true) => variants.shows_flipped(reference, described, strands)
+    (true, true) => variants.shows_flipped(reference.swapped(), described, strands)
   }
 }
 
@@ -352,7 +354,7 @@ fn reconcile(descriptions: [Description], strands: Strands) -> MergedMarker {
     result.sources.size == descriptions.size and every i, each in descriptions {
       result.sources[i].table == each.table
         and result.sources[i].row == each.row
-        and is_coded(each.marker, result.sources[i].is_reversed, result.marker, strands)
+        and is_coded(each.marker, result.sources[i], result.marker, strands)
     }
   }
 
@@ -370,12 +372,14 @@ fn reconcile(descriptions: [Description], strands: Strands) -> MergedMarker {
     succeeds
   }
 
-  // Nor is it dropped for being reversed, or for a table that leaves out a variant or its place.
+  // Nor is it dropped for being reversed or flipped, or for leaving out a variant or the place.
   spec first = descriptions[0]
   claim if first.variants().is_complete() and every each in descriptions {
     each.variants().is_clear()
       and (variants.shows_same(first.variants(), each.variants())
-        or variants.shows_opposite(first.variants(), each.variants(), strands))
+        or variants.shows_opposite(first.variants(), each.variants(), strands)
+        or variants.shows_flipped(first.variants(), each.variants(), strands)
+        or variants.shows_flipped(first.variants().swapped(), each.variants(), strands))
       and (each.chromosome() is :unplaced or each.chromosome() == first.chromosome())
   } {
     succeeds
@@ -406,14 +410,17 @@ fn reconcile(descriptions: [Description], strands: Strands) -> MergedMarker {
     else descriptions.first_where(each => each.variants().is_clear())
     else fail Mismatch.unclear_variants
   sources = descriptions.map(each => {
-    is_reversed = match variants.compare(reference.variants(), each.variants(), strands) {
-      :same => false
-      :opposite => true
+    comparison = variants.compare(reference.variants(), each.variants(), strands)
+    (is_reversed, is_flipped) = match comparison {
+      :same => (false, false)
+      :opposite => (true, false)
+      :flipped_same => (false, true)
+      :flipped_opposite => (true, true)
       :opposite_or_other_strand => fail Mismatch.unknown_strand
       :different => fail Mismatch.different_variants
     }
 
-    Source { table: each.table, row: each.row, is_reversed }
+    Source { table: each.table, row: each.row, is_reversed, is_flipped }
   })
 
   placed = first_placed(descriptions)

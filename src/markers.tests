@@ -2,10 +2,10 @@ import sim
 import ./records
 
 // The first line of each of the `blank` tables is blank.
-fn lined_up(bims: [Text], blank: [Size] = []) -> Lineup {
+fn lined_up(bims: [Text], blank: [Size] = [], strands: Strands = :unstated) -> Lineup {
   var blank_lines = bims.map(_ => Set<Size>())
   for table in blank { blank_lines[table].add(0) }
-  line_up(bims.map(bim => records.parse_markers(bim)), blank_lines, strands: :unstated)
+  line_up(bims.map(bim => records.parse_markers(bim)), blank_lines, strands)
 }
 
 fn mismatch_of(first: Str, second: Str) -> Mismatch? {
@@ -39,6 +39,25 @@ test "a later table supplies a variant or a place that the first leaves out" {
   merged = lined_up(["0 m 0 0 0 G", "3 m 0 40 G A"]).merged[0]
   expect merged.marker == records.parse_markers("3 m 0 40 G A")[0]
   expect merged.sources.map(source => source.is_reversed) == [true, false]
+}
+
+test "each line is flipped or not against the first that names both variants" {
+  lines: List<Text> = ["0 C", "A G", "C T", "G A", "0 0"]
+  merged = lined_up(lines.map(line => "1 m 0 1 {line}"), blank: [4], strands: :either).merged[0]
+  expect merged.marker == records.parse_markers("1 m 0 1 A G")[0]
+  expect merged.sources.map(source => source.is_flipped) == [true, false, true, false, false]
+  expect merged.sources.map(source => source.is_reversed) == [false, false, true, true, false]
+}
+
+test "flipping doesn't save a marker that has another mismatch" {
+  (line, mismatch) = each(
+    ("2 m 0 1 T C", Mismatch.different_chromosomes),
+    ("1 m 0 1 T T", Mismatch.unclear_variants),
+    ("1 m 0 1 0 0", Mismatch.unclear_variants),
+    ("1 m 0 1 T G", Mismatch.different_variants),
+  )
+  expect lined_up(["1 m 0 1 A G", "1 m 0 1 T C", line], strands: :either).mismatched[0].mismatch
+    == mismatch
 }
 
 test "a marker that only a later table places has all of that place" {

@@ -8,12 +8,15 @@ pub data Variants { counted: Variant?, other: Variant? }
 // In capitals. Nearly all are one letter, which needs no memory of its own.
 pub type Variant = letter(u8) | longer(Text)
 
-// What the user says about the DNA strands that the tables read.
-pub type Strands = unstated | same
+// What the user says about the DNA strands that the tables read. With `either`, a line that could
+// only have come from the other strand is flipped.
+pub type Strands = unstated | same | either
 
 pub table Comparison {
   same
   opposite
+  flipped_same
+  flipped_opposite
   opposite_or_other_strand
   different
 }
@@ -34,6 +37,8 @@ pub fn Variants.is_unnamed(self) -> Bool { @counted is none and @other is none }
 
 pub fn Variants.is_complete(self) -> Bool { @counted is not none and @other is not none }
 
+pub fn Variants.swapped(self) -> Variants { Variants { counted: @other, other: @counted } }
+
 // Every variant that's named is on the same side as in the reference.
 pub spec fn shows_same(reference: Variants, described: Variants) -> Bool {
   (described.counted is none or described.counted == reference.counted)
@@ -48,6 +53,17 @@ pub spec fn shows_opposite(reference: Variants, described: Variants, strands: St
     and (strands is :same or not could_be_other_strand(reference, described))
 }
 
+// The reference names two bases, and the line has their pairs on the same sides. It can't be read
+// as it's written, either way round, so only the other strand explains it.
+pub spec fn shows_flipped(reference: Variants, described: Variants, strands: Strands) -> Bool {
+  strands is :either
+    and reference.counted is some(:letter('A' | 'C' | 'G' | 'T'))
+    and reference.other is some(:letter('A' | 'C' | 'G' | 'T'))
+    and could_be_other_strand(reference, described)
+    and not shows_same(reference, described)
+    and not shows_same(reference.swapped(), described)
+}
+
 pub fn compare(reference: Variants, described: Variants, strands: Strands) -> Comparison {
   require reference.is_clear()
 
@@ -55,6 +71,21 @@ pub fn compare(reference: Variants, described: Variants, strands: Strands) -> Co
 
   // Results are never taken as they are if they count something else.
   claim (result is :same) == shows_same(reference, described)
+
+  claim (result is :flipped_same) == shows_flipped(reference, described, strands)
+  claim (result is :flipped_opposite) == shows_flipped(reference.swapped(), described, strands)
+
+  // A line is never reversed if it could count the same variant, on a strand that it may have read.
+  claim if result is :opposite | :flipped_opposite {
+    not shows_same(reference, described)
+      and (strands is :same or not could_be_other_strand(reference, described))
+  }
+
+  // Nor is it flipped and taken as it is if it could count the opposite one, on either strand.
+  claim if result is :flipped_same {
+    not shows_same(reference.swapped(), described)
+      and not could_be_other_strand(reference.swapped(), described)
+  }
 
   // Swapped variants are reversed, unless the other strand could explain them.
   claim if described.counted == reference.other and described.other == reference.counted {
@@ -72,9 +103,30 @@ pub fn compare(reference: Variants, described: Variants, strands: Strands) -> Co
     } else {
       :opposite_or_other_strand
     }
+  } else if strands is :either {
+    compare_flipped(reference, described)
   } else {
     :different
   }
+}
+
+// This is only for a line that doesn't fit as it's written. A/T and C/G pair with themselves, so
+// flipping them first would reverse A/T against A/T.
+fn compare_flipped(reference: Variants, described: Variants) -> Comparison {
+  counted = paired_base(reference.counted) else return :different
+  other = paired_base(reference.other) else return :different
+  if fits(described.counted, counted) and fits(described.other, other) {
+    :flipped_same
+  } else if fits(described.counted, other) and fits(described.other, counted) {
+    :flipped_opposite
+  } else {
+    :different
+  }
+}
+
+fn paired_base(variant: Variant?) -> Variant? {
+  :letter(base) = try variant else return none
+  if base is 'A' | 'C' | 'G' | 'T' { :letter(complement(base)) } else { none }
 }
 
 fn fits(described: Variant?, reference: Variant?) -> Bool {

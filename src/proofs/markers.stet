@@ -39,7 +39,7 @@ spec fn MergedMarker.is_from(self, all: [Description], strands: Strands) -> Bool
     any each in all {
       each.table == source.table
         and each.row == source.row
-        and is_coded(each.marker, source.is_reversed, @marker, strands)
+        and is_coded(each.marker, source, @marker, strands)
         and (each.variants().is_clear() or each.is_blank)
     }
   }
