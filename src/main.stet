@@ -41,10 +41,11 @@ data MergeOptions {
   max_conflicts: Percent = 10,  // or if more of those with several results have a conflict
   max_parent_conflicts: Percent = 1,  // report a lamb that conflicts with a parent more often
   same_strand: Bool,  // all tables read the same DNA strand, so A/T against T/A is reversed
+  flip_strands: Bool,  // keep markers that a table read from the other strand, as T/C against A/G
   ignore_flock: Bool,  // match animals and parents by their tags alone
   check_unplaced: Bool,  // check parents at every marker not known to be on X, Y or MT
   candidates: cli.File?,  // look for lambs' parents among the rams and ewes that this file lists
-}
+} where not (same_strand and flip_strands), "--same-strand and --flip-strands can't both be given"
 
 data TransposeOptions {
   out: cli.File,  // the folder to create
@@ -64,7 +65,7 @@ TransposeOptions is cli.Cli { out as "--out FOLDER" }
 
 fn MergeOptions.rules(self) -> flock.Rules {
   flock.Rules {
-    strands: if @same_strand { :same } else { :unstated },
+    strands: if @same_strand { :same } else if @flip_strands { :either } else { :unstated },
     ignore_flock: @ignore_flock,
     check_unplaced: @check_unplaced,
     markers: quality.MarkerLimits { max_missing: @max_missing, max_conflicts: @max_conflicts },

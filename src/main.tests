@@ -995,3 +995,144 @@ test "so does one with several strips, and every verdict" with scenarios {
     expect Set.of(rows.map(row => row.split(',').list()[7])).size == 5
   })
 }
+
+// The markers m1, m2 and so on, on chromosome 1, with variants such as "A G".
+fn bim_of(variants: [Text]) -> Text {
+  List.filled_by(variants.size, i => "1 m{i + 1} 0 {i + 1} {variants[i]}\n").join("")
+}
+
+// The second table has m1 and m2 on the other strand, m2 and m4 reversed, and other variants at m5.
+fn write_both_strands() {
+  write_table(
+    "a",
+    bim_of(["A G", "A G", "A C", "A C", "A G"]),
+    "hill Angus 0 0 1 -9\nhill Daisy 0 0 2 -9\n",
+    plain_bed(by_marker, ["20", "12", "01", "12", "20"]),
+  )
+  write_table(
+    "b",
+    bim_of(["T C", "C T", "A C", "C A", "T G"]),
+    "hill Daisy 0 0 2 -9\nhill Fern 0 0 2 -9\n",
+    plain_bed(by_marker, ["02", "02", "12", "00", "01"]),
+  )
+}
+
+const nothing_else = """
+  Conflicting results: 0
+  Disputed records: 0
+  Parents consistent: 0
+  Parents that couldn't be checked: 0
+  Parents mismatched: 0
+
+  """
+
+test "markers from the other strand are only kept with --flip-strands" with scenarios {
+  with_tool(() => {
+    write_both_strands()
+    expect run_command("merge a.bed b.bed --flip-strands --out all") == CommandResult {
+      stdout: "Animals: 3\nMarkers kept: 4\nMarkers dropped: 1\nMarkers reversed: 2\n"
+        + "Markers flipped: 2\n{nothing_else}",
+    }
+
+    expect run_command("show all/table.bed").stdout.lines() == [
+      "marker\thill:Angus\thill:Daisy\thill:Fern",
+      "m1:A\t2\t0\t2",
+      "m2:A\t1\t2\t0",
+      "m3:A\t0\t1\t2",
+      "m4:A\t1\t2\t2",
+    ]
+    expect report("all/reversed.csv") == ["m2,b,G,A", "m4,b,C,A"]
+    expect report("all/dropped.csv") == ["m5,different variants,A/G at 1:5 in a | T/G at 1:5 in b"]
+
+    expect run_command("merge a.bed b.bed --out plain").stdout
+      == "Animals: 3\nMarkers kept: 2\nMarkers dropped: 3\nMarkers reversed: 1\n{nothing_else}"
+  })
+}
+
+test "only a marker with two single bases is flipped, and it counts once" with scenarios {
+  with_tool(() => {
+    write_table(
+      "a",
+      bim_of(["0 C", "A G", "A C", "1 2", "AC G", "0 G", "A G"]),
+      "hill Angus 0 0 1 -9",
+      plain_bed(by_animal, ["0210100"]),
+    )
+    write_table(
+      "b",
+      bim_of(["A G", "c 0", "g t", "4 3", "GT C", "0 C"]) + "2 m7 0 7 T C",
+      "hill Daisy 0 0 2 -9",
+      plain_bed(by_animal, ["1221102"]),
+    )
+    write_table("c", bim_of(["C T", "0 T", "T G"]), "hill Fern 0 0 2 -9", plain_bed(by_animal, [
+      "002",
+    ]))
+    expect run_command("merge a.bed b.bed c.bed --flip-strands --out all").stdout
+      == "Animals: 3\nMarkers kept: 3\nMarkers dropped: 4\nMarkers reversed: 3\n"
+        + "Markers flipped: 3\n{nothing_else}"
+    expect run_command("show all/table.bed").stdout
+      == "marker\thill:Angus\thill:Daisy\thill:Fern\nm1:A\t0\t1\t2\nm2:A\t2\t0\t2\nm3:A\t1\t0\t2\n"
+  })
+}
+
+test "--flip-strands neither reverses A/T against A/T, nor keeps it against T/A" with scenarios {
+  with_tool(() => {
+    (fam, bed) = ("hill Angus 0 0 1 -9", plain_bed(by_animal, ["2222"]))
+    write_table("a", bim_of(["A T", "C G", "A T", "C G"]), fam, bed)
+    write_table("b", bim_of(["A T", "0 G", "T A", "G 0"]), fam, bed)
+    expect run_command("merge a.bed b.bed --flip-strands --out all").stdout
+      == "Animals: 1\nMarkers kept: 2\nMarkers dropped: 2\nMarkers reversed: 0\n"
+        + "Markers flipped: 0\n{nothing_else}"
+    expect read_file_bytes("all/table.bed") == plain_bed(by_marker, ["2", "2"])
+    expect report("all/dropped.csv") == [
+      "m3,reversed or on the other strand,A/T at 1:3 in a | T/A at 1:3 in b",
+      "m4,reversed or on the other strand,C/G at 1:4 in a | G/0 at 1:4 in b",
+    ]
+  })
+}
+
+test "flipped markers are pooled, judged and used for parents as any others are" with scenarios {
+  with_tool(() => {
+    write_family("a", [("hill Angus 0 0 1", "002211"), ("hill Bruce 0 0 1", "220011")])
+    var rows = List<Text>.filled_by(60, i => ["021", "202", "202", "021", "111", "110"][i % 6])
+    rows[0] = "121"
+    write_table(
+      "b",
+      bim_of(List<Text>.filled_by(60, i => ["T C", "C T"][i % 2])),
+      "hill Angus 0 0 1 -9\nhill Fern Angus 0 2 -9\nhill Gorse Angus 0 1 -9\n",
+      plain_bed(by_marker, rows),
+    )
+    write_file("mated.txt", "hill Angus\nhill Bruce\n")
+    expect run_command("merge a.bed b.bed --flip-strands --candidates mated.txt --out all").stdout
+      == """
+        Animals: 4
+        Markers kept: 59
+        Markers dropped: 1
+        Markers reversed: 30
+        Markers flipped: 59
+        Conflicting results: 1
+        Disputed records: 0
+        Parents consistent: 1
+        Parents that couldn't be checked: 0
+        Parents mismatched: 1
+          hill Fern conflicts with sire Angus at 39 of 59 markers
+        Searches unresolved: 0
+        Parents found: 1
+          hill Fern fits sire hill Bruce
+
+        """
+    expect report("all/conflicts.csv") == ["hill,Angus,m1,A,0 in a | 1 in b"]
+  })
+}
+
+test "--flip-strands with --same-strand is refused, with no summary or folder" with scenarios {
+  with_tool(() => {
+    write_both_strands()
+    options = each("--flip-strands --same-strand", "--same-strand --flip-strands")
+    run = run_command("merge a.bed {each("b", "absent")}.bed {options} --out all")
+    expect (run.exit_code, run.stdout) == (2, "")
+    expect run.stderr.contains("--same-strand and --flip-strands can't both be given")
+
+    // This would fail if the refusal had left a folder.
+    expect run_command("merge a.bed --out all").exit_code == 0
+  })
+}

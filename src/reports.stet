@@ -211,6 +211,15 @@ pub fn summary(flock: Flock) -> Text {
     Markers kept: {kept.size}
     Markers dropped: {dropped}
     Markers reversed: {reversed}
+
+    """
+
+  if flock.rules.strands is :either {
+    flipped = kept.count(each => each.sources.any(source => source.is_flipped))
+    text.add("Markers flipped: {flipped}\n")
+  }
+
+  text += """
     Conflicting results: {conflicts}
     Disputed records: {disputed}
     Parents consistent: {consistent}
