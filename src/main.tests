@@ -415,6 +415,7 @@ fn check_merge(labs: [Lab], options: Options) -> plain_merge.Output {
   command.add(" --max-conflicts {options.max_conflicts}")
   command.add(" --max-parent-conflicts {options.max_parent_conflicts}")
   if options.same_strand { command.add(" --same-strand") }
+  if options.flip_strands { command.add(" --flip-strands") }
   if options.ignore_flock { command.add(" --ignore-flock") }
   if options.check_unplaced { command.add(" --check-unplaced") }
   if options.by_animal { command.add(" --by-animal") }
@@ -483,6 +484,39 @@ test "a whole merge agrees with the plain version" (
     // --ignore-flock refuses most of these tables, so they're tried again as a user would mend
     // them.
     if is_refused { _ = check_merge(labs.map(with_one_flock_per_tag), options) }
+  })
+}
+
+// About a third of the lines are read from the other strand.
+fn on_both_strands(take labs: List<Lab>, seed: u64) -> List<Lab> {
+  var rng = random.new(seed), mixed = labs
+  for edit lab in mixed {
+    for edit marker in lab.markers {
+      if rng.below(3) == 0 { marker = plain_merge.paired(marker) }
+    }
+  }
+
+  mixed
+}
+
+type FewAnimals = Int where 0 <= it <= 8
+
+test "so does one of lines from both strands, and it says how many more markers flipping keeps" (
+  markers: MarkerCount,
+  animals: FewAnimals,
+  limit: Limit,
+  is_by_animal: Bool,
+  seed: u64,
+) with scenarios {
+  labs = on_both_strands(random_labs(markers, animals, seed), seed)
+  options = Options { max_missing: 100 - limit, by_animal: is_by_animal }
+  var without = plain_merge.Output {}
+  with_tool(() => { without = check_merge(labs, options) })
+  with_tool(() => {
+    flipped = check_merge(labs, Options { ..options, flip_strands: true })
+    (before, after) = (without.lines["table.bim"], flipped.lines["table.bim"])
+    expect Set.of(after).has_all(Set.of(before))
+    expect flipped.summary.contains("Markers flipped: {after.size - before.size}\n")
   })
 }
 
@@ -1134,5 +1168,34 @@ test "--flip-strands with --same-strand is refused, with no summary or folder" w
 
     // This would fail if the refusal had left a folder.
     expect run_command("merge a.bed --out all").exit_code == 0
+  })
+}
+
+test "a table from the other strand merges just as it would have from the same one" (
+  markers: MarkerCount,
+  seed: u64,
+) with scenarios {
+  with_tool(() => {
+    var rng = random.new(seed), first = List<Text>(), same = List<Text>(), other = List<Text>()
+    for _ in 0..markers {
+      // Two bases, and then their pairs.
+      bases = pick(edit rng, "AGTC GACT ACTG CAGT TCAG CTGA TGAC GTCA").char_list()
+      first.push("{bases[0]} {bases[1]}")
+      form = pick(edit rng, "x/y y/x 0/y x/0 0/x y/0").replace("/", " ")
+      same.push(form.replace("x", "{bases[0]}").replace("y", "{bases[1]}"))
+      other.push(form.replace("x", "{bases[2]}").replace("y", "{bases[3]}"))
+    }
+
+    results = random_grid(markers, 3, rng.next()).bed(:by_marker)
+    write_table("a", bim_of(first), flock_of(2), random_grid(markers, 2, seed).bed(:by_animal))
+    write_table("b", bim_of(same), flock_of(3), results)
+    expect run_command("merge a.bed b.bed --max-missing 50 --out same").exit_code == 0
+
+    write_file("b.bim", bim_of(other))
+    expect run_command("merge a.bed b.bed --max-missing 50 --flip-strands --out other").exit_code
+      == 0
+    for file in ["table.bed", "table.bim", "conflicts.csv", "dropped.csv", "reversed.csv"] {
+      expect read_file_bytes("other/{file}") == read_file_bytes("same/{file}")
+    }
   })
 }

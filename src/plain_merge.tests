@@ -16,6 +16,7 @@ pub data Options {
   max_conflicts: Int = 10,
   max_parent_conflicts: Int = 1,
   same_strand: Bool = false,
+  flip_strands: Bool = false,
   ignore_flock: Bool = false,
   check_unplaced: Bool = false,
   by_animal: Bool = false,
@@ -38,7 +39,7 @@ data Described { lab: Size, row: Size, marker: Marker, has_count: Bool }
 data Sampled { lab: Size, column: Size, animal: Animal }
 
 // A marker of the merged table, with each animal's copies.
-data Kept { chromosome: Int, is_reversed: Bool, copies: List<Int?> }
+data Kept { chromosome: Int, is_reversed: Bool, is_flipped: Bool, copies: List<Int?> }
 
 const field_names: List<Text> = ["sire", "dam", "sex", "phenotype"]
 
@@ -81,7 +82,27 @@ fn fits(marker: Marker, names: [Text]) -> Bool {
   [0, 1].all(i => own[i] == "0" or own[i] == names[i])
 }
 
-fn mismatch(lines: [Described], same_strand: Bool) -> Text? {
+// The same line from the other strand.
+pub fn paired(marker: Marker) -> Marker {
+  [counted, other] = [marker.counted, marker.other].map(name => match name.upper_ascii() {
+    "A" => "T"
+    "T" => "A"
+    "C" => "G"
+    "G" => "C"
+    else => name
+  }) else panic("a line has two variants")
+
+  Marker { ..marker, counted, other }
+}
+
+// A line as it's compared with the merged line's `names`.
+fn as_read(marker: Marker, names: [Text], options: Options) -> Marker {
+  can_flip = options.flip_strands and names.all(name => name is "A" | "C" | "G" | "T")
+  is_different = not fits(marker, names) and not fits(marker, names.reversed())
+  if can_flip and is_different { paired(marker) } else { marker }
+}
+
+fn mismatch(lines: [Described], options: Options) -> Text? {
   if settling(lines).is_empty()
       or settling(lines).any(line => variants(line.marker)[0] == variants(line.marker)[1]) {
     return "unclear variants"
@@ -90,9 +111,10 @@ fn mismatch(lines: [Described], same_strand: Bool) -> Text? {
   names = variants(coding(lines))
   is_ambiguous = names.has("0") or names.sorted().join("/") is "A/T" | "C/G" | "1/4" | "2/3"
   for line in settling(lines) {
-    if fits(line.marker, names) { continue }
-    if not fits(line.marker, names.reversed()) { return "different variants" }
-    if is_ambiguous and not same_strand { return "reversed or on the other strand" }
+    marker = as_read(line.marker, names, options)
+    if fits(marker, names) { continue }
+    if not fits(marker, names.reversed()) { return "different variants" }
+    if is_ambiguous and not options.same_strand { return "reversed or on the other strand" }
   }
 
   places = Set.of(lines.map(line => chromosome(line.marker)).filter(number => number != 0))
@@ -121,7 +143,8 @@ fn Merge.find(self, flock: Str, tag: Str) -> Size? {
 // Lists what's found at a marker whose descriptions agree. Returns none if it's unreliable.
 fn Merge.pool(self, lines: [Described], edit out: Output) -> Kept? {
   Marker { name, counted, other, .. } = coding(lines)
-  is_reversed = lines.map(line => not fits(line.marker, variants(coding(lines))))
+  names = variants(coding(lines))
+  is_reversed = lines.map(line => not fits(as_read(line.marker, names, @options), names))
   var row = List<Int?>(), tested = 0, repeated = 0, conflicts = 0
   for samples in @animals {
     var given = List<(Int, Size)>(), is_tested = false
@@ -164,7 +187,13 @@ fn Merge.pool(self, lines: [Described], edit out: Output) -> Kept? {
     out.add("reversed.csv", "{name},{@labs[line.lab].name},{other},{counted}")
   }
 
-  Kept { chromosome: chromosome(place), is_reversed: is_reversed.has(true), copies: row }
+  is_flipped = mismatch(lines, Options { ..@options, flip_strands: false }) is not none
+  Kept {
+    chromosome: chromosome(place),
+    is_reversed: is_reversed.has(true),
+    is_flipped,
+    copies: row,
+  }
 }
 
 fn list_records(lines: [Sampled], edit out: Output) {
@@ -384,7 +413,7 @@ pub fn merged(labs: [Lab], options: Options) -> Output {
 
   var matched = List<List<Described>>()
   for name, lines in by_name {
-    reason = mismatch(lines, options.same_strand) else {
+    reason = mismatch(lines, options) else {
       matched.push(lines)
       continue
     }
@@ -410,11 +439,17 @@ pub fn merged(labs: [Lab], options: Options) -> Output {
   for lines in merge.animals { list_records(lines, edit out) }
   parents = merge.list_parents(kept, edit out)
   out.bed = bed(kept, merge.animals.size, options.by_animal)
+  flipped = if options.flip_strands {
+    "\nMarkers flipped: {kept.count(marker => marker.is_flipped)}"
+  } else {
+    ""
+  }
+
   out.summary = """
     Animals: {merge.animals.size}
     Markers kept: {kept.size}
     Markers dropped: {by_name.size - kept.size}
-    Markers reversed: {kept.count(marker => marker.is_reversed)}
+    Markers reversed: {kept.count(marker => marker.is_reversed)}{flipped}
     Conflicting results: {out.lines["conflicts.csv"].size}
     Disputed records: {out.lines["disputed.csv"].size}
     {parents}
