@@ -134,6 +134,18 @@ for cores in "1", "2", "7":
         assert filecmp.cmp(f"merged/{name}", f"{out}/{name}", shallow=False), (cores, name)
     shutil.rmtree(out)
 
+# Had south read every other marker from the other strand, flipping would restore every file.
+shutil.copy("once/table.bim", "one-strand.bim")
+with open("one-strand.bim") as file:
+    write_lines("once/table.bim", (line.translate(str.maketrans("AG", "TC")) if i % 2 else line
+                                   for i, line in enumerate(file.read().splitlines())))
+
+run("merge", "north.bed", "once/table.bed", "--by-animal", "--flip-strands", "--out", "flipped")
+for name in os.listdir("merged"):
+    assert filecmp.cmp(f"merged/{name}", f"flipped/{name}", shallow=False), name
+shutil.rmtree("flipped")
+shutil.copy("one-strand.bim", "once/table.bim")
+
 # Some lambs lose their recorded sire, their dam or both. Those and the wrong sires are all found.
 NO_SIRE, NO_DAM = range(1, LAMBS, 2), range(0, LAMBS, 375)
 write_lines("once/table.fam", adult_lines[:RETESTED] + [
