@@ -57,8 +57,8 @@ pub spec fn shows_opposite(reference: Variants, described: Variants, strands: St
 // as it's written, either way round, so only the other strand explains it.
 pub spec fn shows_flipped(reference: Variants, described: Variants, strands: Strands) -> Bool {
   strands is :either
-    and reference.counted is some(:letter('A' | 'C' | 'G' | 'T'))
-    and reference.other is some(:letter('A' | 'C' | 'G' | 'T'))
+    and is_base(reference.counted)
+    and is_base(reference.other)
     and could_be_other_strand(reference, described)
     and not shows_same(reference, described)
     and not shows_same(reference.swapped(), described)
@@ -129,6 +129,31 @@ fn paired_base(variant: Variant?) -> Variant? {
   if base is 'A' | 'C' | 'G' | 'T' { :letter(complement(base)) } else { none }
 }
 
+// Flipping only decides lines that would have had different variants.
+pub proof fn flipping_changes_nothing_else(reference: Variants, described: Variants) {
+  require reference.is_clear()
+
+  spec without = compare(reference, described, :unstated)
+  claim match compare(reference, described, :either) {
+    :flipped_same | :flipped_opposite => without is :different
+    else => compare(reference, described, :either) == without
+  }
+}
+
+// T/C against A/G is taken as A/G would have been, and C/T as G/A.
+pub proof fn strand_makes_no_difference(reference: Variants, line: Variants, paired: Variants) {
+  require reference.is_clear(), line.is_clear()
+  require is_base(reference.counted), is_base(reference.other)
+  require not reads_as(reference.counted, reference.other)
+  require could_be_other_strand(line, paired)
+  require (line.counted is none) == (paired.counted is none)
+  require (line.other is none) == (paired.other is none)
+
+  spec flipped = compare(reference, paired, :either)
+  claim (compare(reference, line, :unstated) is :same) == (flipped is :flipped_same)
+  claim (compare(reference, line, :unstated) is :opposite) == (flipped is :flipped_opposite)
+}
+
 fn fits(described: Variant?, reference: Variant?) -> Bool {
   described is none or described == reference
 }
@@ -159,6 +184,8 @@ table lone_complement(base: u8) -> u8 {
   '4'  => '1'
   else => complement(base)
 }
+
+spec fn is_base(variant: Variant?) -> Bool { variant is some(:letter('A' | 'C' | 'G' | 'T')) }
 
 spec fn could_be_other_strand(a: Variants, b: Variants) -> Bool {
   reads_as(a.counted, b.counted) and reads_as(a.other, b.other)
