@@ -46,10 +46,21 @@ The merge prints:
 | `--max-conflicts PERCENT` | 10 | Drops a marker if more of the animals with several results there have a conflict, given at least 20 such animals |
 | `--max-parent-conflicts PERCENT` | 1 | Reports a lamb if it has 0 copies and a parent 2, or the reverse, at more of the markers where both have results |
 | `--same-strand` | | Says that all tables read the same DNA strand, so that A/T against T/A is reversed and not dropped. The same goes for C/G, 1/4 and 2/3 |
+| `--flip-strands` | | Keeps markers that a table read from the other DNA strand, as with T/C against A/G. It can't be given with `--same-strand` |
 | `--ignore-flock` | | Matches animals and parents by their tags alone, for laboratories that name flocks differently. A table that lists one tag under two flocks is refused |
 | `--check-unplaced` | | Says that no unplaced marker is on X, Y or MT, so that parents are checked at those too |
 | `--candidates FILE` | | Searches for lambs' parents among the rams and ewes that the file lists |
 | `--by-animal` | | Arranges the merged table by animal, and not by marker |
+
+With `--flip-strands`, a line that doesn't fit as it's written is tried with A and T exchanged, and C
+and G. So against A/G, T/C or 0/C is taken as it is, and C/T is reversed. That's only done where the
+merged line names two single bases, and not for digits or longer variants. The merged `.bim`,
+`conflicts.csv` and `reversed.csv` use the merged line's letters. After `Markers reversed`, the summary
+gets `Markers flipped`, which counts the kept markers that would have been dropped without the option.
+
+**A/T and C/G markers don't show their strand,** so the option changes nothing for them. A/T against
+T/A is still dropped. A/T against A/T is still taken as it is, though a laboratory that read the other
+strand there counted the opposite variant. If one did, remove such markers from its table first.
 
 Parents are checked at the kept markers on chromosomes 1 to 26 and XY. Some parentage panels give no
 places, so `--check-unplaced` checks everywhere but X, Y and MT. That brings in chromosome `0`, and
@@ -130,7 +141,8 @@ cores with AVX-512, with the tables in the system's cache:
 | `merge --candidates`, with 200 rams and 30,000 lambs to search | 3 to 4 s | 1.25 GB |
 | `transpose` of the merged table | 0.3 to 0.4 s | 210 MB |
 
-Just writing and syncing that much took 0.27 s, so a slower disk will set the pace.
+Just writing and syncing that much took 0.27 s, so a slower disk will set the pace. `--flip-strands`
+adds no time or memory that could be measured.
 
 A merge holds the tables that are by animal in memory, and reads large ones that are by marker as it
 goes. With `--by-animal` it holds the merged table too, so if memory is short, merge and then
@@ -178,13 +190,18 @@ Proved:
 - A line of a `.bim` is marked as reversed only if, against the merged line, a named variant has
   changed sides and no name says otherwise. Without `--same-strand`, a line that could be the same
   coding read from the other strand never is, whatever its unnamed variants are. A line is taken as it
-  is only if every name that it has is on the same side.
+  is only if every name that it has is on the same side. For a flipped line, those are its paired names.
+- A line of a merged marker is flipped exactly when `--flip-strands` is given, the merged line names
+  two single bases, and the line fits those once it's paired, but neither way round as it's written.
+- Unless the merged line's bases pair with each other, a line from the other strand is taken as it is,
+  or reversed, just as it would have been from the same strand. The option only changes how a line
+  compares if it would have had different variants.
 - Given a strip's lines, just the marked ones are picked to reverse. Given those picks, just their
   results are reversed.
 - Reversing turns n copies into 2 - n, and leaves a missing result missing.
 
 Reading a variant's name, with its case and its placeholders, is only tested. So is passing the
-lines and the picks from each of those steps to the next.
+options, the lines and the picks from each of those steps to the next, and counting `Markers flipped`.
 
 ### Merging (rules 1, 4, 5 and 9)
 
@@ -192,9 +209,9 @@ Proved:
 
 - Every line of every `.bim` is part of a merged marker or of a mismatched one.
 - A marker's lines are accepted if they're clear, and give the same variants and chromosome. If the
-  first names both variants, the others may also be reversed, or leave out one variant or the place.
-  Lines that name different chromosomes are never accepted. That accepted lines are then merged, and
-  not listed as mismatched, is only tested.
+  first names both variants, the others may also be reversed or flipped, or leave out one variant or
+  the place. Lines that name different chromosomes are never accepted. That accepted lines are then
+  merged, and not listed as mismatched, is only tested.
 - A line is marked as *blank* exactly when it names neither variant and has no count, if the `.bed`
   doesn't change meanwhile. Given those marks, no other line without a variant is merged. Blank lines
   are accepted if all the marker's lines give one chromosome, and the others the same clear variants.
@@ -262,6 +279,7 @@ that you gave, is only tested.
 Every file that a merge saves, and all that it prints, is compared with a plain version in
 src/plain_merge.tests, on generated tables. Simulations vary the order of the cores and fail the
 disk. test/large.py runs the built program on a bred flock of 8,000 animals at 54,000 markers, with
-several numbers of cores, and has it find the parents that are wrong or left out.
+several numbers of cores and with lines from the other strand, and has it find the parents that are
+wrong or left out.
 
 Indexes, sizes and overflows are checked as the program runs, where the compiler can't rule them out.
