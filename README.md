@@ -168,6 +168,10 @@ To time it yourself:
 The proofs are about calls that return. None says that a command finishes, or that it can't panic.
 The numbers are those of the rules in NOTES.md.
 
+A merge is proved a step at a time, and not from the input files to the output. **That each step is
+given the right options and data is only tested.** Some steps work on a *strip*, which is every
+animal's results at up to 256 markers.
+
 ### Transposing (rules 1 and 2)
 
 Proved, for `transpose` and the last step of `merge --by-animal`:
@@ -181,41 +185,42 @@ Proved, for `transpose` and the last step of `merge --by-animal`:
 A proof can't follow several cores at once. So each core's loop is proved, and so is the state that
 they share, but the two are put together on one core, by `transposed_in_turns` in
 src/whole_table.stet, which calls the same steps. That the real writer gets every piece, and saves
-them in order after the header, is only tested. So is refusing a damaged or changed file.
+them in order after the header, is only tested. So are working out the table's shape, copying its
+`.bim` and `.fam`, and refusing a damaged or changed file.
 
 ### Reversing (rule 3)
 
+Each of a marker's `.bim` lines is compared with the *merged line*, which goes in the merged `.bim`.
 Proved:
 
-- A line of a `.bim` is marked as reversed only if, against the merged line, a named variant has
-  changed sides and no name says otherwise. Without `--same-strand`, a line that could be the same
-  coding read from the other strand never is, whatever its unnamed variants are. A line is taken as it
-  is only if every name that it has is on the same side. For a flipped line, those are its paired names.
-- A line of a merged marker is flipped exactly when `--flip-strands` is given, the merged line names
-  two single bases, and the line fits those once it's paired, but neither way round as it's written.
-- Unless the merged line's bases pair with each other, a line from the other strand is taken as it is,
-  or reversed, just as it would have been from the same strand. The option only changes how a line
-  compares if it would have had different variants.
-- Given a strip's lines, just the marked ones are picked to reverse. Given those picks, just their
-  results are reversed.
-- Reversing turns n copies into 2 - n, and leaves a missing result missing.
+- A line is marked as reversed only if a named variant has changed sides and no name says otherwise.
+  It's taken as it is only if every name that it has is on the same side. For a flipped line, that's
+  after exchanging A and T, and C and G.
+- Without `--same-strand`, a line is never reversed if it could be the same coding read from the
+  other strand.
+- A line is flipped exactly when `--flip-strands` is given, the merged line names two single bases,
+  and the line fits those after that exchange, but neither way round as it's written.
+- With `--flip-strands`, T/C against A/G is taken just as A/G would be, and C/T as G/A. The same goes
+  for any two single bases but A/T and C/G, where a line that's taken as it is may still count the
+  opposite variant. The option only affects lines that would have had different variants.
+- In a strip, just the marked lines' results are reversed. That turns n copies into 2 - n, and leaves
+  a missing result missing.
 
-Reading a variant's name, with its case and its placeholders, is only tested. So is passing the
-options, the lines and the picks from each of those steps to the next, and counting `Markers flipped`.
+Reading a variant's name, with its case and its placeholders, is only tested. So are choosing the
+table that sets the coding, and counting `Markers flipped`.
 
 ### Merging (rules 1, 4, 5 and 9)
 
 Proved:
 
-- Every line of every `.bim` is part of a merged marker or of a mismatched one.
-- A marker's lines are accepted if they're clear, and give the same variants and chromosome. If the
-  first names both variants, the others may also be reversed or flipped, or leave out one variant or
-  the place. Lines that name different chromosomes are never accepted. That accepted lines are then
-  merged, and not listed as mismatched, is only tested.
+- No line of a `.bim` is lost. Each belongs to a marker that's merged, or to one that's dropped.
+- A marker's lines are accepted if they all give the same chromosome and the same two different
+  variants. If the first names both variants, the others may also be reversed or flipped as above, or
+  leave out one variant or the place. Lines that name different chromosomes are never accepted. That
+  accepted lines are then merged, and not dropped, is only tested.
 - A line is marked as *blank* exactly when it names neither variant and has no count, if the `.bed`
-  doesn't change meanwhile. Given those marks, no other line without a variant is merged. Blank lines
-  are accepted if all the marker's lines give one chromosome, and the others the same clear variants.
-  Passing on the marks is only tested.
+  doesn't change meanwhile. No other line without a variant is merged. A blank line doesn't stop a
+  marker being accepted, if all its lines give one chromosome and the others give the same variants.
 - No table that's merged has a placeholder, such as `NA`, for a marker's name or an animal's tag.
   With `--ignore-flock`, none lists one tag under two flocks.
 - Each two-bit code is read and written with PLINK's meaning.
@@ -223,7 +228,7 @@ Proved:
   of them is that count and none is another. Otherwise it has no result, whatever the last strip left
   in memory. Wherever they differ, a conflict is noted.
 - A marker's numbers of animals that were tested, that kept a result, that had several and that had
-  a conflict are exact. It's dropped as unreliable exactly when they exceed a limit.
+  a conflict are exact. It's dropped as unreliable exactly as `--max-missing` and `--max-conflicts` say.
 - A strip's part of the merged `.bed` has a row for just the markers that weren't dropped, in order,
   with each animal's result in its place.
 
@@ -246,26 +251,25 @@ Proved:
 - Adding up the cores' counts loses none.
 - Given its counts, a parent is a mismatch exactly when the limit is exceeded.
 
-Passing each of those steps its inputs is only tested, as are reading a chromosome's name, finding a
-lamb's parents among the animals, and reporting the verdicts.
+Reading a chromosome's name is only tested. So are finding a lamb's parents among the animals, and
+reporting the verdicts.
 
-### Searches (rules 10 and 11)
+### Searches (rule 10)
 
 Proved:
 
 - The candidates for a role depend on which animals the file names, and not on its order or repeats.
   They're in the merged table's order.
-- The results that are kept of an animal are its merged ones at just the markers where parents are
-  checked, given each strip's results and those markers.
+- A search uses an animal's merged results, at just the markers where parents are checked.
 - A lamb is compared with one candidate, or with a candidate and its mate, at just the markers where
   they all have results. The conflicts counted are just those that it couldn't have inherited.
 - Given the candidates that were tried, their counts and the lamb's consistent parents, a parent is
-  found exactly when it's the only one that fits. Each other verdict, and who is named, follows the
-  table in "Finding parents".
+  found exactly when it's the only one that fits. Each other verdict, and the choice of the nearest,
+  follows the table in "Finding parents".
 
-Passing each of those steps its inputs is only tested. So are reading the file, matching its names
-and sexes, choosing who gets a search and who is tried, writing `found.csv` and the summary, and that
-a search changes no other output.
+Reading the file of candidates is only tested, so the proofs don't show that every listed animal is
+tried. Matching its names and sexes is only tested too, as are choosing who gets a search and who is
+tried, writing `found.csv` and the summary, and that a search changes no other output (rule 11).
 
 ### Files (rule 7)
 
