@@ -1199,3 +1199,26 @@ test "a table from the other strand merges just as it would have from the same o
     }
   })
 }
+
+test "--flip-strands drops a marker with two lines that don't show their strand" with scenarios {
+  with_tool(() => {
+    write_table(
+      "a",
+      bim_of(["A G", "A T", "G C", "A T", "1 4", "AC GT", "A T", "C G", "1 2"]),
+      "hill Angus 0 0 1 -9",
+      plain_bed(by_animal, ["221021201"]),
+    )
+    write_table(
+      "b",
+      bim_of(["T C", "A T", "g c", "0 T", "1 4", "AC GT", "0 0"]) + "1 m9 0 9 1 2",
+      "hill Daisy 0 0 2 -9",
+      plain_bed(by_animal, ["101221-2"]),
+    )
+    expect run_command("merge a.bed b.bed --flip-strands --max-missing 50 --out all").stdout
+      == "Animals: 2\nMarkers kept: 4\nMarkers dropped: 5\nMarkers reversed: 0\n"
+        + "Markers flipped: 1\n{nothing_else}"
+    expect run_command("show all/table.bed").stdout
+      == "marker\thill:Angus\thill:Daisy\nm1:A\t2\t1\nm7:A\t2\t-\nm8:C\t0\t-\nm9:1\t1\t2\n"
+    expect report("all/dropped.csv").all(row => row.contains(",reversed or on the other strand,"))
+  })
+}
