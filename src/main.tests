@@ -1200,6 +1200,32 @@ test "a table from the other strand merges just as it would have from the same o
   })
 }
 
+test "one ram's true results never conflict with --flip-strands, whatever strands were read" (
+  markers: MarkerCount,
+  seed: u64,
+) with scenarios {
+  with_tool(() => {
+    var rng = random.new(seed), bims = List<Text>.filled(2, ""), rows = List<Text>.filled(2, "")
+    for marker in 0..markers {
+      // The variant that he has two copies of and the other, and then both on the other strand.
+      kind = pick(edit rng, "A/G/T/C c/a/G/T A/T/T/A g/c/C/G 1/4/4/1 3/2/2/3 1/2/4/3 AC/GT/GT/AC")
+      names = kind.split('/').list()
+      for _ in 0..=rng.below(3) {
+        (table, strand, counted) = (rng.below(2), 2 * rng.below(2), rng.below(2))
+        bims[table].add("1 m{marker} 0 1 {names[strand + counted]} {names[strand + 1 - counted]}\n")
+        rows[table].add(["2", "0"][counted])
+      }
+    }
+
+    for i, name in ["a", "b"] {
+      write_table(name, bims[i], "hill Angus 0 0 1 -9", plain_bed(by_animal, [rows[i]]))
+    }
+
+    expect run_command("merge a.bed b.bed --flip-strands --out all").exit_code == 0
+    expect report("all/conflicts.csv") == []
+  })
+}
+
 test "--flip-strands drops a marker with two lines that don't show their strand" with scenarios {
   with_tool(() => {
     write_table(

@@ -94,6 +94,19 @@ spec fn Lineup.is_coded_by(
   }
 }
 
+// If two lines may be from different strands, and nothing would show it, one has no counts to
+// bring.
+spec fn MergedMarker.keeps_strands_apart(self, blank_lines: [Set<Size>], strands: Strands) -> Bool {
+  if strands is :either and variants.hides_strand(Variants.parse(@marker.counted, @marker.other)) {
+    every later, source in @sources {
+      every earlier in 0..later {
+        is_among(blank_lines, source.table, source.row)
+          or is_among(blank_lines, @sources[earlier].table, @sources[earlier].row)
+      }
+    }
+  }
+}
+
 spec fn is_among(lines: [Set<Size>], table: Size, row: Size) -> Bool {
   lines.get(table) is some(rows) and rows.has(row)
 }
@@ -117,6 +130,7 @@ pub fn line_up(tables: [List<Marker>], blank_lines: [Set<Size>], strands: Strand
   }
 
   claim result.is_coded_by(tables, blank_lines, strands)
+  claim every merged in result.merged { merged.keeps_strands_apart(blank_lines, strands) }
 
   (descriptions, unsorted) = group_by_name(tables, blank_lines)
   groups = sorted_by_place(unsorted, descriptions)

@@ -64,6 +64,11 @@ pub spec fn shows_flipped(reference: Variants, described: Variants, strands: Str
     and not shows_same(reference.swapped(), described)
 }
 
+// It names both variants, and the other strand would give it the same names the other way round.
+pub spec fn hides_strand(line: Variants) -> Bool {
+  line.is_complete() and could_be_other_strand(line, line.swapped())
+}
+
 pub fn compare(reference: Variants, described: Variants, strands: Strands) -> Comparison {
   require reference.is_clear()
 
