@@ -2,12 +2,7 @@
 
 ## Open questions about the spec
 
-- **What should `--flip-strands` do at A/T and C/G markers?** Their paired variants are their own,
-  swapped. Read literally, the ticket would reverse A/T against A/T, which breaks rule 3, and take T/A
-  as it is, though it may count the opposite variant. So the option changes nothing there: A/T against
-  A/T is taken as it is, and against T/A the marker is dropped.
-- **Should it drop A/T against A/T too?** From a laboratory that read the other strand, that line
-  counts the opposite variant, and nothing in it shows so. It's kept, as it is without the option.
+None.
 
 ## Rules that must always hold
 
@@ -27,6 +22,8 @@
     conflicts in a search.
 11. A search only reports: the merged table, with its .fam, and the other lists are the same as
     without it.
+12. With `--flip-strands`, counts from two lines are never merged at a marker whose two variants don't
+    show their strand.
 
 ## Other rules
 
@@ -63,7 +60,10 @@ Markers
   `--same-strand` is given. The same goes for C/G, and for longer variants, as in AC/GT against GT/AC.
 - The single digits 1 and 4, and 2 and 3, are paired as A and T are. 1/2 against 2/1 is reversed.
   A digit never matches a letter, and longer numbers aren't read as bases.
-- A/T against A/T is taken as the same coding, since nothing shows that it isn't.
+- A/T against A/T is taken as the same coding, unless `--flip-strands` is given. Then a marker whose
+  merged line is any such pair is dropped if two of its lines aren't blank, even in one table. A line
+  that names a variant isn't blank, though it has no counts. Any other fault in the lines is the reason
+  that's listed.
 - If no table names both variants, they have to name the same one, so 0/G against 0/A is dropped.
   If it changes sides, the marker is dropped unless `--same-strand` is given.
 - Positions may differ, and the first table that names a chromosome sets the place.

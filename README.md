@@ -46,7 +46,7 @@ The merge prints:
 | `--max-conflicts PERCENT` | 10 | Drops a marker if more of the animals with several results there have a conflict, given at least 20 such animals |
 | `--max-parent-conflicts PERCENT` | 1 | Reports a lamb if it has 0 copies and a parent 2, or the reverse, at more of the markers where both have results |
 | `--same-strand` | | Says that all tables read the same DNA strand, so that A/T against T/A is reversed and not dropped. The same goes for C/G, 1/4 and 2/3 |
-| `--flip-strands` | | Keeps markers that a table read from the other DNA strand, as with T/C against A/G. It can't be given with `--same-strand` |
+| `--flip-strands` | | Keeps markers that a table read from the other DNA strand, as with T/C against A/G, but drops A/T and C/G markers that have several lines. It can't be given with `--same-strand` |
 | `--ignore-flock` | | Matches animals and parents by their tags alone, for laboratories that name flocks differently. A table that lists one tag under two flocks is refused |
 | `--check-unplaced` | | Says that no unplaced marker is on X, Y or MT, so that parents are checked at those too |
 | `--candidates FILE` | | Searches for lambs' parents among the rams and ewes that the file lists |
@@ -58,9 +58,12 @@ merged line names two single bases, and not for digits or longer variants. The m
 `conflicts.csv` and `reversed.csv` use the merged line's letters. After `Markers reversed`, the summary
 gets `Markers flipped`, which counts the kept markers that would have been dropped without the option.
 
-**A/T and C/G markers don't show their strand,** so the option changes nothing for them. A/T against
-T/A is still dropped. A/T against A/T is still taken as it is, though a laboratory that read the other
-strand there counted the opposite variant. If one did, remove such markers from its table first.
+**A/T and C/G markers don't show their strand, so the option costs you those, even where the strands
+were the same.** A laboratory that read the other strand there counted the opposite variant, under the
+same letters. So such a marker is dropped as `reversed or on the other strand` if it has two or more
+lines, even in one table, not counting 0/0 lines without results. The same goes for 1/4, 2/3 and longer
+pairs such as AC/GT, but not where no table names both variants. Without the option, A/T against A/T is
+taken as it is.
 
 Parents are checked at the kept markers on chromosomes 1 to 26 and XY. Some parentage panels give no
 places, so `--check-unplaced` checks everywhere but X, Y and MT. That brings in chromosome `0`, and
@@ -188,7 +191,7 @@ src/whole_table.stet, which calls the same steps. That the real writer gets ever
 them in order after the header, is only tested. So are working out the table's shape, copying its
 `.bim` and `.fam`, and refusing a damaged or changed file.
 
-### Reversing (rule 3)
+### Reversing (rules 3 and 12)
 
 Each of a marker's `.bim` lines is compared with the *merged line*, which goes in the merged `.bim`.
 Proved:
@@ -201,8 +204,10 @@ Proved:
 - A line is flipped exactly when `--flip-strands` is given, the merged line names two single bases,
   and the line fits those after that exchange, but neither way round as it's written.
 - With `--flip-strands`, T/C against A/G is taken just as A/G would be, and C/T as G/A. The same goes
-  for any two single bases but A/T and C/G, where a line that's taken as it is may still count the
-  opposite variant. The option only affects lines that would have had different variants.
+  for any two single bases but A/T and C/G. Only lines that would have had different variants are
+  flipped.
+- With `--flip-strands`, a marker whose two variants don't show their strand is only merged if all its
+  lines but one are blank, and so have no counts.
 - In a strip, just the marked lines' results are reversed. That turns n copies into 2 - n, and leaves
   a missing result missing.
 
@@ -215,9 +220,9 @@ Proved:
 
 - No line of a `.bim` is lost. Each belongs to a marker that's merged, or to one that's dropped.
 - A marker's lines are accepted if they all give the same chromosome and the same two different
-  variants. If the first names both variants, the others may also be reversed or flipped as above, or
-  leave out one variant or the place. Lines that name different chromosomes are never accepted. That
-  accepted lines are then merged, and not dropped, is only tested.
+  variants, unless rule 12 forbids it. If the first names both variants, the others may also be reversed
+  or flipped as above, or leave out one variant or the place. Lines that name different chromosomes are
+  never accepted. That accepted lines are then merged, and not dropped, is only tested.
 - A line is marked as *blank* exactly when it names neither variant and has no count, if the `.bed`
   doesn't change meanwhile. No other line without a variant is merged. A blank line doesn't stop a
   marker being accepted, if all its lines give one chromosome and the others give the same variants.

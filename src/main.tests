@@ -515,8 +515,15 @@ test "so does one of lines from both strands, and it says how many more markers 
   with_tool(() => {
     flipped = check_merge(labs, Options { ..options, flip_strands: true })
     (before, after) = (without.lines["table.bim"], flipped.lines["table.bim"])
-    expect Set.of(after).has_all(Set.of(before))
-    expect flipped.summary.contains("Markers flipped: {after.size - before.size}\n")
+    expect flipped.summary.contains(
+      "Markers flipped: {after.count(line => not before.has(line))}\n"
+    )
+
+    // It only costs markers that don't show their strand.
+    for lost in before.filter(line => not after.has(line)) {
+      expect lost.upper_ascii().words().list()[4..].sorted().join("/") is "A/T" | "C/G" | "1/4"
+        | "2/3"
+    }
   })
 }
 
@@ -1108,16 +1115,18 @@ test "only a marker with two single bases is flipped, and it counts once" with s
   })
 }
 
-test "--flip-strands neither reverses A/T against A/T, nor keeps it against T/A" with scenarios {
+test "--flip-strands keeps A/T neither against A/T nor against T/A" with scenarios {
   with_tool(() => {
     (fam, bed) = ("hill Angus 0 0 1 -9", plain_bed(by_animal, ["2222"]))
     write_table("a", bim_of(["A T", "C G", "A T", "C G"]), fam, bed)
     write_table("b", bim_of(["A T", "0 G", "T A", "G 0"]), fam, bed)
     expect run_command("merge a.bed b.bed --flip-strands --out all").stdout
-      == "Animals: 1\nMarkers kept: 2\nMarkers dropped: 2\nMarkers reversed: 0\n"
+      == "Animals: 1\nMarkers kept: 0\nMarkers dropped: 4\nMarkers reversed: 0\n"
         + "Markers flipped: 0\n{nothing_else}"
-    expect read_file_bytes("all/table.bed") == plain_bed(by_marker, ["2", "2"])
+    expect read_file_bytes("all/table.bed") == plain_bed(by_marker, [])
     expect report("all/dropped.csv") == [
+      "m1,reversed or on the other strand,A/T at 1:1 in a | A/T at 1:1 in b",
+      "m2,reversed or on the other strand,C/G at 1:2 in a | 0/G at 1:2 in b",
       "m3,reversed or on the other strand,A/T at 1:3 in a | T/A at 1:3 in b",
       "m4,reversed or on the other strand,C/G at 1:4 in a | G/0 at 1:4 in b",
     ]

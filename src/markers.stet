@@ -287,6 +287,12 @@ fn sorted_by_place(groups: [Group], descriptions: [Description]) -> List<Group> 
 
 fn reconcile_all(groups: [Group], all: [Description], strands: Strands) -> Lineup {
   claim every merged in result.merged { merged.is_from(all, strands) }
+  claim every blank_lines: List<Set<Size>> {
+    if are_blank_as_listed(all, blank_lines) {
+      every merged in result.merged { merged.keeps_strands_apart(blank_lines, strands) }
+    }
+  }
+
   claim every table: Size {
     every row: Size {
       if is_grouped(groups, all, table, row) { result.has_line(table, row) }
@@ -358,6 +364,18 @@ spec fn is_coded(line: Marker, source: Source, merged: Marker, strands: Strands)
   }
 }
 
+fn several_could_have_counts(descriptions: [Description]) -> Bool {
+  descriptions.find_where(each => not each.is_blank)
+    != descriptions.find_last_where(each => not each.is_blank)
+}
+
+// Two lines could bring counts from different strands, and the merged variants wouldn't show it.
+spec fn could_mix_strands(descriptions: [Description], merged: Variants, strands: Strands) -> Bool {
+  strands is :either and variants.hides_strand(merged) and any later, each in descriptions {
+    not each.is_blank and any earlier in 0..later { not descriptions[earlier].is_blank }
+  }
+}
+
 // The first description that names both variants sets the coding, and the first that names a
 // chromosome sets the place. Positions may differ, as they do between versions of the genome.
 fn reconcile(descriptions: [Description], strands: Strands) -> MergedMarker {
@@ -377,13 +395,18 @@ fn reconcile(descriptions: [Description], strands: Strands) -> MergedMarker {
     every each in descriptions { each.variants().is_clear() or each.is_blank }
   }
 
-  // A marker isn't dropped if its descriptions are clear and agree.
+  claim if succeeds {
+    merged = Variants.parse(result.marker.counted, result.marker.other)
+    not could_mix_strands(descriptions, merged, strands)
+  }
+
+  // Apart from that, a marker isn't dropped if its descriptions are clear and agree.
   claim if every each in descriptions {
     each.variants().is_clear()
       and each.variants() == descriptions[0].variants()
       and each.chromosome() == descriptions[0].chromosome()
   } {
-    succeeds
+    succeeds or could_mix_strands(descriptions, descriptions[0].variants(), strands)
   }
 
   // Nor is it dropped for being reversed or flipped, or for leaving out a variant or the place.
@@ -396,7 +419,7 @@ fn reconcile(descriptions: [Description], strands: Strands) -> MergedMarker {
         or variants.shows_flipped(first.variants().swapped(), each.variants(), strands))
       and (each.chromosome() is :unplaced or each.chromosome() == first.chromosome())
   } {
-    succeeds
+    succeeds or could_mix_strands(descriptions, first.variants(), strands)
   }
 
   // Nor for blank lines, wherever they come.
@@ -405,7 +428,7 @@ fn reconcile(descriptions: [Description], strands: Strands) -> MergedMarker {
       (each.variants() == named.variants() or (each.is_blank and each.variants().is_unnamed()))
         and (each.chromosome() is :unplaced or each.chromosome() == named.chromosome())
     } {
-      succeeds
+      succeeds or could_mix_strands(descriptions, named.variants(), strands)
     }
   }
 
@@ -443,6 +466,14 @@ fn reconcile(descriptions: [Description], strands: Strands) -> MergedMarker {
     each => each.chromosome() is not :unplaced and each.chromosome() != chromosome
   ) {
     fail Mismatch.different_chromosomes
+  }
+
+  // From the other strand, A/T counts the opposite variant, and looks just the same.
+  if strands is :either
+      and reference.variants().is_complete()
+      and not reference.variants().tells_strands_apart()
+      and several_could_have_counts(descriptions) {
+    fail Mismatch.unknown_strand
   }
 
   marker = Marker {

@@ -60,6 +60,29 @@ test "flipping doesn't save a marker that has another mismatch" {
     == mismatch
 }
 
+fn mismatch_if_flipping(bims: [Text], blank: [Size] = []) -> Mismatch? {
+  lined_up(bims, blank, :either).mismatched.first()?.mismatch
+}
+
+test "flipping costs a marker that hides its strand, if two of its lines aren't blank" {
+  line = "1 m 0 1 {each("A T", "t a", "G C", "4 1", "2 3", "AC GT", "AAC gtt")}\n"
+  expect mismatch_if_flipping([line]) is none
+  expect mismatch_if_flipping(["1 m 0 1 0 0", line], blank: [0]) is none
+  expect mismatch_if_flipping([line, "1 m 0 1 0 0", line], blank: [1]) == :unknown_strand
+  expect mismatch_if_flipping([line + line]) == :unknown_strand
+  expect lined_up([line, line], strands: each(:unstated, :same)).mismatched.is_empty()
+
+  // Any other reason comes first.
+  expect mismatch_if_flipping([line, line.replace("1 m", "2 m")]) == :different_chromosomes
+  expect mismatch_if_flipping([line, line, "1 m 0 1 I D"]) == :different_variants
+  expect mismatch_if_flipping([line, line, "1 m 0 1 0 0"]) == :unclear_variants
+}
+
+test "but not one that shows its strand, or that has only one variant named" {
+  line = "1 m 0 1 {each("A G", "1 2", "A B", "AC TG", "11 44", "0 T", "A 0")}"
+  expect mismatch_if_flipping([line, line]) is none
+}
+
 test "a marker that only a later table places has all of that place" {
   merged = lined_up(["0 m 0 0 A G", "X m 12.5 40 A G"]).merged[0]
   expect merged.marker == records.parse_markers("X m 12.5 40 A G")[0]

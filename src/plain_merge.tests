@@ -109,7 +109,8 @@ fn mismatch(lines: [Described], options: Options) -> Text? {
   }
 
   names = variants(coding(lines))
-  is_ambiguous = names.has("0") or names.sorted().join("/") is "A/T" | "C/G" | "1/4" | "2/3"
+  hides_strand = names.sorted().join("/") is "A/T" | "C/G" | "1/4" | "2/3"
+  is_ambiguous = names.has("0") or hides_strand
   for line in settling(lines) {
     marker = as_read(line.marker, names, options)
     if fits(marker, names) { continue }
@@ -118,7 +119,12 @@ fn mismatch(lines: [Described], options: Options) -> Text? {
   }
 
   places = Set.of(lines.map(line => chromosome(line.marker)).filter(number => number != 0))
-  if places.size > 1 { "different chromosomes" } else { none }
+  if places.size > 1 { return "different chromosomes" }
+  if options.flip_strands and hides_strand and settling(lines).size >= 2 {
+    return "reversed or on the other strand"
+  }
+
+  none
 }
 
 fn recorded(lines: [Sampled], field: Size) -> List<Text> {

@@ -164,7 +164,9 @@ fn fits(described: Variant?, reference: Variant?) -> Bool {
 }
 
 // On the other strand, A/T reads as T/A, C/G as G/C, and AC/GT as GT/AC.
-fn Variants.tells_strands_apart(self) -> Bool {
+pub fn Variants.tells_strands_apart(self) -> Bool {
+  claim result == (@is_complete() and not hides_strand(self))
+
   match (@counted else return false, @other else return false) {
     (:letter(a), :letter(b)) => lone_complement(a) != b
     (:longer(a), :longer(b)) => a.size != b.size

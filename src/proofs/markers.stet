@@ -34,6 +34,12 @@ spec fn keeps_ranges(before: [Group], after: [Group]) -> Bool {
   }
 }
 
+spec fn are_blank_as_listed(all: [Description], blank_lines: [Set<Size>]) -> Bool {
+  every each in all {
+    not each.is_blank or is_among(blank_lines, each.table, each.row)
+  }
+}
+
 spec fn MergedMarker.is_from(self, all: [Description], strands: Strands) -> Bool {
   every source in @sources {
     any each in all {
