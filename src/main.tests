@@ -409,8 +409,25 @@ fn quoted_if_needed(row: Text) -> Text {
 
 const advice = "flockmerge: a parent has too few markers; if no unplaced marker is on X, Y or MT, --check-unplaced uses those too\n"
 
+// Divides the names among one or more files, and returns the options that name those.
+fn write_candidates(names: [(Text, Text)], seed: u64) -> Text {
+  var rng = random.new(seed), files: List<List<Text>> = [[]], options = ""
+  for (flock, tag) in names {
+    while rng.below(4) == 0 { files.push([]) }
+    files[files.size - 1].push("{flock} {tag}")
+  }
+
+  for i, lines in files {
+    (start, end) = (["", "\u{feff}"][rng.below(2)], ["", "\n"][rng.below(2)])
+    write_file("mated{i}.txt", "{start}{lines.join("\n")}{end}")
+    options.add(" --candidates mated{i}.txt")
+  }
+
+  options
+}
+
 // Compares everything that a merge saves or prints with the plain version's, and returns that.
-fn check_merge(labs: [Lab], options: Options) -> plain_merge.Output {
+fn check_merge(labs: [Lab], options: Options, seed: u64 = 0) -> plain_merge.Output {
   var command = "merge --out all --max-missing {options.max_missing}"
   command.add(" --max-conflicts {options.max_conflicts}")
   command.add(" --max-parent-conflicts {options.max_parent_conflicts}")
@@ -419,10 +436,7 @@ fn check_merge(labs: [Lab], options: Options) -> plain_merge.Output {
   if options.ignore_flock { command.add(" --ignore-flock") }
   if options.check_unplaced { command.add(" --check-unplaced") }
   if options.by_animal { command.add(" --by-animal") }
-  if options.candidates is some(names) {
-    write_file("mated.txt", names.map(((flock, tag)) => "{flock} {tag}\n").join(""))
-    command.add(" --candidates mated.txt")
-  }
+  if options.candidates is some(names) { command.add(write_candidates(names, seed)) }
 
   for index, lab in labs {
     bim = lab.markers.map(each => {
@@ -1007,7 +1021,7 @@ fn check_random_search(
     (animal.flock, animal.tag)
   })
 
-  check_merge(labs, Options { ..options, max_missing: 60, max_conflicts: 100, candidates })
+  check_merge(labs, Options { ..options, max_missing: 60, max_conflicts: 100, candidates }, seed)
 }
 
 type SearchedMarkers = Int where 60 <= it <= 300
@@ -1304,5 +1318,27 @@ test "of several bad files of candidates, the first is named, before any table" 
     )
     options = files.words().map(name => "--candidates {name}.txt").join(" ")
     expect run_command("merge {each("north", "absent")}.bed {options} --out all") == expected
+  })
+}
+
+// The options come from the help, so this covers any that are added later.
+test "an option that's given twice is refused, unless it has no value or takes every value"
+    with scenarios {
+  with_tool(() => {
+    command = each("merge", "transpose")
+    write_file("5", "hill ram\n")
+    for i, line in run_command("{command} --help").stdout.lines() {
+      if not line.starts_with("  --") { continue }
+      [option, next, ..] = line.words().list() else panic("an option has its help")
+      has_value = next == next.upper_ascii()
+      given = if has_value { "{option} 5 {option}=5" } else { "{option} {option}" }
+      if has_value and option != "--candidates" {
+        run = run_command("{command} absent.bed {given} --out new{i}")
+        expect (run.exit_code, run.stdout) == (2, "")
+        expect run.stderr.contains("{option} was given twice")
+      } else {
+        expect run_command("{command} north.bed {given} --out new{i}").exit_code == 0
+      }
+    }
   })
 }
