@@ -24,6 +24,7 @@ None.
     without it.
 12. With `--flip-strands`, counts from two lines are never merged at a marker whose two variants don't
     show their strand.
+13. Every animal in any candidates' file is taken as a candidate, or named on standard error.
 
 ## Other rules
 
@@ -90,8 +91,9 @@ Parents
 - A mismatch is only reported. It changes neither the results nor the recorded parent.
 
 Searches, with `--candidates`
-- The file is read before the tables, so if both are bad, it's the one that's named. All of it has to
-  be UTF-8, even the fields that are ignored. A line needs its flock with `--ignore-flock` too.
+- The files are read in order, before the tables, and the first that's bad or unreadable is named, with
+  its own line numbers. All of each has to be UTF-8, even the fields that are ignored. A line needs its
+  flock with `--ignore-flock` too.
 - A candidate that isn't tried is named after the summary, as the file first spells it, with any
   control characters escaped. It's still listed, so it gets no search. A disputed sex is neither 1 nor 2.
 - With `--ignore-flock`, one tag under two flocks in the file is a repeat.

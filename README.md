@@ -49,7 +49,7 @@ The merge prints:
 | `--flip-strands` | | Keeps markers that a table read from the other DNA strand, as with T/C against A/G, but drops A/T and C/G markers that have several lines. It can't be given with `--same-strand` |
 | `--ignore-flock` | | Matches animals and parents by their tags alone, for laboratories that name flocks differently. A table that lists one tag under two flocks is refused |
 | `--check-unplaced` | | Says that no unplaced marker is on X, Y or MT, so that parents are checked at those too |
-| `--candidates FILE` | | Searches for lambs' parents among the rams and ewes that the file lists |
+| `--candidates FILE` | | Searches for lambs' parents among the rams and ewes that the file lists. It can be given any number of times |
 | `--by-animal` | | Arranges the merged table by animal, and not by marker |
 
 With `--flip-strands`, a line that doesn't fit as it's written is tried with A and T exchanged, and C
@@ -92,6 +92,7 @@ output. The next run with the same `--out` removes it, or you can.
 
 A command exits with 0 if the work is done, whatever it found, with 1 for an invalid table or file of
 candidates, 2 for a wrong option or an unreadable file, and 3 if the output couldn't be written.
+An option that takes a value is wrong if it's given twice, except for `--candidates`.
 NOTES.md has the finer rules.
 
 ## Finding parents
@@ -99,7 +100,7 @@ NOTES.md has the finer rules.
 The file for `--candidates` has a flock and a tag on each line, spaced as in a `.fam`. Further fields,
 empty lines and repeats are ignored, and `--ignore-flock` applies. A candidate whose merged sex is 1
 is tried as a sire, and 2 as a dam, for lambs of every flock. Any other, or one that's in no table,
-is named on standard error and isn't tried.
+is named on standard error and isn't tried. Several files count as one with all their lines, in order.
 
 Every merged animal that the file doesn't list gets a search for each role in which it has no
 consistent recorded parent, if there's a candidate to try. A search only reports, and changes neither

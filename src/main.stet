@@ -44,7 +44,7 @@ data MergeOptions {
   flip_strands: Bool,  // keep markers that a table read from the other strand, as T/C against A/G
   ignore_flock: Bool,  // match animals and parents by their tags alone
   check_unplaced: Bool,  // check parents at every marker not known to be on X, Y or MT
-  candidates: cli.File?,  // look for lambs' parents among the rams and ewes that this file lists
+  candidates: List<cli.File>,  // look for lambs' parents among the rams and ewes in this file
 } where not (same_strand and flip_strands), "--same-strand and --flip-strands can't both be given"
 
 data TransposeOptions {
@@ -150,11 +150,12 @@ fn print(fill: fn(fn([u8]) fails io.Error) fails io.Error) {
 
 fn run(command: Command) {
   match command {
-    :merge(tables, options) => storage.with_candidates(options.candidates, mated => {
+    :merge(tables, options) => {
+      mated = storage.read_candidates(options.candidates)
       storage.with_inputs(tables, options.rules(), (take inputs) => {
         merge(flock.Plan(inputs, mated), options)
       })
-    })
+    }
     :transpose(table, options) => transpose(table, options)
     :show(table) => show(table)
   } catch io.Error(e) {
@@ -164,7 +165,7 @@ fn run(command: Command) {
 
 fn main() -> u8 {
   cores.use_huge_pages()
-  command = cli.read<Command>("flockmerge") catch e { return cli.report(e) }
+  command = cli.read<Command>("flockmerge", reject_repeats: true) catch e { return cli.report(e) }
   run(command) catch failure {
     return io.report(failure.kind.exit_code, "flockmerge: {system.unquoted_line(failure.message)}")
   }

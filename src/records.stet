@@ -13,7 +13,7 @@ pub data Marker {
 
 pub data Animal { flock: Str, tag: Str, sire: Str, dam: Str, sex: Str, phenotype: Str }
 
-pub data Name { flock: Str, tag: Str }
+pub data Name { flock: Text, tag: Text }
 
 // What laboratories write in place of a name or a value that they don't know.
 pub fn is_placeholder(field: Str) -> Bool { field is "0" | "-9" | "NA" | "." }

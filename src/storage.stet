@@ -78,18 +78,20 @@ pub fn with_inputs<E>(tables: [cli.File], rules: Rules, use: fn(take Inputs) fai
   use(inputs)
 }
 
-// Passes `use` the names in the file of candidates, if there is one.
-pub fn with_candidates<E>(candidates: cli.File?, use: fn([Name]?) fails E) {
-  file = candidates else return use(none)
+// Returns the names in all the files, in order, or none if there are no files.
+pub fn read_candidates(files: [cli.File]) -> List<Name>? {
+  if files.is_empty() { return none }
+  files.flat_map(read_names)
+}
+
+fn read_names(file: cli.File) -> List<Name> {
   bytes = io.read(file.path()) catch e { fail unreadable(e) }
-  names = records.parse_names(bytes) catch bad {
+  records.parse_names(bytes) catch bad {
     fail Failure {
       kind: :invalid_input,
       message: "{file.text()}: line {bad.number}: {bad.problem.message}",
     }
   }
-
-  use(names)
 }
 
 pub fn unreadable(error: io.Error) -> Failure {
