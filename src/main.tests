@@ -1342,3 +1342,14 @@ test "an option that's given twice is refused, unless it has no value or takes e
     }
   })
 }
+
+test "twin rams are both tried if their lines end in CR alone" with scenarios {
+  with_tool(() => {
+    write_twins()
+    write_file(
+      "mated.txt",
+      "hill Angus\rhill Bruce 0 0 1 -9\r\rhill Clover\r\nhill Angus\rhill Ghost\r",
+    )
+    check_twins("--candidates mated.txt")
+  })
+}
