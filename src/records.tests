@@ -65,3 +65,35 @@ test "a list of names is spaced as a .fam is, and may have more fields" {
     problem: :not_text,
   }
 }
+
+fn bad_name(file: [u8]) -> BadLine? {
+  _ = parse_names(file) catch bad { return bad }
+  none
+}
+
+test "CR, LF and CR LF each end one line of names, in any mix" (count: u8) {
+  var file = "", names = List<Name>()
+  lines = Int(count % 12)
+  for i in 0..lines {
+    if Sim.below(2) == 0 {
+      names.push(Name { flock: "hill", tag: "a{i}" })
+      file.add("hill\ta{i}{sim.one_of(["", " 0 0 1 -9"])}")
+    }
+
+    file.add(sim.one_of(["", " "]))
+
+    // An LF straight after a CR would be part of the same ending.
+    file.add(
+      if file.ends_with("\r") {
+        sim.one_of(["\r", "\r\n"])
+      } else {
+        sim.one_of(["\n", "\r", "\r\n"])
+      }
+    )
+  }
+
+  expect parse_names(file) == names
+  expect parse_names(file.trim_end()) == names
+  expect bad_name("{file}Bruce\rhill Angus") == BadLine { number: lines + 1, problem: :no_tag }
+  expect bad_name(concat([file, [0xff]])) == BadLine { number: lines + 1, problem: :not_text }
+}
