@@ -100,7 +100,8 @@ NOTES.md has the finer rules.
 The file for `--candidates` has a flock and a tag on each line, spaced as in a `.fam`. Further fields,
 empty lines and repeats are ignored, and `--ignore-flock` applies. A candidate whose merged sex is 1
 is tried as a sire, and 2 as a dam, for lambs of every flock. Any other, or one that's in no table,
-is named on standard error and isn't tried. Several files count as one with all their lines, in order.
+is named on standard error and isn't tried. CR, LF and CR LF each end a line, and several files count
+as one with all their lines, in order.
 
 Every merged animal that the file doesn't list gets a search for each role in which it has no
 consistent recorded parent, if there's a candidate to try. A search only reports, and changes neither

@@ -61,10 +61,11 @@ pub fn parse_animals(fam: [u8]) -> List<Animal> {
   animals
 }
 
-// Reads the first two fields of each line that isn't blank.
+// Reads the first two fields of each line that isn't blank. Here CR alone ends a line too.
 pub fn parse_names(file: [u8]) -> List<Name> {
   var names = List<Name>()
-  for index, line in without_order_mark(file).lines() {
+  lines = without_order_mark(file).lines().flat_map(line => line.split('\r').list())
+  for index, line in lines {
     text = line.utf8() else fail BadLine { number: index + 1, problem: :not_text }
     match text.words().list() {
       [] => {}
