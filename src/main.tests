@@ -1353,3 +1353,30 @@ test "twin rams are both tried if their lines end in CR alone" with scenarios {
     check_twins("--candidates mated.txt")
   })
 }
+
+test "one table's word for the sex and another's for the phenotype don't make a heading"
+    with scenarios {
+  with_tool(() => {
+    bim = bim_on(["1", "1"])
+    write_table("a", bim, "hill Angus 0 0 ram -9\nhill Daisy 0 0 ewe -9", plain_bed(by_marker, [
+      "21", "01",
+    ]))
+    write_table("b", bim, "hill Angus 0 0 0 polled", plain_bed(by_marker, ["2", "0"]))
+    expect run_command("merge a.bed b.bed --out all").stdout
+      == "Animals: 2\nMarkers kept: 2\nMarkers dropped: 0\nMarkers reversed: 0\n{nothing_else}"
+    expect run_command("show all/table.bed")
+      == CommandResult { stdout: "marker\thill:Angus\thill:Daisy\nm1:A\t2\t1\nm2:A\t0\t1\n" }
+    expect read_file("all/table.fam") == "hill Angus 0 0 0 polled\nhill Daisy 0 0 ewe -9\n"
+    expect report("all/disputed.csv") == []
+  })
+}
+
+test "nor is a first field lost if it's just a byte order mark" with scenarios {
+  with_tool(() => {
+    write_table("a", "\n\u{feff} m 0 1 A G", "\n\u{feff} Angus 0 0 1 -9", plain_bed(by_marker, [
+      "2",
+    ]))
+    expect run_command("merge a.bed --out all").exit_code == 0
+    expect run_command("show all/table.bed") == run_command("show a.bed")
+  })
+}
