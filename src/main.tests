@@ -1380,3 +1380,28 @@ test "nor is a first field lost if it's just a byte order mark" with scenarios {
     expect run_command("show all/table.bed") == run_command("show a.bed")
   })
 }
+
+test "show and transpose accept whatever a merge saves" (
+  markers: FewLines,
+  animals: FewLines,
+  limit: Limit,
+  is_by_animal: Bool,
+  seed: u64,
+) with scenarios {
+  var rng = random.new(seed), labs = random_labs(markers, animals, seed)
+  for edit lab in labs {
+    for edit animal in lab.animals {
+      // A table can have a word for the sex or for the phenotype, but not for both.
+      field = 2 + rng.below(2)
+      animal.fields[field] = pick(edit rng, "ram ram ram ram é M 1.5")
+      animal.fields[5 - field] = pick(edit rng, "NA NA . . -9 -9 F 12")
+    }
+  }
+
+  with_tool(() => {
+    _ = check_merge(labs, Options { max_missing: limit, by_animal: is_by_animal })
+    shown = run_command("show all/table.bed")
+    expect (shown.exit_code, shown.stderr) == (0, "")
+    expect run_command("transpose all/table.bed --out turned") == CommandResult {}
+  })
+}

@@ -84,6 +84,9 @@ pub fn Marker.add_line(self, edit bim: Text) {
 }
 
 pub fn Animal.add_line(self, edit fam: Text) {
+  // Every command would refuse the table.
+  proved require not @looks_like_heading()
+
   fam.add("{@flock} {@tag} {@sire} {@dam} {@sex} {@phenotype}\n")
 }
 
