@@ -25,6 +25,7 @@ None.
 12. With `--flip-strands`, counts from two lines are never merged at a marker whose two variants don't
     show their strand.
 13. Every animal in any candidates' file is taken as a candidate, or named on standard error.
+14. `show` and `transpose` accept every table that `merge` saves.
 
 ## Other rules
 
@@ -83,6 +84,7 @@ Animals
   don't conflict, and there's no majority vote.
 - A sire, dam, sex or phenotype that tables dispute is unknown in the merged .fam. They're compared
   as text, so 1.5 disputes 1.50. A placeholder means unknown, except for a phenotype of `0`.
+- Where an animal's merged line would look like a heading, its sex is written as `0`. That isn't a dispute.
 
 Parents
 - A parent is looked for in the lamb's flock. If tables name different parents, all are checked.
@@ -108,4 +110,5 @@ Searches, with `--candidates`
 
 Output
 - A cell that a spreadsheet could run as a formula gets a `'` before it.
+- If the first field of a merged .bim or .fam is just a byte order mark, the file begins with another.
 - If a merge's summary can't be printed, it exits with 3, but its folder is complete and stays.

@@ -216,7 +216,7 @@ Proved:
 Reading a variant's name, with its case and its placeholders, is only tested. So are choosing the
 table that sets the coding, and counting `Markers flipped`.
 
-### Merging (rules 1, 4, 5 and 9)
+### Merging (rules 1, 4, 5, 9 and 14)
 
 Proved:
 
@@ -238,6 +238,8 @@ Proved:
   a conflict are exact. It's dropped as unreliable exactly as `--max-missing` and `--max-conflicts` say.
 - A strip's part of the merged `.bed` has a row for just the markers that weren't dropped, in order,
   with each animal's result in its place.
+- No animal's merged line looks like a heading. That `show` and `transpose` accept the rest of a merged
+  table is only tested.
 
 Whether an animal has two copies at every marker is proved to be read correctly from the `.bed`.
 Refusing a table for that is only tested.

@@ -129,7 +129,9 @@ pub fn MergedAnimal.is_disputed(self, field: Field) -> Bool {
 
 // The animal's line in the merged .fam. Like a result, a field is unknown if the tables disagree.
 pub fn MergedAnimal.record(self) -> Animal {
-  Animal {
+  claim not result.looks_like_heading()
+
+  merged = Animal {
     flock: @flock,
     tag: @tag,
     sire: @agreed(:sire),
@@ -137,6 +139,9 @@ pub fn MergedAnimal.record(self) -> Animal {
     sex: @agreed(:sex),
     phenotype: @agreed(:phenotype),
   }
+
+  // One table may give a word for the sex, and another for the phenotype.
+  if merged.looks_like_heading() { Animal { ..merged, sex: Field.sex.unknown } } else { merged }
 }
 
 fn MergedAnimal.agreed(self, field: Field) -> Str {

@@ -213,6 +213,7 @@ fn list_records(lines: [Sampled], edit out: Output) {
     }
   }
 
+  if fields[2..].all(field => field.size > 1 and field.to_float() is none) { fields[2] = "0" }
   out.add("table.fam", "{flock} {tag} {fields.join(" ")}")
 }
 

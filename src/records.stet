@@ -77,7 +77,15 @@ pub fn parse_names(file: [u8]) -> List<Name> {
   names
 }
 
-fn without_order_mark(file: [u8]) -> [u8] { file.strip_prefix("\u{feff}") else file }
+const order_mark = "\u{feff}"
+
+fn without_order_mark(file: [u8]) -> [u8] { file.strip_prefix(order_mark) else file }
+
+// What to write before a file's first field, so that the field isn't skipped as its byte order
+// mark.
+pub fn preamble(first_field: Str) -> Str {
+  if first_field == order_mark { order_mark } else { "" }
+}
 
 pub fn Marker.add_line(self, edit bim: Text) {
   bim.add("{@chromosome}\t{@name}\t{@distance}\t{@position}\t{@counted}\t{@other}\n")

@@ -24,11 +24,13 @@ pub fn to_save(flock: Flock) -> List<Report> {
 
 pub fn write_bim<E>(flock: Flock, add: fn([u8]) fails E) {
   kept = flock.kept[..]
+  if kept.first() is some(first) { add(records.preamble(first.marker.chromosome)) }
   write_items(kept.size, add, (i, edit sheet) => kept[i].marker.add_line(edit sheet.text))
 }
 
 pub fn write_fam<E>(flock: Flock, add: fn([u8]) fails E) {
   animals = flock.roster.animals[..]
+  if animals.first() is some(first) { add(records.preamble(first.flock)) }
   write_items(animals.size, add, (i, edit sheet) => animals[i].record().add_line(edit sheet.text))
 }
 
