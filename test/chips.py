@@ -16,7 +16,7 @@ EWES = [f"ewe{i}" for i in range(EWE_COUNT)]
 LAMBS = [f"lamb{i}" for i in range(LAMB_COUNT)]
 
 # A chip has some of these sets of markers, each of which is spread evenly along the chromosome.
-SETS = {"shared": 200, "dense": DENSE_MARKERS - 200}
+SETS = {"shared": 200, "extra": 40, "medium": DENSE_MARKERS // 48 * 4, "dense": DENSE_MARKERS - 200}
 PANEL, DENSE = ["shared"], ["shared", "dense"]
 
 rng = random.Random(1)
@@ -92,3 +92,12 @@ everyone = RAMS + EWES + LAMBS
 _, on_panel = search([(PANEL, everyone)])
 check("one dense ram", (PANEL, everyone), (DENSE, RAMS[:1]))
 check("all the rams and ten lambs", (PANEL, everyone), (DENSE, RAMS + rng.sample(LAMBS, 10)))
+
+# Any few animals may have been on any larger chips, and the panel may have markers that those lack.
+for draw in range(4):
+    tables = [(rng.choice([PANEL, PANEL + ["extra"]]), everyone[i::3]) for i in range(3)]
+    for chip in DENSE, ["shared", "medium"], rng.sample(list(SETS), 2):
+        few = [animal for kind in (RAMS, EWES, LAMBS) for animal in rng.sample(kind, rng.choice([0, 1, 50]))]
+        tables.append((chip, few))
+    rng.shuffle(tables)
+    check(", ".join(f"{len(animals)} on {'+'.join(chip)}" for chip, animals in tables), *tables)
