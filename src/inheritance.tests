@@ -20,3 +20,16 @@ test "every three results are judged rightly, in rows of any length" {
     }
   }
 }
+
+test "animals are compared as far as all their rows go" {
+  counts = [each(0, 40, 600), each(0, 70, 500), each(0, 33, 700)]
+  (lamb, ram, ewe) = (
+    packed_row("0".repeat(counts[0])),
+    packed_row("2".repeat(counts[1])),
+    packed_row("1".repeat(counts[2])),
+  )
+  pair = min(counts[0], counts[1])
+  trio = min(pair, counts[2])
+  expect compare(lamb, ram) == Evidence { compared: pair, conflicts: pair }
+  expect compare_with_both(lamb, ram, ewe) == Evidence { compared: trio, conflicts: trio }
+}

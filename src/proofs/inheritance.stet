@@ -51,7 +51,7 @@ pub spec fn conflicts_with_both(lamb: [u64], first: [u64], second: [u64], end: I
 }
 
 proof fn word_counts_for_one(lamb: [u64], parent: [u64], word: Int, end: Int) {
-  require parent.size == lamb.size, 0 <= word < lamb.size, 0 <= end <= lanes
+  require 0 <= word < min(lamb.size, parent.size), 0 <= end <= lanes
 
   claim compared_with_one(lamb, parent, word * lanes + end)
     == compared_with_one(lamb, parent, word * lanes)
@@ -64,10 +64,7 @@ proof fn word_counts_for_one(lamb: [u64], parent: [u64], word: Int, end: Int) {
 }
 
 proof fn word_counts_for_both(lamb: [u64], first: [u64], second: [u64], word: Int, end: Int) {
-  require first.size == lamb.size,
-    second.size == lamb.size,
-    0 <= word < lamb.size,
-    0 <= end <= lanes
+  require 0 <= word < min(lamb.size, min(first.size, second.size)), 0 <= end <= lanes
 
   claim compared_with_both(lamb, first, second, word * lanes + end)
     == compared_with_both(lamb, first, second, word * lanes)
@@ -77,4 +74,28 @@ proof fn word_counts_for_both(lamb: [u64], first: [u64], second: [u64], word: In
       + packed.size_below(conflicting_with_both(lamb[word], first[word], second[word]), end)
 
   if end > 0 { word_counts_for_both(lamb, first, second, word, end - 1) }
+}
+
+proof fn rest_adds_nothing_for_one(lamb: [u64], parent: [u64], end: Int) {
+  spec common = min(lamb.size, parent.size) * lanes
+
+  require end >= common
+
+  claim compared_with_one(lamb, parent, end) == compared_with_one(lamb, parent, common)
+  claim conflicts_with_one(lamb, parent, end) == conflicts_with_one(lamb, parent, common)
+
+  if end > common { rest_adds_nothing_for_one(lamb, parent, end - 1) }
+}
+
+proof fn rest_adds_nothing_for_both(lamb: [u64], first: [u64], second: [u64], end: Int) {
+  spec common = min(lamb.size, min(first.size, second.size)) * lanes
+
+  require end >= common
+
+  claim compared_with_both(lamb, first, second, end)
+    == compared_with_both(lamb, first, second, common)
+  claim conflicts_with_both(lamb, first, second, end)
+    == conflicts_with_both(lamb, first, second, common)
+
+  if end > common { rest_adds_nothing_for_both(lamb, first, second, end - 1) }
 }
