@@ -143,7 +143,7 @@ cores with AVX-512, with the tables in the system's cache:
 | Command | Time | Memory |
 |-|-|-|
 | `merge` | 0.3 to 0.4 s | 440 MB |
-| `merge --candidates`, with 200 rams and 30,000 lambs to search | 3 to 4 s | 1.25 GB |
+| `merge --candidates`, with 200 rams and 30,000 lambs to search | 1.1 to 1.4 s | 1.1 GB |
 | `transpose` of the merged table | 0.3 to 0.4 s | 210 MB |
 
 Just writing and syncing that much took 0.27 s, so a slower disk will set the pace. `--flip-strands`
@@ -156,12 +156,16 @@ goes. With `--by-animal` it holds the merged table too, so if memory is short, m
 A table by animal is read once more if its `.bim` has a 0/0 line without results. With such a line
 for one marker in 50 in every table, the yearly merge takes about 0.1 s longer.
 
-With `--candidates` the tables are merged twice: once to see who needs a search, and again to save the
-output and keep the results of those animals, their consistent parents and the candidates. That's
-13.5 KB for each at 54,000 markers, and twice that for a candidate. The time grows with the lambs
-searched times the candidates tried. The search above was timed on a slower machine, where the plain
-merge took 0.9 s. If its lambs have no recorded dams either, and 20,000 ewes are listed too, it takes
-about 2 minutes and 1.6 GB. Without AVX-512, the search among 200 rams takes 8 s.
+With `--candidates` the tables are merged three times: to see who needs a search, to keep the results
+of those animals, their consistent parents and the candidates, and to save the output. That keeps
+13.5 KB for each animal on a chip of 54,000 markers, and twice that for a candidate. The time grows with
+the lambs searched times the candidates tried. If the lambs above have no recorded dams either, and
+20,000 ewes are listed too, the search takes about 35 s and 1.4 GB.
+
+A pair's cost depends on the smaller of their chips, together with any chips that are no larger, so a
+few animals on a dense chip don't slow the rest. Searching 10,000 lambs among 5,100 adults on a panel of
+200 markers takes 0.2 s and 60 MB. With 100 rams and ten lambs retested at 600,000 markers, it takes
+1.4 s and 300 MB, where that merge without a search takes 1.1 s and 290 MB.
 
 To time it yourself:
 
@@ -263,20 +267,23 @@ Proved:
 Reading a chromosome's name is only tested. So are finding a lamb's parents among the animals, and
 reporting the verdicts.
 
-### Searches (rule 10)
+### Searches (rules 10 and 13)
 
 Proved:
 
 - The candidates for a role depend on which animals the file names, and not on its order or repeats.
   They're in the merged table's order.
-- A search uses an animal's merged results, at just the markers where parents are checked.
+- The markers chosen for a search are just those where parents are checked, each once, though they're
+  put in another order.
+- An animal's row has all its results from the strips that are merged for the search, and no others.
+  That those strips are of the chosen markers is only tested.
 - A lamb is compared with one candidate, or with a candidate and its mate, at just the markers where
   they all have results. The conflicts counted are just those that it couldn't have inherited.
 - Given the candidates that were tried, their counts and the lamb's consistent parents, a parent is
   found exactly when it's the only one that fits. Each other verdict, and the choice of the nearest,
   follows the table in "Finding parents".
 
-Reading the file of candidates is only tested, so the proofs don't show that every listed animal is
+Reading the files of candidates is only tested, so the proofs don't show that every listed animal is
 tried. Matching its names and sexes is only tested too, as are choosing who gets a search and who is
 tried, writing `found.csv` and the summary, and that a search changes no other output (rule 11).
 
@@ -293,6 +300,7 @@ Every file that a merge saves, and all that it prints, is compared with a plain 
 src/plain_merge.tests, on generated tables. Simulations vary the order of the cores and fail the
 disk. test/large.py runs the built program on a bred flock of 8,000 animals at 54,000 markers, with
 several numbers of cores and with lines from the other strand, and has it find the parents that are
-wrong or left out.
+wrong or left out. test/chips.py searches a flock with a few animals on denser chips, and checks the
+time taken and the markers compared.
 
 Indexes, sizes and overflows are checked as the program runs, where the compiler can't rule them out.

@@ -11,6 +11,7 @@ import ./parents { Pedigree }
 import ./quality { MarkerLimits, Percent }
 import ./records { Animal, Marker, Name }
 import ./relay
+import ./sampling { Samples }
 import ./searches { Search, Searches }
 import ./uniform
 import ./variants { Strands }
@@ -102,6 +103,7 @@ pub type Plan {
   pedigree: Pedigree,
   untried: List<Untried> = [],
   searches: Searches? = none,
+  samples: Samples = [],  // the results that the searches need
   rules: Rules,
 }
 
@@ -124,20 +126,23 @@ pub fn Plan.new(take inputs: Inputs, mated: [Name]?) -> Plan {
   var plan = Plan { names: take inputs.names, tables, lineup, roster, pedigree, rules }
   if mated is some(names) {
     listed = Candidates.of(names, plan.roster)
-    plan.searches = Searches.of(listed, plan.roster, plan.check_parents())
+    findings = plan.rehearse()
+    links = plan.pedigree.links(findings.counts, rules.max_parent_conflicts)
+    planned = Searches.of(listed, plan.roster, links)
+    plan.samples = plan.job().sample(planned.sampled, findings)
+    plan.searches = planned
     plan.untried = listed.untried
   }
 
   plan
 }
 
-// Merges the tables and saves nothing. It takes every marker to tell who gets a search, and the
-// real merge can then keep just those animals' results, and not the whole table.
-fn Plan.check_parents(self) -> List<parents.Link> {
+// Merges the tables and saves nothing. It takes every marker to tell who gets a search, and then
+// just those animals' results need be kept, and not the whole table.
+fn Plan.rehearse(self) -> Findings {
   job = @job()
   relay.run(job.strip_count(), () => relay.write_pieces(_ => {}), () => job.make_pieces())
-  findings = job.findings() catch relay.Stopped(_) { panic("the cores have all finished") }
-  @pedigree.links(findings.counts, @rules.max_parent_conflicts)
+  job.findings() catch relay.Stopped(_) { panic("the cores have all finished") }
 }
 
 pub fn Plan.job(self) -> merge.Job {
@@ -148,7 +153,6 @@ pub fn Plan.job(self) -> merge.Job {
     limits: @rules.markers,
     trios: @pedigree.trios,
     check_unplaced: @rules.check_unplaced,
-    sampled: if @searches is some(planned) { planned.sampled[..] } else { [] },
   }
 }
 
@@ -169,7 +173,6 @@ pub data Flock {
 pub fn Plan.outcome(self) -> Flock {
   var findings = @job().findings()
   checks = @pedigree.judged(findings.counts.take(), @rules.max_parent_conflicts)
-  samples = findings.samples.take()
   var kept = List<read MergedMarker>()
   for row, marker in @lineup.merged {
     if findings.flaws[row] is none { kept.push(marker) }
@@ -183,7 +186,7 @@ pub fn Plan.outcome(self) -> Flock {
     kept,
     parents: checks,
     untried: @untried,
-    searches: @searches.map(planned => planned.run(samples, @rules.max_parent_conflicts)),
+    searches: @searches.map(planned => planned.run(@samples, @rules.max_parent_conflicts)),
     rules: @rules,
   }
 }

@@ -1051,6 +1051,39 @@ test "so does one with several strips, and every verdict" with scenarios {
   })
 }
 
+test "so does one of animals on chips of different sizes, which overlap in any way" (seed: u64)
+    with scenarios {
+  var rng = random.new(seed), labs = List<Lab>()
+  for name in ["p", "q", "r"] {
+    var markers = List<plain_merge.Marker>(), animals = List<plain_merge.Animal>()
+    rarity = [1, 2, 8][rng.below(3)]
+    for position in 0..600 {
+      if rng.below(rarity) != 0 { continue }
+      markers.push(plain_merge.Marker {
+        chromosome: "1",
+        name: "m{position}",
+        position,
+        counted: "A",
+        other: "G",
+      })
+    }
+
+    for i in 0..8 {
+      fields: List<Text> = ["0", if i == 7 { "a1" } else { "0" }, "{1 + i % 2}", "-9"]
+      if rng.below(2) == 0 {
+        animals.push(plain_merge.Animal { flock: "hill", tag: "a{i}", fields })
+      }
+    }
+
+    results = random_grid(markers.size, animals.size, rng.next())
+    labs.push(Lab { name, markers, animals, results })
+  }
+
+  candidates = List<(Text, Text)>.filled_by(4, i => ("hill", "a{i}"))
+  options = Options { max_missing: 80, max_parent_conflicts: 23, candidates }
+  with_tool(() => { _ = check_merge(labs, options, seed) })
+}
+
 // The markers m1, m2 and so on, on chromosome 1, with variants such as "A G".
 fn bim_of(variants: [Text]) -> Text {
   List.filled_by(variants.size, i => "1 m{i + 1} 0 {i + 1} {variants[i]}\n").join("")

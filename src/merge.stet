@@ -4,6 +4,7 @@
 // quickly. So for each strip of 256 merged markers, we pick a table's rows by marker, transpose
 // them so that each animal is one vector, pool that with the animal's other vectors, compare it
 // with its parents', and transpose back. Strips are independent, so each core takes one at a time.
+import cores
 import parallel
 import ./animals { Roster }
 import ./by_marker { Picked, Results, Scratch }
@@ -23,7 +24,6 @@ pub data Job {
   limits: MarkerLimits,
   trios: [Trio],
   check_unplaced: Bool = false,
-  sampled: [Size] = [],  // the animals whose results are kept for a search
 }
 
 // The markers at which an animal's results conflict, among the 32 from `first_marker`.
@@ -46,7 +46,6 @@ pub data Findings {
   given: List<Genotype> = [],
 
   counts: List<Counts> = [],  // for each trio
-  samples: Samples = [],
 }
 
 fn Findings.append(edit self, take later: Findings) {
@@ -57,7 +56,6 @@ fn Findings.append(edit self, take later: Findings) {
   @tallies.extend(later.tallies)
   @flaws.extend(later.flaws)
   @given.extend(later.given)
-  @samples.append(take later.samples)
 }
 
 // What the cores have found, which each hands in once it has no more strips to do.
@@ -101,13 +99,36 @@ pub fn Job.make_pieces(self) {
     number = filled.number
     Relay.finish(filled)
 
-    findings.samples.push(sampling.pick(strip.results, inherited, @sampled))
     done.push((number, findings))
     counts.grow_to(@trios.size, Counts {})
     parents.compare_trios(strip.results, inherited, @trios, edit counts)
   }
 
   if not done.is_empty() { Found.hand_in(done, counts) }
+}
+
+// A core samples this many strips in the same memory.
+const band_strips = 16
+
+// Merges the checked markers again, in the order that suits a search, and keeps the animals'
+// results.
+pub fn Job.sample(self, animals: [Size], findings: Findings) -> Samples {
+  var numbers = sampling.checked_markers(@markers, findings.flaws, @check_unplaced)
+  sampling.sort_by_chip(edit numbers, @markers, findings.tallies, @roster)
+  bands = cores.map(numbers.chunks(band_strips * side).list(), band => {
+    var strip = Strip(), bytes = List<u8>(), samples = Samples()
+    for part in band.chunks(side) {
+      markers = part.map(number => @markers[number])
+      _ = Job { ..self, markers }.pool(0, edit strip, edit bytes)
+      samples.push(sampling.pick(strip.results, animals))
+    }
+
+    samples
+  })
+
+  var samples = Samples()
+  for band in take bands { samples.append(band) }
+  samples
 }
 
 // Pools the strip that has the piece's number, and fills the piece with its reliable markers.

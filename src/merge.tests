@@ -194,28 +194,44 @@ test "every strip's evidence about parents is counted once, whichever core found
   })
 }
 
-test "sampled results stay in order, without markers that are dropped or on X" {
-  bim = List
-    .filled_by(side + 2, i => "{if i > side { "X" } else { "1" }} m{i} 0 {i} A G\n")
-    .join("")
+// The rows that a search would get for the last and the first of a table's three animals.
+fn sampled_rows(
+  chromosomes: [Text],
+  results: [Text],
+  max_missing: quality.Percent,
+) -> List<List<u64>> {
+  bim = List.filled_by(results.size, i => "{chromosomes[i]} m{i} 0 {i} A G\n").join("")
   described = [records.parse_markers(bim)]
   animals = [records.parse_animals("hill ram 0 0 1 -9\nhill ewe 0 0 2 -9\nhill lamb 0 0 1 -9")]
   lineup = markers.line_up(described, [Set()], strands: :unstated)
   roster = Roster.of(animals, ignore_flock: false)
-  bytes = helpers.plain_bed(1, List<Text>.filled(side - 1, "012") + ["1-1", "201", "111"])
-  tables =
-    by_marker.load([BedFile.checked(:in_memory(bytes), 3, side + 2)], lineup.places(described))
-  limits = MarkerLimits { max_missing: 10, max_conflicts: 10 }
-  job = Job { tables, markers: lineup.merged, roster, limits, trios: [], sampled: [2, 0] }
-  expected = [("2", "-1"), ("0", "-2")].map(((first, rest)) => {
-    helpers.packed_row((first.repeat(side - 1) + rest).pad_end(2 * side, '-'))
-  })
+  file = BedFile.checked(:in_memory(helpers.plain_bed(1, results)), 3, results.size)
+  tables = by_marker.load([file], lineup.places(described))
+  limits = MarkerLimits { max_missing, max_conflicts: 10 }
+  job = Job { tables, markers: lineup.merged, roster, limits, trios: [] }
+  _ = relay.gather(job.strip_count(), [], () => job.make_pieces())
+  samples = job.sample([2, 0], job.findings())
+  [sampling.row(samples, 0), sampling.row(samples, 1)]
+}
 
-  simulate(() => {
-    _ = relay.gather(job.strip_count(), [], () => job.make_pieces())
-    samples = job.findings().samples
-    expect [sampling.row(samples, 0), sampling.row(samples, 1)][..] == expected
-  })
+test "sampled results stay in order, without markers that are dropped or on X" {
+  chromosomes = List<Text>.filled(side + 1, "1") + ["X"]
+  results = List<Text>.filled(side - 1, "012") + ["1-1", "201", "111"]
+  expected = [("2", "1"), ("0", "2")].map(
+    ((first, last)) => helpers.packed_row(first.repeat(side - 1) + last)
+  )
+  simulate(() => { expect sampled_rows(chromosomes, results, 10) == expected })
+}
+
+test "a small chip's row is short, even if one table has it and a dense chip of several bands" {
+  count = (band_strips + 1) * side
+  ram = List<Text>.filled_by(count, i => "{i % 3}")
+  results = List.filled_by(count, i => "{ram[i]}{if i % 32 == 7 { "12" } else { "--" }}")
+  numbers = List.filled_by(count, i => i).sorted_by(i => i % 32 != 7)
+  expect sampled_rows(List<Text>.filled(count, "1"), results, 100) == [
+    helpers.packed_row("2".repeat(count / 32).pad_end(side, '-')),
+    helpers.packed_row(numbers.map(i => ram[i]).join("")),
+  ]
 }
 
 test "with more animals than one slab holds" {

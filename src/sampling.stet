@@ -1,44 +1,142 @@
 // Keeping some animals' merged results, at just the markers where parents are checked.
+//
+// A small chip's markers are scattered among a dense one's in the merged table. Here they come
+// first, and an animal's row ends with its last result. So animals on the small chip take no more
+// time or memory because others are on the dense one.
+import ./animals { Roster }
 import ./inheritance
-import ./packed
-import ./squares { Vector, cell, side, vector_words }
+import ./markers { MergedMarker }
+import ./quality { Flaw, Tally }
+import ./squares { Vector, cell, side, vector_words, zeros }
 
-// For each strip, a vector for each of the animals, in the same order.
-pub type Samples = List<List<Vector>>
+// The numbers of the markers where parents are checked.
+pub fn checked_markers(
+  markers: [MergedMarker],
+  flaws: [Flaw?],
+  check_unplaced: Bool,
+) -> List<Size> {
+  require flaws.size == markers.size
 
-// Picks the animals' vectors from a strip, without the lanes that aren't `inherited`.
-pub simd fn pick(results: [Vector], inherited: Vector, animals: [Size]) -> List<Vector> {
-  claim result.size == animals.size and every place, animal in animals {
-    every lane in 0..side {
-      cell(result[place], lane)
-        == if squares.has(inherited, lane) { cell(results[animal], lane) } else { :missing }
-    }
+  claim every i in 1..result.size { result[i - 1] < result[i] }
+  claim every number, marker in markers {
+    result.has(number)
+      == (flaws[number] is none and marker.chromosome.comes_from_both_parents(check_unplaced))
   }
 
-  animals.map(animal => only(results[animal], inherited))
+  List<Size>.filled_by(markers.size, number => number).filter(number => {
+    flaws[number] is none and markers[number].chromosome.comes_from_both_parents(check_unplaced)
+  })
 }
 
-inline fn only(results: Vector, lanes: Vector) -> Vector {
-  claim every lane in 0..side {
-    cell(result, lane) == if squares.has(lanes, lane) { cell(results, lane) } else { :missing }
-  } by {
-    packed.complement_has_the_rest(lanes[lane / packed.lanes], lane % packed.lanes)
+// Puts first the markers of the animals that were tested at the fewest. One table may hold several
+// chips, so within that, those that most of its animals lack go last.
+pub fn sort_by_chip(
+  edit numbers: [Size],
+  markers: [MergedMarker],
+  tallies: [Tally],
+  roster: Roster,
+) {
+  claim is_permutation(numbers, old numbers)
+
+  fewest = fewest_tested(markers, roster)
+  numbers.sort_by_int(number => {
+    Tally { tested, missing, .. } = tallies[number]
+    missing / (tested - missing + 1)
+  })
+
+  numbers.sort_by_int(number => {
+    source =
+      markers[number].sources.min_by(each => fewest[each.table]) else panic("a marker has a source")
+    fewest[source.table]
+  })
+}
+
+// For each table, the fewest lines that any of its animals was tested at, in all tables together.
+fn fewest_tested(markers: [MergedMarker], roster: Roster) -> List<Int> {
+  var sizes = roster.positions.map(_ => 0)
+  for marker in markers {
+    for source in marker.sources { sizes[source.table] += 1 }
   }
 
-  var kept = squares.zeros
-  for word in 0..vector_words { kept[word] = packed.without(results[word], ~lanes[word]) }
-  kept
+  tested = roster.animals.map(animal => animal.lines.sum(line => sizes[line.table]))
+  roster.positions.map(animals => animals.map(animal => tested[animal]).min() else Int.max_value())
+}
+
+// One strip's results for up to 256 animals. Those that have none there get no slot.
+pub type Block { slots: List<u8?> = [], vectors: List<Vector> = [] }
+
+const block_animals = 256
+
+// For each strip, the blocks of the same animals, in the same order.
+pub type Samples = List<List<Block>>
+
+spec fn Block.holds(self, results: [Vector], animals: [Size]) -> Bool {
+  every i, animal in animals {
+    animal < results.size and match @slot(i) {
+      some(slot) => @vectors.get(slot) == results[animal]
+      none => results[animal] == zeros
+    }
+  }
+}
+
+fn Block.of(results: [Vector], animals: [Size]) -> Block {
+  claim result.holds(results, animals)
+
+  var block = Block {}
+  block.vectors.reserve(animals.count(animal => has_results(results[animal])))
+  for i, animal in animals {
+    if not has_results(results[animal]) { continue }
+    block.slots.grow_to(animals.size, none)
+    block.slots[i] = u8(block.vectors.size)
+    block.vectors.push(results[animal])
+  }
+
+  block
+}
+
+fn has_results(vector: Vector) -> Bool { vector.any(word => word != 0) }
+
+fn Block.slot(self, i: Size) -> u8? {
+  if i < @slots.size { @slots[i] } else { none }
+}
+
+inline fn Block.vector(self, i: Size) -> Vector {
+  if @slot(i) is some(slot) { @vectors[slot] } else { zeros }
+}
+
+inline fn vector_at(blocks: [Block], place: Size) -> Vector {
+  blocks[place / block_animals].vector(place % block_animals)
+}
+
+// Picks the animals' vectors from a strip.
+pub fn pick(results: [Vector], animals: [Size]) -> List<Block> {
+  claim every place, animal in animals { vector_at(result, place) == results[animal] } by {
+    prove result[place / block_animals].holds(results, in_block(animals, place / block_animals))
+    prove in_block(animals, place / block_animals)[place % block_animals] == animal
+  }
+
+  List.filled_by(
+    animals.size.ceil_div(block_animals),
+    block => Block.of(results, in_block(animals, block)),
+  )
+}
+
+fn in_block(animals: [Size], block: Size) -> [Size] {
+  animals[block * block_animals..].first_items(block_animals)
 }
 
 // All the results of the animal that has this place among those picked.
 pub fn row(samples: Samples, place: Size) -> List<u64> {
-  claim result.size == samples.size * vector_words
+  claim result.size <= samples.size * vector_words
   claim every marker in 0..samples.size * side {
-    samples[marker / side].get(place) is some(vector)
-      and inheritance.result_at(result, marker) == cell(vector, marker % side)
+    inheritance.result_at(result, marker)
+      == cell(vector_at(samples[marker / side], place), marker % side)
   }
 
-  List.filled_by(samples.size * vector_words, word => {
-    samples[word / vector_words][place][word % vector_words]
+  (block, i) = (place / block_animals, place % block_animals)
+  last = samples.find_last_where(blocks => blocks[block].slot(i) is not none) else return []
+  vectors = samples[..last + 1].map(blocks => vector_at(blocks, place))
+  List.filled_by(vectors.size * vector_words, word => {
+    vectors[word / vector_words][word % vector_words]
   })
 }
