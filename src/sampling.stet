@@ -110,10 +110,7 @@ inline fn vector_at(blocks: [Block], place: Size) -> Vector {
 
 // Picks the animals' vectors from a strip.
 pub fn pick(results: [Vector], animals: [Size]) -> List<Block> {
-  claim every place, animal in animals { vector_at(result, place) == results[animal] } by {
-    prove result[place / block_animals].holds(results, in_block(animals, place / block_animals))
-    prove in_block(animals, place / block_animals)[place % block_animals] == animal
-  }
+  claim every place, animal in animals { vector_at(result, place) == results[animal] }
 
   List.filled_by(
     animals.size.ceil_div(block_animals),
