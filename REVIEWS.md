@@ -1,5 +1,7 @@
 # Reviews
 
+Each review describes the commit that it names. Bugs 1 to 4 and gap 1 have since been fixed.
+
 ## 2027-01-08, at c2dab24
 
 ### Bugs
