@@ -33,7 +33,7 @@ pub fn Grid.bed(self, layout: Layout) -> List<u8> {
     for column in 0..arranged.columns { symbols.push(arranged.at(row, column).symbol) }
   }
 
-  plain_bed(layout.mode, rows)
+  plain_bed(layout, rows)
 }
 
 pub fn random_grid(rows: Size, columns: Size, seed: u64) -> Grid {
@@ -46,8 +46,8 @@ pub fn random_grid(rows: Size, columns: Size, seed: u64) -> Grid {
 }
 
 // Writes a .bed file from rows such as "012-", without the program's own code.
-pub fn plain_bed(mode: u8, rows: [Text]) -> List<u8> {
-  var bytes: List<u8> = [0x6c, 0x1b, mode]
+pub fn plain_bed(layout: Layout, rows: [Text]) -> List<u8> {
+  var bytes: List<u8> = [0x6c, 0x1b, if layout is :by_animal { 0 } else { 1 }]
   for row in rows {
     for four in row.bytes.chunks(4) {
       var byte = 0

@@ -10,9 +10,6 @@ import ./helpers { plain_bed, random_grid }
 import ./packed
 import ./plain_merge { Lab, Options }
 
-const by_animal: u8 = 0
-const by_marker: u8 = 1
-
 fn write_table(name: Str, bim: Str, fam: Str, bed: [u8]) {
   write_file("{name}.bim", bim)
   write_file("{name}.fam", fam)
@@ -25,7 +22,7 @@ const north_fam = "hill ram 0 0 1 -9\nhill ewe 0 0 2 -9\n"
 // Runs a test's commands on a machine that starts with the table north.
 fn with_tool(scene: fn()) {
   scenarios.run(main, autostart: false, () => {
-    write_table("north", north_bim, north_fam, plain_bed(by_animal, ["20-", "112"]))
+    write_table("north", north_bim, north_fam, plain_bed(:by_animal, ["20-", "112"]))
     scene()
   })
 }
@@ -40,7 +37,7 @@ test "show prints a table as it's arranged" with scenarios {
       stdout: "animal\tm1:A\tm2:C\tm3:A\nhill:ram\t2\t0\t-\nhill:ewe\t1\t1\t2\n",
     }
 
-    write_file("north.bed", plain_bed(by_marker, ["21", "01", "-2"]))
+    write_file("north.bed", plain_bed(:by_marker, ["21", "01", "-2"]))
     expect run_command("show north.bed") == CommandResult {
       stdout: "marker\thill:ram\thill:ewe\nm1:A\t2\t1\nm2:C\t0\t1\nm3:A\t-\t2\n",
     }
@@ -65,7 +62,7 @@ test "a table that's damaged or can't be read is refused" with scenarios {
 test "a heading in a .fam isn't taken for the first animal" with scenarios {
   with_tool(() => {
     fam = "FID IID PAT MAT SEX PHENOTYPE\n{north_fam}"
-    write_table("north", north_bim, fam, plain_bed(by_marker, ["21", "01", "-2"]))
+    write_table("north", north_bim, fam, plain_bed(:by_marker, ["21", "01", "-2"]))
     expect run_command("{each("show", "merge --out all", "transpose --out all")} north.bed")
       == refusal(
         1,
@@ -85,7 +82,7 @@ test "a reader that goes away ends the tool with 141" with scenarios {
 test "transposing twice restores every file" with scenarios {
   with_tool(() => {
     expect run_command("transpose north.bed --out once") == CommandResult {}
-    expect read_file_bytes("once/table.bed") == plain_bed(by_marker, ["21", "01", "-2"])
+    expect read_file_bytes("once/table.bed") == plain_bed(:by_marker, ["21", "01", "-2"])
 
     expect run_command("transpose once/table.bed --out twice") == CommandResult {}
     extension = each("bed", "bim", "fam")
@@ -121,7 +118,7 @@ test "whatever fails, a transposed table is whole or absent" with scenarios {
 
 test "two runs with the same output act as if one ran after the other" with scenarios {
   with_tool(() => {
-    write_table("south", north_bim, north_fam, plain_bed(by_marker, ["00", "11", "22"]))
+    write_table("south", north_bim, north_fam, plain_bed(:by_marker, ["00", "11", "22"]))
     check_concurrent("transpose north.bed --out new", "transpose south.bed --out new", reads: [
       "show new/table.bed",
     ])
@@ -130,7 +127,7 @@ test "two runs with the same output act as if one ran after the other" with scen
 
 test "of several bad tables, the first is the one that's named" with scenarios {
   with_tool(() => {
-    write_table("extra", north_bim, north_fam, plain_bed(by_animal, ["20-", "1120"]))
+    write_table("extra", north_bim, north_fam, plain_bed(:by_animal, ["20-", "1120"]))
     write_table("short", "1 m1\n", "hill\n", [])
     expect run_command("merge north.bed extra.bed short.bed absent.bed --out all")
       == refusal(1, "extra.bed: animal 2 has more results than the .bim and .fam call for")
@@ -153,7 +150,7 @@ fn write_south() {
     "south",
     "1 m2 0 200 T C\n2 m3 0 50 A G\n1 m1 0 100 A G\n",
     "hill lamb ram ewe 1 -9\nhill ewe 0 0 1 -9\n",
-    plain_bed(by_marker, ["21", "00", "12"]),
+    plain_bed(:by_marker, ["21", "00", "12"]),
   )
 }
 
@@ -173,7 +170,7 @@ test "a merge recodes, pools and lists" with scenarios {
         Parents mismatched: 0
 
         """
-    expect read_file_bytes("all/table.bed") == plain_bed(by_animal, ["20", "-1", "10"])
+    expect read_file_bytes("all/table.bed") == plain_bed(:by_animal, ["20", "-1", "10"])
     expect read_file("all/table.bim") == "1\tm1\t0\t100\tA\tG\n1\tm2\t0\t200\tC\tT\n"
     expect read_file("all/table.fam")
       == "hill ram 0 0 1 -9\nhill ewe 0 0 0 -9\nhill lamb ram ewe 1 -9\n"
@@ -187,22 +184,22 @@ test "a merge recodes, pools and lists" with scenarios {
 
 test "A/T against T/A is only reversed with --same-strand" with scenarios {
   with_tool(() => {
-    write_table("a", "1 m 0 1 A T", "hill ram 0 0 1 -9", plain_bed(by_marker, ["2"]))
-    write_table("b", "1 m 0 1 T A", "hill ewe 0 0 2 -9", plain_bed(by_marker, ["2"]))
+    write_table("a", "1 m 0 1 A T", "hill ram 0 0 1 -9", plain_bed(:by_marker, ["2"]))
+    write_table("b", "1 m 0 1 T A", "hill ewe 0 0 2 -9", plain_bed(:by_marker, ["2"]))
     expect run_command("merge a.bed b.bed --out unsure").exit_code == 0
-    expect read_file_bytes("unsure/table.bed") == plain_bed(by_marker, [])
+    expect read_file_bytes("unsure/table.bed") == plain_bed(:by_marker, [])
     expect report("unsure/dropped.csv")
       == ["m,reversed or on the other strand,A/T at 1:1 in a | T/A at 1:1 in b"]
 
     expect run_command("merge a.bed b.bed --out sure --same-strand").exit_code == 0
-    expect read_file_bytes("sure/table.bed") == plain_bed(by_marker, ["20"])
+    expect read_file_bytes("sure/table.bed") == plain_bed(:by_marker, ["20"])
   })
 }
 
 test "markers and animals without names aren't merged" with scenarios {
   with_tool(() => {
-    write_table("a", "1 . 0 1 A G", "hill ram 0 0 1 -9", plain_bed(by_marker, ["2"]))
-    write_table("b", "1 m 0 1 A G", "hill {each("0", ".")} 0 0 1 -9", plain_bed(by_marker, ["2"]))
+    write_table("a", "1 . 0 1 A G", "hill ram 0 0 1 -9", plain_bed(:by_marker, ["2"]))
+    write_table("b", "1 m 0 1 A G", "hill {each("0", ".")} 0 0 1 -9", plain_bed(:by_marker, ["2"]))
     expect run_command("merge a.bed --out all")
       == refusal(1, "a.bim: marker 1 has no name to merge by")
     expect run_command("merge b.bed --out all")
@@ -217,13 +214,13 @@ test "animals or markers that are all called NA don't fill each other's gaps" wi
       "a",
       "1 m 0 1 A G",
       "hill {name} 0 0 1 -9\n".repeat(2),
-      plain_bed(by_marker, ["2-"]),
+      plain_bed(:by_marker, ["2-"]),
     )
     write_table(
       "b",
       "1 {name} 0 1 A G\n1 {name} 0 900 A G",
       "hill ram 0 0 1 -9",
-      plain_bed(by_animal, ["2-"]),
+      plain_bed(:by_animal, ["2-"]),
     )
     expect run_command("merge a.bed --out all")
       == refusal(1, "a.fam: animal 1 has no tag to merge by")
@@ -251,9 +248,9 @@ test "unreliable markers are dropped, but not for being on only one laboratory's
       "a",
       "1 gappy 0 1 A G\n1 disputed 0 2 A G\n1 only_here 0 3 A G\n",
       flock_of(20),
-      plain_bed(by_marker, ["---" + ones[3..], "000" + ones[3..], "--" + ones[2..]]),
+      plain_bed(:by_marker, ["---" + ones[3..], "000" + ones[3..], "--" + ones[2..]]),
     )
-    write_table("b", "1 disputed 0 2 A G\n", flock_of(40), plain_bed(by_marker, [ones + ones]))
+    write_table("b", "1 disputed 0 2 A G\n", flock_of(40), plain_bed(:by_marker, [ones + ones]))
 
     expect run_command("merge a.bed b.bed --out all").exit_code == 0
     expect report("all/dropped.csv") == [
@@ -263,7 +260,7 @@ test "unreliable markers are dropped, but not for being on only one laboratory's
     expect report("all/conflicts.csv").size == 3
     expect read_file("all/table.bim") == "1\tonly_here\t0\t3\tA\tG\n"
     expect read_file_bytes("all/table.bed")
-      == plain_bed(by_marker, ["--" + ones[2..] + "-".repeat(20)])
+      == plain_bed(:by_marker, ["--" + ones[2..] + "-".repeat(20)])
 
     expect run_command(
       "merge a.bed b.bed --out lax --max-missing 15 --max-conflicts 15.00"
@@ -282,9 +279,9 @@ test "a lamb is checked against parents that another laboratory tested" with sce
       "old",
       bim.replace("A G", "G A"),
       "hill ram 0 0 1 -9\nhill ewe 0 0 2 -9\n",
-      plain_bed(by_animal, ["0".repeat(60) + "2222", "22" + "1".repeat(58) + "222-"]),
+      plain_bed(:by_animal, ["0".repeat(60) + "2222", "22" + "1".repeat(58) + "222-"]),
     )
-    write_table("young", bim, "vale lamb ram ewe 1 -9\n", plain_bed(by_animal, ["2".repeat(64)]))
+    write_table("young", bim, "vale lamb ram ewe 1 -9\n", plain_bed(:by_animal, ["2".repeat(64)]))
 
     run = run_command("merge old.bed young.bed --out all --ignore-flock")
     expect run.exit_code == 0
@@ -555,7 +552,7 @@ test "so does one with several batches of markers, and every kind of finding" wi
 test "neighboring conflicts are all listed, without the tables that had no result" with scenarios {
   with_tool(() => {
     for (name, results) in [("p", "010"), ("q", "-21"), ("r", "2--")] {
-      write_table(name, north_bim, "hill ram 0 0 1 -9", plain_bed(by_animal, [results]))
+      write_table(name, north_bim, "hill ram 0 0 1 -9", plain_bed(:by_animal, [results]))
     }
 
     expect run_command("merge p.bed q.bed r.bed --out all").exit_code == 0
@@ -583,7 +580,7 @@ const sire_and_son = "hill Angus 0 0 1 -9\nhill Bram Angus 0 1 -9\n"
 fn write_sire_and_son() {
   places = List.filled_by(49, i => "{1 + i % 26}") + ["XY", "OAR_X", "NC_056080.1", "0", "31", "X"]
   rows = agreeing_rows(50) + List<Text>.filled(5, "20")
-  write_table("a", bim_on(places), sire_and_son, plain_bed(by_marker, rows))
+  write_table("a", bim_on(places), sire_and_son, plain_bed(:by_marker, rows))
 }
 
 test "a true sire isn't reported for markers that might be on X" with scenarios {
@@ -614,7 +611,10 @@ test "--check-unplaced is suggested just when it would bring in a kept marker" w
       ("X", "20", "", false),
       ("0", "2-", "", false),
     )
-    write_table("a", bim_on([chromosome, "1"]), sire_and_son, plain_bed(by_marker, [results, "11"]))
+    write_table("a", bim_on([chromosome, "1"]), sire_and_son, plain_bed(:by_marker, [
+      results,
+      "11",
+    ]))
     run = run_command("merge a.bed --out all{option}")
     expect report("all/parents.csv")[0].ends_with("too few markers")
     expect run.exit_code == 0
@@ -625,7 +625,7 @@ test "--check-unplaced is suggested just when it would bring in a kept marker" w
 test "--ignore-flock doesn't give one sheep's results to another in its table" with scenarios {
   with_tool(() => {
     fam = "hill 12 0 0 1 -9\ndale 12 0 0 1 -9\n"
-    write_table("a", bim_on(["1", "1"]), fam, plain_bed(by_marker, ["-2", "11"]))
+    write_table("a", bim_on(["1", "1"]), fam, plain_bed(:by_marker, ["-2", "11"]))
     expect run_command("merge a.bed --ignore-flock --out all")
       == refusal(1, "a.fam: --ignore-flock can't tell tag 12 in hill from tag 12 in dale")
 
@@ -649,7 +649,7 @@ test "a merge never has fewer animals than a table tells apart, or else it's ref
       })
 
       fam = lines.map(((flock, tag)) => "{flock} {tag} 0 0 1 -9\n").join("")
-      write_table(name, bim_on(["1"]), fam, plain_bed(by_marker, ["1".repeat(lines.size)]))
+      write_table(name, bim_on(["1"]), fam, plain_bed(:by_marker, ["1".repeat(lines.size)]))
       sheep = Set.of(lines).size
       most = max(most, sheep)
       if Set.of(lines.map(line => line.1)).size < sheep { clashing.push(name) }
@@ -674,7 +674,7 @@ fn write_untested_ram(markers: Size) {
     "a",
     bim_on(List<Text>.filled(markers, "1")),
     "hill Fern 0 0 2 -9\nhill Bram 0 0 1 -9\nhill Angus 0 0 1 -9\n",
-    plain_bed(by_marker, agreeing_rows(markers)),
+    plain_bed(:by_marker, agreeing_rows(markers)),
   )
 }
 
@@ -733,13 +733,13 @@ test "only the last animal is suspected, and only with two copies as its own tab
 
 test "one lamb's failed result doesn't cost everyone the marker" with scenarios {
   with_tool(() => {
-    write_table("flock", "1 m 0 1 A G", flock_of(1000), plain_bed(by_marker, ["0121".repeat(250)]))
-    write_table("lamb", "1 m 0 1 0 0", "hill lamb 0 0 1 -9", plain_bed(by_marker, ["-"]))
+    write_table("flock", "1 m 0 1 A G", flock_of(1000), plain_bed(:by_marker, ["0121".repeat(250)]))
+    write_table("lamb", "1 m 0 1 0 0", "hill lamb 0 0 1 -9", plain_bed(:by_marker, ["-"]))
     expect run_command("merge lamb.bed flock.bed --out all").exit_code == 0
     expect report("all/dropped.csv") == []
     expect report("all/reversed.csv") == []
     expect read_file("all/table.bim") == "1\tm\t0\t1\tA\tG\n"
-    expect read_file_bytes("all/table.bed") == plain_bed(by_marker, ["-" + "0121".repeat(250)])
+    expect read_file_bytes("all/table.bed") == plain_bed(:by_marker, ["-" + "0121".repeat(250)])
 
     expect run_command("merge flock.bed lamb.bed --max-missing 0 --out strict").exit_code == 0
     expect report("strict/dropped.csv") == ["m,too many missing,1 of 1001 tested"]
@@ -753,13 +753,13 @@ test "1/4 against 4/1 is only reversed with --same-strand, among lines that say 
       "a",
       "1 m1 0 1 0 0\n1 m2 0 2 0 0\n1 m3 0 3 0 0\n1 m4 0 4 0 0\n1 m5 0 5 1 4\n1 m6 0 6 2 3\n1 m7 0 7 1 2",
       "hill Bram 0 0 1 -9",
-      plain_bed(by_marker, ["-", "2", "-", "-", "2", "2", "2"]),
+      plain_bed(:by_marker, ["-", "2", "-", "-", "2", "2", "2"]),
     )
     write_table(
       "b",
       "1 m1 0 1 A G\n1 m2 0 2 A G\n1 m3 0 3 G 0\n1 m5 0 5 4 1\n1 m6 0 6 3 2\n1 m7 0 7 2 1",
       "hill Angus 0 0 1 -9\nhill Fern 0 0 2 -9",
-      plain_bed(by_marker, ["01", "11", "22", "21", "21", "21"]),
+      plain_bed(:by_marker, ["01", "11", "22", "21", "21", "21"]),
     )
     expect run_command("merge a.bed b.bed --max-missing 50 --out unsure").stdout
       .contains("Markers kept: 3\nMarkers dropped: 4\nMarkers reversed: 1\n")
@@ -808,7 +808,7 @@ fn write_family(name: Str, animals: [(Str, Str)], chromosome: Str = "1", variant
     name,
     bim_on(List<Text>.filled(60, chromosome)).replace("A G", variants),
     animals.map(each => "{each.0} -9\n").join(""),
-    plain_bed(by_animal, animals.map(each => each.1.repeat(60 / each.1.size))),
+    plain_bed(:by_animal, animals.map(each => each.1.repeat(60 / each.1.size))),
   )
 }
 
@@ -1095,13 +1095,13 @@ fn write_both_strands() {
     "a",
     bim_of(["A G", "A G", "A C", "A C", "A G"]),
     "hill Angus 0 0 1 -9\nhill Daisy 0 0 2 -9\n",
-    plain_bed(by_marker, ["20", "12", "01", "12", "20"]),
+    plain_bed(:by_marker, ["20", "12", "01", "12", "20"]),
   )
   write_table(
     "b",
     bim_of(["T C", "C T", "A C", "C A", "T G"]),
     "hill Daisy 0 0 2 -9\nhill Fern 0 0 2 -9\n",
-    plain_bed(by_marker, ["02", "02", "12", "00", "01"]),
+    plain_bed(:by_marker, ["02", "02", "12", "00", "01"]),
   )
 }
 
@@ -1143,15 +1143,15 @@ test "only a marker with two single bases is flipped, and it counts once" with s
       "a",
       bim_of(["0 C", "A G", "A C", "1 2", "AC G", "0 G", "A G"]),
       "hill Angus 0 0 1 -9",
-      plain_bed(by_animal, ["0210100"]),
+      plain_bed(:by_animal, ["0210100"]),
     )
     write_table(
       "b",
       bim_of(["A G", "c 0", "g t", "4 3", "GT C", "0 C"]) + "2 m7 0 7 T C",
       "hill Daisy 0 0 2 -9",
-      plain_bed(by_animal, ["1221102"]),
+      plain_bed(:by_animal, ["1221102"]),
     )
-    write_table("c", bim_of(["C T", "0 T", "T G"]), "hill Fern 0 0 2 -9", plain_bed(by_animal, [
+    write_table("c", bim_of(["C T", "0 T", "T G"]), "hill Fern 0 0 2 -9", plain_bed(:by_animal, [
       "002",
     ]))
     expect run_command("merge a.bed b.bed c.bed --flip-strands --out all").stdout
@@ -1164,13 +1164,13 @@ test "only a marker with two single bases is flipped, and it counts once" with s
 
 test "--flip-strands keeps A/T neither against A/T nor against T/A" with scenarios {
   with_tool(() => {
-    (fam, bed) = ("hill Angus 0 0 1 -9", plain_bed(by_animal, ["2222"]))
+    (fam, bed) = ("hill Angus 0 0 1 -9", plain_bed(:by_animal, ["2222"]))
     write_table("a", bim_of(["A T", "C G", "A T", "C G"]), fam, bed)
     write_table("b", bim_of(["A T", "0 G", "T A", "G 0"]), fam, bed)
     expect run_command("merge a.bed b.bed --flip-strands --out all").stdout
       == "Animals: 1\nMarkers kept: 0\nMarkers dropped: 4\nMarkers reversed: 0\n"
         + "Markers flipped: 0\n{nothing_else}"
-    expect read_file_bytes("all/table.bed") == plain_bed(by_marker, [])
+    expect read_file_bytes("all/table.bed") == plain_bed(:by_marker, [])
     expect report("all/dropped.csv") == [
       "m1,reversed or on the other strand,A/T at 1:1 in a | A/T at 1:1 in b",
       "m2,reversed or on the other strand,C/G at 1:2 in a | 0/G at 1:2 in b",
@@ -1189,7 +1189,7 @@ test "flipped markers are pooled, judged and used for parents as any others are"
       "b",
       bim_of(List<Text>.filled_by(60, i => ["T C", "C T"][i % 2])),
       "hill Angus 0 0 1 -9\nhill Fern Angus 0 2 -9\nhill Gorse Angus 0 1 -9\n",
-      plain_bed(by_marker, rows),
+      plain_bed(:by_marker, rows),
     )
     write_file("mated.txt", "hill Angus\nhill Bruce\n")
     expect run_command("merge a.bed b.bed --flip-strands --candidates mated.txt --out all").stdout
@@ -1274,7 +1274,7 @@ test "one ram's true results never conflict with --flip-strands, whatever strand
     }
 
     for i, name in ["a", "b"] {
-      write_table(name, bims[i], "hill Angus 0 0 1 -9", plain_bed(by_animal, [rows[i]]))
+      write_table(name, bims[i], "hill Angus 0 0 1 -9", plain_bed(:by_animal, [rows[i]]))
     }
 
     expect run_command("merge a.bed b.bed --flip-strands --out all").exit_code == 0
@@ -1288,13 +1288,13 @@ test "--flip-strands drops a marker with two lines that don't show their strand"
       "a",
       bim_of(["A G", "A T", "G C", "A T", "1 4", "AC GT", "A T", "C G", "1 2"]),
       "hill Angus 0 0 1 -9",
-      plain_bed(by_animal, ["221021201"]),
+      plain_bed(:by_animal, ["221021201"]),
     )
     write_table(
       "b",
       bim_of(["T C", "A T", "g c", "0 T", "1 4", "AC GT", "0 0"]) + "1 m9 0 9 1 2",
       "hill Daisy 0 0 2 -9",
-      plain_bed(by_animal, ["101221-2"]),
+      plain_bed(:by_animal, ["101221-2"]),
     )
     expect run_command("merge a.bed b.bed --flip-strands --max-missing 50 --out all").stdout
       == "Animals: 2\nMarkers kept: 4\nMarkers dropped: 5\nMarkers reversed: 0\n"
@@ -1391,10 +1391,10 @@ test "one table's word for the sex and another's for the phenotype don't make a 
     with scenarios {
   with_tool(() => {
     bim = bim_on(["1", "1"])
-    write_table("a", bim, "hill Angus 0 0 ram -9\nhill Daisy 0 0 ewe -9", plain_bed(by_marker, [
+    write_table("a", bim, "hill Angus 0 0 ram -9\nhill Daisy 0 0 ewe -9", plain_bed(:by_marker, [
       "21", "01",
     ]))
-    write_table("b", bim, "hill Angus 0 0 0 polled", plain_bed(by_marker, ["2", "0"]))
+    write_table("b", bim, "hill Angus 0 0 0 polled", plain_bed(:by_marker, ["2", "0"]))
     expect run_command("merge a.bed b.bed --out all").stdout
       == "Animals: 2\nMarkers kept: 2\nMarkers dropped: 0\nMarkers reversed: 0\n{nothing_else}"
     expect run_command("show all/table.bed")
@@ -1406,7 +1406,7 @@ test "one table's word for the sex and another's for the phenotype don't make a 
 
 test "nor is a first field lost if it's just a byte order mark" with scenarios {
   with_tool(() => {
-    write_table("a", "\n\u{feff} m 0 1 A G", "\n\u{feff} Angus 0 0 1 -9", plain_bed(by_marker, [
+    write_table("a", "\n\u{feff} m 0 1 A G", "\n\u{feff} Angus 0 0 1 -9", plain_bed(:by_marker, [
       "2",
     ]))
     expect run_command("merge a.bed --out all").exit_code == 0

@@ -164,7 +164,7 @@ test "two strips' rows and findings stay in order, whichever is done first" {
   (described, animals) = ([records.parse_markers(bim)], [records.parse_animals("hill a 0 0 0 -9")])
   lineup = markers.line_up(described, [Set()], strands: :unstated)
   roster = Roster.of(animals, ignore_flock: false)
-  bytes = helpers.plain_bed(1, List<Text>.filled(side, "1") + ["-"])
+  bytes = helpers.plain_bed(:by_marker, List<Text>.filled(side, "1") + ["-"])
   tables =
     by_marker.load([BedFile.checked(:in_memory(bytes), 1, side + 1)], lineup.places(described))
   limits = MarkerLimits { max_missing: 10, max_conflicts: 10 }
@@ -183,7 +183,7 @@ test "every strip's evidence about parents is counted once, whichever core found
   animals = [records.parse_animals("hill ram 0 0 1 -9\nhill ewe 0 0 2 -9\nhill lamb ram ewe 1 -9")]
   lineup = markers.line_up(described, [Set()], strands: :unstated)
   roster = Roster.of(animals, ignore_flock: false)
-  bytes = helpers.plain_bed(1, List<Text>.filled(count, "012"))
+  bytes = helpers.plain_bed(:by_marker, List<Text>.filled(count, "012"))
   tables = by_marker.load([BedFile.checked(:in_memory(bytes), 3, count)], lineup.places(described))
   limits = MarkerLimits { max_missing: 10, max_conflicts: 10 }
   trios = [Trio { lamb: 2, parents: [0, 1] }]
@@ -205,7 +205,7 @@ fn sampled_rows(
   animals = [records.parse_animals("hill ram 0 0 1 -9\nhill ewe 0 0 2 -9\nhill lamb 0 0 1 -9")]
   lineup = markers.line_up(described, [Set()], strands: :unstated)
   roster = Roster.of(animals, ignore_flock: false)
-  file = BedFile.checked(:in_memory(helpers.plain_bed(1, results)), 3, results.size)
+  file = BedFile.checked(:in_memory(helpers.plain_bed(:by_marker, results)), 3, results.size)
   tables = by_marker.load([file], lineup.places(described))
   limits = MarkerLimits { max_missing, max_conflicts: 10 }
   job = Job { tables, markers: lineup.merged, roster, limits, trios: [] }

@@ -482,5 +482,5 @@ fn bed(kept: [Kept], animals: Size, by_animal: Bool) -> List<u8> {
     }
   }
 
-  plain_bed(if by_animal { 0 } else { 1 }, rows)
+  plain_bed(if by_animal { :by_animal } else { :by_marker }, rows)
 }

@@ -58,9 +58,9 @@ test "any turns can be followed by ones that finish the table" (turns: List<Turn
 }
 
 test "a file that changes after it was checked isn't used" {
-  io.save("table", plain_bed(0, ["012"]))
+  io.save("table", plain_bed(:by_animal, ["012"]))
   input = BedFile.checked(Contents.of("table"), 1, 3)
-  io.save("table", plain_bed(0, each(["210"], [], ["012", "012"])))
+  io.save("table", plain_bed(:by_animal, each(["210"], [], ["012", "012"])))
   expect relay_rows(input, write: () => relay.write_pieces(_ => {})) fails io.Error {
     reason: :changed,
     ..,
@@ -68,7 +68,7 @@ test "a file that changes after it was checked isn't used" {
 }
 
 test "a damaged file is refused, or else survives two transpositions" (position: u8, byte: u8) {
-  var bytes = plain_bed(1, ["20-000", "0-1000", "011--2"])
+  var bytes = plain_bed(:by_marker, ["20-000", "0-1000", "011--2"])
   bytes[Int(position) % bytes.size] = byte
   input = BedFile.checked(:in_memory(bytes), 6, 3) catch bed.Problem(_) { return }
   relay_rows(input, write: () => {
