@@ -62,6 +62,23 @@ pub fn plain_bed(layout: Layout, rows: [Text]) -> List<u8> {
   bytes
 }
 
+// Writes a .bim for the markers m1, m2 and so on, each at the position of its number. They take the
+// chromosomes and the variants in turn, so a list of one gives them all the same.
+pub fn plain_bim(markers: Size, chromosomes: [Text] = ["1"], variants: [Text] = ["A G"]) -> Text {
+  var bim = ""
+  for i in 0..markers {
+    (chromosome, pair) = (chromosomes[i % chromosomes.size], variants[i % variants.size])
+    bim.add("{chromosome} m{i + 1} 0 {i + 1} {pair}\n")
+  }
+
+  bim
+}
+
+// Writes a .fam for the animals a0, a1 and so on, of which nothing else is known.
+pub fn plain_fam(animals: Size) -> Text {
+  List.filled_by(animals, i => "hill a{i} 0 0 0 -9\n").join("")
+}
+
 // Packs one animal's results, such as "012-", into words.
 pub fn packed_row(symbols: Str) -> List<u64> {
   var words = List.filled(symbols.size.ceil_div(packed.lanes), u64(0))

@@ -6,7 +6,7 @@ import server/scenarios {
   run_command, start_command, write_file,
 }
 import sim
-import ./helpers { plain_bed, random_grid }
+import ./helpers { plain_bed, plain_bim, plain_fam, random_grid }
 import ./packed
 import ./plain_merge { Lab, Options }
 
@@ -238,8 +238,6 @@ test "whatever fails, a merge's folder is whole or absent" with scenarios {
   })
 }
 
-fn flock_of(count: Int) -> Text { List.filled_by(count, i => "hill a{i} 0 0 0 -9\n").join("") }
-
 test "unreliable markers are dropped, but not for being on only one laboratory's chip"
     with scenarios {
   with_tool(() => {
@@ -247,10 +245,10 @@ test "unreliable markers are dropped, but not for being on only one laboratory's
     write_table(
       "a",
       "1 gappy 0 1 A G\n1 disputed 0 2 A G\n1 only_here 0 3 A G\n",
-      flock_of(20),
+      plain_fam(20),
       plain_bed(:by_marker, ["---" + ones[3..], "000" + ones[3..], "--" + ones[2..]]),
     )
-    write_table("b", "1 disputed 0 2 A G\n", flock_of(40), plain_bed(:by_marker, [ones + ones]))
+    write_table("b", "1 disputed 0 2 A G\n", plain_fam(40), plain_bed(:by_marker, [ones + ones]))
 
     expect run_command("merge a.bed b.bed --out all").exit_code == 0
     expect report("all/dropped.csv") == [
@@ -274,14 +272,15 @@ test "a lamb is checked against parents that another laboratory tested" with sce
   with_tool(() => {
     // Only the first 60 markers count. The rest are on X, Y and MT, or get dropped.
     places = List<Text>.filled(60, "1") + ["X", "28", "MT", "1"]
-    bim = List.filled_by(64, i => "{places[i]} m{i} 0 {i} A G\n").join("")
     write_table(
       "old",
-      bim.replace("A G", "G A"),
+      plain_bim(64, places, ["G A"]),
       "hill ram 0 0 1 -9\nhill ewe 0 0 2 -9\n",
       plain_bed(:by_animal, ["0".repeat(60) + "2222", "22" + "1".repeat(58) + "222-"]),
     )
-    write_table("young", bim, "vale lamb ram ewe 1 -9\n", plain_bed(:by_animal, ["2".repeat(64)]))
+    write_table("young", plain_bim(64, places), "vale lamb ram ewe 1 -9\n", plain_bed(:by_animal, [
+      "2".repeat(64),
+    ]))
 
     run = run_command("merge old.bed young.bed --out all --ignore-flock")
     expect run.exit_code == 0
@@ -564,11 +563,6 @@ test "neighboring conflicts are all listed, without the tables that had no resul
   })
 }
 
-// A .bim with an A/G marker on each of the chromosomes.
-fn bim_on(chromosomes: [Text]) -> Text {
-  List.filled_by(chromosomes.size, i => "{chromosomes[i]} m{i + 1} 0 {i + 1} A G\n").join("")
-}
-
 // Two animals' results at some markers, which never conflict.
 fn agreeing_rows(count: Size) -> List<Text> {
   List<Text>.filled_by(count, i => ["01", "11", "21"][i % 3])
@@ -580,7 +574,7 @@ const sire_and_son = "hill Angus 0 0 1 -9\nhill Bram Angus 0 1 -9\n"
 fn write_sire_and_son() {
   places = List.filled_by(49, i => "{1 + i % 26}") + ["XY", "OAR_X", "NC_056080.1", "0", "31", "X"]
   rows = agreeing_rows(50) + List<Text>.filled(5, "20")
-  write_table("a", bim_on(places), sire_and_son, plain_bed(:by_marker, rows))
+  write_table("a", plain_bim(55, places), sire_and_son, plain_bed(:by_marker, rows))
 }
 
 test "a true sire isn't reported for markers that might be on X" with scenarios {
@@ -611,7 +605,7 @@ test "--check-unplaced is suggested just when it would bring in a kept marker" w
       ("X", "20", "", false),
       ("0", "2-", "", false),
     )
-    write_table("a", bim_on([chromosome, "1"]), sire_and_son, plain_bed(:by_marker, [
+    write_table("a", plain_bim(2, [chromosome, "1"]), sire_and_son, plain_bed(:by_marker, [
       results,
       "11",
     ]))
@@ -625,7 +619,7 @@ test "--check-unplaced is suggested just when it would bring in a kept marker" w
 test "--ignore-flock doesn't give one sheep's results to another in its table" with scenarios {
   with_tool(() => {
     fam = "hill 12 0 0 1 -9\ndale 12 0 0 1 -9\n"
-    write_table("a", bim_on(["1", "1"]), fam, plain_bed(:by_marker, ["-2", "11"]))
+    write_table("a", plain_bim(2), fam, plain_bed(:by_marker, ["-2", "11"]))
     expect run_command("merge a.bed --ignore-flock --out all")
       == refusal(1, "a.fam: --ignore-flock can't tell tag 12 in hill from tag 12 in dale")
 
@@ -649,7 +643,7 @@ test "a merge never has fewer animals than a table tells apart, or else it's ref
       })
 
       fam = lines.map(((flock, tag)) => "{flock} {tag} 0 0 1 -9\n").join("")
-      write_table(name, bim_on(["1"]), fam, plain_bed(:by_marker, ["1".repeat(lines.size)]))
+      write_table(name, plain_bim(1), fam, plain_bed(:by_marker, ["1".repeat(lines.size)]))
       sheep = Set.of(lines).size
       most = max(most, sheep)
       if Set.of(lines.map(line => line.1)).size < sheep { clashing.push(name) }
@@ -672,7 +666,7 @@ test "a merge never has fewer animals than a table tells apart, or else it's ref
 fn write_untested_ram(markers: Size) {
   write_table(
     "a",
-    bim_on(List<Text>.filled(markers, "1")),
+    plain_bim(markers),
     "hill Fern 0 0 2 -9\nhill Bram 0 0 1 -9\nhill Angus 0 0 1 -9\n",
     plain_bed(:by_marker, agreeing_rows(markers)),
   )
@@ -705,10 +699,10 @@ test "a table of 100 markers or more merges, but not with surplus lines anywhere
   with_tool(() => {
     markers = 100 + more_markers
     results = random_grid(markers, animals, seed).bed(layout)
-    write_table("a", bim_on(List<Text>.filled(markers, "1")), flock_of(animals), results)
+    write_table("a", plain_bim(markers), plain_fam(animals), results)
     expect run_command("merge a.bed --out whole").exit_code == 0
 
-    var fam = flock_of(animals).lines().map(line => "{line}")
+    var fam = plain_fam(animals).lines().map(line => "{line}")
     for surplus in 1..=3 {
       fam.insert(Sim.below(fam.size + 1), "hill untested{surplus} 0 0 1 -9")
       write_file("a.fam", fam.join("\n"))
@@ -733,7 +727,12 @@ test "only the last animal is suspected, and only with two copies as its own tab
 
 test "one lamb's failed result doesn't cost everyone the marker" with scenarios {
   with_tool(() => {
-    write_table("flock", "1 m 0 1 A G", flock_of(1000), plain_bed(:by_marker, ["0121".repeat(250)]))
+    write_table(
+      "flock",
+      "1 m 0 1 A G",
+      plain_fam(1000),
+      plain_bed(:by_marker, ["0121".repeat(250)]),
+    )
     write_table("lamb", "1 m 0 1 0 0", "hill lamb 0 0 1 -9", plain_bed(:by_marker, ["-"]))
     expect run_command("merge lamb.bed flock.bed --out all").exit_code == 0
     expect report("all/dropped.csv") == []
@@ -806,7 +805,7 @@ test "a candidate that can't be tried is named once, and can't control the termi
 fn write_family(name: Str, animals: [(Str, Str)], chromosome: Str = "1", variants: Str = "A G") {
   write_table(
     name,
-    bim_on(List<Text>.filled(60, chromosome)).replace("A G", variants),
+    plain_bim(60, [chromosome], [variants]),
     animals.map(each => "{each.0} -9\n").join(""),
     plain_bed(:by_animal, animals.map(each => each.1.repeat(60 / each.1.size))),
   )
@@ -1084,22 +1083,17 @@ test "so does one of animals on chips of different sizes, which overlap in any w
   with_tool(() => { _ = check_merge(labs, options, seed) })
 }
 
-// The markers m1, m2 and so on, on chromosome 1, with variants such as "A G".
-fn bim_of(variants: [Text]) -> Text {
-  List.filled_by(variants.size, i => "1 m{i + 1} 0 {i + 1} {variants[i]}\n").join("")
-}
-
 // The second table has m1 and m2 on the other strand, m2 and m4 reversed, and other variants at m5.
 fn write_both_strands() {
   write_table(
     "a",
-    bim_of(["A G", "A G", "A C", "A C", "A G"]),
+    plain_bim(5, variants: ["A G", "A G", "A C", "A C", "A G"]),
     "hill Angus 0 0 1 -9\nhill Daisy 0 0 2 -9\n",
     plain_bed(:by_marker, ["20", "12", "01", "12", "20"]),
   )
   write_table(
     "b",
-    bim_of(["T C", "C T", "A C", "C A", "T G"]),
+    plain_bim(5, variants: ["T C", "C T", "A C", "C A", "T G"]),
     "hill Daisy 0 0 2 -9\nhill Fern 0 0 2 -9\n",
     plain_bed(:by_marker, ["02", "02", "12", "00", "01"]),
   )
@@ -1141,19 +1135,22 @@ test "only a marker with two single bases is flipped, and it counts once" with s
   with_tool(() => {
     write_table(
       "a",
-      bim_of(["0 C", "A G", "A C", "1 2", "AC G", "0 G", "A G"]),
+      plain_bim(7, variants: ["0 C", "A G", "A C", "1 2", "AC G", "0 G", "A G"]),
       "hill Angus 0 0 1 -9",
       plain_bed(:by_animal, ["0210100"]),
     )
     write_table(
       "b",
-      bim_of(["A G", "c 0", "g t", "4 3", "GT C", "0 C"]) + "2 m7 0 7 T C",
+      plain_bim(6, variants: ["A G", "c 0", "g t", "4 3", "GT C", "0 C"]) + "2 m7 0 7 T C",
       "hill Daisy 0 0 2 -9",
       plain_bed(:by_animal, ["1221102"]),
     )
-    write_table("c", bim_of(["C T", "0 T", "T G"]), "hill Fern 0 0 2 -9", plain_bed(:by_animal, [
-      "002",
-    ]))
+    write_table(
+      "c",
+      plain_bim(3, variants: ["C T", "0 T", "T G"]),
+      "hill Fern 0 0 2 -9",
+      plain_bed(:by_animal, ["002"]),
+    )
     expect run_command("merge a.bed b.bed c.bed --flip-strands --out all").stdout
       == "Animals: 3\nMarkers kept: 3\nMarkers dropped: 4\nMarkers reversed: 3\n"
         + "Markers flipped: 3\n{nothing_else}"
@@ -1165,8 +1162,8 @@ test "only a marker with two single bases is flipped, and it counts once" with s
 test "--flip-strands keeps A/T neither against A/T nor against T/A" with scenarios {
   with_tool(() => {
     (fam, bed) = ("hill Angus 0 0 1 -9", plain_bed(:by_animal, ["2222"]))
-    write_table("a", bim_of(["A T", "C G", "A T", "C G"]), fam, bed)
-    write_table("b", bim_of(["A T", "0 G", "T A", "G 0"]), fam, bed)
+    write_table("a", plain_bim(4, variants: ["A T", "C G", "A T", "C G"]), fam, bed)
+    write_table("b", plain_bim(4, variants: ["A T", "0 G", "T A", "G 0"]), fam, bed)
     expect run_command("merge a.bed b.bed --flip-strands --out all").stdout
       == "Animals: 1\nMarkers kept: 0\nMarkers dropped: 4\nMarkers reversed: 0\n"
         + "Markers flipped: 0\n{nothing_else}"
@@ -1187,7 +1184,7 @@ test "flipped markers are pooled, judged and used for parents as any others are"
     rows[0] = "121"
     write_table(
       "b",
-      bim_of(List<Text>.filled_by(60, i => ["T C", "C T"][i % 2])),
+      plain_bim(60, variants: ["T C", "C T"]),
       "hill Angus 0 0 1 -9\nhill Fern Angus 0 2 -9\nhill Gorse Angus 0 1 -9\n",
       plain_bed(:by_marker, rows),
     )
@@ -1243,11 +1240,16 @@ test "a table from the other strand merges just as it would have from the same o
     }
 
     results = random_grid(markers, 3, rng.next()).bed(:by_marker)
-    write_table("a", bim_of(first), flock_of(2), random_grid(markers, 2, seed).bed(:by_animal))
-    write_table("b", bim_of(same), flock_of(3), results)
+    write_table(
+      "a",
+      plain_bim(markers, variants: first),
+      plain_fam(2),
+      random_grid(markers, 2, seed).bed(:by_animal),
+    )
+    write_table("b", plain_bim(markers, variants: same), plain_fam(3), results)
     expect run_command("merge a.bed b.bed --max-missing 50 --out same").exit_code == 0
 
-    write_file("b.bim", bim_of(other))
+    write_file("b.bim", plain_bim(markers, variants: other))
     expect run_command("merge a.bed b.bed --max-missing 50 --flip-strands --out other").exit_code
       == 0
     for file in ["table.bed", "table.bim", "conflicts.csv", "dropped.csv", "reversed.csv"] {
@@ -1286,13 +1288,13 @@ test "--flip-strands drops a marker with two lines that don't show their strand"
   with_tool(() => {
     write_table(
       "a",
-      bim_of(["A G", "A T", "G C", "A T", "1 4", "AC GT", "A T", "C G", "1 2"]),
+      plain_bim(9, variants: ["A G", "A T", "G C", "A T", "1 4", "AC GT", "A T", "C G", "1 2"]),
       "hill Angus 0 0 1 -9",
       plain_bed(:by_animal, ["221021201"]),
     )
     write_table(
       "b",
-      bim_of(["T C", "A T", "g c", "0 T", "1 4", "AC GT", "0 0"]) + "1 m9 0 9 1 2",
+      plain_bim(7, variants: ["T C", "A T", "g c", "0 T", "1 4", "AC GT", "0 0"]) + "1 m9 0 9 1 2",
       "hill Daisy 0 0 2 -9",
       plain_bed(:by_animal, ["101221-2"]),
     )
@@ -1390,7 +1392,7 @@ test "twin rams are both tried if their lines end in CR alone" with scenarios {
 test "one table's word for the sex and another's for the phenotype don't make a heading"
     with scenarios {
   with_tool(() => {
-    bim = bim_on(["1", "1"])
+    bim = plain_bim(2)
     write_table("a", bim, "hill Angus 0 0 ram -9\nhill Daisy 0 0 ewe -9", plain_bed(:by_marker, [
       "21", "01",
     ]))
