@@ -14,7 +14,7 @@ test "an animal is known by its flock and its tag" {
   expect roster.find("vale", "13") is none
 }
 
-test "or by its tag alone" {
+test "where flocks are ignored, an animal is known by its tag alone" {
   roster = roster_of([north, south], ignore_flock: true)
   expect roster.positions == [[0, 1], [0, 1, 0]]
   expect roster.find("vale", "13") == 1

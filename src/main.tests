@@ -101,7 +101,7 @@ test "an output never replaces anything" with scenarios {
   })
 }
 
-test "nor does it replace an empty folder" with scenarios {
+test "an output doesn't even replace an empty folder" with scenarios {
   with_tool(() => {
     write_file("empty/file", "")
     remove_file("empty/file")
@@ -511,7 +511,7 @@ fn on_both_strands(take labs: List<Lab>, seed: u64) -> List<Lab> {
 
 type FewAnimals = Int where 0 <= it <= 8
 
-test "so does one of lines from both strands, and it says how many more markers flipping keeps" (
+test "a merge of both strands agrees with the plain version, and counts what flipping keeps" (
   markers: MarkerCount,
   animals: FewAnimals,
   limit: Limit,
@@ -537,7 +537,8 @@ test "so does one of lines from both strands, and it says how many more markers 
   })
 }
 
-test "so does one with several batches of markers, and every kind of finding" with scenarios {
+test "a merge with several batches of markers and every finding agrees with the plain version"
+    with scenarios {
   set_time_limit(120s)
   with_tool(() => {
     options = Options { max_missing: 45, max_conflicts: 75, max_parent_conflicts: 22 }
@@ -1043,14 +1044,14 @@ test "a search agrees with the plain version, and changes no other output" (
   with_tool(() => { _ = check_random_search(markers, animals, options, seed) })
 }
 
-test "so does one with several strips, and every verdict" with scenarios {
+test "a search with several strips and every verdict agrees with the plain version" with scenarios {
   with_tool(() => {
     rows = check_random_search(300, 30, Options { max_parent_conflicts: 19 }, 12).lines["found.csv"]
     expect Set.of(rows.map(row => row.split(',').list()[7])).size == 5
   })
 }
 
-test "so does one of animals on chips of different sizes, which overlap in any way" (seed: u64)
+test "a search on overlapping chips of different sizes agrees with the plain version" (seed: u64)
     with scenarios {
   var rng = random.new(seed), labs = List<Lab>()
   for name in ["p", "q", "r"] {
@@ -1406,7 +1407,7 @@ test "one table's word for the sex and another's for the phenotype don't make a 
   })
 }
 
-test "nor is a first field lost if it's just a byte order mark" with scenarios {
+test "a merged table keeps a first field that's just a byte order mark" with scenarios {
   with_tool(() => {
     write_table("a", "\n\u{feff} m 0 1 A G", "\n\u{feff} Angus 0 0 1 -9", plain_bed(:by_marker, [
       "2",

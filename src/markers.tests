@@ -78,7 +78,7 @@ test "flipping costs a marker that hides its strand, if two of its lines aren't 
   expect mismatch_if_flipping([line, line, "1 m 0 1 0 0"]) == :unclear_variants
 }
 
-test "but not one that shows its strand, or that has only one variant named" {
+test "flipping keeps a marker that shows its strand, or that has only one variant named" {
   line = "1 m 0 1 {each("A G", "1 2", "A B", "AC TG", "11 44", "0 T", "A 0")}"
   expect mismatch_if_flipping([line, line]) is none
 }

@@ -141,7 +141,7 @@ test "merging agrees with the plain version" (shapes: [(Count, Count); 3], seed:
   check_merge(List.filled_by(3, i => random_lab(shapes[i].0, shapes[i].1, seed +% u64(i))))
 }
 
-test "with several strips of markers, and several blocks of animals" {
+test "merging several strips of markers and squares of animals agrees with the plain version" {
   check_merge([random_lab(300, 20, 1), random_lab(20, 400, 2), random_lab(140, 140, 3)])
 }
 
@@ -153,7 +153,7 @@ test "dropping markers keeps the others in order" (
   check_merge([random_lab(3 * markers, 12, seed)], limit)
 }
 
-test "with more strips than cores, whatever order they run in" {
+test "merging more strips than there are cores gives the same table, whatever order they run in" {
   labs = [random_lab(1500, 2, 1), random_lab(300, 2, 2)]
   simulate(() => check_merge(labs, 50))
 }
@@ -234,13 +234,15 @@ test "a small chip's row is short, even if one table has it and a dense chip of 
   ]
 }
 
-test "with more animals than one slab holds" {
+test "merging more animals than one slab holds agrees with the plain version" {
   check_merge([LabFiles { ..random_lab(3, 1300, 1), layout: :by_animal }, random_lab(3, 1024, 2)])
 }
 
-test "with rows that are long enough to be left in their files" {
+test "merging rows that are long enough to stay in their files agrees with the plain version" {
   labs = [random_lab(3, 4093, 1), random_lab(3, 4100, 2)]
   check_merge(labs.map(lab => LabFiles { ..lab, layout: :by_marker }))
 }
 
-test "with nothing to merge" { check_merge([random_lab(each(0, 3), each(0, 3), 1)]) }
+test "a table with no markers or no animals can be merged" {
+  check_merge([random_lab(each(0, 3), each(0, 3), 1)])
+}

@@ -45,7 +45,7 @@ test "comparing agrees with the plain version" (markers: MarkerCount, seed: u64)
   check_against_plain(markers, seed)
 }
 
-test "with many strips" { check_against_plain(12_000, 1) }
+test "comparing over many strips agrees with the plain version" { check_against_plain(12_000, 1) }
 
 fn Checks.list(self) -> List<Check> {
   var checks = List<Check>()

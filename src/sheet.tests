@@ -31,7 +31,7 @@ test "any ASCII character, anywhere in a cell, is written as the csv package wou
   check_rows(rows)
 }
 
-test "so is every short cell of the characters that a plain one may have" {
+test "every short cell of harmless characters is written as the csv package would" {
   var cells: List<Text> = [each("a", "1", "ID")], rows = List<List<Text>>()
   for _ in 0..3 {
     cells = cells.flat_map(cell => "e1 -./:_|".char_list().map(next => "{cell}{next}"))
@@ -41,14 +41,14 @@ test "so is every short cell of the characters that a plain one may have" {
   check_rows(rows)
 }
 
-test "so are generated rows" (count: u8) {
+test "generated rows are written as the csv package would" (count: u8) {
   pieces = ["ID", "sep", "007", "1E5", "true", "å", " ", "-", ".", "/", ":", "_", "|", "=", ",", ""]
   check_rows(List.filled_by(count, _ => List.filled_by(2 + Sim.below(3), _ => {
     List.filled_by(1 + Sim.below(3), _ => "{sim.one_of(pieces)}").join("")
   })))
 }
 
-test "and one that could be taken for the start of another format" {
+test "a cell that could begin another format is written as the csv package would" {
   check_rows(List<List<Text>>.filled(2, [each("ID", "ID=", "sep=", "\u{feff}"), "ram"]))
 }
 

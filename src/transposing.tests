@@ -33,11 +33,11 @@ test "transposing moves each result, and twice restores it" (rows: Side, columns
   check_both_ways(rows, columns, band_squares, seed)
 }
 
-test "with so many bands that their squares are used again" {
+test "transposing is right with so many bands that their squares are used again" {
   check_both_ways(258, 3001, each(1, 5), 1)
 }
 
-test "whatever order the cores run in" {
+test "transposing is right whatever order the cores run in" {
   results = random_grid(2000, 3, 1)
   input = BedFile.checked(:in_memory(results.bed(:by_animal)), 3, 2000)
   expected = results.bed(:by_marker)
