@@ -1,33 +1,36 @@
 // These tests run the real main on a simulated machine.
-import csv
 import random
 import server/scenarios {
   CommandResult, check_all_or_nothing, check_concurrent, read_file, read_file_bytes, remove_file,
   run_command, start_command, write_file,
 }
 import sim
+import ./commands/against_plain { check_merge }
+import ./commands/generated {
+  FewLines, Limit, MarkerCount, pick, random_animal, random_labs, with_one_flock_per_tag,
+}
 import ./helpers { plain_bed, plain_bim, plain_fam, random_grid }
 import ./packed
 import ./plain_merge { Lab, Options }
 
-fn write_table(name: Str, bim: Str, fam: Str, bed: [u8]) {
+pub fn write_table(name: Str, bim: Str, fam: Str, bed: [u8]) {
   write_file("{name}.bim", bim)
   write_file("{name}.fam", fam)
   write_file("{name}.bed", bed)
 }
 
-const north_bim = "1 m1 0 100 A G\n1 m2 0 200 C T\n2 m3 0 50 A C\n"
-const north_fam = "hill ram 0 0 1 -9\nhill ewe 0 0 2 -9\n"
+pub const north_bim = "1 m1 0 100 A G\n1 m2 0 200 C T\n2 m3 0 50 A C\n"
+pub const north_fam = "hill ram 0 0 1 -9\nhill ewe 0 0 2 -9\n"
 
 // Runs a test's commands on a machine that starts with the table north.
-fn with_tool(scene: fn()) {
+pub fn with_tool(scene: fn()) {
   scenarios.run(main, autostart: false, () => {
     write_table("north", north_bim, north_fam, plain_bed(:by_animal, ["20-", "112"]))
     scene()
   })
 }
 
-fn refusal(exit_code: Int, message: Str) -> CommandResult {
+pub fn refusal(exit_code: Int, message: Str) -> CommandResult {
   CommandResult { exit_code, stderr: "flockmerge: {message}\n" }
 }
 
@@ -139,13 +142,13 @@ test "of several bad tables, the first is the one that's named" with scenarios {
 }
 
 // Returns a report's rows, without its header.
-fn report(path: Str) -> List<Text> {
+pub fn report(path: Str) -> List<Text> {
   text = read_file(path) else panic("the report was saved")
   text.lines()[1..].map(line => "{line}")
 }
 
 // It has north's ewe and a lamb, with m2 reversed and other variants at m3.
-fn write_south() {
+pub fn write_south() {
   write_table(
     "south",
     "1 m2 0 200 T C\n2 m3 0 50 A G\n1 m1 0 100 A G\n",
@@ -309,166 +312,9 @@ test "the default limits are those in README.md" with scenarios {
   })
 }
 
-fn pick(edit rng: random.Rng, choices: Str) -> Text {
-  words = choices.words().list()
-  words[rng.below(words.size)]
-}
+pub const unplaced_advice = "flockmerge: a parent has too few markers; if no unplaced marker is on X, Y or MT, --check-unplaced uses those too\n"
 
-// Laboratories mostly agree about a marker, though they spell it differently and half reverse it.
-fn random_marker(edit rng: random.Rng, number: Size) -> plain_merge.Marker {
-  spellings = [
-    "1 chr1 0", "2 OAR2", "10", "26", "X 27", "y 28", "XY 29", "MT chrM 30", "0 .", "scaffold",
-    "31",
-  ]
-  pairs = [
-    ("A", "G"),
-    ("C", "T"),
-    ("A", "C"),
-    ("A", "T"),
-    ("G", "C"),
-    ("AT", "A"),
-    ("1", "2"),
-    ("1", "4"),
-    ("3", "2"),
-  ]
-  (first, second) = pairs[number % 9]
-  (counted, other) = if rng.below(2) == 0 { (first, second) } else { (second, first) }
-  plain_merge.Marker {
-    chromosome: if rng.below(40) == 0 { "3" } else { pick(edit rng, spellings[number % 11]) },
-    name: "m{number}",
-    position: rng.below(100),
-    counted: if rng.below(8) == 0 { pick(edit rng, "0 . a C") } else { counted },
-    other: if rng.below(8) == 0 { pick(edit rng, "0 . g") } else { other },
-  }
-}
-
-fn random_animal(edit rng: random.Rng, tags: Size) -> plain_merge.Animal {
-  parents = List<Text>.filled_by(2, _ => {
-    if rng.below(4) == 0 { pick(edit rng, "0 -9 NA .") } else { "a{rng.below(tags)}" }
-  })
-
-  plain_merge.Animal {
-    flock: pick(edit rng, "hill hill hill vale"),
-    tag: "a{rng.below(tags)}",
-    fields: parents + [pick(edit rng, "0 1 1 2"), pick(edit rng, "-9 NA 0 1.5")],
-  }
-}
-
-// Three laboratories draw on the same few names, which so repeat within and between their tables.
-fn random_labs(markers: Size, animals: Size, seed: u64) -> List<Lab> {
-  var rng = random.new(seed)
-  var labs = ["p", "q", "r"].map(name => Lab {
-    name,
-    markers: List.filled_by(markers, _ => {
-      number = rng.below(2 * markers)
-      random_marker(edit rng, number)
-    }),
-    animals: List.filled_by(animals, _ => random_animal(edit rng, animals)),
-    results: random_grid(markers, animals, rng.next()),
-  })
-
-  for edit lab in labs {
-    for row in 0..markers {
-      if rng.below(8) == 0 { fail_marker(edit rng, edit lab, row) }
-    }
-  }
-
-  labs
-}
-
-// A marker that failed has no results, or sometimes one, and its line mostly names no variant.
-fn fail_marker(edit rng: random.Rng, edit lab: Lab, row: Size) {
-  spared = rng.below(4 * lab.animals.size + 1)
-  for column in 0..lab.animals.size {
-    if column != spared { lab.results.set(row, column, :missing) }
-  }
-
-  if rng.below(4) == 0 { return }
-  lab.markers[row].counted = pick(edit rng, "0 .")
-  lab.markers[row].other = pick(edit rng, "0 .")
-}
-
-fn with_one_flock_per_tag(lab: Lab) -> Lab {
-  var flocks = Map<Text, Text>(), mended = copy lab
-  for edit animal in mended.animals {
-    animal.flock = flocks.get_or_insert(animal.tag, animal.flock)
-  }
-
-  mended
-}
-
-fn quoted_if_needed(row: Text) -> Text {
-  var writer = csv.Writer.for_people(',', line_ending: :lf)
-  writer.write_row(row.split(',').map(cell => "{cell}"))
-  writer.take_text().trim_end()
-}
-
-const advice = "flockmerge: a parent has too few markers; if no unplaced marker is on X, Y or MT, --check-unplaced uses those too\n"
-
-// Divides the names among one or more files, and returns the options that name those.
-fn write_candidates(names: [(Text, Text)], seed: u64) -> Text {
-  var rng = random.new(seed), files: List<List<Text>> = [[]], options = ""
-  for (flock, tag) in names {
-    while rng.below(4) == 0 { files.push([]) }
-    files[files.size - 1].push("{flock} {tag}")
-  }
-
-  for i, lines in files {
-    (start, end) = (["", "\u{feff}"][rng.below(2)], ["", "\n"][rng.below(2)])
-    write_file("mated{i}.txt", "{start}{lines.join("\n")}{end}")
-    options.add(" --candidates mated{i}.txt")
-  }
-
-  options
-}
-
-// Compares everything that a merge saves or prints with the plain version's, and returns that.
-fn check_merge(labs: [Lab], options: Options, seed: u64 = 0) -> plain_merge.Output {
-  var command = "merge --out all --max-missing {options.max_missing}"
-  command.add(" --max-conflicts {options.max_conflicts}")
-  command.add(" --max-parent-conflicts {options.max_parent_conflicts}")
-  if options.same_strand { command.add(" --same-strand") }
-  if options.flip_strands { command.add(" --flip-strands") }
-  if options.ignore_flock { command.add(" --ignore-flock") }
-  if options.check_unplaced { command.add(" --check-unplaced") }
-  if options.by_animal { command.add(" --by-animal") }
-  if options.candidates is some(names) { command.add(write_candidates(names, seed)) }
-
-  for index, lab in labs {
-    bim = lab.markers.map(each => {
-      "{each.chromosome} {each.name} 0 {each.position} {each.counted} {each.other}\n"
-    })
-
-    fam = lab.animals.map(each => "{each.flock} {each.tag} {each.fields.join(" ")}\n")
-    write_table(lab.name, bim.join(""), fam.join(""), lab.results.bed(bed.Layout.all[index % 2]))
-    command.add(" {lab.name}.bed")
-  }
-
-  run = run_command(command)
-  if labs.filter_map(lab => plain_merge.refusal(lab, options)).first() is some(message) {
-    expect run == refusal(1, message)
-    expect read_file("all/table.fam") is none
-    return plain_merge.Output {}
-  }
-
-  expected = plain_merge.merged(labs, options)
-  for file, lines in expected.lines {
-    if file.ends_with(".csv") {
-      expect report("all/{file}") == lines.map(quoted_if_needed)
-    } else {
-      expect read_file("all/{file}") == lines.map(line => "{line}\n").join("")
-    }
-  }
-
-  expect read_file_bytes("all/table.bed") == expected.bed
-  stderr = expected.untried + if expected.suggests_unplaced { advice } else { "" }
-  expect run == CommandResult { stdout: expected.summary, stderr }
-  expected
-}
-
-type MarkerCount = Int where 0 <= it <= 200
 type AnimalCount = Int where 0 <= it <= 40
-type Limit = Int where 0 <= it <= 100
 
 test "a whole merge agrees with the plain version" (
   markers: MarkerCount,
@@ -613,7 +459,7 @@ test "--check-unplaced is suggested just when it would bring in a kept marker" w
     run = run_command("merge a.bed --out all{option}")
     expect report("all/parents.csv")[0].ends_with("too few markers")
     expect run.exit_code == 0
-    expect run.stderr == if is_suggested { advice } else { "" }
+    expect run.stderr == if is_suggested { unplaced_advice } else { "" }
   })
 }
 
@@ -629,8 +475,6 @@ test "--ignore-flock doesn't give one sheep's results to another in its table" w
     expect read_file("all/table.fam") == fam
   })
 }
-
-type FewLines = Int where 0 <= it <= 5
 
 test "a merge never has fewer animals than a table tells apart, or else it's refused" (
   sizes: [FewLines; 2],
@@ -803,7 +647,12 @@ test "a candidate that can't be tried is named once, and can't control the termi
 
 // Each animal has its flock, tag, parents and sex, and results that are repeated to fill 60
 // markers.
-fn write_family(name: Str, animals: [(Str, Str)], chromosome: Str = "1", variants: Str = "A G") {
+pub fn write_family(
+  name: Str,
+  animals: [(Str, Str)],
+  chromosome: Str = "1",
+  variants: Str = "A G",
+) {
   write_table(
     name,
     plain_bim(60, [chromosome], [variants]),
@@ -924,7 +773,7 @@ test "a search with too few markers suggests --check-unplaced as a parent does, 
     with scenarios {
   with_tool(() => {
     (chromosome, option, verdict, stderr) = each(
-      ("0", "", "too few markers", advice),
+      ("0", "", "too few markers", unplaced_advice),
       ("0", " --check-unplaced", "found", ""),
       ("X", "", "too few markers", ""),
     )
@@ -1100,7 +949,8 @@ fn write_both_strands() {
   )
 }
 
-const nothing_else = """
+// The end of a summary that has no conflicts, disputes or recorded parents.
+pub const nothing_else = """
   Conflicting results: 0
   Disputed records: 0
   Parents consistent: 0
