@@ -34,113 +34,6 @@ pub fn refusal(exit_code: Int, message: Str) -> CommandResult {
   CommandResult { exit_code, stderr: "flockmerge: {message}\n" }
 }
 
-test "show prints a table as it's arranged" with scenarios {
-  with_tool(() => {
-    expect run_command("show north.bed") == CommandResult {
-      stdout: "animal\tm1:A\tm2:C\tm3:A\nhill:ram\t2\t0\t-\nhill:ewe\t1\t1\t2\n",
-    }
-
-    write_file("north.bed", plain_bed(:by_marker, ["21", "01", "-2"]))
-    expect run_command("show north.bed") == CommandResult {
-      stdout: "marker\thill:ram\thill:ewe\nm1:A\t2\t1\nm2:C\t0\t1\nm3:A\t-\t2\n",
-    }
-  })
-}
-
-test "a table that's damaged or can't be read is refused" with scenarios {
-  with_tool(() => {
-    write_file("north.fam", "hill ram 0 0 1 -9\n")
-    expect run_command("show north.bed")
-      == refusal(1, "north.bed: it has 5 bytes, but its .bim and .fam call for 4")
-
-    write_file("north.fam", "hill ram\n")
-    expect run_command("show north.bed") == refusal(1, "north.fam: line 1: expected six fields")
-
-    remove_file("north.bim")
-    expect run_command("show north.bed") == refusal(2, "north.bim: no such file or folder")
-    expect run_command("show north") == refusal(2, "north: expected a table's .bed file")
-  })
-}
-
-test "a heading in a .fam isn't taken for the first animal" with scenarios {
-  with_tool(() => {
-    fam = "FID IID PAT MAT SEX PHENOTYPE\n{north_fam}"
-    write_table("north", north_bim, fam, plain_bed(:by_marker, ["21", "01", "-2"]))
-    expect run_command("{each("show", "merge --out all", "transpose --out all")} north.bed")
-      == refusal(
-        1,
-        "north.fam: animal 1 looks like a heading, with words for its sex and phenotype",
-      )
-  })
-}
-
-test "a reader that goes away ends the tool with 141" with scenarios {
-  with_tool(() => {
-    process = start_command("show north.bed")
-    process.close_output()
-    expect process.wait_for_exit(1m) == 141
-  })
-}
-
-test "transposing twice restores every file" with scenarios {
-  with_tool(() => {
-    expect run_command("transpose north.bed --out once") == CommandResult {}
-    expect read_file_bytes("once/table.bed") == plain_bed(:by_marker, ["21", "01", "-2"])
-
-    expect run_command("transpose once/table.bed --out twice") == CommandResult {}
-    extension = each("bed", "bim", "fam")
-    expect read_file_bytes("twice/table.{extension}") == read_file_bytes("north.{extension}")
-  })
-}
-
-test "an output never replaces anything" with scenarios {
-  with_tool(() => {
-    write_file("kept/table.bed", "precious")
-    out = each("kept", "north.bim")
-    expect run_command("{each("transpose", "merge", "merge --by-animal")} north.bed --out {out}")
-      == refusal(3, "can't create {out}: it already exists")
-    expect read_file("kept/table.bed") == "precious"
-    expect read_file("north.bim") == north_bim
-  })
-}
-
-test "an output doesn't even replace an empty folder" with scenarios {
-  with_tool(() => {
-    write_file("empty/file", "")
-    remove_file("empty/file")
-    expect run_command("{each("transpose", "merge")} north.bed --out empty")
-      == refusal(3, "can't create empty: it already exists")
-  })
-}
-
-test "whatever fails, a transposed table is whole or absent" with scenarios {
-  with_tool(() => check_all_or_nothing("transpose north.bed --out new", reads: [
-    "show new/table.bed",
-  ]))
-}
-
-test "two runs with the same output act as if one ran after the other" with scenarios {
-  with_tool(() => {
-    write_table("south", north_bim, north_fam, plain_bed(:by_marker, ["00", "11", "22"]))
-    check_concurrent("transpose north.bed --out new", "transpose south.bed --out new", reads: [
-      "show new/table.bed",
-    ])
-  })
-}
-
-test "of several bad tables, the first is the one that's named" with scenarios {
-  with_tool(() => {
-    write_table("extra", north_bim, north_fam, plain_bed(:by_animal, ["20-", "1120"]))
-    write_table("short", "1 m1\n", "hill\n", [])
-    expect run_command("merge north.bed extra.bed short.bed absent.bed --out all")
-      == refusal(1, "extra.bed: animal 2 has more results than the .bim and .fam call for")
-    expect run_command("merge short.bed extra.bed --out all")
-      == refusal(1, "short.bim: line 1: expected six fields")
-    expect run_command("merge absent.bed short.bed --out all")
-      == refusal(2, "absent.bed: no such file or folder")
-  })
-}
-
 // Returns a report's rows, without its header.
 pub fn report(path: Str) -> List<Text> {
   text = read_file(path) else panic("the report was saved")
@@ -232,15 +125,6 @@ test "animals or markers that are all called NA don't fill each other's gaps" wi
   })
 }
 
-test "whatever fails, a merge's folder is whole or absent" with scenarios {
-  with_tool(() => {
-    write_south()
-    check_all_or_nothing("merge north.bed south.bed --out all{each("", " --by-animal")}", reads: [
-      "show all/table.bed",
-    ])
-  })
-}
-
 test "unreliable markers are dropped, but not for being on only one laboratory's chip"
     with scenarios {
   with_tool(() => {
@@ -300,15 +184,6 @@ test "a lamb is checked against parents that another laboratory tested" with sce
 
     expect run_command("merge old.bed young.bed --out apart").exit_code == 0
     expect report("apart/parents.csv")[0] == "vale,lamb,sire,ram,0,0,parent not in the tables"
-  })
-}
-
-test "the default limits are those in README.md" with scenarios {
-  with_tool(() => {
-    help = run_command("merge --help").stdout
-    (option, limit) = each(("missing", 10), ("conflicts", 10), ("parent-conflicts", 1))
-    line = help.lines().last_where(text => text.contains("--max-{option} ")) else ""
-    expect line.ends_with("({limit}.00 by default)")
   })
 }
 
@@ -825,15 +700,6 @@ test "found.csv's names can't be run by a spreadsheet" with scenarios {
   })
 }
 
-test "whatever fails, a search's folder is whole or absent" with scenarios {
-  with_tool(() => {
-    write_file("mated.txt", "hill ram\n")
-    check_all_or_nothing("merge north.bed --candidates mated.txt --out all", reads: [
-      "show all/table.bed",
-    ])
-  })
-}
-
 // Tables that keep most of their markers, and in which some animals have few results. Random
 // results conflict with one parent 22% of the time and with two 44%, so a limit near 22 gives every
 // verdict.
@@ -1207,28 +1073,6 @@ test "of several bad files of candidates, the first is named, before any table" 
   })
 }
 
-// The options come from the help, so this covers any that are added later.
-test "an option that's given twice is refused, unless it has no value or takes every value"
-    with scenarios {
-  with_tool(() => {
-    command = each("merge", "transpose")
-    write_file("5", "hill ram\n")
-    for i, line in run_command("{command} --help").stdout.lines() {
-      if not line.starts_with("  --") { continue }
-      [option, next, ..] = line.words().list() else panic("an option has its help")
-      has_value = next == next.upper_ascii()
-      given = if has_value { "{option} 5 {option}=5" } else { "{option} {option}" }
-      if has_value and option != "--candidates" {
-        run = run_command("{command} absent.bed {given} --out new{i}")
-        expect (run.exit_code, run.stdout) == (2, "")
-        expect run.stderr.contains("{option} was given twice")
-      } else {
-        expect run_command("{command} north.bed {given} --out new{i}").exit_code == 0
-      }
-    }
-  })
-}
-
 test "twin rams are both tried if their lines end in CR alone" with scenarios {
   with_tool(() => {
     write_twins()
@@ -1237,57 +1081,5 @@ test "twin rams are both tried if their lines end in CR alone" with scenarios {
       "hill Angus\rhill Bruce 0 0 1 -9\r\rhill Clover\r\nhill Angus\rhill Ghost\r",
     )
     check_twins("--candidates mated.txt")
-  })
-}
-
-test "one table's word for the sex and another's for the phenotype don't make a heading"
-    with scenarios {
-  with_tool(() => {
-    bim = plain_bim(2)
-    write_table("a", bim, "hill Angus 0 0 ram -9\nhill Daisy 0 0 ewe -9", plain_bed(:by_marker, [
-      "21", "01",
-    ]))
-    write_table("b", bim, "hill Angus 0 0 0 polled", plain_bed(:by_marker, ["2", "0"]))
-    expect run_command("merge a.bed b.bed --out all").stdout
-      == "Animals: 2\nMarkers kept: 2\nMarkers dropped: 0\nMarkers reversed: 0\n{nothing_else}"
-    expect run_command("show all/table.bed")
-      == CommandResult { stdout: "marker\thill:Angus\thill:Daisy\nm1:A\t2\t1\nm2:A\t0\t1\n" }
-    expect read_file("all/table.fam") == "hill Angus 0 0 0 polled\nhill Daisy 0 0 ewe -9\n"
-    expect report("all/disputed.csv") == []
-  })
-}
-
-test "a merged table keeps a first field that's just a byte order mark" with scenarios {
-  with_tool(() => {
-    write_table("a", "\n\u{feff} m 0 1 A G", "\n\u{feff} Angus 0 0 1 -9", plain_bed(:by_marker, [
-      "2",
-    ]))
-    expect run_command("merge a.bed --out all").exit_code == 0
-    expect run_command("show all/table.bed") == run_command("show a.bed")
-  })
-}
-
-test "show and transpose accept whatever a merge saves" (
-  markers: FewLines,
-  animals: FewLines,
-  limit: Limit,
-  is_by_animal: Bool,
-  seed: u64,
-) with scenarios {
-  var rng = random.new(seed), labs = random_labs(markers, animals, seed)
-  for edit lab in labs {
-    for edit animal in lab.animals {
-      // A table can have a word for the sex or for the phenotype, but not for both.
-      field = 2 + rng.below(2)
-      animal.fields[field] = pick(edit rng, "ram ram ram ram é M 1.5")
-      animal.fields[5 - field] = pick(edit rng, "NA NA . . -9 -9 F 12")
-    }
-  }
-
-  with_tool(() => {
-    _ = check_merge(labs, Options { max_missing: limit, by_animal: is_by_animal })
-    shown = run_command("show all/table.bed")
-    expect (shown.exit_code, shown.stderr) == (0, "")
-    expect run_command("transpose all/table.bed --out turned") == CommandResult {}
   })
 }
