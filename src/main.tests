@@ -10,7 +10,6 @@ import ./commands/generated {
   FewLines, Limit, MarkerCount, pick, random_animal, random_labs, with_one_flock_per_tag,
 }
 import ./helpers { plain_bed, plain_bim, plain_fam, random_grid }
-import ./packed
 import ./plain_merge { Lab, Options }
 
 pub fn write_table(name: Str, bim: Str, fam: Str, bed: [u8]) {
@@ -50,34 +49,6 @@ pub fn write_south() {
   )
 }
 
-test "a merge recodes, pools and lists" with scenarios {
-  with_tool(() => {
-    write_south()
-    expect run_command("merge north.bed south.bed --out all --by-animal --max-missing 50").stdout
-      == """
-        Animals: 3
-        Markers kept: 2
-        Markers dropped: 1
-        Markers reversed: 1
-        Conflicting results: 1
-        Disputed records: 1
-        Parents consistent: 0
-        Parents that couldn't be checked: 2
-        Parents mismatched: 0
-
-        """
-    expect read_file_bytes("all/table.bed") == plain_bed(:by_animal, ["20", "-1", "10"])
-    expect read_file("all/table.bim") == "1\tm1\t0\t100\tA\tG\n1\tm2\t0\t200\tC\tT\n"
-    expect read_file("all/table.fam")
-      == "hill ram 0 0 1 -9\nhill ewe 0 0 0 -9\nhill lamb ram ewe 1 -9\n"
-    expect report("all/conflicts.csv") == ["hill,ewe,m1,A,1 in north | 2 in south"]
-    expect report("all/disputed.csv") == ["hill,ewe,sex,2 | 1"]
-    expect report("all/dropped.csv")
-      == ["m3,different variants,A/C at 2:50 in north | A/G at 2:50 in south"]
-    expect report("all/reversed.csv") == ["m2,south,T,C"]
-  })
-}
-
 test "A/T against T/A is only reversed with --same-strand" with scenarios {
   with_tool(() => {
     write_table("a", "1 m 0 1 A T", "hill ram 0 0 1 -9", plain_bed(:by_marker, ["2"]))
@@ -89,69 +60,6 @@ test "A/T against T/A is only reversed with --same-strand" with scenarios {
 
     expect run_command("merge a.bed b.bed --out sure --same-strand").exit_code == 0
     expect read_file_bytes("sure/table.bed") == plain_bed(:by_marker, ["20"])
-  })
-}
-
-test "markers and animals without names aren't merged" with scenarios {
-  with_tool(() => {
-    write_table("a", "1 . 0 1 A G", "hill ram 0 0 1 -9", plain_bed(:by_marker, ["2"]))
-    write_table("b", "1 m 0 1 A G", "hill {each("0", ".")} 0 0 1 -9", plain_bed(:by_marker, ["2"]))
-    expect run_command("merge a.bed --out all")
-      == refusal(1, "a.bim: marker 1 has no name to merge by")
-    expect run_command("merge b.bed --out all")
-      == refusal(1, "b.fam: animal 1 has no tag to merge by")
-  })
-}
-
-test "animals or markers that are all called NA don't fill each other's gaps" with scenarios {
-  with_tool(() => {
-    name = each("NA", "-9", "0")
-    write_table(
-      "a",
-      "1 m 0 1 A G",
-      "hill {name} 0 0 1 -9\n".repeat(2),
-      plain_bed(:by_marker, ["2-"]),
-    )
-    write_table(
-      "b",
-      "1 {name} 0 1 A G\n1 {name} 0 900 A G",
-      "hill ram 0 0 1 -9",
-      plain_bed(:by_animal, ["2-"]),
-    )
-    expect run_command("merge a.bed --out all")
-      == refusal(1, "a.fam: animal 1 has no tag to merge by")
-    expect run_command("merge b.bed --out all")
-      == refusal(1, "b.bim: marker 1 has no name to merge by")
-  })
-}
-
-test "unreliable markers are dropped, but not for being on only one laboratory's chip"
-    with scenarios {
-  with_tool(() => {
-    ones = "1".repeat(20)
-    write_table(
-      "a",
-      "1 gappy 0 1 A G\n1 disputed 0 2 A G\n1 only_here 0 3 A G\n",
-      plain_fam(20),
-      plain_bed(:by_marker, ["---" + ones[3..], "000" + ones[3..], "--" + ones[2..]]),
-    )
-    write_table("b", "1 disputed 0 2 A G\n", plain_fam(40), plain_bed(:by_marker, [ones + ones]))
-
-    expect run_command("merge a.bed b.bed --out all").exit_code == 0
-    expect report("all/dropped.csv") == [
-      "gappy,too many missing,3 of 20 tested",
-      "disputed,too many conflicts,3 of 20 with several results",
-    ]
-    expect report("all/conflicts.csv").size == 3
-    expect read_file("all/table.bim") == "1\tonly_here\t0\t3\tA\tG\n"
-    expect read_file_bytes("all/table.bed")
-      == plain_bed(:by_marker, ["--" + ones[2..] + "-".repeat(20)])
-
-    expect run_command(
-      "merge a.bed b.bed --out lax --max-missing 15 --max-conflicts 15.00"
-    ).exit_code == 0
-    expect report("lax/dropped.csv") == []
-    expect run_command("merge a.bed --out bad --max-missing 100.01").exit_code == 2
   })
 }
 
@@ -188,35 +96,6 @@ test "a lamb is checked against parents that another laboratory tested" with sce
 }
 
 pub const unplaced_advice = "flockmerge: a parent has too few markers; if no unplaced marker is on X, Y or MT, --check-unplaced uses those too\n"
-
-type AnimalCount = Int where 0 <= it <= 40
-
-test "a whole merge agrees with the plain version" (
-  markers: MarkerCount,
-  animals: AnimalCount,
-  limits: [Limit; 3],
-  flags: [Bool; 4],
-  seed: u64,
-) with scenarios {
-  options = Options {
-    max_missing: 100 - limits[0],
-    max_conflicts: 100 - limits[1],
-    max_parent_conflicts: limits[2],
-    same_strand: flags[0],
-    ignore_flock: flags[1],
-    by_animal: flags[2],
-    check_unplaced: flags[3],
-  }
-
-  with_tool(() => {
-    labs = random_labs(markers, animals, seed)
-    is_refused = check_merge(labs, options).lines.is_empty()
-
-    // --ignore-flock refuses most of these tables, so they're tried again as a user would mend
-    // them.
-    if is_refused { _ = check_merge(labs.map(with_one_flock_per_tag), options) }
-  })
-}
 
 // About a third of the lines are read from the other strand.
 fn on_both_strands(take labs: List<Lab>, seed: u64) -> List<Lab> {
@@ -258,35 +137,8 @@ test "a merge of both strands agrees with the plain version, and counts what fli
   })
 }
 
-test "a merge with several batches of markers and every finding agrees with the plain version"
-    with scenarios {
-  set_time_limit(120s)
-  with_tool(() => {
-    options = Options { max_missing: 45, max_conflicts: 75, max_parent_conflicts: 22 }
-    lines = check_merge(random_labs(750, 40, 1), options).lines
-    expect lines["table.bim"].size + lines["dropped.csv"].size > 1024
-    expect Set.of(lines["dropped.csv"].map(row => row.split(',').list()[1])).size == 6
-    expect Set.of(lines["parents.csv"].map(row => row.split(',').list()[6])).size == 5
-  })
-}
-
-test "neighboring conflicts are all listed, without the tables that had no result" with scenarios {
-  with_tool(() => {
-    for (name, results) in [("p", "010"), ("q", "-21"), ("r", "2--")] {
-      write_table(name, north_bim, "hill ram 0 0 1 -9", plain_bed(:by_animal, [results]))
-    }
-
-    expect run_command("merge p.bed q.bed r.bed --out all").exit_code == 0
-    expect report("all/conflicts.csv") == [
-      "hill,ram,m1,A,0 in p | 2 in r",
-      "hill,ram,m2,C,1 in p | 2 in q",
-      "hill,ram,m3,A,0 in p | 1 in q",
-    ]
-  })
-}
-
 // Two animals' results at some markers, which never conflict.
-fn agreeing_rows(count: Size) -> List<Text> {
+pub fn agreeing_rows(count: Size) -> List<Text> {
   List<Text>.filled_by(count, i => ["01", "11", "21"][i % 3])
 }
 
@@ -335,133 +187,6 @@ test "--check-unplaced is suggested just when it would bring in a kept marker" w
     expect report("all/parents.csv")[0].ends_with("too few markers")
     expect run.exit_code == 0
     expect run.stderr == if is_suggested { unplaced_advice } else { "" }
-  })
-}
-
-test "--ignore-flock doesn't give one sheep's results to another in its table" with scenarios {
-  with_tool(() => {
-    fam = "hill 12 0 0 1 -9\ndale 12 0 0 1 -9\n"
-    write_table("a", plain_bim(2), fam, plain_bed(:by_marker, ["-2", "11"]))
-    expect run_command("merge a.bed --ignore-flock --out all")
-      == refusal(1, "a.fam: --ignore-flock can't tell tag 12 in hill from tag 12 in dale")
-
-    // This would fail if the refusal had left a folder.
-    expect run_command("merge a.bed --out all").exit_code == 0
-    expect read_file("all/table.fam") == fam
-  })
-}
-
-test "a merge never has fewer animals than a table tells apart, or else it's refused" (
-  sizes: [FewLines; 2],
-  ignore_flock: Bool,
-) with scenarios {
-  with_tool(() => {
-    var clashing = List<Text>(), most = 0
-    for table, name in ["p", "q"] {
-      lines = List<(Text, Text)>.filled_by(sizes[table], _ => {
-        (sim.one_of(["hill", "dale", "Hill"]), sim.one_of(["12", "012", "13", "14"]))
-      })
-
-      fam = lines.map(((flock, tag)) => "{flock} {tag} 0 0 1 -9\n").join("")
-      write_table(name, plain_bim(1), fam, plain_bed(:by_marker, ["1".repeat(lines.size)]))
-      sheep = Set.of(lines).size
-      most = max(most, sheep)
-      if Set.of(lines.map(line => line.1)).size < sheep { clashing.push(name) }
-    }
-
-    run = run_command(
-      "merge p.bed q.bed --out all{if ignore_flock { " --ignore-flock" } else { "" }}"
-    )
-    if ignore_flock and clashing.first() is some(name) {
-      expect (run.exit_code, run.stdout) == (1, "")
-      expect run.stderr.starts_with("flockmerge: {name}.fam: --ignore-flock ")
-    } else {
-      expect run.exit_code == 0
-      expect (read_file("all/table.fam") else "").lines().size >= most
-    }
-  })
-}
-
-// Fern and Bram were tested, and Angus's line was added afterwards.
-fn write_untested_ram(markers: Size) {
-  write_table(
-    "a",
-    plain_bim(markers),
-    "hill Fern 0 0 2 -9\nhill Bram 0 0 1 -9\nhill Angus 0 0 1 -9\n",
-    plain_bed(:by_marker, agreeing_rows(markers)),
-  )
-}
-
-test "an untested ram doesn't get results from a row's unused bits" with scenarios {
-  with_tool(() => {
-    write_untested_ram(100)
-    expect run_command("show a.bed").exit_code == 0
-    expect run_command("transpose a.bed --out turned") == CommandResult {}
-
-    table = each("a", "turned/table")
-    expect run_command("merge {table}.bed --out all") == refusal(
-      1,
-      "{table}.fam: its last animal, hill Angus, has two copies at every marker, so the .fam may have too many lines",
-    )
-
-    // With fewer markers, a real animal could have those results.
-    write_untested_ram(99)
-    expect run_command("merge a.bed --out all").stdout.starts_with("Animals: 3\nMarkers kept: 99\n")
-  })
-}
-
-test "a table of 100 markers or more merges, but not with surplus lines anywhere in its .fam" (
-  more_markers: FewLines,
-  animals: FewLines,
-  layout: bed.Layout,
-  seed: u64,
-) with scenarios {
-  with_tool(() => {
-    markers = 100 + more_markers
-    results = random_grid(markers, animals, seed).bed(layout)
-    write_table("a", plain_bim(markers), plain_fam(animals), results)
-    expect run_command("merge a.bed --out whole").exit_code == 0
-
-    var fam = plain_fam(animals).lines().map(line => "{line}")
-    for surplus in 1..=3 {
-      fam.insert(Sim.below(fam.size + 1), "hill untested{surplus} 0 0 1 -9")
-      write_file("a.fam", fam.join("\n"))
-      run = run_command("merge north.bed a.bed --out all")
-      expect (run.exit_code, run.stdout) == (1, "")
-      expect read_file("all/table.fam") is none
-    }
-  })
-}
-
-test "only the last animal is suspected, and only with two copies as its own table codes them"
-    with scenarios {
-  with_tool(() => {
-    var labs = random_labs(100, 4, 1)
-    (table, animal, last_result) = (each(0, 1), each(2, 3), each(packed.Genotype.all))
-    is_refused = animal == 3 and last_result is :two
-    for marker in 0..99 { labs[table].results.set(marker, animal, :two) }
-    labs[table].results.set(99, animal, last_result)
-    expect check_merge(labs, Options {}).lines.is_empty() == is_refused
-  })
-}
-
-test "one lamb's failed result doesn't cost everyone the marker" with scenarios {
-  with_tool(() => {
-    write_table(
-      "flock",
-      "1 m 0 1 A G",
-      plain_fam(1000),
-      plain_bed(:by_marker, ["0121".repeat(250)]),
-    )
-    write_table("lamb", "1 m 0 1 0 0", "hill lamb 0 0 1 -9", plain_bed(:by_marker, ["-"]))
-    expect run_command("merge lamb.bed flock.bed --out all").exit_code == 0
-    expect report("all/dropped.csv") == []
-    expect report("all/reversed.csv") == []
-    expect read_file("all/table.bim") == "1\tm\t0\t1\tA\tG\n"
-    expect read_file_bytes("all/table.bed") == plain_bed(:by_marker, ["-" + "0121".repeat(250)])
-
-    expect run_command("merge flock.bed lamb.bed --max-missing 0 --out strict").exit_code == 0
-    expect report("strict/dropped.csv") == ["m,too many missing,1 of 1001 tested"]
   })
 }
 
