@@ -10,6 +10,15 @@ pub fn Grid.new(rows: Size, columns: Size) -> Grid {
   Grid { rows, columns, cells: List.filled(rows * columns, Genotype.missing) }
 }
 
+// Takes rows such as "012-".
+pub fn Grid.of(rows: [Text]) -> Grid {
+  Grid { rows: rows.size, columns: rows[0].size, cells: rows.join("").bytes.map(genotype_of) }
+}
+
+fn genotype_of(symbol: u8) -> Genotype {
+  Genotype.all.first_where(each => each.symbol == symbol) else panic("not a result")
+}
+
 pub fn Grid.at(self, row: Size, column: Size) -> Genotype { @cells[row * @columns + column] }
 
 pub fn Grid.set(edit self, row: Size, column: Size, genotype: Genotype) {
@@ -83,9 +92,8 @@ pub fn plain_fam(animals: Size) -> Text {
 pub fn packed_row(symbols: Str) -> List<u64> {
   var words = List.filled(symbols.size.ceil_div(packed.lanes), u64(0))
   for marker, symbol in symbols.bytes {
-    genotype = Genotype.all.first_where(each => each.symbol == symbol) else panic("not a result")
     edit word = words[marker / packed.lanes]
-    word = packed.replaced(word, marker % packed.lanes, genotype)
+    word = packed.replaced(word, marker % packed.lanes, genotype_of(symbol))
   }
 
   words

@@ -1,23 +1,43 @@
 import random
 import ./bed { Layout }
 import ./bed_file { BedFile }
-import ./helpers { Grid, random_grid }
+import ./helpers { Grid, packed_row, plain_bed, plain_bim, plain_fam, random_grid }
 import ./markers
+import ./quality { Percent }
 import ./records
 
 type Count = Int where 0 <= it <= 150
 
-data LabFiles { bim: Text, fam: Text, results: Grid, layout: Layout }
+// `results` has a row for each marker.
+data Lab { bim: Text, fam: Text, results: Grid, layout: Layout = :by_marker }
 
-data Lab {
-  markers: List<records.Marker>,
-  animals: List<records.Animal>,
-  results: Grid,
-  layout: Layout,
+// Passes `use` the job of merging the tables.
+fn with_job<E>(labs: [Lab], max_missing: Percent, use: fn(Job) fails E) {
+  described = labs.map(lab => records.parse_markers(lab.bim))
+  lineup = markers.line_up(described, labs.map(_ => Set<Size>()), strands: :unstated)
+  expect lineup.mismatched.is_empty()
+
+  animals = labs.map(lab => records.parse_animals(lab.fam))
+  roster = Roster.of(animals, ignore_flock: false)
+  beds = labs.map(lab => {
+    BedFile.checked(:in_memory(lab.results.bed(lab.layout)), lab.results.columns, lab.results.rows)
+  })
+
+  use(Job {
+    tables: by_marker.load(beds, lineup.places(described)),
+    markers: lineup.merged,
+    roster,
+    limits: MarkerLimits { max_missing, max_conflicts: 100 },
+    trios: parents.Pedigree.of(roster).trios,
+  })
+}
+
+fn Job.merged_bed(self) -> List<u8> {
+  relay.gather(@strip_count(), Layout.by_marker.header(), () => @make_pieces())
 }
 
 // Names are drawn from a small range, so they repeat within a table as well as between tables.
-fn random_lab(marker_count: Size, animal_count: Size, seed: u64) -> LabFiles {
+fn random_lab(marker_count: Size, animal_count: Size, seed: u64) -> Lab {
   var rng = random.new(seed), bim = "", fam = ""
   for _ in 0..marker_count {
     number = rng.below(2 * marker_count)
@@ -26,24 +46,16 @@ fn random_lab(marker_count: Size, animal_count: Size, seed: u64) -> LabFiles {
 
   for _ in 0..animal_count { fam.add("hill a{rng.below(2 * animal_count)} 0 0 0 -9\n") }
   results = random_grid(marker_count, animal_count, seed)
-  LabFiles { bim, fam, results, layout: Layout.all[rng.below(2)] }
-}
-
-fn LabFiles.parsed(self) -> Lab {
-  Lab {
-    markers: records.parse_markers(@bim),
-    animals: records.parse_animals(@fam),
-    results: @results,
-    layout: @layout,
-  }
+  Lab { bim, fam, results, layout: Layout.all[rng.below(2)] }
 }
 
 // The plain version: the copies of A that the tables give for each marker and animal.
 fn copies_of_a(labs: [Lab]) -> Map<(Text, Text), List<Int>> {
   var given = Map<(Text, Text), List<Int>>()
   for lab in labs {
-    for row, marker in lab.markers {
-      for column, animal in lab.animals {
+    animals = records.parse_animals(lab.fam)
+    for row, marker in records.parse_markers(lab.bim) {
+      for column, animal in animals {
         copies = lab.results.at(row, column).copies else continue
         given.get_or_insert((marker.name, animal.tag), [])
           .push(if marker.counted == "A" { copies } else { 2 - copies })
@@ -54,14 +66,20 @@ fn copies_of_a(labs: [Lab]) -> Map<(Text, Text), List<Int>> {
   given
 }
 
-fn plain_tally(labs: [Lab], name: Str, given: Map<(Text, Text), List<Int>>) -> Tally {
-  var tags = Set<Text>()
+// For each marker, the animals that some table has with it.
+fn tested_tags(labs: [Lab]) -> Map<Text, Set<Text>> {
+  var tested = Map<Text, Set<Text>>()
   for lab in labs {
-    if lab.markers.any(marker => marker.name == name) {
-      tags.extend(lab.animals.map(animal => animal.tag))
+    tags = records.parse_animals(lab.fam).map(animal => "{animal.tag}")
+    for marker in records.parse_markers(lab.bim) {
+      tested.get_or_insert(marker.name, Set()).extend(tags)
     }
   }
 
+  tested
+}
+
+fn plain_tally(name: Str, tags: Set<Text>, given: Map<(Text, Text), List<Int>>) -> Tally {
   results = tags.filter_map(tag => given.get((name, tag)).map(all => copy all))
   conflicts = results.count(all => all.min() != all.max())
   Tally {
@@ -72,27 +90,19 @@ fn plain_tally(labs: [Lab], name: Str, given: Map<(Text, Text), List<Int>>) -> T
   }
 }
 
-fn check_merge(files: [LabFiles], max_missing: quality.Percent = 100) {
-  labs = files.map(each => each.parsed())
-  lineup =
-    markers.line_up(labs.map(lab => lab.markers), labs.map(_ => Set<Size>()), strands: :unstated)
-  expect lineup.mismatched.is_empty()
-  roster = Roster.of(labs.map(lab => lab.animals), ignore_flock: false)
-  beds = labs.map(lab => {
-    BedFile.checked(:in_memory(lab.results.bed(lab.layout)), lab.animals.size, lab.markers.size)
-  })
+fn check_merge(labs: [Lab], max_missing: Percent = 100) {
+  with_job(labs, max_missing, job => check_job(job, labs))
+}
 
-  tables = by_marker.load(beds, lineup.places(labs.map(lab => lab.markers)))
-  limits = MarkerLimits { max_missing, max_conflicts: 100 }
-  job = Job { tables, markers: lineup.merged, roster, limits, trios: [] }
-  rows = relay.gather(job.strip_count(), Layout.by_marker.header(), () => job.make_pieces())
+fn check_job(job: Job, labs: [Lab]) {
+  rows = job.merged_bed()
   merged = job.findings()
 
   given = copies_of_a(labs)
-  var expected = Grid(lineup.merged.size, roster.animals.size)
+  var expected = Grid(job.markers.size, job.roster.animals.size)
   var conflicts = List<(Int, Int, List<Int>)>()
-  for column, animal in roster.animals {
-    for row, each in lineup.merged {
+  for column, animal in job.roster.animals {
+    for row, each in job.markers {
       all = given.get((each.marker.name, animal.tag)) else continue
       if all.any(copies => copies != all[0]) {
         conflicts.push(
@@ -114,8 +124,8 @@ fn check_merge(files: [LabFiles], max_missing: quality.Percent = 100) {
     var at = found.given_at
     for lane in 0..lanes {
       if not packed.has(found.markers, lane) { continue }
-      lines = roster.animals[found.animal].lines[..]
-      count = lineup.merged[found.first_marker + lane].sources.sum(
+      lines = job.roster.animals[found.animal].lines[..]
+      count = job.markers[found.first_marker + lane].sources.sum(
         source => lines.count(line => line.table == source.table)
       )
       copies = merged.given[at..at + count].filter_map(result => result.copies)
@@ -124,10 +134,11 @@ fn check_merge(files: [LabFiles], max_missing: quality.Percent = 100) {
     }
   }
 
-  tallies = lineup.merged.map(each => plain_tally(labs, each.marker.name, given))
+  tested = tested_tags(labs)
+  tallies = job.markers.map(each => plain_tally(each.marker.name, tested[each.marker.name], given))
   var reliable = Grid(0, expected.columns)
   for row, tally in tallies {
-    if quality.marker_flaw(tally, limits) is not none { continue }
+    if quality.marker_flaw(tally, job.limits) is not none { continue }
     reliable.rows += 1
     reliable.cells.extend(expected.cells.chunk(row, expected.columns))
   }
@@ -145,11 +156,7 @@ test "merging several strips of markers and squares of animals agrees with the p
   check_merge([random_lab(300, 20, 1), random_lab(20, 400, 2), random_lab(140, 140, 3)])
 }
 
-test "dropping markers keeps the others in order" (
-  markers: Count,
-  limit: quality.Percent,
-  seed: u64,
-) {
+test "dropping markers keeps the others in order" (markers: Count, limit: Percent, seed: u64) {
   check_merge([random_lab(3 * markers, 12, seed)], limit)
 }
 
@@ -158,58 +165,49 @@ test "merging more strips than there are cores gives the same table, whatever or
   simulate(() => check_merge(labs, 50))
 }
 
+test "merging more animals than one slab holds agrees with the plain version" {
+  check_merge([Lab { ..random_lab(3, 1300, 1), layout: :by_animal }, random_lab(3, 1024, 2)])
+}
+
+test "merging rows that are long enough to stay in their files agrees with the plain version" {
+  labs = [random_lab(3, 4093, 1), random_lab(3, 4100, 2)]
+  check_merge(labs.map(lab => Lab { ..lab, layout: :by_marker }))
+}
+
+test "a table with no markers or no animals can be merged" {
+  check_merge([random_lab(each(0, 3), each(0, 3), 1)])
+}
+
 // This is short enough to be run in many more orders.
 test "two strips' rows and findings stay in order, whichever is done first" {
-  bim = List.filled_by(side + 1, i => "1 m{i} 0 {i} A G\n").join("")
-  (described, animals) = ([records.parse_markers(bim)], [records.parse_animals("hill a 0 0 0 -9")])
-  lineup = markers.line_up(described, [Set()], strands: :unstated)
-  roster = Roster.of(animals, ignore_flock: false)
-  bytes = helpers.plain_bed(:by_marker, List<Text>.filled(side, "1") + ["-"])
-  tables =
-    by_marker.load([BedFile.checked(:in_memory(bytes), 1, side + 1)], lineup.places(described))
-  limits = MarkerLimits { max_missing: 10, max_conflicts: 10 }
-  job = Job { tables, markers: lineup.merged, roster, limits, trios: [] }
-  simulate(() => {
-    rows = relay.gather(job.strip_count(), Layout.by_marker.header(), () => job.make_pieces())
-    expect rows == bytes[..bytes.size - 1]
+  kept = List<Text>.filled(side, "1")
+  lab = Lab { bim: plain_bim(side + 1), fam: plain_fam(1), results: Grid.of(kept + ["-"]) }
+  expected = plain_bed(:by_marker, kept)
+  with_job([lab], 10, job => simulate(() => {
+    expect job.merged_bed() == expected
     expect job.findings().flaws.find_where(flaw => flaw is not none) == side
-  })
+  }))
+}
+
+// A ram, a ewe and their lamb. `results` has a row such as "012" for each marker.
+fn family(results: [Text], chromosomes: [Text] = ["1"]) -> Lab {
+  Lab {
+    bim: plain_bim(results.size, chromosomes),
+    fam: "hill ram 0 0 1 -9\nhill ewe 0 0 2 -9\nhill lamb ram ewe 1 -9",
+    results: Grid.of(results),
+  }
 }
 
 test "every strip's evidence about parents is counted once, whichever core found it" {
-  count = side + 1
-  bim = List.filled_by(count, i => "1 m{i} 0 {i} A G\n").join("")
-  described = [records.parse_markers(bim)]
-  animals = [records.parse_animals("hill ram 0 0 1 -9\nhill ewe 0 0 2 -9\nhill lamb ram ewe 1 -9")]
-  lineup = markers.line_up(described, [Set()], strands: :unstated)
-  roster = Roster.of(animals, ignore_flock: false)
-  bytes = helpers.plain_bed(:by_marker, List<Text>.filled(count, "012"))
-  tables = by_marker.load([BedFile.checked(:in_memory(bytes), 3, count)], lineup.places(described))
-  limits = MarkerLimits { max_missing: 10, max_conflicts: 10 }
-  trios = [Trio { lamb: 2, parents: [0, 1] }]
-  job = Job { tables, markers: lineup.merged, roster, limits, trios }
-  simulate(() => {
-    _ = relay.gather(job.strip_count(), [], () => job.make_pieces())
+  with_job([family(List<Text>.filled(side + 1, "012"))], 10, job => simulate(() => {
+    _ = job.merged_bed()
     expect job.findings().counts == [Counts { totals: [257, 257, 257, 0] }]
-  })
+  }))
 }
 
-// The rows that a search would get for the last and the first of a table's three animals.
-fn sampled_rows(
-  chromosomes: [Text],
-  results: [Text],
-  max_missing: quality.Percent,
-) -> List<List<u64>> {
-  bim = List.filled_by(results.size, i => "{chromosomes[i]} m{i} 0 {i} A G\n").join("")
-  described = [records.parse_markers(bim)]
-  animals = [records.parse_animals("hill ram 0 0 1 -9\nhill ewe 0 0 2 -9\nhill lamb 0 0 1 -9")]
-  lineup = markers.line_up(described, [Set()], strands: :unstated)
-  roster = Roster.of(animals, ignore_flock: false)
-  file = BedFile.checked(:in_memory(helpers.plain_bed(:by_marker, results)), 3, results.size)
-  tables = by_marker.load([file], lineup.places(described))
-  limits = MarkerLimits { max_missing, max_conflicts: 10 }
-  job = Job { tables, markers: lineup.merged, roster, limits, trios: [] }
-  _ = relay.gather(job.strip_count(), [], () => job.make_pieces())
+// The rows that a search would get for a family's lamb and its ram.
+fn sampled_rows(job: Job) -> List<List<u64>> {
+  _ = job.merged_bed()
   samples = job.sample([2, 0], job.findings())
   [sampling.row(samples, 0), sampling.row(samples, 1)]
 }
@@ -217,10 +215,11 @@ fn sampled_rows(
 test "sampled results stay in order, without markers that are dropped or on X" {
   chromosomes = List<Text>.filled(side + 1, "1") + ["X"]
   results = List<Text>.filled(side - 1, "012") + ["1-1", "201", "111"]
-  expected = [("2", "1"), ("0", "2")].map(
-    ((first, last)) => helpers.packed_row(first.repeat(side - 1) + last)
-  )
-  simulate(() => { expect sampled_rows(chromosomes, results, 10) == expected })
+  expected =
+    [("2", "1"), ("0", "2")].map(((first, last)) => packed_row(first.repeat(side - 1) + last))
+  with_job([family(results, chromosomes)], 10, job => simulate(() => {
+    expect sampled_rows(job) == expected
+  }))
 }
 
 test "a small chip's row is short, even if one table has it and a dense chip of several bands" {
@@ -228,21 +227,9 @@ test "a small chip's row is short, even if one table has it and a dense chip of 
   ram = List<Text>.filled_by(count, i => "{i % 3}")
   results = List.filled_by(count, i => "{ram[i]}{if i % 32 == 7 { "12" } else { "--" }}")
   numbers = List.filled_by(count, i => i).sorted_by(i => i % 32 != 7)
-  expect sampled_rows(List<Text>.filled(count, "1"), results, 100) == [
-    helpers.packed_row("2".repeat(count / 32).pad_end(side, '-')),
-    helpers.packed_row(numbers.map(i => ram[i]).join("")),
+  expected = [
+    packed_row("2".repeat(count / 32).pad_end(side, '-')),
+    packed_row(numbers.map(i => ram[i]).join("")),
   ]
-}
-
-test "merging more animals than one slab holds agrees with the plain version" {
-  check_merge([LabFiles { ..random_lab(3, 1300, 1), layout: :by_animal }, random_lab(3, 1024, 2)])
-}
-
-test "merging rows that are long enough to stay in their files agrees with the plain version" {
-  labs = [random_lab(3, 4093, 1), random_lab(3, 4100, 2)]
-  check_merge(labs.map(lab => LabFiles { ..lab, layout: :by_marker }))
-}
-
-test "a table with no markers or no animals can be merged" {
-  check_merge([random_lab(each(0, 3), each(0, 3), 1)])
+  with_job([family(results)], 100, job => { expect sampled_rows(job) == expected })
 }
