@@ -1,6 +1,6 @@
 // Pooling results, listing conflicts and dropping unreliable markers.
 import server/scenarios { read_file, read_file_bytes, run_command }
-import ../helpers { plain_bed, plain_fam }
+import ../helpers { plain_bed, plain_bim, plain_fam }
 import ../main { north_bim, report, with_tool, write_south, write_table }
 import ../plain_merge { Options }
 import ./against_plain { check_merge }
@@ -31,6 +31,34 @@ test "a merge recodes, pools and lists" with scenarios {
     expect report("all/dropped.csv")
       == ["m3,different variants,A/C at 2:50 in north | A/G at 2:50 in south"]
     expect report("all/reversed.csv") == ["m2,south,T,C"]
+  })
+}
+
+test "tables may spell a marker's chromosome differently, but not name different ones"
+    with scenarios {
+  with_tool(() => {
+    write_table(
+      "a",
+      plain_bim(5, ["1", "1", "1", "X", "1"], ["A T", "A G", "A G", "A G", "A G"]),
+      "hill Angus 0 0 1 -9\nhill Daisy 0 0 2 -9\n",
+      plain_bed(:by_marker, ["20", "01", "1-", "21", "11"]),
+    )
+    write_table(
+      "b",
+      plain_bim(5, ["chr1", "OAR1", "0", "27", "2"], ["T A", "A G", "A G", "A G", "A G"]),
+      "hill Daisy 0 0 2 -9\nhill Fern 0 0 2 -9\n",
+      plain_bed(:by_marker, ["20", "21", "2-", "10", "10"]),
+    )
+    run = run_command("merge a.bed b.bed --same-strand --by-animal --max-missing 50 --out all")
+    expect run.stdout.starts_with(
+      "Animals: 3\nMarkers kept: 4\nMarkers dropped: 1\nMarkers reversed: 1\nConflicting results: 1\n"
+    )
+    expect run_command("show all/table.bed").stdout.lines() == [
+      "animal\tm1:A\tm2:A\tm3:A\tm4:A",
+      "hill:Angus\t2\t0\t1\t2",
+      "hill:Daisy\t0\t-\t2\t1",
+      "hill:Fern\t2\t1\t-\t0",
+    ]
   })
 }
 

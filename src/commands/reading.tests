@@ -39,6 +39,14 @@ test "a table that's damaged or can't be read is refused" with scenarios {
   })
 }
 
+test "transpose refuses a .bed that lacks a marker's row" with scenarios {
+  with_tool(() => {
+    write_file("north.bed", plain_bed(:by_marker, ["01", "11"]))
+    expect run_command("transpose north.bed --out turned")
+      == refusal(1, "north.bed: it has 5 bytes, but its .bim and .fam call for 6")
+  })
+}
+
 test "a heading in a .fam isn't taken for the first animal" with scenarios {
   with_tool(() => {
     fam = "FID IID PAT MAT SEX PHENOTYPE\n{north_fam}"

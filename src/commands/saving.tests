@@ -23,6 +23,22 @@ test "an output never replaces anything" with scenarios {
   })
 }
 
+test "a merge leaves a transposed table alone, if it's given the same output" with scenarios {
+  with_tool(() => {
+    fam = "hill Angus 0 0 1 -9\nhill Daisy 0 0 2 -9\nhill Fern Angus Daisy 2 -9\n"
+    write_table("a", plain_bim(5), fam, plain_bed(:by_marker, ["0-0", "11-", "201", "-21", "212"]))
+    expect run_command("transpose a.bed --out once") == CommandResult {}
+    expect run_command("merge a.bed --out once")
+      == refusal(3, "can't create once: it already exists")
+    expect run_command("show once/table.bed").stdout.lines() == [
+      "animal\tm1:A\tm2:A\tm3:A\tm4:A\tm5:A",
+      "hill:Angus\t0\t1\t2\t-\t2",
+      "hill:Daisy\t-\t1\t0\t2\t1",
+      "hill:Fern\t0\t-\t1\t1\t2",
+    ]
+  })
+}
+
 test "an output doesn't even replace an empty folder" with scenarios {
   with_tool(() => {
     write_file("empty/file", "")

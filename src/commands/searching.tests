@@ -1,8 +1,8 @@
 // Searching for parents among the candidates.
 import random
 import server/scenarios { read_file, run_command, write_file }
-import ../helpers { random_grid }
-import ../main { report, unplaced_advice, with_tool, write_family }
+import ../helpers { plain_bed, random_grid }
+import ../main { report, unplaced_advice, with_tool, write_family, write_table }
 import ../plain_merge { Lab, Options }
 import ./against_plain { check_merge }
 import ./generated { Limit, random_animal, random_labs, with_one_flock_per_tag }
@@ -56,6 +56,28 @@ test "a recorded dam tells apart two rams that both pass" with scenarios {
         "hill,Gorse,sire,hill,Bruce,60,0,several fit",
       ],
       "Searches unresolved: 2\nParents found: 1\n  hill Fern fits sire hill Bruce\n",
+    ) == ""
+  })
+}
+
+test "a second chip tells two rams apart, without its markers on X" with scenarios {
+  with_tool(() => {
+    write_family("a", [
+      ("hill Angus 0 0 1", "021"),
+      ("hill Bruce 0 0 1", "021"),
+      ("hill Gorse 0 0 1", "012"),
+    ])
+    write_table(
+      "b",
+      "1 x1 0 5 A G\n1 x2 0 15 A G\n1 x3 0 25 A G\nX x4 0 35 A G\nX x5 0 45 A G\nX x6 0 55 A G\n",
+      "hill Angus 0 0 1 -9\nhill Bruce 0 0 1 -9\nhill Gorse 0 0 1 -9\n",
+      plain_bed(:by_marker, ["012", "022", "012", "202", "202", "202"]),
+    )
+    expect check_search(
+      "a.bed b.bed",
+      "hill Angus\nhill Bruce\n",
+      ["hill,Gorse,sire,hill,Bruce,63,0,found"],
+      "Searches unresolved: 0\nParents found: 1\n  hill Gorse fits sire hill Bruce\n",
     ) == ""
   })
 }
