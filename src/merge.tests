@@ -3,6 +3,7 @@ import ./bed { Layout }
 import ./bed_file { BedFile }
 import ./helpers { Grid, packed_row, plain_bed, plain_bim, plain_fam, random_grid }
 import ./markers
+import ./packed
 import ./quality { Percent }
 import ./records
 
@@ -120,17 +121,14 @@ fn check_job(job: Job, labs: [Lab]) {
   }
 
   var listed = List<(Int, Int, List<Int>)>()
-  for found in merged.conflicts {
-    var at = found.given_at
-    for lane in 0..lanes {
-      if not packed.has(found.markers, lane) { continue }
-      lines = job.roster.animals[found.animal].lines[..]
-      count = job.markers[found.first_marker + lane].sources.sum(
-        source => lines.count(line => line.table == source.table)
-      )
-      copies = merged.given[at..at + count].filter_map(result => result.copies)
-      listed.push((found.animal, found.first_marker + lane, copies))
-      at += count
+  for note in merged.conflicts.notes {
+    var at = note.given_at
+    for lane in 0..packed.lanes {
+      if not packed.has(note.markers, lane) { continue }
+      (marker, animal) = (job.markers[note.first_marker + lane], job.roster.animals[note.animal])
+      var results = List<packed.Genotype>()
+      merged.conflicts.read_given(marker, animal, edit at, (_, result) => results.push(result))
+      listed.push((note.animal, note.first_marker + lane, results.filter_map(each => each.copies)))
     }
   }
 

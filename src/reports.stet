@@ -1,8 +1,8 @@
 // The text that a merge saves beside its results: the .bim and .fam, and lists as CSV.
 import ./animals { Field, MergedAnimal }
+import ./conflicts { Note }
 import ./flock { Flock }
 import ./markers { MergedMarker, Mismatched }
-import ./merge { Conflicts }
 import ./packed
 import ./parents { Check, Verdict }
 import ./records { Marker }
@@ -39,10 +39,10 @@ pub fn write<E>(report: Report, flock: Flock, add: fn([u8]) fails E) {
   add("{report.header}\n")
   match report {
     :conflicts => {
-      conflicts = flock.findings.conflicts[..]
-      write_items(conflicts.size, add, (i, edit sheet) => {
+      notes = flock.findings.conflicts.notes[..]
+      write_items(notes.size, add, (i, edit sheet) => {
         prefetch_conflicts(flock, i)
-        list_conflicts(flock, conflicts[i], edit sheet)
+        list_conflicts(flock, notes[i], edit sheet)
       })
     }
     :disputed => {
@@ -76,24 +76,24 @@ pub fn write<E>(report: Report, flock: Flock, add: fn([u8]) fails E) {
 // An animal's conflicts are scattered among the markers, so this fetches what later ones will need:
 // first the marker, and then what that points to.
 fn prefetch_conflicts(flock: Flock, index: Size) {
-  (conflicts, markers) = (flock.findings.conflicts[..], flock.lineup.merged[..])
-  if conflicts.get(index + 12) is some(found) {
-    markers.prefetch(found.first())
-    flock.findings.given.prefetch(found.given_at)
+  (notes, markers) = (flock.findings.conflicts.notes[..], flock.lineup.merged[..])
+  if notes.get(index + 12) is some(note) {
+    markers.prefetch(note.first())
+    flock.findings.conflicts.prefetch_given(note)
   }
 
-  if conflicts.get(index + 6) is some(found) {
-    markers[found.first()].marker.name.bytes.prefetch(0)
-    markers[found.first()].marker.counted.bytes.prefetch(0)
-    markers[found.first()].sources.prefetch(0)
+  if notes.get(index + 6) is some(note) {
+    markers[note.first()].marker.name.bytes.prefetch(0)
+    markers[note.first()].marker.counted.bytes.prefetch(0)
+    markers[note.first()].sources.prefetch(0)
   }
 }
 
-fn list_conflicts(flock: Flock, found: Conflicts, edit sheet: Sheet) {
-  animal = flock.roster.animals[found.animal]
-  var at = found.given_at, copies = replace(edit sheet.spare, "")
-  packed.for_each(found.markers, lane => {
-    merged = flock.lineup.merged[found.first_marker + lane]
+fn list_conflicts(flock: Flock, note: Note, edit sheet: Sheet) {
+  animal = flock.roster.animals[note.animal]
+  var at = note.given_at, copies = replace(edit sheet.spare, "")
+  packed.for_each(note.markers, lane => {
+    merged = flock.lineup.merged[note.first_marker + lane]
     describe_given(flock, animal, merged, edit at, edit copies)
     marker = merged.marker
     sheet.add_row([animal.flock, animal.tag, marker.name, marker.counted, copies])
@@ -111,17 +111,12 @@ fn describe_given(
   edit text: Text,
 ) {
   text.clear()
-  for source in marker.sources {
-    for line in animal.lines {
-      if line.table != source.table { continue }
-      given = flock.findings.given[at]
-      at += 1
-      if given is :missing { continue }
-      if not text.is_empty() { text.add(" | ") }
-      text.push(given.symbol)
-      text.add(" in {flock.names[source.table]}")
-    }
-  }
+  flock.findings.conflicts.read_given(marker, animal, edit at, (table, given) => {
+    if given is :missing { return }
+    if not text.is_empty() { text.add(" | ") }
+    text.push(given.symbol)
+    text.add(" in {flock.names[table]}")
+  })
 }
 
 fn list_disputed(animal: MergedAnimal, edit sheet: Sheet) {
@@ -203,7 +198,7 @@ pub fn summary(flock: Flock) -> Text {
   kept = flock.kept[..]
   dropped = flock.lineup.mismatched.size + flock.findings.flaws.count(flaw => flaw is not none)
   reversed = kept.count(each => each.sources.any(source => source.is_reversed))
-  conflicts = flock.findings.conflicts.sum(found => found.markers.count_ones())
+  conflicts = flock.findings.conflicts.count()
   disputed = flock.roster.animals.sum(animal => Field.all.count(field => animal.is_disputed(field)))
   mismatches = flock.parents.count(:mismatch)
   consistent = flock.parents.count(:consistent)

@@ -228,6 +228,16 @@ pub fn Strip.finish(edit self, markers: Size) -> List<Tally> {
   @tallies(markers)
 }
 
+// Does the same for markers that have been judged already.
+pub fn Strip.finish_without_tallies(edit self) {
+  proved require @is_pooling()
+
+  claim @entries == old @entries and @results.size == old @results.size
+  claim @is_merged() by { settled_is_merged(old self, self) }
+
+  @settle()
+}
+
 pub spec fn Strip.is_merged(self) -> Bool {
   every animal in 0..@results.size {
     every lane in 0..side { @is_merged_at(animal, lane) }
