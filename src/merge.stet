@@ -14,7 +14,7 @@ import ./parents { Counts, Trio }
 import ./quality { Flaw, MarkerLimits, Tally }
 import ./relay { Piece, Relay }
 import ./sampling { Samples }
-import ./squares { Vector, side, zeros }
+import ./squares { side }
 import ./strips { Strip }
 
 pub data Job {
@@ -75,14 +75,13 @@ pub fn Job.make_pieces(self) {
   var strip = Strip(), done = List<(Size, Findings)>(), counts = List<Counts>()
   while take relay.next_piece() is some(piece) {
     var filled = piece
-    var findings = @fill(edit filled, edit strip)
-    inherited = inherited_lanes(@markers[filled.number * side..], findings.flaws, @check_unplaced)
+    findings = @fill(edit filled, edit strip)
     number = filled.number
     Relay.finish(filled)
 
-    done.push((number, findings))
     counts.grow_to(@trios.size, Counts {})
-    parents.compare_trios(strip.results, inherited, @trios, edit counts)
+    @check_parents(number * side, strip, findings.flaws, edit counts)
+    done.push((number, findings))
   }
 
   if not done.is_empty() { Found.hand_in(done, counts) }
@@ -94,7 +93,7 @@ const band_strips = 16
 // Merges the checked markers again, in the order that suits a search, and keeps the animals'
 // results.
 pub fn Job.sample(self, animals: [Size], findings: Findings) -> Samples {
-  var numbers = sampling.checked_markers(@markers, findings.flaws, @check_unplaced)
+  var numbers = parents.checked_markers(@markers, findings.flaws, @check_unplaced)
   sampling.sort_by_chip(edit numbers, @markers, findings.tallies, @roster)
   bands = cores.map(numbers.chunks(band_strips * side).list(), band => {
     var strip = Strip(), bytes = List<u8>(), samples = Samples()
@@ -170,30 +169,16 @@ fn kept_lanes(flaws: [Flaw?]) -> List<Size> {
   kept
 }
 
-// The lanes at which lambs are compared with their parents.
-fn inherited_lanes(markers: [MergedMarker], flaws: [Flaw?], check_unplaced: Bool) -> Vector {
-  require flaws.size <= side, flaws.size <= markers.size
-
-  claim every lane in 0..side {
-    squares.has(result, lane)
-      == (lane < flaws.size
-        and flaws[lane] is none
-        and markers[lane].chromosome.comes_from_both_parents(check_unplaced))
-  }
-
-  // Unless the user vouches for it, a marker that might be on X, Y or MT never counts.
-  claim every lane in 0..flaws.size {
-    if squares.has(result, lane) and not check_unplaced {
-      markers[lane].chromosome is :numbered(1..=26 | 29)
+// Adds the evidence from the strip that begins at the marker `first`.
+fn Job.check_parents(self, first: Size, strip: Strip, flaws: [Flaw?], edit counts: [Counts]) {
+  claim before parents.compare_trios(_, lanes, _, _) {
+    every lane in 0..side {
+      squares.has(lanes, lane)
+        == (lane < flaws.size
+          and parents.is_checked(@markers[first + lane], flaws[lane], @check_unplaced))
     }
   }
 
-  var inherited = zeros
-  for lane, flaw in flaws {
-    if flaw is none and markers[lane].chromosome.comes_from_both_parents(check_unplaced) {
-      squares.add(edit inherited, lane)
-    }
-  }
-
-  inherited
+  checked = parents.checked_markers(@markers[first..].first_items(side), flaws, @check_unplaced)
+  parents.compare_trios(strip.results, squares.set_of(checked), @trios, edit counts)
 }

@@ -1,8 +1,9 @@
 // Checking recorded parents against their lambs.
 import parallel
 import ./animals { Field, Roster }
+import ./markers { MergedMarker }
 import ./packed { LaneSet, at, has, lanes }
-import ./quality { Percent }
+import ./quality { Flaw, Percent }
 import ./squares { Vector, Word, cell, side, vector_words }
 
 // In the order that they're reported.
@@ -192,21 +193,50 @@ pub fn judge(evidence: Evidence, limit: Percent) -> Verdict {
   }
 }
 
+// Whether lambs are compared with their parents, and with candidates, at a marker.
+pub spec fn is_checked(marker: MergedMarker, flaw: Flaw?, check_unplaced: Bool) -> Bool {
+  flaw is none and marker.chromosome.comes_from_both_parents(check_unplaced)
+}
+
+// The indexes of the markers that are checked, in order.
+pub fn checked_markers(
+  markers: [MergedMarker],
+  flaws: [Flaw?],
+  check_unplaced: Bool,
+) -> List<Size> {
+  require flaws.size == markers.size
+
+  claim every i in 1..result.size { result[i - 1] < result[i] }
+  claim every index in result { index < markers.size }
+  claim every index, marker in markers {
+    result.has(index) == is_checked(marker, flaws[index], check_unplaced)
+  }
+
+  // Unless the user vouches for it, a marker that might be on X, Y or MT never counts.
+  claim every index in result {
+    check_unplaced or markers[index].chromosome is :numbered(1..=26 | 29)
+  }
+
+  List<Size>.filled_by(markers.size, index => index).filter(index => {
+    flaws[index] is none and markers[index].chromosome.comes_from_both_parents(check_unplaced)
+  })
+}
+
 // How many trios ahead to fetch parents into the cache.
 const lookahead = 32
 
-// Adds each trio's evidence from the `inherited` lanes of a strip, which has a vector for each
+// Adds each trio's evidence from the `checked` lanes of a strip, which has a vector for each
 // animal.
 pub simd fn compare_trios(
   results: [Vector],
-  inherited: Vector,
+  checked: Vector,
   trios: [Trio],
   edit counts: [Counts],
 ) {
   require counts.size == trios.size
 
   claim every index, trio in trios {
-    has_added(counts[index], old counts[index], results, inherited, trio)
+    has_added(counts[index], old counts[index], results, checked, trio)
   }
 
   for index, trio in trios {
@@ -218,7 +248,7 @@ pub simd fn compare_trios(
     }
 
     (own, first, second) = (results[trio.lamb], results[trio.parents[0]], results[trio.parents[1]])
-    counts[index].add(compare_trio(own, first, second, inherited))
+    counts[index].add(compare_trio(own, first, second, checked))
   }
 }
 
@@ -227,65 +257,65 @@ pub spec fn has_added(
   now: Counts,
   before: Counts,
   results: [Vector],
-  inherited: Vector,
+  checked: Vector,
   trio: Trio,
 ) -> Bool {
   trio.lamb < results.size and every slot in 0..2 {
     trio.parents[slot] < results.size
       and now.totals[2 * slot]
         == before.totals[2 * slot]
-          + compared_in(results[trio.lamb], results[trio.parents[slot]], inherited, side)
+          + compared_in(results[trio.lamb], results[trio.parents[slot]], checked, side)
       and now.totals[2 * slot + 1]
         == before.totals[2 * slot + 1]
-          + conflicts_in(results[trio.lamb], results[trio.parents[slot]], inherited, side)
+          + conflicts_in(results[trio.lamb], results[trio.parents[slot]], checked, side)
   }
 }
 
-// At how many of the first `markers` lanes, of those that are inherited, both animals have results.
-spec fn compared_in(lamb: Vector, parent: Vector, inherited: Vector, markers: Int) -> Int {
+// At how many of the first `markers` lanes, of those that are checked, both animals have results.
+spec fn compared_in(lamb: Vector, parent: Vector, checked: Vector, markers: Int) -> Int {
   require 0 <= markers <= side
   claim 0 <= result <= markers
 
   if markers == 0 { return 0 }
   last = markers - 1
-  compared_in(lamb, parent, inherited, last) + Int(
-    squares.has(inherited, last)
+  compared_in(lamb, parent, checked, last) + Int(
+    squares.has(checked, last)
       and cell(lamb, last) is not :missing
       and cell(parent, last) is not :missing
   )
 }
 
 // At how many of them one has 0 copies and the other has 2.
-spec fn conflicts_in(lamb: Vector, parent: Vector, inherited: Vector, markers: Int) -> Int {
+spec fn conflicts_in(lamb: Vector, parent: Vector, checked: Vector, markers: Int) -> Int {
   require 0 <= markers <= side
   claim 0 <= result <= markers
 
   if markers == 0 { return 0 }
   last = markers - 1
-  conflicts_in(lamb, parent, inherited, last) + Int(
-    squares.has(inherited, last)
+  conflicts_in(lamb, parent, checked, last) + Int(
+    squares.has(checked, last)
       and (cell(lamb, last), cell(parent, last)) is (:zero, :two) | (:two, :zero)
   )
 }
 
-inline fn compare_trio(own: Vector, first: Vector, second: Vector, inherited: Vector) -> Counts {
-  claim result.totals[0] == compared_in(own, first, inherited, side)
-  claim result.totals[1] == conflicts_in(own, first, inherited, side)
-  claim result.totals[2] == compared_in(own, second, inherited, side)
-  claim result.totals[3] == conflicts_in(own, second, inherited, side)
+inline fn compare_trio(own: Vector, first: Vector, second: Vector, checked: Vector) -> Counts {
+  claim result.totals[0] == compared_in(own, first, checked, side)
+  claim result.totals[1] == conflicts_in(own, first, checked, side)
+  claim result.totals[2] == compared_in(own, second, checked, side)
+  claim result.totals[3] == conflicts_in(own, second, checked, side)
 
   // The four counts share a word, so that the vector's words are only added up once.
   var sum: u64 = 0
   for word in 0..vector_words {
     invariant sum
-      == compared_in(own, first, inherited, word * lanes)
-        + 0x1_0000 * conflicts_in(own, first, inherited, word * lanes)
-        + 0x1_0000_0000 * compared_in(own, second, inherited, word * lanes)
-        + 0x1_0000_0000_0000 * conflicts_in(own, second, inherited, word * lanes)
+      == compared_in(own, first, checked, word * lanes)
+        + 0x1_0000 * conflicts_in(own, first, checked, word * lanes)
+        + 0x1_0000_0000 * compared_in(own, second, checked, word * lanes)
+        + 0x1_0000_0000_0000 * conflicts_in(own, second, checked, word * lanes)
 
-    lamb = packed.without(own[word], ~inherited[word])
-    proof word_is_counted(own, first, inherited, word, lanes)
-    proof word_is_counted(own, second, inherited, word, lanes)
+    lamb = packed.without(own[word], ~checked[word])
+    proof word_is_counted(own, first, checked, word, lanes)
+    proof word_is_counted(own, second, checked, word, lanes)
     sum += side_by_side(
       packed.size(comparable(lamb, first[word])),
       packed.size(conflicting(lamb, first[word])),
@@ -312,20 +342,20 @@ inline fn side_by_side(a: Ones, b: Ones, c: Ones, d: Ones) -> u64 {
   u64(a) | (u64(b) << 16) | (u64(c) << 32) | (u64(d) << 48)
 }
 
-proof fn word_is_counted(own: Vector, parent: Vector, inherited: Vector, word: Word, end: Int) {
+proof fn word_is_counted(own: Vector, parent: Vector, checked: Vector, word: Word, end: Int) {
   require 0 <= end <= lanes
 
-  spec lamb = packed.without(own[word], ~inherited[word])
-  claim compared_in(own, parent, inherited, word * lanes + end)
-    == compared_in(own, parent, inherited, word * lanes)
+  spec lamb = packed.without(own[word], ~checked[word])
+  claim compared_in(own, parent, checked, word * lanes + end)
+    == compared_in(own, parent, checked, word * lanes)
       + packed.size_below(comparable(lamb, parent[word]), end)
-  claim conflicts_in(own, parent, inherited, word * lanes + end)
-    == conflicts_in(own, parent, inherited, word * lanes)
+  claim conflicts_in(own, parent, checked, word * lanes + end)
+    == conflicts_in(own, parent, checked, word * lanes)
       + packed.size_below(conflicting(lamb, parent[word]), end)
 
   if end > 0 {
-    word_is_counted(own, parent, inherited, word, end - 1)
-    packed.complement_has_the_rest(inherited[word], end - 1)
+    word_is_counted(own, parent, checked, word, end - 1)
+    packed.complement_has_the_rest(checked[word], end - 1)
   }
 }
 

@@ -6,27 +6,8 @@
 import ./animals { Roster }
 import ./inheritance
 import ./markers { MergedMarker }
-import ./quality { Flaw, Tally }
+import ./quality { Tally }
 import ./squares { Vector, cell, side, vector_words, zeros }
-
-// The numbers of the markers where parents are checked.
-pub fn checked_markers(
-  markers: [MergedMarker],
-  flaws: [Flaw?],
-  check_unplaced: Bool,
-) -> List<Size> {
-  require flaws.size == markers.size
-
-  claim every i in 1..result.size { result[i - 1] < result[i] }
-  claim every number, marker in markers {
-    result.has(number)
-      == (flaws[number] is none and marker.chromosome.comes_from_both_parents(check_unplaced))
-  }
-
-  List<Size>.filled_by(markers.size, number => number).filter(number => {
-    flaws[number] is none and markers[number].chromosome.comes_from_both_parents(check_unplaced)
-  })
-}
 
 // Puts first the markers of the animals that were tested at the fewest. One table may hold several
 // chips, so within that, those that most of its animals lack go last.

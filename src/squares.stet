@@ -20,6 +20,14 @@ pub fn add(edit sets: Vector, lane: Index) {
   sets[lane / lanes] = packed.adding(sets[lane / lanes], lane % lanes)
 }
 
+pub fn set_of(members: [Size]) -> Vector {
+  claim every lane in 0..side { has(result, lane) == members.has(lane) }
+
+  var sets = zeros
+  for lane in members { add(edit sets, lane) }
+  sets
+}
+
 // Copies a vector from each of the rows that begin `stride` bytes apart. A row that ends sooner is
 // followed by whatever comes next, so `bytes` needs room for that after its last.
 pub simd fn load(edit vectors: [Vector], bytes: [u8], stride: Size) {
