@@ -3,16 +3,13 @@ import parallel
 import ./animals { Roster }
 import ./bed_file { BedFile }
 import ./by_marker
-import ./candidates { Candidates, Untried }
 import ./dataset { Dataset }
 import ./markers { Lineup, MergedMarker }
 import ./merge { Findings }
 import ./parents { Pedigree }
 import ./quality { MarkerLimits, Percent }
 import ./records { Animal, Marker, Name }
-import ./relay
-import ./sampling { Samples }
-import ./searches { Search, Searches }
+import ./searches { Searched, Searches }
 import ./uniform
 import ./variants { Strands }
 
@@ -101,13 +98,10 @@ pub type Plan {
   lineup: Lineup,
   pub readonly roster: Roster,
   pedigree: Pedigree,
-  untried: List<Untried> = [],
-  searches: Searches? = none,
-  samples: Samples = [],  // the results that the searches need
   rules: Rules,
 }
 
-pub fn Plan.new(take inputs: Inputs, mated: [Name]?) -> Plan {
+pub fn Plan.new(take inputs: Inputs) -> Plan {
   rules = inputs.rules
   var lineup = Lineup { merged: [], mismatched: [] }, places = List<List<Size>>()
   var roster = Roster.of([], rules.ignore_flock), pedigree = Pedigree.of(roster)
@@ -123,26 +117,7 @@ pub fn Plan.new(take inputs: Inputs, mated: [Name]?) -> Plan {
   )
 
   tables = by_marker.load(take inputs.files, places)
-  var plan = Plan { names: take inputs.names, tables, lineup, roster, pedigree, rules }
-  if mated is some(names) {
-    listed = Candidates.of(names, plan.roster)
-    findings = plan.rehearse()
-    links = plan.pedigree.links(findings.counts, rules.max_parent_conflicts)
-    planned = Searches.of(listed, plan.roster, links)
-    plan.samples = plan.job().sample(planned.sampled, findings)
-    plan.searches = planned
-    plan.untried = listed.untried
-  }
-
-  plan
-}
-
-// Merges the tables and saves nothing. It takes every marker to tell who gets a search, and then
-// just those animals' results need be kept, and not the whole table.
-fn Plan.rehearse(self) -> Findings {
-  job = @job()
-  relay.run(job.strip_count(), () => relay.write_pieces(_ => {}), () => job.make_pieces())
-  job.findings() catch relay.Stopped(_) { panic("the cores have all finished") }
+  Plan { names: take inputs.names, tables, lineup, roster, pedigree, rules }
 }
 
 pub fn Plan.job(self) -> merge.Job {
@@ -156,6 +131,11 @@ pub fn Plan.job(self) -> merge.Job {
   }
 }
 
+// This runs the plan's job, so it has to return before the real merge begins.
+pub fn Plan.prepare_searches(self, mated: [Name]) -> Searches {
+  Searches.prepare(mated, @job(), @pedigree, @rules.max_parent_conflicts)
+}
+
 // All that's reported about a merge.
 pub data Flock {
   names: [Text],  // of the tables
@@ -164,13 +144,12 @@ pub data Flock {
   findings: Findings,
   kept: List<read MergedMarker>,  // the markers of the merged table
   parents: parents.Checks,
-  untried: [Untried],
-  searches: List<Search>?,  // none without a file of candidates
+  searched: Searched?,  // none without a file of candidates
   rules: Rules,
 }
 
-// Waits for the plan's job to end, and makes its searches.
-pub fn Plan.outcome(self) -> Flock {
+// Waits for the plan's job to end, and makes any searches.
+pub fn Plan.outcome(self, searches: Searches?) -> Flock {
   var findings = @job().findings()
   checks = @pedigree.judged(findings.counts.take(), @rules.max_parent_conflicts)
   var kept = List<read MergedMarker>()
@@ -185,8 +164,7 @@ pub fn Plan.outcome(self) -> Flock {
     findings,
     kept,
     parents: checks,
-    untried: @untried,
-    searches: @searches.map(planned => planned.run(@samples, @rules.max_parent_conflicts)),
+    searched: searches.map(prepared => prepared.run()),
     rules: @rules,
   }
 }
@@ -194,7 +172,7 @@ pub fn Plan.outcome(self) -> Flock {
 // Whether a parent or a search has too few markers, and `check_unplaced` would bring in more.
 pub fn Flock.could_use_unplaced(self) -> Bool {
   has_too_few = @parents.count(:too_few) > 0
-    or (@searches is some(all) and all.any(search => search.outcome.verdict is :too_few))
+    or (@searched is some(all) and all.searches.any(search => search.outcome.verdict is :too_few))
   has_too_few and @kept.any(marker => {
     marker.chromosome.comes_from_both_parents(check_unplaced: true)
       and not marker.chromosome.comes_from_both_parents(@rules.check_unplaced)

@@ -6,6 +6,7 @@ import system
 import ./bed
 import ./bed_file { BedFile }
 import ./flock
+import ./records { Name }
 import ./relay
 import ./quality { Percent }
 import ./transposing
@@ -73,12 +74,13 @@ fn MergeOptions.rules(self) -> flock.Rules {
   }
 }
 
-fn merge(plan: flock.Plan, options: MergeOptions) {
+fn merge(plan: flock.Plan, mated: [Name]?, options: MergeOptions) {
+  searches = mated.map(names => plan.prepare_searches(names))
   job = plan.job()
   if not options.by_animal {
     relay.run(
       job.strip_count(),
-      () => save_merged(options.out, :by_marker, () => plan.outcome()),
+      () => save_merged(options.out, :by_marker, () => plan.outcome(searches)),
       () => job.make_pieces(),
     )
     return
@@ -86,7 +88,7 @@ fn merge(plan: flock.Plan, options: MergeOptions) {
 
   // An animal's row needs every strip, so the merged table is held in memory and then transposed.
   bytes = relay.gather(job.strip_count(), bed.Layout.by_marker.header(), () => job.make_pieces())
-  merged = plan.outcome() catch relay.Stopped(_) { panic("the cores have all finished") }
+  merged = plan.outcome(searches) catch relay.Stopped(_) { panic("the cores have all finished") }
   shape = bed.Shape {
     layout: :by_marker,
     rows: merged.kept.size,
@@ -153,7 +155,7 @@ fn run(command: Command) {
     :merge(tables, options) => {
       mated = storage.read_candidates(options.candidates)
       storage.with_inputs(tables, options.rules(), (take inputs) => {
-        merge(flock.Plan(inputs, mated), options)
+        merge(flock.Plan(inputs), mated, options)
       })
     }
     :transpose(table, options) => transpose(table, options)

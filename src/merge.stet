@@ -4,7 +4,6 @@
 // quickly. So for each strip of 256 merged markers, we pick a table's rows by marker, transpose
 // them so that each animal is one vector, pool that with the animal's other vectors, compare it
 // with its parents', and transpose back. Strips are independent, so each core takes one at a time.
-import cores
 import ./animals { Roster }
 import ./by_marker { Results }
 import ./conflicts { Conflicts }
@@ -13,7 +12,6 @@ import ./markers { MergedMarker }
 import ./parents { Counts, Trio }
 import ./quality { Flaw, MarkerLimits, Tally }
 import ./relay { Piece, Relay }
-import ./sampling { Samples }
 import ./squares { side }
 import ./strips { Strip }
 
@@ -70,6 +68,12 @@ pub fn Job.findings(self) -> Findings {
   findings
 }
 
+// Merges the tables just for what's found, and saves none of the rows.
+pub fn Job.rehearse(self) -> Findings {
+  relay.run(@strip_count(), () => relay.write_pieces(_ => {}), () => @make_pieces())
+  @findings() catch relay.Stopped(_) { panic("the cores have all finished") }
+}
+
 // Makes a piece with each strip's reliable markers, until there are none left to start.
 pub fn Job.make_pieces(self) {
   var strip = Strip(), done = List<(Size, Findings)>(), counts = List<Counts>()
@@ -85,33 +89,6 @@ pub fn Job.make_pieces(self) {
   }
 
   if not done.is_empty() { Found.hand_in(done, counts) }
-}
-
-// A core samples this many strips in the same memory.
-const band_strips = 16
-
-// Merges the checked markers again, in the order that suits a search, and keeps the animals'
-// results.
-pub fn Job.sample(self, animals: [Size], findings: Findings) -> Samples {
-  var numbers = parents.checked_markers(@markers, findings.flaws, @check_unplaced)
-  sampling.sort_by_chip(edit numbers, @markers, findings.tallies, @roster)
-  bands = cores.map(numbers.chunks(band_strips * side).list(), band => {
-    var strip = Strip(), bytes = List<u8>(), samples = Samples()
-    for part in band.chunks(side) {
-      markers = part.map(number => @markers[number])
-      layers = Layers.read(@tables, markers, bytes.take())
-      layers.pool(@roster, edit strip)
-      strip.finish_without_tallies()
-      bytes = layers.into_buffer()
-      samples.push(sampling.pick(strip.results, animals))
-    }
-
-    samples
-  })
-
-  var samples = Samples()
-  for band in take bands { samples.append(band) }
-  samples
 }
 
 // Merges the strip that has the piece's number, and fills the piece with its reliable markers.

@@ -1,7 +1,7 @@
 import random
 import ./bed { Layout }
 import ./bed_file { BedFile }
-import ./helpers { Grid, packed_row, plain_bed, plain_bim, plain_fam, random_grid }
+import ./helpers { Grid, plain_bed, plain_bim, plain_fam, random_grid }
 import ./markers
 import ./packed
 import ./quality { Percent }
@@ -13,7 +13,7 @@ type Count = Int where 0 <= it <= 150
 data Lab { bim: Text, fam: Text, results: Grid, layout: Layout = :by_marker }
 
 // Passes `use` the job of merging the tables.
-fn with_job<E>(labs: [Lab], max_missing: Percent, use: fn(Job) fails E) {
+pub fn with_job<E>(labs: [Lab], max_missing: Percent, use: fn(Job) fails E) {
   described = labs.map(lab => records.parse_markers(lab.bim))
   lineup = markers.line_up(described, labs.map(_ => Set<Size>()), strands: :unstated)
   expect lineup.mismatched.is_empty()
@@ -188,7 +188,7 @@ test "two strips' rows and findings stay in order, whichever is done first" {
 }
 
 // A ram, a ewe and their lamb. `results` has a row such as "012" for each marker.
-fn family(results: [Text], chromosomes: [Text] = ["1"]) -> Lab {
+pub fn family(results: [Text], chromosomes: [Text] = ["1"]) -> Lab {
   Lab {
     bim: plain_bim(results.size, chromosomes),
     fam: "hill ram 0 0 1 -9\nhill ewe 0 0 2 -9\nhill lamb ram ewe 1 -9",
@@ -201,33 +201,4 @@ test "every strip's evidence about parents is counted once, whichever core found
     _ = job.merged_bed()
     expect job.findings().counts == [Counts { totals: [257, 257, 257, 0] }]
   }))
-}
-
-// The rows that a search would get for a family's lamb and its ram.
-fn sampled_rows(job: Job) -> List<List<u64>> {
-  _ = job.merged_bed()
-  samples = job.sample([2, 0], job.findings())
-  [sampling.row(samples, 0), sampling.row(samples, 1)]
-}
-
-test "sampled results stay in order, without markers that are dropped or on X" {
-  chromosomes = List<Text>.filled(side + 1, "1") + ["X"]
-  results = List<Text>.filled(side - 1, "012") + ["1-1", "201", "111"]
-  expected =
-    [("2", "1"), ("0", "2")].map(((first, last)) => packed_row(first.repeat(side - 1) + last))
-  with_job([family(results, chromosomes)], 10, job => simulate(() => {
-    expect sampled_rows(job) == expected
-  }))
-}
-
-test "a small chip's row is short, even if one table has it and a dense chip of several bands" {
-  count = (band_strips + 1) * side
-  ram = List<Text>.filled_by(count, i => "{i % 3}")
-  results = List.filled_by(count, i => "{ram[i]}{if i % 32 == 7 { "12" } else { "--" }}")
-  numbers = List.filled_by(count, i => i).sorted_by(i => i % 32 != 7)
-  expected = [
-    packed_row("2".repeat(count / 32).pad_end(side, '-')),
-    packed_row(numbers.map(i => ram[i]).join("")),
-  ]
-  with_job([family(results)], 100, job => { expect sampled_rows(job) == expected })
 }

@@ -19,7 +19,7 @@ pub table Report | header: Str {
 }
 
 pub fn to_save(flock: Flock) -> List<Report> {
-  Report.all.filter(report => report is not :found or flock.searches is not none)
+  Report.all.filter(report => report is not :found or flock.searched is not none)
 }
 
 pub fn write_bim<E>(flock: Flock, add: fn([u8]) fails E) {
@@ -58,7 +58,8 @@ pub fn write<E>(report: Report, flock: Flock, add: fn([u8]) fails E) {
       )
       write_items(flock.lineup.merged.size, add, (i, edit sheet) => list_flaw(flock, i, edit sheet))
     }
-    :found => if flock.searches is some(all) {
+    :found => if flock.searched is some(searched) {
+      all = searched.searches[..]
       write_items(all.size, add, (i, edit sheet) => list_search(flock, all[i], edit sheet))
     }
     :parents => for verdict in Verdict.all {
@@ -232,7 +233,7 @@ pub fn summary(flock: Flock) -> Text {
     text.add(" at {check.evidence.conflicts} of {check.evidence.compared} markers\n")
   }
 
-  if flock.searches is some(all) { add_searches(flock, all, edit text) }
+  if flock.searched is some(searched) { add_searches(flock, searched.searches, edit text) }
   text
 }
 
@@ -249,7 +250,7 @@ fn add_searches(flock: Flock, all: [Search], edit text: Text) {
 
 // The lines for standard error.
 pub fn warnings(flock: Flock) -> List<Text> {
-  var lines = flock.untried.map(each => {
+  var lines = (flock.searched?.untried else []).map(each => {
     "candidate {each.name.flock} {each.name.tag} isn't tried: {each.reason.message}"
   })
 

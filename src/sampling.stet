@@ -3,20 +3,52 @@
 // A small chip's markers are scattered among a dense one's in the merged table. Here they come
 // first, and an animal's row ends with its last result. So animals on the small chip take no more
 // time or memory because others are on the dense one.
+import cores
 import ./animals { Roster }
 import ./inheritance
+import ./layers { Layers }
 import ./markers { MergedMarker }
+import ./merge { Findings, Job }
+import ./parents
 import ./quality { Tally }
 import ./squares { Vector, cell, side, vector_words, zeros }
+import ./strips { Strip }
+
+// For each strip, the blocks of the same animals, in the same order.
+pub type Samples { strips: List<List<Block>> }
+
+// A core samples this many strips in the same memory.
+const band_strips = 16
+
+// Merges the checked markers again, in the order that suits a search, and keeps the animals'
+// results. `findings` are those of the whole job.
+pub fn Samples.of(job: Job, findings: Findings, animals: [Size]) -> Samples {
+  var numbers = parents.checked_markers(job.markers, findings.flaws, job.check_unplaced)
+  sort_by_chip(edit numbers, job.markers, findings.tallies, job.roster)
+  bands =
+    cores.map(numbers.chunks(band_strips * side).list(), band => sample_band(job, band, animals))
+
+  var strips = List<List<Block>>()
+  for band in take bands { strips.append(band) }
+  Samples { strips }
+}
+
+fn sample_band(job: Job, numbers: [Size], animals: [Size]) -> List<List<Block>> {
+  var strip = Strip(), buffer = List<u8>(), samples = List<List<Block>>()
+  for part in numbers.chunks(side) {
+    layers = Layers.read(job.tables, part.map(number => job.markers[number]), buffer.take())
+    layers.pool(job.roster, edit strip)
+    strip.finish_without_tallies()
+    buffer = layers.into_buffer()
+    samples.push(pick(strip.results, animals))
+  }
+
+  samples
+}
 
 // Puts first the markers of the animals that were tested at the fewest. One table may hold several
 // chips, so within that, those that most of its animals lack go last.
-pub fn sort_by_chip(
-  edit numbers: [Size],
-  markers: [MergedMarker],
-  tallies: [Tally],
-  roster: Roster,
-) {
+fn sort_by_chip(edit numbers: [Size], markers: [MergedMarker], tallies: [Tally], roster: Roster) {
   claim is_permutation(numbers, old numbers)
 
   fewest = fewest_tested(markers, roster)
@@ -44,12 +76,9 @@ fn fewest_tested(markers: [MergedMarker], roster: Roster) -> List<Int> {
 }
 
 // One strip's results for up to 256 animals. Those that have none there get no slot.
-pub type Block { slots: List<u8?> = [], vectors: List<Vector> = [] }
+type Block { slots: List<u8?> = [], vectors: List<Vector> = [] }
 
 const block_animals = 256
-
-// For each strip, the blocks of the same animals, in the same order.
-pub type Samples = List<List<Block>>
 
 spec fn Block.holds(self, results: [Vector], animals: [Size]) -> Bool {
   every i, animal in animals {
@@ -90,7 +119,7 @@ inline fn vector_at(blocks: [Block], place: Size) -> Vector {
 }
 
 // Picks the animals' vectors from a strip.
-pub fn pick(results: [Vector], animals: [Size]) -> List<Block> {
+fn pick(results: [Vector], animals: [Size]) -> List<Block> {
   claim every place, animal in animals { vector_at(result, place) == results[animal] }
 
   List.filled_by(
@@ -104,16 +133,16 @@ fn in_block(animals: [Size], block: Size) -> [Size] {
 }
 
 // All the results of the animal that has this place among those picked.
-pub fn row(samples: Samples, place: Size) -> List<u64> {
-  claim result.size <= samples.size * vector_words
-  claim every marker in 0..samples.size * side {
+pub fn Samples.row(self, place: Size) -> List<u64> {
+  claim result.size <= @strips.size * vector_words
+  claim every marker in 0..@strips.size * side {
     inheritance.result_at(result, marker)
-      == cell(vector_at(samples[marker / side], place), marker % side)
+      == cell(vector_at(@strips[marker / side], place), marker % side)
   }
 
   (block, i) = (place / block_animals, place % block_animals)
-  last = samples.find_last_where(blocks => blocks[block].slot(i) is not none) else return []
-  vectors = samples[..last + 1].map(blocks => vector_at(blocks, place))
+  last = @strips.find_last_where(blocks => blocks[block].slot(i) is not none) else return []
+  vectors = @strips[..last + 1].map(blocks => vector_at(blocks, place))
   List.filled_by(vectors.size * vector_words, word => {
     vectors[word / vector_words][word % vector_words]
   })

@@ -1,11 +1,13 @@
 // Choosing the lambs whose parents are searched for, and trying the candidates for each.
 import parallel
 import ./animals { Roster }
-import ./candidates { Candidates, Role }
+import ./candidates { Candidates, Role, Untried }
 import ./fitting { Outcome, Sample, Side, Trial }
 import ./inheritance
-import ./parents { Link }
+import ./merge { Job }
+import ./parents { Link, Pedigree }
 import ./quality { Percent }
+import ./records { Name }
 import ./sampling { Samples }
 
 data Lamb {
@@ -16,14 +18,38 @@ data Lamb {
 
 fn Lamb.lacks(self, role: Role) -> Bool { @confirmed[Int(role)].is_empty() }
 
+// Everything that the searches for one list of candidates need.
 pub type Searches {
-  lambs: List<Lamb>,  // those that aren't listed, and lack a parent in a role that has candidates
+  lambs: List<Lamb>,
   candidates: List<List<Size>>,  // by role
-  pub readonly sampled: List<Size>,  // the animals whose results are needed
-  places: Map<Size, Size>,  // where each is among those
+  untried: List<Untried>,
+  samples: Samples,         // of the lambs, their consistent parents and the candidates
+  places: Map<Size, Size>,  // where each of those animals is among the samples
+  limit: Percent,
 }
 
-pub fn Searches.of(mated: Candidates, roster: Roster, links: [Link]) -> Searches {
+// This merges the tables twice. It takes every marker to tell who gets a search, and then just the
+// animals in a search need their results kept, and not the whole table.
+pub fn Searches.prepare(mated: [Name], job: Job, pedigree: Pedigree, limit: Percent) -> Searches {
+  listed = Candidates.of(mated, job.roster)
+  by_role = Role.all.map(role => listed.in_role(role, job.roster))
+  findings = job.rehearse()
+  lambs = lambs_to_search(job.roster, pedigree.links(findings.counts, limit), listed, by_role)
+
+  families = lambs.flat_map(lamb => [lamb.animal] + lamb.confirmed.flatten())
+  var places = Map<Size, Size>()
+  for animal in by_role.flatten() + families { _ = places.get_or_insert(animal, places.size) }
+  samples = Samples.of(job, findings, places.keys())
+  Searches { lambs, candidates: by_role, untried: listed.untried, samples, places, limit }
+}
+
+// The animals that aren't listed, and lack a parent in a role that has candidates.
+fn lambs_to_search(
+  roster: Roster,
+  links: [Link],
+  mated: Candidates,
+  by_role: [List<Size>],
+) -> List<Lamb> {
   var lambs = List.filled_by(roster.animals.size, animal => Lamb { animal })
   for link in links {
     if mated.listed.has(link.lamb) { lambs[link.parent].children.add(link.lamb) }
@@ -34,45 +60,38 @@ pub fn Searches.of(mated: Candidates, roster: Roster, links: [Link]) -> Searches
     }
   }
 
-  by_role = Role.all.map(role => mated.in_role(role, roster))
   lambs.retain(lamb => {
     not mated.listed.has(lamb.animal)
       and Role.all.any(role => lamb.lacks(role) and not by_role[Int(role)].is_empty())
   })
 
-  families = lambs.flat_map(lamb => [lamb.animal] + lamb.confirmed.flatten())
-  var places = Map<Size, Size>()
-  for animal in by_role.flatten() + families { _ = places.get_or_insert(animal, places.size) }
-  Searches { lambs, candidates: by_role, sampled: places.keys(), places }
+  lambs
 }
 
 pub data Search { lamb: Size, role: Role, outcome: Outcome }
 
+// All that's reported about the searches, which go by lamb, and then by role.
+pub data Searched { searches: List<Search>, untried: [Untried] }
+
 // The candidates don't all fit in a core's cache, so each is fetched once for this many lambs.
 const batch_size = 16
 
-// `samples` has the results of `sampled`. The searches go by lamb, and then by role.
-pub fn Searches.run(self, samples: Samples, limit: Percent) -> List<Search> {
-  by_role = @candidates.map(animals => parallel.map(animals, animal => @sample(samples, animal)))
+pub fn Searches.run(self) -> Searched {
+  by_role = @candidates.map(animals => parallel.map(animals, animal => @sample(animal)))
   batches = @lambs.chunks(batch_size).list()
-  parallel.map(batches, batch => @search(batch, by_role, samples, limit)).flatten()
+  searches = parallel.map(batches, batch => @search(batch, by_role)).flatten()
+  Searched { searches, untried: @untried }
 }
 
-fn Searches.sample(self, samples: Samples, animal: Size) -> Sample {
+fn Searches.sample(self, animal: Size) -> Sample {
   place = @places.get(animal) else panic("every animal in a search is sampled")
-  Sample { animal, results: sampling.row(samples, place) }
+  Sample { animal, results: @samples.row(place) }
 }
 
-fn Searches.search(
-  self,
-  batch: [Lamb],
-  by_role: [List<Sample>],
-  samples: Samples,
-  limit: Percent,
-) -> List<Search> {
-  own = batch.map(lamb => @sample(samples, lamb.animal))
+fn Searches.search(self, batch: [Lamb], by_role: [List<Sample>]) -> List<Search> {
+  own = batch.map(lamb => @sample(lamb.animal))
   var sides = batch.map(lamb => lamb.confirmed.map(parents => {
-    Side { confirmed: parents.map(parent => @sample(samples, parent)), trials: [] }
+    Side { confirmed: parents.map(parent => @sample(parent)), trials: [] }
   }))
 
   for role in Role.all {
@@ -85,7 +104,7 @@ fn Searches.search(
     }
   }
 
-  List.filled_by(batch.size, i => conclude(own[i], sides[i], limit)).flatten()
+  List.filled_by(batch.size, i => conclude(own[i], sides[i], @limit)).flatten()
 }
 
 // A lamb has a search for each role in which a candidate was tried.
