@@ -9,6 +9,21 @@ pub table Field | unknown: Str {
   phenotype     | "-9"
 }
 
+// A kind of parent, with the column that records it and the sex that it takes.
+pub table Role | field: Field | sex: Str {
+  sire         | :sire        | "1"
+  dam          | :dam         | "2"
+}
+
+pub table Role.other(self) -> Role {
+  :sire => :dam
+  :dam  => :sire
+}
+
+pub fn Role.suits(self, animal: MergedAnimal) -> Bool {
+  animal.record_of(:sex) is :agreed(sex) and sex == @sex
+}
+
 // One line of one table's .fam.
 pub data Line { table: Size, row: Size, animal: read Animal }
 

@@ -1,15 +1,6 @@
 // The rams and ewes that were mated, as they're found among the merged animals.
-import ./animals { Field, MergedAnimal, Roster }
+import ./animals { Role, Roster }
 import ./records { Name }
-
-pub table Role | field: Field | sex: Str {
-  sire         | :sire        | "1"
-  dam          | :dam         | "2"
-}
-
-fn Role.suits(self, animal: MergedAnimal) -> Bool {
-  animal.record_of(:sex) is :agreed(sex) and sex == @sex
-}
 
 pub table Reason | message: Str {
   untested       | "it's in no table"

@@ -1,6 +1,6 @@
 // Checking recorded parents against their lambs.
 import parallel
-import ./animals { Field, Roster }
+import ./animals { Role, Roster }
 import ./markers { MergedMarker }
 import ./packed { LaneSet, at, has, lanes }
 import ./quality { Flaw, Percent }
@@ -18,7 +18,7 @@ pub table Verdict | message: Str {
 // The markers at which both animals have results, and those at which the results conflict.
 pub data Evidence { compared: Size = 0, conflicts: Size = 0 }
 
-pub data Check { lamb: Size, role: Field, parent: Str, evidence: Evidence, verdict: Verdict }
+pub data Check { lamb: Size, role: Role, parent: Str, evidence: Evidence, verdict: Verdict }
 
 // With fewer markers, a ram that isn't the sire could well have no conflicts.
 pub const min_compared = 50
@@ -69,7 +69,7 @@ fn add_each(edit totals: [Counts], more: [Counts]) {
 // Where a recorded parent is: among the roster's animals at first, and then in one of the trios.
 type Found = nowhere | itself | animal(u32) | in_trio(u32, u8)
 
-data Recorded { lamb: u32, role: Field, parent: Str, found: Found }
+data Recorded { lamb: u32, role: Role, parent: Str, found: Found }
 
 // Every parent that any table records.
 pub type Pedigree { recorded: List<Recorded>, pub readonly trios: List<Trio> }
@@ -104,11 +104,11 @@ fn look_up(roster: Roster, first_lamb: Size, end: Size) -> List<Recorded> {
   recorded.reserve(2 * (end - first_lamb))
   for lamb in first_lamb..end {
     animal = roster.animals[lamb]
-    for role in [Field.sire, :dam] {
-      match animal.record_of(role) {
+    for role in Role.all {
+      match animal.record_of(role.field) {
         :unknown => {}
         :agreed(tag) => recorded.push(Recorded.of(roster, lamb, role, tag))
-        :disputed => for tag in animal.recorded(role) {
+        :disputed => for tag in animal.recorded(role.field) {
           recorded.push(Recorded.of(roster, lamb, role, tag))
         }
       }
@@ -118,7 +118,7 @@ fn look_up(roster: Roster, first_lamb: Size, end: Size) -> List<Recorded> {
   recorded
 }
 
-fn Recorded.of(roster: Roster, lamb: Size, role: Field, parent: Str) -> Recorded {
+fn Recorded.of(roster: Roster, lamb: Size, role: Role, parent: Str) -> Recorded {
   found: Found = match roster.find(roster.animals[lamb].flock, parent) {
     none => :nowhere
     some(position) => if position == lamb { :itself } else { :animal(u32(position)) }
@@ -144,7 +144,7 @@ pub fn Pedigree.judged(self, take counts: List<Counts>, limit: Percent) -> Check
 }
 
 // A recorded parent that's another of the merged animals.
-pub data Link { lamb: Size, role: Field, parent: Size, verdict: Verdict }
+pub data Link { lamb: Size, role: Role, parent: Size, verdict: Verdict }
 
 pub fn Pedigree.links(self, take counts: List<Counts>, limit: Percent) -> List<Link> {
   checks = @judged(counts, limit)

@@ -1,7 +1,7 @@
 // Choosing the lambs whose parents are searched for, and trying the candidates for each.
 import parallel
-import ./animals { Roster }
-import ./candidates { Candidates, Role, Untried }
+import ./animals { Role, Roster }
+import ./candidates { Candidates, Untried }
 import ./fitting { Outcome, Sample, Side, Trial }
 import ./inheritance
 import ./merge { Job }
@@ -53,11 +53,7 @@ fn lambs_to_search(
   var lambs = List.filled_by(roster.animals.size, animal => Lamb { animal })
   for link in links {
     if mated.listed.has(link.lamb) { lambs[link.parent].children.add(link.lamb) }
-    for role in Role.all {
-      if link.role == role.field and link.verdict is :consistent {
-        lambs[link.lamb].confirmed[Int(role)].push(link.parent)
-      }
-    }
+    if link.verdict is :consistent { lambs[link.lamb].confirmed[Int(link.role)].push(link.parent) }
   }
 
   lambs.retain(lamb => {
@@ -110,7 +106,8 @@ fn Searches.search(self, batch: [Lamb], by_role: [List<Sample>]) -> List<Search>
 // A lamb has a search for each role in which a candidate was tried.
 fn conclude(lamb: Sample, sides: [Side], limit: Percent) -> List<Search> {
   Role.all.filter(role => not sides[Int(role)].trials.is_empty()).map(role => {
-    outcome = fitting.decide(lamb.results, sides[Int(role)].trials, sides[1 - Int(role)], limit)
+    other = sides[Int(role.other())]
+    outcome = fitting.decide(lamb.results, sides[Int(role)].trials, other, limit)
     Search { lamb: lamb.animal, role, outcome }
   })
 }
