@@ -66,13 +66,18 @@ fn add_each(edit totals: [Counts], more: [Counts]) {
   for trio, counts in more { totals[trio].add(counts) }
 }
 
-// Where a recorded parent is: among the roster's animals at first, and then in one of the trios.
-type Found = nowhere | itself | animal(u32) | in_trio(u32, u8)
+// `parent` is the tag that's recorded, and `animal` is the merged animal that has it, if any does.
+data Recorded { lamb: u32, role: Role, parent: Str, animal: u32? }
 
-data Recorded { lamb: u32, role: Role, parent: Str, found: Found }
+// Where a recorded parent's evidence is counted: a trio, and which of its two parents it is.
+data Seat { trio: u32, slot: u8 }
 
 // Every parent that any table records.
-pub type Pedigree { recorded: List<Recorded>, pub readonly trios: List<Trio> }
+pub type Pedigree {
+  recorded: List<Recorded>,  // in the order of their lambs
+  seats: List<Seat?>,        // for each of those, unless it's in no table or is the lamb itself
+  pub readonly trios: List<Trio>,
+}
 
 // Parents are looked up on all cores, for this many lambs at a time.
 const batch_size = 4096
@@ -82,21 +87,34 @@ pub fn Pedigree.of(roster: Roster) -> Pedigree {
     look_up(roster, batch * batch_size, min((batch + 1) * batch_size, roster.animals.size))
   })
 
-  var recorded = batches.flatten(), trios = List<Trio>(), has_room = false
-  for edit each in recorded {
-    :animal(parent) = each.found else continue
-    if has_room and trios[trios.size - 1].lamb == each.lamb {
-      trios[trios.size - 1].parents[1] = parent
-      has_room = false
+  recorded = batches.flatten()
+  var seating = Seating {}
+  seats = recorded.map(each => {
+    if each.animal is some(parent) and parent != each.lamb {
+      seating.add(each.lamb, parent)
     } else {
-      trios.push(Trio { lamb: each.lamb, parents: [parent, parent] })
-      has_room = true
+      none
     }
+  })
 
-    each.found = :in_trio(u32(trios.size - 1), if has_room { 0 } else { 1 })
+  Pedigree { recorded, seats, trios: take seating.trios }
+}
+
+// Pairs up each lamb's parents as they come. If tables dispute them, it can have more than two.
+type Seating { trios: List<Trio> = [], last_trio_has_one_parent: Bool = false }
+
+fn Seating.add(edit self, lamb: u32, parent: u32) -> Seat {
+  last = @trios.size - 1
+  if @last_trio_has_one_parent and @trios[last].lamb == lamb {
+    @trios[last].parents[1] = parent
+    @last_trio_has_one_parent = false
+    return Seat { trio: u32(last), slot: 1 }
   }
 
-  Pedigree { recorded, trios }
+  // It fills both slots until another comes, so that comparing a trio needs no special case.
+  @trios.push(Trio { lamb, parents: [parent, parent] })
+  @last_trio_has_one_parent = true
+  Seat { trio: u32(last + 1), slot: 0 }
 }
 
 fn look_up(roster: Roster, first_lamb: Size, end: Size) -> List<Recorded> {
@@ -119,24 +137,20 @@ fn look_up(roster: Roster, first_lamb: Size, end: Size) -> List<Recorded> {
 }
 
 fn Recorded.of(roster: Roster, lamb: Size, role: Role, parent: Str) -> Recorded {
-  found: Found = match roster.find(roster.animals[lamb].flock, parent) {
-    none => :nowhere
-    some(position) => if position == lamb { :itself } else { :animal(u32(position)) }
-  }
-
-  Recorded { lamb: u32(lamb), role, parent, found }
+  animal = roster.find(roster.animals[lamb].flock, parent).map(position => u32(position))
+  Recorded { lamb: u32(lamb), role, parent, animal }
 }
 
 // A check of every recorded parent, in the order of their verdicts.
 pub type Checks {
-  recorded: [Recorded],
+  pedigree: read Pedigree,
   counts: List<Counts>,  // for each trio
   limit: Percent,
   by_verdict: List<List<Size>>,
 }
 
 pub fn Pedigree.judged(self, take counts: List<Counts>, limit: Percent) -> Checks {
-  var checks = Checks { recorded: @recorded, counts, limit, by_verdict: [] }
+  var checks = Checks { pedigree: self, counts, limit, by_verdict: [] }
   var by_verdict = List<List<Size>>.filled(Verdict.all.size, [])
   for index in 0..@recorded.size { by_verdict[Int(checks.check(index).verdict)].push(index) }
   checks.by_verdict = by_verdict
@@ -149,8 +163,8 @@ pub data Link { lamb: Size, role: Role, parent: Size, verdict: Verdict }
 pub fn Pedigree.links(self, take counts: List<Counts>, limit: Percent) -> List<Link> {
   checks = @judged(counts, limit)
   var links = List<Link>()
-  for index, each in @recorded {
-    :in_trio(trio, slot) = each.found else continue
+  for index, seat in @seats {
+    Seat { trio, slot } = seat else continue
     Check { lamb, role, verdict, .. } = checks.check(index)
     links.push(Link { lamb, role, parent: @trios[trio].parents[slot], verdict })
   }
@@ -166,9 +180,9 @@ pub fn Checks.at(self, verdict: Verdict, index: Size) -> Check {
 }
 
 inline fn Checks.check(self, index: Size) -> Check {
-  Recorded { lamb, role, parent, found } = @recorded[index]
-  :in_trio(trio, slot) = found else {
-    verdict: Verdict = if found is :itself { :own_parent } else { :untested }
+  Recorded { lamb, role, parent, animal } = @pedigree.recorded[index]
+  Seat { trio, slot } = @pedigree.seats[index] else {
+    verdict: Verdict = if animal == lamb { :own_parent } else { :untested }
     return Check { lamb, role, parent, evidence: Evidence {}, verdict }
   }
 

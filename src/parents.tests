@@ -88,6 +88,12 @@ test "a lamb with three recorded parents has the evidence about each" {
     == [("tup", 70, :mismatch), ("ram", 60, :consistent), ("ewe", 80, :consistent)]
 }
 
+test "an animal that's recorded in both roles keeps both slots, if the lamb has a third parent" {
+  fam = "hill ram 0 0 1 -9\nhill ewe 0 0 2 -9\nhill lamb ram ram 1 -9\nhill lamb 0 ewe 1 -9"
+  pedigree = Pedigree.of(Roster.of([records.parse_animals(fam)], ignore_flock: false))
+  expect pedigree.trios == [Trio { lamb: 2, parents: [0, 0] }, Trio { lamb: 2, parents: [1, 1] }]
+}
+
 expect judge(Evidence { compared: 200, conflicts: 2 }, 1) == :consistent
 expect judge(Evidence { compared: 199, conflicts: 2 }, 1) == :mismatch
 expect judge(Evidence { compared: 50 }, 0) == :consistent
