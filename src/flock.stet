@@ -4,7 +4,8 @@ import ./animals { Roster }
 import ./bed_file { BedFile }
 import ./by_marker
 import ./dataset { Dataset }
-import ./markers { Lineup, MergedMarker }
+import ./lineups { Lineup }
+import ./markers { MergedMarker }
 import ./merge { Findings }
 import ./parents { Pedigree }
 import ./quality { MarkerLimits, Percent }
@@ -107,7 +108,7 @@ pub fn Plan.new(take inputs: Inputs) -> Plan {
   var roster = Roster.of([], rules.ignore_flock), pedigree = Pedigree.of(roster)
   _ = parallel.both_complete(
     () => {
-      lineup = markers.line_up(inputs.markers, inputs.blank_lines, rules.strands)
+      lineup = lineups.line_up(inputs.markers, inputs.blank_lines, rules.strands)
       places = lineup.places(inputs.markers)
     },
     () => {

@@ -2,7 +2,7 @@ import random
 import ./bed { Layout }
 import ./bed_file { BedFile }
 import ./helpers { Grid, plain_bed, plain_bim, plain_fam, random_grid }
-import ./markers
+import ./lineups
 import ./packed
 import ./quality { Percent }
 import ./records
@@ -15,7 +15,7 @@ data Lab { bim: Text, fam: Text, results: Grid, layout: Layout = :by_marker }
 // Passes `use` the job of merging the tables.
 pub fn with_job<E>(labs: [Lab], max_missing: Percent, use: fn(Job) fails E) {
   described = labs.map(lab => records.parse_markers(lab.bim))
-  lineup = markers.line_up(described, labs.map(_ => Set<Size>()), strands: :unstated)
+  lineup = lineups.line_up(described, labs.map(_ => Set<Size>()), strands: :unstated)
   expect lineup.mismatched.is_empty()
 
   animals = labs.map(lab => records.parse_animals(lab.fam))

@@ -2,7 +2,8 @@
 import ./animals { Field, MergedAnimal }
 import ./conflicts { Note }
 import ./flock { Flock }
-import ./markers { MergedMarker, Mismatched }
+import ./lineups { Mismatched }
+import ./markers { MergedMarker }
 import ./packed
 import ./parents { Check, Verdict }
 import ./records { Marker }

@@ -1,4 +1,5 @@
 import sim
+import ./markers { Source }
 import ./records
 
 // The first line of each of the `blank` tables is blank.
