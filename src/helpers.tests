@@ -93,8 +93,19 @@ pub fn packed_row(symbols: Str) -> List<u64> {
   var words = List.filled(symbols.size.ceil_div(packed.lanes), u64(0))
   for marker, symbol in symbols.bytes {
     edit word = words[marker / packed.lanes]
-    word = packed.replaced(word, marker % packed.lanes, genotype_of(symbol))
+    word = replaced(word, marker % packed.lanes, genotype_of(symbol))
   }
 
   words
 }
+
+// Returns the word with one lane changed.
+pub fn replaced(word: u64, lane: packed.Lane, genotype: Genotype) -> u64 {
+  claim every other in 0..packed.lanes {
+    packed.at(result, other) == if other == lane { genotype } else { packed.at(word, other) }
+  }
+
+  (word & ~(u64(3) << (2 * lane))) | (u64(Int(genotype)) << (2 * lane))
+}
+
+expect replaced(u64.max_value(), 31, :zero) == 0xbfff_ffff_ffff_ffff

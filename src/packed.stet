@@ -25,14 +25,6 @@ pub fn at(word: u64, lane: Lane) -> Genotype {
   }
 }
 
-pub fn replaced(word: u64, lane: Lane, genotype: Genotype) -> u64 {
-  claim every other in 0..lanes {
-    at(result, other) == if other == lane { genotype } else { at(word, other) }
-  }
-
-  (word & ~(u64(3) << (2 * lane))) | (u64(Int(genotype)) << (2 * lane))
-}
-
 // Some of a word's lanes, as a word that has the low bit of each of them and no other.
 pub type LaneSet = u64
 
@@ -101,7 +93,6 @@ pub fn reversed(word: u64) -> u64 {
 
 expect at(0b11_10_01_00, each(0, 4, 31)) == :missing
 expect [1, 2, 3].map(lane => at(0b11_10_01_00, lane).copies) == [2, 0, 1]
-expect replaced(u64.max_value(), 31, :zero) == 0xbfff_ffff_ffff_ffff
 expect reversed(0b11_10_01_00) == 0b11_01_10_00
 expect with_results(0b11_10_01_00) == 0b01_01_01_00
 expect without(0b11_10_01_00, 0b01_00_01_01) == 0b00_10_00_00

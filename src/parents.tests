@@ -1,4 +1,4 @@
-import ./helpers { Grid, random_grid }
+import ./helpers { Grid, random_grid, replaced }
 import ./squares { side, zeros }
 import ./records
 
@@ -27,7 +27,7 @@ fn check_against_plain(markers: Size, seed: u64) {
       if (first + lane) % 7 != 3 { squares.add(edit inherited, lane) }
       for animal in 0..3 {
         edit word = strip[animal][lane / lanes]
-        word = packed.replaced(word, lane % lanes, results.at(first + lane, animal))
+        word = replaced(word, lane % lanes, results.at(first + lane, animal))
       }
     }
 

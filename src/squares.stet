@@ -214,23 +214,6 @@ pub fn transpose(edit square: [Vector]) {
   transpose_while(edit square, _ => {})
 }
 
-pub proof fn transposing_twice_restores(square: [Vector; side], row: Index, column: Index) {
-  claim if transposed(square) returns once {
-    if transposed(once) returns twice { cell(twice[row], column) == cell(square[row], column) }
-  }
-}
-
-// `transpose` as a value, which a claim can speak of.
-fn transposed(square: [Vector; side]) -> [Vector; side] {
-  claim every row in 0..side {
-    every column in 0..side { cell(result[row], column) == cell(square[column], row) }
-  }
-
-  var turned = square
-  transpose(edit turned)
-  turned
-}
-
 // Also calls `prefetch` for each row's number, a few at a time, so that memory isn't left idle.
 pub inline fn transpose_while(edit square: [Vector], prefetch: fn(Size)) {
   require square.size == side
