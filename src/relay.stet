@@ -19,7 +19,7 @@ pub type Pieces {
   spare: List<List<u8>> = [],
   started: Size = 0,
   made: Map<Size, List<u8>> = Map(),
-  kept: List<u8> = [],
+  gathered: List<u8> = [],  // the result of `gather`, on its way to the caller
 }
 
 pub locked port Relay = Pieces {
@@ -30,7 +30,8 @@ pub locked port Relay = Pieces {
   finish,
   collect,
   recycle,
-  swap_kept,
+  put_gathered,
+  take_gathered,
 }
 
 default Relay = Pieces {}
@@ -68,10 +69,12 @@ pub fn gather<E: Copy>(
   run(count, () => {
     var all = copy start
     write_pieces(piece => all.extend(piece))
-    _ = Relay.swap_kept(all)
+
+    // A core can't return a value or edit its caller's variables, so this goes through the port.
+    Relay.put_gathered(all)
   }, make)
 
-  Relay.swap_kept([])
+  Relay.take_gathered()
 }
 
 pub fn Pieces.begin(edit self, count: Size, buffers: Size) {
@@ -102,7 +105,9 @@ pub fn Pieces.recycle(edit self, take bytes: List<u8>) {
   progress.wake_all()
 }
 
-pub fn Pieces.swap_kept(edit self, take bytes: List<u8>) -> List<u8> { replace(edit @kept, bytes) }
+pub fn Pieces.put_gathered(edit self, take bytes: List<u8>) { @gathered = bytes }
+
+pub fn Pieces.take_gathered(edit self) -> List<u8> { @gathered.take() }
 
 // Waits for a piece to make, or returns none once they've all been started.
 pub fn next_piece() -> Piece? {

@@ -93,7 +93,7 @@ fn prefetch_conflicts(flock: Flock, index: Size) {
 
 fn list_conflicts(flock: Flock, note: Note, edit sheet: Sheet) {
   animal = flock.roster.animals[note.animal]
-  var at = note.given_at, copies = replace(edit sheet.spare, "")
+  var at = note.given_at, copies = replace(edit sheet.cell_buffer, "")
   packed.for_each(note.markers, lane => {
     merged = flock.lineup.merged[note.first_marker + lane]
     describe_given(flock, animal, merged, edit at, edit copies)
@@ -101,7 +101,7 @@ fn list_conflicts(flock: Flock, note: Note, edit sheet: Sheet) {
     sheet.add_row([animal.flock, animal.tag, marker.name, marker.counted, copies])
   })
 
-  sheet.spare = copies
+  sheet.cell_buffer = copies
 }
 
 // Sets `text` to what each table says, in the merged table's coding, and moves `at` past that.

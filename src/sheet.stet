@@ -18,7 +18,13 @@ pub fn write_items<E>(count: Size, add: fn([u8]) fails E, write: pure fn(Size, e
   }
 }
 
-pub data Sheet { text: Text = "", spare: Text = "" }
+pub data Sheet {
+  text: Text = "",
+
+  // Room to build a cell in, so that a long list doesn't allocate for every row. Take it out while
+  // you add the row, since that edits the sheet, and then put it back.
+  cell_buffer: Text = "",
+}
 
 pub inline fn Sheet.add_row(edit self, cells: [Str]) {
   if not cells.all(is_plain) { return @add_escaped_row(cells) }
