@@ -40,8 +40,8 @@ fn Findings.append(edit self, later: Findings) {
 // What the cores have found, which each hands in once it has no more strips to do.
 type Handed { strips: Map<Size, Findings> = Map(), counts: List<List<Counts>> = [] }
 
-pub locked port Found = Handed { hand_in, take_all }
-default Found = Handed {}
+pub locked port FinishedStrips = Handed { hand_in, take_all }
+default FinishedStrips = Handed {}
 
 fn Handed.hand_in(edit self, take done: List<(Size, Findings)>, take counts: List<Counts>) {
   for (number, findings) in take done { @strips[number] = findings }
@@ -57,7 +57,7 @@ pub fn Job.strip_count(self) -> Size { @markers.size.ceil_div(side) }
 
 // Waits until every strip has been merged. Call it once, after taking all the rows.
 pub fn Job.findings(self) -> Findings {
-  var handed = relay.wait_for(() => Found.take_all(@strip_count()))
+  var handed = relay.wait_for(() => FinishedStrips.take_all(@strip_count()))
   var findings = Findings { counts: parents.add_up(handed.counts, @trios.size) }
   findings.conflicts.reserve(handed.strips.map((_, strip) => strip.conflicts.notes.size).sum())
   for number in 0..@strip_count() {
@@ -88,7 +88,7 @@ pub fn Job.make_pieces(self) {
     done.push((number, findings))
   }
 
-  if not done.is_empty() { Found.hand_in(done, counts) }
+  if not done.is_empty() { FinishedStrips.hand_in(done, counts) }
 }
 
 // Merges the strip that has the piece's number, and fills the piece with its reliable markers.

@@ -14,8 +14,8 @@ import ./quality { Tally }
 import ./squares { Vector, cell, side, vector_words, zeros }
 import ./strips { Strip }
 
-// For each strip, the blocks of the same animals, in the same order.
-pub type Samples { strips: List<List<Block>> }
+// For each strip, the batches of the same animals, in the same order.
+pub type Samples { strips: List<List<Batch>> }
 
 // A core samples this many strips in the same memory.
 const band_strips = 16
@@ -28,13 +28,13 @@ pub fn Samples.of(job: Job, findings: Findings, animals: [Size]) -> Samples {
   bands =
     cores.map(numbers.chunks(band_strips * side).list(), band => sample_band(job, band, animals))
 
-  var strips = List<List<Block>>()
+  var strips = List<List<Batch>>()
   for band in take bands { strips.append(band) }
   Samples { strips }
 }
 
-fn sample_band(job: Job, numbers: [Size], animals: [Size]) -> List<List<Block>> {
-  var strip = Strip(), buffer = List<u8>(), samples = List<List<Block>>()
+fn sample_band(job: Job, numbers: [Size], animals: [Size]) -> List<List<Batch>> {
+  var strip = Strip(), buffer = List<u8>(), samples = List<List<Batch>>()
   for part in numbers.chunks(side) {
     layers = Layers.read(job.tables, part.map(number => job.markers[number]), buffer.take())
     layers.pool(job.roster, edit strip)
@@ -76,11 +76,11 @@ fn fewest_tested(markers: [MergedMarker], roster: Roster) -> List<Int> {
 }
 
 // One strip's results for up to 256 animals. Those that have none there get no slot.
-type Block { slots: List<u8?> = [], vectors: List<Vector> = [] }
+type Batch { slots: List<u8?> = [], vectors: List<Vector> = [] }
 
-const block_animals = 256
+const batch_animals = 256
 
-spec fn Block.holds(self, results: [Vector], animals: [Size]) -> Bool {
+spec fn Batch.holds(self, results: [Vector], animals: [Size]) -> Bool {
   every i, animal in animals {
     animal < results.size and match @slot(i) {
       some(slot) => @vectors.get(slot) == results[animal]
@@ -89,47 +89,47 @@ spec fn Block.holds(self, results: [Vector], animals: [Size]) -> Bool {
   }
 }
 
-fn Block.of(results: [Vector], animals: [Size]) -> Block {
+fn Batch.of(results: [Vector], animals: [Size]) -> Batch {
   claim result.holds(results, animals)
 
-  var block = Block {}
-  block.vectors.reserve(animals.count(animal => has_results(results[animal])))
+  var batch = Batch {}
+  batch.vectors.reserve(animals.count(animal => has_results(results[animal])))
   for i, animal in animals {
     if not has_results(results[animal]) { continue }
-    block.slots.grow_to(animals.size, none)
-    block.slots[i] = u8(block.vectors.size)
-    block.vectors.push(results[animal])
+    batch.slots.grow_to(animals.size, none)
+    batch.slots[i] = u8(batch.vectors.size)
+    batch.vectors.push(results[animal])
   }
 
-  block
+  batch
 }
 
 fn has_results(vector: Vector) -> Bool { vector.any(word => word != 0) }
 
-fn Block.slot(self, i: Size) -> u8? {
+fn Batch.slot(self, i: Size) -> u8? {
   if i < @slots.size { @slots[i] } else { none }
 }
 
-inline fn Block.vector(self, i: Size) -> Vector {
+inline fn Batch.vector(self, i: Size) -> Vector {
   if @slot(i) is some(slot) { @vectors[slot] } else { zeros }
 }
 
-inline fn vector_at(blocks: [Block], place: Size) -> Vector {
-  blocks[place / block_animals].vector(place % block_animals)
+inline fn vector_at(batches: [Batch], place: Size) -> Vector {
+  batches[place / batch_animals].vector(place % batch_animals)
 }
 
 // Picks the animals' vectors from a strip.
-fn pick(results: [Vector], animals: [Size]) -> List<Block> {
+fn pick(results: [Vector], animals: [Size]) -> List<Batch> {
   claim every place, animal in animals { vector_at(result, place) == results[animal] }
 
   List.filled_by(
-    animals.size.ceil_div(block_animals),
-    block => Block.of(results, in_block(animals, block)),
+    animals.size.ceil_div(batch_animals),
+    batch => Batch.of(results, in_batch(animals, batch)),
   )
 }
 
-fn in_block(animals: [Size], block: Size) -> [Size] {
-  animals[block * block_animals..].first_items(block_animals)
+fn in_batch(animals: [Size], batch: Size) -> [Size] {
+  animals[batch * batch_animals..].first_items(batch_animals)
 }
 
 // All the results of the animal that has this place among those picked.
@@ -140,9 +140,9 @@ pub fn Samples.row(self, place: Size) -> List<u64> {
       == cell(vector_at(@strips[marker / side], place), marker % side)
   }
 
-  (block, i) = (place / block_animals, place % block_animals)
-  last = @strips.find_last_where(blocks => blocks[block].slot(i) is not none) else return []
-  vectors = @strips[..last + 1].map(blocks => vector_at(blocks, place))
+  (batch, i) = (place / batch_animals, place % batch_animals)
+  last = @strips.find_last_where(batches => batches[batch].slot(i) is not none) else return []
+  vectors = @strips[..last + 1].map(batches => vector_at(batches, place))
   List.filled_by(vectors.size * vector_words, word => {
     vectors[word / vector_words][word % vector_words]
   })

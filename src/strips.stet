@@ -22,8 +22,8 @@ pub data Overlap {
   conflicts: Vector = zeros,
 }
 
-// A set of vectors with the same coding, and the animals that have no others.
-data Layer { coding: Coding, animals: Size = 0 }
+// The coding of one layer's vectors, and how many animals have no other vector.
+data LayerCount { coding: Coding, animals: Size = 0 }
 
 // One table's codes for one animal.
 pub data Entry { animal: Size, codes: Vector, coding: Coding }
@@ -50,7 +50,7 @@ pub type Strip {
   pub readonly results: List<Vector> = [],  // by animal
   pub readonly overlaps: List<Overlap> = [],
   added: List<Added> = [],
-  layers: List<Layer> = [],
+  layers: List<LayerCount> = [],
   pub readonly entries: ProofOnly<List<Entry>> = proof_only([]),  // all that were added
 }
 
@@ -75,7 +75,7 @@ pub fn Strip.begin_layer(edit self, coding: Coding) {
   claim @is_pooling() and @coding() == coding
   claim @entries == old @entries and @results.size == old @results.size
 
-  @layers.push(Layer { coding })
+  @layers.push(LayerCount { coding })
 }
 
 // That of the current layer.
@@ -329,7 +329,7 @@ simd fn Strip.tallies(self, markers: Size) -> List<Tally> {
   })
 }
 
-inline fn Layer.add_tested(self, edit tested: [Size; side]) {
+inline fn LayerCount.add_tested(self, edit tested: [Size; side]) {
   claim every lane in 0..side {
     tested[lane] == old tested[lane] + if squares.has(@coding.tested, lane) { @animals } else { 0 }
   }

@@ -143,7 +143,7 @@ proof fn settled_is_merged(before: Strip, after: Strip) {
 }
 
 // The animals that were tested at a lane, among those that are only in one of these layers.
-spec fn tested_in(layers: [Layer], lane: Index) -> Int {
+spec fn tested_in(layers: [LayerCount], lane: Index) -> Int {
   layers.sum(layer => if squares.has(layer.coding.tested, lane) { layer.animals } else { 0 })
 }
 
@@ -168,7 +168,7 @@ proof fn overlaps_are_animals(strip: Strip, end: Size, test: fn(Overlap) -> Bool
   if end > 0 { overlaps_are_animals(strip, end - 1, test) }
 }
 
-spec fn is_tested_in(added: Added, layers: [Layer], lane: Index) -> Bool {
+spec fn is_tested_in(added: Added, layers: [LayerCount], lane: Index) -> Bool {
   added is :one(layer) and layer < layers.size and squares.has(layers[layer].coding.tested, lane)
 }
 
