@@ -7,7 +7,7 @@ import parallel
 import system
 import ./bed
 import ./bed_file { Contents }
-import ./dataset { Dataset, Names, Parsed }
+import ./dataset { Dataset, Invalid, Names, Parsed }
 import ./early_sync
 import ./flock { Inputs, Rules }
 import ./records { Name }
@@ -40,42 +40,39 @@ pub fn open(table: cli.File) -> (Contents, Names) {
 }
 
 pub fn check(table: cli.File, take parsed: Parsed, take contents: Contents) -> Dataset {
-  Dataset.checked(parsed, contents) catch e {
-    fail match e {
-      io.Error(error) => unreadable(error)
-      dataset.Invalid(invalid) => invalid_table(table, invalid)
-    }
-  }
+  Dataset.checked(parsed, contents) catch Invalid(invalid) { fail invalid_table(table, invalid) }
 }
 
-// Passes `use` the tables, or else fails for the first that can't be read or merged.
-pub fn with_inputs<E>(tables: [cli.File], rules: Rules, use: fn(take Inputs) fails E) {
-  var beds = List<Contents>(), names = List<Names>(), failure: Failure? = none
-  for table in tables {
-    (contents, more) = open(table) catch e {
-      failure = e
-      break
-    }
-
-    beds.push(contents)
-    names.push(more)
-  }
-
-  var inputs = Inputs(rules)
-  beds.reverse()
-  for index, parsed in take parallel.map(names, each => each.parse()) {
+// Passes `use` the tables, or else fails for the first that can't be read or merged. They borrow
+// the text of their .bim and .fam files, so they can't be returned.
+pub fn with_inputs<E>(tables: [cli.File], rules: Rules, use: fn(take Inputs) fails E | io.Error) {
+  // The tables are all opened before any is checked, so that they can be parsed at the same time.
+  var opened = open_until_failure(tables), inputs = Inputs(rules)
+  for index, parsed in take parallel.map(opened.names, each => each.parse()) {
     table = tables[index]
-    checked = check(table, parsed, beds.pop() else panic("each table has its results"))
-    inputs.add(table_name(table), checked) catch e {
-      fail match e {
-        io.Error(error) => unreadable(error)
-        dataset.Invalid(invalid) => invalid_table(table, invalid)
-      }
+    checked = check(table, parsed, opened.beds.pop_front() else panic("each table has its results"))
+    inputs.add(table_name(table), checked) catch Invalid(invalid) {
+      fail invalid_table(table, invalid)
     }
   }
 
-  if failure is some(first) { fail first }
+  // This has waited until now because a table before the one that didn't open may be invalid.
+  if opened.failure is some(failure) { fail failure }
   use(inputs)
+}
+
+// The tables before the first that couldn't be opened, and why it couldn't.
+data Opened { beds: Deque<Contents> = Deque(), names: List<Names> = [], failure: Failure? = none }
+
+fn open_until_failure(tables: [cli.File]) -> Opened {
+  var opened = Opened {}
+  for table in tables {
+    (contents, names) = open(table) catch failure { return Opened { ..opened, failure } }
+    opened.beds.push_back(contents)
+    opened.names.push(names)
+  }
+
+  opened
 }
 
 // Returns the names in all the files, in order, or none if there are no files.
@@ -94,11 +91,12 @@ fn read_names(file: cli.File) -> List<Name> {
   }
 }
 
+// A .bed may be read at any point in a command, so its errors are left for `main.run` to pass here.
 pub fn unreadable(error: io.Error) -> Failure {
   Failure { kind: :unreadable, message: "{error.unquoted()}" }
 }
 
-fn invalid_table(table: cli.File, invalid: dataset.Invalid) -> Failure {
+fn invalid_table(table: cli.File, invalid: Invalid) -> Failure {
   Failure {
     kind: :invalid_input,
     message: "{table_name(table)}.{invalid.extension}: {invalid.message}",
