@@ -3,8 +3,10 @@ import ./animals { Roster }
 import ./by_marker { Picked, Results, Scratch }
 import ./markers { MergedMarker, Source }
 import ./packed { Genotype }
-import ./squares { side, zeros }
-import ./strips { Coding, Strip }
+import ./squares { Vector, side, zeros }
+import ./strips { Coding, Entry, Strip }
+
+part proofs/layers
 
 // For each marker of a strip, at most one row of a table. A table only needs a second layer if it
 // lists a marker twice.
@@ -19,6 +21,21 @@ pub type Layers {
 
 // Rows that are in files are read into `buffer`, which `into_buffer` gives back to be used again.
 pub fn Layers.read(tables: [Results], markers: [MergedMarker], take buffer: List<u8>) -> Layers {
+  claim if succeeds { result.are_for(markers) }
+
+  // A table is only asked for a lane's row if that's one of its lines for the lane's marker.
+  claim before Results.pick(results, rows, _) {
+    every lane, each in rows {
+      if each is some(row) {
+        lane < markers.size and any source in markers[lane].sources {
+          source.row == row
+            and source.table < tables.size
+            and identical(tables[source.table], results)
+        }
+      }
+    }
+  }
+
   var layers = List<Layer>(), scratch = Scratch { bytes: buffer }
   for (table, _), sources in take sources_by_depth(markers) {
     picked = tables[table].pick(sources.map(source => source?.row), edit scratch)
@@ -55,12 +72,6 @@ fn sources_by_depth(markers: [MergedMarker]) -> Map<(Size, Int), List<Source?>> 
   by_depth
 }
 
-spec fn are_sources(sources: [Source?], table: Int, markers: [MergedMarker]) -> Bool {
-  sources.size == markers.size and every lane, each in sources {
-    if each is some(source) { source.table == table and markers[lane].sources.has(source) }
-  }
-}
-
 fn coding_of(sources: [Source?]) -> Coding {
   claim is_coding(result, sources)
 
@@ -74,26 +85,21 @@ fn coding_of(sources: [Source?]) -> Coding {
   coding
 }
 
-spec fn is_coding(coding: Coding, sources: [Source?]) -> Bool {
-  every lane in 0..side {
-    source = if lane < sources.size { sources[lane] } else { none }
-    squares.has(coding.tested, lane) == (source is not none)
-      and squares.has(coding.reversed, lane) == (source?.is_reversed == true)
-  }
-}
-
 // Begins the strip again, and adds every animal's results to it. The caller finishes it.
 pub fn Layers.pool(self, roster: Roster, edit strip: Strip) {
   claim strip.is_pooling() and strip.results.size == roster.animals.size
+  claim @gave(strip.entries, roster)
 
   var square = List.filled(side, zeros)
   strip.begin(roster.animals.size)
   for layer in @layers {
-    invariant strip.is_pooling()
+    invariant strip.is_pooling() and @gave(strip.entries, roster)
 
     strip.begin_layer(layer.coding)
     positions = roster.positions[layer.table][..]
     for start in 0..positions.size by side {
+      invariant @gave(strip.entries, roster)
+
       animals = positions[start..].first_items(side)
       @tables[layer.table].load_square(layer.picked, @scratch, start, edit square, row => {
         if animals.get(row) is some(animal) { strip.results.prefetch(animal) }

@@ -6,7 +6,7 @@
 import cores
 import ./animals { Roster }
 import ./inheritance
-import ./layers { Layers }
+import ./layers { Layers, are_from, is_tested, merged_strip_is_from }
 import ./markers { MergedMarker }
 import ./merge { Findings, Job }
 import ./parents
@@ -14,36 +14,92 @@ import ./quality { Tally }
 import ./squares { Vector, cell, side, vector_words, zeros }
 import ./strips { Strip }
 
-// For each strip, the batches of the same animals, in the same order.
-pub type Samples { strips: List<List<Batch>> }
+part proofs/sampling
 
-// A core samples this many strips in the same memory.
+// A table with a row for each of some animals, and a column for each checked marker.
+pub type Samples {
+  strips: List<List<Batch>>,       // each has the batches of the same animals, in the same order
+  columns: ProofOnly<List<Size>>,  // each one's number among the merged markers
+}
+
+// A band is this many strips, which one core samples in the same memory.
 const band_strips = 16
+const band_size = band_strips * side
 
 // Merges the checked markers again, in the order that suits a search, and keeps the animals'
 // results. `findings` are those of the whole job.
 pub fn Samples.of(job: Job, findings: Findings, animals: [Size]) -> Samples {
+  // The columns are just the checked markers, each once.
+  claim if succeeds {
+    is_permutation(
+      result.columns,
+      parents.checked_markers(job.markers, findings.flaws, job.check_unplaced),
+    )
+  }
+
+  // Every result is in one of those columns, and no other marker's rows are even read.
+  claim if succeeds { are_samples(result.strips, result.columns, job, animals) }
+  claim before Layers.read(_, markers, _) {
+    every marker in markers {
+      any number, flaw in findings.flaws {
+        job.markers.get(number) == marker and parents.is_checked(marker, flaw, job.check_unplaced)
+      }
+    }
+  }
+
   var numbers = parents.checked_markers(job.markers, findings.flaws, job.check_unplaced)
   sort_by_chip(edit numbers, job.markers, findings.tallies, job.roster)
-  bands =
-    cores.map(numbers.chunks(band_strips * side).list(), band => sample_band(job, band, animals))
+  Samples { strips: sample_on_all_cores(job, numbers, animals), columns: proof_only(numbers) }
+}
+
+fn sample_on_all_cores(job: Job, numbers: [Size], animals: [Size]) -> List<List<Batch>> {
+  claim if succeeds { are_samples(result, numbers, job, animals) }
+
+  bands = List<Size>.filled_by(numbers.size.ceil_div(band_size), band => band)
+  sampled = cores.map(bands, band => sample_band(job, in_band(numbers, band), animals))
+  prove every band, more in sampled { are_samples(more, in_band(numbers, band), job, animals) }
 
   var strips = List<List<Batch>>()
-  for band in take bands { strips.append(band) }
-  Samples { strips }
+  for band, more in take sampled {
+    invariant are_samples(strips, numbers.first_items(band * band_size), job, animals)
+
+    proof band_joins(strips, more, numbers, band, job, animals)
+    strips.append(more)
+  }
+
+  strips
+}
+
+fn in_band(numbers: [Size], band: Size) -> [Size] {
+  numbers[band * band_size..].first_items(band_size)
 }
 
 fn sample_band(job: Job, numbers: [Size], animals: [Size]) -> List<List<Batch>> {
+  claim if succeeds { are_samples(result, numbers, job, animals) }
+
   var strip = Strip(), buffer = List<u8>(), samples = List<List<Batch>>()
-  for part in numbers.chunks(side) {
-    layers = Layers.read(job.tables, part.map(number => job.markers[number]), buffer.take())
-    layers.pool(job.roster, edit strip)
-    strip.finish_without_tallies()
-    buffer = layers.into_buffer()
+  for done in 0..numbers.size.ceil_div(side) {
+    invariant are_samples(samples, numbers.first_items(done * side), job, animals)
+
+    markers = numbers[done * side..].first_items(side).map(number => job.markers[number])
+    merge_again(job, markers, edit strip, edit buffer)
     samples.push(pick(strip.results, animals))
   }
 
   samples
+}
+
+// Leaves the markers' merged results in the strip. It reads rows into `buffer`.
+fn merge_again(job: Job, markers: [MergedMarker], edit strip: Strip, edit buffer: List<u8>) {
+  claim if succeeds {
+    strip.is_merged() and are_from(strip.results, markers, job.roster)
+  }
+
+  layers = Layers.read(job.tables, markers, buffer.take())
+  layers.pool(job.roster, edit strip)
+  strip.finish_without_tallies()
+  proof merged_strip_is_from(strip, layers, markers, job.roster)
+  buffer = layers.into_buffer()
 }
 
 // Puts first the markers of the animals that were tested at the fewest. One table may hold several
@@ -80,15 +136,6 @@ type Batch { slots: List<u8?> = [], vectors: List<Vector> = [] }
 
 const batch_animals = 256
 
-spec fn Batch.holds(self, results: [Vector], animals: [Size]) -> Bool {
-  every i, animal in animals {
-    animal < results.size and match @slot(i) {
-      some(slot) => @vectors.get(slot) == results[animal]
-      none => results[animal] == zeros
-    }
-  }
-}
-
 fn Batch.of(results: [Vector], animals: [Size]) -> Batch {
   claim result.holds(results, animals)
 
@@ -120,7 +167,11 @@ inline fn vector_at(batches: [Batch], place: Size) -> Vector {
 
 // Picks the animals' vectors from a strip.
 fn pick(results: [Vector], animals: [Size]) -> List<Batch> {
-  claim every place, animal in animals { vector_at(result, place) == results[animal] }
+  claim every place, animal in animals { results.get(animal) == kept_vector(result, place) } by {
+    (batch, i) = (place / batch_animals, place % batch_animals)
+    prove result[batch].holds(results, in_batch(animals, batch))
+    prove in_batch(animals, batch)[i] == animal
+  }
 
   List.filled_by(
     animals.size.ceil_div(batch_animals),
@@ -137,7 +188,20 @@ pub fn Samples.row(self, place: Size) -> List<u64> {
   claim result.size <= @strips.size * vector_words
   claim every marker in 0..@strips.size * side {
     inheritance.result_at(result, marker)
-      == cell(vector_at(@strips[marker / side], place), marker % side)
+      == cell(kept_vector(@strips[marker / side], place), marker % side)
+  }
+
+  // So it has none but at the checked markers that the animal was tested for.
+  claim every job: Job {
+    every animals: List<Size> {
+      if are_samples(@strips, @columns, job, animals) and place < animals.size {
+        every column: Size {
+          if inheritance.result_at(result, column) is not :missing {
+            was_tested(animals[place], @columns, column, job)
+          }
+        }
+      }
+    }
   }
 
   (batch, i) = (place / batch_animals, place % batch_animals)

@@ -142,6 +142,20 @@ proof fn settled_is_merged(before: Strip, after: Strip) {
   }
 }
 
+// A count can only come from an entry for that animal, whose table has the lane's marker.
+pub proof fn count_has_entry(entries: [Entry], animal: Int, lane: Index, count: packed.Genotype) {
+  claim if count is not :missing
+      and pooling.gives(given(entries, animal, lane / packed.lanes), lane % packed.lanes, count) {
+    any entry in entries {
+      entry.animal == animal and squares.has(entry.coding.tested, lane)
+    }
+  }
+
+  if not entries.is_empty() {
+    count_has_entry(entries[..entries.size - 1], animal, lane, count)
+  }
+}
+
 // The animals that were tested at a lane, among those that are only in one of these layers.
 spec fn tested_in(layers: [LayerCount], lane: Index) -> Int {
   layers.sum(layer => if squares.has(layer.coding.tested, lane) { layer.animals } else { 0 })
