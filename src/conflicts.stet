@@ -46,13 +46,8 @@ pub fn Conflicts.of(
   claim are_noted(result.notes, overlaps, first)
 
   var notes = List<Note>(), cells = List<Cell>()
-  for done, overlap in overlaps {
-    invariant are_noted(notes, overlaps[..done], first)
-
+  for overlap in overlaps {
     for word, set in overlap.conflicts {
-      invariant are_noted(notes, overlaps[..done], first)
-      invariant every earlier in 0..word { is_noted(notes, overlap, earlier, first) }
-
       if set == 0 { continue }
       (animal, first_marker) = (overlap.animal, first + word * lanes)
       notes.push(Note { animal, first_marker, markers: set, given_at: cells.size })

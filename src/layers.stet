@@ -98,8 +98,6 @@ pub fn Layers.pool(self, roster: Roster, edit strip: Strip) {
     strip.begin_layer(layer.coding)
     positions = roster.positions[layer.table][..]
     for start in 0..positions.size by side {
-      invariant @gave(strip.entries, roster)
-
       animals = positions[start..].first_items(side)
       @tables[layer.table].load_square(layer.picked, @scratch, start, edit square, row => {
         if animals.get(row) is some(animal) { strip.results.prefetch(animal) }

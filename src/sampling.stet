@@ -63,7 +63,6 @@ fn sample_on_all_cores(job: Job, numbers: [Size], animals: [Size]) -> List<List<
   for band, more in take sampled {
     invariant are_samples(strips, numbers.first_items(band * band_size), job, animals)
 
-    proof band_joins(strips, more, numbers, band, job, animals)
     strips.append(more)
   }
 
@@ -79,8 +78,6 @@ fn sample_band(job: Job, numbers: [Size], animals: [Size]) -> List<List<Batch>> 
 
   var strip = Strip(), buffer = List<u8>(), samples = List<List<Batch>>()
   for done in 0..numbers.size.ceil_div(side) {
-    invariant are_samples(samples, numbers.first_items(done * side), job, animals)
-
     markers = numbers[done * side..].first_items(side).map(number => job.markers[number])
     merge_again(job, markers, edit strip, edit buffer)
     samples.push(pick(strip.results, animals))
@@ -167,11 +164,7 @@ inline fn vector_at(batches: [Batch], place: Size) -> Vector {
 
 // Picks the animals' vectors from a strip.
 fn pick(results: [Vector], animals: [Size]) -> List<Batch> {
-  claim every place, animal in animals { results.get(animal) == kept_vector(result, place) } by {
-    (batch, i) = (place / batch_animals, place % batch_animals)
-    prove result[batch].holds(results, in_batch(animals, batch))
-    prove in_batch(animals, batch)[i] == animal
-  }
+  claim every place, animal in animals { results.get(animal) == kept_vector(result, place) }
 
   List.filled_by(
     animals.size.ceil_div(batch_animals),

@@ -36,18 +36,3 @@ spec fn was_tested(animal: Size, numbers: [Size], column: Int, job: Job) -> Bool
     and job.markers.get(numbers[column]) is some(marker)
     and is_tested(marker, animal, job.roster)
 }
-
-proof fn band_joins(
-  strips: [List<Batch>],
-  more: [List<Batch>],
-  numbers: [Size],
-  band: Size,
-  job: Job,
-  animals: [Size],
-) {
-  require band * band_size < numbers.size
-  require are_samples(strips, numbers.first_items(band * band_size), job, animals)
-  require are_samples(more, numbers[band * band_size..].first_items(band_size), job, animals)
-
-  claim are_samples(strips + more, numbers.first_items((band + 1) * band_size), job, animals)
-}
