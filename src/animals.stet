@@ -30,7 +30,7 @@ pub data Line { table: Size, row: Size, animal: read Animal }
 pub type MergedAnimal {
   pub readonly flock: Str,
   pub readonly tag: Str,
-  pub readonly lines: List<Line>,
+  pub readonly lines: List<Line>,  // in the order of their tables
 }
 
 pub type Roster {

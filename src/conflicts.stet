@@ -2,9 +2,9 @@
 import parallel
 import ./animals { Line, MergedAnimal, Roster }
 import ./layers { Cell, Layers }
-import ./markers { MergedMarker, Source }
+import ./markers { MergedMarker }
 import ./packed { Genotype, LaneSet, lanes }
-import ./squares { Word, vector_words }
+import ./squares { Word, side, vector_words }
 import ./strips { Overlap }
 
 // The markers at which an animal's results conflict, among the 32 from `first_marker`.
@@ -24,13 +24,14 @@ pub type Conflicts {
 
 pub fn Conflicts.new() -> Conflicts { Conflicts {} }
 
-// Visits each result that the tables have for an animal at a marker. `given` doesn't say where its
-// results came from, so `Conflicts.of` writes them in this order, and `read_given` reads them in
-// it.
-inline fn for_each_result(marker: MergedMarker, animal: MergedAnimal, visit: fn(Source, Line)) {
-  for source in marker.sources {
+// For each result that the tables have for an animal at a marker, passes `visit` the index of the
+// marker's source, and the animal's line. `given` doesn't say where its results came from, so
+// `Conflicts.of` writes them in this order, and `read_given` reads them in it.
+inline fn for_each_result(marker: MergedMarker, animal: MergedAnimal, visit: fn(Size, Line)) {
+  for index, source in marker.sources {
     for line in animal.lines {
-      if line.table == source.table { visit(source, line) }
+      if line.table > source.table { break }
+      if line.table == source.table { visit(index, line) }
     }
   }
 }
@@ -45,15 +46,23 @@ pub fn Conflicts.of(
 ) -> Conflicts {
   claim are_noted(result.notes, overlaps, first)
 
+  count = overlaps.sum(overlap => overlap.conflicts.sum(set => set.count_ones()))
+  if count == 0 { return Conflicts() }
+
+  layers_by_lane = List.filled_by(side, lane => layers.with_lane(lane))
   var notes = List<Note>(), cells = List<Cell>()
+  cells.reserve(2 * count)
   for overlap in overlaps {
+    animal = roster.animals[overlap.animal]
     for word, set in overlap.conflicts {
       if set == 0 { continue }
-      (animal, first_marker) = (overlap.animal, first + word * lanes)
-      notes.push(Note { animal, first_marker, markers: set, given_at: cells.size })
-      packed.for_each(set, lane => {
-        for_each_result(markers[first_marker + lane], roster.animals[animal], (source, line) => {
-          cells.push(layers.find_cell(word * lanes + lane, source, line.row))
+      first_marker = first + word * lanes
+      notes.push(Note { animal: overlap.animal, first_marker, markers: set, given_at: cells.size })
+      packed.for_each(set, offset => {
+        lane = word * lanes + offset
+        layer_of = layers_by_lane[lane][..]
+        for_each_result(markers[first + lane], animal, (source, line) => {
+          cells.push(Cell { layer: layer_of[source], lane, row: line.row })
         })
       })
     }
@@ -71,8 +80,8 @@ pub inline fn Conflicts.read_given(
   edit at: Size,
   visit: fn(Size, Genotype),
 ) {
-  for_each_result(marker, animal, (source, _) => {
-    visit(source.table, @given[at])
+  for_each_result(marker, animal, (_, line) => {
+    visit(line.table, @given[at])
     at += 1
   })
 }

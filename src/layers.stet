@@ -10,7 +10,7 @@ part proofs/layers
 
 // For each marker of a strip, at most one row of a table. A table only needs a second layer if it
 // lists a marker twice.
-data Layer { table: Size, sources: List<Source?>, coding: Coding, picked: Picked }
+data Layer { table: Size, coding: Coding, picked: Picked, sources: ProofOnly<List<Source?>> }
 
 // Every row that the tables have for a strip's markers. Each marker has the lane of its index.
 pub type Layers {
@@ -37,9 +37,9 @@ pub fn Layers.read(tables: [Results], markers: [MergedMarker], take buffer: List
   }
 
   var layers = List<Layer>(), scratch = Scratch { bytes: buffer }
-  for (table, _), sources in take sources_by_depth(markers) {
+  for (table, _), sources in sources_by_depth(markers) {
     picked = tables[table].pick(sources.map(source => source?.row), edit scratch)
-    layers.push(Layer { table, coding: coding_of(sources), picked, sources })
+    layers.push(Layer { table, coding: coding_of(sources), picked, sources: proof_only(sources) })
   }
 
   layers.sort_by_int(layer => layer.table)
@@ -108,15 +108,19 @@ pub fn Layers.pool(self, roster: Roster, edit strip: Strip) {
   }
 }
 
-// Where one result is. `row` is the animal's line in the layer's table.
-pub type Cell { layer: Size, lane: Size, row: Size }
+// The layers that have a row for the lane's marker. They're in the order of its sources.
+pub fn Layers.with_lane(self, lane: Size) -> List<Size> {
+  var indexes = List<Size>()
+  indexes.reserve(@layers.size)
+  for index, layer in @layers {
+    if squares.has(layer.coding.tested, lane) { indexes.push(index) }
+  }
 
-// `source` has to be one of those of the lane's marker.
-pub inline fn Layers.find_cell(self, lane: Size, source: Source, row: Size) -> Cell {
-  var layer = @layers.partition_point(each => each.table < source.table)
-  while @layers[layer].sources[lane]?.row != source.row { layer += 1 }
-  Cell { layer, lane, row }
+  indexes
 }
+
+// Where one result is. `row` is the animal's line in the layer's table.
+pub data Cell { layer: Size, lane: Size, row: Size }
 
 // Returns the cells' results, in the merged coding.
 pub fn Layers.results(self, cells: [Cell]) -> List<Genotype> {
