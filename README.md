@@ -1,21 +1,25 @@
 # flockmerge
 
-Merges sheep genotype tables from different laboratories into one. It transposes tables that are
-arranged by animal, corrects reversed coding, drops unreliable markers, and reports lambs whose
-results conflict too often with a recorded parent's. Given the rams and ewes that were mated, it also
-finds the parents that are wrong or unrecorded.
+Sheep breeders get genetic results from several laboratories, and flockmerge merges those into one
+table. A result says that an animal has 0, 1 or 2 copies of a variant at a *marker*, which is one place
+in its DNA, or else it's missing. Laboratories arrange their tables differently, test different sets of
+markers, called *chips*, and sometimes count the opposite variant.
 
-A table is a PLINK 1 `.bed` file, by animal or by marker, with its `.bim` and `.fam` beside it.
+The program lines the tables up, corrects reversed coding and drops unreliable markers. It reports lambs
+whose results conflict too often with a recorded parent's. If you list the rams and ewes that were mated,
+it also searches for the parents that are wrong or unrecorded.
 
-## Running it
+A table is a PLINK 1 `.bed` file, which has a row of results for each animal or for each marker. Beside it,
+a `.bim` file has a line for each marker, and a `.fam` file has a line for each animal.
+
+## Merging tables
+
+Build the program, and merge the two sample tables:
 
     stet build -o tmp/flockmerge
-
     tmp/flockmerge merge samples/north.bed samples/south.bed --out tmp/merged
-    tmp/flockmerge show tmp/merged/table.bed
-    tmp/flockmerge transpose samples/north.bed --out tmp/north-by-marker
 
-The merge prints:
+The merge prints this summary:
 
     Animals: 6
     Markers kept: 117
@@ -28,8 +32,12 @@ The merge prints:
     Parents mismatched: 1
       hill Fern conflicts with sire Angus at 12 of 117 markers
 
-`--out` names a new folder, which appears whole or not at all. It gets `table.bed`, `table.bim` and
-`table.fam`, and after a merge these lists:
+One of Daisy's results differed between the laboratories, so it became missing. Fern has results that she
+couldn't have inherited from Angus, her recorded sire. Read the [warnings](#warnings) before you act on a
+report about your own flock.
+
+`--out` names a new folder, which appears whole or not at all. It gets the merged table, as `table.bed`,
+`table.bim` and `table.fam`, and these lists:
 
 | File | What it lists |
 |-|-|
@@ -39,6 +47,18 @@ The merge prints:
 | `found.csv` | Only with `--candidates`: the outcome of each search for a parent |
 | `parents.csv` | A verdict on every recorded parent, with mismatches first |
 | `reversed.csv` | Each kept marker whose coding was reversed, and in which table |
+
+There are two other commands. `show` prints a table as text, and `transpose` turns a table by animal into
+one by marker, or back:
+
+    tmp/flockmerge show tmp/merged/table.bed
+    tmp/flockmerge transpose samples/north.bed --out tmp/north-by-marker
+
+A command exits with 0 if the work is done, whatever it found. It exits with 1 for an invalid table or file
+of candidates, with 2 for a wrong option or an unreadable file, and with 3 if the output couldn't be
+written. NOTES.md has the finer rules.
+
+### Options
 
 | Option of `merge` | Default | What it does |
 |-|-|-|
@@ -52,50 +72,34 @@ The merge prints:
 | `--candidates FILE` | | Searches for lambs' parents among the rams and ewes that the file lists. It can be given any number of times |
 | `--by-animal` | | Arranges the merged table by animal, and not by marker |
 
-With `--flip-strands`, a line that doesn't fit as it's written is tried with A and T exchanged, and C
-and G. So against A/G, T/C or 0/C is taken as it is, and C/T is reversed. That's only done where the
-merged line names two single bases, and not for digits or longer variants. The merged `.bim`,
-`conflicts.csv` and `reversed.csv` use the merged line's letters. After `Markers reversed`, the summary
-gets `Markers flipped`, which counts the kept markers that would have been dropped without the option.
+An option that takes a value is refused if it's given twice, except for `--candidates`.
 
-**A/T and C/G markers don't show their strand, so the option costs you those, even where the strands
-were the same.** A laboratory that read the other strand there counted the opposite variant, under the
-same letters. So such a marker is dropped as `reversed or on the other strand` if it has two or more
-lines, even in one table, not counting 0/0 lines without results. The same goes for 1/4, 2/3 and longer
-pairs such as AC/GT, but not where no table names both variants. Without the option, A/T against A/T is
-taken as it is.
+Each of a marker's `.bim` lines is compared with the *merged line*, which goes in the merged `.bim`. A
+laboratory that read the other DNA strand writes T/C for A/G, and that normally gets the marker dropped.
+With `--flip-strands`, a line that doesn't fit as it's written is *flipped* if it fits with A and T
+exchanged, and C and G. So against A/G, T/C or 0/C is taken as it is, and C/T is reversed. That's only done
+where the merged line names two single bases, and not for digits or longer variants. The merged `.bim`,
+`conflicts.csv` and `reversed.csv` use the merged line's letters, and `dropped.csv` has each line's own.
+After `Markers reversed`, the summary gets `Markers flipped`, which counts the kept markers that would have
+been dropped without the option.
 
 Parents are checked at the kept markers on chromosomes 1 to 26 and XY. Some parentage panels give no
-places, so `--check-unplaced` checks everywhere but X, Y and MT. That brings in chromosome `0`, and
-any that the program doesn't know, such as `OAR_X`, `NC_056080.1` or `31`. **If some of those markers
-really are on X, Y or MT, a true parent can be reported,** since a ram lamb has no X from his sire. If
-a recorded parent or a search has too few markers and the option would bring in more, one line on
-standard error says so.
-
-Chromosome numbers are a sheep's. **If a laboratory numbers X, Y and MT as 23, 24 and 26,** as PLINK
-does for people, parents are checked there, so renumber those first. Rename autosomes such as `OAR_1`
-too, or they count as unplaced.
-
-Merge the laboratories' own tables each time, and not an earlier merged one. There, an animal that
-wasn't tested at a marker looks as if it had no result, so `--max-missing` can drop every marker that
-a smaller chip lacks.
-
-A row's unused bits read as two copies, so a `.fam` with up to three lines too many can still fit its
-`.bed`. `merge` therefore refuses a table of at least 100 marker lines, in either arrangement, whose
-last animal has two copies at every one. No option lets it through, so if that animal is real, move it
-from the end. `transpose` and `show` still take it. **This misses smaller tables, and surplus lines
-in a `.bim`:** in a table by animal, up to three of those can give every animal two copies at the
-last markers, and shift the names after them.
-
-A run that's interrupted or killed leaves a hidden folder, `.partial-tree-of-NAME`, beside its
-output. The next run with the same `--out` removes it, or you can.
-
-A command exits with 0 if the work is done, whatever it found, with 1 for an invalid table or file of
-candidates, 2 for a wrong option or an unreadable file, and 3 if the output couldn't be written.
-An option that takes a value is wrong if it's given twice, except for `--candidates`.
-NOTES.md has the finer rules.
+places, so `--check-unplaced` checks everywhere but X, Y and MT. That brings in chromosome `0`, and any
+that the program doesn't know, such as `OAR_X`, `NC_056080.1` or `31`. If a recorded parent or a search has
+too few markers, and the option would bring in a kept one, a single line on standard error says so.
 
 ## Finding parents
+
+To find Fern's real sire, give the merge a file of *candidates*, which are the rams and ewes that were
+mated. The sample file lists Angus, Bruce, Clover and Daisy:
+
+    tmp/flockmerge merge samples/north.bed samples/south.bed --candidates samples/mated.txt --out tmp/searched
+
+The summary now ends with these lines, and `found.csv` has the details:
+
+    Searches unresolved: 0
+    Parents found: 1
+      hill Fern fits sire hill Bruce
 
 The file for `--candidates` has a flock and a tag on each line, spaced as in a `.fam`. Further fields,
 empty lines and repeats are ignored, and `--ignore-flock` applies. A candidate whose merged sex is 1
@@ -107,9 +111,7 @@ Every merged animal that the file doesn't list gets a search for each role in wh
 consistent recorded parent, if there's a candidate to try. A search only reports, and changes neither
 the merged table nor the other lists.
 
-**Results can't tell a parent from an unrecorded child.** A candidate is never tried as a parent of
-its own recorded parent. But if a ram's dam isn't recorded, or is recorded wrongly, he can be found
-as her sire. Check the animals' ages before you record what's found.
+A search judges each candidate in these steps:
 
 - A candidate *passes* if it would be consistent as a recorded parent, which takes 50 markers.
 - Its *mates* are the lamb's consistent recorded parents in the other role or, if there are none, the
@@ -128,17 +130,71 @@ as her sire. Check the animals' ages before you record what's found.
 | `none fits` | None passes | The nearest |
 
 The nearest has the lowest share of conflicts of those compared at 50 markers or more, and on a tie
-comes first in the merged table. A row's numbers are for the lamb and that candidate alone. The
-summary ends with:
+comes first in the merged table. A row's numbers are for the lamb and that candidate alone.
 
-    Searches unresolved: 2
-    Parents found: 1
-      hill Fern fits sire dale Bruce
+## Warnings
+
+### Tables and samples
+
+- **Merge the laboratories' own tables each time, and not an earlier merged one.** There, an animal that
+  wasn't tested at a marker, or whose results conflicted, looks as if it had no result. So `--max-missing`
+  can drop every marker that a smaller chip lacks.
+- **A table that's given twice counts as a retest.** Its animals then agree with themselves, which can hide
+  a marker that often conflicts.
+- **Swapped or failed samples can cost everyone markers,** since markers are dropped and animals never are.
+  At the default limits, one failed sample in a flock of nine drops every marker.
+- **`-` and `N` are taken as real variants, and `unknown` as a real tag.** So N/G against A/G gets a marker
+  dropped, and all of a flock's animals that are tagged `unknown` become one. Only `0`, `-9`, `NA` and `.`
+  are *placeholders* for something that isn't known.
+- **Surplus lines can make up results.** A row's unused bits read as two copies, so a `.fam` with up to
+  three lines too many can still fit its `.bed`. `merge` therefore refuses a table of at least 100 marker
+  lines, in either arrangement, whose last animal has two copies at every one. No option lets it through,
+  so if that animal is real, move it from the end. `transpose` and `show` still take it. This check misses
+  smaller tables, and surplus lines in a `.bim`. In a table by animal, up to three of those can give every
+  animal two copies at the last markers, and shift the names after them.
+- **A lost `.bim` line can shift the names, as a surplus one can.** A table by animal isn't refused for it
+  if its rows keep their size, and every animal has two copies at the last marker.
+
+### Strands and chromosomes
+
+- **A/T and C/G markers don't show their strand.** A laboratory that read the other strand there counted
+  the opposite variant, under the same letters. Without `--flip-strands`, A/T against A/T is taken as it is.
+- **`--flip-strands` costs you those markers, even where the strands were the same.** One is dropped as
+  `reversed or on the other strand` if it has two or more lines, even in one table, not counting 0/0 lines
+  without results. The same goes for 1/4, 2/3 and longer pairs such as AC/GT, but not where no table names
+  both variants.
+- **`--check-unplaced` can get a true parent reported,** if some of those markers really are on X, Y or MT.
+  A ram lamb has no X from his sire, for example.
+- **Chromosome numbers are a sheep's.** If a laboratory numbers X, Y and MT as 23, 24 and 26, as PLINK does
+  for people, parents are checked there, so renumber those first. Rename autosomes such as `OAR_1` too, or
+  they count as unplaced.
+
+### Parents and searches
+
+- **A mislabeled retest can make a wrong sire consistent,** since its conflicts with the first test become
+  missing. Only `conflicts.csv` names that animal.
+- **With few markers, or ones that hardly vary, unrelated rams pass.** With 200 rams and no true sire among
+  them, 226 of 1,000 lambs had one found at 100 markers, and 3 at 200.
+- **A recorded parent's sex isn't checked.** A true dam that's recorded as the sire is consistent.
+- **Without `--ignore-flock`, a recorded parent is only looked for in its lamb's flock.** A ram from another
+  flock is listed as `parent not in the tables`, even if he was tested.
+- **Results can't tell a parent from an unrecorded child.** A candidate is never tried as a parent of its
+  own recorded parent. But if a ram's dam isn't recorded, is recorded wrongly or is in another flock, he can
+  be found as her sire. Check the animals' ages before you record what's found.
+
+### Memory and files
+
+- **Each table of 54,000 markers costs about 13 MB of memory, even a single plate.** So hundreds of small
+  tables take far more than the same animals do in a few large ones.
+- **The output doesn't take on its inputs' permissions.** Others may be able to read it, even if the tables
+  were private.
+- **A run that's interrupted or killed leaves a hidden folder,** `.partial-tree-of-NAME`, beside its output.
+  The next run with the same `--out` removes it, or you can.
 
 ## Time and memory
 
-A breed society's yearly merge of 90,000 animals at 54,000 markers makes a table of 1.2 GB. On four
-cores with AVX-512, with the tables in the system's cache:
+A breed society's yearly merge of 90,000 animals at 54,000 markers makes a table of 1.2 GB. These
+times are for four cores with AVX-512, with the tables in the system's cache:
 
 | Command | Time | Memory |
 |-|-|-|
@@ -167,12 +223,15 @@ few animals on a dense chip don't slow the rest. Searching 10,000 lambs among 5,
 200 markers takes 0.2 s and 60 MB. With 100 rams and ten lambs retested at 600,000 markers, it takes
 1.4 s and 300 MB, where that merge without a search takes 1.1 s and 290 MB.
 
-To time it yourself:
+These commands time it on your own machine:
 
     stet build bench/yearly_tables.stet -o tmp/yearly_tables
     cd tmp && ./yearly_tables && ../bench/yearly.sh ./flockmerge
 
 ## What's proved, and what's tested
+
+Stet's prover checks the claims in the source for every input, while a test only tries some inputs.
+`stet prove --thorough` runs the proofs, and `stet test --thorough --scripts` runs the tests.
 
 The proofs are about calls that return. None says that a command finishes, or that it can't panic.
 The numbers are those of the rules in NOTES.md.
@@ -183,7 +242,7 @@ animal's results at up to 256 markers.
 
 ### Transposing (rules 1 and 2)
 
-Proved, for `transpose` and the last step of `merge --by-animal`:
+The following is proved for `transpose` and the last step of `merge --by-animal`:
 
 - Transposing a table of any shape moves every result, missing or not, to its mirrored place, and
   leaves the unused bits zero. That covers reading the file, if it doesn't change meanwhile, and
@@ -197,10 +256,9 @@ src/whole_table.stet, which calls the same steps. That the real writer gets ever
 them in order after the header, is only tested. So are working out the table's shape, copying its
 `.bim` and `.fam`, and refusing a damaged or changed file.
 
-### Reversing (rules 3 and 12)
+### Reversing (rules 3 and 6)
 
-Each of a marker's `.bim` lines is compared with the *merged line*, which goes in the merged `.bim`.
-Proved:
+The following is proved:
 
 - A line is marked as reversed only if a named variant has changed sides and no name says otherwise.
   It's taken as it is only if every name that it has is on the same side. For a flipped line, that's
@@ -220,13 +278,13 @@ Proved:
 Reading a variant's name, with its case and its placeholders, is only tested. So are choosing the
 table that sets the coding, and counting `Markers flipped`.
 
-### Merging (rules 1, 4, 5, 9 and 14)
+### Merging (rules 1, 4, 5, 6 and 12)
 
-Proved:
+The following is proved:
 
 - No line of a `.bim` is lost. Each belongs to a marker that's merged, or to one that's dropped.
 - A marker's lines are accepted if they all give the same chromosome and the same two different
-  variants, unless rule 12 forbids it. If the first names both variants, the others may also be reversed
+  variants, unless rule 6 forbids it. If the first names both variants, the others may also be reversed
   or flipped as above, or leave out one variant or the place. Lines that name different chromosomes are
   never accepted. That accepted lines are then merged, and not dropped, is only tested.
 - A line is marked as *blank* exactly when it names neither variant and has no count, if the `.bed`
@@ -253,9 +311,9 @@ and finding each one's rows in each table, though loading, transposing and stori
 each proved. Putting the strips together is only tested too, and so is writing the `.bim`, the `.fam`
 and the lists, including that each noted conflict and each dropped marker gets its row.
 
-### Parents (rules 6 and 8)
+### Parents (rule 7)
 
-Proved:
+The following is proved:
 
 - In each strip, a lamb is compared with a parent at just the kept markers on chromosomes 1 to 26
   and XY at which both have results. With `--check-unplaced`, it's those that aren't on X, Y or MT.
@@ -267,16 +325,17 @@ Proved:
 Reading a chromosome's name is only tested. So are finding a lamb's parents among the animals, and
 reporting the verdicts.
 
-### Searches (rules 10 and 13)
+### Searches (rules 7 to 10)
 
-Proved:
+The following is proved:
 
 - The candidates for a role depend on which animals the file names, and not on its order or repeats.
   They're in the merged table's order.
-- The markers chosen for a search are just those where parents are checked, each once, though they're
-  put in another order.
-- An animal's row has all its results from the strips that are merged for the search, and no others.
-  That those strips are of the chosen markers is only tested.
+- A search's results are from just the markers where parents are checked. Each of those has one column,
+  and the tables are asked for no other marker's rows. An animal only has a result in such a column, and
+  only if some table has both it and that marker.
+- An animal's row has all its results from the strips that are merged for the search, and no others. As in
+  a merge, that the right rows are found in each table, and are all added to a strip, is only tested.
 - A lamb is compared with one candidate, or with a candidate and its mate, at just the markers where
   they all have results. The conflicts counted are just those that it couldn't have inherited.
 - Given the candidates that were tried, their counts and the lamb's consistent parents, a parent is
@@ -285,9 +344,9 @@ Proved:
 
 Reading the files of candidates is only tested, so the proofs don't show that every listed animal is
 tried. Matching its names and sexes is only tested too, as are choosing who gets a search and who is
-tried, writing `found.csv` and the summary, and that a search changes no other output (rule 11).
+tried, writing `found.csv` and the summary, and that a search changes no other output.
 
-### Files (rule 7)
+### Files (rule 11)
 
 It's proved that the program only changes files through the library's call that saves a whole
 folder, always asks that to sync, and never asks it to replace anything. That nothing is then
@@ -296,7 +355,8 @@ that you gave, is only tested.
 
 ### The tests
 
-Every file that a merge saves, and all that it prints, is compared with a plain version in
+The tests in src/commands/ run the whole program on a simulated machine, and include this page's
+examples. Every file that a merge saves, and all that it prints, is compared with a plain version in
 src/plain_merge.tests, on generated tables. Simulations vary the order of the cores and fail the
 disk. test/large.py runs the built program on a bred flock of 8,000 animals at 54,000 markers, with
 several numbers of cores and with lines from the other strand, and has it find the parents that are

@@ -1,0 +1,4 @@
+hill Angus
+hill Bruce
+hill Clover
+hill Daisy
