@@ -85,8 +85,9 @@ been dropped without the option.
 
 Parents are checked at the kept markers on chromosomes 1 to 26 and XY. Some parentage panels give no
 places, so `--check-unplaced` checks everywhere but X, Y and MT. That brings in chromosome `0`, and any
-that the program doesn't know, such as `OAR_X`, `NC_056080.1` or `31`. If a recorded parent or a search has
-too few markers, and the option would bring in a kept one, a single line on standard error says so.
+that the program doesn't know, such as `OAR_X`, `NC_056080.1` or `31`. A parent that's within the limit is
+only called *consistent* if at least 50 markers were compared. If a recorded parent or a search has too few
+markers, and the option would bring in a kept one, a single line on standard error says so.
 
 ## Finding parents
 

@@ -37,7 +37,7 @@ pub fn Samples.of(job: Job, findings: Findings, animals: [Size]) -> Samples {
     )
   }
 
-  // Every result is in one of those columns, and no other marker's rows are even read.
+  // Every result is in one of those columns, and no other marker's rows are asked for.
   claim if succeeds { are_samples(result.strips, result.columns, job, animals) }
   claim before Layers.read(_, markers, _) {
     every marker in markers {
