@@ -4,7 +4,7 @@ import ./animals { Line, MergedAnimal, Roster }
 import ./layers { Cell, Layers }
 import ./markers { MergedMarker }
 import ./packed { Genotype, LaneSet, lanes }
-import ./squares { Word, side, vector_words }
+import ./squares { Word, side, vector_words, zeros }
 import ./strips { Overlap }
 
 // The markers at which an animal's results conflict, among the 32 from `first_marker`.
@@ -46,15 +46,22 @@ pub fn Conflicts.of(
 ) -> Conflicts {
   claim are_noted(result.notes, overlaps, first)
 
-  count = overlaps.sum(overlap => overlap.conflicts.sum(set => set.count_ones()))
-  if count == 0 { return Conflicts() }
+  if overlaps.all(overlap => overlap.conflicts == zeros) { return Conflicts() }
 
   layers_by_lane = List.filled_by(side, lane => layers.with_lane(lane))
   var notes = List<Note>(), cells = List<Cell>()
-  cells.reserve(2 * count)
-  for overlap in overlaps {
+  count = overlaps.sum(overlap => overlap.conflicts.sum(set => set.count_ones()))
+  cells.reserve(2 * count)  // A conflict has at least two results.
+  for done, overlap in overlaps {
+    // The earlier animals' conflicts stay noted.
+    invariant are_noted(notes, overlaps[..done], first)
+
     animal = roster.animals[overlap.animal]
     for word, set in overlap.conflicts {
+      // So do this animal's, in its earlier words.
+      invariant are_noted(notes, overlaps[..done], first)
+        and every earlier in 0..word { is_noted(notes, overlap, earlier, first) }
+
       if set == 0 { continue }
       first_marker = first + word * lanes
       notes.push(Note { animal: overlap.animal, first_marker, markers: set, given_at: cells.size })
